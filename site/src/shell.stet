@@ -1,0 +1,39 @@
+// The frame around the screens that need an account.
+import icons { Icon }
+import router
+import widgets/toasts
+import ../../src/account
+import ./layout { Layout }
+import ./words
+
+pub view Shell(children: view()) in Layout {
+  live me = await Server.account.me()
+
+  // A hold that someone else records shows up here without a reload.
+  task live { await Server.follow_changes() }
+
+  <div class="shell side">
+    <header>
+      <a class="brand" href="/"><Icon name={icons.fence}/>"Clear to Ship"</a>
+      <nav>
+        <a href="/" aria-current={current("")}><Icon name={icons.layout_grid}/>"Yard"</a>
+        if @me.jobs.has(:run_yard) {
+          <a href="/people" aria-current={current("people")}><Icon name={icons.users}/>"People"</a>
+        }
+      </nav>
+      <div class="row">
+        <a class="whoami" href="/account">
+          {@me.name}
+          <small class="muted wide-only">{words.role(@me.role)}</small>
+        </a>
+        <button class="ghost small" on.click={Server.sign_out("/")}>"Sign out"</button>
+      </div>
+    </header>
+    <main class="flow">children()</main>
+  </div>
+  <toasts.ToastList/>
+}
+
+fn current(section: Str) -> Literal? {
+  if (router.segments().first() else "") == section { "page" } else { none }
+}

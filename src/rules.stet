@@ -1,0 +1,27 @@
+// The rules that run after every change. If one is broken, nothing is saved. Those that have a
+// `proved require` are also proved for every mutation, including any that's added later.
+part of state
+
+pub State is saved_state.Stored {
+  keeps_members = true
+  keeps_jobs = true
+  staff_role = Role.owner.rank()
+
+  fn rules(before: State, after: State, edit tx: saved_state.Tx) {
+    // A new table won't compile until it's listed here.
+    State { names, pens } = after
+
+    only_own_name = names.all_changes(before.names, (member_id, _, _) => member_id == tx.user_id)
+    tx.guard_rule(
+      "only an owner sets someone else's name",
+      only_own_name or access.may(tx.role, :run_yard),
+    )
+
+    hands_keep_pens = pens.all_changes(before.pens, (_, _, pen) => {
+      pen is not none and access.may(tx.role, :handle_cattle)
+    })
+
+    kept_pens = tx.keeps_rule("only a hand changes a pen, and none is removed", hands_keep_pens)
+    proved require kept_pens
+  }
+}
