@@ -1,0 +1,89 @@
+// One animal's record, and which pens it puts the animal in on any day.
+import ./days { Day }
+
+// After a visit, such as a trip to the hospital pen, the animal goes back the same day.
+pub data Move { id: Text, day: Day, pen_id: Text, is_visit: Bool = false }
+
+// An animal that left in no shipment has died, or was entered by mistake.
+pub data Departure { day: Day, shipment_id: Text? }
+
+// `moves` is in the order that they were entered, so a late one may follow one with a later date.
+pub data Animal {
+  tag: Text,
+  arrived_on: Day,
+  arrival_pen_id: Text,
+  moves: List<Move> = [],
+  departure: Departure? = none,
+}
+
+// Whether the animal was in this pen for any part of this day.
+pub fn Animal.was_in(self, pen_id: Str, day: Day) -> Bool {
+  @was_on_yard(day)
+    and (@pen_at_dawn(day) == pen_id
+      or @moves.any(move => move.day == day and move.pen_id == pen_id))
+}
+
+pub fn Animal.was_on_yard(self, day: Day) -> Bool {
+  @arrived_on <= day and (@departure is not some(departure) or day <= departure.day)
+}
+
+// The pen that the animal began this day in. On its first day, that's the one that it arrived in.
+pub fn Animal.pen_at_dawn(self, day: Int) -> Text {
+  if last_move_before(@moves, day) is some(at) { @moves[at].pen_id } else { @arrival_pen_id }
+}
+
+// The pen that it's in now, or that it left from.
+pub fn Animal.last_pen(self) -> Text { @pen_at_dawn(Int.max_value()) }
+
+// Returns the position of the move that decides where the animal begins `day`. Of two on one day,
+// that's the one that was entered later.
+fn last_move_before(moves: [Move], day: Int) -> Size? {
+  claim (result is none) == moves.all(move => move.is_visit or move.day >= day)
+  claim if result is some(at) { is_last_before(moves, at, day) }
+
+  var last: Size? = none
+  for at, move in moves {
+    invariant (last is none) == moves[..at].all(done => done.is_visit or done.day >= day)
+    invariant if last is some(found) { is_last_before(moves[..at], found, day) }
+
+    if move.is_visit or move.day >= day { continue }
+    if last is not some(earlier) or moves[earlier].day <= move.day { last = at }
+  }
+
+  last
+}
+
+spec fn is_last_before(moves: [Move], at: Int, day: Int) -> Bool {
+  0 <= at < moves.size
+    and not moves[at].is_visit
+    and moves[at].day < day
+    and every other, move in moves {
+      if not move.is_visit and move.day < day { (move.day, other) <= (moves[at].day, at) }
+    }
+}
+
+// Every pen that the record names, once each.
+pub fn Animal.pen_ids(self) -> Set<Text> {
+  claim result.has(@arrival_pen_id) and every move in @moves { result.has(move.pen_id) }
+
+  Set.of([@arrival_pen_id] + @moves.map(move => move.pen_id))
+}
+
+// Whatever the records say, an animal that's on the yard is in some pen, so it can't slip between
+// two pens' treatments.
+pub proof fn is_always_somewhere(animal: Animal, day: Day) {
+  claim animal.was_in(animal.pen_at_dawn(day), day) == animal.was_on_yard(day)
+}
+
+// Moving an animal doesn't change where it has been, up to and including the day of the move.
+pub proof fn a_move_erases_no_past(
+  before: Animal,
+  after: Animal,
+  move: Move,
+  pen_id: Str,
+  day: Day,
+) {
+  require after.moves == before.moves + [move] and after == Animal { ..before, moves: after.moves }
+  require day <= move.day
+  claim if before.was_in(pen_id, day) { after.was_in(pen_id, day) }
+}

@@ -1,0 +1,61 @@
+// It arrives in pen a on day 10.
+pub fn steer(moves: List<Move> = [], left_on: Day? = none) -> Animal {
+  departure = left_on.map(day => Departure { day, shipment_id: "load" })
+  Animal { tag: "101", arrived_on: 10, arrival_pen_id: "a", moves, departure }
+}
+
+pub fn move(day: Day, pen_id: Str, is_visit: Bool = false) -> Move {
+  Move { id: "{day} {pen_id}", day, pen_id, is_visit }
+}
+
+fn pens_on(animal: Animal, day: Day) -> Text {
+  ["a", "b", "c"].filter(pen_id => animal.was_in(pen_id, day)).join("")
+}
+
+fn pens_from_9_to_14(animal: Animal) -> List<Text> {
+  [9, 10, 11, 12, 13, 14].map(day => pens_on(animal, day))
+}
+
+test "an animal is on the yard from the day that it arrives through the day that it leaves" {
+  expect pens_from_9_to_14(steer(left_on: 13)) == ["", "a", "a", "a", "a", ""]
+}
+
+test "on the day of a move it's in both pens" {
+  expect pens_from_9_to_14(steer([move(12, "b")])) == ["", "a", "a", "ab", "b", "b"]
+  expect pens_from_9_to_14(steer([move(10, "b")])) == ["", "ab", "b", "b", "b", "b"]
+}
+
+test "after two moves on one day it has been in three pens, and stays in the one entered last" {
+  expect pens_from_9_to_14(steer([move(12, "c"), move(12, "b")])) == ["", "a", "a", "abc", "b", "b"]
+}
+
+test "a late move takes its place by its date" {
+  animal = steer([move(13, "c"), move(11, "b")])
+  expect pens_from_9_to_14(animal) == ["", "a", "ab", "b", "bc", "c"]
+  expect animal.last_pen() == "c"
+}
+
+test "a visit counts for its day alone" {
+  animal = steer([move(11, "b"), move(11, "c", is_visit: true), move(13, "a", is_visit: true)])
+  expect pens_from_9_to_14(animal) == ["", "a", "abc", "b", "ab", "b"]
+}
+
+type SmallDay = Int where 10 <= it <= 16
+type SmallPen = a | b | c
+
+test "matches walking the animal through the days" (steps: List<(SmallDay, SmallPen, Bool)>) {
+  animal = steer(steps.map(((day, pen, is_visit)) => move(day, pen.name, is_visit)))
+  var standing_in = "a"
+  for day in 10..=17 {
+    var seen = Set.of([standing_in])
+    for (moved_on, pen, is_visit) in steps {
+      if moved_on != day { continue }
+      seen.add(pen.name)
+      if not is_visit { standing_in = pen.name }
+    }
+
+    for pen in SmallPen.all { expect animal.was_in(pen.name, day) == seen.has(pen.name) }
+  }
+
+  expect animal.last_pen() == standing_in
+}
