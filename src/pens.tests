@@ -8,7 +8,7 @@ with scenarios, test_tabs
 
 test "a hand adds and renames pens, which are listed in the order that people count" {
   play(() => {
-    tab = joined("hank").open_tab("/")
+    tab = joined("hank").open_tab("/settings")
     for name in ["Pen 10", " Pen 2 ", "Sick pen"] {
       tab.type("New pen", name)
       tab.click("Add pen")
@@ -28,7 +28,7 @@ test "a hand adds and renames pens, which are listed in the order that people co
 test "the veterinarian can see the pens but can't add one" {
   play(() => {
     (vet, _) = invited("vera", :vet)
-    expect not vet.open_tab("/").is_visible("Add pen")
+    expect not vet.open_tab("/settings").is_visible("Add pen")
     expect vet.send(Server.pens.add("Pen 1")) fails e
       and e.message == "Only a ranch hand or the owner can do that."
   })

@@ -9,7 +9,7 @@ pub State is saved_state.Stored {
 
   fn rules(before: State, after: State, edit tx: saved_state.Tx) {
     // A new table won't compile until it's listed here.
-    State { names, pens } = after
+    State { names, pens, time_zone } = after
 
     only_own_name = names.all_changes(before.names, (member_id, _, _) => member_id == tx.user_id)
     tx.guard_rule(
@@ -23,5 +23,9 @@ pub State is saved_state.Stored {
 
     kept_pens = tx.keeps_rule("only a hand changes a pen, and none is removed", hands_keep_pens)
     proved require kept_pens
+
+    owner_sets_zone = time_zone == before.time_zone or access.may(tx.role, :run_yard)
+    kept_zone = tx.keeps_rule("only an owner sets the time zone", owner_sets_zone)
+    proved require kept_zone
   }
 }

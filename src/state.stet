@@ -7,6 +7,8 @@ import server/members
 import server/saved_state
 import server/store
 import ./access
+import ./days
+import ./days { Day }
 import ./roles { Role }
 
 // A form shows the message that follows each `where`.
@@ -28,9 +30,12 @@ pub PenIndexes is store.Indexes<Text, Pen> {
 pub type State {
   pub names: store.Table<Text, UserName> = store.Table(),  // Shown in place of email addresses.
   pub pens: store.Table<Text, Pen, store.InMemory, PenIndexes> = store.Table(),
+  pub time_zone: Text = "America/Chicago",
 }
 
 pub State is store.Tables
+
+pub fn State.today(self, now: Moment) -> Day { days.in_zone(@time_zone, now) }
 
 pub const database = saved_state.Database<State>.new()
 

@@ -27,3 +27,8 @@ test "only a hand changes a pen, and none is removed" {
   expect broken_rule(:vet, db => db.pens.put("north", Pen { name: "N" })) is not none
   expect broken_rule(:owner, db => db.pens.remove("north")) is not none
 }
+
+test "only an owner sets the time zone" {
+  expect broken_rule(:owner, db => db.time_zone = "UTC") is none
+  expect broken_rule(each(:hand, :vet, :shipper), db => db.time_zone = "UTC") is not none
+}

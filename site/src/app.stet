@@ -5,9 +5,10 @@ import site
 import ./layout { Doorway, Layout }
 import ./account_screen
 import ./people_screen
-import ./pens_screen
 import ./reset_screens
+import ./settings_screen
 import ./sign_in { SignInForm }
+import ./yard_screen
 
 // The page's settings, which an ordinary app leaves as they are.
 const config = site.Config {}

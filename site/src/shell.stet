@@ -16,10 +16,9 @@ pub view Shell(children: view()) in Layout {
     <header>
       <a class="brand" href="/"><Icon name={icons.fence}/>"Clear to Ship"</a>
       <nav>
-        <a href="/" aria-current={current("")}><Icon name={icons.layout_grid}/>"Yard"</a>
-        if @me.jobs.has(:run_yard) {
-          <a href="/people" aria-current={current("people")}><Icon name={icons.users}/>"People"</a>
-        }
+        <a href="/settings" aria-current={current("settings")}>
+          <Icon name={icons.settings}/>"Setup"
+        </a>
       </nav>
       <div class="row">
         <a class="whoami" href="/account">
