@@ -20,3 +20,12 @@
 .sign-in-again > .row { order: -1 }
 .sign-in-again::backdrop { background: var(--background) }
 fieldset[name=code] { display: contents }
+
+.pair { display: grid; grid-template-columns: repeat(auto-fit, minmax(12rem, 1fr)); gap: 1rem; align-items: start }
+
+/* An animal's number is drawn as the yellow tag in its ear. */
+.tag {
+  display: inline-block; padding: .1em .5em; border-radius: .7em .7em .25em .25em;
+  background: #f7d554; color: #33260a; font-weight: 700; font-variant-numeric: tabular-nums;
+  white-space: nowrap; text-decoration: none;
+}

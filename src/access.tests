@@ -30,10 +30,10 @@ test "only an owner can tell what a member's email address is" with scenarios {
 // Each role's list says what it may use, so that a route that's added later is refused too.
 const for_everyone = """
   /_calls/account/* /_calls/reset/* /_calls/session /_calls/sign_out
-  /_calls/calendar/today /_calls/calendar/zones /_calls/pens/list
+  /_calls/calendar/today /_calls/calendar/zones /_calls/pens/list /_calls/herd/*
   """
 
-const for_hands = "/_calls/pens/*"
+const for_hands = "/_calls/pens/* /_calls/arrivals/*"
 
 fn all_but(allowed: Str) -> Text { "/_calls/* except {for_everyone} {allowed}" }
 

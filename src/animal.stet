@@ -1,4 +1,5 @@
 // One animal's record, and which pens it puts the animal in on any day.
+import ../share/tags { Tag }
 import ./days { Day }
 
 // After a visit, such as a trip to the hospital pen, the animal goes back the same day.
@@ -9,7 +10,7 @@ pub data Departure { day: Day, shipment_id: Text? }
 
 // `moves` is in the order that they were entered, so a late one may follow one with a later date.
 pub data Animal {
-  tag: Text,
+  tag: Tag,
   arrived_on: Day,
   arrival_pen_id: Text,
   moves: List<Move> = [],

@@ -3,7 +3,9 @@ import server/backend
 import server/http
 import ./account
 import ./account_mail
+import ./arrivals
 import ./calendar
+import ./herd
 import ./pens
 import ./people
 import ./reset
@@ -19,7 +21,9 @@ pub fn config() -> http.Config {
 // A file's add_routes serves its queries and mutations.
 pub fn add(edit router: backend.Router) {
   account.add_routes(edit router)
+  arrivals.add_routes(edit router)
   calendar.add_routes(edit router)
+  herd.add_routes(edit router)
   pens.add_routes(edit router)
   people.add_routes(edit router)
   reset.add_routes(edit router)

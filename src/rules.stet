@@ -9,7 +9,7 @@ pub State is saved_state.Stored {
 
   fn rules(before: State, after: State, edit tx: saved_state.Tx) {
     // A new table won't compile until it's listed here.
-    State { names, pens, time_zone } = after
+    State { names, pens, animals, log, time_zone } = after
 
     only_own_name = names.all_changes(before.names, (member_id, _, _) => member_id == tx.user_id)
     tx.guard_rule(
@@ -27,5 +27,29 @@ pub State is saved_state.Stored {
     owner_sets_zone = time_zone == before.time_zone or access.may(tx.role, :run_yard)
     kept_zone = tx.keeps_rule("only an owner sets the time zone", owner_sets_zone)
     proved require kept_zone
+
+    log_only_grows = log.all_changes(before.log, (_, old_entry, new_entry) => {
+      old_entry is none
+        and new_entry is some(entry)
+        and entry.author_id == tx.user_id
+        and entry.entered_at == tx.now
+    })
+
+    kept_log = tx.keeps_rule("the log only gains entries, signed by their author", log_only_grows)
+    proved require kept_log
+
+    animals_are_logged = animals.all_changes(before.animals, (id, _, _) => {
+      log.count_by(it => it.animal, id) > before.log.count_by(it => it.animal, id)
+    })
+
+    tx.guard_rule("every change to an animal is logged", animals_are_logged)
+
+    hands_keep_animals = animals.all_changes(before.animals, (_, _, animal) => {
+      animal is not none and access.may(tx.role, :handle_cattle)
+    })
+
+    kept_animals =
+      tx.keeps_rule("only a hand changes an animal, and none is removed", hands_keep_animals)
+    proved require kept_animals
   }
 }

@@ -7,8 +7,10 @@ import server/members
 import server/saved_state
 import server/store
 import ./access
+import ./animal { Animal }
 import ./days
 import ./days { Day }
+import ./entry { Entry, EntryIndexes, Event, Note }
 import ./roles { Role }
 
 // A form shows the message that follows each `where`.
@@ -26,16 +28,47 @@ pub PenIndexes is store.Indexes<Text, Pen> {
   fn add_keys(edit self, _id: Text, pen: Pen) { @name.add_unique(unicode.name_key(pen.name)) }
 }
 
-// Each table is by id.
+pub data AnimalIndexes { tag: store.Index<Text>, place: store.Index<Text> }
+
+pub const on_yard_key = "on the yard"
+
+pub AnimalIndexes is store.Indexes<Text, Animal> {
+  fn add_keys(edit self, _id: Text, animal: Animal) {
+    @tag.add_unique(animal.tag)
+    if animal.departure is none { @place.add(on_yard_key) }
+  }
+}
+
+// Each table is by id, and later ids sort after earlier ones.
 pub type State {
   pub names: store.Table<Text, UserName> = store.Table(),  // Shown in place of email addresses.
   pub pens: store.Table<Text, Pen, store.InMemory, PenIndexes> = store.Table(),
+  pub animals: store.Table<Text, Animal, store.InMemory, AnimalIndexes> = store.Table(),
+  pub log: store.Table<Text, Entry, store.InMemory, EntryIndexes> = store.Table(),
   pub time_zone: Text = "America/Chicago",
 }
 
 pub State is store.Tables
 
 pub fn State.today(self, now: Moment) -> Day { days.in_zone(@time_zone, now) }
+
+pub fn State.pen_name(self, id: Str) -> Text {
+  @pens.get(id)?.name else panic("a pen is never removed")
+}
+
+// Signs an entry and adds it to the log. Returns its id.
+pub fn State.add_entry(
+  edit self,
+  edit tx: saved_state.Tx,
+  event: Event,
+  day: Day,
+  animal_ids: List<Text>,
+  note: Note,
+) -> Text {
+  id = tx.new_id()
+  @log.insert(id, Entry { event, day, animal_ids, note, author_id: tx.user_id, entered_at: tx.now })
+  id
+}
 
 pub const database = saved_state.Database<State>.new()
 

@@ -4,13 +4,36 @@
 fn sample_state() -> State {
   var sample = State {}
   sample.pens.insert("north", Pen { name: "North" })
+  sample.animals.insert("101", Animal { tag: "101", arrived_on: 10, arrival_pen_id: "north" })
+  sample.log.insert("first", entry_about("101"))
   sample
+}
+
+// It's noon at the yard on this day.
+const today = 20
+const now = Moment.epoch() + 24h * today + 18h
+
+fn entry_about(animal_id: Str, author_id: Str = "ann") -> Entry {
+  Entry {
+    event: :arrived("north"),
+    day: 10,
+    animal_ids: [animal_id],
+    note: "",
+    author_id,
+    entered_at: now,
+  }
+}
+
+// Edits animal 101, and logs that.
+fn change_animal(edit db: State, make_edit: fn(edit Animal)) {
+  _ = db.animals.update("101", make_edit)
+  db.log.insert("second", entry_about("101"))
 }
 
 // Returns the name of the rule that stops Ann, in this role, from making this edit.
 fn broken_rule(role: Role, make_edit: fn(edit State)) -> Text? {
   before = sample_state()
-  var after = copy before, tx = saved_state.fake_tx("ann", Moment.epoch(), role.rank())
+  var after = copy before, tx = saved_state.fake_tx("ann", now, role.rank())
   make_edit(edit after)
   saved_state.run_rules(before, after, edit tx)
   tx.broken_rule.map(error => "{error.text()}")
@@ -31,4 +54,29 @@ test "only a hand changes a pen, and none is removed" {
 test "only an owner sets the time zone" {
   expect broken_rule(:owner, db => db.time_zone = "UTC") is none
   expect broken_rule(each(:hand, :vet, :shipper), db => db.time_zone = "UTC") is not none
+}
+
+test "the log only gains entries, signed by their author" {
+  rule = "the log only gains entries, signed by their author"
+  expect broken_rule(:hand, db => db.log.put("second", entry_about("101"))) is none
+  expect broken_rule(:owner, db => db.log.put("second", entry_about("101", "bo"))) == rule
+  expect broken_rule(:owner, db => db.log.put("first", entry_about("102"))) == rule
+  expect broken_rule(:owner, db => db.log.remove("first")) == rule
+  backdated = Entry { ..entry_about("101"), entered_at: now - 1h }
+  expect broken_rule(:owner, db => db.log.put("second", backdated)) == rule
+}
+
+test "every change to an animal is logged" {
+  expect broken_rule(:hand, db => _ = db.animals.update("101", animal => animal.tag = "7"))
+    == "every change to an animal is logged"
+}
+
+test "only a hand changes an animal, and none is removed" {
+  expect broken_rule(:hand, db => change_animal(edit db, animal => animal.tag = "7")) is none
+  role = each(Role.vet, Role.shipper)
+  expect broken_rule(role, db => change_animal(edit db, animal => animal.tag = "7")) is not none
+  expect broken_rule(:owner, db => {
+    db.animals.remove("101")
+    db.log.insert("second", entry_about("101"))
+  }) is not none
 }

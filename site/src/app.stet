@@ -4,6 +4,8 @@ import calls { CallError }
 import site
 import ./layout { Doorway, Layout }
 import ./account_screen
+import ./animals_screen
+import ./arrival_screen
 import ./people_screen
 import ./reset_screens
 import ./settings_screen

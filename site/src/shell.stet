@@ -16,6 +16,8 @@ pub view Shell(children: view()) in Layout {
     <header>
       <a class="brand" href="/"><Icon name={icons.fence}/>"Clear to Ship"</a>
       <nav>
+        <a href="/" aria-current={current("")}><Icon name={icons.layout_grid}/>"Yard"</a>
+        <a href="/animals" aria-current={current("animals")}><Icon name={icons.tag}/>"Animals"</a>
         <a href="/settings" aria-current={current("settings")}>
           <Icon name={icons.settings}/>"Setup"
         </a>

@@ -7,3 +7,5 @@ pub table role(of: Role) -> Str {
   :shipper => "Shipping manager"
   :owner   => "Owner"
 }
+
+pub fn animals(count: Int) -> Text { count.with_noun("animal", "animals") }

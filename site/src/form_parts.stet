@@ -1,0 +1,47 @@
+// The fields and buttons that the forms share.
+import router
+import time
+import ../../src/pens { ListedPen }
+
+// The form's `date`. It starts as today, and can be set back for a record that's entered late.
+pub view DateField(label: Str, initial: time.Date, today: time.Date, on.pick: time.Date) {
+  <div>
+    <label>
+      {label}
+      <input
+        name="date"
+        type="date"
+        value="{initial}"
+        max="{today}"
+        required
+        on.input={if time.Date.parse(value) is some(date) { on.pick(date) }}
+      />
+    </label>
+  </div>
+}
+
+// The form's `pen_id`. None is chosen at first, so that nobody saves the first one by accident.
+pub view PenField(label: Str, choices: List<ListedPen>, initial: Str = "", on.pick: Text) {
+  <div>
+    <label>
+      {label}
+      <select name="pen_id" value={initial} required on.change={on.pick(value)}>
+        <option value="">"Choose a pen"</option>
+        for pen in choices { <option value={pen.id}>{pen.name}</option> }
+      </select>
+    </label>
+  </div>
+}
+
+pub view NoteField(hint: Str) {
+  <div>
+    <label>"Note (optional)" <input name="note" placeholder={hint} autocomplete="off"/></label>
+  </div>
+}
+
+pub view FormButtons(save: Str) {
+  <footer>
+    <button class="primary">{save}</button>
+    <button type="button" on.click={router.push("/")}>"Cancel"</button>
+  </footer>
+}

@@ -1,0 +1,34 @@
+// What the scenes share: a crew, three pens, and short ways to write down what they do.
+import server/scenarios { TestClient }
+import ./account { signed_in }
+import ./arrivals { NewArrival }
+import ./main { march }
+import ./people { invited }
+import ./pens
+
+pub data Yard { owner: TestClient, hand: TestClient, vet: TestClient, shipper: TestClient }
+
+// 101, 102 and 103 have been in Pen 1 since February 1, and 201 and 202 in Pen 2.
+pub fn stocked_yard() -> Yard {
+  yard = Yard {
+    owner: signed_in("admin"),
+    hand: invited("Hank").0,
+    vet: invited("Vera", :vet).0,
+    shipper: invited("Sam", :shipper).0,
+  }
+
+  for name in ["Pen 1", "Pen 2", "Hospital"] { _ = yard.hand.send(Server.pens.add(name)) }
+  yard.arrive(-27, "Pen 1", "101 to 103")
+  yard.arrive(-27, "Pen 2", "201 202")
+  yard
+}
+
+pub fn Yard.pen(self, name: Str) -> Text {
+  found = @hand.send(Server.pens.list()).first_where(pen => pen.name == name)
+  found?.id else panic("there's no {name}")
+}
+
+// Each `day` is a day of March, as for `march`.
+pub fn Yard.arrive(self, day: Int, pen: Str, tags: Str) {
+  _ = @hand.send(Server.arrivals.record(NewArrival { date: march(day), pen_id: @pen(pen), tags }))
+}

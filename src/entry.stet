@@ -1,0 +1,25 @@
+// One entry in the yard's log. Every change to an animal or a treatment adds one.
+import server/store
+import ./days { Day }
+
+pub type Note = Text where it.char_count() <= 500, "Keep it to 500 characters."
+
+pub type Event = arrived(pen_id: Text)
+
+// `day` is when it happened, and `entered_at` is when someone wrote it down.
+pub data Entry {
+  event: Event,
+  day: Day,
+  animal_ids: List<Text>,
+  note: Note,
+  author_id: Text,
+  entered_at: Moment,
+}
+
+pub data EntryIndexes { animal: store.Index<Text> }
+
+pub EntryIndexes is store.Indexes<Text, Entry> {
+  fn add_keys(edit self, _id: Text, entry: Entry) {
+    for id in entry.animal_ids { @animal.add(id) }
+  }
+}
