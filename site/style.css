@@ -29,3 +29,11 @@ fieldset[name=code] { display: contents }
   background: #f7d554; color: #33260a; font-weight: 700; font-variant-numeric: tabular-nums;
   white-space: nowrap; text-decoration: none;
 }
+
+.picker-field { display: grid; gap: .375rem }
+.multi-select { max-height: 11rem; overflow-y: auto }
+
+/* Each tile is large enough for a gloved thumb. */
+.tiles { display: grid; grid-template-columns: repeat(auto-fill, minmax(6.25rem, 1fr)); gap: .375rem; max-height: 19rem; overflow-y: auto }
+.tiles label { padding: .65rem .6rem; border: 1px solid var(--border); border-radius: var(--radius); font-weight: 600; cursor: pointer; overflow-wrap: anywhere }
+.tiles label:has(:checked) { border-color: var(--primary); background: var(--accent) }

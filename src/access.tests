@@ -33,7 +33,7 @@ const for_everyone = """
   /_calls/calendar/today /_calls/calendar/zones /_calls/pens/list /_calls/herd/*
   """
 
-const for_hands = "/_calls/pens/* /_calls/arrivals/*"
+const for_hands = "/_calls/pens/* /_calls/arrivals/* /_calls/moves/*"
 
 fn all_but(allowed: Str) -> Text { "/_calls/* except {for_everyone} {allowed}" }
 

@@ -3,6 +3,8 @@ import server/scenarios { TestClient }
 import ./account { signed_in }
 import ./arrivals { NewArrival }
 import ./main { march }
+import ./herd
+import ./moves { NewMove }
 import ./people { invited }
 import ./pens
 
@@ -31,4 +33,19 @@ pub fn Yard.pen(self, name: Str) -> Text {
 // Each `day` is a day of March, as for `march`.
 pub fn Yard.arrive(self, day: Int, pen: Str, tags: Str) {
   _ = @hand.send(Server.arrivals.record(NewArrival { date: march(day), pen_id: @pen(pen), tags }))
+}
+
+pub fn Yard.id(self, tag: Str) -> Text {
+  found = @hand.send(Server.herd.search(tag)).first_where(animal => animal.tag == tag)
+  found?.id else panic("there's no {tag}")
+}
+
+pub fn Yard.ids(self, tags: Str) -> List<Text> { tags.words().list().map(tag => @id(tag)) }
+
+pub fn Yard.move(self, day: Int, pen: Str, tags: Str, is_visit: Bool = false) {
+  _ = @hand.send(Server.moves.record(@ids(tags), NewMove {
+    date: march(day),
+    pen_id: @pen(pen),
+    is_visit,
+  }))
 }

@@ -1,9 +1,12 @@
-// The animals that are on the yard now.
+// Finding animals: those on the yard now, and those to choose from for a record.
+import calls
 import time
 import extra/text_order
 import server/backend { User }
+import ../share/tags { most_at_once }
 import ./animal { Animal }
 import ./days
+import ./days { Day }
 import ./state { State, on_yard_key }
 
 pub data ListedAnimal { key id: Text, tag: Text, pen_id: Text, pen: Text, arrived_on: time.Date }
@@ -23,5 +26,78 @@ fn listed(db: State, id: Text, animal: Animal) -> ListedAnimal {
     pen_id,
     pen: db.pen_name(pen_id),
     arrived_on: days.date(animal.arrived_on),
+  }
+}
+
+// ## Choosing animals for a record
+
+// A late record may be about an animal that has left, so `place` is its pen or when it went.
+pub data Choice { key id: Text, tag: Text, place: Text }
+
+const most_matches = 30
+
+// The animals whose tags have this in them, with any exact match first.
+export query search(_: User, db: State, typed: Text) -> List<Choice> {
+  wanted = typed.trim().upper_ascii()
+  if wanted.is_empty() { return [] }
+  var found = List<(Text, Animal)>()
+  for row in db.animals.all() {
+    if row.value().tag.contains(wanted) { found.push((row.key(), row.value())) }
+  }
+
+  found.sort_by(((_, it)) => (it.tag != wanted, it.departure is not none, it.tag.size, it.tag[..]))
+  found.truncate(most_matches)
+  found.map(((id, animal)) => choice(db, id, animal))
+}
+
+export query one_choice(_: User, db: State, id: Text?) -> Choice? {
+  choice(db, try id, try db.animals.get(try id))
+}
+
+// The animals that the records leave in this pen at the end of a day.
+export query in_pen(_: User, db: State, pen_id: Text, date: time.Date) -> List<Choice> {
+  day = Day.of(date.day_number()) else return []
+  var found = List<Choice>()
+  for row in db.animals.all_with_key(it => it.pen, pen_id) {
+    animal = row.value()
+    if animal.was_on_yard(day) and animal.pen_at_dawn(day + 1) == pen_id {
+      found.push(choice(db, row.key(), animal))
+    }
+  }
+
+  text_order.sort_by(edit found, it => it.tag)
+  found
+}
+
+fn choice(db: State, id: Text, animal: Animal) -> Choice {
+  place = match animal.departure {
+    some(departure) => "left {days.written(departure.day)}"
+    none => db.pen_name(animal.last_pen())
+  }
+
+  Choice { id, tag: animal.tag, place }
+}
+
+// ## Checks that the mutations share
+
+pub fn find(db: State, id: Str) -> Animal {
+  db.animals.get(id) else fail calls.not_found("That animal isn't on record.")
+}
+
+pub fn check_chosen(ids: [Text]) {
+  if ids.is_empty() { fail calls.invalid("Choose at least one animal.") }
+  if ids.size > most_at_once {
+    fail calls.invalid("Choose up to {most_at_once.with_commas()} animals at a time.")
+  }
+
+  if Set.of(ids).size < ids.size { fail calls.invalid("An animal is in the list twice.") }
+}
+
+pub fn check_had_not_left(animal: Animal, day: Day) {
+  if animal.departure is some(departure) and departure.day < day {
+    fail calls.invalid(
+      "{animal.tag} had already left, on {days.written(departure.day)}. Check the tag and the date.",
+      field: "date",
+    )
   }
 }

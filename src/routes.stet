@@ -6,6 +6,7 @@ import ./account_mail
 import ./arrivals
 import ./calendar
 import ./herd
+import ./moves
 import ./pens
 import ./people
 import ./reset
@@ -24,6 +25,7 @@ pub fn add(edit router: backend.Router) {
   arrivals.add_routes(edit router)
   calendar.add_routes(edit router)
   herd.add_routes(edit router)
+  moves.add_routes(edit router)
   pens.add_routes(edit router)
   people.add_routes(edit router)
   reset.add_routes(edit router)

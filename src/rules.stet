@@ -51,5 +51,22 @@ pub State is saved_state.Stored {
     kept_animals =
       tx.keeps_rule("only a hand changes an animal, and none is removed", hands_keep_animals)
     proved require kept_animals
+
+    today = after.today(tx.now)
+    has_happened = log.all_new_values(before.log, entry => entry.day, day => day <= today)
+    kept_has_happened = tx.keeps_rule("nothing is dated in the future", has_happened)
+    proved require kept_has_happened
+  }
+
+  // A release also tests this on the rows that it starts with.
+  fn invariants(before: State, after: State, edit checks: saved_state.Checks) {
+    stays_add_up = after.animals.all_changes(before.animals, (_, _, row) => {
+      animal = row else return true
+      animal.was_on_yard(animal.arrived_on)
+        and animal.moves.all(move => animal.was_on_yard(move.day))
+        and animal.pen_ids().all(id => after.pens.has(id))
+    })
+
+    checks.guard_rule("an animal is only in real pens, between arriving and leaving", stays_add_up)
   }
 }

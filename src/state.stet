@@ -28,7 +28,8 @@ pub PenIndexes is store.Indexes<Text, Pen> {
   fn add_keys(edit self, _id: Text, pen: Pen) { @name.add_unique(unicode.name_key(pen.name)) }
 }
 
-pub data AnimalIndexes { tag: store.Index<Text>, place: store.Index<Text> }
+// `pen` finds every animal that has ever been in a pen.
+pub data AnimalIndexes { tag: store.Index<Text>, place: store.Index<Text>, pen: store.Index<Text> }
 
 pub const on_yard_key = "on the yard"
 
@@ -36,6 +37,7 @@ pub AnimalIndexes is store.Indexes<Text, Animal> {
   fn add_keys(edit self, _id: Text, animal: Animal) {
     @tag.add_unique(animal.tag)
     if animal.departure is none { @place.add(on_yard_key) }
+    for pen_id in animal.pen_ids() { @pen.add(pen_id) }
   }
 }
 

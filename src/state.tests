@@ -1,5 +1,6 @@
 // These tests break each rule on purpose. The mutations never do, so nothing else would notice if a
 // rule were weakened or removed.
+import ./animal { move }
 
 fn sample_state() -> State {
   var sample = State {}
@@ -79,4 +80,21 @@ test "only a hand changes an animal, and none is removed" {
     db.animals.remove("101")
     db.log.insert("second", entry_about("101"))
   }) is not none
+}
+
+test "nothing is dated in the future" {
+  expect broken_rule(:hand, db => db.log.put("second", Entry { ..entry_about("101"), day: today }))
+    is none
+  expect broken_rule(:hand, db => db.log.put("second", Entry {
+    ..entry_about("101"),
+    day: today + 1,
+  })) == "nothing is dated in the future"
+}
+
+test "an animal is only in real pens, between arriving and leaving" {
+  expect broken_rule(:hand, db => change_animal(edit db, it => it.moves.push(move(10, "north"))))
+    is none
+  bad_move = each(move(9, "north"), move(12, "nowhere"))
+  expect broken_rule(:hand, db => change_animal(edit db, it => it.moves.push(bad_move)))
+    == "an animal is only in real pens, between arriving and leaving"
 }

@@ -1,0 +1,43 @@
+// Cattle going from one pen to another. A move says only where they went, so two hands who record
+// at once, or out of order, never undo each other.
+import calls
+import time
+import server/backend { Tx }
+import ./access
+import ./animal { Animal, Move }
+import ./days
+import ./days { Day }
+import ./entry { Note }
+import ./herd
+import ./pens
+import ./state { State }
+
+pub data NewMove { date: time.Date, pen_id: Text, is_visit: Bool = false, note: Note = "" }
+
+export mutation record(edit db: State, edit tx: Tx, animal_ids: List<Text>, move: NewMove) {
+  access.permit(tx.role, :handle_cattle)
+  day = days.past(move.date, db.today(tx.now))
+  _ = pens.find(db, move.pen_id)
+  herd.check_chosen(animal_ids)
+
+  entry_id = db.add_entry(edit tx, :moved(move.pen_id, move.is_visit), day, animal_ids, move.note)
+  for id in animal_ids {
+    var moved = herd.find(db, id)
+    check_was_on_yard(moved, day)
+    moved.moves.push(Move { id: entry_id, day, pen_id: move.pen_id, is_visit: move.is_visit })
+    db.animals.put(id, moved)
+  }
+}
+
+fn check_was_on_yard(animal: Animal, day: Day) {
+  claim succeeds == animal.was_on_yard(day)
+
+  if day < animal.arrived_on {
+    fail calls.invalid(
+      "{animal.tag} didn't arrive until {days.written(animal.arrived_on)}.",
+      field: "date",
+    )
+  }
+
+  herd.check_had_not_left(animal, day)
+}

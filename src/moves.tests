@@ -1,0 +1,75 @@
+import tasks
+import test_tabs { css }
+import server/scenarios
+import ./crew { Yard, stocked_yard }
+import ./main { march, play }
+
+with scenarios, test_tabs
+
+fn pens_by_tag(yard: Yard) -> List<Text> {
+  yard.hand.send(Server.herd.list()).map(animal => "{animal.tag} {animal.pen}")
+}
+
+test "a hand moves a whole pen but one, and another animal by its tag" {
+  play(() => {
+    yard = stocked_yard()
+    tab = yard.hand.open_tab("/moves/new?from={yard.pen("Pen 1")}")
+    tab.type("To pen", yard.pen("Hospital"))
+    tab.click("The whole pen (3 animals)")
+    tab.click(test_tabs.role(:checkbox, "102"))
+    tab.type("Which animals", "202")
+    tab.click(test_tabs.role(:option, "202 Pen 2"))
+    tab.click("Record move")
+    expect tab.is_visible("The move of 3 animals is recorded.")
+    expect pens_by_tag(yard)
+      == ["101 Hospital", "102 Pen 1", "103 Hospital", "201 Pen 2", "202 Hospital"]
+  })
+}
+
+test "for a late move, a pen shows the animals that were in it on that day" {
+  play(() => {
+    yard = stocked_yard()
+    yard.move(0, "Pen 2", "101")
+    tab = yard.hand.open_tab("/moves/new?from={yard.pen("Pen 1")}")
+    expect tab.texts(css(".tiles label")) == ["102", "103"]
+    tab.type("Moved on", "2027-02-27")
+    expect tab.texts(css(".tiles label")) == ["101", "102", "103"]
+
+    tab.type("To pen", yard.pen("Hospital"))
+    tab.click("The whole pen (3 animals)")
+    tab.click("Record move")
+    expect pens_by_tag(yard)[..3] == ["101 Pen 2", "102 Hospital", "103 Hospital"]
+  })
+}
+
+test "a move needs animals, and a day on which they were here" {
+  play(() => {
+    yard = stocked_yard()
+    tab = yard.hand.open_tab("/moves/new")
+    tab.type("To pen", yard.pen("Hospital"))
+    tab.click("Record move")
+    expect tab.is_visible("Choose at least one animal.")
+
+    yard.arrive(1, "Pen 1", "7")
+    expect yard.move(0, "Hospital", "101 7") fails e
+      and e.message == "7 didn't arrive until Mar 1, 2027."
+    expect yard.move(2, "Hospital", "101") fails e and e.message.contains("hasn't come yet")
+    expect yard.move(1, "Hospital", "101 101") fails e and e.message.contains("twice")
+    expect pens_by_tag(yard).has("101 Pen 1")
+  })
+}
+
+test "two people who move one animal at once both have their moves kept" {
+  play(() => {
+    yard = stocked_yard()
+    movers = [(copy yard.hand, -3, yard.pen("Hospital")), (copy yard.owner, -1, yard.pen("Pen 2"))]
+    ids = yard.ids("101")
+    _ = tasks.map_index(2, i => {
+      (mover, day, pen_id) = movers[i]
+      mover.post_call(Server.moves.record(ids, NewMove { date: march(day), pen_id }))
+    })
+
+    expect yard.hand.send(Server.herd.in_pen(yard.pen("Hospital"), march(-2))).size == 1
+    expect pens_by_tag(yard)[0] == "101 Pen 2"
+  })
+}
