@@ -9,8 +9,10 @@ pub type Tag = Text
 // This keeps a slip such as "100 to 10000" from filling the yard.
 pub const most_at_once = 1_000
 
+pub fn normalized(typed: Str) -> Text { typed.trim().upper_ascii() }
+
 pub fn read_one(typed: Str) -> Tag {
-  Tag.of(typed.trim().upper_ascii()) else fail refusal(
+  Tag.of(normalized(typed)) else fail refusal(
     "“{typed.first_bytes(30)}” isn't a tag. Use up to 20 letters, digits and hyphens."
   )
 }

@@ -31,9 +31,11 @@ test "only an owner can tell what a member's email address is" with scenarios {
 const for_everyone = """
   /_calls/account/* /_calls/reset/* /_calls/session /_calls/sign_out
   /_calls/calendar/today /_calls/calendar/zones /_calls/pens/list /_calls/herd/*
+  /_calls/treatments/preview /_calls/treatments/medicines
   """
 
 const for_hands = "/_calls/pens/* /_calls/arrivals/* /_calls/moves/*"
+const for_vets = "/_calls/treatments/*"
 
 fn all_but(allowed: Str) -> Text { "/_calls/* except {for_everyone} {allowed}" }
 
@@ -51,7 +53,7 @@ fn set_up_users(name: Str) -> Customer {
     refused: [
       (signed_out, "/_calls/account/me"),
       (hand, all_but(for_hands)),
-      (vet, all_but("")),
+      (vet, all_but(for_vets)),
       (shipper, all_but("")),
     ],
     leavers: [(leaver, owner.new_call(Server.people.set_disabled(leaver_id, true)))],

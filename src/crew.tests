@@ -6,7 +6,9 @@ import ./main { march }
 import ./herd
 import ./moves { NewMove }
 import ./people { invited }
+import ./treatments { NewTreatment, Subject }
 import ./pens
+import ./calendar
 
 pub data Yard { owner: TestClient, hand: TestClient, vet: TestClient, shipper: TestClient }
 
@@ -48,4 +50,31 @@ pub fn Yard.move(self, day: Int, pen: Str, tags: Str, is_visit: Bool = false) {
     pen_id: @pen(pen),
     is_visit,
   }))
+}
+
+// These two return the treatment's id.
+pub fn Yard.treat(self, day: Int, tag: Str, wait_days: Int, medicine: Str = "Draxxin") -> Text {
+  @vet.send(Server.treatments.record(NewTreatment {
+    date: march(day),
+    subject: :tag(tag),
+    medicine,
+    wait_days,
+  }))
+}
+
+pub fn Yard.treat_pen(self, day: Int, pen: Str, wait_days: Int, medicine: Str = "Nuflor") -> Text {
+  subject = Subject.pen(@pen(pen))
+  @vet.send(Server.treatments.record(NewTreatment {
+    date: march(day),
+    subject,
+    medicine,
+    wait_days,
+  }))
+}
+
+// The tags of the animals that are held today.
+pub fn Yard.held(self) -> Text {
+  today = @shipper.send(Server.calendar.today())
+  animals = @shipper.send(Server.herd.list())
+  animals.filter(it => it.clear_on is some(date) and today < date).map(it => it.tag).join(" ")
 }

@@ -4,7 +4,10 @@ import ./days { Day }
 
 pub type Note = Text where it.char_count() <= 500, "Keep it to 500 characters."
 
-pub type Event = arrived(pen_id: Text) | moved(pen_id: Text, is_visit: Bool)
+pub type Event =
+  | arrived(pen_id: Text)
+  | moved(pen_id: Text, is_visit: Bool)
+  | treated  // The treatment has the entry's id.
 
 // `day` is when it happened, and `entered_at` is when someone wrote it down.
 pub data Entry {

@@ -3,13 +3,25 @@ import calls
 import time
 import extra/text_order
 import server/backend { User }
+import ../share/tags
 import ../share/tags { most_at_once }
 import ./animal { Animal }
+import ./clearance
 import ./days
 import ./days { Day }
+import ./holds
+import ./holds { Hold }
 import ./state { State, on_yard_key }
 
-pub data ListedAnimal { key id: Text, tag: Text, pen_id: Text, pen: Text, arrived_on: time.Date }
+// `holds` includes those that are over, and `clear_on` is none if there have never been any.
+pub data ListedAnimal {
+  key id: Text,
+  tag: Text,
+  pen_id: Text,
+  pen: Text,
+  clear_on: time.Date?,
+  holds: List<Hold>,
+}
 
 export query list(_: User, db: State) -> List<ListedAnimal> {
   on_yard = db.animals.all_with_key(it => it.place, on_yard_key)
@@ -25,7 +37,8 @@ fn listed(db: State, id: Text, animal: Animal) -> ListedAnimal {
     tag: animal.tag,
     pen_id,
     pen: db.pen_name(pen_id),
-    arrived_on: days.date(animal.arrived_on),
+    clear_on: clearance.clear_date(db.treatments, id, animal).map(day => days.date(day)),
+    holds: holds.all_shown(db, clearance.reaching(db.treatments, id, animal)),
   }
 }
 
@@ -38,7 +51,7 @@ const most_matches = 30
 
 // The animals whose tags have this in them, with any exact match first.
 export query search(_: User, db: State, typed: Text) -> List<Choice> {
-  wanted = typed.trim().upper_ascii()
+  wanted = tags.normalized(typed)
   if wanted.is_empty() { return [] }
   var found = List<(Text, Animal)>()
   for row in db.animals.all() {

@@ -9,7 +9,7 @@ pub State is saved_state.Stored {
 
   fn rules(before: State, after: State, edit tx: saved_state.Tx) {
     // A new table won't compile until it's listed here.
-    State { names, pens, animals, log, time_zone } = after
+    State { names, pens, animals, treatments, log, time_zone } = after
 
     only_own_name = names.all_changes(before.names, (member_id, _, _) => member_id == tx.user_id)
     tx.guard_rule(
@@ -51,6 +51,16 @@ pub State is saved_state.Stored {
     kept_animals =
       tx.keeps_rule("only a hand changes an animal, and none is removed", hands_keep_animals)
     proved require kept_animals
+
+    vet_keeps_treatments = treatments.all_changes(before.treatments, (id, old_row, new_row) => {
+      access.may(tx.role, :treat) and old_row is none and new_row?.id == id and log.has(id)
+    })
+
+    kept_treatments = tx.keeps_rule(
+      "only the veterinarian adds a treatment, and none is rewritten",
+      vet_keeps_treatments,
+    )
+    proved require kept_treatments
 
     today = after.today(tx.now)
     has_happened = log.all_new_values(before.log, entry => entry.day, day => day <= today)

@@ -8,6 +8,7 @@ import server/saved_state
 import server/store
 import ./access
 import ./animal { Animal }
+import ./clearance { Treatments }
 import ./days
 import ./days { Day }
 import ./entry { Entry, EntryIndexes, Event, Note }
@@ -46,6 +47,7 @@ pub type State {
   pub names: store.Table<Text, UserName> = store.Table(),  // Shown in place of email addresses.
   pub pens: store.Table<Text, Pen, store.InMemory, PenIndexes> = store.Table(),
   pub animals: store.Table<Text, Animal, store.InMemory, AnimalIndexes> = store.Table(),
+  pub treatments: Treatments = store.Table(),
   pub log: store.Table<Text, Entry, store.InMemory, EntryIndexes> = store.Table(),
   pub time_zone: Text = "America/Chicago",
 }

@@ -1,12 +1,17 @@
 // These tests break each rule on purpose. The mutations never do, so nothing else would notice if a
 // rule were weakened or removed.
 import ./animal { move }
+import ./clearance { dose }
+import ./treatment { Treatment }
+
+const old_dose = dose(10, :pen("north"), 10)
 
 fn sample_state() -> State {
   var sample = State {}
   sample.pens.insert("north", Pen { name: "North" })
   sample.animals.insert("101", Animal { tag: "101", arrived_on: 10, arrival_pen_id: "north" })
   sample.log.insert("first", entry_about("101"))
+  treat(edit sample, old_dose)
   sample
 }
 
@@ -97,4 +102,20 @@ test "an animal is only in real pens, between arriving and leaving" {
   bad_move = each(move(9, "north"), move(12, "nowhere"))
   expect broken_rule(:hand, db => change_animal(edit db, it => it.moves.push(bad_move)))
     == "an animal is only in real pens, between arriving and leaving"
+}
+
+// Adds a treatment, and logs it.
+fn treat(edit db: State, treatment: Treatment) {
+  db.treatments.put(treatment.id, treatment)
+  db.log.put(treatment.id, entry_about("101"))
+}
+
+test "only the veterinarian adds a treatment, and none is rewritten" {
+  rule = "only the veterinarian adds a treatment, and none is rewritten"
+  expect broken_rule(:vet, db => treat(edit db, dose(12, :animal("101"), 5))) is none
+  expect broken_rule(each(:hand, :shipper), db => treat(edit db, dose(12, :pen("north"), 5)))
+    == rule
+  expect broken_rule(:owner, db => db.treatments.remove(old_dose.id)) == rule
+  shortened = Treatment { ..old_dose, wait_days: 1 }
+  expect broken_rule(:owner, db => db.treatments.put(old_dose.id, shortened)) == rule
 }

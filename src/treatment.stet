@@ -17,6 +17,11 @@ pub fn Target.id(self) -> Text {
   }
 }
 
+// The animal that's named, if one is.
+pub fn Target.animal_ids(self) -> List<Text> {
+  if self is :animal(id) { [id] } else { [] }
+}
+
 // Its `id` is also that of the log's entry, which says who recorded it.
 pub data Treatment {
   id: Text,

@@ -46,7 +46,7 @@ pub view AnimalPicker(
   </div>
 }
 
-pub view MatchRow(offered: Option, matches: List<Choice>) {
+view MatchRow(offered: Option, matches: List<Choice>) {
   <span class="tag">{offered.label}</span>
   <span class="muted">" {matches.first_where(it => it.id == offered.value)?.place else ""}"</span>
 }

@@ -1,18 +1,58 @@
 // Every animal on the yard, in a table whose search and filters are kept in the address.
 import fields
+import locale
 import time
-import extra/data_table { DataTable, Query }
+import extra/data_table { DataTable, FilterOption, Query }
 import ../../src/herd { ListedAnimal }
+import ../../src/holds { Hold }
 import ./shell { Shell }
+import ./standing
+import ./standing { Status, StatusBadge }
+import ./words
 import ../../src/account
+import ../../src/calendar
 
-data HerdRow { id: Text, tag: Text, pen: Text, arrived_on: time.Date }
+// `reasons` is there for the search to read.
+data HerdRow {
+  id: Text,
+  tag: Text,
+  pen: Text,
+  status: Status,
+  clear_on: time.Date?,
+  holds: List<Hold>,
+  reasons: Text,
+}
 
 HerdRow is fields.Fields
 
-fn HerdRow.new(animal: ListedAnimal) -> HerdRow {
-  HerdRow { id: animal.id, tag: animal.tag, pen: animal.pen, arrived_on: animal.arrived_on }
+fn HerdRow.new(animal: ListedAnimal, today: time.Date) -> HerdRow {
+  holds = standing.current_holds(animal.holds, today)
+  HerdRow {
+    id: animal.id,
+    tag: animal.tag,
+    pen: animal.pen,
+    status: standing.status(animal, today),
+    clear_on: animal.clear_on,
+    reasons: holds.map(hold => words.reason(hold)).join(" "),
+    holds,
+  }
 }
+
+const columns: List<data_table.Column> = [
+  data_table.column("tag", "Tag", cell_class: "card-top"),
+  data_table.column("pen", "Pen", filter: true),
+  data_table.column(
+    "status",
+    "Status",
+    options: [
+      FilterOption { value: "clear", label: "Clear" },
+      FilterOption { value: "held", label: "Held" },
+    ],
+    cell_class: "card-top",
+  ),
+  data_table.column("clear_on", "Clear date", searchable: false),
+  data_table.column("reasons", "Why it's held", sortable: false, cell_class: "wrap"),
+]
 
 view AnimalsScreen(
   edit search: Text = "",
@@ -22,14 +62,9 @@ view AnimalsScreen(
   edit page_size: Int = 50,
 ) at "/animals" in Shell {
   live me = await Server.account.me()
+  live today = await Server.calendar.today()
   live animals = await Server.herd.list()
-  live rows = @animals.map(animal => HerdRow(animal))
-  live columns = [
-    data_table.column("tag", "Tag"),
-    data_table.column("pen", "Pen", filter: true),
-    data_table.column("arrived_on", "Arrived", searchable: false),
-  ]
-
+  live rows = @animals.map(animal => HerdRow(animal, @today))
   live query = Query {
     search: @search,
     filter: @filter,
@@ -41,7 +76,7 @@ view AnimalsScreen(
   live table = data_table.table(
     @rows,
     row => row.id,
-    @columns,
+    columns,
     @query,
     on.query: (@search, @filter, @sort, @page, @page_size) = value.parts(),
   )
@@ -57,8 +92,27 @@ view AnimalsScreen(
     view cell(row, field) {
       match field {
         "tag" => <span class="tag">{row.tag}</span>
+        "status" => <StatusBadge status={row.status}/>
+        "clear_on" => <ClearDate clear_on={row.clear_on} today={@today}/>
+        "reasons" => <Reasons holds={row.holds}/>
         else => "{@table.cell_text(row, field)}"
       }
     }
   </DataTable>
+}
+
+view ClearDate(clear_on: time.Date?, today: time.Date) {
+  match clear_on {
+    none => <span class="muted clear-date">"No treatments"</span>
+    some(date) if date <= today => <span class="muted clear-date">"Since {locale.date(date)}"</span>
+    some(date) => <span class="clear-date">
+      <strong>{locale.date(date)}</strong> <span class="muted">
+        " {words.days_away(date, today)}"
+      </span>
+    </span>
+  }
+}
+
+view Reasons(holds: List<Hold>) {
+  for hold in holds { <p class="reason">{words.reason(hold)}</p> }
 }

@@ -7,6 +7,7 @@ import ./account_screen
 import ./animals_screen
 import ./arrival_screen
 import ./move_screen
+import ./new_treatment_screen
 import ./people_screen
 import ./reset_screens
 import ./settings_screen

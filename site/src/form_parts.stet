@@ -20,12 +20,18 @@ pub view DateField(label: Str, initial: time.Date, today: time.Date, on.pick: ti
   </div>
 }
 
-// The form's `pen_id`. None is chosen at first, so that nobody saves the first one by accident.
-pub view PenField(label: Str, choices: List<ListedPen>, initial: Str = "", on.pick: Text) {
+// No pen is chosen at first, so that nobody saves the first one by accident.
+pub view PenField(
+  label: Str,
+  choices: List<ListedPen>,
+  name: HtmlName = "pen_id",
+  initial: Str = "",
+  on.pick: Text,
+) {
   <div>
     <label>
       {label}
-      <select name="pen_id" value={initial} required on.change={on.pick(value)}>
+      <select name={name} value={initial} required on.change={on.pick(value)}>
         <option value="">"Choose a pen"</option>
         for pen in choices { <option value={pen.id}>{pen.name}</option> }
       </select>

@@ -1,4 +1,7 @@
 // How the page words things, so that every screen says them the same way.
+import locale
+import time
+import ../../src/holds { Hold }
 import ../../src/roles { Role }
 
 pub table role(of: Role) -> Str {
@@ -9,3 +12,19 @@ pub table role(of: Role) -> Str {
 }
 
 pub fn animals(count: Int) -> Text { count.with_noun("animal", "animals") }
+
+pub fn days(count: Int) -> Text { count.with_noun("day", "days") }
+
+// Why an animal is held, in a line.
+pub fn reason(hold: Hold) -> Text {
+  given = "on {locale.date(hold.date, :month_and_day)}, {hold.wait_days}-day wait"
+  match hold.pen {
+    some(pen) => "Was in {pen} when an unknown animal got {hold.medicine} {given}"
+    none => "Got {hold.medicine} {given}"
+  }
+}
+
+pub fn days_away(date: time.Date, today: time.Date) -> Text {
+  count = Int(date.day_number()) - today.day_number()
+  if count == 1 { "tomorrow" } else { "in {days(count)}" }
+}

@@ -1,0 +1,27 @@
+// The screen where the veterinarian records a treatment.
+import router
+import widgets/toasts
+import ../../src/calendar
+import ../../src/pens
+import ../../src/treatments
+import ./shell { Shell }
+import ./treatment_form { Start, TreatmentForm }
+
+view NewTreatmentScreen(tag: Text = "") at "/treatments/new" in Shell {
+  live today = await Server.calendar.today()
+  live yard_pens = await Server.pens.list()
+
+  <title>"Record a treatment"</title>
+  <h1>"Record a treatment"</h1>
+  <TreatmentForm
+    today={@today}
+    yard_pens={@yard_pens}
+    start={Start { subject: :tag(tag) }}
+    save="Record treatment"
+    on.save={
+      _ = await Server.treatments.record(value)
+      toasts.show("The treatment is recorded.", kind: :success)
+      router.push("/animals")
+    }
+  />
+}

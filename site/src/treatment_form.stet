@@ -1,0 +1,164 @@
+// The veterinarian's form, which says what a treatment will hold before it's saved.
+import locale
+import text_search
+import time
+import widgets/combobox { Combobox }
+import ../../share/tags
+import ../../src/herd
+import ../../src/pens { ListedPen }
+import ../../src/treatment { WaitDays }
+import ../../src/treatments { KnownMedicine, NewTreatment, Subject }
+import ./form_parts { DateField, FormButtons, NoteField, PenField }
+import ./words
+
+// What the form starts with.
+pub data Start {
+  subject: Subject = :tag(""),
+  medicine: Text = "",
+  date: time.Date? = none,
+  wait_days: WaitDays? = none,
+}
+
+pub view TreatmentForm(
+  start: Start,
+  today: time.Date,
+  yard_pens: List<ListedPen>,
+  save: Str,
+  on.save: NewTreatment,
+) {
+  var subject = start.subject
+  var medicine = start.medicine
+  var date = start.date
+  var wait_days = start.wait_days
+
+  // allow(unchecked-edit): This only adds a record, and never writes over one.
+  <form class="card form-card" on.submit={await on.save(form)}>
+    <SubjectFields subject={edit @subject} yard_pens={yard_pens}/>
+    <MedicineField medicine={edit @medicine} on.pick={@wait_days = value.wait_days}/>
+    <div class="pair">
+      <DateField
+        label="Given on"
+        initial={start.date else today}
+        today={today}
+        on.pick={@date = value}
+      />
+      <div>
+        <label>
+          "Days to wait"
+          <input
+            name="wait_days"
+            inputmode="numeric"
+            autocomplete="off"
+            value={edit @wait_days}
+            required
+          />
+        </label>
+      </div>
+    </div>
+    <NoteField hint="Dose, route, or what the animal looked like"/>
+    if @wait_days is some(days) {
+      <Outlook date={@date else today} subject={@subject} wait_days={days} today={today}/>
+    }
+    <FormButtons save={save}/>
+  </form>
+}
+
+view SubjectFields(edit subject: Subject, yard_pens: List<ListedPen>) {
+  <fieldset class="choices">
+    <legend>"Which animal was treated?"</legend>
+    <label>
+      <input
+        type="radio"
+        name="subject"
+        value="tag"
+        checked={@subject is :tag(_)}
+        on.change={@subject = :tag("")}
+      />
+      "I read its tag"
+    </label>
+    <label>
+      <input
+        type="radio"
+        name="subject"
+        value="pen"
+        checked={@subject is :pen(_)}
+        on.change={@subject = :pen("")}
+      />
+      "Its tag was unreadable"
+    </label>
+  </fieldset>
+  match @subject {
+    :tag(typed) => <TagField typed={typed} on.input={@subject = :tag(value)}/>
+    :pen(id) => <PenField
+      label="Pen it was in"
+      name="subject.pen"
+      choices={yard_pens}
+      initial={id}
+      on.pick={@subject = :pen(value)}
+    />
+  }
+}
+
+view TagField(typed: Str, on.input: Text) {
+  live matches = Server.herd.search(typed)
+
+  <div class="picker-field">
+    <label for="treated-tag">"Ear tag"</label>
+    <Combobox
+      id="treated-tag"
+      name="subject.tag"
+      required
+      no_options=""
+      text={typed}
+      options={@matches else []}
+      on.input={on.input(value)}
+      on.pick={on.input(value.tag)}
+    >
+      view row(it) {
+        <span class="tag">{it.tag}</span> <span class="muted">" {it.place}"</span>
+      }
+    </Combobox>
+  </div>
+}
+
+view MedicineField(edit medicine: Text, on.pick: KnownMedicine) {
+  live known = Server.treatments.medicines()
+  live offered = (@known else []).filter(it => text_search.contains(it.name, @medicine))
+
+  <div class="picker-field">
+    <label for="medicine">"Medicine"</label>
+    <Combobox
+      id="medicine"
+      name="medicine"
+      required
+      no_options=""
+      text={@medicine}
+      options={@offered}
+      on.input={@medicine = value}
+      on.pick={
+        @medicine = value.name
+        on.pick(value)
+      }
+    >
+      view row(it) {
+        {it.name} <span class="muted">" {words.days(it.wait_days)} last time"</span>
+      }
+    </Combobox>
+  </div>
+}
+
+view Outlook(date: time.Date, subject: Subject, wait_days: WaitDays, today: time.Date) {
+  live answer = Server.treatments.preview(date, subject, wait_days)
+
+  if @answer is some(some(preview)) {
+    <p class="alert outlook" role="status">
+      if preview.tags.is_empty() {
+        "The records have no animals in that pen on that day. If a move into it is entered later, those animals will be held."
+      } else if preview.clear_on <= today {
+        "That wait was over on {locale.date(preview.clear_on)}, so it holds nothing now."
+      } else {
+        "Holds {words.animals(preview.tags.size)} until {locale.date(preview.clear_on)}: {tags.summary(preview.tags)}."
+      }
+    </p>
+  }
+}

@@ -1,0 +1,102 @@
+// The veterinarian's records.
+import calls
+import time
+import unicode
+import extra/text_order
+import server/backend { Tx, User }
+import ../share/tags
+import ./access
+import ./animal { Animal }
+import ./days
+import ./days { Day }
+import ./entry { Note }
+import ./herd
+import ./pens
+import ./state { State }
+import ./treatment { Medicine, Target, Treatment, WaitDays }
+
+// What the veterinarian could tell of the animal: the tag that they read, or else its pen's id.
+pub type Subject = tag(Text) | pen(Text)
+
+pub data NewTreatment {
+  date: time.Date,
+  subject: Subject,
+  medicine: Medicine,
+  wait_days: WaitDays,
+  note: Note = "",
+}
+
+// Returns the treatment's id.
+export mutation record(edit db: State, edit tx: Tx, given: NewTreatment) -> Text {
+  access.permit(tx.role, :treat)
+  NewTreatment { date, subject, medicine, wait_days, note } = given
+  day = days.past(date, db.today(tx.now))
+  target = find_target(db, subject, day)
+  entry_id = db.add_entry(edit tx, :treated, day, target.animal_ids(), note)
+  db.treatments.insert(entry_id, Treatment { id: entry_id, day, target, medicine, wait_days })
+  entry_id
+}
+
+// An animal may have been treated before it arrived. A pen may seem to have been empty, since the
+// moves into it can still be on their way.
+fn find_target(db: State, subject: Subject, day: Day) -> Target {
+  match subject {
+    :tag(typed) => {
+      (id, animal) = db.animals.find(it => it.tag, tags.normalized(typed))
+        else fail calls.invalid("No animal has that tag.", field: "subject.tag")
+      herd.check_had_not_left(animal, day)
+      :animal(id)
+    }
+    :pen(id) => {
+      _ = pens.find(db, id)
+      :pen(id)
+    }
+  }
+}
+
+// The animals that a treatment reaches, with their ids.
+pub fn reached_by(db: State, treatment: Treatment) -> List<(Text, Animal)> {
+  candidate_ids: List<Text> = match treatment.target {
+    :animal(id) => [id]
+    :pen(id) => db.animals.all_with_key(it => it.pen, id).keys()
+  }
+
+  var reached =
+    db.animals.get_all(candidate_ids).filter(((id, animal)) => treatment.reaches(id, animal))
+  text_order.sort_by(edit reached, ((_, animal)) => animal.tag)
+  reached
+}
+
+// What saving a treatment would do, for the veterinarian to see first. There's none for a
+// treatment that would be refused.
+pub data Preview { clear_on: time.Date, tags: List<Text> }
+
+export query preview(
+  _: User,
+  db: State,
+  date: time.Date,
+  subject: Subject,
+  wait_days: WaitDays,
+) -> Preview? {
+  day = try Day.of(date.day_number())
+  target = find_target(db, subject, day) catch _ { return none }
+  proposed = Treatment { id: "", day, target, medicine: "?", wait_days }
+  Preview {
+    clear_on: days.date(proposed.clear_on()),
+    tags: reached_by(db, proposed).map(((_, animal)) => animal.tag),
+  }
+}
+
+pub data KnownMedicine { name: Text, wait_days: WaitDays }
+
+// The medicines that have been given lately, newest first, each with the wait that it last had.
+export query medicines(_: User, db: State) -> List<KnownMedicine> {
+  var known = Map<Text, KnownMedicine>()
+  for given in db.treatments.all().reversed().limit(2_000).values() {
+    if given.is_struck { continue }
+    latest = KnownMedicine { name: given.medicine.trim(), wait_days: given.wait_days }
+    _ = known.get_or_insert(unicode.name_key(latest.name), latest)
+  }
+
+  known.values()
+}
