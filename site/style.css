@@ -41,3 +41,8 @@ fieldset[name=code] { display: contents }
 .choices { display: flex; flex-wrap: wrap; gap: .5rem 1.5rem }
 .reason { margin: 0 }
 .reason + .reason { margin-top: .25rem }
+
+.tag-list { display: flex; flex-wrap: wrap; gap: .375rem }
+.tag.blocked { background: var(--destructive); color: var(--background) }
+.ship-dialog .tag-list { max-height: 10rem; overflow-y: auto }
+.ship-dialog .alert { display: grid; gap: .5rem; justify-items: start }

@@ -36,6 +36,7 @@ const for_everyone = """
 
 const for_hands = "/_calls/pens/* /_calls/arrivals/* /_calls/moves/*"
 const for_vets = "/_calls/treatments/*"
+const for_shippers = "/_calls/shipping/*"
 
 fn all_but(allowed: Str) -> Text { "/_calls/* except {for_everyone} {allowed}" }
 
@@ -54,7 +55,7 @@ fn set_up_users(name: Str) -> Customer {
       (signed_out, "/_calls/account/me"),
       (hand, all_but(for_hands)),
       (vet, all_but(for_vets)),
-      (shipper, all_but("")),
+      (shipper, all_but(for_shippers)),
     ],
     leavers: [(leaver, owner.new_call(Server.people.set_disabled(leaver_id, true)))],
   }

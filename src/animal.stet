@@ -17,6 +17,11 @@ pub data Animal {
   departure: Departure? = none,
 }
 
+pub fn Animal.shipment_id(self) -> Text? { try @departure?.shipment_id }
+
+// The record as it would be if the animal hadn't left.
+pub fn Animal.before_leaving(self) -> Animal { Animal { ..self, departure: none } }
+
 // Whether the animal was in this pen for any part of this day.
 pub fn Animal.was_in(self, pen_id: Str, day: Day) -> Bool {
   @was_on_yard(day)

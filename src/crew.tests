@@ -6,6 +6,7 @@ import ./main { march }
 import ./herd
 import ./moves { NewMove }
 import ./people { invited }
+import ./shipping { NewShipment }
 import ./treatments { NewTreatment, Subject }
 import ./pens
 import ./calendar
@@ -70,6 +71,11 @@ pub fn Yard.treat_pen(self, day: Int, pen: Str, wait_days: Int, medicine: Str = 
     medicine,
     wait_days,
   }))
+}
+
+// Returns the shipment's id.
+pub fn Yard.ship(self, tags: Str, destination: Str = "Plains Packing") -> Text {
+  @shipper.send(Server.shipping.ship(@ids(tags), NewShipment { destination }))
 }
 
 // The tags of the animals that are held today.

@@ -4,10 +4,15 @@ import ./days { Day }
 
 pub type Note = Text where it.char_count() <= 500, "Keep it to 500 characters."
 
+pub type Destination = Text
+  where not it.is_blank() and it.char_count() <= 80,
+    "Say where they're going, in up to 80 characters."
+
 pub type Event =
   | arrived(pen_id: Text)
   | moved(pen_id: Text, is_visit: Bool)
-  | treated  // The treatment has the entry's id.
+  | treated                            // The treatment has the entry's id.
+  | shipped(destination: Destination)  // The entry is the shipment.
 
 // `day` is when it happened, and `entered_at` is when someone wrote it down.
 pub data Entry {

@@ -97,13 +97,21 @@ pub fn find(db: State, id: Str) -> Animal {
   db.animals.get(id) else fail calls.not_found("That animal isn't on record.")
 }
 
-pub fn check_chosen(ids: [Text]) {
+// The animals that someone has chosen for one record, with their ids.
+pub fn find_all(db: State, ids: [Text]) -> List<(Text, Animal)> {
+  claim if succeeds {
+    every found in result {
+      db.animals.row(found.0) is some(row) and identical(row, found.1)
+    }
+  }
+
   if ids.is_empty() { fail calls.invalid("Choose at least one animal.") }
   if ids.size > most_at_once {
     fail calls.invalid("Choose up to {most_at_once.with_commas()} animals at a time.")
   }
 
   if Set.of(ids).size < ids.size { fail calls.invalid("An animal is in the list twice.") }
+  ids.map(id => (id, find(db, id)))
 }
 
 pub fn check_had_not_left(animal: Animal, day: Day) {

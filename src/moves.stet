@@ -18,12 +18,12 @@ export mutation record(edit db: State, edit tx: Tx, animal_ids: List<Text>, move
   access.permit(tx.role, :handle_cattle)
   day = days.past(move.date, db.today(tx.now))
   _ = pens.find(db, move.pen_id)
-  herd.check_chosen(animal_ids)
+  chosen = herd.find_all(db, animal_ids)
 
   entry_id = db.add_entry(edit tx, :moved(move.pen_id, move.is_visit), day, animal_ids, move.note)
-  for id in animal_ids {
-    var moved = herd.find(db, id)
-    check_was_on_yard(moved, day)
+  for (id, animal) in chosen {
+    var moved = animal
+    check_was_on_yard(animal, day)
     moved.moves.push(Move { id: entry_id, day, pen_id: move.pen_id, is_visit: move.is_visit })
     db.animals.put(id, moved)
   }

@@ -10,6 +10,7 @@ import ./moves
 import ./pens
 import ./people
 import ./reset
+import ./shipping
 import ./state { database }
 import ./treatments
 
@@ -30,6 +31,7 @@ pub fn add(edit router: backend.Router) {
   pens.add_routes(edit router)
   people.add_routes(edit router)
   reset.add_routes(edit router)
+  shipping.add_routes(edit router)
   treatments.add_routes(edit router)
   backend.add_sign_out(edit router, database)
   router.background(() => account_mail.send_codes(database))

@@ -44,13 +44,13 @@ pub State is saved_state.Stored {
 
     tx.guard_rule("every change to an animal is logged", animals_are_logged)
 
-    hands_keep_animals = animals.all_changes(before.animals, (_, _, animal) => {
-      animal is not none and access.may(tx.role, :handle_cattle)
+    own_jobs = animals.all_changes(before.animals, (_, old_row, new_row) => {
+      may_change_animal(tx.role, old_row, new_row)
     })
 
-    kept_animals =
-      tx.keeps_rule("only a hand changes an animal, and none is removed", hands_keep_animals)
-    proved require kept_animals
+    kept_own_jobs =
+      tx.keeps_rule("an animal is only changed by someone whose job that is", own_jobs)
+    proved require kept_own_jobs
 
     vet_keeps_treatments = treatments.all_changes(before.treatments, (id, old_row, new_row) => {
       access.may(tx.role, :treat) and old_row is none and new_row?.id == id and log.has(id)
@@ -66,6 +66,19 @@ pub State is saved_state.Stored {
     has_happened = log.all_new_values(before.log, entry => entry.day, day => day <= today)
     kept_has_happened = tx.keeps_rule("nothing is dated in the future", has_happened)
     proved require kept_has_happened
+
+    only_clear_ship = animals.all_changes(before.animals, (id, old_row, new_row) => {
+      animal = new_row else return true
+      departure = animal.departure else return true
+      if old_row?.departure is some(earlier) { return departure == earlier }
+      departure.day == today
+        and (departure.shipment_id is none
+          or clearance.is_clear(treatments, id, animal.before_leaving(), today))
+    })
+
+    kept_only_clear_ship =
+      tx.keeps_rule("an animal ships once, on a day when nothing holds it", only_clear_ship)
+    proved require kept_only_clear_ship
   }
 
   // A release also tests this on the rows that it starts with.
@@ -77,6 +90,20 @@ pub State is saved_state.Stored {
         and animal.pen_ids().all(id => after.pens.has(id))
     })
 
-    checks.guard_rule("an animal is only in real pens, between arriving and leaving", stays_add_up)
+    checks.guard_rule(
+      "an animal is only in real pens, between arriving and leaving",
+      stays_add_up,
+      message: "That would leave an animal with a move from before it arrived or after it left.",
+    )
   }
+}
+
+// Whether an animal has been shipped is for the shipping manager to say, and the rest of its record
+// is for a hand. Nobody removes one.
+fn may_change_animal(rank: Int, old_row: Animal?, new_row: Animal?) -> Bool {
+  new = new_row else return false
+  is_hand = access.may(rank, :handle_cattle)
+  previous = old_row else return is_hand and new.departure is none
+  if previous.shipment_id() == new.shipment_id() { return is_hand }
+  access.may(rank, :ship) and previous.before_leaving() == new.before_leaving()
 }

@@ -8,6 +8,7 @@ import server/saved_state
 import server/store
 import ./access
 import ./animal { Animal }
+import ./clearance
 import ./clearance { Treatments }
 import ./days
 import ./days { Day }

@@ -1,8 +1,8 @@
 // These tests break each rule on purpose. The mutations never do, so nothing else would notice if a
 // rule were weakened or removed.
-import ./animal { move }
+import ./animal { Departure, move }
 import ./clearance { dose }
-import ./treatment { Treatment }
+import ./treatment { Target, Treatment }
 
 const old_dose = dose(10, :pen("north"), 10)
 
@@ -10,6 +10,14 @@ fn sample_state() -> State {
   var sample = State {}
   sample.pens.insert("north", Pen { name: "North" })
   sample.animals.insert("101", Animal { tag: "101", arrived_on: 10, arrival_pen_id: "north" })
+  gone = Departure { day: 15, shipment_id: "first" }
+  sample.animals.insert("gone", Animal {
+    tag: "102",
+    arrived_on: 11,
+    arrival_pen_id: "north",
+    departure: gone,
+  })
+
   sample.log.insert("first", entry_about("101"))
   treat(edit sample, old_dose)
   sample
@@ -77,10 +85,11 @@ test "every change to an animal is logged" {
     == "every change to an animal is logged"
 }
 
-test "only a hand changes an animal, and none is removed" {
+test "an animal is only changed by someone whose job that is" {
   expect broken_rule(:hand, db => change_animal(edit db, animal => animal.tag = "7")) is none
   role = each(Role.vet, Role.shipper)
   expect broken_rule(role, db => change_animal(edit db, animal => animal.tag = "7")) is not none
+  expect broken_rule(each(:hand, :vet), db => ship(edit db, today)) is not none
   expect broken_rule(:owner, db => {
     db.animals.remove("101")
     db.log.insert("second", entry_about("101"))
@@ -101,7 +110,7 @@ test "an animal is only in real pens, between arriving and leaving" {
     is none
   bad_move = each(move(9, "north"), move(12, "nowhere"))
   expect broken_rule(:hand, db => change_animal(edit db, it => it.moves.push(bad_move)))
-    == "an animal is only in real pens, between arriving and leaving"
+    == "That would leave an animal with a move from before it arrived or after it left."
 }
 
 // Adds a treatment, and logs it.
@@ -118,4 +127,28 @@ test "only the veterinarian adds a treatment, and none is rewritten" {
   expect broken_rule(:owner, db => db.treatments.remove(old_dose.id)) == rule
   shortened = Treatment { ..old_dose, wait_days: 1 }
   expect broken_rule(:owner, db => db.treatments.put(old_dose.id, shortened)) == rule
+}
+
+fn ship(edit db: State, day: Day) {
+  change_animal(edit db, animal => animal.departure = Departure { day, shipment_id: "second" })
+}
+
+test "an animal ships once, on a day when nothing holds it" {
+  rule = "an animal ships once, on a day when nothing holds it"
+  expect broken_rule(:shipper, db => ship(edit db, today)) is none
+  expect broken_rule(:shipper, db => ship(edit db, each(today - 1, today + 1))) == rule
+  hold = dose(11, each(Target.pen("north"), Target.animal("101")), 10)
+  expect broken_rule(:owner, db => {
+    treat(edit db, hold)
+    ship(edit db, today)
+  }) == rule
+
+  expect broken_rule(:shipper, db => {
+    _ = db.animals.update("gone", it => it.departure = Departure {
+      day: today,
+      shipment_id: "second",
+    })
+
+    db.log.insert("second", entry_about("gone"))
+  }) == rule
 }

@@ -1,11 +1,14 @@
 // Every animal on the yard, in a table whose search and filters are kept in the address.
 import fields
+import icons { Icon }
 import locale
 import time
 import extra/data_table { DataTable, FilterOption, Query }
+import widgets/toasts
 import ../../src/herd { ListedAnimal }
 import ../../src/holds { Hold }
 import ./shell { Shell }
+import ./ship_dialog { Picked, ShipDialog }
 import ./standing
 import ./standing { Status, StatusBadge }
 import ./words
@@ -78,8 +81,15 @@ view AnimalsScreen(
     row => row.id,
     columns,
     @query,
+    selectable: @me.jobs.has(:ship),
     on.query: (@search, @filter, @sort, @page, @page_size) = value.parts(),
   )
+
+  var load: List<Picked>? = none
+
+  fn start_load() {
+    @load = @table.rows_when_selected().map(row => Picked { id: row.id, tag: row.tag })
+  }
 
   <title>"Animals"</title>
   <header>
@@ -89,6 +99,18 @@ view AnimalsScreen(
     }
   </header>
   <DataTable table={@table} label="Animals" empty="There are no animals on the yard.">
+    view buttons() {
+      if @me.jobs.has(:ship) {
+        <button class="primary" disabled={@table.selected.is_empty()} on.click={start_load()}>
+          <Icon name={icons.truck}/>
+          if @table.selected.is_empty() {
+            "Tick animals to ship"
+          } else {
+            "Ship {@table.selected.size} selected"
+          }
+        </button>
+      }
+    }
     view cell(row, field) {
       match field {
         "tag" => <span class="tag">{row.tag}</span>
@@ -99,6 +121,19 @@ view AnimalsScreen(
       }
     }
   </DataTable>
+  if @load is some(picked) {
+    <ShipDialog
+      picked={picked}
+      on_yard={@animals}
+      today={@today}
+      on.close={@load = none}
+      on.shipped={
+        toasts.show("The load is marked as shipped.", kind: :success)
+        @table.clear_selection()
+        @load = none
+      }
+    />
+  }
 }
 
 view ClearDate(clear_on: time.Date?, today: time.Date) {
