@@ -46,3 +46,10 @@ fieldset[name=code] { display: contents }
 .tag.blocked { background: var(--destructive); color: var(--background) }
 .ship-dialog .tag-list { max-height: 10rem; overflow-y: auto }
 .ship-dialog .alert { display: grid; gap: .5rem; justify-items: start }
+
+.flag-banner { display: flex; flex-wrap: wrap; gap: .25rem .6rem; align-items: center }
+.flag-banner a { color: inherit; text-decoration: underline }
+.flags > li { align-items: start }
+.flags small { display: block; color: var(--muted-foreground) }
+
+@media print { .screen-only { display: none } }

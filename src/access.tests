@@ -31,7 +31,7 @@ test "only an owner can tell what a member's email address is" with scenarios {
 const for_everyone = """
   /_calls/account/* /_calls/reset/* /_calls/session /_calls/sign_out
   /_calls/calendar/today /_calls/calendar/zones /_calls/pens/list /_calls/herd/*
-  /_calls/treatments/preview /_calls/treatments/medicines
+  /_calls/treatments/preview /_calls/treatments/medicines /_calls/shipments/* /_calls/flags/*
   """
 
 const for_hands = "/_calls/pens/* /_calls/arrivals/* /_calls/moves/*"

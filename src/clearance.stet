@@ -88,3 +88,37 @@ pub fn clear_date(treatments: Treatments, animal_id: Text, animal: Animal) -> In
 
   reaching(treatments, animal_id, animal).map(treatment => treatment.clear_on()).max()
 }
+
+// The treatments that flag a shipped animal. It was clear by the records of the time, so each of
+// these is down to a record that was entered later.
+pub fn flags(treatments: Treatments, animal_id: Text, animal: Animal) -> List<Treatment> {
+  claim every treatment: Treatment {
+    result.has(treatment)
+      == (is_on_record(treatments, treatment) and would_have_blocked(treatment, animal_id, animal))
+  }
+
+  reaching(treatments, animal_id, animal).filter(treatment => treatment.flags(animal_id, animal))
+}
+
+// Whether the animal was shipped, and this would have held it while it was still on the yard.
+spec fn would_have_blocked(treatment: Treatment, animal_id: Text, animal: Animal) -> Bool {
+  animal.departure is some(departure)
+    and departure.shipment_id is not none
+    and treatment.day <= departure.day
+    and treatment.holds(animal_id, animal.before_leaving(), departure.day)
+}
+
+// Nobody is sent after a good load. An animal that's let through isn't flagged until a record
+// changes.
+pub proof fn a_clear_shipment_has_no_flags(
+  treatments: Treatments,
+  id: Text,
+  shipped: Animal,
+  day: Day,
+) {
+  require shipped.departure?.day == day
+    and nothing_holds(treatments, id, shipped.before_leaving(), day)
+  claim every treatment: Treatment {
+    not (is_on_record(treatments, treatment) and would_have_blocked(treatment, id, shipped))
+  }
+}

@@ -1,4 +1,4 @@
-import ./animal { move, steer }
+import ./animal { Departure, move, steer }
 import ./treatment { Target, WaitDays }
 
 pub fn dose(day: Day, target: Target, wait_days: WaitDays) -> Treatment {
@@ -46,4 +46,16 @@ test "an animal that has been in a pen twice is held once for a treatment there"
 test "a treatment that's struck out holds nothing" {
   struck = Treatment { ..dose(20, :animal("mine"), 10), is_struck: true }
   expect clear_date(on_record([struck]), "mine", steer()) is none
+}
+
+test "a shipped animal is flagged if it left before the wait was over, and only then" {
+  treatments = on_record([dose(20, each(Target.pen("a"), Target.animal("mine")), 10)])
+  expect flags(treatments, "mine", steer(left_on: each(20, 29))).size == 1
+  expect flags(treatments, "mine", steer(left_on: each(19, 30))).is_empty()
+  expect flags(treatments, "mine", steer()).is_empty()
+}
+
+test "an animal that died is never flagged" {
+  dead = Animal { ..steer(), departure: Departure { day: 21, shipment_id: none } }
+  expect flags(on_record([dose(20, :pen("a"), 10)]), "mine", dead).is_empty()
 }

@@ -10,6 +10,7 @@ import ./shipping { NewShipment }
 import ./treatments { NewTreatment, Subject }
 import ./pens
 import ./calendar
+import ./shipments
 
 pub data Yard { owner: TestClient, hand: TestClient, vet: TestClient, shipper: TestClient }
 
@@ -83,4 +84,10 @@ pub fn Yard.held(self) -> Text {
   today = @shipper.send(Server.calendar.today())
   animals = @shipper.send(Server.herd.list())
   animals.filter(it => it.clear_on is some(date) and today < date).map(it => it.tag).join(" ")
+}
+
+// The tags of the animals that are flagged in this shipment.
+pub fn Yard.flagged(self, shipment_id: Str) -> Text {
+  animals = @shipper.send(Server.shipments.one(shipment_id)).animals
+  animals.filter(it => not it.flags.is_empty()).map(it => it.tag).join(" ")
 }

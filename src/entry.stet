@@ -24,10 +24,11 @@ pub data Entry {
   entered_at: Moment,
 }
 
-pub data EntryIndexes { animal: store.Index<Text> }
+pub data EntryIndexes { animal: store.Index<Text>, shipped_on: store.Index<Int> }
 
 pub EntryIndexes is store.Indexes<Text, Entry> {
   fn add_keys(edit self, _id: Text, entry: Entry) {
     for id in entry.animal_ids { @animal.add(id) }
+    if entry.event is :shipped(_) { @shipped_on.add(entry.day) }
   }
 }

@@ -5,11 +5,13 @@ import ./account
 import ./account_mail
 import ./arrivals
 import ./calendar
+import ./flags
 import ./herd
 import ./moves
 import ./pens
 import ./people
 import ./reset
+import ./shipments
 import ./shipping
 import ./state { database }
 import ./treatments
@@ -26,11 +28,13 @@ pub fn add(edit router: backend.Router) {
   account.add_routes(edit router)
   arrivals.add_routes(edit router)
   calendar.add_routes(edit router)
+  flags.add_routes(edit router)
   herd.add_routes(edit router)
   moves.add_routes(edit router)
   pens.add_routes(edit router)
   people.add_routes(edit router)
   reset.add_routes(edit router)
+  shipments.add_routes(edit router)
   shipping.add_routes(edit router)
   treatments.add_routes(edit router)
   backend.add_sign_out(edit router, database)

@@ -34,11 +34,13 @@ pub PenIndexes is store.Indexes<Text, Pen> {
 pub data AnimalIndexes { tag: store.Index<Text>, place: store.Index<Text>, pen: store.Index<Text> }
 
 pub const on_yard_key = "on the yard"
+pub const shipped_key = "shipped"
 
 pub AnimalIndexes is store.Indexes<Text, Animal> {
   fn add_keys(edit self, _id: Text, animal: Animal) {
     @tag.add_unique(animal.tag)
     if animal.departure is none { @place.add(on_yard_key) }
+    if animal.shipment_id() is not none { @place.add(shipped_key) }
     for pen_id in animal.pen_ids() { @pen.add(pen_id) }
   }
 }
@@ -60,6 +62,8 @@ pub fn State.today(self, now: Moment) -> Day { days.in_zone(@time_zone, now) }
 pub fn State.pen_name(self, id: Str) -> Text {
   @pens.get(id)?.name else panic("a pen is never removed")
 }
+
+pub fn State.entry(self, id: Str) -> Entry { @log.get(id) else panic("an entry is never removed") }
 
 // Signs an entry and adds it to the log. Returns its id.
 pub fn State.add_entry(

@@ -54,6 +54,14 @@ pub fn Treatment.holds(self, animal_id: Str, animal: Animal, day: Day) -> Bool {
   day < @clear_on() and @reaches(animal_id, animal)
 }
 
+// Whether the animal was shipped during this wait.
+pub fn Treatment.flags(self, animal_id: Str, animal: Animal) -> Bool {
+  departure = animal.departure else return false
+  departure.shipment_id is not none
+    and @day <= departure.day
+    and @holds(animal_id, animal, departure.day)
+}
+
 // An unreadable tag never lets the treated animal go early. Wherever it was that day, naming that
 // pen holds it for just as long as naming the animal would have.
 pub proof fn a_pen_holds_like_a_tag(

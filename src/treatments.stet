@@ -69,7 +69,7 @@ pub fn reached_by(db: State, treatment: Treatment) -> List<(Text, Animal)> {
 
 // What saving a treatment would do, for the veterinarian to see first. There's none for a
 // treatment that would be refused.
-pub data Preview { clear_on: time.Date, tags: List<Text> }
+pub data Preview { clear_on: time.Date, held_tags: List<Text>, flagged_tags: List<Text> }
 
 export query preview(
   _: User,
@@ -81,10 +81,18 @@ export query preview(
   day = try Day.of(date.day_number())
   target = find_target(db, subject, day) catch _ { return none }
   proposed = Treatment { id: "", day, target, medicine: "?", wait_days }
-  Preview {
+  var outlook = Preview {
     clear_on: days.date(proposed.clear_on()),
-    tags: reached_by(db, proposed).map(((_, animal)) => animal.tag),
+    held_tags: [],
+    flagged_tags: [],
   }
+
+  for (id, animal) in reached_by(db, proposed) {
+    if animal.departure is none { outlook.held_tags.push(animal.tag) }
+    if proposed.flags(id, animal) { outlook.flagged_tags.push(animal.tag) }
+  }
+
+  outlook
 }
 
 pub data KnownMedicine { name: Text, wait_days: WaitDays }

@@ -2,6 +2,7 @@
 import fields
 import icons { Icon }
 import locale
+import router
 import time
 import extra/data_table { DataTable, FilterOption, Query }
 import widgets/toasts
@@ -129,8 +130,7 @@ view AnimalsScreen(
       on.close={@load = none}
       on.shipped={
         toasts.show("The load is marked as shipped.", kind: :success)
-        @table.clear_selection()
-        @load = none
+        router.push("/shipments/{value}")
       }
     />
   }

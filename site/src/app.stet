@@ -11,6 +11,8 @@ import ./new_treatment_screen
 import ./people_screen
 import ./reset_screens
 import ./settings_screen
+import ./shipment_screen
+import ./shipments_screen
 import ./sign_in { SignInForm }
 import ./yard_screen
 

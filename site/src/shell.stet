@@ -5,9 +5,11 @@ import widgets/toasts
 import ../../src/account
 import ./layout { Layout }
 import ./words
+import ../../src/flags
 
 pub view Shell(children: view()) in Layout {
   live me = await Server.account.me()
+  live flagged = await Server.flags.by_shipment()
 
   // A hold that someone else records shows up here without a reload.
   task live { await Server.follow_changes() }
@@ -18,6 +20,9 @@ pub view Shell(children: view()) in Layout {
       <nav>
         <a href="/" aria-current={current("")}><Icon name={icons.layout_grid}/>"Yard"</a>
         <a href="/animals" aria-current={current("animals")}><Icon name={icons.tag}/>"Animals"</a>
+        <a href="/shipments" aria-current={current("shipments")}>
+          <Icon name={icons.truck}/>"Shipments"
+        </a>
         <a href="/settings" aria-current={current("settings")}>
           <Icon name={icons.settings}/>"Setup"
         </a>
@@ -30,9 +35,29 @@ pub view Shell(children: view()) in Layout {
         <button class="ghost small" on.click={Server.sign_out("/")}>"Sign out"</button>
       </div>
     </header>
-    <main class="flow">children()</main>
+    <main class="flow">
+      if not @flagged.is_empty() and current("shipments") is none {
+        <FlagBanner flagged={@flagged}/>
+      }
+      children()
+    </main>
   </div>
   <toasts.ToastList/>
+}
+
+// Meat that was shipped too early has to be stopped quickly, so every screen says so.
+view FlagBanner(flagged: Map<Text, Int>) {
+  <div class="alert danger flag-banner" role="alert">
+    <Icon name={icons.flag}/>
+    <strong>
+      "{flagged.values().sum().with_noun("shipped animal is", "shipped animals are")} flagged."
+    </strong>
+    if flagged.keys() is [only] {
+      <a href="/shipments/{only}">"See the shipment"</a>
+    } else {
+      <a href="/shipments">"See the {flagged.size} shipments"</a>
+    }
+  </div>
 }
 
 fn current(section: Str) -> Literal? {

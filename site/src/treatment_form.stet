@@ -7,7 +7,7 @@ import ../../share/tags
 import ../../src/herd
 import ../../src/pens { ListedPen }
 import ../../src/treatment { WaitDays }
-import ../../src/treatments { KnownMedicine, NewTreatment, Subject }
+import ../../src/treatments { KnownMedicine, NewTreatment, Preview, Subject }
 import ./form_parts { DateField, FormButtons, NoteField, PenField }
 import ./words
 
@@ -151,14 +151,24 @@ view Outlook(date: time.Date, subject: Subject, wait_days: WaitDays, today: time
   live answer = Server.treatments.preview(date, subject, wait_days)
 
   if @answer is some(some(preview)) {
-    <p class="alert outlook" role="status">
-      if preview.tags.is_empty() {
-        "The records have no animals in that pen on that day. If a move into it is entered later, those animals will be held."
-      } else if preview.clear_on <= today {
-        "That wait was over on {locale.date(preview.clear_on)}, so it holds nothing now."
-      } else {
-        "Holds {words.animals(preview.tags.size)} until {locale.date(preview.clear_on)}: {tags.summary(preview.tags)}."
-      }
-    </p>
+    <p class="alert" role="status">{what_it_holds(preview, today)}</p>
+    if not preview.flagged_tags.is_empty() {
+      <p class="alert danger" role="status">
+        "Flags {preview.flagged_tags.size.with_noun("animal that was", "animals that were")} shipped before this wait was over: {tags.summary(preview.flagged_tags)}."
+      </p>
+    }
   }
+}
+
+fn what_it_holds(preview: Preview, today: time.Date) -> Text {
+  (held, clear_on) = (preview.held_tags, locale.date(preview.clear_on))
+  if preview.clear_on <= today {
+    return "That wait was over on {clear_on}, so it holds nothing now."
+  }
+
+  if held.is_empty() {
+    return "By the records so far, this holds no animal that's on the yard. A move that's entered later may change that."
+  }
+
+  "Holds {words.animals(held.size)} until {clear_on}: {tags.summary(held)}."
 }

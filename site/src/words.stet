@@ -24,7 +24,11 @@ pub fn reason(hold: Hold) -> Text {
   }
 }
 
+pub fn days_between(from: time.Date, to: time.Date) -> Int {
+  Int(to.day_number()) - from.day_number()
+}
+
 pub fn days_away(date: time.Date, today: time.Date) -> Text {
-  count = Int(date.day_number()) - today.day_number()
+  count = days_between(today, date)
   if count == 1 { "tomorrow" } else { "in {days(count)}" }
 }

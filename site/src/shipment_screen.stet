@@ -1,0 +1,100 @@
+// One load: any flags on it, and then a sheet of its animals, which can be printed for the driver.
+import fields
+import locale
+import time
+import extra/data_table
+import ../../share/tags { most_at_once }
+import ../../src/flags { Flag }
+import ../../src/shipments { ShippedAnimal }
+import ./shell { Shell }
+import ./shipments_screen { ShipmentBadge }
+import ./words
+
+view ShipmentScreen(id: Text) at "/shipments/{id}" in Shell {
+  live shipment = await Server.shipments.one(id)
+  live summary = @shipment.summary
+  live flagged = @shipment.animals.filter(animal => not animal.flags.is_empty())
+
+  <title>"Shipment to {@summary.destination}"</title>
+  <header>
+    <hgroup>
+      <h1>"To {@summary.destination}"</h1>
+      <p>
+        "{words.animals(@summary.head_count)}, shipped {locale.date(@summary.date)} by {@summary.author}"
+        if not @shipment.note.is_blank() { " · {@shipment.note}" }
+      </p>
+    </hgroup>
+    <ShipmentBadge shipment={@summary}/>
+    <button class="screen-only" on.click={Window.print()}>"Print"</button>
+  </header>
+  if not @flagged.is_empty() {
+    <section>
+      <h2>"Shipped before the wait was over"</h2>
+      <ul class="list flags">
+        for animal in @flagged { <FlaggedRow animal={animal} shipped_on={@summary.date}/> }
+      </ul>
+    </section>
+  }
+  <section><h2>"On this load"</h2><LoadSheet animals={@shipment.animals}/></section>
+}
+
+view FlaggedRow(animal: ShippedAnimal, shipped_on: time.Date) {
+  <li>
+    <span class="tag">{animal.tag}</span>
+    <div>
+      for flag in animal.flags key flag.hold.treatment_id {
+        <p>
+          <strong>
+            "{words.days(words.days_between(shipped_on, flag.hold.clear_on))} early. "
+          </strong>
+          "{words.reason(flag.hold)}."
+          <small>{lateness(flag)}</small>
+        </p>
+      }
+    </div>
+  </li>
+}
+
+fn lateness(flag: Flag) -> Text {
+  match flag.late_record {
+    :treatment(author, entered_at) =>
+      "{author} entered the treatment after the load had gone, on {locale.date_time(entered_at)}."
+    :whereabouts => "A move or a correction, entered after the load had gone, put it in that pen."
+  }
+}
+
+data SheetRow { animal: ShippedAnimal }
+
+SheetRow is fields.Fields
+
+const columns: List<data_table.Column> = [
+  data_table.column("animal.tag", "Tag"),
+  data_table.column("animal.pen", "From pen"),
+  data_table.column("animal.clear_on", "Clear date"),
+  data_table.column("status", "When shipped", has_data: false),
+]
+
+view LoadSheet(animals: List<ShippedAnimal>) {
+  live rows = animals.map(animal => SheetRow { animal })
+  var query = data_table.Query { page_size: most_at_once }  // A whole load fits on one page.
+  live table = data_table.table(@rows, row => row.animal.id, columns, @query, on.query: @query = value)
+
+  <data_table.Table
+    table={@table}
+    label="Animals on this load"
+    cards={false}
+    empty="No animals are on this load."
+  >
+    view cell(row, field) {
+      match field {
+        "animal.tag" => <span class="tag">{row.animal.tag}</span>
+        "animal.clear_on" if row.animal.clear_on is none => <span class="muted">
+          "No treatments"
+        </span>
+        "status" if row.animal.flags.is_empty() => <span class="badge success">"Clear"</span>
+        "status" => <span class="badge danger">"Flagged"</span>
+        else => "{@table.cell_text(row, field)}"
+      }
+    }
+  </data_table.Table>
+}

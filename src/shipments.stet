@@ -1,0 +1,79 @@
+// The loads that have gone, as the records stand now.
+import calls
+import time
+import extra/text_order
+import server/backend { User }
+import ./account
+import ./animal { Animal }
+import ./clearance
+import ./days
+import ./entry { Entry }
+import ./flags
+import ./flags { Flag }
+import ./state { State }
+
+pub data ListedShipment {
+  key id: Text,
+  date: time.Date,
+  destination: Text,
+  head_count: Int,
+  flagged_count: Int,
+  author: Text,
+}
+
+// Newest first.
+export query list(_: User, db: State) -> List<ListedShipment> {
+  db.log
+    .all_by(it => it.shipped_on)
+    .reversed()
+    .keys()
+    .filter_map(id => listed(db, id, db.entry(id)))
+}
+
+fn listed(db: State, id: Text, entry: Entry) -> ListedShipment? {
+  :shipped(destination) = entry.event else return none
+  animals = on_load(db, id, entry)
+  ListedShipment {
+    id,
+    date: days.date(entry.day),
+    destination,
+    head_count: animals.size,
+    flagged_count: animals.count(
+      ((animal_id, it)) => not clearance.flags(db.treatments, animal_id, it).is_empty()
+    ),
+    author: account.name_of(db, entry.author_id),
+  }
+}
+
+fn on_load(db: State, id: Text, entry: Entry) -> List<(Text, Animal)> {
+  db.animals.get_all(entry.animal_ids).filter(((_, animal)) => animal.shipment_id() == id)
+}
+
+pub data ShippedAnimal {
+  key id: Text,
+  tag: Text,
+  pen: Text,
+  clear_on: time.Date?,
+  flags: List<Flag>,
+}
+
+pub data Shipment { summary: ListedShipment, note: Text, animals: List<ShippedAnimal> }
+
+export query one(_: User, db: State, id: Text) -> Shipment {
+  missing = calls.not_found("There's no such shipment.")
+  entry = db.log.get(id) else fail missing
+  summary = listed(db, id, entry) else fail missing
+  var animals = on_load(db, id, entry).map(((animal_id, animal)) => shipped(db, animal_id, animal))
+  text_order.sort_by(edit animals, it => it.tag)
+  Shipment { summary, note: entry.note, animals }
+}
+
+fn shipped(db: State, id: Text, animal: Animal) -> ShippedAnimal {
+  ShippedAnimal {
+    id,
+    tag: animal.tag,
+    pen: db.pen_name(animal.last_pen()),
+    clear_on: clearance.clear_date(db.treatments, id, animal).map(day => days.date(day)),
+    flags: flags.of_animal(db, id, animal),
+  }
+}
