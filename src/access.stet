@@ -1,6 +1,10 @@
-// Who may do what. Only invited people have accounts, and all of them may read the yard's records.
+// Who may do what. Only invited people have accounts, and all of them may read the yard's records,
+// apart from what a follow-up says.
 import calls
+import server/backend { User }
+import server/private_rows
 import ../share/jobs { Job }
+import ./follow_up { FollowUp }
 import ./roles
 import ./roles { Role }
 
@@ -35,4 +39,11 @@ pub fn permit(rank: Int, job: Job) {
   claim succeeds == may(rank, job)
 
   if not may(rank, job) { fail calls.forbidden(refusal(job)) }
+}
+
+pub fn follow_up_action(user: User, saved: FollowUp) -> Text? {
+  claim if result is not none { roles.with_rank(user.role) != :hand }
+
+  if not may(user.role, :follow_up) { return none }
+  Text(try saved.action.read(private_rows.read_as(saved.action.owner)))
 }

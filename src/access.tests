@@ -1,7 +1,10 @@
+import calls { Seen }
 import server/access_test { Customer }
 import server/scenarios { anonymous }
 import server/two_worlds
 import ./account { joined, signed_in }
+import ./crew { stocked_yard }
+import ./follow_ups
 import ./main { play }
 import ./people { invited }
 
@@ -27,16 +30,33 @@ test "only an owner can tell what a member's email address is" with scenarios {
   })
 }
 
+test "a hand can't tell what a follow-up says" with scenarios {
+  set_time_limit(5m)
+  two_worlds.run(play, worlds => {
+    yard = stocked_yard()
+    load = yard.ship("101")
+    _ = yard.treat(0, "101", 18)
+    seen = Seen.of(yard.shipper.send(Server.follow_ups.of_shipment(load)).open_causes)
+    _ = worlds.secretly_either(
+      owner: yard.shipper,
+      outsiders: [copy yard.hand, anonymous()],
+      () => yard.shipper.post_call(Server.follow_ups.add(load, seen, "Recalled")),
+      () => yard.shipper.post_call(Server.follow_ups.add(load, seen, "Already sold")),
+    )
+  })
+}
+
 // Each role's list says what it may use, so that a route that's added later is refused too.
 const for_everyone = """
   /_calls/account/* /_calls/reset/* /_calls/session /_calls/sign_out
   /_calls/calendar/today /_calls/calendar/zones /_calls/pens/list /_calls/herd/*
   /_calls/treatments/preview /_calls/treatments/medicines /_calls/shipments/* /_calls/flags/*
+  /_calls/follow_ups/of_shipment
   """
 
 const for_hands = "/_calls/pens/* /_calls/arrivals/* /_calls/moves/*"
-const for_vets = "/_calls/treatments/*"
-const for_shippers = "/_calls/shipping/*"
+const for_vets = "/_calls/treatments/* /_calls/follow_ups/*"
+const for_shippers = "/_calls/shipping/* /_calls/follow_ups/*"
 
 fn all_but(allowed: Str) -> Text { "/_calls/* except {for_everyone} {allowed}" }
 

@@ -6,6 +6,7 @@ import ./account_mail
 import ./arrivals
 import ./calendar
 import ./flags
+import ./follow_ups
 import ./herd
 import ./moves
 import ./pens
@@ -29,6 +30,7 @@ pub fn add(edit router: backend.Router) {
   arrivals.add_routes(edit router)
   calendar.add_routes(edit router)
   flags.add_routes(edit router)
+  follow_ups.add_routes(edit router)
   herd.add_routes(edit router)
   moves.add_routes(edit router)
   pens.add_routes(edit router)

@@ -9,7 +9,7 @@ pub State is saved_state.Stored {
 
   fn rules(before: State, after: State, edit tx: saved_state.Tx) {
     // A new table won't compile until it's listed here.
-    State { names, pens, animals, treatments, log, time_zone } = after
+    State { names, pens, animals, treatments, log, follow_ups, time_zone } = after
 
     only_own_name = names.all_changes(before.names, (member_id, _, _) => member_id == tx.user_id)
     tx.guard_rule(
@@ -61,6 +61,14 @@ pub State is saved_state.Stored {
       vet_keeps_treatments,
     )
     proved require kept_treatments
+
+    follow_ups_stay = follow_ups.all_changes(before.follow_ups, (_, old_row, new_row) => {
+      access.may(tx.role, :follow_up) and old_row is none and new_row?.author_id == tx.user_id
+    })
+
+    kept_follow_ups =
+      tx.keeps_rule("a follow-up is signed, never by a hand, and never changed", follow_ups_stay)
+    proved require kept_follow_ups
 
     today = after.today(tx.now)
     has_happened = log.all_new_values(before.log, entry => entry.day, day => day <= today)

@@ -18,6 +18,7 @@ pub data ListedShipment {
   destination: Text,
   head_count: Int,
   flagged_count: Int,
+  needs_follow_up: Bool,
   author: Text,
 }
 
@@ -32,21 +33,18 @@ export query list(_: User, db: State) -> List<ListedShipment> {
 
 fn listed(db: State, id: Text, entry: Entry) -> ListedShipment? {
   :shipped(destination) = entry.event else return none
-  animals = on_load(db, id, entry)
+  animals = db.on_load(id)
+  flagged_count =
+    animals.count(((animal_id, it)) => not clearance.flags(db.treatments, animal_id, it).is_empty())
   ListedShipment {
     id,
     date: days.date(entry.day),
     destination,
     head_count: animals.size,
-    flagged_count: animals.count(
-      ((animal_id, it)) => not clearance.flags(db.treatments, animal_id, it).is_empty()
-    ),
+    flagged_count,
+    needs_follow_up: flagged_count > 0 and not flags.open_causes(db, id).is_empty(),
     author: account.name_of(db, entry.author_id),
   }
-}
-
-fn on_load(db: State, id: Text, entry: Entry) -> List<(Text, Animal)> {
-  db.animals.get_all(entry.animal_ids).filter(((_, animal)) => animal.shipment_id() == id)
 }
 
 pub data ShippedAnimal {
@@ -63,7 +61,7 @@ export query one(_: User, db: State, id: Text) -> Shipment {
   missing = calls.not_found("There's no such shipment.")
   entry = db.log.get(id) else fail missing
   summary = listed(db, id, entry) else fail missing
-  var animals = on_load(db, id, entry).map(((animal_id, animal)) => shipped(db, animal_id, animal))
+  var animals = db.on_load(id).map(((animal_id, animal)) => shipped(db, animal_id, animal))
   text_order.sort_by(edit animals, it => it.tag)
   Shipment { summary, note: entry.note, animals }
 }

@@ -13,6 +13,7 @@ import ./clearance { Treatments }
 import ./days
 import ./days { Day }
 import ./entry { Entry, EntryIndexes, Event, Note }
+import ./follow_up { FollowUp }
 import ./roles { Role }
 
 // A form shows the message that follows each `where`.
@@ -52,6 +53,7 @@ pub type State {
   pub animals: store.Table<Text, Animal, store.InMemory, AnimalIndexes> = store.Table(),
   pub treatments: Treatments = store.Table(),
   pub log: store.Table<Text, Entry, store.InMemory, EntryIndexes> = store.Table(),
+  pub follow_ups: store.Table<(Text, Text), FollowUp> = store.Table(),  // under their shipment's id
   pub time_zone: Text = "America/Chicago",
 }
 
@@ -64,6 +66,12 @@ pub fn State.pen_name(self, id: Str) -> Text {
 }
 
 pub fn State.entry(self, id: Str) -> Entry { @log.get(id) else panic("an entry is never removed") }
+
+// The animals that left in this shipment, with their ids.
+pub fn State.on_load(self, shipment_id: Str) -> List<(Text, Animal)> {
+  entry = @log.get(shipment_id) else return []
+  @animals.get_all(entry.animal_ids).filter(((_, animal)) => animal.shipment_id() == shipment_id)
+}
 
 // Signs an entry and adds it to the log. Returns its id.
 pub fn State.add_entry(

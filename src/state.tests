@@ -1,5 +1,6 @@
 // These tests break each rule on purpose. The mutations never do, so nothing else would notice if a
 // rule were weakened or removed.
+import server/private_rows { Private }
 import ./animal { Departure, move }
 import ./clearance { dose }
 import ./treatment { Target, Treatment }
@@ -19,6 +20,7 @@ fn sample_state() -> State {
   })
 
   sample.log.insert("first", entry_about("101"))
+  sample.follow_ups.insert(("first", "1"), follow_up_by("bo"))
   treat(edit sample, old_dose)
   sample
 }
@@ -151,4 +153,18 @@ test "an animal ships once, on a day when nothing holds it" {
 
     db.log.insert("second", entry_about("gone"))
   }) == rule
+}
+
+fn follow_up_by(author_id: Str) -> FollowUp {
+  FollowUp { causes: [], action: Private(author_id, "Called"), author_id, entered_at: now }
+}
+
+test "a follow-up is signed, never by a hand, and never changed" {
+  expect broken_rule(:vet, db => db.follow_ups.put(("first", "2"), follow_up_by("ann"))) is none
+  expect broken_rule(:hand, db => db.follow_ups.put(("first", "2"), follow_up_by("ann")))
+    is not none
+  expect broken_rule(:vet, db => db.follow_ups.put(("first", "2"), follow_up_by("bo"))) is not none
+  expect broken_rule(:owner, db => db.follow_ups.put(("first", "1"), follow_up_by("ann")))
+    is not none
+  expect broken_rule(:owner, db => db.follow_ups.remove(("first", "1"))) is not none
 }

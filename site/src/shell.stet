@@ -9,7 +9,7 @@ import ../../src/flags
 
 pub view Shell(children: view()) in Layout {
   live me = await Server.account.me()
-  live flagged = await Server.flags.by_shipment()
+  live flagged = await Server.flags.open_by_shipment()
 
   // A hold that someone else records shows up here without a reload.
   task live { await Server.follow_changes() }
@@ -45,7 +45,8 @@ pub view Shell(children: view()) in Layout {
   <toasts.ToastList/>
 }
 
-// Meat that was shipped too early has to be stopped quickly, so every screen says so.
+// Meat that was shipped too early has to be stopped quickly, so every screen says so until
+// someone has followed it up.
 view FlagBanner(flagged: Map<Text, Int>) {
   <div class="alert danger flag-banner" role="alert">
     <Icon name={icons.flag}/>

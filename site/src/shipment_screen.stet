@@ -6,12 +6,17 @@ import extra/data_table
 import ../../share/tags { most_at_once }
 import ../../src/flags { Flag }
 import ../../src/shipments { ShippedAnimal }
+import ./follow_up_panel { FollowUpPanel }
 import ./shell { Shell }
 import ./shipments_screen { ShipmentBadge }
 import ./words
+import ../../src/follow_ups
+import ../../src/account
 
 view ShipmentScreen(id: Text) at "/shipments/{id}" in Shell {
   live shipment = await Server.shipments.one(id)
+  live history = await Server.follow_ups.of_shipment(id)
+  live me = await Server.account.me()
   live summary = @shipment.summary
   live flagged = @shipment.animals.filter(animal => not animal.flags.is_empty())
 
@@ -27,18 +32,27 @@ view ShipmentScreen(id: Text) at "/shipments/{id}" in Shell {
     <ShipmentBadge shipment={@summary}/>
     <button class="screen-only" on.click={Window.print()}>"Print"</button>
   </header>
-  if not @flagged.is_empty() {
-    <section>
-      <h2>"Shipped before the wait was over"</h2>
-      <ul class="list flags">
-        for animal in @flagged { <FlaggedRow animal={animal} shipped_on={@summary.date}/> }
-      </ul>
-    </section>
+  if not @flagged.is_empty() or not @history.done.is_empty() {
+    <div class="columns">
+      <section class="wide">
+        <h2>"Shipped before the wait was over"</h2>
+        if @flagged.is_empty() {
+          <p class="muted">"None, now that the records have been corrected."</p>
+        }
+        <ul class="list flags">
+          for animal in @flagged {
+            is_open = @history.open_causes.any(cause => cause.animal_id == animal.id)
+            <FlaggedRow animal={animal} shipped_on={@summary.date} is_open={is_open}/>
+          }
+        </ul>
+      </section>
+      <FollowUpPanel shipment_id={id} history={@history} may_add={@me.jobs.has(:follow_up)}/>
+    </div>
   }
   <section><h2>"On this load"</h2><LoadSheet animals={@shipment.animals}/></section>
 }
 
-view FlaggedRow(animal: ShippedAnimal, shipped_on: time.Date) {
+view FlaggedRow(animal: ShippedAnimal, shipped_on: time.Date, is_open: Bool) {
   <li>
     <span class="tag">{animal.tag}</span>
     <div>
@@ -52,6 +66,7 @@ view FlaggedRow(animal: ShippedAnimal, shipped_on: time.Date) {
         </p>
       }
     </div>
+    if is_open { <span class="badge danger">"To follow up"</span> }
   </li>
 }
 
@@ -77,7 +92,8 @@ const columns: List<data_table.Column> = [
 view LoadSheet(animals: List<ShippedAnimal>) {
   live rows = animals.map(animal => SheetRow { animal })
   var query = data_table.Query { page_size: most_at_once }  // A whole load fits on one page.
-  live table = data_table.table(@rows, row => row.animal.id, columns, @query, on.query: @query = value)
+  live table =
+    data_table.table(@rows, row => row.animal.id, columns, @query, on.query: @query = value)
 
   <data_table.Table
     table={@table}

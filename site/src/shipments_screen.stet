@@ -6,7 +6,7 @@ import ../../src/account
 import ../../src/shipments { ListedShipment }
 import ./shell { Shell }
 
-type Verdict = clear | flagged
+type Verdict = flagged | followed_up | clear
 
 data ShipmentRow { shipment: ListedShipment, verdict: Verdict }
 
@@ -21,15 +21,17 @@ const columns: List<data_table.Column> = [
     "verdict",
     "Status",
     options: [
-      FilterOption { value: "clear", label: "Clear" },
       FilterOption { value: "flagged", label: "Flagged" },
+      FilterOption { value: "followed_up", label: "Followed up" },
+      FilterOption { value: "clear", label: "Clear" },
     ],
     cell_class: "card-top",
   ),
 ]
 
 fn verdict(shipment: ListedShipment) -> Verdict {
-  if shipment.flagged_count > 0 { :flagged } else { :clear }
+  if shipment.needs_follow_up { return :flagged }
+  if shipment.flagged_count > 0 { :followed_up } else { :clear }
 }
 
 view ShipmentsScreen() at "/shipments" in Shell {
@@ -62,5 +64,8 @@ pub view ShipmentBadge(shipment: ListedShipment) {
   match verdict(shipment) {
     :clear => <span class="badge success">"Clear"</span>
     :flagged => <span class="badge danger">"{shipment.flagged_count} flagged"</span>
+    :followed_up => <span class="badge warning">
+      "{shipment.flagged_count} flagged, followed up"
+    </span>
   }
 }

@@ -1,0 +1,55 @@
+// Writing down what was done about a flagged shipment, and reading it back.
+import calls { Seen }
+import server/backend { Tx, User }
+import server/private_rows { Private }
+import ./access
+import ./account
+import ./flags
+import ./follow_up { Action, Cause, FollowUp }
+import ./state { State }
+
+// `action` is none for someone who may not read it.
+pub data ShownFollowUp { key id: Text, author: Text, entered_at: Moment, action: Text? }
+
+// `open_causes` are the flags that nobody has followed up yet.
+pub data FollowUps { done: List<ShownFollowUp>, open_causes: List<Cause> }
+
+export query of_shipment(user: User, db: State, shipment_id: Text) -> FollowUps {
+  done = db.follow_ups.all().under(shipment_id).map(row => {
+    saved = row.value()
+    ShownFollowUp {
+      id: row.key().1,
+      author: account.name_of(db, saved.author_id),
+      entered_at: saved.entered_at,
+      action: access.follow_up_action(user, saved),
+    }
+  })
+
+  FollowUps { done, open_causes: flags.open_causes(db, shipment_id) }
+}
+
+// This covers only the flags that its author saw, and is refused if others have come since.
+export mutation add(
+  edit db: State,
+  edit tx: Tx,
+  shipment_id: Text,
+  seen: Seen<List<Cause>>,
+  action: Action,
+) {
+  access.permit(tx.role, :follow_up)
+  if db.log.get(shipment_id)?.event is not some(:shipped(_)) {
+    fail calls.not_found("There's no such shipment.")
+  }
+
+  causes = flags.open_causes(db, shipment_id)
+  seen.check_unchanged(
+    causes,
+    message: "The flags have changed since you looked. Read them, and then save again.",
+  )
+  db.follow_ups.insert((shipment_id, tx.new_id()), FollowUp {
+    causes,
+    action: Private(tx.user_id, action),
+    author_id: tx.user_id,
+    entered_at: tx.now,
+  })
+}
