@@ -3,9 +3,17 @@
 /* The build works out the page's colors from this one. `stet doc PAGE-PARTS.look` has the other settings, and the classes. */
 @palette { color: #8a4b24; gray: warm }
 
-:root { --font-heading: "Iowan Old Style", "Palatino Linotype", Georgia, serif }
+:root {
+  --font-heading: "Iowan Old Style", "Palatino Linotype", Georgia, serif;
+  --font-size: 15px;
+  --clear: light-dark(#4c8a55, #6fb57a);
+  --held: light-dark(#e08a1e, #f0a548);
+}
 
+.columns { --column-width: 17rem }
+.list small { white-space: normal }
 .form-card { max-width: 42rem }
+form p.alert { max-width: none; margin: 0 }
 .whoami { display: grid; min-width: 0; margin-inline-end: auto; color: inherit; line-height: 1.25; text-decoration: none }
 
 .doorway { display: grid; gap: 1.5rem; align-content: center; width: min(24rem, 100% - 2rem); min-height: 90dvh; margin-inline: auto }
@@ -39,8 +47,7 @@ fieldset[name=code] { display: contents }
 .tiles label:has(:checked) { border-color: var(--primary); background: var(--accent) }
 
 .choices { display: flex; flex-wrap: wrap; gap: .5rem 1.5rem }
-.reason { margin: 0 }
-.reason + .reason { margin-top: .25rem }
+.reason { margin-block: .3rem }
 
 .tag-list { display: flex; flex-wrap: wrap; gap: .375rem }
 .tag.blocked { background: var(--destructive); color: var(--background) }
@@ -53,3 +60,18 @@ fieldset[name=code] { display: contents }
 .flags small { display: block; color: var(--muted-foreground) }
 
 @media print { .screen-only { display: none } }
+
+.steps { display: grid; gap: .5rem; padding-inline-start: 1.25rem; list-style: decimal }
+
+.pens { display: grid; grid-template-columns: repeat(auto-fill, minmax(11.5rem, 1fr)); gap: .75rem; padding: 0; list-style: none }
+.pen { position: relative; display: grid; grid-template-columns: 1fr auto; gap: .5rem; align-items: baseline; margin: 0; padding: .9rem }
+.pen:hover { border-color: var(--primary) }
+.pen h3 { overflow-wrap: anywhere }
+.pen h3 a { color: inherit; text-decoration: none }
+.pen h3 a::after { content: ""; position: absolute; inset: 0 }
+.pen p, .pen .move-link { margin: 0; font-size: .875em }
+.pen .move-link { position: relative; justify-self: end; margin: -.6rem; padding: .6rem }
+.share { display: flex; grid-column: 1 / -1; gap: 2px; height: .6rem; overflow: hidden; border-radius: 1rem; background: var(--muted) }
+.share span { min-width: .4rem }
+.share-clear { background: var(--clear) }
+.share-held { background: var(--held) }

@@ -17,7 +17,7 @@ test "a hand moves a whole pen but one, and another animal by its tag" {
     tab.type("To pen", yard.pen("Hospital"))
     tab.click("The whole pen (3 animals)")
     tab.click(test_tabs.role(:checkbox, "102"))
-    tab.type("Which animals", "202")
+    tab.type("Animals that moved", "202")
     tab.click(test_tabs.role(:option, "202 Pen 2"))
     tab.click("Record move")
     expect tab.is_visible("The move of 3 animals is recorded.")

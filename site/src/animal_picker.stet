@@ -19,11 +19,22 @@ pub view AnimalPicker(
   live in_pen = Server.herd.in_pen(@pen_id, date)
 
   <div class="stack">
+    <label>
+      "From pen"
+      <select value={edit @pen_id}>
+        <option value="">"Choose a pen"</option>
+        for pen in yard_pens { <option value={pen.id}>{pen.name}</option> }
+      </select>
+    </label>
+    if not @pen_id.is_empty() and @in_pen is some(animals) {
+      <PenTiles animals={animals} chosen={edit @chosen}/>
+    }
+    // This is below the tiles, so that they stay put while it fills.
     <div class="picker-field">
-      <label for="chosen-animals">"Which animals"</label>
+      <label for="chosen-animals">"Animals that moved"</label>
       <MultiSelect
         id="chosen-animals"
-        placeholder="Type a tag"
+        placeholder="Or type a tag from any pen"
         no_options="No tag matches."
         chosen={@chosen}
         options={@matches.map(found => found.map(choice => option(choice)))}
@@ -33,16 +44,6 @@ pub view AnimalPicker(
         view row(offered) { <MatchRow offered={offered} matches={@matches else []}/> }
       </MultiSelect>
     </div>
-    <label>
-      "Or pick them from a pen"
-      <select value={edit @pen_id}>
-        <option value="">"Choose a pen"</option>
-        for pen in yard_pens { <option value={pen.id}>{pen.name}</option> }
-      </select>
-    </label>
-    if not @pen_id.is_empty() and @in_pen is some(animals) {
-      <PenTiles animals={animals} chosen={edit @chosen}/>
-    }
   </div>
 }
 

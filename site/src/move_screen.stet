@@ -35,20 +35,18 @@ view MoveScreen(animal: Text? = none, from: Text = "") at "/moves/new" in Shell 
 
   // allow(unchecked-edit): This only adds a record, and suggests its date.
   <form class="card form-card" on.submit={save(form)}>
-    <div class="pair">
-      <DateField label="Moved on" initial={@today} today={@today} on.pick={@picked_date = value}/>
-      <PenField label="To pen" choices={@yard_pens}/>
-    </div>
-    <label>
-      <input type="checkbox" name="is_visit"/>
-      "Only a visit: they left that pen again the same day"
-    </label>
+    <DateField label="Moved on" initial={@today} today={@today} on.pick={@picked_date = value}/>
     <AnimalPicker
       chosen={edit @chosen}
       yard_pens={@yard_pens}
       first_pen_id={from}
       date={@picked_date else @today}
     />
+    <PenField label="To pen" choices={@yard_pens}/>
+    <label>
+      <input type="checkbox" name="is_visit"/>
+      "Only a visit: they left that pen again the same day"
+    </label>
     <NoteField hint="Why they were moved"/>
     <FormButtons save="Record move"/>
   </form>

@@ -104,9 +104,7 @@ view LoadSheet(animals: List<ShippedAnimal>) {
     view cell(row, field) {
       match field {
         "animal.tag" => <span class="tag">{row.animal.tag}</span>
-        "animal.clear_on" if row.animal.clear_on is none => <span class="muted">
-          "No treatments"
-        </span>
+        "animal.clear_on" => "{row.animal.clear_on.map(date => locale.date(date)) else "No treatments"}"
         "status" if row.animal.flags.is_empty() => <span class="badge success">"Clear"</span>
         "status" => <span class="badge danger">"Flagged"</span>
         else => "{@table.cell_text(row, field)}"

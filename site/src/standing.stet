@@ -1,4 +1,5 @@
 // Where an animal stands today. This only decides what's shown: the server checks each shipment.
+import icons { Icon }
 import time
 import ../../src/herd { ListedAnimal }
 import ../../src/holds { Hold }
@@ -15,7 +16,7 @@ pub fn current_holds(holds: [Hold], today: time.Date) -> List<Hold> {
 
 pub view StatusBadge(status: Status) {
   match status {
-    :clear => <span class="badge success">"Clear"</span>
-    :held => <span class="badge warning">"Held"</span>
+    :clear => <span class="badge success"><Icon name={icons.check}/>"Clear"</span>
+    :held => <span class="badge warning"><Icon name={icons.hourglass}/>"Held"</span>
   }
 }
