@@ -75,3 +75,5 @@ fieldset[name=code] { display: contents }
 .share span { min-width: .4rem }
 .share-clear { background: var(--clear) }
 .share-held { background: var(--held) }
+
+.headline { display: grid; padding-block: .3rem; overflow-wrap: anywhere }

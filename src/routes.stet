@@ -8,6 +8,7 @@ import ./calendar
 import ./flags
 import ./follow_ups
 import ./herd
+import ./logbook
 import ./moves
 import ./pens
 import ./people
@@ -32,6 +33,7 @@ pub fn add(edit router: backend.Router) {
   flags.add_routes(edit router)
   follow_ups.add_routes(edit router)
   herd.add_routes(edit router)
+  logbook.add_routes(edit router)
   moves.add_routes(edit router)
   pens.add_routes(edit router)
   people.add_routes(edit router)

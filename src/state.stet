@@ -15,6 +15,7 @@ import ./days { Day }
 import ./entry { Entry, EntryIndexes, Event, Note }
 import ./follow_up { FollowUp }
 import ./roles { Role }
+import ./treatment { Treatment }
 
 // A form shows the message that follows each `where`.
 pub type UserName = Text
@@ -66,6 +67,10 @@ pub fn State.pen_name(self, id: Str) -> Text {
 }
 
 pub fn State.entry(self, id: Str) -> Entry { @log.get(id) else panic("an entry is never removed") }
+
+pub fn State.treatment(self, id: Str) -> Treatment {
+  @treatments.get(id) else panic("a treatment is never removed")
+}
 
 // The animals that left in this shipment, with their ids.
 pub fn State.on_load(self, shipment_id: Str) -> List<(Text, Animal)> {

@@ -3,7 +3,7 @@
 import server/private_rows { Private }
 import ./animal { Departure, move }
 import ./clearance { dose }
-import ./treatment { Target, Treatment }
+import ./treatment { Target }
 
 const old_dose = dose(10, :pen("north"), 10)
 

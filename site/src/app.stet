@@ -6,6 +6,7 @@ import ./layout { Doorway, Layout }
 import ./account_screen
 import ./animals_screen
 import ./arrival_screen
+import ./log_screen
 import ./move_screen
 import ./new_treatment_screen
 import ./people_screen

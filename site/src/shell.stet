@@ -23,6 +23,7 @@ pub view Shell(children: view()) in Layout {
         <a href="/shipments" aria-current={current("shipments")}>
           <Icon name={icons.truck}/>"Shipments"
         </a>
+        <a href="/log" aria-current={current("log")}><Icon name={icons.book_open}/>"Log"</a>
         <a href="/settings" aria-current={current("settings")}>
           <Icon name={icons.settings}/>"Setup"
         </a>

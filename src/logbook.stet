@@ -1,0 +1,93 @@
+// The log in words: all of it, or one animal's part.
+import text_search
+import time
+import extra/data_table { Query, ServerPage }
+import extra/text_order
+import server/backend { User }
+import ./account
+import ./days
+import ./entry { Entry, Event }
+import ./state { State }
+import ./treatment { Treatment }
+
+pub type EntryKind = arrival | move | treatment | shipment
+
+// `days_late` is how long after the day itself the entry was made.
+pub data ShownEntry {
+  key id: Text,
+  kind: EntryKind,
+  date: time.Date,
+  headline: Text,
+  tags: List<Text>,
+  note: Text,
+  author: Text,
+  entered_at: Moment,
+  days_late: Int,
+}
+
+// The entries that were made most recently come first.
+export query list(_: User, db: State, query: Query) -> ServerPage<ShownEntry> {
+  (words, kinds) = (query.search_words(), query.filter_values("kind"))
+  var ids = db.log.all().reversed().keys()
+  if not kinds.is_empty() {
+    ids.retain(id => kinds.has(kind_of(db.entry(id).event).name))
+  }
+
+  if not words.is_empty() { ids.retain(id => has_words(db, db.entry(id), id, words)) }
+  page = query.page_of(ids)
+  ServerPage { rows: page.rows.map(id => shown(db, id)), total: page.total, query: page.query }
+}
+
+fn has_words(db: State, entry: Entry, id: Text, words: [Text]) -> Bool {
+  author = account.name_of(db, entry.author_id)
+  text = "{headline(db, id, entry.event)} {tags_of(db, entry).join(" ")} {entry.note} {author}"
+  words.all(word => text_search.contains(text, word))
+}
+
+pub fn shown(db: State, id: Text) -> ShownEntry {
+  entry = db.entry(id)
+  var tags = tags_of(db, entry)
+  text_order.sort_by(edit tags, tag => Text(tag))
+  ShownEntry {
+    id,
+    kind: kind_of(entry.event),
+    date: days.date(entry.day),
+    headline: headline(db, id, entry.event),
+    tags,
+    note: entry.note,
+    author: account.name_of(db, entry.author_id),
+    entered_at: entry.entered_at,
+    days_late: max(0, Int(db.today(entry.entered_at)) - entry.day),
+  }
+}
+
+fn tags_of(db: State, entry: Entry) -> List<Text> {
+  entry.animal_ids.filter_map(id => db.animals.read(id, animal => Text(animal.tag)))
+}
+
+fn kind_of(event: Event) -> EntryKind {
+  match event {
+    :arrived(_) => :arrival
+    :moved(_, _) => :move
+    :treated => :treatment
+    :shipped(_) => :shipment
+  }
+}
+
+fn headline(db: State, id: Text, event: Event) -> Text {
+  match event {
+    :arrived(pen_id) => "Arrived in {db.pen_name(pen_id)}"
+    :moved(pen_id, false) => "Moved to {db.pen_name(pen_id)}"
+    :moved(pen_id, true) => "Visited {db.pen_name(pen_id)}"
+    :treated => dose(db, db.treatment(id))
+    :shipped(destination) => "Shipped to {destination}"
+  }
+}
+
+fn dose(db: State, treatment: Treatment) -> Text {
+  given = "{treatment.medicine}, {treatment.wait_days}-day wait"
+  match treatment.target {
+    :animal(_) => "Treated with {given}"
+    :pen(id) => "Unknown animal in {db.pen_name(id)} treated with {given}"
+  }
+}

@@ -1,0 +1,38 @@
+import test_tabs { css }
+import server/scenarios
+import ./crew { stocked_yard }
+import ./main { play }
+
+with scenarios, test_tabs
+
+test "the log says what happened, to which animals, who wrote it down and how late" {
+  play(() => {
+    yard = stocked_yard()
+    _ = yard.ship("201")
+    yard.move(-1, "Hospital", "103 101", is_visit: true)
+    _ = yard.treat_pen(0, "Hospital", 28)
+    tab = yard.hand.open_tab("/log")
+    expect tab.texts(css(".headline")) == [
+      "Unknown animal in Hospital treated with Nuflor, 28-day wait",
+      "Visited Hospital",
+      "Shipped to Plains Packing",
+      "Arrived in Pen 2",
+      "Arrived in Pen 1",
+    ]
+
+    expect tab.texts(css(".entry-tags"))[..3] == ["Tag unreadable", "101, 103", "201"]
+    expect tab.texts(css(".signature"))[..3]
+      == ["Vera, 1 day later", "Hank, 2 days later", "Sam, same day"]
+  })
+}
+
+test "the log can be searched by tag and filtered by kind, a page at a time" {
+  play(() => {
+    yard = stocked_yard()
+    yard.move(1, "Hospital", "202")
+    tab = yard.vet.open_tab("/log?search=202")
+    expect tab.texts(css(".headline")) == ["Moved to Hospital", "Arrived in Pen 2"]
+    tab.visit("/log?filter=kind:arrival&page_size=1&page=2")
+    expect tab.texts(css(".headline")) == ["Arrived in Pen 1"]
+  })
+}
