@@ -77,3 +77,11 @@ fieldset[name=code] { display: contents }
 .share-held { background: var(--held) }
 
 .headline { display: grid; padding-block: .3rem; overflow-wrap: anywhere }
+
+a.tag:hover { background: #f0c52e }
+.verdict { display: grid; gap: .35rem; justify-items: start; padding: 1.1rem 1.25rem }
+.verdict h2 { display: flex; gap: .5rem; align-items: center; font-size: 1.2em }
+.verdict p { max-width: none; margin: 0 }
+.history > li { align-items: baseline }
+.history time { flex: none; width: 6.5rem }
+.history .headline { padding: 0 }

@@ -75,6 +75,26 @@ pub fn Animal.pen_ids(self) -> Set<Text> {
   Set.of([@arrival_pen_id] + @moves.map(move => move.pen_id))
 }
 
+// `last` is none for the stay that's still going on.
+pub data Stay { pen_id: Text, first: Day, last: Day? }
+
+// Where the animal has been, for drawing. Holds go by `was_in`, and a test compares the two.
+pub fn Animal.stays(self) -> List<Stay> {
+  var done = List<Stay>()
+  var current = Stay { pen_id: @arrival_pen_id, first: @arrived_on, last: none }
+  for move in @moves.sorted_by(it => it.day) {
+    if move.is_visit {
+      done.push(Stay { pen_id: move.pen_id, first: move.day, last: move.day })
+    } else {
+      done.push(Stay { ..current, last: move.day })
+      current = Stay { pen_id: move.pen_id, first: move.day, last: none }
+    }
+  }
+
+  done.push(Stay { ..current, last: @departure?.day })
+  done.sorted_by(stay => stay.first)
+}
+
 // Whatever the records say, an animal that's on the yard is in some pen, so it can't slip between
 // two pens' treatments.
 pub proof fn is_always_somewhere(animal: Animal, day: Day) {

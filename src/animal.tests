@@ -59,3 +59,18 @@ test "matches walking the animal through the days" (steps: List<(SmallDay, Small
 
   expect animal.last_pen() == standing_in
 }
+
+test "the stays that are drawn are the ones that holds go by" (
+  steps: List<(SmallDay, SmallPen, Bool)>,
+  has_left: Bool,
+) {
+  moves = steps.map(((day, pen, is_visit)) => move(day, pen.name, is_visit))
+  animal = steer(moves, left_on: if has_left { 16 } else { none })
+  for day in 9..=18 {
+    for pen in SmallPen.all {
+      is_drawn =
+        animal.stays().any(it => it.pen_id == pen.name and it.first <= day <= (it.last else day))
+      expect is_drawn == animal.was_in(pen.name, day)
+    }
+  }
+}

@@ -30,7 +30,7 @@ export query list(_: User, db: State) -> List<ListedAnimal> {
   herd
 }
 
-fn listed(db: State, id: Text, animal: Animal) -> ListedAnimal {
+pub fn listed(db: State, id: Text, animal: Animal) -> ListedAnimal {
   pen_id = animal.last_pen()
   ListedAnimal {
     id,

@@ -114,7 +114,7 @@ view AnimalsScreen(
     }
     view cell(row, field) {
       match field {
-        "tag" => <span class="tag">{row.tag}</span>
+        "tag" => <a class="tag" href="/animals/{row.id}">{row.tag}</a>
         "status" => <StatusBadge status={row.status}/>
         "clear_on" => <ClearDate clear_on={row.clear_on} today={@today}/>
         "reasons" => <Reasons holds={row.holds}/>

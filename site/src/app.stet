@@ -4,6 +4,7 @@ import calls { CallError }
 import site
 import ./layout { Doorway, Layout }
 import ./account_screen
+import ./animal_screen
 import ./animals_screen
 import ./arrival_screen
 import ./log_screen

@@ -54,7 +54,7 @@ view ShipmentScreen(id: Text) at "/shipments/{id}" in Shell {
 
 view FlaggedRow(animal: ShippedAnimal, shipped_on: time.Date, is_open: Bool) {
   <li>
-    <span class="tag">{animal.tag}</span>
+    <a class="tag" href="/animals/{animal.id}">{animal.tag}</a>
     <div>
       for flag in animal.flags key flag.hold.treatment_id {
         <p>
@@ -103,7 +103,7 @@ view LoadSheet(animals: List<ShippedAnimal>) {
   >
     view cell(row, field) {
       match field {
-        "animal.tag" => <span class="tag">{row.animal.tag}</span>
+        "animal.tag" => <a class="tag" href="/animals/{row.animal.id}">{row.animal.tag}</a>
         "animal.clear_on" => "{row.animal.clear_on.map(date => locale.date(date)) else "No treatments"}"
         "status" if row.animal.flags.is_empty() => <span class="badge success">"Clear"</span>
         "status" => <span class="badge danger">"Flagged"</span>

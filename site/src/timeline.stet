@@ -1,0 +1,82 @@
+// An animal's pens and waits on one calendar, which shows at a glance why a pen's treatment holds
+// it.
+import locale
+import time
+import ../../src/dossier { Dossier }
+import ./words
+
+// A bar covers its first and last days.
+data Bar { first: time.Date, last: time.Date }
+
+type Tone = pen | holding | over
+
+data Lane { label: Text, tone: Tone, bars: List<Bar> }
+
+// `present` is today, or the day that the animal left.
+pub view Timeline(dossier: Dossier, present: time.Date) {
+  live lanes = pen_lanes(dossier, present) + wait_lanes(dossier, present)
+  live bars = @lanes.flat_map(lane => lane.bars)
+  live start = @bars.map(bar => bar.first).min() else present
+  live end = max(present, @bars.map(bar => bar.last).max() else present)
+  live day_count = words.days_between(@start, @end) + 1
+  live present_at = F64(words.days_between(@start, present)) + 0.5
+
+  <figure class="timeline">
+    for i, lane in @lanes key i {
+      <span class="lane-label">{lane.label}</span>
+      <svg
+        class="lane lane-{lane.tone.name}"
+        viewBox="0 0 {@day_count} 10"
+        preserveAspectRatio="none"
+        role="img"
+        aria-label={describe(lane)}
+      >
+        for j, bar in lane.bars key j {
+          <rect
+            x="{words.days_between(@start, bar.first)}"
+            width="{words.days_between(bar.first, bar.last) + 1}"
+            y="2"
+            height="6"
+          />
+        }
+        <line x1="{@present_at}" x2="{@present_at}" y1="0" y2="10"/>
+      </svg>
+    }
+    <figcaption class="muted">
+      <span>{locale.date(@start)}</span>
+      <span>
+        if dossier.leaving is none {
+          "The line marks today"
+        } else {
+          "The line marks the day it left"
+        }
+      </span>
+      <span>{locale.date(@end)}</span>
+    </figcaption>
+  </figure>
+}
+
+fn pen_lanes(dossier: Dossier, present: time.Date) -> List<Lane> {
+  var by_pen = Map<Text, List<Bar>>()
+  for stay in dossier.stays {
+    by_pen.get_or_insert(stay.pen, [])
+      .push(Bar { first: stay.first, last: stay.last else max(stay.first, present) })
+  }
+
+  by_pen.map((pen, bars) => Lane { label: pen, tone: :pen, bars })
+}
+
+// A wait's last day is the one before its clear date.
+fn wait_lanes(dossier: Dossier, present: time.Date) -> List<Lane> {
+  waits = dossier.animal.holds.filter(hold => hold.wait_days > 0).sorted_by(hold => hold.date)
+  waits.map(hold => Lane {
+    label: if hold.pen is some(pen) { "{hold.medicine} in {pen}" } else { hold.medicine },
+    tone: if present < hold.clear_on { :holding } else { :over },
+    bars: [Bar { first: hold.date, last: hold.clear_on.plus_days(-1) else hold.date }],
+  })
+}
+
+fn describe(lane: Lane) -> Text {
+  spans = lane.bars.map(bar => "{locale.date(bar.first)} to {locale.date(bar.last)}")
+  "{lane.label}: {spans.join(", ")}"
+}
