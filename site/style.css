@@ -85,3 +85,8 @@ a.tag:hover { background: #f0c52e }
 .history > li { align-items: baseline }
 .history time { flex: none; width: 6.5rem }
 .history .headline { padding: 0 }
+
+h1 .badge { font-family: var(--font-sans); letter-spacing: 0; vertical-align: middle }
+.tag.unread { outline: 1px dashed currentColor; outline-offset: -1px; background: none; color: var(--muted-foreground) }
+.reached > li { align-items: baseline }
+.reached strong { flex: none; width: 8.5rem }

@@ -17,6 +17,7 @@ import ./reset
 import ./shipments
 import ./shipping
 import ./state { database }
+import ./treatment_book
 import ./treatments
 
 // To keep one user from filling the server, add `calls_per_tenant` (`stet doc OVERLOAD`).
@@ -42,6 +43,7 @@ pub fn add(edit router: backend.Router) {
   reset.add_routes(edit router)
   shipments.add_routes(edit router)
   shipping.add_routes(edit router)
+  treatment_book.add_routes(edit router)
   treatments.add_routes(edit router)
   backend.add_sign_out(edit router, database)
   router.background(() => account_mail.send_codes(database))

@@ -16,6 +16,8 @@ import ./settings_screen
 import ./shipment_screen
 import ./shipments_screen
 import ./sign_in { SignInForm }
+import ./treatment_screen
+import ./treatments_screen
 import ./yard_screen
 
 // The page's settings, which an ordinary app leaves as they are.

@@ -88,6 +88,7 @@ pub view Headline(entry: ShownEntry) {
   <div class="headline">
     match entry.kind {
       :shipment => <a href="/shipments/{entry.id}">{entry.headline}</a>
+      :treatment => <a href="/treatments/{entry.id}">{entry.headline}</a>
       else => <span>{entry.headline}</span>
     }
     if not entry.note.is_blank() { <small class="muted">{entry.note}</small> }

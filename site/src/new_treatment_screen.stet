@@ -19,9 +19,9 @@ view NewTreatmentScreen(tag: Text = "") at "/treatments/new" in Shell {
     start={Start { subject: :tag(tag) }}
     save="Record treatment"
     on.save={
-      _ = await Server.treatments.record(value)
+      id = await Server.treatments.record(value)
       toasts.show("The treatment is recorded.", kind: :success)
-      router.push("/animals")
+      router.push("/treatments/{id}")
     }
   />
 }

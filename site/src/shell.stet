@@ -20,6 +20,9 @@ pub view Shell(children: view()) in Layout {
       <nav>
         <a href="/" aria-current={current("")}><Icon name={icons.layout_grid}/>"Yard"</a>
         <a href="/animals" aria-current={current("animals")}><Icon name={icons.tag}/>"Animals"</a>
+        <a href="/treatments" aria-current={current("treatments")}>
+          <Icon name={icons.syringe}/>"Treatments"
+        </a>
         <a href="/shipments" aria-current={current("shipments")}>
           <Icon name={icons.truck}/>"Shipments"
         </a>

@@ -1,0 +1,75 @@
+// One treatment, and every animal that it holds or has held, by where they are now.
+import locale
+import ../../src/calendar
+import ../../src/treatment_book { ReachedAnimal, TreatmentRecord }
+import ./log_screen { Signature }
+import ./shell { Shell }
+import ./treatments_screen { GivenTo, WaitBadge }
+import ./words
+
+view TreatmentScreen(id: Text) at "/treatments/{id}" in Shell {
+  live today = await Server.calendar.today()
+  live record = await Server.treatment_book.one(id)
+  live hold = @record.treatment.hold
+
+  <title>"{@hold.medicine} on {locale.date(@hold.date)}"</title>
+  <header>
+    <hgroup>
+      <h1>{@hold.medicine} " " <WaitBadge treatment={@record.treatment} today={@today}/></h1>
+      <p>
+        "Entered by "
+        <Signature entry={@record.entry}/>
+        if not @record.entry.note.is_blank() { " · {@record.entry.note}" }
+      </p>
+    </hgroup>
+  </header>
+  <p><GivenTo treatment={@record.treatment}/></p>
+  <dl class="stats">
+    <div><dt>"Given on"</dt><dd>{locale.date(@hold.date)}</dd></div>
+    <div><dt>"Wait"</dt><dd>{words.days(@hold.wait_days)}</dd></div>
+    <div><dt>"Clear date"</dt><dd>{locale.date(@hold.clear_on)}</dd></div>
+  </dl>
+  if not @record.treatment.is_struck { <Reached record={@record}/> }
+}
+
+view Reached(record: TreatmentRecord) {
+  live by_place = group_by_place(record.reached)
+
+  <section>
+    match record.treatment.hold.pen {
+      some(pen) => <h2>
+        "{words.animals(record.reached.size)} in {pen} that day, and where they are now"
+      </h2>
+      none => <h2>"Where it is now"</h2>
+    }
+    if record.reached.is_empty() {
+      <p class="empty">
+        "The records have no animals there that day. A move that's entered later may change that."
+      </p>
+    }
+    <ul class="list reached">
+      for place in @by_place.keys() {
+        <li>
+          <strong>{place}</strong>
+          <p class="tag-list">
+            for animal in @by_place.get(place) else [] {
+              <a class="tag" class.blocked={animal.is_flagged} href="/animals/{animal.id}">
+                {animal.tag}
+              </a>
+            }
+          </p>
+        </li>
+      }
+    </ul>
+  </section>
+}
+
+fn group_by_place(animals: [ReachedAnimal]) -> Map<Text, List<ReachedAnimal>> {
+  var groups = Map<Text, List<ReachedAnimal>>()
+  for animal in animals {
+    groups.get_or_insert(if animal.is_flagged { "Shipped too early" } else { animal.place }, [])
+      .push(animal)
+  }
+
+  groups
+}

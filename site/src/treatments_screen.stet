@@ -1,0 +1,114 @@
+// The veterinarian's book: every treatment, and whether its wait is still running.
+import fields
+import locale
+import time
+import extra/data_table { DataTable, FilterOption, Query }
+import ../../src/account
+import ../../src/calendar
+import ../../src/treatment_book { ListedTreatment }
+import ./shell { Shell }
+import ./words
+
+data TreatmentRow { treatment: ListedTreatment }
+
+TreatmentRow is fields.Fields
+
+const subjects: List<FilterOption> = [
+  FilterOption { value: "tag", label: "One animal, by tag" },
+  FilterOption { value: "pen", label: "Only a pen" },
+]
+
+const columns: List<data_table.Column> = [
+  data_table.column("medicine", "Medicine"),
+  data_table.column("subject", "Given to", sortable: false, options: subjects),
+  data_table.column("date", "Given on"),
+  data_table.column("wait", "Wait", sortable: false),
+  data_table.column("clear_on", "Clear date"),
+  data_table.column("status", "Status", sortable: false, cell_class: "card-top"),
+]
+
+view TreatmentsScreen(
+  edit search: Text = "",
+  edit filter: Text = "",
+  edit sort: Text = "",
+  edit page: Int = 1,
+  edit page_size: Int = 25,
+) at "/treatments" in Shell {
+  live me = await Server.account.me()
+  live today = await Server.calendar.today()
+  live found = await Server.treatment_book.list(Query {
+    search: @search,
+    filter: @filter,
+    sort: @sort,
+    page: @page,
+    page_size: @page_size,
+  })
+
+  live query = Query {
+    search: @search,
+    filter: @filter,
+    sort: @sort,
+    page: @page,
+    page_size: @page_size,
+  }
+
+  live rows = @found.rows.map(treatment => TreatmentRow { treatment })
+  live table = data_table.table(
+    @rows,
+    row => row.treatment.hold.treatment_id,
+    columns,
+    @query,
+    default_sort: "-date",
+    server_total: @found.total,
+    is_loading: @found.query != @query,
+    on.query: (@search, @filter, @sort, @page, @page_size) = value.parts(),
+  )
+
+  <title>"Treatments"</title>
+  <header>
+    <h1>"Treatments"</h1>
+    if @me.jobs.has(:treat) {
+      <a class="button primary" href="/treatments/new">"Record a treatment"</a>
+    }
+  </header>
+  <DataTable table={@table} label="Treatments" empty="No treatments have been recorded.">
+    view cell(row, field) {
+      <TreatmentCell treatment={row.treatment} field={field} today={@today}/>
+    }
+  </DataTable>
+}
+
+view TreatmentCell(treatment: ListedTreatment, field: Str, today: time.Date) {
+  hold = treatment.hold
+
+  match field {
+    "medicine" => <a class="row-link" href="/treatments/{hold.treatment_id}">{hold.medicine}</a>
+    "subject" => <GivenTo treatment={treatment}/>
+    "date" => "{locale.date(hold.date)}"
+    "wait" => "{words.days(hold.wait_days)}"
+    "clear_on" => "{locale.date(hold.clear_on)}"
+    else => <WaitBadge treatment={treatment} today={today}/>
+  }
+}
+
+pub view GivenTo(treatment: ListedTreatment) {
+  match treatment.subject {
+    :tag(tag) => <span class="tag">{tag}</span>
+    :pen(_) => <span>
+      <span class="tag unread" aria-hidden="true">"?"</span>
+      " Unknown animal in {treatment.hold.pen else ""}"
+    </span>
+  }
+}
+
+pub view WaitBadge(treatment: ListedTreatment, today: time.Date) {
+  days_left = words.days_between(today, treatment.hold.clear_on)
+
+  if treatment.is_struck {
+    <span class="badge">"Struck out"</span>
+  } else if days_left > 0 {
+    <span class="badge warning">"{words.days(days_left)} to go"</span>
+  } else {
+    <span class="badge success">"Wait is over"</span>
+  }
+}
