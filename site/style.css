@@ -90,3 +90,4 @@ h1 .badge { font-family: var(--font-sans); letter-spacing: 0; vertical-align: mi
 .tag.unread { outline: 1px dashed currentColor; outline-offset: -1px; background: none; color: var(--muted-foreground) }
 .reached > li { align-items: baseline }
 .reached strong { flex: none; width: 8.5rem }
+.headline.struck > :first-child { color: var(--muted-foreground); text-decoration: line-through }

@@ -4,6 +4,10 @@ import ./days { Day }
 
 pub type Note = Text where it.char_count() <= 500, "Keep it to 500 characters."
 
+// Whatever undoes a record has to say why.
+pub type Reason = Text
+  where not it.is_blank() and it.char_count() <= 500, "Say why, in up to 500 characters."
+
 pub type Destination = Text
   where not it.is_blank() and it.char_count() <= 80,
     "Say where they're going, in up to 80 characters."
@@ -13,6 +17,7 @@ pub type Event =
   | moved(pen_id: Text, is_visit: Bool)
   | treated                            // The treatment has the entry's id.
   | shipped(destination: Destination)  // The entry is the shipment.
+  | struck_treatment(treatment_id: Text)
 
 // `day` is when it happened, and `entered_at` is when someone wrote it down.
 pub data Entry {
@@ -24,11 +29,17 @@ pub data Entry {
   entered_at: Moment,
 }
 
-pub data EntryIndexes { animal: store.Index<Text>, shipped_on: store.Index<Int> }
+// `strikes` finds the entries that strike out an earlier one.
+pub data EntryIndexes {
+  animal: store.Index<Text>,
+  shipped_on: store.Index<Int>,
+  strikes: store.Index<Text>,
+}
 
 pub EntryIndexes is store.Indexes<Text, Entry> {
   fn add_keys(edit self, _id: Text, entry: Entry) {
     for id in entry.animal_ids { @animal.add(id) }
     if entry.event is :shipped(_) { @shipped_on.add(entry.day) }
+    if entry.event is :struck_treatment(id) { @strikes.add(id) }
   }
 }

@@ -10,7 +10,7 @@ import ./entry { Entry, Event }
 import ./state { State }
 import ./treatment { Treatment }
 
-pub type EntryKind = arrival | move | treatment | shipment
+pub type EntryKind = arrival | move | treatment | shipment | correction
 
 // `days_late` is how long after the day itself the entry was made.
 pub data ShownEntry {
@@ -23,6 +23,7 @@ pub data ShownEntry {
   author: Text,
   entered_at: Moment,
   days_late: Int,
+  is_struck: Bool,
 }
 
 // The entries that were made most recently come first.
@@ -58,6 +59,7 @@ pub fn shown(db: State, id: Text) -> ShownEntry {
     author: account.name_of(db, entry.author_id),
     entered_at: entry.entered_at,
     days_late: max(0, Int(db.today(entry.entered_at)) - entry.day),
+    is_struck: db.treatments.get(id)?.is_struck == true,
   }
 }
 
@@ -71,6 +73,7 @@ fn kind_of(event: Event) -> EntryKind {
     :moved(_, _) => :move
     :treated => :treatment
     :shipped(_) => :shipment
+    :struck_treatment(_) => :correction
   }
 }
 
@@ -81,7 +84,12 @@ fn headline(db: State, id: Text, event: Event) -> Text {
     :moved(pen_id, true) => "Visited {db.pen_name(pen_id)}"
     :treated => dose(db, db.treatment(id))
     :shipped(destination) => "Shipped to {destination}"
+    :struck_treatment(struck_id) => struck(db, struck_id, dose(db, db.treatment(struck_id)))
   }
+}
+
+fn struck(db: State, id: Text, old_headline: Str) -> Text {
+  "Struck out: {old_headline}, on {days.written(db.entry(id).day)}"
 }
 
 fn dose(db: State, treatment: Treatment) -> Text {

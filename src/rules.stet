@@ -53,14 +53,25 @@ pub State is saved_state.Stored {
     proved require kept_own_jobs
 
     vet_keeps_treatments = treatments.all_changes(before.treatments, (id, old_row, new_row) => {
-      access.may(tx.role, :treat) and old_row is none and new_row?.id == id and log.has(id)
+      is_added_or_struck = match old_row {
+        none => new_row?.id == id and log.has(id)
+        some(saved) => new_row == Treatment { ..saved, is_struck: true }
+      }
+
+      access.may(tx.role, :treat) and is_added_or_struck
     })
 
     kept_treatments = tx.keeps_rule(
-      "only the veterinarian adds a treatment, and none is rewritten",
+      "only the veterinarian adds or strikes a treatment, and none is rewritten",
       vet_keeps_treatments,
     )
     proved require kept_treatments
+
+    strikes_are_logged = treatments.all_changes(before.treatments, (id, _, new_row) => {
+      new_row?.is_struck != true or log.count_by(it => it.strikes, id) > 0
+    })
+
+    tx.guard_rule("striking out a treatment is logged", strikes_are_logged)
 
     follow_ups_stay = follow_ups.all_changes(before.follow_ups, (_, old_row, new_row) => {
       access.may(tx.role, :follow_up) and old_row is none and new_row?.author_id == tx.user_id

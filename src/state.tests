@@ -121,8 +121,8 @@ fn treat(edit db: State, treatment: Treatment) {
   db.log.put(treatment.id, entry_about("101"))
 }
 
-test "only the veterinarian adds a treatment, and none is rewritten" {
-  rule = "only the veterinarian adds a treatment, and none is rewritten"
+test "only the veterinarian adds or strikes a treatment, and none is rewritten" {
+  rule = "only the veterinarian adds or strikes a treatment, and none is rewritten"
   expect broken_rule(:vet, db => treat(edit db, dose(12, :animal("101"), 5))) is none
   expect broken_rule(each(:hand, :shipper), db => treat(edit db, dose(12, :pen("north"), 5)))
     == rule
@@ -167,4 +167,18 @@ test "a follow-up is signed, never by a hand, and never changed" {
   expect broken_rule(:owner, db => db.follow_ups.put(("first", "1"), follow_up_by("ann")))
     is not none
   expect broken_rule(:owner, db => db.follow_ups.remove(("first", "1"))) is not none
+}
+
+test "only the veterinarian strikes out a treatment, and that's logged" {
+  struck = Treatment { ..old_dose, is_struck: true }
+  entry = Entry { ..entry_about("101"), event: :struck_treatment(old_dose.id) }
+  role = each(Role.hand, Role.vet, Role.shipper)
+  refusal = broken_rule(role, db => {
+    db.treatments.put(old_dose.id, struck)
+    db.log.insert("second", entry)
+  })
+
+  expect (refusal is none) == (role is :vet)
+  expect broken_rule(:vet, db => db.treatments.put(old_dose.id, struck))
+    == "striking out a treatment is logged"
 }

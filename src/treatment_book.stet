@@ -54,6 +54,7 @@ pub data ReachedAnimal { key id: Text, tag: Text, place: Text, is_flagged: Bool 
 pub data TreatmentRecord {
   treatment: ListedTreatment,
   entry: ShownEntry,
+  strike: ShownEntry?,
   reached: List<ReachedAnimal>,
 }
 
@@ -66,5 +67,11 @@ export query one(_: User, db: State, id: Text) -> TreatmentRecord {
     is_flagged: treatment.flags(animal_id, animal),
   })
 
-  TreatmentRecord { treatment: listed(db, treatment), entry: logbook.shown(db, id), reached }
+  strike = db.log.all_with_key(it => it.strikes, id).keys().first().map(it => logbook.shown(db, it))
+  TreatmentRecord {
+    treatment: listed(db, treatment),
+    entry: logbook.shown(db, id),
+    strike,
+    reached,
+  }
 }

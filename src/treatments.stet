@@ -9,7 +9,7 @@ import ./access
 import ./animal { Animal }
 import ./days
 import ./days { Day }
-import ./entry { Note }
+import ./entry { Note, Reason }
 import ./herd
 import ./pens
 import ./state { State }
@@ -29,6 +29,36 @@ pub data NewTreatment {
 // Returns the treatment's id.
 export mutation record(edit db: State, edit tx: Tx, given: NewTreatment) -> Text {
   access.permit(tx.role, :treat)
+  add(edit db, edit tx, given)
+}
+
+// A treatment that's struck out stays on record, and holds nothing.
+export mutation strike(edit db: State, edit tx: Tx, id: Text, reason: Reason) {
+  access.permit(tx.role, :treat)
+  strike_out(edit db, edit tx, id, reason)
+}
+
+// Replaces a treatment, as when its animal has been identified. It's one change, so there's no
+// moment between the two records in which the animal could be shipped. Returns the new one's id.
+export mutation correct(edit db: State, edit tx: Tx, id: Text, given: NewTreatment) -> Text {
+  access.permit(tx.role, :treat)
+  strike_out(edit db, edit tx, id, "Replaced by a corrected record")
+  add(edit db, edit tx, given)
+}
+
+// Nothing else about a treatment ever changes, so its id is enough to know what the person saw.
+fn strike_out(edit db: State, edit tx: Tx, id: Text, reason: Reason) {
+  saved = db.treatments.get(id) else fail calls.not_found("There's no such treatment.")
+  if saved.is_struck {
+    fail calls.invalid("That treatment has already been struck out or corrected.")
+  }
+
+  db.treatments.put(id, Treatment { ..saved, is_struck: true })
+  animal_ids = reached_by(db, saved).map(((animal_id, _)) => Text(animal_id))
+  _ = db.add_entry(edit tx, :struck_treatment(id), db.today(tx.now), animal_ids, reason)
+}
+
+fn add(edit db: State, edit tx: Tx, given: NewTreatment) -> Text {
   NewTreatment { date, subject, medicine, wait_days, note } = given
   day = days.past(date, db.today(tx.now))
   target = find_target(db, subject, day)

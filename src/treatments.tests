@@ -1,7 +1,7 @@
 import test_tabs { css, role }
 import server/scenarios { becomes_true, wait }
 import ./crew { stocked_yard }
-import ./main { play }
+import ./main { march, play }
 
 with scenarios, test_tabs
 
@@ -97,5 +97,61 @@ test "an unknown tag, an impossible wait and a day to come are each explained" {
     expect tab.is_visible("No animal has that tag.")
     expect yard.treat(2, "101", 18) fails e and e.message.contains("hasn't come yet")
     expect yard.held() == ""
+  })
+}
+
+// ## Putting mistakes right
+
+test "once the animal is identified, a correction frees its pen mates and their shipments" {
+  play(() => {
+    yard = stocked_yard()
+    load = yard.ship("103")
+    tab = yard.vet.open_tab("/treatments/{yard.treat_pen(-2, "Pen 1", 28)}")
+    expect yard.held() == "101 102" and yard.flagged(load) == "103"
+    tab.click("Correct")
+    tab.click("I read its tag")
+    tab.type("Ear tag", "102")
+    tab.click("Save correction")
+    expect tab.texts(css(".stats dd")) == ["Feb 26, 2027", "28 days", "Mar 26, 2027"]
+    expect yard.held() == "102" and yard.flagged(load) == ""
+  })
+}
+
+test "a correction that's refused leaves the old hold in place" {
+  play(() => {
+    yard = stocked_yard()
+    id = yard.treat(0, "101", 18)
+    wrong = NewTreatment {
+      date: march(0),
+      subject: :tag("999"),
+      medicine: "Draxxin",
+      wait_days: 18,
+    }
+
+    expect yard.vet.send(Server.treatments.correct(id, wrong)) fails _
+    expect yard.held() == "101"
+  })
+}
+
+test "only the veterinarian strikes out a treatment, once, and the log keeps it and the reason" {
+  play(() => {
+    yard = stocked_yard()
+    id = yard.treat(0, "101", 18)
+    expect not yard.shipper.open_tab("/treatments/{id}").is_visible("Strike out")
+    expect yard.shipper.send(Server.treatments.strike(id, "I need it")) fails e
+      and e.kind is :forbidden
+
+    tab = yard.vet.open_tab("/treatments/{id}")
+    tab.click("Strike out")
+    tab.type("Why?", "Entered twice")
+    tab.click("Strike it out")
+    expect tab.is_visible("Vera struck this out on Mar 1, 2027, so it holds nothing: Entered twice")
+    expect yard.held() == ""
+    expect yard.owner.send(Server.treatments.strike(id, "Again")) fails e
+      and e.message == "That treatment has already been struck out or corrected."
+
+    tab.visit("/animals/{yard.id("101")}")
+    expect tab.texts(css(".headline.struck")) == ["Treated with Draxxin, 18-day wait"]
+    expect tab.is_visible("Struck out: Treated with Draxxin, 18-day wait, on Feb 28, 2027")
   })
 }

@@ -39,9 +39,11 @@ pub view PenField(
   </div>
 }
 
-pub view NoteField(hint: Str) {
+pub view NoteField(hint: Str, initial: Str = "") {
   <div>
-    <label>"Note (optional)" <input name="note" placeholder={hint} autocomplete="off"/></label>
+    <label>
+      "Note (optional)" <input name="note" value={initial} placeholder={hint} autocomplete="off"/>
+    </label>
   </div>
 }
 

@@ -12,10 +12,11 @@ data LogRow { entry: ShownEntry }
 LogRow is fields.Fields
 
 table kind_label(kind: EntryKind) -> Str {
-  :arrival   => "Arrival"
-  :move      => "Move"
-  :treatment => "Treatment"
-  :shipment  => "Shipment"
+  :arrival    => "Arrival"
+  :move       => "Move"
+  :treatment  => "Treatment"
+  :shipment   => "Shipment"
+  :correction => "Correction"
 }
 
 const kinds = EntryKind.all.map(kind => FilterOption { value: kind.name, label: kind_label(kind) })
@@ -72,9 +73,9 @@ view LogScreen(
     view cell(row, field) {
       match field {
         "what" => <Headline entry={row.entry}/>
-        "tags" if row.entry.tags.is_empty() => <span class="entry-tags muted">
-          "Tag unreadable"
-        </span>
+        "tags"
+          if row.entry.kind is :treatment
+            and row.entry.tags.is_empty() => <span class="entry-tags muted">"Tag unreadable"</span>
         "tags" => <span class="entry-tags">{tags.summary(row.entry.tags, limit: 4)}</span>
         "date" => "{locale.date(row.entry.date)}"
         "entered" => <Signature entry={row.entry}/>
@@ -85,7 +86,7 @@ view LogScreen(
 }
 
 pub view Headline(entry: ShownEntry) {
-  <div class="headline">
+  <div class="headline" class.struck={entry.is_struck}>
     match entry.kind {
       :shipment => <a href="/shipments/{entry.id}">{entry.headline}</a>
       :treatment => <a href="/treatments/{entry.id}">{entry.headline}</a>

@@ -1,11 +1,13 @@
-// The screen where the veterinarian records a treatment.
+// The screens where the veterinarian records a treatment, or corrects one.
 import router
 import widgets/toasts
 import ../../src/calendar
 import ../../src/pens
+import ../../src/treatment { WaitDays }
 import ../../src/treatments
 import ./shell { Shell }
 import ./treatment_form { Start, TreatmentForm }
+import ../../src/treatment_book
 
 view NewTreatmentScreen(tag: Text = "") at "/treatments/new" in Shell {
   live today = await Server.calendar.today()
@@ -22,6 +24,38 @@ view NewTreatmentScreen(tag: Text = "") at "/treatments/new" in Shell {
       id = await Server.treatments.record(value)
       toasts.show("The treatment is recorded.", kind: :success)
       router.push("/treatments/{id}")
+    }
+  />
+}
+
+view CorrectionScreen(id: Text) at "/treatments/{id}/correct" in Shell {
+  live today = await Server.calendar.today()
+  live yard_pens = await Server.pens.list()
+  live record = await Server.treatment_book.one(id)
+  live hold = @record.treatment.hold
+
+  <title>"Correct a treatment"</title>
+  <header>
+    <hgroup>
+      <h1>"Correct a treatment"</h1>
+      <p>"The old record is struck out and stays in the log. This one takes its place."</p>
+    </hgroup>
+  </header>
+  <TreatmentForm
+    today={@today}
+    yard_pens={@yard_pens}
+    start={Start {
+      subject: @record.treatment.subject,
+      medicine: @hold.medicine,
+      date: @hold.date,
+      wait_days: WaitDays.of(@hold.wait_days),
+      note: @record.entry.note,
+    }}
+    save="Save correction"
+    on.save={
+      new_id = await Server.treatments.correct(id, value)
+      toasts.show("The treatment is corrected.", kind: :success)
+      router.push("/treatments/{new_id}")
     }
   />
 }

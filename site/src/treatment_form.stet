@@ -17,6 +17,7 @@ pub data Start {
   medicine: Text = "",
   date: time.Date? = none,
   wait_days: WaitDays? = none,
+  note: Text = "",
 }
 
 pub view TreatmentForm(
@@ -55,7 +56,7 @@ pub view TreatmentForm(
         </label>
       </div>
     </div>
-    <NoteField hint="Dose, route, or what the animal looked like"/>
+    <NoteField hint="Dose, route, or what the animal looked like" initial={start.note}/>
     if @wait_days is some(days) {
       <Outlook date={@date else today} subject={@subject} wait_days={days} today={today}/>
     }

@@ -3,14 +3,19 @@ import locale
 import ../../src/calendar
 import ../../src/treatment_book { ReachedAnimal, TreatmentRecord }
 import ./log_screen { Signature }
+import ./reason_dialog { ReasonDialog }
 import ./shell { Shell }
 import ./treatments_screen { GivenTo, WaitBadge }
 import ./words
+import ../../src/account
+import ../../src/treatments
 
 view TreatmentScreen(id: Text) at "/treatments/{id}" in Shell {
+  live me = await Server.account.me()
   live today = await Server.calendar.today()
   live record = await Server.treatment_book.one(id)
   live hold = @record.treatment.hold
+  var is_striking = false
 
   <title>"{@hold.medicine} on {locale.date(@hold.date)}"</title>
   <header>
@@ -22,7 +27,26 @@ view TreatmentScreen(id: Text) at "/treatments/{id}" in Shell {
         if not @record.entry.note.is_blank() { " · {@record.entry.note}" }
       </p>
     </hgroup>
+    if @me.jobs.has(:treat) and @record.strike is none {
+      <a class="button" href="/treatments/{id}/correct">"Correct"</a>
+      <button on.click={@is_striking = true}>"Strike out"</button>
+    }
   </header>
+  if @record.strike is some(strike) {
+    <p class="alert">
+      "{strike.author} struck this out on {locale.date(strike.date)}, so it holds nothing: {strike.note}"
+    </p>
+  }
+  if @is_striking {
+    <ReasonDialog
+      title="Strike out this treatment?"
+      accept="Strike it out"
+      on.accept={await Server.treatments.strike(id, value)}
+      on.close={@is_striking = false}
+    >
+      "Do this only if the medicine was never given. It will no longer hold or flag any animal, and it stays in the log."
+    </ReasonDialog>
+  }
   <p><GivenTo treatment={@record.treatment}/></p>
   <dl class="stats">
     <div><dt>"Given on"</dt><dd>{locale.date(@hold.date)}</dd></div>
