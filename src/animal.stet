@@ -19,6 +19,8 @@ pub data Animal {
 
 pub fn Animal.shipment_id(self) -> Text? { try @departure?.shipment_id }
 
+pub fn Animal.has_move(self, id: Str) -> Bool { @moves.any(move => move.id == id) }
+
 // The record as it would be if the animal hadn't left.
 pub fn Animal.before_leaving(self) -> Animal { Animal { ..self, departure: none } }
 

@@ -49,6 +49,10 @@ export query of_animal(_: User, db: State, id: Text) -> Dossier {
 fn history(db: State, id: Text, animal: Animal) -> List<ShownEntry> {
   named = db.log.all_with_key(it => it.animal, id).keys()
   reached = clearance.reaching(db.treatments, id, animal).map(treatment => treatment.id)
-  entries = Set.of(named + reached).keys().map(entry_id => logbook.shown(db, entry_id))
+  var entries = Set.of(named + reached).keys().map(entry_id => logbook.shown(db, entry_id))
+  for edit entry in entries {
+    if entry.kind is :move { entry.is_struck = not animal.has_move(entry.id) }
+  }
+
   entries.sorted_by(entry => (entry.date, entry.id[..])).reversed()
 }

@@ -18,6 +18,7 @@ pub type Event =
   | treated                            // The treatment has the entry's id.
   | shipped(destination: Destination)  // The entry is the shipment.
   | struck_treatment(treatment_id: Text)
+  | struck_move(move_id: Text)
 
 // `day` is when it happened, and `entered_at` is when someone wrote it down.
 pub data Entry {
@@ -29,7 +30,7 @@ pub data Entry {
   entered_at: Moment,
 }
 
-// `strikes` finds the entries that strike out an earlier one.
+// `strikes` finds the entry that strikes out a treatment.
 pub data EntryIndexes {
   animal: store.Index<Text>,
   shipped_on: store.Index<Int>,

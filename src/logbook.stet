@@ -59,7 +59,16 @@ pub fn shown(db: State, id: Text) -> ShownEntry {
     author: account.name_of(db, entry.author_id),
     entered_at: entry.entered_at,
     days_late: max(0, Int(db.today(entry.entered_at)) - entry.day),
-    is_struck: db.treatments.get(id)?.is_struck == true,
+    is_struck: is_struck(db, id, entry),
+  }
+}
+
+// A move counts as struck out once it has been for all of its animals.
+fn is_struck(db: State, id: Text, entry: Entry) -> Bool {
+  match entry.event {
+    :treated => db.treatment(id).is_struck
+    :moved(_, _) => not entry.animal_ids.any(it => db.animals.get(it)?.has_move(id) == true)
+    else => false
   }
 }
 
@@ -73,23 +82,28 @@ fn kind_of(event: Event) -> EntryKind {
     :moved(_, _) => :move
     :treated => :treatment
     :shipped(_) => :shipment
-    :struck_treatment(_) => :correction
+    :struck_treatment(_) | :struck_move(_) => :correction
   }
 }
 
 fn headline(db: State, id: Text, event: Event) -> Text {
   match event {
     :arrived(pen_id) => "Arrived in {db.pen_name(pen_id)}"
-    :moved(pen_id, false) => "Moved to {db.pen_name(pen_id)}"
-    :moved(pen_id, true) => "Visited {db.pen_name(pen_id)}"
+    :moved(_, _) => movement(db, event)
     :treated => dose(db, db.treatment(id))
     :shipped(destination) => "Shipped to {destination}"
     :struck_treatment(struck_id) => struck(db, struck_id, dose(db, db.treatment(struck_id)))
+    :struck_move(struck_id) => struck(db, struck_id, movement(db, db.entry(struck_id).event))
   }
 }
 
 fn struck(db: State, id: Text, old_headline: Str) -> Text {
   "Struck out: {old_headline}, on {days.written(db.entry(id).day)}"
+}
+
+fn movement(db: State, event: Event) -> Text {
+  :moved(pen_id, is_visit) = event else panic("only a move is struck out as one")
+  if is_visit { "Visited {db.pen_name(pen_id)}" } else { "Moved to {db.pen_name(pen_id)}" }
 }
 
 fn dose(db: State, treatment: Treatment) -> Text {

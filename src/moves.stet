@@ -7,7 +7,7 @@ import ./access
 import ./animal { Animal, Move }
 import ./days
 import ./days { Day }
-import ./entry { Note }
+import ./entry { Note, Reason }
 import ./herd
 import ./pens
 import ./state { State }
@@ -27,6 +27,29 @@ export mutation record(edit db: State, edit tx: Tx, animal_ids: List<Text>, move
     moved.moves.push(Move { id: entry_id, day, pen_id: move.pen_id, is_visit: move.is_visit })
     db.animals.put(id, moved)
   }
+}
+
+// Takes back a move that never happened, for one of its animals or else for all of them.
+export mutation strike(
+  edit db: State,
+  edit tx: Tx,
+  move_id: Text,
+  only_animal_id: Text?,
+  reason: Reason,
+) {
+  access.permit(tx.role, :handle_cattle)
+  entry = db.log.get(move_id) else fail calls.not_found("There's no such move.")
+  ids = entry.animal_ids.filter(id => {
+    (only_animal_id is none or only_animal_id == id)
+      and db.animals.get(id)?.has_move(move_id) == true
+  })
+
+  if ids.is_empty() { fail calls.invalid("That move has already been struck out.") }
+  for (id, animal) in herd.find_all(db, ids) {
+    db.animals.put(id, Animal { ..animal, moves: animal.moves.filter(move => move.id != move_id) })
+  }
+
+  _ = db.add_entry(edit tx, :struck_move(move_id), db.today(tx.now), ids, reason)
 }
 
 fn check_was_on_yard(animal: Animal, day: Day) {

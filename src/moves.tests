@@ -3,6 +3,7 @@ import test_tabs { css }
 import server/scenarios
 import ./crew { Yard, stocked_yard }
 import ./main { march, play }
+import ./dossier
 
 with scenarios, test_tabs
 
@@ -71,5 +72,48 @@ test "two people who move one animal at once both have their moves kept" {
 
     expect yard.hand.send(Server.herd.in_pen(yard.pen("Hospital"), march(-2))).size == 1
     expect pens_by_tag(yard)[0] == "101 Pen 2"
+  })
+}
+
+test "a hand strikes out a move for one animal or for all, and the holds follow" {
+  play(() => {
+    yard = stocked_yard()
+    yard.move(-5, "Hospital", "101 102 103")
+    _ = yard.treat_pen(-2, "Pen 1", 28)
+    expect yard.held() == ""
+
+    tab = yard.hand.open_tab("/animals/{yard.id("101")}")
+    tab.click("Strike out: Moved to Hospital")
+    tab.type("Why?", "It stayed behind")
+    tab.click("Strike it out")
+    expect tab.texts(css(".headline.struck")) == ["Moved to Hospital"]
+    expect yard.held() == "101"
+
+    tab.visit("/animals/{yard.id("102")}")
+    expect tab.count(css(".headline.struck")) == 0
+    tab.click("Strike out: Moved to Hospital")
+    tab.click("For all 3 animals in that move, and not just this one")
+    tab.type("Why?", "Wrong pen")
+    tab.click("Strike it out")
+    expect yard.held() == "101 102 103"
+    tab.visit("/log")
+    expect tab.texts(css(".entry-tags"))[..2] == ["102, 103", "101"]
+    expect tab.texts(css(".headline.struck")) == ["Moved to Hospital"]
+  })
+}
+
+test "striking out a move flags an animal that then turns out to have been in a treated pen" {
+  play(() => {
+    yard = stocked_yard()
+    yard.move(-5, "Pen 2", "101")
+    _ = yard.treat_pen(-2, "Pen 1", 28)
+    load = yard.ship("101")
+    history = yard.hand.send(Server.dossier.of_animal(yard.id("101"))).history
+    striking = Server.moves.strike(history[1].id, none, "Wrong tag")
+    expect yard.shipper.send(striking) fails e and e.kind is :forbidden
+    yard.hand.send(striking)
+    expect yard.flagged(load) == "101"
+    expect yard.owner.send(striking) fails e
+      and e.message == "That move has already been struck out."
   })
 }

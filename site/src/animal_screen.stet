@@ -6,6 +6,7 @@ import ../../src/account
 import ../../src/calendar
 import ../../src/dossier { Dossier }
 import ../../src/logbook { ShownEntry }
+import ./animal_corrections { StrikeMove }
 import ./log_screen { Headline, Signature }
 import ./shell { Shell }
 import ./standing
@@ -44,7 +45,9 @@ view AnimalScreen(id: Text) at "/animals/{id}" in Shell {
   <section>
     <h2>"History"</h2>
     <ul class="list history">
-      for entry in @found.history { <HistoryRow entry={entry}/> }
+      for entry in @found.history {
+        <HistoryRow entry={entry} animal_id={id} is_hand={@me.jobs.has(:handle_cattle)}/>
+      }
     </ul>
   </section>
 }
@@ -100,12 +103,15 @@ view GoneVerdict(dossier: Dossier, date: time.Date, shipment_id: Text?) {
   </div>
 }
 
-view HistoryRow(entry: ShownEntry) {
+view HistoryRow(entry: ShownEntry, animal_id: Text, is_hand: Bool) {
   <li>
     <time class="muted">{locale.date(entry.date)}</time>
     <div>
       <Headline entry={entry}/>
       <small><Signature entry={entry}/></small>
     </div>
+    if is_hand and entry.kind is :move and not entry.is_struck {
+      <StrikeMove entry={entry} animal_id={animal_id}/>
+    }
   </li>
 }
