@@ -1,12 +1,13 @@
 // Cattle coming onto the yard.
-import calls
+import calls { Edit }
 import time
 import server/backend { Tx }
 import ../share/tags
 import ./access
 import ./animal { Animal }
 import ./days
-import ./entry { Note }
+import ./entry { Arrival, Note }
+import ./herd
 import ./pens
 import ./state { State }
 
@@ -18,7 +19,7 @@ export mutation record(edit db: State, edit tx: Tx, arrival: NewArrival) -> Int 
   day = days.past(arrival.date, db.today(tx.now))
   _ = pens.find(db, arrival.pen_id)
   new_tags = tags.read_list(arrival.tags)
-  check_unused(db, new_tags)
+  check_unused(db, new_tags, field: "tags")
 
   var ids = List<Text>()
   for tag in new_tags {
@@ -31,11 +32,56 @@ export mutation record(edit db: State, edit tx: Tx, arrival: NewArrival) -> Int 
   new_tags.size
 }
 
-fn check_unused(db: State, new_tags: [Text]) {
+pub data Details { tag: Text, date: time.Date, pen_id: Text }
+
+pub fn details(animal: Animal) -> Details {
+  Details { tag: animal.tag, date: days.date(animal.arrived_on), pen_id: animal.arrival_pen_id }
+}
+
+// Gives an animal a new ear tag, or mends its arrival. Its treatments and moves stay with it.
+export mutation correct(edit db: State, edit tx: Tx, id: Text, change: Edit<Details>) -> Details {
+  access.permit(tx.role, :handle_cattle)
+  (saved, today) = (herd.find(db, id), db.today(tx.now))
+  typed = change.over(details(saved))
+  tag = tags.read_one(typed.tag) catch e { fail calls.invalid(e.message, field: "tag") }
+  if tag != saved.tag { check_unused(db, [tag], field: "tag") }
+  _ = pens.find(db, typed.pen_id)
+  corrected = Animal {
+    ..saved,
+    tag,
+    arrived_on: days.past(typed.date, today),
+    arrival_pen_id: typed.pen_id,
+  }
+
+  check_arrival_comes_first(corrected)
+
+  if corrected != saved {
+    db.animals.put(id, corrected)
+    _ = db.add_entry(edit tx, :corrected(arrival_of(saved), arrival_of(corrected)), today, [id], "")
+  }
+
+  details(corrected)
+}
+
+fn arrival_of(animal: Animal) -> Arrival {
+  Arrival { tag: animal.tag, day: animal.arrived_on, pen_id: animal.arrival_pen_id }
+}
+
+fn check_arrival_comes_first(animal: Animal) {
+  first_known = animal.moves.map(move => move.day).min() else animal.departure?.day else return
+  if first_known < animal.arrived_on {
+    fail calls.invalid(
+      "It was already here on {days.written(first_known)}, by its other records.",
+      field: "date",
+    )
+  }
+}
+
+fn check_unused(db: State, new_tags: [Text], field: Str) {
   taken = new_tags.filter(tag => db.animals.find(it => it.tag, tag) is not none)
   if taken.is_empty() { return }
   fail calls.invalid(
     "Already on record: {tags.summary(taken)}. Each animal needs a tag of its own.",
-    field: "tags",
+    field: field,
   )
 }

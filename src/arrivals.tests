@@ -3,6 +3,7 @@ import server/scenarios { kill, start }
 import ./crew { stocked_yard }
 import ./main { march, play }
 import ./herd
+import ./dossier
 
 with scenarios, test_tabs
 
@@ -56,5 +57,43 @@ test "an arrival that's sent again after a restart is saved once" {
     start([])
     expect same_call.send(Server.arrivals.record(arrival)) == 2
     expect yard.hand.send(Server.herd.list()).size == 7
+  })
+}
+
+test "an animal that gets a new tag keeps its holds, and can't take another's tag" {
+  play(() => {
+    yard = stocked_yard()
+    _ = yard.treat(0, "101", 18)
+    tab = yard.hand.open_tab("/animals/{yard.id("101")}")
+    tab.click("Change tag or arrival")
+    tab.type("Ear tag", "102")
+    tab.click("Save")
+    expect tab.is_visible("Already on record: 102. Each animal needs a tag of its own.")
+    tab.type("Ear tag", "r7")
+    tab.click("Save")
+    expect tab.is_visible("Changed tag from 101 to R7") and yard.held() == "R7"
+  })
+}
+
+test "an arrival that turns out to be earlier flags a shipment, and can't be put after a move" {
+  play(() => {
+    yard = stocked_yard()
+    _ = yard.treat_pen(-5, "Hospital", 28)
+    yard.arrive(-4, "Hospital", "7")
+    yard.move(-2, "Pen 1", "7")
+    (load, id) = (yard.ship("7"), yard.id("7"))
+    saved = yard.hand.send(Server.dossier.of_animal(id)).arrival
+    too_late = Edit.of(saved, Details { ..saved, date: march(-1) })
+    expect yard.hand.send(Server.arrivals.correct(id, too_late)) fails e
+      and e.message == "It was already here on Feb 26, 2027, by its other records."
+
+    earlier = Server.arrivals.correct(id, Edit.of(saved, Details { ..saved, date: march(-5) }))
+    expect yard.shipper.send(earlier) fails e and e.kind is :forbidden
+    _ = yard.hand.send(earlier)
+    expect yard.flagged(load) == "7"
+
+    out_of_date = Edit.of(saved, Details { ..saved, tag: "8" })
+    expect yard.owner.send(Server.arrivals.correct(id, out_of_date)) fails _
+    expect yard.flagged(load) == "7"
   })
 }

@@ -2,6 +2,8 @@
 import time
 import server/backend { User }
 import ./animal { Animal }
+import ./arrivals
+import ./arrivals { Details }
 import ./clearance
 import ./days
 import ./flags
@@ -19,7 +21,7 @@ pub data Leaving { date: time.Date, shipment_id: Text? }
 
 pub data Dossier {
   animal: ListedAnimal,
-  arrived_on: time.Date,
+  arrival: Details,
   leaving: Leaving?,
   flags: List<Flag>,
   stays: List<ShownStay>,
@@ -30,7 +32,7 @@ export query of_animal(_: User, db: State, id: Text) -> Dossier {
   animal = herd.find(db, id)
   Dossier {
     animal: herd.listed(db, id, animal),
-    arrived_on: days.date(animal.arrived_on),
+    arrival: arrivals.details(animal),
     leaving: animal.departure.map(it => Leaving {
       date: days.date(it.day),
       shipment_id: it.shipment_id,

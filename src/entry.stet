@@ -12,6 +12,8 @@ pub type Destination = Text
   where not it.is_blank() and it.char_count() <= 80,
     "Say where they're going, in up to 80 characters."
 
+pub data Arrival { tag: Text, day: Day, pen_id: Text }
+
 pub type Event =
   | arrived(pen_id: Text)
   | moved(pen_id: Text, is_visit: Bool)
@@ -19,6 +21,7 @@ pub type Event =
   | shipped(destination: Destination)  // The entry is the shipment.
   | struck_treatment(treatment_id: Text)
   | struck_move(move_id: Text)
+  | corrected(was: Arrival, now: Arrival)
 
 // `day` is when it happened, and `entered_at` is when someone wrote it down.
 pub data Entry {

@@ -6,7 +6,7 @@ import extra/text_order
 import server/backend { User }
 import ./account
 import ./days
-import ./entry { Entry, Event }
+import ./entry { Arrival, Entry, Event }
 import ./state { State }
 import ./treatment { Treatment }
 
@@ -82,7 +82,7 @@ fn kind_of(event: Event) -> EntryKind {
     :moved(_, _) => :move
     :treated => :treatment
     :shipped(_) => :shipment
-    :struck_treatment(_) | :struck_move(_) => :correction
+    :struck_treatment(_) | :struck_move(_) | :corrected(_, _) => :correction
   }
 }
 
@@ -94,6 +94,7 @@ fn headline(db: State, id: Text, event: Event) -> Text {
     :shipped(destination) => "Shipped to {destination}"
     :struck_treatment(struck_id) => struck(db, struck_id, dose(db, db.treatment(struck_id)))
     :struck_move(struck_id) => struck(db, struck_id, movement(db, db.entry(struck_id).event))
+    :corrected(was, now) => correction(db, was, now)
   }
 }
 
@@ -104,6 +105,20 @@ fn struck(db: State, id: Text, old_headline: Str) -> Text {
 fn movement(db: State, event: Event) -> Text {
   :moved(pen_id, is_visit) = event else panic("only a move is struck out as one")
   if is_visit { "Visited {db.pen_name(pen_id)}" } else { "Moved to {db.pen_name(pen_id)}" }
+}
+
+fn correction(db: State, was: Arrival, now: Arrival) -> Text {
+  var changes = List<Text>()
+  if was.tag != now.tag { changes.push("tag from {was.tag} to {now.tag}") }
+  if was.day != now.day {
+    changes.push("arrival from {days.written(was.day)} to {days.written(now.day)}")
+  }
+
+  if was.pen_id != now.pen_id {
+    changes.push("first pen from {db.pen_name(was.pen_id)} to {db.pen_name(now.pen_id)}")
+  }
+
+  "Changed {changes.join(", and ")}"
 }
 
 fn dose(db: State, treatment: Treatment) -> Text {

@@ -1,8 +1,13 @@
 // The buttons that put an animal's record right, each with its dialog.
+import editing { Draft }
 import locale
+import widgets/dialog
+import ../../src/arrivals { Details }
 import ../../src/logbook { ShownEntry }
 import ../../src/moves
+import ./layout { Field }
 import ./reason_dialog { ReasonDialog }
+import ../../src/pens
 
 pub view StrikeMove(entry: ShownEntry, animal_id: Text) {
   var is_asking = false
@@ -35,4 +40,48 @@ pub view StrikeMove(entry: ShownEntry, animal_id: Text) {
       "“{entry.headline}” on {locale.date(entry.date)} will count as never having happened, which may add holds or lift them. If only its date or pen is wrong, record the right move first."
     </ReasonDialog>
   }
+}
+
+pub view CorrectArrival(id: Text, saved: Details) {
+  var is_editing = false
+
+  <button on.click={@is_editing = true}>"Change tag or arrival"</button>
+  if @is_editing {
+    <dialog.Dialog aria-label="Change tag or arrival" on.close={@is_editing = false}>
+      <ArrivalEditor id={id} saved={saved} on.close={@is_editing = false}/>
+    </dialog.Dialog>
+  }
+}
+
+view ArrivalEditor(id: Text, saved: Details, on.close) {
+  live yard_pens = Server.pens.list()
+  var draft = Draft.of(saved)
+
+  <form
+    edits={edit @draft}
+    key={id}
+    on.submit={
+      await Server.arrivals.correct(id, form)
+      on.close()
+    }
+  >
+    <hgroup>
+      <h2>"Change tag or arrival"</h2>
+      <p>"Its moves and treatments stay with it, and the log keeps what this said before."</p>
+    </hgroup>
+    <Field label="Ear tag" value={edit @draft.tag} required autofocus/>
+    <Field label="Arrived on" type="date" value={edit @draft.date} required/>
+    if @yard_pens is some(choices) {
+      <label>
+        "Arrived in"
+        <select value={edit @draft.pen_id}>
+          for pen in choices { <option value={pen.id}>{pen.name}</option> }
+        </select>
+      </label>
+    }
+    <footer>
+      <button class="primary">"Save"</button>
+      <button type="button" on.click={on.close()}>"Cancel"</button>
+    </footer>
+  </form>
 }

@@ -6,7 +6,7 @@ import ../../src/account
 import ../../src/calendar
 import ../../src/dossier { Dossier }
 import ../../src/logbook { ShownEntry }
-import ./animal_corrections { StrikeMove }
+import ./animal_corrections { CorrectArrival, StrikeMove }
 import ./log_screen { Headline, Signature }
 import ./shell { Shell }
 import ./standing
@@ -25,13 +25,14 @@ view AnimalScreen(id: Text) at "/animals/{id}" in Shell {
       <h1><span class="tag">{@tag}</span></h1>
       <p>
         if @found.leaving is none { "In " } else { "Last in " }
-        "{@found.animal.pen} · Arrived {locale.date(@found.arrived_on)}"
+        "{@found.animal.pen} · Arrived {locale.date(@found.arrival.date)}"
       </p>
     </hgroup>
     <div class="row">
       if @me.jobs.has(:handle_cattle) {
         <a class="button" href="/moves/new?animal={id}">"Record a move"</a>
       }
+      if @me.jobs.has(:handle_cattle) { <CorrectArrival id={id} saved={@found.arrival}/> }
       if @me.jobs.has(:treat) {
         <a class="button" href="/treatments/new?tag={@tag}">"Record a treatment"</a>
       }
