@@ -41,6 +41,14 @@ pub fn permit(rank: Int, job: Job) {
   if not may(rank, job) { fail calls.forbidden(refusal(job)) }
 }
 
+// Whoever marks an animal as gone may undo that. But it would also undo a flag, so that's for an
+// owner.
+pub table job_to_put_back(was_shipped: Bool, is_flagged: Bool) -> Job {
+  false | _     => :handle_cattle
+  true  | false => :ship
+  true  | true  => :run_yard
+}
+
 pub fn follow_up_action(user: User, saved: FollowUp) -> Text? {
   claim if result is not none { roles.with_rank(user.role) != :hand }
 

@@ -1,12 +1,15 @@
 import calls { Seen }
 import server/access_test { Customer }
-import server/scenarios { anonymous }
+import server/scenarios { TestClient, anonymous }
 import server/two_worlds
 import ./account { joined, signed_in }
-import ./crew { stocked_yard }
+import ./crew { Yard, stocked_yard }
+import ./dossier { Leaving }
 import ./follow_ups
-import ./main { play }
+import ./main { march, play }
 import ./people { invited }
+import ./pens
+import ./departures
 
 // This finds each export by itself, and fails if a visitor or someone who has left can use one, or
 // if someone can do work that isn't theirs. The whole crew shares one yard's records.
@@ -54,9 +57,9 @@ const for_everyone = """
   /_calls/follow_ups/of_shipment /_calls/logbook/* /_calls/dossier/* /_calls/treatment_book/*
   """
 
-const for_hands = "/_calls/pens/* /_calls/arrivals/* /_calls/moves/*"
+const for_hands = "/_calls/pens/* /_calls/arrivals/* /_calls/moves/* /_calls/departures/*"
 const for_vets = "/_calls/treatments/* /_calls/follow_ups/*"
-const for_shippers = "/_calls/shipping/* /_calls/follow_ups/*"
+const for_shippers = "/_calls/shipping/* /_calls/departures/put_back /_calls/follow_ups/*"
 
 fn all_but(allowed: Str) -> Text { "/_calls/* except {for_everyone} {allowed}" }
 
@@ -67,6 +70,8 @@ fn set_up_users(name: Str) -> Customer {
   expect signed_out.post("/_calls/sign_out", "").status() == 204
   ((vet, _), (shipper, _)) = (invited("vet-{name}", :vet), invited("shipper-{name}", :shipper))
   (leaver, leaver_id) = invited("left-{name}", :owner)
+  yard = Yard { owner: copy owner, hand: copy hand, vet: copy vet, shipper: copy shipper }
+  add_records(yard, name, copy leaver)
   Customer {
     people: [copy hand, copy vet, copy shipper],
     staff: [copy owner],
@@ -79,4 +84,17 @@ fn set_up_users(name: Str) -> Customer {
     ],
     leavers: [(leaver, owner.new_call(Server.people.set_disabled(leaver_id, true)))],
   }
+}
+
+// These calls show the test how to use the routes that need an animal in a certain state.
+fn add_records(yard: Yard, name: Str, leaver: TestClient) {
+  (pen, tag) = ("{name} pen", name.upper_ascii())
+  _ = leaver.send(Server.pens.add(pen))
+  yard.arrive(0, pen, "{tag}1 to {tag}4")
+  yard.move(1, pen, "{tag}1 {tag}2")
+  for id in yard.ids("{tag}3 {tag}4") { yard.hand.send(Server.departures.take_off(id, "Died")) }
+  leaving = Seen.of(Leaving { date: march(1), shipment_id: none })
+  yard.hand.send(Server.departures.put_back(yard.id("{tag}3"), leaving, "It hadn't"))
+  load = yard.ship("{tag}1")
+  yard.vet.send(Server.follow_ups.add(load, Seen.of([]), "Asked {name} to check"))
 }

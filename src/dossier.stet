@@ -1,7 +1,8 @@
 // Everything that's known about one animal.
 import time
 import server/backend { User }
-import ./animal { Animal }
+import ./access
+import ./animal { Animal, Departure }
 import ./arrivals
 import ./arrivals { Details }
 import ./clearance
@@ -19,25 +20,32 @@ pub data ShownStay { pen: Text, first: time.Date, last: time.Date? }
 
 pub data Leaving { date: time.Date, shipment_id: Text? }
 
+pub fn leaving(departure: Departure) -> Leaving {
+  Leaving { date: days.date(departure.day), shipment_id: departure.shipment_id }
+}
+
 pub data Dossier {
   animal: ListedAnimal,
   arrival: Details,
   leaving: Leaving?,
+  may_put_back: Bool,
   flags: List<Flag>,
   stays: List<ShownStay>,
   history: List<ShownEntry>,
 }
 
-export query of_animal(_: User, db: State, id: Text) -> Dossier {
+export query of_animal(user: User, db: State, id: Text) -> Dossier {
   animal = herd.find(db, id)
+  its_flags = flags.of_animal(db, id, animal)
   Dossier {
     animal: herd.listed(db, id, animal),
     arrival: arrivals.details(animal),
-    leaving: animal.departure.map(it => Leaving {
-      date: days.date(it.day),
-      shipment_id: it.shipment_id,
-    }),
-    flags: flags.of_animal(db, id, animal),
+    leaving: animal.departure.map(departure => leaving(departure)),
+    may_put_back: access.may(
+      user.role,
+      access.job_to_put_back(animal.shipment_id() is not none, not its_flags.is_empty()),
+    ),
+    flags: its_flags,
     stays: animal.stays().map(stay => ShownStay {
       pen: db.pen_name(stay.pen_id),
       first: days.date(stay.first),

@@ -1,5 +1,6 @@
 // One entry in the yard's log. Every change to an animal or a treatment adds one.
 import server/store
+import ./animal { Departure }
 import ./days { Day }
 
 pub type Note = Text where it.char_count() <= 500, "Keep it to 500 characters."
@@ -22,6 +23,8 @@ pub type Event =
   | struck_treatment(treatment_id: Text)
   | struck_move(move_id: Text)
   | corrected(was: Arrival, now: Arrival)
+  | taken_off
+  | put_back(undone: Departure)
 
 // `day` is when it happened, and `entered_at` is when someone wrote it down.
 pub data Entry {

@@ -10,7 +10,7 @@ import ./entry { Arrival, Entry, Event }
 import ./state { State }
 import ./treatment { Treatment }
 
-pub type EntryKind = arrival | move | treatment | shipment | correction
+pub type EntryKind = arrival | move | treatment | shipment | removal | correction
 
 // `days_late` is how long after the day itself the entry was made.
 pub data ShownEntry {
@@ -82,7 +82,8 @@ fn kind_of(event: Event) -> EntryKind {
     :moved(_, _) => :move
     :treated => :treatment
     :shipped(_) => :shipment
-    :struck_treatment(_) | :struck_move(_) | :corrected(_, _) => :correction
+    :taken_off => :removal
+    :struck_treatment(_) | :struck_move(_) | :corrected(_, _) | :put_back(_) => :correction
   }
 }
 
@@ -95,6 +96,11 @@ fn headline(db: State, id: Text, event: Event) -> Text {
     :struck_treatment(struck_id) => struck(db, struck_id, dose(db, db.treatment(struck_id)))
     :struck_move(struck_id) => struck(db, struck_id, movement(db, db.entry(struck_id).event))
     :corrected(was, now) => correction(db, was, now)
+    :taken_off => "Taken off the yard"
+    :put_back(undone) => {
+      how = if undone.shipment_id is none { "gone" } else { "shipped" }
+      "Put back, after being marked as {how} on {days.written(undone.day)}"
+    }
   }
 }
 

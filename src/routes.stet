@@ -5,6 +5,7 @@ import ./account
 import ./account_mail
 import ./arrivals
 import ./calendar
+import ./departures
 import ./dossier
 import ./flags
 import ./follow_ups
@@ -32,6 +33,7 @@ pub fn add(edit router: backend.Router) {
   account.add_routes(edit router)
   arrivals.add_routes(edit router)
   calendar.add_routes(edit router)
+  departures.add_routes(edit router)
   dossier.add_routes(edit router)
   flags.add_routes(edit router)
   follow_ups.add_routes(edit router)

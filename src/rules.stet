@@ -98,6 +98,18 @@ pub State is saved_state.Stored {
     kept_only_clear_ship =
       tx.keeps_rule("an animal ships once, on a day when nothing holds it", only_clear_ship)
     proved require kept_only_clear_ship
+
+    flags_stay = animals.all_changes(before.animals, (id, old_row, new_row) => {
+      previous = old_row else return true
+      is_taken_back =
+        previous.departure is not none and new_row is some(it) and it.departure is none
+      not is_taken_back
+        or access.may(tx.role, :run_yard)
+        or clearance.flags(before.treatments, id, previous).is_empty()
+    })
+
+    kept_flags_stay = tx.keeps_rule("only an owner takes back a flagged shipment", flags_stay)
+    proved require kept_flags_stay
   }
 
   // A release also tests this on the rows that it starts with.

@@ -55,7 +55,12 @@ pub data ShippedAnimal {
   flags: List<Flag>,
 }
 
-pub data Shipment { summary: ListedShipment, note: Text, animals: List<ShippedAnimal> }
+pub data Shipment {
+  summary: ListedShipment,
+  note: Text,
+  animals: List<ShippedAnimal>,
+  put_back_tags: List<Text>,
+}
 
 export query one(_: User, db: State, id: Text) -> Shipment {
   missing = calls.not_found("There's no such shipment.")
@@ -63,7 +68,13 @@ export query one(_: User, db: State, id: Text) -> Shipment {
   summary = listed(db, id, entry) else fail missing
   var animals = db.on_load(id).map(((animal_id, animal)) => shipped(db, animal_id, animal))
   text_order.sort_by(edit animals, it => it.tag)
-  Shipment { summary, note: entry.note, animals }
+  put_back = db.animals.get_all(entry.animal_ids).filter(((_, it)) => it.shipment_id() != id)
+  Shipment {
+    summary,
+    note: entry.note,
+    animals,
+    put_back_tags: put_back.map(((_, it)) => Text(it.tag)),
+  }
 }
 
 fn shipped(db: State, id: Text, animal: Animal) -> ShippedAnimal {

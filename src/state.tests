@@ -19,6 +19,13 @@ fn sample_state() -> State {
     departure: gone,
   })
 
+  sample.animals.insert("flagged", Animal {
+    tag: "103",
+    arrived_on: 10,
+    arrival_pen_id: "north",
+    departure: gone,
+  })
+
   sample.log.insert("first", entry_about("101"))
   sample.follow_ups.insert(("first", "1"), follow_up_by("bo"))
   treat(edit sample, old_dose)
@@ -181,4 +188,15 @@ test "only the veterinarian strikes out a treatment, and that's logged" {
   expect (refusal is none) == (role is :vet)
   expect broken_rule(:vet, db => db.treatments.put(old_dose.id, struck))
     == "striking out a treatment is logged"
+}
+
+test "only an owner takes back a flagged shipment" {
+  role = each(Role.shipper, Role.owner)
+  refusal = broken_rule(role, db => {
+    _ = db.animals.update("flagged", it => it.departure = none)
+    db.log.insert("second", entry_about("flagged"))
+  })
+
+  expect refusal
+    == if role is :owner { none } else { "only an owner takes back a flagged shipment" }
 }

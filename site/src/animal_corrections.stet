@@ -1,8 +1,11 @@
 // The buttons that put an animal's record right, each with its dialog.
+import calls
 import editing { Draft }
 import locale
 import widgets/dialog
 import ../../src/arrivals { Details }
+import ../../src/departures
+import ../../src/dossier { Leaving }
 import ../../src/logbook { ShownEntry }
 import ../../src/moves
 import ./layout { Field }
@@ -84,4 +87,37 @@ view ArrivalEditor(id: Text, saved: Details, on.close) {
       <button type="button" on.click={on.close()}>"Cancel"</button>
     </footer>
   </form>
+}
+
+pub view TakeOff(id: Text, tag: Str) {
+  var is_asking = false
+
+  <button on.click={@is_asking = true}>"Take off the yard"</button>
+  if @is_asking {
+    <ReasonDialog
+      title="Take {tag} off the yard?"
+      accept="Take it off"
+      on.accept={await Server.departures.take_off(id, value)}
+      on.close={@is_asking = false}
+    >
+      "This is for an animal that has died, or was entered by mistake. One that leaves on a truck has to be shipped."
+    </ReasonDialog>
+  }
+}
+
+pub view PutBack(id: Text, tag: Str, leaving: Leaving) {
+  live decision = calls.deciding_on(leaving)
+  var is_asking = false
+
+  <button on.click={@is_asking = true}>"Put back on the yard"</button>
+  if @is_asking {
+    <ReasonDialog
+      title="Put {tag} back on the yard?"
+      accept="Put it back"
+      on.accept={await Server.departures.put_back(id, @decision.seen, value)}
+      on.close={@is_asking = false}
+    >
+      "Do this only if it never left. It will count as having been in its pen all along."
+    </ReasonDialog>
+  }
 }

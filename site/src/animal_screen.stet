@@ -6,7 +6,7 @@ import ../../src/account
 import ../../src/calendar
 import ../../src/dossier { Dossier }
 import ../../src/logbook { ShownEntry }
-import ./animal_corrections { CorrectArrival, StrikeMove }
+import ./animal_corrections { CorrectArrival, PutBack, StrikeMove, TakeOff }
 import ./log_screen { Headline, Signature }
 import ./shell { Shell }
 import ./standing
@@ -32,7 +32,6 @@ view AnimalScreen(id: Text) at "/animals/{id}" in Shell {
       if @me.jobs.has(:handle_cattle) {
         <a class="button" href="/moves/new?animal={id}">"Record a move"</a>
       }
-      if @me.jobs.has(:handle_cattle) { <CorrectArrival id={id} saved={@found.arrival}/> }
       if @me.jobs.has(:treat) {
         <a class="button" href="/treatments/new?tag={@tag}">"Record a treatment"</a>
       }
@@ -51,6 +50,14 @@ view AnimalScreen(id: Text) at "/animals/{id}" in Shell {
       }
     </ul>
   </section>
+  <div class="row screen-only">
+    if @me.jobs.has(:handle_cattle) { <CorrectArrival id={id} saved={@found.arrival}/> }
+    match @found.leaving {
+      none if @me.jobs.has(:handle_cattle) => <TakeOff id={id} tag={@tag}/>
+      some(leaving) if @found.may_put_back => <PutBack id={id} tag={@tag} leaving={leaving}/>
+      else => {}
+    }
+  </div>
 }
 
 view Verdict(dossier: Dossier, today: time.Date) {

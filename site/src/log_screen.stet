@@ -16,6 +16,7 @@ table kind_label(kind: EntryKind) -> Str {
   :move       => "Move"
   :treatment  => "Treatment"
   :shipment   => "Shipment"
+  :removal    => "Death or removal"
   :correction => "Correction"
 }
 

@@ -49,7 +49,15 @@ view ShipmentScreen(id: Text) at "/shipments/{id}" in Shell {
       <FollowUpPanel shipment_id={id} history={@history} may_add={@me.jobs.has(:follow_up)}/>
     </div>
   }
-  <section><h2>"On this load"</h2><LoadSheet animals={@shipment.animals}/></section>
+  <section>
+    <h2>"On this load"</h2>
+    <LoadSheet animals={@shipment.animals}/>
+    if not @shipment.put_back_tags.is_empty() {
+      <p class="muted">
+        "Marked on this load by mistake, and put back: {@shipment.put_back_tags.join(", ")}."
+      </p>
+    }
+  </section>
 }
 
 view FlaggedRow(animal: ShippedAnimal, shipped_on: time.Date, is_open: Bool) {
