@@ -14,11 +14,11 @@ pub type UserName = state.UserName
 pub fn name_of(db: State, user_id: Str) -> Text { db.names.get(user_id) else "" }
 
 // The page offers a person only their `jobs`.
-pub data Me { name: Text, role: Role, jobs: List<Job> }
+pub data Me { name: UserName, role: Role, jobs: List<Job> }
 
 export query me(user: User, db: State) -> Me {
   Me {
-    name: name_of(db, user.id),
+    name: db.names.get(user.id) else panic("every account has a name"),
     role: roles.with_rank(user.role),
     jobs: Job.all.filter(job => access.may(user.role, job)),
   }

@@ -3,6 +3,7 @@
 //
 // Nothing here sets a password or an address, since whoever can do that can sign in as anyone, and
 // read what's private to them. People choose their own passwords, by a link that's mailed to them.
+import calls { Edit }
 import server/backend { After, Staff, Tx }
 import server/members
 import server/password_reset
@@ -73,6 +74,14 @@ export mutation withdraw(staff: Staff, edit db: State, edit tx: Tx, id: Text) {
 
 export mutation set_role(staff: Staff, edit _db: State, edit tx: Tx, id: Text, role: Role) {
   members.set_role(edit tx, id, role.rank(), members.as_staff(staff), database)
+}
+
+// The first owner comes from the server's settings, which give no name. Others can't rename
+// themselves, since the log shows each entry under its author's name.
+export mutation set_own_name(staff: Staff, edit db: State, name: Edit<UserName>) -> UserName {
+  chosen = name.over(db.names.get(staff.id) else panic("every account has a name"))
+  db.names.put(staff.id, chosen)
+  chosen
 }
 
 // For someone who has left. They're signed out and can't sign in, and their rows stay.

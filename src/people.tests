@@ -59,3 +59,15 @@ test "an owner can disable another, even the first, but not themselves" with sce
     expect ann.send(Server.people.set_disabled(ann_id, true)) fails e and e.kind is :forbidden
   })
 }
+
+test "an owner can set their own name, and nobody else can" with scenarios, test_tabs {
+  play(() => {
+    owner = signed_in("admin")
+    tab = owner.open_tab("/account")
+    tab.type("Your name, as the log shows it", "Olive")
+    tab.click("Save name")
+    expect owner.send(Server.account.me()).name == "Olive"
+    expect invited("ann").0.send(Server.people.set_own_name(Edit.of("ann", "Olive"))) fails e
+      and e.kind is :forbidden
+  })
+}

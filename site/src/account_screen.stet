@@ -1,13 +1,20 @@
 // A user's own account.
+import editing { Draft }
 import ../../src/account
+import ../../src/people
 import ./layout { Field }
 import ./shell { Shell }
+import ./words
 
 view AccountScreen() at "/account" in Shell {
+  live me = await Server.account.me()
   var is_changed = false
 
   <title>"Your account"</title>
-  <h1>"Your account"</h1>
+  <header>
+    <hgroup><h1>"Your account"</h1><p>"{@me.name} · {words.role(@me.role)}"</p></hgroup>
+  </header>
+  if @me.jobs.has(:run_yard) { <NameForm name={@me.name}/> }
   <form
     class="card form-card"
     on.submit={
@@ -35,5 +42,19 @@ view AccountScreen() at "/account" in Shell {
     <p role="status">
       if @is_changed { "Your password has been changed." }
     </p>
+  </form>
+}
+
+view NameForm(name: account.UserName) {
+  var draft = Draft.of(name)
+
+  <form
+    class="card form-card"
+    edits={edit @draft}
+    key={1}
+    on.submit={await Server.people.set_own_name(form)}
+  >
+    <Field label="Your name, as the log shows it" value={edit @draft} required autocomplete="name"/>
+    <button>"Save name"</button>
   </form>
 }
