@@ -11,6 +11,7 @@
 }
 
 .columns { --column-width: 17rem }
+.list > li { column-gap: .75rem }
 .list small { white-space: normal }
 .form-card { max-width: 42rem }
 form p.alert { max-width: none; margin: 0 }
@@ -49,29 +50,40 @@ fieldset[name=code] { display: contents }
 .choices { display: flex; flex-wrap: wrap; gap: .5rem 1.5rem }
 .reason { margin-block: .3rem }
 
+/* The palette would tint a ticked row pink, which here means a flag. */
+tbody tr:has(input:checked) { --row-background: var(--accent) }
+
+/* On a phone each row is a card, where a sentence needs the whole width. */
+@media (width < 40rem) {
+  td.wrap { grid-column: 1 / -1; flex-basis: 100% }
+  td.reasons:not(:has(.reason)) { display: none }
+}
+
 .tag-list { display: flex; flex-wrap: wrap; gap: .375rem }
 .tag.blocked { background: var(--destructive); color: var(--background) }
 .ship-dialog .tag-list { max-height: 10rem; overflow-y: auto }
 .ship-dialog .alert { display: grid; gap: .5rem; justify-items: start }
 
 .flag-banner { display: flex; flex-wrap: wrap; gap: .25rem .6rem; align-items: center }
+.flag-banner + * { margin-top: 1.5rem }
 .flag-banner a { color: inherit; text-decoration: underline }
-.flags > li { align-items: start }
+.flags > li { flex-wrap: wrap; align-items: start }
+.flags > li > div { flex: 1 1 16rem }
 .flags small { display: block; color: var(--muted-foreground) }
 
 @media print { .screen-only { display: none } }
 
 .steps { display: grid; gap: .5rem; padding-inline-start: 1.25rem; list-style: decimal }
 
-.pens { display: grid; grid-template-columns: repeat(auto-fill, minmax(11.5rem, 1fr)); gap: .75rem; padding: 0; list-style: none }
-.pen { position: relative; display: grid; grid-template-columns: 1fr auto; gap: .5rem; align-items: baseline; margin: 0; padding: .9rem }
+.pens { display: grid; grid-template-columns: repeat(auto-fill, minmax(min(11.5rem, 48%), 1fr)); gap: .6rem; padding: 0; list-style: none }
+.pen { position: relative; display: flex; flex-wrap: wrap; gap: .5rem .25rem; justify-content: space-between; align-content: start; align-items: baseline; margin: 0; padding: .9rem }
 .pen:hover { border-color: var(--primary) }
 .pen h3 { overflow-wrap: anywhere }
 .pen h3 a { color: inherit; text-decoration: none }
 .pen h3 a::after { content: ""; position: absolute; inset: 0 }
 .pen p, .pen .move-link { margin: 0; font-size: .875em }
-.pen .move-link { position: relative; justify-self: end; margin: -.6rem; padding: .6rem }
-.share { display: flex; grid-column: 1 / -1; gap: 2px; height: .6rem; overflow: hidden; border-radius: 1rem; background: var(--muted) }
+.pen .move-link { position: relative; margin: -.6rem; padding: .6rem }
+.share { display: flex; width: 100%; gap: 2px; height: .6rem; overflow: hidden; border-radius: 1rem; background: var(--muted) }
 .share span { min-width: .4rem }
 .share-clear { background: var(--clear) }
 .share-held { background: var(--held) }

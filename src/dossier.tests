@@ -30,7 +30,7 @@ test "an animal's screen gives its clear date, each hold, a drawing of them, and
     // The drawing runs from February 1 through March 19.
     expect tab.texts(css(".lane-label"))
       == ["Pen 1", "Pen 2", "Banamine", "Nuflor in Pen 1", "Draxxin"]
-    expect tab.attribute(css(".lane-over"), "viewBox") == "0 0 47 10"
+    expect tab.attribute(css("svg.lane-over"), "viewBox") == "0 0 47 10"
     expect tab.attribute(css(".lane-over line"), "x1") == "28.5"
     expect bar(tab, "[aria-label^='Pen 1'] rect") == "0+20"
     expect bar(tab, "[aria-label^='Pen 2'] rect") == "19+10"

@@ -50,12 +50,14 @@ pub data Choice { key id: Text, tag: Text, place: Text }
 const most_matches = 30
 
 // The animals whose tags have this in them, with any exact match first.
-export query search(_: User, db: State, typed: Text) -> List<Choice> {
+export query search(_: User, db: State, typed: Text, only_gone: Bool = false) -> List<Choice> {
   wanted = tags.normalized(typed)
   if wanted.is_empty() { return [] }
   var found = List<(Text, Animal)>()
   for row in db.animals.all() {
-    if row.value().tag.contains(wanted) { found.push((row.key(), row.value())) }
+    animal = row.value()
+    if only_gone and animal.departure is none { continue }
+    if animal.tag.contains(wanted) { found.push((row.key(), animal)) }
   }
 
   found.sort_by(((_, it)) => (it.tag != wanted, it.departure is not none, it.tag.size, it.tag[..]))

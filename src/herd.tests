@@ -57,3 +57,16 @@ test "a search finds an exact tag first, and animals that have left last" {
     expect found == ["10 Hospital", "102 Pen 1", "103 Pen 1", "101 left Mar 1, 2027"]
   })
 }
+
+test "an empty pen lists no animals, and a search also finds those that have left" {
+  play(() => {
+    yard = stocked_yard()
+    _ = yard.ship("102")
+    tab = yard.hand.open_tab("/")
+    tab.click("Hospital")
+    expect tab.count(css("tbody .tag")) == 0
+    tab.visit("/animals?search=10")
+    expect tab.texts(css("tbody .tag")) == ["101", "103"]
+      and tab.texts(css(".gone .tag")) == ["102"]
+  })
+}

@@ -8,6 +8,7 @@ import extra/data_table { DataTable, FilterOption, Query }
 import widgets/toasts
 import ../../src/herd { ListedAnimal }
 import ../../src/holds { Hold }
+import ../../src/pens { ListedPen }
 import ./shell { Shell }
 import ./ship_dialog { Picked, ShipDialog }
 import ./standing
@@ -42,21 +43,22 @@ fn HerdRow.new(animal: ListedAnimal, today: time.Date) -> HerdRow {
   }
 }
 
-const columns: List<data_table.Column> = [
-  data_table.column("tag", "Tag", cell_class: "card-top"),
-  data_table.column("pen", "Pen", filter: true),
-  data_table.column(
-    "status",
-    "Status",
-    options: [
-      FilterOption { value: "clear", label: "Clear" },
-      FilterOption { value: "held", label: "Held" },
-    ],
-    cell_class: "card-top",
-  ),
-  data_table.column("clear_on", "Clear date", searchable: false),
-  data_table.column("reasons", "Why it's held", sortable: false, cell_class: "wrap"),
+const statuses: List<FilterOption> = [
+  FilterOption { value: "clear", label: "Clear" },
+  FilterOption { value: "held", label: "Held" },
 ]
+
+// The filter lists every pen. Otherwise a link to an empty one would show the whole yard.
+fn columns_for(yard_pens: [ListedPen]) -> List<data_table.Column> {
+  pen_options = yard_pens.map(pen => FilterOption { value: pen.name, label: pen.name })
+  [
+    data_table.column("tag", "Tag", cell_class: "card-top"),
+    data_table.column("pen", "Pen", options: pen_options),
+    data_table.column("status", "Status", options: statuses, cell_class: "card-top"),
+    data_table.column("clear_on", "Clear date", searchable: false),
+    data_table.column("reasons", "Why it's held", sortable: false, cell_class: "wrap reasons"),
+  ]
+}
 
 view AnimalsScreen(
   edit search: Text = "",
@@ -68,6 +70,8 @@ view AnimalsScreen(
   live me = await Server.account.me()
   live today = await Server.calendar.today()
   live animals = await Server.herd.list()
+  live yard_pens = await Server.pens.list()
+  live columns = columns_for(@yard_pens)
   live rows = @animals.map(animal => HerdRow(animal, @today))
   live query = Query {
     search: @search,
@@ -80,7 +84,7 @@ view AnimalsScreen(
   live table = data_table.table(
     @rows,
     row => row.id,
-    columns,
+    @columns,
     @query,
     selectable: @me.jobs.has(:ship),
     on.query: (@search, @filter, @sort, @page, @page_size) = value.parts(),
@@ -122,6 +126,7 @@ view AnimalsScreen(
       }
     }
   </DataTable>
+  <GoneMatches search={@search}/>
   if @load is some(picked) {
     <ShipDialog
       picked={picked}
@@ -150,4 +155,24 @@ view ClearDate(clear_on: time.Date?, today: time.Date) {
 
 view Reasons(holds: List<Hold>) {
   for hold in holds { <p class="reason">{words.reason(hold)}</p> }
+}
+
+// The table has only the animals on the yard, but a packer may call about one that has left.
+view GoneMatches(search: Str) {
+  live matches = Server.herd.search(search, true)
+  live gone = @matches else []
+
+  if not @gone.is_empty() {
+    <section>
+      <h2>"No longer on the yard"</h2>
+      <ul class="list gone">
+        for animal in @gone {
+          <li>
+            <a class="tag" href="/animals/{animal.id}">{animal.tag}</a>
+            <div class="muted">{animal.place}</div>
+          </li>
+        }
+      </ul>
+    </section>
+  }
 }

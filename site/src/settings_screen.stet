@@ -17,7 +17,7 @@ view SettingsScreen() at "/settings" in Shell {
   <title>"Yard setup"</title>
   <header>
     <h1>"Yard setup"</h1>
-    if @me.jobs.has(:run_yard) { <a class="button" href="/people">"People"</a> }
+    if @me.jobs.has(:run_yard) { <a class="button narrow-only" href="/people">"People"</a> }
   </header>
   <div class="columns">
     <section class="wide">
@@ -69,7 +69,7 @@ view NewPenForm() {
       form.reset()
     }
   >
-    <div><input name="name" aria-label="New pen" placeholder="Pen 1, Hospital…" required/></div>
+    <div><input name="name" aria-label="New pen" placeholder="Name of a new pen" required/></div>
     <button class="primary">"Add pen"</button>
   </form>
 }

@@ -30,6 +30,11 @@ pub view Shell(children: view()) in Layout {
         <a href="/settings" aria-current={current("settings")}>
           <Icon name={icons.settings}/>"Setup"
         </a>
+        if @me.jobs.has(:run_yard) {
+          <a class="wide-only" href="/people" aria-current={current("people")}>
+            <Icon name={icons.users}/>"People"
+          </a>
+        }
       </nav>
       <div class="row">
         <a class="whoami" href="/account">

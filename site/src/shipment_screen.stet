@@ -94,7 +94,7 @@ const columns: List<data_table.Column> = [
   data_table.column("animal.tag", "Tag"),
   data_table.column("animal.pen", "From pen"),
   data_table.column("animal.clear_on", "Clear date"),
-  data_table.column("status", "When shipped", has_data: false),
+  data_table.column("status", "Status", has_data: false),
 ]
 
 view LoadSheet(animals: List<ShippedAnimal>) {

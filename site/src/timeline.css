@@ -9,4 +9,7 @@
 .lane-holding { color: var(--held) }
 .lane-over { color: light-dark(#c9c4bc, #5d5852) }
 
-figcaption { display: flex; grid-column: 2; gap: .75rem; justify-content: space-between; margin-top: .4rem; font-size: .8em }
+.axis { display: flex; grid-column: 2; justify-content: space-between; max-width: none; margin: .3rem 0 0; font-size: .8em }
+figcaption { display: flex; flex-wrap: wrap; grid-column: 1 / -1; gap: .25rem 1rem; margin-top: .6rem; font-size: .85em }
+figcaption i { display: inline-block; width: .8em; height: .8em; margin-inline-end: .4em; background: currentColor }
+figcaption .present { width: 2px; color: var(--foreground) }

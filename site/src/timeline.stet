@@ -42,16 +42,14 @@ pub view Timeline(dossier: Dossier, present: time.Date) {
         <line x1="{@present_at}" x2="{@present_at}" y1="0" y2="10"/>
       </svg>
     }
+    <p class="axis muted"><span>{locale.date(@start)}</span><span>{locale.date(@end)}</span></p>
     <figcaption class="muted">
-      <span>{locale.date(@start)}</span>
+      <span><i class="lane-pen"></i>"In a pen"</span>
+      <span><i class="lane-holding"></i>"Waiting"</span>
+      <span><i class="lane-over"></i>"Wait is over"</span>
       <span>
-        if dossier.leaving is none {
-          "The line marks today"
-        } else {
-          "The line marks the day it left"
-        }
+        <i class="present"></i>if dossier.leaving is none { "Today" } else { "The day it left" }
       </span>
-      <span>{locale.date(@end)}</span>
     </figcaption>
   </figure>
 }

@@ -101,7 +101,7 @@ view Totals(head_count: Int, held: List<ListedAnimal>, today: time.Date) {
       <dt>"Clear to ship"</dt><dd class="success">{(head_count - held.size).with_commas()}</dd>
     </div>
     <div><dt>"Held"</dt><dd class="warning">{held.size.with_commas()}</dd></div>
-    <div><dt>"Clear within a week"</dt><dd>{@soon_count.with_commas()}</dd></div>
+    <div><dt>"Clearing within a week"</dt><dd>{@soon_count.with_commas()}</dd></div>
   </dl>
 }
 
