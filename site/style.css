@@ -50,7 +50,6 @@ fieldset[name=code] { display: contents }
 .choices { display: flex; flex-wrap: wrap; gap: .5rem 1.5rem }
 .reason { margin-block: .3rem }
 
-/* The palette would tint a ticked row pink, which here means a flag. */
 tbody tr:has(input:checked) { --row-background: var(--accent) }
 
 /* On a phone each row is a card, where a sentence needs the whole width. */
@@ -62,7 +61,13 @@ tbody tr:has(input:checked) { --row-background: var(--accent) }
 .tag-list { display: flex; flex-wrap: wrap; gap: .375rem }
 .tag.blocked { background: var(--destructive); color: var(--background) }
 .ship-dialog .tag-list { max-height: 10rem; overflow-y: auto }
-.ship-dialog .alert { display: grid; gap: .5rem; justify-items: start }
+.blocked-warning { display: flex; flex-wrap: wrap; gap: .5rem; justify-content: space-between; align-items: center; width: 100% }
+.tag-cell { display: inline-flex; gap: .9rem; align-items: center }
+
+/* It stays in view while the list scrolls, above the nav that a phone has at the bottom. */
+.load-bar { position: sticky; bottom: .75rem; z-index: 2; display: flex; flex-wrap: wrap; gap: .5rem; align-items: center; padding: .75rem 1rem; box-shadow: 0 4px 18px #0003 }
+.load-bar > p { flex: 1 1 18rem; max-width: none; margin: 0 }
+@media (width < 48rem) { .load-bar { bottom: 4.25rem } }
 
 .flag-banner { display: flex; flex-wrap: wrap; gap: .25rem .6rem; align-items: center }
 .flag-banner + * { margin-top: 1.5rem }

@@ -12,8 +12,8 @@ fn on_yard(yard: Yard) -> Text {
 
 fn start_load(yard: Yard, tags: [Str]) -> BrowserTab {
   tab = yard.shipper.open_tab("/animals")
-  for tag in tags { tab.click("Select {tag}") }
-  tab.click("Ship {tags.size} selected")
+  for tag in tags { tab.click("Load {tag}") }
+  tab.click("Ship this load")
   tab.type("Going to", "Plains Packing")
   tab
 }
@@ -56,6 +56,36 @@ test "a hold that comes while the load is being checked stops it until that anim
     tab.click("Take them off the load")
     tab.click("Mark as shipped")
     expect on_yard(yard) == "102 103 201 202"
+  })
+}
+
+test "a ticked animal that drops out of the list of clear ones is still pointed out" {
+  play(() => {
+    yard = stocked_yard()
+    tab = yard.shipper.open_tab("/animals?filter=status:clear")
+    for tag in ["101", "201"] { tab.click("Load {tag}") }
+    _ = yard.treat(1, "201", 5)
+    wait(5s)
+    expect not tab.is_visible("Load 201")
+    expect tab.is_visible("Held or already gone: 201. Keep them off the truck.")
+  })
+}
+
+test "a load can be gathered from several searches, and takes no held animal" {
+  play(() => {
+    yard = stocked_yard()
+    _ = yard.treat(1, "102", 5)
+    tab = yard.shipper.open_tab("/animals?filter=pen:Pen 1")
+    expect tab.is_disabled("Load 102")
+    tab.click("Load 101")
+    tab.click("Load all 2 clear")
+    tab.click("Reset")
+    tab.type("Search", "202")
+    wait(1s)
+    tab.click("Load 202")
+    expect tab.is_visible("3 animals on the load: 101, 103, 202")
+    tab.click("Load 202")
+    expect tab.is_visible("2 animals on the load: 101, 103")
   })
 }
 
@@ -111,7 +141,7 @@ test "only the shipping manager and the owner are offered shipping, or allowed i
   play(() => {
     yard = stocked_yard()
     other = each(copy yard.hand, copy yard.vet)
-    expect not other.open_tab("/animals").is_visible("Select 101")
+    expect not other.open_tab("/animals").is_visible("Load 101")
     expect other.send(Server.shipping.ship(yard.ids("101"), NewShipment {
       destination: "Plains",
     })) fails e and e.message == "Only the shipping manager or the owner can do that."

@@ -1,16 +1,13 @@
 // Every animal on the yard, in a table whose search and filters are kept in the address.
 import fields
-import icons { Icon }
 import locale
-import router
 import time
 import extra/data_table { DataTable, FilterOption, Query }
-import widgets/toasts
 import ../../src/herd { ListedAnimal }
 import ../../src/holds { Hold }
 import ../../src/pens { ListedPen }
+import ./load
 import ./shell { Shell }
-import ./ship_dialog { Picked, ShipDialog }
 import ./standing
 import ./standing { Status, StatusBadge }
 import ./words
@@ -86,15 +83,10 @@ view AnimalsScreen(
     row => row.id,
     @columns,
     @query,
-    selectable: @me.jobs.has(:ship),
     on.query: (@search, @filter, @sort, @page, @page_size) = value.parts(),
   )
 
-  var load: List<Picked>? = none
-
-  fn start_load() {
-    @load = @table.rows_when_selected().map(row => Picked { id: row.id, tag: row.tag })
-  }
+  live may_ship = @me.jobs.has(:ship)
 
   <title>"Animals"</title>
   <header>
@@ -105,20 +97,11 @@ view AnimalsScreen(
   </header>
   <DataTable table={@table} label="Animals" empty="There are no animals on the yard.">
     view buttons() {
-      if @me.jobs.has(:ship) {
-        <button class="primary" disabled={@table.selected.is_empty()} on.click={start_load()}>
-          <Icon name={icons.truck}/>
-          if @table.selected.is_empty() {
-            "Tick animals to ship"
-          } else {
-            "Ship {@table.selected.size} selected"
-          }
-        </button>
-      }
+      if @may_ship { <LoadAllButton rows={@table.matching_rows()}/> }
     }
     view cell(row, field) {
       match field {
-        "tag" => <a class="tag" href="/animals/{row.id}">{row.tag}</a>
+        "tag" => <TagCell row={row} may_ship={@may_ship}/>
         "status" => <StatusBadge status={row.status}/>
         "clear_on" => <ClearDate clear_on={row.clear_on} today={@today}/>
         "reasons" => <Reasons holds={row.holds}/>
@@ -127,18 +110,27 @@ view AnimalsScreen(
     }
   </DataTable>
   <GoneMatches search={@search}/>
-  if @load is some(picked) {
-    <ShipDialog
-      picked={picked}
-      on_yard={@animals}
-      today={@today}
-      on.close={@load = none}
-      on.shipped={
-        toasts.show("The load is marked as shipped.", kind: :success)
-        router.push("/shipments/{value}")
-      }
-    />
-  }
+  if @may_ship and not @animals.is_empty() { <load.Bar on_yard={@animals} today={@today}/> }
+}
+
+fn HerdRow.picked(self) -> load.Picked { load.Picked { id: @id, tag: @tag } }
+
+view TagCell(row: HerdRow, may_ship: Bool) {
+  <span class="tag-cell">
+    if may_ship {
+      <load.Checkbox animal={row.picked()} is_clear={row.status is :clear}/>
+    }
+    <a class="tag" href="/animals/{row.id}">{row.tag}</a>
+  </span>
+}
+
+// `rows` are those that match the search and the filters, on every page.
+view LoadAllButton(rows: List<HerdRow>) {
+  live clear = rows.filter(row => row.status is :clear)
+
+  <button disabled={@clear.is_empty()} on.click={load.add(@clear.map(row => row.picked()))}>
+    "Load all {@clear.size.with_commas()} clear"
+  </button>
 }
 
 view ClearDate(clear_on: time.Date?, today: time.Date) {

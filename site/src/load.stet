@@ -1,0 +1,118 @@
+// The load that the shipping manager is putting together, and the last look before it's shipped.
+//
+// This doesn't use the table's own selection, which drops a row that stops matching the filters. An
+// animal that becomes held must never leave the load quietly, since it may already be on the truck.
+import icons { Icon }
+import locale
+import router
+import time
+import widgets/dialog
+import widgets/toasts
+import ../../share/tags
+import ../../src/herd { ListedAnimal }
+import ../../src/shipping
+import ./form_parts { NoteField }
+import ./layout { Field }
+import ./standing
+import ./words
+
+pub data Picked { key id: Text, tag: Text }
+
+// It lasts through searches, and while they look at other screens.
+var picked: List<Picked> = []
+live picked_ids = Set.of(@picked.map(it => it.id))
+
+pub fn add(animals: [Picked]) {
+  @picked.append(animals.filter(animal => not @picked_ids.has(animal.id)))
+}
+
+fn remove(animals: [Picked]) {
+  ids = Set.of(animals.map(it => it.id))
+  @picked.retain(it => not ids.has(it.id))
+}
+
+pub view Checkbox(animal: Picked, is_clear: Bool) {
+  live is_picked = @picked_ids.has(animal.id)
+
+  <input
+    type="checkbox"
+    aria-label="Load {animal.tag}"
+    checked={@is_picked}
+    disabled={not is_clear and not @is_picked}
+    on.change={if checked { add([animal]) } else { remove([animal]) }}
+  />
+}
+
+pub view Bar(on_yard: List<ListedAnimal>, today: time.Date) {
+  var is_shipping = false
+  live clear_ids =
+    Set.of(on_yard.filter(it => standing.status(it, today) is :clear).map(it => it.id))
+  live blocked = @picked.filter(it => not @clear_ids.has(it.id))
+
+  <div class="card load-bar">
+    if not @is_shipping { <BlockedWarning blocked={@blocked}/> }
+    if @picked.is_empty() {
+      <p class="muted">"Tick clear animals to put them on a load."</p>
+    } else {
+      <p>
+        <strong>"{words.animals(@picked.size)} on the load: "</strong>
+        {tags.summary(@picked.map(it => it.tag), limit: 4)}
+      </p>
+      <button class="ghost" on.click={@picked = []}>"Start over"</button>
+      <button class="primary" on.click={@is_shipping = true}>
+        <Icon name={icons.truck}/>"Ship this load"
+      </button>
+    }
+  </div>
+  if @is_shipping {
+    <ShipDialog blocked={@blocked} today={today} on.close={@is_shipping = false}/>
+  }
+}
+
+view BlockedWarning(blocked: List<Picked>) {
+  if not blocked.is_empty() {
+    <div class="alert danger blocked-warning" role="alert">
+      <p>
+        "Held or already gone: {blocked.map(it => it.tag).join(", ")}. Keep them off the truck."
+      </p>
+      <button type="button" class="small" on.click={remove(blocked)}>
+        "Take them off the load"
+      </button>
+    </div>
+  }
+}
+
+view ShipDialog(blocked: List<Picked>, today: time.Date, on.close) {
+  action ship(load: shipping.NewShipment) {
+    skip if running
+
+    id = await Server.shipping.ship(@picked.map(it => it.id), load)
+    @picked = []
+    toasts.show("The load is marked as shipped.", kind: :success)
+    router.push("/shipments/{id}")
+  }
+
+  <dialog.Dialog aria-label="Ship this load" class="ship-dialog" on.close={on.close()}>
+    <form on.submit={ship(form)}>
+      <hgroup>
+        <h2>"Ship {words.animals(@picked.size)}"</h2>
+        <p>"Leaving today, {locale.date(today, :long)}"</p>
+      </hgroup>
+      <p class="tag-list">
+        for animal in @picked {
+          <span class="tag" class.blocked={blocked.has(animal)}>{animal.tag}</span>
+        }
+      </p>
+      // The load's own animals show as gone just before the answer comes.
+      if not ship.running { <BlockedWarning blocked={blocked}/> }
+      <Field label="Going to" name="destination" placeholder="Packer or buyer" required autofocus/>
+      <NoteField hint="Truck, driver or bill of lading"/>
+      <footer>
+        <button class="primary" disabled={@picked.is_empty() or not blocked.is_empty()}>
+          "Mark as shipped"
+        </button>
+        <button type="button" on.click={on.close()}>"Cancel"</button>
+      </footer>
+    </form>
+  </dialog.Dialog>
+}
