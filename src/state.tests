@@ -200,3 +200,13 @@ test "only an owner takes back a flagged shipment" {
   expect refusal
     == if role is :owner { none } else { "only an owner takes back a flagged shipment" }
 }
+
+test "no treatment, arrival or move is in the future, whatever its entry says" {
+  rule = "nothing is dated in the future"
+  expect broken_rule(:vet, db => treat(edit db, dose(today + 1, :animal("101"), 5))) == rule
+  expect broken_rule(:hand, db => change_animal(edit db, it => it.arrived_on = today + 1)) == rule
+  expect broken_rule(
+    :hand,
+    db => change_animal(edit db, it => it.moves.push(move(today + 1, "north"))),
+  ) == rule
+}
