@@ -96,5 +96,7 @@ fn add_records(yard: Yard, name: Str, leaver: TestClient) {
   leaving = Seen.of(Leaving { date: march(1), shipment_id: none })
   yard.hand.send(Server.departures.put_back(yard.id("{tag}3"), leaving, "It hadn't"))
   load = yard.ship("{tag}1")
-  yard.vet.send(Server.follow_ups.add(load, Seen.of([]), "Asked {name} to check"))
+  _ = yard.treat(0, "{tag}1", 18)
+  seen = Seen.of(yard.vet.send(Server.follow_ups.of_shipment(load)).open_causes)
+  yard.vet.send(Server.follow_ups.add(load, seen, "Asked {name} to check"))
 }

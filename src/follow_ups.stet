@@ -37,11 +37,11 @@ export mutation add(
   action: Action,
 ) {
   access.permit(tx.role, :follow_up)
-  if db.log.get(shipment_id)?.event is not some(:shipped(_)) {
-    fail calls.not_found("There's no such shipment.")
+  causes = flags.open_causes(db, shipment_id)
+  if causes.is_empty() and db.follow_ups.count_under(shipment_id) == 0 {
+    fail calls.invalid("That shipment has no flag to follow up.")
   }
 
-  causes = flags.open_causes(db, shipment_id)
   seen.check_unchanged(
     causes,
     message: "The flags have changed since you looked. Read them, and then save again.",

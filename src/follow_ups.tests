@@ -51,3 +51,13 @@ test "a hand sees that a flag was followed up, but can't read how, or write one"
       and not tab.is_visible("Save follow-up")
   })
 }
+
+test "a shipment that was never flagged takes no follow-up" {
+  play(() => {
+    yard = stocked_yard()
+    load = yard.ship("101")
+    expect not yard.shipper.open_tab("/shipments/{load}").is_visible("Save follow-up")
+    expect yard.shipper.send(Server.follow_ups.add(load, Seen.of([]), "Called")) fails e
+      and e.message == "That shipment has no flag to follow up."
+  })
+}
