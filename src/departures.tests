@@ -42,6 +42,7 @@ test "an animal that never got on the truck is put back, and held by what happen
     expect tab.is_visible("Put back, after being marked as shipped on Mar 1, 2027")
     tab.visit("/shipments/{load}")
     expect tab.texts(css("tbody .tag")) == ["102"]
+    expect tab.is_visible("1 animal, shipped Mar 1, 2027 by Sam")
     expect tab.is_visible("Marked on this load by mistake, and put back: 101.")
   })
 }

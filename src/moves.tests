@@ -33,6 +33,8 @@ test "for a late move, a pen shows the animals that were in it on that day" {
     yard.move(0, "Pen 2", "101")
     tab = yard.hand.open_tab("/moves/new?from={yard.pen("Pen 1")}")
     expect tab.texts(css(".tiles label")) == ["102", "103"]
+    tab.type("Moved on", "2027-02-28")  // 101 had gone by the end of that day.
+    expect tab.texts(css(".tiles label")) == ["102", "103"]
     tab.type("Moved on", "2027-02-27")
     expect tab.texts(css(".tiles label")) == ["101", "102", "103"]
 
@@ -115,5 +117,18 @@ test "striking out a move flags an animal that then turns out to have been in a 
     expect yard.flagged(load) == "101"
     expect yard.owner.send(striking) fails e
       and e.message == "That move has already been struck out."
+  })
+}
+
+test "a hand records a visit from an animal's screen, and it stays in its own pen" {
+  play(() => {
+    yard = stocked_yard()
+    _ = yard.treat_pen(1, "Hospital", 28)
+    tab = yard.hand.open_tab("/animals/{yard.id("102")}")
+    tab.click("Record a move")
+    tab.type("To pen", yard.pen("Hospital"))
+    tab.click("Only a visit: they left that pen again the same day")
+    tab.click("Record move")
+    expect pens_by_tag(yard).has("102 Pen 1") and yard.held() == "102"
   })
 }
