@@ -11,10 +11,10 @@
 2. A treatment that names only a pen holds every animal that was in that pen that day, for the full wait, wherever it goes afterward. It holds no other.
 3. An animal's clear date is the day on which the last of its waits ends.
 4. A held animal can't be shipped, even from a screen that showed it clear. If one animal on a load is held, none of the load is marked.
-5. No animal is shipped twice.
+5. An animal that has left can't be shipped again.
 6. A shipped animal is flagged exactly when the records, as they stand now, would have blocked it on the day that it left. The late record may be a treatment, a move or a correction.
 7. Nothing is dated in the future.
-8. Nothing in the log is ever changed or erased. A mistake is struck out by a new entry, and every entry says who made it and when.
+8. No entry in the log is ever changed or erased. A mistake is struck out by a new entry, and every entry says who made it and when.
 9. Everyone does only their own job, and nobody who hasn't been invited sees anything.
 
 | | Ranch hand | Veterinarian | Shipping manager | Owner |
@@ -22,9 +22,22 @@
 | See animals, holds, treatments, shipments, flags and the log | yes | yes | yes | yes |
 | Add pens. Record and correct arrivals, moves and deaths | yes | | | yes |
 | Record, correct and strike out treatments | | yes | | yes |
-| Ship animals, and take back one that was marked by mistake | | | yes | yes |
+| Ship animals, and put back one that was marked by mistake | | | yes | yes |
+| Put back a shipped animal that's flagged | | | | yes |
 | Read and write what was done about a flag | | yes | yes | yes |
 | Invite people, see their email addresses and give out roles. Set the time zone | | | | yes |
 
 ## Other rules that a user would notice
 - "Today" is the date at the yard, whatever a phone's clock says. The time zone is US Central until the owner changes it.
+- An animal is in the pen that it was last moved to. Of two moves on one day, the one entered last says where it ended the day. A move marked as a visit counts for its day alone.
+- A move needs a day between the animal's arrival and its leaving. A treatment by tag may be dated before the animal arrived, but not after it left.
+- A treatment may name a pen that seems to have been empty, since the moves into it may be entered later.
+- A wait is 0 to 999 days, and a record's date is in 2000 or later.
+- A tag has up to 20 letters, digits and hyphens, and is saved in capitals. "101 to 140" is a range, and "101-140" is one tag. An arrival, a move or a load has up to 1,000 animals.
+- An animal that gets a new tag keeps its records, and its old tag becomes free.
+- Pens have distinct names and are never removed. The log shows pens, tags and people by their present names. Only an owner can change their own name.
+- Correcting a treatment strikes out the old record and adds the new one in a single step.
+- Flags follow the records, so a correction can take one away. A follow-up never does. It quiets the warning on every screen for the flags that its author saw, and a new flag brings the warning back.
+- An animal that's taken off the yard, because it died or was entered by mistake, leaves on the day that's entered, and is never flagged.
+- An animal that's put back counts as having been in its pen all along.
+- A load that's being put together lasts until the page is reloaded.
