@@ -36,7 +36,7 @@ It's also proved that the one function that can read a follow-up's text gives it
 
 **Only tested:** that a mutation saves what was typed, that queries and screens show what those functions return, signing in, and that a stranger gets nothing. The tests include screens that are out of date, people acting at once, lost replies, crashes, and random late records compared with a day-by-day model (src/ranch_model.tests).
 
-Holds and flags are worked out afresh after each change, so that gets slower as the history grows. With 20,000 animals on record, 15,000 of them shipped, the slowest query took 0.4 s on the machine that this was built on (test/large_yard.py). The page wasn't tried at that size.
+Holds and flags are worked out afresh after each change, so that gets slower as the history grows. With 20,000 animals on record, 15,000 of them shipped, the slowest query took 0.4 s on the machine that this was built on (test/large_yard.py). The Animals screen, which gets every animal on the yard at once, has been tried by hand with 5,000.
 
 ## Reading the code
 
