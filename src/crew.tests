@@ -14,8 +14,7 @@ import ./shipments
 
 pub data Yard { owner: TestClient, hand: TestClient, vet: TestClient, shipper: TestClient }
 
-// 101, 102 and 103 have been in Pen 1 since February 1, and 201 and 202 in Pen 2.
-pub fn stocked_yard() -> Yard {
+pub fn empty_yard(pen_names: [Str]) -> Yard {
   yard = Yard {
     owner: signed_in("admin"),
     hand: invited("Hank").0,
@@ -23,7 +22,13 @@ pub fn stocked_yard() -> Yard {
     shipper: invited("Sam", :shipper).0,
   }
 
-  for name in ["Pen 1", "Pen 2", "Hospital"] { _ = yard.hand.send(Server.pens.add(name)) }
+  for name in pen_names { _ = yard.hand.send(Server.pens.add(name)) }
+  yard
+}
+
+// 101, 102 and 103 have been in Pen 1 since February 1, and 201 and 202 in Pen 2.
+pub fn stocked_yard() -> Yard {
+  yard = empty_yard(["Pen 1", "Pen 2", "Hospital"])
   yard.arrive(-27, "Pen 1", "101 to 103")
   yard.arrive(-27, "Pen 2", "201 202")
   yard
