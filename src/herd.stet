@@ -71,6 +71,13 @@ export query one_choice(_: User, db: State, id: Text?) -> Choice? {
 
 // The animals that the records leave in this pen at the end of a day.
 export query in_pen(_: User, db: State, pen_id: Text, date: time.Date) -> List<Choice> {
+  // Moving an animal that has gone would put it in a pen that it never saw, and could flag its load.
+  claim succeeds
+    and every offered in result {
+      db.animals.row(offered.id) is some(animal)
+        and (animal.departure is not some(departure) or departure.day > date.day_number())
+    }
+
   day = Day.of(date.day_number()) else return []
   var found = List<Choice>()
   for row in db.animals.all_with_key(it => it.pen, pen_id) {

@@ -1,6 +1,7 @@
 // Plays some days of random records, most of them late, against the real server. After each one it
 // compares every clear date and flag with a slow model that shares no code with the server: the
 // model walks the cattle through the calendar a day at a time, and looks round each treated pen.
+// At the end, it also compares what the move form would offer for each pen and day.
 import random
 import server/scenarios { wait }
 import ./crew { Yard, stocked_yard }
@@ -8,6 +9,7 @@ import ./main { march, play }
 import ./treatments
 import ./dossier
 import ./flags
+import ./herd
 
 const first_day = -27  // Days are counted as for `march`.
 const pen_names: List<Text> = ["Pen 1", "Pen 2", "Hospital"]
@@ -25,8 +27,12 @@ data Model {
   shipped_on: Map<Text, Int> = Map(),
 }
 
+fn first_pen(tag: Str) -> Text {
+  if tag.starts_with("1") { "Pen 1" } else { "Pen 2" }
+}
+
 fn Model.clear_day(self, tag: Text) -> Int? {
-  var pen: Text = if tag.starts_with("1") { "Pen 1" } else { "Pen 2" }
+  var pen = first_pen(tag)
   var ends = List<Int>()
   for day in first_day..=(@shipped_on.get(tag) else @today) {
     var names = Set.of([tag, pen])
@@ -46,6 +52,18 @@ fn Model.clear_day(self, tag: Text) -> Int? {
 fn Model.is_held_on(self, tag: Text, day: Int) -> Bool { day < (@clear_day(tag) else day) }
 
 fn Model.had_left(self, tag: Text, day: Int) -> Bool { (@shipped_on.get(tag) else day) < day }
+
+// The last pen that the animal was put in by the end of this day, even if it has since left.
+fn Model.pen_by(self, tag: Text, last_day: Int) -> Text {
+  var pen = first_pen(tag)
+  for day in first_day..=last_day {
+    for move in @moves {
+      if move.day == day and move.tag == tag and not move.is_visit { pen = move.pen }
+    }
+  }
+
+  pen
+}
 
 // Does one random thing, to the server and the model, and checks that they refuse the same ones.
 fn take_step(yard: Yard, edit model: Model, edit rng: random.Rng) {
@@ -101,7 +119,19 @@ fn compare(yard: Yard, model: Model, ids: [Text]) {
   expect yard.shipper.send(Server.flags.open_by_shipment()).values().sum() == flagged_count
 }
 
-test "clear dates, refusals and flags match a day-by-day model" with scenarios {
+// The whole pen is what a hand would find there once the day's trucks have gone.
+fn compare_pens(yard: Yard, model: Model) {
+  for pen in pen_names {
+    pen_id = yard.pen(pen)
+    for day in -5..=model.today {
+      put_there = tags.filter(tag => model.pen_by(tag, day) == pen)
+      expect yard.hand.send(Server.herd.in_pen(pen_id, march(day))).map(it => it.tag)
+        == put_there.filter(tag => not model.had_left(tag, day + 1))
+    }
+  }
+}
+
+test "clear dates, refusals, flags and pens match a day-by-day model" with scenarios {
   set_time_limit(2m)
   seed = each(1..=12)
   play(() => {
@@ -112,5 +142,7 @@ test "clear dates, refusals and flags match a day-by-day model" with scenarios {
       take_step(yard, edit model, edit rng)
       compare(yard, model, ids)
     }
+
+    compare_pens(yard, model)
   })
 }
