@@ -16,6 +16,8 @@
 7. Nothing is dated in the future.
 8. No entry in the log is ever changed or erased. A mistake is struck out by a new entry, and every entry says who made it and when.
 9. Everyone does only their own job, and nobody who hasn't been invited sees anything.
+10. "The whole pen" never ticks an animal that had left the yard by the end of that day.
+11. A move that really happened before an animal left can still be recorded, and flags its shipment if it should.
 
 | | Ranch hand | Veterinarian | Shipping manager | Owner |
 |-|-|-|-|-|
@@ -31,6 +33,7 @@
 - "Today" is the date at the yard, whatever a phone's clock says. The time zone is US Central until the owner changes it.
 - An animal is in the pen that it was last moved to. Of two moves on one day, the one entered last says where it ended the day. A move marked as a visit counts for its day alone.
 - A move needs a day between the animal's arrival and its leaving. A treatment by tag may be dated before the animal arrived, but not after it left.
+- On the move form, "The whole pen" is the animals that are still in that pen, and on the yard, at the end of the chosen day. One that left on a later day counts.
 - A treatment may name a pen that seems to have been empty, since the moves into it may be entered later.
 - A wait is 0 to 999 days, and a record's date is in 2000 or later.
 - A tag has up to 20 letters, digits and hyphens, and is saved in capitals. "101 to 140" is a range, and "101-140" is one tag. An arrival, a move or a load has up to 1,000 animals.

@@ -31,13 +31,21 @@ pub fn Animal.was_in(self, pen_id: Str, day: Day) -> Bool {
       or @moves.any(move => move.day == day and move.pen_id == pen_id))
 }
 
+// For any part of the day, so that includes the day that it left.
 pub fn Animal.was_on_yard(self, day: Day) -> Bool {
   @arrived_on <= day and (@departure is not some(departure) or day <= departure.day)
 }
 
+pub fn Animal.left_on(self, day: Day) -> Bool { @departure?.day == day }
+
 // The pen that the animal began this day in. On its first day, that's the one that it arrived in.
 pub fn Animal.pen_at_dawn(self, day: Int) -> Text {
   if last_move_before(@moves, day) is some(at) { @moves[at].pen_id } else { @arrival_pen_id }
+}
+
+// The pen that it ended this day in, or none if it had left the yard by then or was yet to arrive.
+pub fn Animal.pen_at_dusk(self, day: Day) -> Text? {
+  if @was_on_yard(day) and not @left_on(day) { @pen_at_dawn(day + 1) } else { none }
 }
 
 // The pen that it's in now, or that it left from.

@@ -20,6 +20,12 @@ test "an animal is on the yard from the day that it arrives through the day that
   expect pens_from_9_to_14(steer(left_on: 13)) == ["", "a", "a", "a", "a", ""]
 }
 
+test "an animal ends the day that it arrives in a pen, and the day that it leaves in none" {
+  animal = steer([move(11, "b"), move(12, "c", is_visit: true), move(13, "c")], left_on: 13)
+  expect [9, 10, 11, 12, 13, 14].map(day => animal.pen_at_dusk(day) else "")
+    == ["", "a", "b", "b", "", ""]
+}
+
 test "on the day of a move it's in both pens" {
   expect pens_from_9_to_14(steer([move(12, "b")])) == ["", "a", "a", "ab", "b", "b"]
   expect pens_from_9_to_14(steer([move(10, "b")])) == ["", "ab", "b", "b", "b", "b"]

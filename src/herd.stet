@@ -69,7 +69,7 @@ export query one_choice(_: User, db: State, id: Text?) -> Choice? {
   choice(db, try id, try db.animals.get(try id))
 }
 
-// The animals that the records leave in this pen at the end of a day.
+// The whole pen: the animals that are still in it, and on the yard, at the end of a day.
 export query in_pen(_: User, db: State, pen_id: Text, date: time.Date) -> List<Choice> {
   // Moving an animal that has gone would put it in a pen that it never saw, and could flag its load.
   claim succeeds
@@ -82,7 +82,7 @@ export query in_pen(_: User, db: State, pen_id: Text, date: time.Date) -> List<C
   var found = List<Choice>()
   for row in db.animals.all_with_key(it => it.pen, pen_id) {
     animal = row.value()
-    if animal.was_on_yard(day) and animal.pen_at_dawn(day + 1) == pen_id {
+    if animal.pen_at_dusk(day) == pen_id {
       found.push(choice(db, row.key(), animal))
     }
   }

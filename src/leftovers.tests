@@ -40,7 +40,7 @@ test "moving the whole pen after a load has gone moves just the animal that stay
     yard = yard_before_loading()
     load = yard.ship("101 102")
     tab = open_pen_1(yard)
-    tab.click(css("label", showing: "The whole pen"))
+    tab.click("The whole pen (1 animal)")
     save_move(tab, yard, "Hospital")
     _ = yard.treat_pen(1, "Hospital", 28)
     expect yard.flagged(load) == ""
@@ -54,5 +54,19 @@ test "an animal that died that day isn't part of the whole pen" {
     yard = yard_before_loading()
     yard.hand.send(Server.departures.take_off(yard.id("103"), "Died"))
     expect open_pen_1(yard).is_visible("The whole pen (2 animals)")
+  })
+}
+
+test "animals that left on a later day are part of the whole pen, and a late move flags them" {
+  play(() => {
+    yard = yard_before_loading()
+    load = yard.ship("101 102")
+    tab = open_pen_1(yard)
+    tab.type("Moved on", "2027-02-28")
+    tab.click("The whole pen (3 animals)")
+    save_move(tab, yard, "Hospital")
+    _ = yard.treat_pen(0, "Hospital", 28)
+    expect yard.flagged(load) == "101 102"
+    expect pen_and_clear_date(yard, "103") == "Hospital 2027-03-28"
   })
 }
