@@ -46,6 +46,7 @@ fieldset[name=code] { display: contents }
 .tiles { display: grid; grid-template-columns: repeat(auto-fill, minmax(6.25rem, 1fr)); gap: .375rem; max-height: 19rem; overflow-y: auto }
 .tiles label { padding: .65rem .6rem; border: 1px solid var(--border); border-radius: var(--radius); font-weight: 600; cursor: pointer; overflow-wrap: anywhere }
 .tiles label:has(:checked) { border-color: var(--primary); background: var(--accent) }
+.leavers .tiles label { border-style: dashed }
 
 .choices { display: flex; flex-wrap: wrap; gap: .5rem 1.5rem }
 .reason { margin-block: .3rem }

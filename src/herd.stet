@@ -91,6 +91,30 @@ export query in_pen(_: User, db: State, pen_id: Text, date: time.Date) -> List<C
   found
 }
 
+// `pen_id` is the pen that it left from.
+pub data Leaver { key id: Text, tag: Text, pen_id: Text }
+
+// The animals that were shipped or taken off the yard on this day, from any pen.
+export query leavers(_: User, db: State, date: time.Date) -> List<Leaver> {
+  claim succeeds
+    and every id: Text {
+      result.any(it => it.id == id)
+        == (db.animals.row(id)?.departure is some(departure) and departure.day == date.day_number())
+    }
+
+  day = Day.of(date.day_number()) else return []
+  var found = List<Leaver>()
+  for row in db.animals.all() {
+    animal = row.value()
+    if animal.left_on(day) {
+      found.push(Leaver { id: row.key(), tag: animal.tag, pen_id: animal.last_pen() })
+    }
+  }
+
+  text_order.sort_by(edit found, it => it.tag)
+  found
+}
+
 fn choice(db: State, id: Text, animal: Animal) -> Choice {
   place = match animal.departure {
     some(departure) => "left {days.written(departure.day)}"

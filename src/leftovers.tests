@@ -1,9 +1,10 @@
 // Moving what's left in a pen on a day when some of its animals have left the yard.
-import test_tabs { BrowserTab, css }
-import server/scenarios
+import calls { Seen }
+import test_tabs { BrowserTab, css, role }
+import server/scenarios { wait }
 import ./crew { Yard, empty_yard }
 import ./main { march, play }
-import ./dossier
+import ./dossier { Leaving }
 import ./shipments
 import ./departures
 
@@ -20,6 +21,16 @@ fn yard_before_loading() -> Yard {
 fn open_pen_1(yard: Yard) -> BrowserTab {
   yard.hand.open_tab("/moves/new?from={yard.pen("Pen 1")}")
 }
+
+// The tags under "The whole pen", and those under "Left the yard that day".
+fn offered(tab: BrowserTab) -> (Text, Text) {
+  (
+    tab.texts(css(".stack > .tiles label")).join(" "),
+    tab.texts(css(".leavers .tiles label")).join(" "),
+  )
+}
+
+fn ticked(tab: BrowserTab) -> Text { tab.texts(css(".tiles label:has(:checked)")).join(" ") }
 
 fn save_move(tab: BrowserTab, yard: Yard, to_pen: Str) {
   tab.type("To pen", yard.pen(to_pen))
@@ -40,7 +51,10 @@ test "moving the whole pen after a load has gone moves just the animal that stay
     yard = yard_before_loading()
     load = yard.ship("101 102")
     tab = open_pen_1(yard)
+    expect offered(tab) == ("103", "101 102") and tab.is_visible("Left the yard that day")
+    expect ticked(tab) == ""
     tab.click("The whole pen (1 animal)")
+    expect ticked(tab) == "103"
     save_move(tab, yard, "Hospital")
     _ = yard.treat_pen(1, "Hospital", 28)
     expect yard.flagged(load) == ""
@@ -53,7 +67,13 @@ test "an animal that died that day isn't part of the whole pen" {
   play(() => {
     yard = yard_before_loading()
     yard.hand.send(Server.departures.take_off(yard.id("103"), "Died"))
-    expect open_pen_1(yard).is_visible("The whole pen (2 animals)")
+    tab = open_pen_1(yard)
+    expect tab.is_visible("The whole pen (2 animals)") and offered(tab) == ("101 102", "103")
+
+    _ = yard.ship("101 102")
+    tab.reload()
+    expect offered(tab) == ("", "101 102 103") and not tab.screen().contains("The whole pen")
+    expect tab.is_visible("No animals were still in that pen at the end of that day.")
   })
 }
 
@@ -63,10 +83,71 @@ test "animals that left on a later day are part of the whole pen, and a late mov
     load = yard.ship("101 102")
     tab = open_pen_1(yard)
     tab.type("Moved on", "2027-02-28")
+    expect offered(tab) == ("101 102 103", "") and not tab.is_visible("Left the yard that day")
     tab.click("The whole pen (3 animals)")
     save_move(tab, yard, "Hospital")
     _ = yard.treat_pen(0, "Hospital", 28)
     expect yard.flagged(load) == "101 102"
     expect pen_and_clear_date(yard, "103") == "Hospital 2027-03-28"
+  })
+}
+
+type Way = singly | all_together | by_tag
+
+test "a hand records the morning's move of animals that have left, and it flags their load" {
+  way = each(Way.singly, Way.all_together, Way.by_tag)
+  play(() => {
+    yard = yard_before_loading()
+    load = yard.ship("101 102")
+    tab = open_pen_1(yard)
+    match way {
+      :singly => for tag in ["101", "102"] { tab.click(role(:checkbox, tag)) }
+      :all_together => tab.click("All that left (2 animals)")
+      :by_tag => for tag in ["101", "102"] {
+        tab.type("Animals that moved", tag)
+        tab.click(role(:option, "{tag} left Mar 1, 2027"))
+      }
+    }
+
+    expect ticked(tab) == "101 102"
+    save_move(tab, yard, "Loading")
+    expect pens_on_sheet(yard, load) == ["101 Loading", "102 Loading"]
+    _ = yard.treat_pen(1, "Loading", 5)
+    expect yard.flagged(load) == "101 102"
+    expect pen_and_clear_date(yard, "103") == "Pen 1 2027-03-13"
+  })
+}
+
+test "animals are shown as having left only on their day, and under the pen that they left from" {
+  play(() => {
+    yard = yard_before_loading()
+    _ = yard.ship("101 102")
+    wait(48h)
+    tab = open_pen_1(yard)
+    tab.type("Moved on", "2027-03-02")
+    expect offered(tab) == ("103", "")
+    tab.type("Moved on", "2027-03-01")
+    expect offered(tab) == ("103", "101 102") and tab.is_visible("The whole pen (1 animal)")
+
+    yard.move(1, "Loading", "101")
+    yard.move(1, "Hospital", "102", is_visit: true)
+    wait(1s)  // The open form hears of those moves.
+    tab.type("From pen", yard.pen("Loading"))
+    expect offered(tab) == ("", "101")
+    tab.type("From pen", yard.pen("Hospital"))
+    expect offered(tab) == ("", "")
+    expect tab.is_visible("The records have no animals in that pen on that day.")
+    tab.type("From pen", yard.pen("Pen 1"))
+    expect offered(tab) == ("103", "102")
+  })
+}
+
+test "an animal that's put back is part of the whole pen again" {
+  play(() => {
+    yard = yard_before_loading()
+    leaving = Seen.of(Leaving { date: march(1), shipment_id: yard.ship("101 102") })
+    yard.shipper.send(Server.departures.put_back(yard.id("102"), leaving, "It never got on"))
+    tab = open_pen_1(yard)
+    expect tab.is_visible("The whole pen (2 animals)") and offered(tab) == ("102 103", "101")
   })
 }

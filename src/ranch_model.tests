@@ -119,7 +119,8 @@ fn compare(yard: Yard, model: Model, ids: [Text]) {
   expect yard.shipper.send(Server.flags.open_by_shipment()).values().sum() == flagged_count
 }
 
-// The whole pen is what a hand would find there once the day's trucks have gone.
+// The whole pen is what a hand would find there once the day's trucks have gone. Those that
+// left from it that day are listed apart.
 fn compare_pens(yard: Yard, model: Model) {
   for pen in pen_names {
     pen_id = yard.pen(pen)
@@ -127,6 +128,9 @@ fn compare_pens(yard: Yard, model: Model) {
       put_there = tags.filter(tag => model.pen_by(tag, day) == pen)
       expect yard.hand.send(Server.herd.in_pen(pen_id, march(day))).map(it => it.tag)
         == put_there.filter(tag => not model.had_left(tag, day + 1))
+      leavers = yard.hand.send(Server.herd.leavers(march(day)))
+      expect leavers.filter(it => it.pen_id == pen_id).map(it => it.tag)
+        == put_there.filter(tag => model.shipped_on.get(tag) == day)
     }
   }
 }

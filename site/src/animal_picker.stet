@@ -1,7 +1,7 @@
 // Chooses several animals, by typing their tags or by ticking them in a pen.
 import time
 import widgets/combobox { MultiSelect, Option }
-import ../../src/herd { Choice }
+import ../../src/herd { Choice, Leaver }
 import ../../src/pens { ListedPen }
 import ./words
 
@@ -17,6 +17,7 @@ pub view AnimalPicker(
   var pen_id = first_pen_id
   live matches = Server.herd.search(@typed)
   live in_pen = Server.herd.in_pen(@pen_id, date)
+  live leavers = Server.herd.leavers(date)
 
   <div class="stack">
     <label>
@@ -26,8 +27,12 @@ pub view AnimalPicker(
         for pen in yard_pens { <option value={pen.id}>{pen.name}</option> }
       </select>
     </label>
-    if not @pen_id.is_empty() and @in_pen is some(animals) {
-      <PenTiles animals={animals} chosen={edit @chosen}/>
+    if not @pen_id.is_empty() and @in_pen is some(staying) and @leavers is some(leavers) {
+      <PenTiles
+        staying={staying}
+        leavers={leavers.filter(it => it.pen_id == @pen_id)}
+        chosen={edit @chosen}
+      />
     }
     // This is below the tiles, so that they stay put while it fills.
     <div class="picker-field">
@@ -52,34 +57,51 @@ view MatchRow(offered: Option, matches: List<Choice>) {
   <span class="muted">" {matches.first_where(it => it.id == offered.value)?.place else ""}"</span>
 }
 
-view PenTiles(animals: List<Choice>, edit chosen: List<Option>) {
-  live chosen_ids = Set.of(@chosen.map(it => it.value))
-  live has_all = animals.all(animal => @chosen_ids.has(animal.id))
-
-  fn choose(some_animals: [Choice], is_chosen: Bool) {
-    ids = Set.of(some_animals.map(it => it.id))
-    @chosen.retain(it => not ids.has(it.value))
-    if is_chosen { @chosen.append(some_animals.map(it => option(it))) }
-  }
-
-  if animals.is_empty() {
+// Those that left can still be ticked, since a move is often written down after the truck has gone.
+view PenTiles(staying: List<Choice>, leavers: List<Leaver>, edit chosen: List<Option>) {
+  if not staying.is_empty() {
+    <Tiles all_label="The whole pen" animals={staying.map(it => option(it))} chosen={edit @chosen}/>
+  } else if leavers.is_empty() {
     <p class="empty">"The records have no animals in that pen on that day."</p>
   } else {
-    <label>
-      <input type="checkbox" checked={@has_all} on.change={choose(animals, checked)}/>
-      "The whole pen ({words.animals(animals.size)})"
-    </label>
-    <div class="tiles">
-      for animal in animals {
-        <label>
-          <input
-            type="checkbox"
-            checked={@chosen_ids.has(animal.id)}
-            on.change={choose([animal], checked)}
-          />
-          {animal.tag}
-        </label>
-      }
-    </div>
+    <p class="muted">"No animals were still in that pen at the end of that day."</p>
   }
+  if not leavers.is_empty() {
+    <fieldset class="leavers">
+      <legend>"Left the yard that day"</legend>
+      <Tiles
+        all_label="All that left"
+        animals={leavers.map(it => Option { value: it.id, label: it.tag })}
+        chosen={edit @chosen}
+      />
+    </fieldset>
+  }
+}
+
+view Tiles(all_label: Str, animals: List<Option>, edit chosen: List<Option>) {
+  live chosen_ids = Set.of(@chosen.map(it => it.value))
+  live has_all = animals.all(animal => @chosen_ids.has(animal.value))
+
+  fn choose(some_animals: [Option], is_chosen: Bool) {
+    ids = Set.of(some_animals.map(it => it.value))
+    @chosen.retain(it => not ids.has(it.value))
+    if is_chosen { @chosen.extend(some_animals) }
+  }
+
+  <label>
+    <input type="checkbox" checked={@has_all} on.change={choose(animals, checked)}/>
+    "{all_label} ({words.animals(animals.size)})"
+  </label>
+  <div class="tiles">
+    for animal in animals key animal.value {
+      <label>
+        <input
+          type="checkbox"
+          checked={@chosen_ids.has(animal.value)}
+          on.change={choose([animal], checked)}
+        />
+        {animal.label}
+      </label>
+    }
+  </div>
 }
