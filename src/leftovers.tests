@@ -32,6 +32,12 @@ fn offered(tab: BrowserTab) -> (Text, Text) {
 
 fn ticked(tab: BrowserTab) -> Text { tab.texts(css(".tiles label:has(:checked)")).join(" ") }
 
+fn warning(tab: BrowserTab) -> Text { tab.texts(css(".leavers-warning")).join(" ") }
+
+fn warning_of(count: Str, tags: Str) -> Text {
+  "{count} in this move left the yard that day: {tags}. Include an animal only if it made this move before it left."
+}
+
 fn save_move(tab: BrowserTab, yard: Yard, to_pen: Str) {
   tab.type("To pen", yard.pen(to_pen))
   tab.click("Record move")
@@ -54,7 +60,7 @@ test "moving the whole pen after a load has gone moves just the animal that stay
     expect offered(tab) == ("103", "101 102") and tab.is_visible("Left the yard that day")
     expect ticked(tab) == ""
     tab.click("The whole pen (1 animal)")
-    expect ticked(tab) == "103"
+    expect ticked(tab) == "103" and warning(tab) == ""
     save_move(tab, yard, "Hospital")
     _ = yard.treat_pen(1, "Hospital", 28)
     expect yard.flagged(load) == ""
@@ -85,6 +91,7 @@ test "animals that left on a later day are part of the whole pen, and a late mov
     tab.type("Moved on", "2027-02-28")
     expect offered(tab) == ("101 102 103", "") and not tab.is_visible("Left the yard that day")
     tab.click("The whole pen (3 animals)")
+    expect warning(tab) == ""
     save_move(tab, yard, "Hospital")
     _ = yard.treat_pen(0, "Hospital", 28)
     expect yard.flagged(load) == "101 102"
@@ -109,7 +116,7 @@ test "a hand records the morning's move of animals that have left, and it flags 
       }
     }
 
-    expect ticked(tab) == "101 102"
+    expect ticked(tab) == "101 102" and warning(tab) == warning_of("2 animals", "101, 102")
     save_move(tab, yard, "Loading")
     expect pens_on_sheet(yard, load) == ["101 Loading", "102 Loading"]
     _ = yard.treat_pen(1, "Loading", 5)
@@ -149,5 +156,52 @@ test "an animal that's put back is part of the whole pen again" {
     yard.shipper.send(Server.departures.put_back(yard.id("102"), leaving, "It never got on"))
     tab = open_pen_1(yard)
     expect tab.is_visible("The whole pen (2 animals)") and offered(tab) == ("102 103", "101")
+  })
+}
+
+test "the form names chosen animals that are shipped while it's open, and can still be saved" {
+  play(() => {
+    yard = yard_before_loading()
+    tab = open_pen_1(yard)
+    tab.click("The whole pen (3 animals)")
+    expect warning(tab) == ""
+    load = yard.ship("101 102")
+    wait(1s)
+    expect warning(tab) == warning_of("2 animals", "101, 102")
+    expect offered(tab) == ("103", "101 102") and ticked(tab) == "103 101 102"
+
+    tab.click(role(:checkbox, "101"))
+    expect warning(tab) == warning_of("1 animal", "102")
+    save_move(tab, yard, "Loading")
+    expect pens_on_sheet(yard, load) == ["101 Pen 1", "102 Loading"]
+  })
+}
+
+test "the form names a chosen animal that left, whichever pen is shown and however it was chosen" {
+  play(() => {
+    yard = yard_before_loading()
+    yard.hand.send(Server.departures.take_off(yard.id("103"), "Died"))
+    _ = yard.ship("101")
+    tab = yard.hand.open_tab("/moves/new?animal={yard.id("103")}")
+    expect warning(tab) == warning_of("1 animal", "103")
+
+    tab.type("Moved on", "2027-02-28")
+    tab.type("From pen", yard.pen("Pen 1"))
+    tab.click("The whole pen (3 animals)")
+    expect warning(tab) == ""
+    tab.type("From pen", yard.pen("Hospital"))
+    tab.type("Moved on", "2027-03-01")
+    expect warning(tab) == warning_of("2 animals", "101, 103")
+  })
+}
+
+test "the form names every chosen animal that left, in the order of their tags" {
+  play(() => {
+    yard = yard_before_loading()
+    yard.arrive(0, "Pen 1", "1 to 12")
+    _ = yard.ship("12 11 10 9 8 7 6 5 4 3 2 1")
+    tab = open_pen_1(yard)
+    tab.click("All that left (12 animals)")
+    expect warning(tab) == warning_of("12 animals", "1, 2, 3, 4, 5, 6, 7, 8, 9, 10, 11, 12")
   })
 }

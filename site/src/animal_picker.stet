@@ -49,7 +49,20 @@ pub view AnimalPicker(
         view row(offered) { <MatchRow offered={offered} matches={@matches else []}/> }
       </MultiSelect>
     </div>
+    if @leavers is some(leavers) { <LeaversWarning leavers={leavers} chosen={@chosen}/> }
   </div>
+}
+
+// This goes by the whole yard's leavers, since an animal may be chosen from any pen, or by a link.
+view LeaversWarning(leavers: List<Leaver>, chosen: List<Option>) {
+  live chosen_ids = Set.of(chosen.map(it => it.value))
+  live tags = leavers.filter(it => @chosen_ids.has(it.id)).map(it => it.tag)
+
+  if not @tags.is_empty() {
+    <p class="alert warning leavers-warning" role="alert">
+      "{words.animals(@tags.size)} in this move left the yard that day: {@tags.join(", ")}. Include an animal only if it made this move before it left."
+    </p>
+  }
 }
 
 view MatchRow(offered: Option, matches: List<Choice>) {
