@@ -1,10 +1,7 @@
 # Notes
 
 ## Open questions for the owner
-1. **Which day does a wait end?** The app counts by the calendar: a 10-day wait that starts on March 1 is clear on March 11, from midnight. A label that counts 24-hour periods could end later that same day. If the yard ships in the morning, the veterinarian should add a day.
-2. **Does the day of a move count for both pens?** The app says yes. Records have a day and no time, so an animal that was in a pen for any part of a day, even the day it arrived or was shipped, may be the one that was treated there.
-3. **May a shipment be entered after the truck has gone?** The app says no. A shipment is dated the day that it's marked, since an earlier date would be a way round a hold.
-4. **Are ear tags reused?** The app assumes not. Two animals never have the same tag, even after one has left, so a late record can't land on the wrong one.
+There are none.
 
 ## Rules that must always hold
 1. A treatment that names an animal holds that animal until its wait is over, and no other.
@@ -31,6 +28,7 @@
 
 ## Other rules that a user would notice
 - "Today" is the date at the yard, whatever a phone's clock says. The time zone is US Central until the owner changes it.
+- Records have a day and no time, so the day of a move counts for both pens. An animal that was in a pen for any part of a day, even the day it arrived or left, may be the one that was treated there.
 - An animal is in the pen that it was last moved to. Of two moves on one day, the one entered last says where it ended the day. A move marked as a visit counts for its day alone.
 - A move needs a day between the animal's arrival and its leaving. A treatment by tag may be dated before the animal arrived, but not after it left.
 - On the move form, "The whole pen" is the animals that are still in that pen, and on the yard, at the end of the chosen day. One that left on a later day counts.
@@ -39,9 +37,11 @@
 - A treatment may name a pen that seems to have been empty, since the moves into it may be entered later.
 - A wait is 0 to 999 days, and a record's date is in 2000 or later.
 - A tag has up to 20 letters, digits and hyphens, and is saved in capitals. "101 to 140" is a range, and "101-140" is one tag. An arrival, a move or a load has up to 1,000 animals.
+- Two animals never have the same tag, even after one has left, so a late record can't land on the wrong one.
 - An animal that gets a new tag keeps its records, and its old tag becomes free.
 - Pens have distinct names and are never removed. The log shows pens, tags and people by their present names. Only an owner can change their own name.
 - Correcting a treatment strikes out the old record and adds the new one in a single step.
+- A shipment is dated the day that it's marked, since an earlier date would be a way round a hold.
 - Flags follow the records, so a correction can take one away. A follow-up never does. It quiets the warning on every screen for the flags that its author saw, and a new flag brings the warning back.
 - An animal that's taken off the yard, because it died or was entered by mistake, leaves on the day that's entered, and is never flagged.
 - An animal that's put back counts as having been in its pen all along.

@@ -2,7 +2,9 @@
 
 A feedlot's log that works out when each animal has finished its wait after medicine, even when nobody knows which one was treated.
 
-Ranch hands record arrivals and moves. The veterinarian records treatments, by ear tag or, when that's unreadable, by pen. The shipping manager sees each animal's clear date and the reason for every hold, and ships the clear ones. A record that comes in late flags the shipments that it would have blocked. [NOTES.md](NOTES.md) has the open questions, the rules and who may do what.
+Ranch hands record arrivals and moves. The veterinarian records treatments, by ear tag or, when that's unreadable, by pen. The shipping manager sees each animal's clear date and the reason for every hold, and ships the clear ones. A record that comes in late flags the shipments that it would have blocked. [NOTES.md](NOTES.md) has the rules and who may do what.
+
+**A wait ends at the start of its clear date.** A 10-day wait from March 1 is over as March 11 begins, at midnight. So where a label counts hours, the veterinarian adds a day.
 
 ## Starting it
 
