@@ -32,6 +32,8 @@ Open http://127.0.0.1:8081 and sign in as that owner, who can do every job. Name
 
 All of those rest on two things that are mainly tested: **which pens an animal was in on a day**, and **today's date at the yard**. Of the first, what's proved is that the latest earlier move decides where a day begins, and that an animal on the yard is always in some pen.
 
+**Proved of the lists behind the move form** (src/herd.stet): the list for "The whole pen" has no animal that had left the yard by the end of the chosen day, and the list of those that left that day has all of them and no others. That the whole pen misses no animal, which pen each is listed under, and what the form ticks and warns of, are only tested.
+
 It's also proved that the one function that can read a follow-up's text gives it to no ranch hand.
 
 **Checked on every save, but not proved:** every change to an animal and every striking out is logged, tags are unique, and an animal's moves lie between its arrival and its leaving.

@@ -83,6 +83,10 @@ def run_yard():
     assert len(call("herd/list")) == 5 * HEAD
     assert sum(load["flagged_count"] for load in call("shipments/list")) == HEAD
     assert len(call("shipments/one", id=loads[3])["animals"]) == HEAD
+    assert call("herd/in_pen", pen_id=pens[3], date=ago(0)) == []
+    assert len(call("herd/in_pen", pen_id=pens[3], date=ago(1))) == HEAD
+    assert len(call("herd/leavers", date=ago(0))) == 15 * HEAD
+    assert call("herd/leavers", date=ago(1)) == []
     assert call("herd/search", typed="7-0500")[0]["tag"] == "7-0500"
     assert call("logbook/list", query={"search": "19-0100"})["total"] == 3
     assert call("treatment_book/list", query={})["total"] == 20 * 108 + 2
