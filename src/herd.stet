@@ -71,20 +71,17 @@ export query one_choice(_: User, db: State, id: Text?) -> Choice? {
 
 // The whole pen: the animals that are still in it, and on the yard, at the end of a day.
 export query in_pen(_: User, db: State, pen_id: Text, date: time.Date) -> List<Choice> {
-  // Moving an animal that has gone would put it in a pen that it never saw, and could flag its load.
-  claim succeeds
-    and every offered in result {
-      db.animals.row(offered.id) is some(animal)
-        and (animal.departure is not some(departure) or departure.day > date.day_number())
-    }
+  // Moving an animal that has gone would put it in a pen that it never saw, and risk a false flag.
+  claim succeeds and every offered in result {
+    db.animals.row(offered.id) is some(animal)
+      and (animal.departure is not some(departure) or departure.day > date.day_number())
+  }
 
   day = Day.of(date.day_number()) else return []
   var found = List<Choice>()
   for row in db.animals.all_with_key(it => it.pen, pen_id) {
     animal = row.value()
-    if animal.pen_at_dusk(day) == pen_id {
-      found.push(choice(db, row.key(), animal))
-    }
+    if animal.pen_at_dusk(day) == pen_id { found.push(choice(db, row.key(), animal)) }
   }
 
   text_order.sort_by(edit found, it => it.tag)
@@ -96,11 +93,10 @@ pub data Leaver { key id: Text, tag: Text, pen_id: Text }
 
 // The animals that were shipped or taken off the yard on this day, from any pen.
 export query leavers(_: User, db: State, date: time.Date) -> List<Leaver> {
-  claim succeeds
-    and every id: Text {
-      result.any(it => it.id == id)
-        == (db.animals.row(id)?.departure is some(departure) and departure.day == date.day_number())
-    }
+  claim succeeds and every id: Text {
+    result.any(it => it.id == id)
+      == (db.animals.row(id)?.departure is some(departure) and departure.day == date.day_number())
+  }
 
   day = Day.of(date.day_number()) else return []
   var found = List<Leaver>()
