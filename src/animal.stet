@@ -26,6 +26,12 @@ pub fn Animal.before_leaving(self) -> Animal { Animal { ..self, departure: none 
 
 // Whether the animal was in this pen for any part of this day.
 pub fn Animal.was_in(self, pen_id: Str, day: Day) -> Bool {
+  // It was on the yard, and it either began the day in this pen or was brought there that day.
+  claim result
+    == (@arrived_on <= day <= (@departure?.day else day)
+      and (@was_left_in(pen_id, day - 1)
+        or any move in @moves { move.day == day and move.pen_id == pen_id }))
+
   @was_on_yard(day)
     and (@pen_at_dawn(day) == pen_id
       or @moves.any(move => move.day == day and move.pen_id == pen_id))
@@ -45,11 +51,17 @@ pub fn Animal.pen_at_dawn(self, day: Int) -> Text {
 
 // The pen that it ended this day in, or none if it had left the yard by then or was yet to arrive.
 pub fn Animal.pen_at_dusk(self, day: Day) -> Text? {
+  claim every pen_id: Text { (result == pen_id) == @spent_night_in(pen_id, day) }
+
   if @was_on_yard(day) and not @left_on(day) { @pen_at_dawn(day + 1) } else { none }
 }
 
 // The pen that it's in now, or that it left from.
-pub fn Animal.last_pen(self) -> Text { @pen_at_dawn(Int.max_value()) }
+pub fn Animal.last_pen(self) -> Text {
+  claim every pen_id: Text { (result == pen_id) == @was_last_put_in(pen_id) }
+
+  @pen_at_dawn(Int.max_value())
+}
 
 // Returns the position of the move that decides where the animal begins `day`. Of two on one day,
 // that's the one that was entered later.
@@ -103,6 +115,49 @@ pub fn Animal.stays(self) -> List<Stay> {
 
   done.push(Stay { ..current, last: @departure?.day })
   done.sorted_by(stay => stay.first)
+}
+
+// ## The rule on pens, in NOTES.md's words
+// These share nothing with the code above, so a slip in it can't change them too.
+
+// Whether this is the last pen that the animal was put in by the end of this day: by a move that no
+// other follows, or else by its arrival. A visit doesn't count.
+spec fn Animal.was_left_in(self, pen_id: Str, day: Int) -> Bool {
+  (@arrival_pen_id == pen_id and every move in @moves { move.is_visit or move.day > day })
+    or any at, move in @moves {
+      move.pen_id == pen_id
+        and not move.is_visit
+        and move.day <= day
+        and every other_at, other in @moves {
+          is_later = other.day > move.day or (other.day == move.day and other_at > at)
+          not is_later or other.is_visit or other.day > day
+        }
+    }
+}
+
+// Whether it was in this pen, and still on the yard, at the end of this day.
+pub spec fn Animal.spent_night_in(self, pen_id: Str, day: Int) -> Bool {
+  @arrived_on <= day
+    and (@departure is not some(departure) or day < departure.day)
+    and @was_left_in(pen_id, day)
+}
+
+pub spec fn Animal.was_last_put_in(self, pen_id: Str) -> Bool {
+  @was_left_in(pen_id, Int.max_value())
+}
+
+// ## What must never happen
+
+// An animal doesn't change pens overnight, so a treatment on either day finds it.
+pub proof fn wakes_where_it_slept(animal: Animal, pen_id: Text, day: Day, next_day: Day) {
+  require next_day == day + 1 and animal.pen_at_dusk(day) == pen_id
+  claim animal.was_in(pen_id, day) and animal.was_in(pen_id, next_day)
+}
+
+// On a day with no move it's in just one pen, so another pen's treatment doesn't hold it.
+pub proof fn is_in_one_pen_unless_moved(animal: Animal, one: Text, other: Text, day: Day) {
+  require animal.was_in(one, day) and animal.was_in(other, day)
+  claim one == other or any move in animal.moves { move.day == day }
 }
 
 // Whatever the records say, an animal that's on the yard is in some pen, so it can't slip between
