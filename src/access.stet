@@ -35,6 +35,22 @@ table refusal(job: Job) -> Str {
 
 pub fn may(rank: Int, job: Job) -> Bool { does(roles.with_rank(rank), job) }
 
+// NOTES.md's table, a job at a time. It goes by the saved rank, as every caller does.
+pub proof fn jobs_are_as_listed(role: Role) {
+  claim may(role.rank(), :handle_cattle) == (role is :hand | :owner)
+  claim may(role.rank(), :treat) == (role is :vet | :owner)
+  claim may(role.rank(), :ship) == (role is :shipper | :owner)
+  claim may(role.rank(), :follow_up) == (role is :vet | :shipper | :owner)
+  claim may(role.rank(), :run_yard) == (role is :owner)
+}
+
+// NOTES.md's table again, for an animal that was marked as gone by mistake.
+pub proof fn putting_back_is_as_listed(role: Role, is_flagged: Bool) {
+  claim may(role.rank(), job_to_put_back(false, is_flagged)) == (role is :hand | :owner)
+  claim may(role.rank(), job_to_put_back(true, false)) == (role is :shipper | :owner)
+  claim may(role.rank(), job_to_put_back(true, true)) == (role is :owner)
+}
+
 pub fn permit(rank: Int, job: Job) {
   claim succeeds == may(rank, job)
 
@@ -50,7 +66,7 @@ pub table job_to_put_back(was_shipped: Bool, is_flagged: Bool) -> Job {
 }
 
 pub fn follow_up_action(user: User, saved: FollowUp) -> Text? {
-  claim if result is not none { roles.with_rank(user.role) != :hand }
+  claim (result is none) == (roles.with_rank(user.role) == :hand)
 
   if not may(user.role, :follow_up) { return none }
   Text(try saved.action.read(private_rows.read_as(saved.action.owner)))

@@ -19,3 +19,12 @@ pub table with_rank(rank: Int) -> Role {
 }
 
 claim every role: Role { with_rank(role.rank()) == role }
+
+// Accounts are saved with these numbers, so a swap would give people each other's jobs.
+claim with_rank(0) == :hand
+  and with_rank(1) == :vet
+  and with_rank(2) == :shipper
+  and with_rank(5) == :owner
+
+// `Staff` lets in any rank from the owner's up, and only an owner may manage people.
+claim every role: Role { (role.rank() >= Role.owner.rank()) == (role == :owner) }
