@@ -9,7 +9,11 @@ import ./state { State }
 
 // An open page reruns any query that takes `now` every few seconds. So only this one does, and the
 // page compares the others' clear dates with it.
-export query today(_: User, db: State, now: Now) -> time.Date { days.date(db.today(now)) }
+export query today(_: User, db: State, now: Now) -> time.Date {
+  claim succeeds and result.day_number() == db.today(now)
+
+  days.date(db.today(now))
+}
 
 pub data Zones { current: Text, choices: List<Text> }
 

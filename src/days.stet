@@ -9,19 +9,33 @@ pub type Day = Int where 0 <= it <= 2_900_000
 
 const earliest_year = 2000
 
-pub fn date(day: time.DayNumber) -> time.Date { time.Date.from_day_number(day) }
+pub fn date(day: time.DayNumber) -> time.Date {
+  claim result.day_number() == day
+
+  time.Date.from_day_number(day)
+}
 
 // Writes a day for a message, as in "Mar 4, 2027".
 pub fn written(day: time.DayNumber) -> Text { zone.format("%b %-d, %Y", date(day).start_of_day()) }
 
 pub fn in_zone(zone_name: Str, now: Moment) -> Day {
+  claim is_day_in(zone_name, now, result)
+
   yard_zone = tzdata.load(zone_name) else panic("a zone is checked before it's saved")
   Day.of(yard_zone.to_local(now).date.day_number()) else panic("the clock is wrong")
 }
 
+// Whether that zone's clocks have passed the midnight that begins this day, but not the next.
+pub spec fn is_day_in(zone_name: Str, now: Moment, day: Int) -> Bool {
+  yard_zone = tzdata.load(zone_name) else return false
+  clock_ms = now.ms() + yard_zone.offset_at(now).seconds * 1_000
+  day * 86_400_000 <= clock_ms < (day + 1) * 86_400_000
+}
+
 // Reads the date on a form for something that has already happened.
 pub fn past(typed: time.Date, today: Day) -> Day {
-  claim if succeeds { result == typed.day_number() and result <= today }
+  claim succeeds == is_past(typed, today)
+  claim if succeeds { result == typed.day_number() }
 
   if typed.day_number() > today {
     fail calls.invalid("That day hasn't come yet. Today is {written(today)}.", field: "date")
@@ -29,4 +43,9 @@ pub fn past(typed: time.Date, today: Day) -> Day {
 
   if typed.year >= earliest_year and Day.of(typed.day_number()) is some(day) { return day }
   fail calls.invalid("That's too long ago. Check the year.", field: "date")
+}
+
+// Whether a record may have this date.
+pub spec fn is_past(typed: time.Date, today: Int) -> Bool {
+  typed.year >= 2000 and typed.day_number() <= today
 }

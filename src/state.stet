@@ -60,7 +60,11 @@ pub type State {
 
 pub State is store.Tables
 
-pub fn State.today(self, now: Moment) -> Day { days.in_zone(@time_zone, now) }
+pub fn State.today(self, now: Moment) -> Day {
+  claim days.is_day_in(@time_zone, now, result)
+
+  days.in_zone(@time_zone, now)
+}
 
 pub fn State.pen_name(self, id: Str) -> Text {
   @pens.get(id)?.name else panic("a pen is never removed")
