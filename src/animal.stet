@@ -92,9 +92,13 @@ spec fn is_last_before(moves: [Move], at: Int, day: Int) -> Bool {
 
 // Every pen that the record names, once each.
 pub fn Animal.pen_ids(self) -> Set<Text> {
-  claim result.has(@arrival_pen_id) and every move in @moves { result.has(move.pen_id) }
+  claim every pen_id: Text { result.has(pen_id) == @names_pen(pen_id) }
 
   Set.of([@arrival_pen_id] + @moves.map(move => move.pen_id))
+}
+
+pub spec fn Animal.names_pen(self, pen_id: Text) -> Bool {
+  @arrival_pen_id == pen_id or any move in @moves { move.pen_id == pen_id }
 }
 
 // `last` is none for the stay that's still going on.

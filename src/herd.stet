@@ -77,9 +77,25 @@ export query in_pen(_: User, db: State, pen_id: Text, date: time.Date) -> List<C
       and (animal.departure is not some(departure) or departure.day > date.day_number())
   }
 
+  claim succeeds and every id: Text {
+    if Day.of(date.day_number()) is some(day) {
+      result.any(it => it.id == id)
+        == (db.animals.row(id) is some(animal) and animal.spent_night_in(pen_id, day))
+    }
+  }
+
+  claim succeeds and every offered in result { db.animals.row(offered.id)?.tag == offered.tag }
+
   day = Day.of(date.day_number()) else return []
   var found = List<Choice>()
   for row in db.animals.all_with_key(it => it.pen, pen_id) {
+    invariant every id: Text {
+      found.any(it => it.id == id)
+        == (db.animals.row(id)?.pen_at_dusk(day) == pen_id and not _rest.rows_left().has(id))
+    }
+
+    invariant every offered in found { db.animals.row(offered.id)?.tag == offered.tag }
+
     animal = row.value()
     if animal.pen_at_dusk(day) == pen_id { found.push(choice(db, row.key(), animal)) }
   }
@@ -98,6 +114,12 @@ export query leavers(_: User, db: State, date: time.Date) -> List<Leaver> {
       == (db.animals.row(id)?.departure is some(departure) and departure.day == date.day_number())
   }
 
+  claim succeeds and every leaver in result {
+    db.animals.row(leaver.id) is some(animal)
+      and animal.tag == leaver.tag
+      and animal.was_last_put_in(leaver.pen_id)
+  }
+
   day = Day.of(date.day_number()) else return []
   var found = List<Leaver>()
   for row in db.animals.all() {
@@ -112,6 +134,8 @@ export query leavers(_: User, db: State, date: time.Date) -> List<Leaver> {
 }
 
 fn choice(db: State, id: Text, animal: Animal) -> Choice {
+  claim result.id == id and result.tag == animal.tag
+
   place = match animal.departure {
     some(departure) => "left {days.written(departure.day)}"
     none => db.pen_name(animal.last_pen())

@@ -40,6 +40,15 @@ pub const shipped_key = "shipped"
 
 pub AnimalIndexes is store.Indexes<Text, Animal> {
   fn add_keys(edit self, _id: Text, animal: Animal) {
+    claim every key: Text {
+      @pen.has(key) == (old @pen.has(key) or animal.names_pen(key))
+        and @tag.has(key) == (old @tag.has(key) or key == animal.tag)
+        and @place.has(key)
+          == (old @place.has(key)
+            or (key == on_yard_key and animal.departure is none)
+            or (key == shipped_key and animal.shipment_id() is not none))
+    }
+
     @tag.add_unique(animal.tag)
     if animal.departure is none { @place.add(on_yard_key) }
     if animal.shipment_id() is not none { @place.add(shipped_key) }
