@@ -5,6 +5,7 @@ import extra/text_order
 import server/backend { User }
 import ../share/tags
 import ../share/tags { most_at_once }
+import ../share/waits
 import ./animal { Animal }
 import ./clearance
 import ./days
@@ -24,13 +25,38 @@ pub data ListedAnimal {
 }
 
 export query list(_: User, db: State) -> List<ListedAnimal> {
-  on_yard = db.animals.all_with_key(it => it.place, on_yard_key)
-  var herd = on_yard.map(row => listed(db, row.key(), row.value()))
+  claim succeeds and every id: Text {
+    result.any(it => it.id == id)
+      == (db.animals.row(id) is some(animal) and animal.departure is none)
+  }
+
+  claim succeeds and every shown in result {
+    db.animals.row(shown.id) is some(animal) and shown.describes(db, animal)
+  }
+
+  var herd = List<ListedAnimal>()
+  for row in db.animals.all_with_key(it => it.place, on_yard_key) {
+    invariant every id: Text {
+      herd.any(it => it.id == id)
+        == (db.animals.row(id) is some(animal)
+          and animal.departure is none
+          and not _rest.rows_left().has(id))
+    }
+
+    invariant every shown in herd {
+      db.animals.row(shown.id) is some(animal) and shown.describes(db, animal)
+    }
+
+    herd.push(listed(db, row.key(), row.value()))
+  }
+
   text_order.sort_by(edit herd, animal => animal.tag)
   herd
 }
 
 pub fn listed(db: State, id: Text, animal: Animal) -> ListedAnimal {
+  claim result.id == id and result.describes(db, animal)
+
   pen_id = animal.last_pen()
   ListedAnimal {
     id,
@@ -39,6 +65,40 @@ pub fn listed(db: State, id: Text, animal: Animal) -> ListedAnimal {
     pen: db.pen_name(pen_id),
     clear_on: clearance.clear_date(db.treatments, id, animal).map(day => days.date(day)),
     holds: holds.all_shown(db, clearance.reaching(db.treatments, id, animal)),
+  }
+}
+
+// Whether the page is told the truth about this animal.
+pub spec fn ListedAnimal.describes(self, db: State, animal: Animal) -> Bool {
+  @tag == animal.tag
+    and animal.was_last_put_in(@pen_id)
+    and @agrees_with_shipping(db, animal)
+    and @gives_every_reason(db, animal)
+}
+
+// On whatever day the page is read, it shows Held just when a treatment would stop a shipment.
+spec fn ListedAnimal.agrees_with_shipping(self, db: State, animal: Animal) -> Bool {
+  every today: time.Date {
+    if Day.of(today.day_number()) is some(day) {
+      waits.is_held(@clear_on, today) != clearance.nothing_holds(db.treatments, @id, animal, day)
+    }
+  }
+}
+
+// Its holds are the treatments that reach it, and no others.
+spec fn ListedAnimal.gives_every_reason(self, db: State, animal: Animal) -> Bool {
+  has_all = every treatment_id: Text {
+    if db.treatments.row(treatment_id) is some(treatment) and treatment.reaches(@id, animal) {
+      any hold in @holds { hold.describes(db, treatment) }
+    }
+  }
+
+  has_all and every hold in @holds {
+    any treatment_id: Text {
+      db.treatments.row(treatment_id) is some(treatment)
+        and treatment.reaches(@id, animal)
+        and hold.describes(db, treatment)
+    }
   }
 }
 

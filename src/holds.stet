@@ -14,7 +14,22 @@ pub data Hold {
   pen: Text?,
 }
 
+// Whether this says just what the treatment's record does.
+pub spec fn Hold.describes(self, db: State, treatment: Treatment) -> Bool {
+  @treatment_id == treatment.id
+    and @medicine == treatment.medicine
+    and @date.day_number() == treatment.day
+    and @wait_days == treatment.wait_days
+    and @clear_on.day_number() == treatment.day + treatment.wait_days
+    and match treatment.target {
+      :animal(_) => @pen is none
+      :pen(id) => db.pens.row(id) is some(pen) and @pen == pen.name
+    }
+}
+
 pub fn shown(db: State, treatment: Treatment) -> Hold {
+  claim result.describes(db, treatment)
+
   Hold {
     treatment_id: treatment.id,
     medicine: treatment.medicine,
@@ -27,5 +42,13 @@ pub fn shown(db: State, treatment: Treatment) -> Hold {
 
 // The wait that ends last comes first.
 pub fn all_shown(db: State, treatments: [Treatment]) -> List<Hold> {
+  claim every treatment in treatments {
+    any hold in result { hold.describes(db, treatment) }
+  }
+
+  claim every hold in result {
+    any treatment in treatments { hold.describes(db, treatment) }
+  }
+
   treatments.sorted_by(it => (-it.clear_on(), it.id[..])).map(it => shown(db, it))
 }

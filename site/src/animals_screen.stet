@@ -3,6 +3,7 @@ import fields
 import locale
 import time
 import extra/data_table { DataTable, FilterOption, Query }
+import ../../share/waits
 import ../../src/herd { ListedAnimal }
 import ../../src/holds { Hold }
 import ../../src/pens { ListedPen }
@@ -136,7 +137,9 @@ view LoadAllButton(rows: List<HerdRow>) {
 view ClearDate(clear_on: time.Date?, today: time.Date) {
   match clear_on {
     none => <span class="muted clear-date">"No treatments"</span>
-    some(date) if date <= today => <span class="muted clear-date">"Since {locale.date(date)}"</span>
+    some(date) if not waits.is_running(date, today) => <span class="muted clear-date">
+      "Since {locale.date(date)}"
+    </span>
     some(date) => <span class="clear-date">
       <strong>{locale.date(date)}</strong> <span class="muted">
         " {words.days_away(date, today)}"

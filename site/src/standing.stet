@@ -1,17 +1,24 @@
 // Where an animal stands today. This only decides what's shown: the server checks each shipment.
 import icons { Icon }
 import time
+import ../../share/waits
 import ../../src/herd { ListedAnimal }
 import ../../src/holds { Hold }
 
 pub type Status = clear | held
 
 pub fn status(animal: ListedAnimal, today: time.Date) -> Status {
-  if animal.clear_on is some(clear_on) and today < clear_on { :held } else { :clear }
+  claim (result is :held) == waits.is_held(animal.clear_on, today)
+
+  if waits.is_held(animal.clear_on, today) { :held } else { :clear }
 }
 
 pub fn current_holds(holds: [Hold], today: time.Date) -> List<Hold> {
-  holds.filter(hold => today < hold.clear_on)
+  claim every hold: Hold {
+    result.has(hold) == (holds.has(hold) and waits.is_running(hold.clear_on, today))
+  }
+
+  holds.filter(hold => waits.is_running(hold.clear_on, today))
 }
 
 pub view StatusBadge(status: Status) {

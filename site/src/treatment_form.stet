@@ -4,6 +4,7 @@ import text_search
 import time
 import widgets/combobox { Combobox }
 import ../../share/tags
+import ../../share/waits
 import ../../src/herd
 import ../../src/pens { ListedPen }
 import ../../src/treatment { WaitDays }
@@ -163,7 +164,7 @@ view Outlook(date: time.Date, subject: Subject, wait_days: WaitDays, today: time
 
 fn what_it_holds(preview: Preview, today: time.Date) -> Text {
   (held, clear_on) = (preview.held_tags, locale.date(preview.clear_on))
-  if preview.clear_on <= today {
+  if not waits.is_running(preview.clear_on, today) {
     return "That wait was over on {clear_on}, so it holds nothing now."
   }
 

@@ -3,6 +3,7 @@ import fields
 import locale
 import time
 import extra/data_table { DataTable, FilterOption, Query }
+import ../../share/waits
 import ../../src/account
 import ../../src/calendar
 import ../../src/treatment_book { ListedTreatment }
@@ -106,7 +107,7 @@ pub view WaitBadge(treatment: ListedTreatment, today: time.Date) {
 
   if treatment.is_struck {
     <span class="badge">"Struck out"</span>
-  } else if days_left > 0 {
+  } else if waits.is_running(treatment.hold.clear_on, today) {
     <span class="badge warning">"{words.days(days_left)} to go"</span>
   } else {
     <span class="badge success">"Wait is over"</span>
