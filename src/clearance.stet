@@ -47,7 +47,7 @@ fn naming(treatments: Treatments, target_id: Text) -> List<Treatment> {
   treatments.all_with_key(it => it.target, target_id).values()
 }
 
-spec fn is_on_record(treatments: Treatments, treatment: Treatment) -> Bool {
+pub spec fn is_on_record(treatments: Treatments, treatment: Treatment) -> Bool {
   any id: Text { treatments.row(id) == treatment }
 }
 
@@ -101,7 +101,7 @@ pub fn flags(treatments: Treatments, animal_id: Text, animal: Animal) -> List<Tr
 }
 
 // Whether the animal was shipped, and this would have held it while it was still on the yard.
-spec fn would_have_blocked(treatment: Treatment, animal_id: Text, animal: Animal) -> Bool {
+pub spec fn would_have_blocked(treatment: Treatment, animal_id: Text, animal: Animal) -> Bool {
   animal.departure is some(departure)
     and departure.shipment_id is not none
     and treatment.day <= departure.day

@@ -35,6 +35,14 @@ pub data Dossier {
 }
 
 export query of_animal(user: User, db: State, id: Text) -> Dossier {
+  claim succeeds == db.animals.has(id)
+  claim if succeeds {
+    db.animals.row(id) is some(animal)
+      and result.animal.id == id
+      and result.animal.describes(db, animal)
+      and flags.are_flags_of(result.flags, db, id, animal)
+  }
+
   animal = herd.find(db, id)
   its_flags = flags.of_animal(db, id, animal)
   Dossier {

@@ -16,11 +16,33 @@ pub type LateRecord = treatment(author: Text, entered_at: Moment) | whereabouts
 pub data Flag { hold: Hold, late_record: LateRecord }
 
 pub fn of_animal(db: State, id: Text, animal: Animal) -> List<Flag> {
+  claim are_flags_of(result, db, id, animal)
+
   shipment_id = animal.shipment_id() else return []
   clearance.flags(db.treatments, id, animal).map(treatment => Flag {
     hold: holds.shown(db, treatment),
     late_record: late_record(db, treatment, shipment_id),
   })
+}
+
+// Whether these show every treatment that would have blocked the animal's shipment, and no other.
+pub spec fn are_flags_of(shown: [Flag], db: State, id: Text, animal: Animal) -> Bool {
+  has_all = every treatment: Treatment {
+    if is_flagged_by(treatment, db, id, animal) {
+      any flag in shown { flag.hold.describes(db, treatment) }
+    }
+  }
+
+  has_all and every flag in shown {
+    any treatment: Treatment {
+      is_flagged_by(treatment, db, id, animal) and flag.hold.describes(db, treatment)
+    }
+  }
+}
+
+spec fn is_flagged_by(treatment: Treatment, db: State, id: Text, animal: Animal) -> Bool {
+  clearance.is_on_record(db.treatments, treatment)
+    and clearance.would_have_blocked(treatment, id, animal)
 }
 
 fn late_record(db: State, treatment: Treatment, shipment_id: Text) -> LateRecord {
@@ -31,11 +53,48 @@ fn late_record(db: State, treatment: Treatment, shipment_id: Text) -> LateRecord
 
 // The reasons for an animal's flag that nobody has followed up.
 fn open_causes_for(db: State, animal_id: Text, animal: Animal) -> List<Cause> {
+  claim result.is_empty() != needs_follow_up(db, animal_id, animal)
+
   shipment_id = animal.shipment_id() else return []
   found = clearance.flags(db.treatments, animal_id, animal)
   if found.is_empty() { return [] }
-  followed_up = Set.of(db.follow_ups.all().under(shipment_id).values().flat_map(it => it.causes))
+  followed_up = followed_up_in(db, shipment_id)
   found.map(it => Cause { animal_id, treatment_id: it.id }).filter(it => not followed_up.has(it))
+}
+
+fn followed_up_in(db: State, shipment_id: Text) -> Set<Cause> {
+  claim every cause: Cause { result.has(cause) == is_followed_up(db, shipment_id, cause) }
+
+  var causes = List<Cause>()
+  for row in db.follow_ups.all().under(shipment_id) {
+    invariant every cause: Cause {
+      causes.has(cause) == any key: (Text, Text) {
+        key.0 == shipment_id
+          and not _rest.rows_left().has(key)
+          and db.follow_ups.row(key) is some(done)
+          and done.causes.has(cause)
+      }
+    }
+
+    causes.extend(row.value().causes)
+  }
+
+  Set.of(causes)
+}
+
+// Whether the animal has a flag that no follow-up on its shipment covers.
+spec fn needs_follow_up(db: State, animal_id: Text, animal: Animal) -> Bool {
+  shipment_id = animal.departure?.shipment_id else return false
+  any treatment: Treatment {
+    is_flagged_by(treatment, db, animal_id, animal)
+      and not is_followed_up(db, shipment_id, Cause { animal_id, treatment_id: treatment.id })
+  }
+}
+
+spec fn is_followed_up(db: State, shipment_id: Text, cause: Cause) -> Bool {
+  any key: (Text, Text) {
+    key.0 == shipment_id and db.follow_ups.row(key) is some(done) and done.causes.has(cause)
+  }
 }
 
 pub fn open_causes(db: State, shipment_id: Text) -> List<Cause> {
@@ -44,12 +103,29 @@ pub fn open_causes(db: State, shipment_id: Text) -> List<Cause> {
 
 // How many animals have a flag that's still to be followed up, in each shipment that has any.
 export query open_by_shipment(_: User, db: State) -> Map<Text, Int> {
+  // The warning on every screen is drawn from this.
+  claim succeeds and every shipment_id: Text {
+    result.has(shipment_id) == any id: Text { is_to_warn_of(db, shipment_id, id) }
+  }
+
   var counts = Map<Text, Int>()
   for row in db.animals.all_with_key(it => it.place, shipped_key) {
+    invariant every shipment_id: Text {
+      counts.has(shipment_id) == any id: Text {
+        is_to_warn_of(db, shipment_id, id) and not _rest.rows_left().has(id)
+      }
+    }
+
     animal = row.value()
     if open_causes_for(db, row.key(), animal).is_empty() { continue }
     counts.get_or_insert(animal.shipment_id() else continue, 0) += 1
   }
 
   counts
+}
+
+spec fn is_to_warn_of(db: State, shipment_id: Text, id: Text) -> Bool {
+  db.animals.row(id) is some(animal)
+    and animal.departure?.shipment_id == shipment_id
+    and needs_follow_up(db, id, animal)
 }

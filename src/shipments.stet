@@ -63,6 +63,20 @@ pub data Shipment {
 }
 
 export query one(_: User, db: State, id: Text) -> Shipment {
+  claim if succeeds {
+    every animal_id: Text {
+      result.animals.any(it => it.id == animal_id) == db.is_on_load(id, animal_id)
+    }
+  }
+
+  claim if succeeds {
+    every shown in result.animals {
+      db.animals.row(shown.id) is some(animal)
+        and shown.tag == animal.tag
+        and flags.are_flags_of(shown.flags, db, shown.id, animal)
+    }
+  }
+
   missing = calls.not_found("There's no such shipment.")
   entry = db.log.get(id) else fail missing
   summary = listed(db, id, entry) else fail missing
@@ -78,6 +92,10 @@ export query one(_: User, db: State, id: Text) -> Shipment {
 }
 
 fn shipped(db: State, id: Text, animal: Animal) -> ShippedAnimal {
+  claim result.id == id
+    and result.tag == animal.tag
+    and flags.are_flags_of(result.flags, db, id, animal)
+
   ShippedAnimal {
     id,
     tag: animal.tag,

@@ -87,8 +87,20 @@ pub fn State.treatment(self, id: Str) -> Treatment {
 
 // The animals that left in this shipment, with their ids.
 pub fn State.on_load(self, shipment_id: Str) -> List<(Text, Animal)> {
+  claim every id: Text { result.any(it => it.0 == id) == @is_on_load(shipment_id, id) }
+  claim every found in result {
+    @animals.row(found.0) is some(row) and identical(row, found.1)
+  }
+
   entry = @log.get(shipment_id) else return []
   @animals.get_all(entry.animal_ids).filter(((_, animal)) => animal.shipment_id() == shipment_id)
+}
+
+// Whether the shipment's entry names this animal, and it hasn't been put back since.
+pub spec fn State.is_on_load(self, shipment_id: Text, id: Text) -> Bool {
+  @log.row(shipment_id) is some(entry)
+    and entry.animal_ids.has(id)
+    and @animals.row(id)?.departure?.shipment_id == shipment_id
 }
 
 // Signs an entry and adds it to the log. Returns its id.

@@ -86,15 +86,27 @@ fn find_target(db: State, subject: Subject, day: Day) -> Target {
 
 // The animals that a treatment reaches, with their ids.
 pub fn reached_by(db: State, treatment: Treatment) -> List<(Text, Animal)> {
+  claim every id: Text {
+    result.any(it => it.0 == id)
+      == (db.animals.row(id) is some(animal) and treatment.reaches(id, animal))
+  }
+
   candidate_ids: List<Text> = match treatment.target {
     :animal(id) => [id]
     :pen(id) => db.animals.all_with_key(it => it.pen, id).keys()
   }
 
-  var reached =
-    db.animals.get_all(candidate_ids).filter(((id, animal)) => treatment.reaches(id, animal))
-  text_order.sort_by(edit reached, ((_, animal)) => animal.tag)
-  reached
+  by_tag(db.animals.get_all(candidate_ids).filter(((id, animal)) => treatment.reaches(id, animal)))
+}
+
+fn by_tag(take animals: List<(Text, Animal)>) -> List<(Text, Animal)> {
+  claim every id: Text {
+    result.any(it => it.0 == id) == animals.any(it => it.0 == id)
+  }
+
+  var sorted = animals
+  text_order.sort_by(edit sorted, ((_, animal)) => animal.tag)
+  sorted
 }
 
 // What saving a treatment would do, for the veterinarian to see first. There's none for a
