@@ -212,6 +212,11 @@ pub fn find(db: State, id: Str) -> Animal {
 
 // The animals that someone has chosen for one record, with their ids.
 pub fn find_all(db: State, ids: [Text]) -> List<(Text, Animal)> {
+  claim succeeds == is_valid_choice(db, ids)
+  claim if succeeds {
+    result.size == ids.size and every at, id in ids { result[at].0 == id }
+  }
+
   claim if succeeds {
     every found in result {
       db.animals.row(found.0) is some(row) and identical(row, found.1)
@@ -225,6 +230,11 @@ pub fn find_all(db: State, ids: [Text]) -> List<(Text, Animal)> {
 
   if Set.of(ids).size < ids.size { fail calls.invalid("An animal is in the list twice.") }
   ids.map(id => (id, find(db, id)))
+}
+
+// One to 1,000 animals that are on record, each named once.
+pub spec fn is_valid_choice(db: State, ids: [Text]) -> Bool {
+  1 <= ids.size <= 1_000 and Set.of(ids).size == ids.size and every id in ids { db.animals.has(id) }
 }
 
 pub fn check_had_not_left(animal: Animal, day: Day) {

@@ -20,6 +20,18 @@ export mutation ship(
   animal_ids: List<Text>,
   load: NewShipment,
 ) -> Text {
+  claim succeeds == (access.may(tx.role, :ship) and can_all_go(old db, animal_ids, tx.now))
+  claim if fails { identical(db, old db) }
+  claim if succeeds { is_shipped(old db, db, animal_ids, result, tx.now) }
+  claim if succeeds {
+    db.log.row(result) is some(entry)
+      and entry.event == :shipped(load.destination)
+      and entry.animal_ids == animal_ids
+      and entry.note == load.note
+  }
+
+  claim identical(db.treatments, old db.treatments)
+
   access.permit(tx.role, :ship)
   today = db.today(tx.now)
   chosen = herd.find_all(db, animal_ids)
@@ -32,6 +44,33 @@ export mutation ship(
   }
 
   shipment_id
+}
+
+spec fn can_all_go(db: State, ids: [Text], now: Moment) -> Bool {
+  herd.is_valid_choice(db, ids) and every id in ids {
+    db.animals.row(id) is some(animal)
+      and animal.departure is none
+      and clearance.nothing_holds(db.treatments, id, animal, db.today(now))
+  }
+}
+
+// Each of these animals has left today in this shipment, and nothing else about any has changed.
+spec fn is_shipped(
+  before: State,
+  after: State,
+  ids: [Text],
+  shipment_id: Text,
+  now: Moment,
+) -> Bool {
+  departure = Departure { day: before.today(now), shipment_id }
+  every id: Text {
+    if ids.has(id) {
+      before.animals.row(id) is some(animal)
+        and after.animals.row(id) == Animal { ..animal, departure }
+    } else {
+      after.animals.row(id) == before.animals.row(id)
+    }
+  }
 }
 
 // Says why an animal can't be shipped today, if it can't.

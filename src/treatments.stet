@@ -28,12 +28,27 @@ pub data NewTreatment {
 
 // Returns the treatment's id.
 export mutation record(edit db: State, edit tx: Tx, given: NewTreatment) -> Text {
+  claim succeeds == (access.may(tx.role, :treat) and can_record(old db, given, tx.now))
+  claim if succeeds {
+    is_added_as_typed(old db, db, result, given)
+      and db.treatments.differs_only_at(old db.treatments, result)
+  }
+
+  claim identical(db.animals, old db.animals)
+
   access.permit(tx.role, :treat)
   add(edit db, edit tx, given)
 }
 
 // A treatment that's struck out stays on record, and holds nothing.
 export mutation strike(edit db: State, edit tx: Tx, id: Text, reason: Reason) {
+  claim succeeds == (access.may(tx.role, :treat) and can_strike(old db, id))
+  claim if succeeds {
+    is_struck_out(old db, db, id) and db.treatments.differs_only_at(old db.treatments, id)
+  }
+
+  claim identical(db.animals, old db.animals)
+
   access.permit(tx.role, :treat)
   strike_out(edit db, edit tx, id, reason)
 }
@@ -41,9 +56,56 @@ export mutation strike(edit db: State, edit tx: Tx, id: Text, reason: Reason) {
 // Replaces a treatment, as when its animal has been identified. It's one change, so there's no
 // moment between the two records in which the animal could be shipped. Returns the new one's id.
 export mutation correct(edit db: State, edit tx: Tx, id: Text, given: NewTreatment) -> Text {
+  claim succeeds
+    == (access.may(tx.role, :treat)
+      and can_strike(old db, id)
+      and can_record(old db, given, tx.now))
+  claim if succeeds {
+    is_struck_out(old db, db, id)
+      and is_added_as_typed(old db, db, result, given)
+      and every other: Text {
+        other == id or other == result or db.treatments.row(other) == (old db).treatments.row(other)
+      }
+  }
+
+  claim identical(db.animals, old db.animals)
+
   access.permit(tx.role, :treat)
   strike_out(edit db, edit tx, id, "Replaced by a corrected record")
   add(edit db, edit tx, given)
+}
+
+spec fn can_record(db: State, given: NewTreatment, now: Moment) -> Bool {
+  days.is_past(given.date, db.today(now)) and match given.subject {
+    :pen(id) => db.pens.has(id)
+    :tag(typed) => any id: Text {
+      db.animals.row(id) is some(animal)
+        and animal.tag == tags.normalized(typed)
+        and (animal.departure is not some(departure) or given.date.day_number() <= departure.day)
+    }
+  }
+}
+
+spec fn is_added_as_typed(before: State, after: State, id: Text, given: NewTreatment) -> Bool {
+  saved = after.treatments.row(id) else return false
+  not before.treatments.has(id)
+    and saved.day == given.date.day_number()
+    and saved.medicine == given.medicine
+    and saved.wait_days == given.wait_days
+    and not saved.is_struck
+    and after.log.row(id)?.note == given.note
+    and match given.subject {
+      :pen(pen_id) => saved.target == :pen(pen_id)
+      :tag(typed) => saved.target is :animal(animal_id)
+        and after.animals.row(animal_id)?.tag == tags.normalized(typed)
+    }
+}
+
+spec fn can_strike(db: State, id: Text) -> Bool { db.treatments.row(id)?.is_struck == false }
+
+spec fn is_struck_out(before: State, after: State, id: Text) -> Bool {
+  before.treatments.row(id) is some(saved)
+    and after.treatments.row(id) == Treatment { ..saved, is_struck: true }
 }
 
 // Nothing else about a treatment ever changes, so its id is enough to know what the person saw.
