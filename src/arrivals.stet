@@ -15,6 +15,27 @@ pub data NewArrival { date: time.Date, pen_id: Text, tags: Text, note: Note = ""
 
 // Returns how many animals were added.
 export mutation record(edit db: State, edit tx: Tx, arrival: NewArrival) -> Int {
+  claim if succeeds {
+    every id: Text {
+      match (old db).animals.row(id) {
+        some(before) => db.animals.row(id) == before
+        none => db.animals.row(id) is not some(added) or is_as_typed(added, arrival)
+      }
+    }
+  }
+
+  claim if succeeds {
+    every tag in tags.read_list(arrival.tags) {
+      any id: Text {
+        not (old db).animals.has(id) and db.animals.row(id)?.tag == tag
+      }
+    }
+  }
+
+  claim if succeeds { result == tags.read_list(arrival.tags).size }
+  claim if succeeds { db.animals.size() == (old db).animals.size() + result }
+  claim identical(db.treatments, old db.treatments)
+
   access.permit(tx.role, :handle_cattle)
   day = days.past(arrival.date, db.today(tx.now))
   _ = pens.find(db, arrival.pen_id)
@@ -32,6 +53,13 @@ export mutation record(edit db: State, edit tx: Tx, arrival: NewArrival) -> Int 
   new_tags.size
 }
 
+spec fn is_as_typed(added: Animal, typed: NewArrival) -> Bool {
+  added.arrived_on == typed.date.day_number()
+    and added.arrival_pen_id == typed.pen_id
+    and added.moves.is_empty()
+    and added.departure is none
+}
+
 pub data Details { tag: Text, date: time.Date, pen_id: Text }
 
 pub fn details(animal: Animal) -> Details {
@@ -40,6 +68,18 @@ pub fn details(animal: Animal) -> Details {
 
 // Gives an animal a new ear tag, or mends its arrival. Its treatments and moves stay with it.
 export mutation correct(edit db: State, edit tx: Tx, id: Text, change: Edit<Details>) -> Details {
+  claim if succeeds {
+    (old db).animals.row(id) is some(before)
+      and db.animals.row(id) is some(after)
+      and is_corrected_as_typed(before, after, change)
+  }
+
+  claim every other: Text {
+    other == id or db.animals.row(other) == (old db).animals.row(other)
+  }
+
+  claim identical(db.treatments, old db.treatments)
+
   access.permit(tx.role, :handle_cattle)
   (saved, today) = (herd.find(db, id), db.today(tx.now))
   typed = change.over(details(saved))
@@ -61,6 +101,15 @@ export mutation correct(edit db: State, edit tx: Tx, id: Text, change: Edit<Deta
   }
 
   details(corrected)
+}
+
+spec fn is_corrected_as_typed(before: Animal, after: Animal, change: Edit<Details>) -> Bool {
+  typed = change.over(details(before)) catch _ { return false }
+  after.tag == tags.normalized(typed.tag)
+    and after.arrived_on == typed.date.day_number()
+    and after.arrival_pen_id == typed.pen_id
+    and after.moves == before.moves
+    and after.departure == before.departure
 }
 
 fn arrival_of(animal: Animal) -> Arrival {

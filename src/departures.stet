@@ -13,6 +13,19 @@ import ./state { State }
 
 // For an animal that has died, or was entered by mistake.
 export mutation take_off(edit db: State, edit tx: Tx, id: Text, reason: Reason) {
+  claim succeeds
+    == (access.may(tx.role, :handle_cattle)
+      and (old db).animals.row(id) is some(before)
+      and before.departure is none)
+  claim if succeeds {
+    departure = Departure { day: (old db).today(tx.now), shipment_id: none }
+    (old db).animals.row(id) is some(before)
+      and db.animals.row(id) == Animal { ..before, departure }
+      and db.animals.differs_only_at(old db.animals, id)
+  }
+
+  claim identical(db.treatments, old db.treatments)
+
   access.permit(tx.role, :handle_cattle)
   (animal, today) = (herd.find(db, id), db.today(tx.now))
   if animal.departure is some(departure) {
@@ -31,6 +44,17 @@ export mutation put_back(
   seen: Seen<Leaving>,
   reason: Reason,
 ) {
+  claim if succeeds {
+    (old db).animals.row(id) is some(before)
+      and before.departure is some(undone)
+      and seen.value.date.day_number() == undone.day
+      and seen.value.shipment_id == undone.shipment_id
+      and db.animals.row(id) == Animal { ..before, departure: none }
+      and db.animals.differs_only_at(old db.animals, id)
+  }
+
+  claim identical(db.treatments, old db.treatments)
+
   animal = herd.find(db, id)
   departure = animal.departure else fail calls.invalid("{animal.tag} is already on the yard.")
   is_flagged = not clearance.flags(db.treatments, id, animal).is_empty()

@@ -15,6 +15,22 @@ import ./state { State }
 pub data NewMove { date: time.Date, pen_id: Text, is_visit: Bool = false, note: Note = "" }
 
 export mutation record(edit db: State, edit tx: Tx, animal_ids: List<Text>, move: NewMove) {
+  claim succeeds
+    == (access.may(tx.role, :handle_cattle) and can_record(old db, animal_ids, move, tx.now))
+  claim if succeeds {
+    every id: Text {
+      if animal_ids.has(id) {
+        (old db).animals.row(id) is some(before)
+          and db.animals.row(id) is some(after)
+          and is_added_as_typed(before, after, move)
+      } else {
+        db.animals.row(id) == (old db).animals.row(id)
+      }
+    }
+  }
+
+  claim identical(db.treatments, old db.treatments)
+
   access.permit(tx.role, :handle_cattle)
   day = days.past(move.date, db.today(tx.now))
   _ = pens.find(db, move.pen_id)
@@ -29,6 +45,27 @@ export mutation record(edit db: State, edit tx: Tx, animal_ids: List<Text>, move
   }
 }
 
+// However late it is, and even if the animal has left since.
+spec fn can_record(db: State, ids: [Text], move: NewMove, now: Moment) -> Bool {
+  day = move.date.day_number()
+  days.is_past(move.date, db.today(now))
+    and db.pens.has(move.pen_id)
+    and herd.is_valid_choice(db, ids)
+    and every id in ids {
+      db.animals.row(id) is some(animal)
+        and animal.arrived_on <= day <= (animal.departure?.day else day)
+    }
+}
+
+spec fn is_added_as_typed(before: Animal, after: Animal, typed: NewMove) -> Bool {
+  added = after.moves.last() else return false
+  added.day == typed.date.day_number()
+    and added.pen_id == typed.pen_id
+    and added.is_visit == typed.is_visit
+    and after.moves == before.moves + [added]
+    and after == Animal { ..before, moves: after.moves }
+}
+
 // Takes back a move that never happened, for one of its animals or else for all of them.
 export mutation strike(
   edit db: State,
@@ -37,6 +74,18 @@ export mutation strike(
   only_animal_id: Text?,
   reason: Reason,
 ) {
+  claim if succeeds {
+    every id: Text {
+      if is_to_strike(old db, move_id, only_animal_id, id) {
+        has_lost_move(old db, db, move_id, id)
+      } else {
+        db.animals.row(id) == (old db).animals.row(id)
+      }
+    }
+  }
+
+  claim identical(db.treatments, old db.treatments)
+
   access.permit(tx.role, :handle_cattle)
   entry = db.log.get(move_id) else fail calls.not_found("There's no such move.")
   ids = entry.animal_ids.filter(id => {
@@ -45,11 +94,35 @@ export mutation strike(
   })
 
   if ids.is_empty() { fail calls.invalid("That move has already been struck out.") }
-  for (id, animal) in herd.find_all(db, ids) {
+  prove every id: Text { ids.has(id) == is_to_strike(db, move_id, only_animal_id, id) }
+  for done, (id, animal) in herd.find_all(db, ids) {
+    invariant every other: Text {
+      if ids[..done].has(other) {
+        has_lost_move(old db, db, move_id, other)
+      } else {
+        db.animals.row(other) == (old db).animals.row(other)
+      }
+    }
+
     db.animals.put(id, Animal { ..animal, moves: animal.moves.filter(move => move.id != move_id) })
   }
 
   _ = db.add_entry(edit tx, :struck_move(move_id), db.today(tx.now), ids, reason)
+}
+
+spec fn is_to_strike(db: State, move_id: Text, only_animal_id: Text?, id: Text) -> Bool {
+  (only_animal_id else id) == id
+    and db.log.row(move_id) is some(entry)
+    and entry.animal_ids.has(id)
+    and db.animals.row(id) is some(animal)
+    and any move in animal.moves { move.id == move_id }
+}
+
+spec fn has_lost_move(before: State, after: State, move_id: Text, id: Text) -> Bool {
+  before.animals.row(id) is some(was)
+    and after.animals.row(id) is some(animal)
+    and animal.moves == was.moves.filter(move => move.id != move_id)
+    and animal == Animal { ..was, moves: animal.moves }
 }
 
 fn check_was_on_yard(animal: Animal, day: Day) {
