@@ -44,6 +44,16 @@ export mutation record(edit db: State, edit tx: Tx, arrival: NewArrival) -> Int 
 
   var ids = List<Text>()
   for tag in new_tags {
+    invariant every id: Text {
+      if ids.has(id) {
+        not (old db).animals.has(id)
+          and db.animals.row(id) is some(added)
+          and is_as_typed(added, arrival)
+      } else {
+        db.animals.row(id) == (old db).animals.row(id)
+      }
+    }
+
     id = tx.new_id()
     db.animals.insert(id, Animal { tag, arrived_on: day, arrival_pen_id: arrival.pen_id })
     ids.push(id)

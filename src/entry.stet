@@ -45,6 +45,11 @@ pub data EntryIndexes {
 
 pub EntryIndexes is store.Indexes<Text, Entry> {
   fn add_keys(edit self, _id: Text, entry: Entry) {
+    claim every id: Text {
+      @animal.has(id) == (old @animal.has(id) or entry.animal_ids.has(id))
+        and @strikes.has(id) == (old @strikes.has(id) or entry.event == :struck_treatment(id))
+    }
+
     for id in entry.animal_ids { @animal.add(id) }
     if entry.event is :shipped(_) { @shipped_on.add(entry.day) }
     if entry.event is :struck_treatment(id) { @strikes.add(id) }

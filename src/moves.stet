@@ -37,10 +37,22 @@ export mutation record(edit db: State, edit tx: Tx, animal_ids: List<Text>, move
   chosen = herd.find_all(db, animal_ids)
 
   entry_id = db.add_entry(edit tx, :moved(move.pen_id, move.is_visit), day, animal_ids, move.note)
-  for (id, animal) in chosen {
+  added = Move { id: entry_id, day, pen_id: move.pen_id, is_visit: move.is_visit }
+  for done, (id, animal) in chosen {
+    invariant every other: Text {
+      if animal_ids[..done].has(other) {
+        (old db).animals.row(other) is some(was)
+          and db.animals.row(other) is some(now)
+          and now.moves == was.moves + [added]
+          and now == Animal { ..was, moves: now.moves }
+      } else {
+        db.animals.row(other) == (old db).animals.row(other)
+      }
+    }
+
     var moved = animal
     check_was_on_yard(animal, day)
-    moved.moves.push(Move { id: entry_id, day, pen_id: move.pen_id, is_visit: move.is_visit })
+    moved.moves.push(added)
     db.animals.put(id, moved)
   }
 }

@@ -59,8 +59,18 @@ pub State is saved_state.Stored {
     )
     proved require kept_follow_ups
 
-    tx.guard_rule("every change to an animal is logged", animals_are_logged(before, after))
-    tx.guard_rule("striking out a treatment is logged", strikes_are_logged(before, after))
+    kept_logged =
+      tx.keeps_rule("every change to an animal is logged", animals_are_logged(before, after))
+    proved require kept_logged
+
+    kept_strikes =
+      tx.keeps_rule("striking out a treatment is logged", strikes_are_logged(before, after))
+    proved require kept_strikes
+
+    kept_truth =
+      tx.keeps_rule("a new entry says just what was done", entries_are_true(before, after))
+    proved require kept_truth
+
     tx.guard_rule("only an owner sets someone else's name", names_are_own(before, after, tx))
   }
 
@@ -173,13 +183,16 @@ fn log_only_grows(before: State, after: State, tx: saved_state.Tx) -> Bool {
 
 fn follow_ups_only_grow(before: State, after: State, tx: saved_state.Tx) -> Bool {
   after.follow_ups.all_changes(before.follow_ups, (_, old_row, new_row) => {
-    access.may(tx.role, :follow_up) and old_row is none and new_row?.author_id == tx.user_id
+    access.may(tx.role, :follow_up)
+      and old_row is none
+      and new_row?.author_id == tx.user_id
+      and new_row?.entered_at == tx.now
   })
 }
 
 fn animals_are_logged(before: State, after: State) -> Bool {
   after.animals.all_changes(before.animals, (id, _, _) => {
-    after.log.count_by(it => it.animal, id) > before.log.count_by(it => it.animal, id)
+    after.log.all_with_key(it => it.animal, id).keys().any(entry_id => not before.log.has(entry_id))
   })
 }
 
@@ -187,4 +200,63 @@ fn strikes_are_logged(before: State, after: State) -> Bool {
   after.treatments.all_changes(before.treatments, (id, _, new_row) => {
     new_row?.is_struck != true or after.log.count_by(it => it.strikes, id) > 0
   })
+}
+
+// With `animals_are_logged`, this leaves no way to change an animal but as the log says. So a hand
+// who strikes out one move can't remove another, and no load is marked for only some of its
+// animals.
+fn entries_are_true(before: State, after: State) -> Bool {
+  after.log.all_changes(before.log, (entry_id, _, new_row) => {
+    entry = new_row else return true
+    is_true_of_treatments(entry_id, entry, before.treatments, after.treatments)
+      and entry.animal_ids.all(
+        id => is_true_of_animal(entry_id, entry, before.animals.get(id), after.animals.get(id))
+      )
+  })
+}
+
+fn is_true_of_treatments(
+  entry_id: Text,
+  entry: Entry,
+  before: Treatments,
+  after: Treatments,
+) -> Bool {
+  match entry.event {
+    :treated => not before.has(entry_id) and after.get(entry_id)?.day == entry.day
+    :struck_treatment(id) => before.get(id)?.is_struck == false and after.get(id)?.is_struck == true
+    else => true
+  }
+}
+
+fn is_true_of_animal(entry_id: Text, entry: Entry, old_row: Animal?, new_row: Animal?) -> Bool {
+  new = new_row else return false
+  was = old_row
+    else return entry.event is :arrived(pen_id)
+      and new == Animal { tag: new.tag, arrived_on: entry.day, arrival_pen_id: pen_id }
+
+  match entry.event {
+    :arrived(_) => false
+    :moved(pen_id, is_visit) => {
+      added = Move { id: entry_id, day: entry.day, pen_id, is_visit }
+      new == Animal { ..was, moves: was.moves + [added] }
+    }
+    :struck_move(move_id) => was.has_move(move_id)
+      and new == Animal { ..was, moves: was.moves.filter(move => move.id != move_id) }
+    :corrected(from, to) => is_arrival_of(was, from)
+      and is_arrival_of(new, to)
+      and new.moves == was.moves
+      and new.departure == was.departure
+    :shipped(_) => has_left(was, new, Departure { day: entry.day, shipment_id: entry_id })
+    :taken_off => has_left(was, new, Departure { day: entry.day, shipment_id: none })
+    :put_back(undone) => has_left(new, was, undone)
+    :treated | :struck_treatment(_) => new == was
+  }
+}
+
+fn is_arrival_of(animal: Animal, arrival: Arrival) -> Bool {
+  arrival == Arrival { tag: animal.tag, day: animal.arrived_on, pen_id: animal.arrival_pen_id }
+}
+
+fn has_left(on_yard: Animal, gone: Animal, departure: Departure) -> Bool {
+  on_yard.departure is none and gone == Animal { ..on_yard, departure }
 }

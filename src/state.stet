@@ -7,12 +7,12 @@ import server/members
 import server/saved_state
 import server/store
 import ./access
-import ./animal { Animal }
+import ./animal { Animal, Departure, Move }
 import ./clearance
 import ./clearance { Treatments }
 import ./days
 import ./days { Day }
-import ./entry { Entry, EntryIndexes, Event, Note }
+import ./entry { Arrival, Entry, EntryIndexes, Event, Note }
 import ./follow_up { FollowUp }
 import ./roles { Role }
 import ./treatment { Treatment }

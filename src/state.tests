@@ -1,17 +1,25 @@
 // These tests break each rule on purpose. The mutations never do, so nothing else would notice if a
 // rule were weakened or removed.
 import server/private_rows { Private }
-import ./animal { Departure, move }
+import ./animal { move }
 import ./clearance { dose }
 import ./treatment { Target }
 
 const old_dose = dose(10, :pen("north"), 10)
+const gone = Departure { day: 15, shipment_id: "first" }
+const first_move = move(11, "north")
+const second_move = move(12, "north")
 
 fn sample_state() -> State {
   var sample = State {}
   sample.pens.insert("north", Pen { name: "North" })
-  sample.animals.insert("101", Animal { tag: "101", arrived_on: 10, arrival_pen_id: "north" })
-  gone = Departure { day: 15, shipment_id: "first" }
+  sample.animals.insert("101", Animal {
+    tag: "101",
+    arrived_on: 10,
+    arrival_pen_id: "north",
+    moves: [first_move, second_move],
+  })
+
   sample.animals.insert("gone", Animal {
     tag: "102",
     arrived_on: 11,
@@ -26,7 +34,7 @@ fn sample_state() -> State {
     departure: gone,
   })
 
-  sample.log.insert("first", entry_about("101"))
+  sample.log.insert("first", entry_of(:arrived("north"), ["101"], day: 10))
   sample.follow_ups.insert(("first", "1"), follow_up_by("bo"))
   treat(edit sample, old_dose)
   sample
@@ -36,21 +44,33 @@ fn sample_state() -> State {
 const today = 20
 const now = Moment.epoch() + 24h * today + 18h
 
-fn entry_about(animal_id: Str, author_id: Str = "ann") -> Entry {
-  Entry {
-    event: :arrived("north"),
-    day: 10,
-    animal_ids: [animal_id],
-    note: "",
-    author_id,
-    entered_at: now,
-  }
+fn entry_of(event: Event, animal_ids: List<Text>, day: Day = today) -> Entry {
+  Entry { event, day, animal_ids, note: "", author_id: "ann", entered_at: now }
 }
 
-// Edits animal 101, and logs that.
-fn change_animal(edit db: State, make_edit: fn(edit Animal)) {
-  _ = db.animals.update("101", make_edit)
-  db.log.insert("second", entry_about("101"))
+// It names no animal, so it's true whatever else changes.
+const empty_entry = entry_of(:taken_off, [])
+
+// Edits an animal, and logs that as this event.
+fn change_animal(
+  edit db: State,
+  id: Text,
+  event: Event,
+  make_edit: fn(edit Animal),
+  day: Day = today,
+) {
+  _ = db.animals.update(id, make_edit)
+  db.log.insert("second", entry_of(event, [id], day: day))
+}
+
+const first_arrival = Arrival { tag: "101", day: 10, pen_id: "north" }
+const retagging = Event.corrected(first_arrival, Arrival { ..first_arrival, tag: "7" })
+
+fn retag(edit db: State) { change_animal(edit db, "101", retagging, it => it.tag = "7") }
+
+fn add_move(edit db: State, day: Day, pen_id: Text) {
+  added = Move { id: "second", day, pen_id }
+  change_animal(edit db, "101", :moved(pen_id, false), it => it.moves.push(added), day: day)
 }
 
 // Returns the name of the rule that stops Ann, in this role, from making this edit.
@@ -65,67 +85,72 @@ fn broken_rule(role: Role, make_edit: fn(edit State)) -> Text? {
 test "only an owner sets someone else's name" {
   expect broken_rule(:hand, db => db.names.put("ann", "Ann")) is none
   expect broken_rule(:owner, db => db.names.put("bo", "Bo")) is none
-  expect broken_rule(each(:hand, :vet, :shipper), db => db.names.put("bo", "Bo")) is not none
+  expect broken_rule(each(:hand, :vet, :shipper), db => db.names.put("bo", "Bo"))
+    == "only an owner sets someone else's name"
 }
+
+const setup_rule = "a hand keeps the pens, and an owner the time zone"
 
 test "only a hand changes a pen, and none is removed" {
   expect broken_rule(:hand, db => db.pens.put("north", Pen { name: "N" })) is none
-  expect broken_rule(:vet, db => db.pens.put("north", Pen { name: "N" })) is not none
-  expect broken_rule(:owner, db => db.pens.remove("north")) is not none
+  expect broken_rule(each(:vet, :shipper), db => db.pens.put("north", Pen { name: "N" }))
+    == setup_rule
+  expect broken_rule(:owner, db => db.pens.remove("north")) == setup_rule
 }
 
 test "only an owner sets the time zone" {
   expect broken_rule(:owner, db => db.time_zone = "UTC") is none
-  expect broken_rule(each(:hand, :vet, :shipper), db => db.time_zone = "UTC") is not none
+  expect broken_rule(each(:hand, :vet, :shipper), db => db.time_zone = "UTC") == setup_rule
 }
 
 test "the log only gains entries, signed by their author" {
   rule = "the log only gains entries, signed by their author"
-  expect broken_rule(:hand, db => db.log.put("second", entry_about("101"))) is none
-  expect broken_rule(:owner, db => db.log.put("second", entry_about("101", "bo"))) == rule
-  expect broken_rule(:owner, db => db.log.put("first", entry_about("102"))) == rule
+  expect broken_rule(:hand, db => db.log.put("second", empty_entry)) is none
+  forged = Entry { ..empty_entry, author_id: "bo" }
+  expect broken_rule(:owner, db => db.log.put("second", forged)) == rule
+  expect broken_rule(:owner, db => db.log.put("first", empty_entry)) == rule
   expect broken_rule(:owner, db => db.log.remove("first")) == rule
-  backdated = Entry { ..entry_about("101"), entered_at: now - 1h }
+  backdated = Entry { ..empty_entry, entered_at: now - 1h }
   expect broken_rule(:owner, db => db.log.put("second", backdated)) == rule
 }
 
 test "every change to an animal is logged" {
-  expect broken_rule(:hand, db => _ = db.animals.update("101", animal => animal.tag = "7"))
-    == "every change to an animal is logged"
+  rule = "every change to an animal is logged"
+  expect broken_rule(:hand, db => _ = db.animals.update("101", animal => animal.tag = "7")) == rule
+  expect broken_rule(:hand, db => {
+    retag(edit db)
+    _ = db.animals.update("gone", animal => animal.tag = "8")
+  }) == rule
 }
 
 test "an animal is only changed by someone whose job that is" {
-  expect broken_rule(:hand, db => change_animal(edit db, animal => animal.tag = "7")) is none
-  role = each(Role.vet, Role.shipper)
-  expect broken_rule(role, db => change_animal(edit db, animal => animal.tag = "7")) is not none
-  expect broken_rule(each(:hand, :vet), db => ship(edit db, today)) is not none
+  rule = "an animal is only changed by someone whose job that is"
+  expect broken_rule(:hand, db => retag(edit db)) is none
+  expect broken_rule(each(:vet, :shipper), db => retag(edit db)) == rule
+  expect broken_rule(each(:hand, :vet), db => ship(edit db, today)) == rule
   expect broken_rule(:owner, db => {
     db.animals.remove("101")
-    db.log.insert("second", entry_about("101"))
-  }) is not none
+    db.log.insert("second", entry_of(:taken_off, ["101"]))
+  }) == rule
 }
 
 test "nothing is dated in the future" {
-  expect broken_rule(:hand, db => db.log.put("second", Entry { ..entry_about("101"), day: today }))
-    is none
-  expect broken_rule(:hand, db => db.log.put("second", Entry {
-    ..entry_about("101"),
-    day: today + 1,
-  })) == "nothing is dated in the future"
+  expect broken_rule(:hand, db => db.log.put("second", Entry { ..empty_entry, day: today })) is none
+  expect broken_rule(:hand, db => db.log.put("second", Entry { ..empty_entry, day: today + 1 }))
+    == "nothing is dated in the future"
 }
 
 test "an animal is only in real pens, between arriving and leaving" {
-  expect broken_rule(:hand, db => change_animal(edit db, it => it.moves.push(move(10, "north"))))
-    is none
-  bad_move = each(move(9, "north"), move(12, "nowhere"))
-  expect broken_rule(:hand, db => change_animal(edit db, it => it.moves.push(bad_move)))
+  expect broken_rule(:hand, db => add_move(edit db, 10, "north")) is none
+  (day, pen_id) = each((9, "north"), (12, "nowhere"))
+  expect broken_rule(:hand, db => add_move(edit db, day, pen_id))
     == "That would leave an animal with a move from before it arrived or after it left."
 }
 
 // Adds a treatment, and logs it.
 fn treat(edit db: State, treatment: Treatment) {
   db.treatments.put(treatment.id, treatment)
-  db.log.put(treatment.id, entry_about("101"))
+  db.log.put(treatment.id, entry_of(:treated, [], day: min(treatment.day, today)))
 }
 
 test "only the veterinarian adds or strikes a treatment, and none is rewritten" {
@@ -138,8 +163,9 @@ test "only the veterinarian adds or strikes a treatment, and none is rewritten" 
   expect broken_rule(:owner, db => db.treatments.put(old_dose.id, shortened)) == rule
 }
 
-fn ship(edit db: State, day: Day) {
-  change_animal(edit db, animal => animal.departure = Departure { day, shipment_id: "second" })
+fn ship(edit db: State, day: Day, id: Text = "101") {
+  departure = Departure { day, shipment_id: "second" }
+  change_animal(edit db, id, :shipped("Plains"), it => it.departure = departure)
 }
 
 test "an animal ships once, on a day when nothing holds it" {
@@ -152,14 +178,7 @@ test "an animal ships once, on a day when nothing holds it" {
     ship(edit db, today)
   }) == rule
 
-  expect broken_rule(:shipper, db => {
-    _ = db.animals.update("gone", it => it.departure = Departure {
-      day: today,
-      shipment_id: "second",
-    })
-
-    db.log.insert("second", entry_about("gone"))
-  }) == rule
+  expect broken_rule(:shipper, db => ship(edit db, today, id: "gone")) == rule
 }
 
 fn follow_up_by(author_id: Str) -> FollowUp {
@@ -167,18 +186,19 @@ fn follow_up_by(author_id: Str) -> FollowUp {
 }
 
 test "a follow-up is signed, never by a hand, and never changed" {
+  rule = "a follow-up is signed, never by a hand, and never changed"
   expect broken_rule(:vet, db => db.follow_ups.put(("first", "2"), follow_up_by("ann"))) is none
-  expect broken_rule(:hand, db => db.follow_ups.put(("first", "2"), follow_up_by("ann")))
-    is not none
-  expect broken_rule(:vet, db => db.follow_ups.put(("first", "2"), follow_up_by("bo"))) is not none
-  expect broken_rule(:owner, db => db.follow_ups.put(("first", "1"), follow_up_by("ann")))
-    is not none
-  expect broken_rule(:owner, db => db.follow_ups.remove(("first", "1"))) is not none
+  expect broken_rule(:hand, db => db.follow_ups.put(("first", "2"), follow_up_by("ann"))) == rule
+  expect broken_rule(:vet, db => db.follow_ups.put(("first", "2"), follow_up_by("bo"))) == rule
+  expect broken_rule(:owner, db => db.follow_ups.put(("first", "1"), follow_up_by("ann"))) == rule
+  expect broken_rule(:owner, db => db.follow_ups.remove(("first", "1"))) == rule
+  backdated = FollowUp { ..follow_up_by("ann"), entered_at: now - 1h }
+  expect broken_rule(:vet, db => db.follow_ups.put(("first", "2"), backdated)) == rule
 }
 
 test "only the veterinarian strikes out a treatment, and that's logged" {
   struck = Treatment { ..old_dose, is_struck: true }
-  entry = Entry { ..entry_about("101"), event: :struck_treatment(old_dose.id) }
+  entry = entry_of(:struck_treatment(old_dose.id), ["101"])
   role = each(Role.hand, Role.vet, Role.shipper)
   refusal = broken_rule(role, db => {
     db.treatments.put(old_dose.id, struck)
@@ -193,8 +213,7 @@ test "only the veterinarian strikes out a treatment, and that's logged" {
 test "only an owner takes back a flagged shipment" {
   role = each(Role.shipper, Role.owner)
   refusal = broken_rule(role, db => {
-    _ = db.animals.update("flagged", it => it.departure = none)
-    db.log.insert("second", entry_about("flagged"))
+    change_animal(edit db, "flagged", :put_back(gone), it => it.departure = none)
   })
 
   expect refusal
@@ -204,9 +223,111 @@ test "only an owner takes back a flagged shipment" {
 test "no treatment, arrival or move is in the future, whatever its entry says" {
   rule = "nothing is dated in the future"
   expect broken_rule(:vet, db => treat(edit db, dose(today + 1, :animal("101"), 5))) == rule
-  expect broken_rule(:hand, db => change_animal(edit db, it => it.arrived_on = today + 1)) == rule
   expect broken_rule(
     :hand,
-    db => change_animal(edit db, it => it.moves.push(move(today + 1, "north"))),
+    db => change_animal(edit db, "101", retagging, it => it.arrived_on = today + 1),
   ) == rule
+  expect broken_rule(
+    :hand,
+    db => change_animal(
+      edit db,
+      "101",
+      :moved("north", false),
+      it => it.moves.push(move(today + 1, "north")),
+    ),
+  ) == rule
+}
+
+const truth_rule = "a new entry says just what was done"
+
+// The rule that stops a hand who strikes out 101's first move, and leaves it with these.
+fn striking_first_move(left: List<Move>) -> Text? {
+  broken_rule(
+    :hand,
+    db => change_animal(edit db, "101", :struck_move(first_move.id), it => it.moves = left),
+  )
+}
+
+test "striking out a move removes that move, and no other" {
+  expect striking_first_move([second_move]) is none
+  expect striking_first_move([first_move]) == truth_rule
+  expect striking_first_move([]) == truth_rule
+  expect striking_first_move([first_move, second_move]) == truth_rule
+  expect striking_first_move([Move { ..second_move, day: 13 }]) == truth_rule
+}
+
+test "no other entry removes, reorders or rewrites a move" {
+  moves: List<Move> =
+    each([second_move], [second_move, first_move], [first_move, move(13, "north")])
+  expect broken_rule(:hand, db => {
+    retag(edit db)
+    _ = db.animals.update("101", it => it.moves = moves)
+  }) == truth_rule
+
+  expect broken_rule(:hand, db => {
+    add_move(edit db, 14, "north")
+    _ = db.animals.update("101", it => it.moves = moves + it.moves[2..])
+  }) == truth_rule
+
+  expect broken_rule(:owner, db => {
+    ship(edit db, today)
+    _ = db.animals.update("101", it => it.moves = moves)
+  }) == "an animal is only changed by someone whose job that is"
+
+  expect broken_rule(:hand, db => change_animal(edit db, "101", :taken_off, it => {
+    it.departure = Departure { day: today, shipment_id: none }
+    it.moves = moves
+  })) == truth_rule
+
+  expect broken_rule(:owner, db => {
+    treat(edit db, dose(12, :animal("101"), 5))
+    _ = db.log.update(dose(12, :animal("101"), 5).id, it => it.animal_ids = ["101"])
+    _ = db.animals.update("101", it => it.moves = moves)
+  }) == truth_rule
+}
+
+test "a move is saved with its entry's day, pen and kind" {
+  (event, day) = each(
+    (Event.moved("north", false), 13),
+    (Event.moved("south", false), 14),
+    (Event.moved("north", true), 14),
+  )
+  added = Move { id: "second", day: 14, pen_id: "north" }
+  expect broken_rule(
+    :hand,
+    db => change_animal(edit db, "101", event, it => it.moves.push(added), day: day),
+  ) == truth_rule
+}
+
+test "a load is marked for every animal that its entry names" {
+  expect broken_rule(:shipper, db => {
+    ship(edit db, today)
+    _ = db.log.update("second", it => it.animal_ids.push("gone"))
+  }) == truth_rule
+}
+
+test "an arrival, a correction and a put-back are as their entries say" {
+  new = Animal { tag: "7", arrived_on: 14, arrival_pen_id: "north" }
+  day = each(14, 15)
+  expect broken_rule(:hand, db => {
+    db.animals.insert("new", new)
+    db.log.insert("second", entry_of(:arrived("north"), ["new"], day: day))
+  }) == if day == 14 { none } else { truth_rule }
+
+  expect broken_rule(
+    :hand,
+    db => change_animal(edit db, "101", :arrived("north"), it => it.tag = "7"),
+  ) == truth_rule
+  expect broken_rule(:hand, db => change_animal(edit db, "101", retagging, it => it.tag = "8"))
+    == truth_rule
+  undone = Departure { ..gone, day }
+  expect broken_rule(
+    :shipper,
+    db => change_animal(edit db, "gone", :put_back(undone), it => it.departure = none),
+  ) == if undone == gone { none } else { truth_rule }
+}
+
+test "an entry can't report a treatment, or its striking out, that isn't on record" {
+  event = each(Event.treated, Event.struck_treatment(old_dose.id))
+  expect broken_rule(:vet, db => db.log.insert("second", entry_of(event, []))) == truth_rule
 }
