@@ -1,7 +1,7 @@
 # Notes
 
 ## Open questions for the owner
-There are none.
+- **Is it all right that a change of time zone sometimes has to wait?** Choosing a zone where it's still yesterday used to leave today's records in the future, against rule 7. A load could then be dated before a treatment that it followed, and miss its flag. So that change is now refused until the latest record's day has begun in the new zone. The cost is that a zone chosen by mistake can only be put right at an hour when that's so, such as before the day's first record.
 
 ## Rules that must always hold
 1. A treatment that names an animal holds that animal until its wait is over, and no other.
@@ -27,7 +27,7 @@ There are none.
 | Invite people, see their email addresses and give out roles. Set the time zone | | | | yes |
 
 ## Other rules that a user would notice
-- "Today" is the date at the yard, whatever a phone's clock says. The time zone is US Central until the owner changes it.
+- "Today" is the date at the yard, whatever a phone's clock says. The time zone is US Central until the owner changes it. A change is refused while it would put a record in the future.
 - Records have a day and no time, so the day of a move counts for both pens. An animal that was in a pen for any part of a day, even the day it arrived or left, may be the one that was treated there.
 - An animal is in the pen that it was last moved to. Of two moves on one day, the one entered last says where it ended the day. A move marked as a visit counts for its day alone.
 - A move needs a day between the animal's arrival and its leaving. A treatment by tag may be dated before the animal arrived, but not after it left.

@@ -21,6 +21,18 @@ pub fn Animal.shipment_id(self) -> Text? { try @departure?.shipment_id }
 
 pub fn Animal.has_move(self, id: Str) -> Bool { @moves.any(move => move.id == id) }
 
+pub fn Animal.latest_day(self) -> Day {
+  claim every day: Day { @has_nothing_after(day) == (result <= day) }
+
+  max(@arrived_on, max(@moves.map(move => move.day).max() else 0, @departure?.day else 0))
+}
+
+pub spec fn Animal.has_nothing_after(self, day: Int) -> Bool {
+  @arrived_on <= day
+    and (@departure?.day else day) <= day
+    and every move in @moves { move.day <= day }
+}
+
 // The record as it would be if the animal hadn't left.
 pub fn Animal.before_leaving(self) -> Animal { Animal { ..self, departure: none } }
 

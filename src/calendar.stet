@@ -25,6 +25,15 @@ export mutation set_zone(edit db: State, edit tx: Tx, name: Edit<Text>) -> Text 
   access.permit(tx.role, :run_yard)
   chosen = name.over(db.time_zone)
   if tzdata.load(chosen) is none { fail calls.invalid("Choose one of the listed time zones.") }
+
+  // Otherwise a load could be dated before a treatment that it followed, and so miss its flag.
+  (today_there, latest) = (days.in_zone(chosen, tx.now), db.latest_day())
+  if today_there < latest {
+    fail calls.invalid(
+      "It's still {days.written(today_there)} there, and there are records dated {days.written(latest)}. Change the zone once that day has begun there."
+    )
+  }
+
   db.time_zone = chosen
   chosen
 }

@@ -29,6 +29,13 @@ pub State is saved_state.Stored {
       tx.keeps_rule("nothing is dated in the future", has_all_happened(before, after, today))
     proved require kept_past
 
+    // The harm itself, said of every row, and without going by the rule above.
+    if not tx.skips_proof {
+      proved require if before.has_nothing_after(today) or after.time_zone != before.time_zone {
+        after.has_nothing_after(today)
+      }
+    }
+
     kept_animals = tx.keeps_rule(
       "an animal is only changed by someone whose job that is",
       animals_go_by_jobs(before, after, tx.role),
@@ -116,9 +123,10 @@ fn flags_stay(before: State, after: State, rank: Int) -> Bool {
 
 // ## Dates
 
-// Only new dates are tested, since a change of time zone can turn today back by a day.
+// A change of time zone can turn today back, so then every date is tested, and not only new ones.
 fn has_all_happened(before: State, after: State, today: Day) -> Bool {
-  after.log.all_new_values(before.log, entry => entry.day, day => day <= today)
+  (after.time_zone == before.time_zone or after.latest_day() <= today)
+    and after.log.all_new_values(before.log, entry => entry.day, day => day <= today)
     and after.treatments.all_new_values(before.treatments, it => it.day, day => day <= today)
     and after.animals.all_new_values(before.animals, it => it.arrived_on, day => day <= today)
     and after.animals.all_changes(before.animals, (_, old_row, new_row) => {

@@ -75,6 +75,24 @@ pub fn State.today(self, now: Moment) -> Day {
   days.in_zone(@time_zone, now)
 }
 
+// The latest day that any record has, or 0 if there are none. This reads every row.
+pub fn State.latest_day(self) -> Day {
+  claim every day: Day { @has_nothing_after(day) == (result <= day) }
+
+  logged = @log.all().values().map(entry => entry.day)
+  treated = @treatments.all().values().map(treatment => treatment.day)
+  handled = @animals.all().values().map(animal => animal.latest_day())
+  max(logged.max() else 0, max(treated.max() else 0, handled.max() else 0))
+}
+
+pub spec fn State.has_nothing_after(self, day: Int) -> Bool {
+  every id: Text {
+    (@log.row(id) is not some(entry) or entry.day <= day)
+      and (@treatments.row(id) is not some(treatment) or treatment.day <= day)
+      and (@animals.row(id) is not some(animal) or animal.has_nothing_after(day))
+  }
+}
+
 pub fn State.pen_name(self, id: Str) -> Text {
   @pens.get(id)?.name else panic("a pen is never removed")
 }

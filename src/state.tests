@@ -103,6 +103,26 @@ test "only an owner sets the time zone" {
   expect broken_rule(each(:hand, :vet, :shipper), db => db.time_zone = "UTC") == setup_rule
 }
 
+test "a change of zone leaves no saved date in the future" {
+  var before = sample_state()
+  day = each(today - 1, today)
+  match each("entry", "treatment", "arrival", "move", "departure") {
+    "entry" => before.log.insert("second", Entry { ..empty_entry, day })
+    "treatment" => before.treatments.put("late", dose(day, :pen("north"), 5))
+    "arrival" =>
+      before.animals.put("new", Animal { tag: "7", arrived_on: day, arrival_pen_id: "north" })
+    "move" => _ = before.animals.update("101", it => it.moves.insert(0, move(day, "north")))
+    else => _ = before.animals.update("gone", it => it.departure = Departure { ..gone, day })
+  }
+
+  // At 3 a.m. at the yard, it's still the day before in Honolulu.
+  var after = copy before, tx = saved_state.fake_tx("ann", now - 9h, Role.owner.rank())
+  after.time_zone = "Pacific/Honolulu"
+  saved_state.run_rules(before, after, edit tx)
+  expect tx.broken_rule.map(error => "{error.text()}")
+    == if day == today { "nothing is dated in the future" } else { none }
+}
+
 test "the log only gains entries, signed by their author" {
   rule = "the log only gains entries, signed by their author"
   expect broken_rule(:hand, db => db.log.put("second", empty_entry)) is none

@@ -91,6 +91,9 @@ def run_yard():
     assert call("logbook/list", query={"search": "19-0100"})["total"] == 3
     assert call("treatment_book/list", query={})["total"] == 20 * 108 + 2
 
+    # This reads every record's date. It's never earlier in UTC than it is at the yard.
+    assert call("calendar/set_zone", name={"was": "America/Chicago", "now": "UTC"}) == "UTC"
+
 
 with tempfile.TemporaryDirectory() as folder:
     settings = {"DATA": f"{folder}/data", "ADMIN_EMAIL": "owner@example.com", "ADMIN_PASSWORD": "a-long-password"}
