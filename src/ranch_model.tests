@@ -1,152 +1,382 @@
-// Plays some days of random records, most of them late, against the real server. After each one it
-// compares every clear date and flag with a slow model that shares no code with the server: the
-// model walks the cattle through the calendar a day at a time, and looks round each treated pen.
-// At the end, it also compares what the move form would offer for each pen and day.
+// Plays some days of random records, most of them late, against the real server and the model in
+// paper_yard.tests. Anyone may try anything, and the two have to refuse the same calls. After each
+// one, they have to agree on every hold, flag and warning, and on the treatment behind each.
+import calls { Edit, ExportCall, Seen }
 import random
-import server/scenarios { wait }
+import extra/data_table { Query }
+import server/scenarios { TestClient, kill, start, wait }
+import ./arrivals { Details, NewArrival }
 import ./crew { Yard, stocked_yard }
-import ./main { march, play }
-import ./treatments
-import ./dossier
+import ./departures
+import ./dossier { Leaving }
 import ./flags
+import ./follow_ups
 import ./herd
+import ./logbook
+import ./main { march, play }
+import ./moves { NewMove }
+import ./paper_yard { Dose, PaperAnimal, PaperMove, PaperYard, first_day }
+import ./shipments
+import ./shipping { NewShipment }
+import ./treatment_book
+import ./treatments { NewTreatment, Subject }
 
-const first_day = -27  // Days are counted as for `march`.
-const pen_names: List<Text> = ["Pen 1", "Pen 2", "Hospital"]
-const tags: List<Text> = ["101", "102", "103", "201", "202"]
+// There are few, so that a tag that's drawn is often taken.
+const tags: List<Text> = ["101", "102", "103", "201", "202", "301", "302", "303", "304"]
 
-data ModelMove { day: Int, tag: Text, pen: Text, is_visit: Bool }
+// `sender` is the name of whoever made the last call.
+data Game { yard: Yard, paper: PaperYard, rng: random.Rng, sender: Text = "" }
 
-// `name` is a tag or a pen.
-data ModelDose { id: Text, day: Int, name: Text, wait_days: Int }
+fn new_game(seed: Int) -> Game {
+  yard = stocked_yard()
+  pens = ["Pen 1", "Pen 2", "Hospital"].map(name => yard.pen(name))
+  animals = tags[..5].map(tag => PaperAnimal {
+    id: yard.id(tag),
+    tag,
+    arrived_on: first_day,
+    first_pen: pens[if tag.starts_with("1") { 0 } else { 1 }],
+  })
 
-data Model {
-  today: Int = 1,
-  moves: List<ModelMove> = [],
-  doses: List<ModelDose> = [],
-  shipped_on: Map<Text, Int> = Map(),
+  Game { yard, paper: PaperYard { pens, animals, log: ["Hank", "Hank"] }, rng: random.new(seed) }
 }
 
-fn first_pen(tag: Str) -> Text {
-  if tag.starts_with("1") { "Pen 1" } else { "Pen 2" }
+// ## Drawing
+
+fn one_of<T: Copy + Owned>(edit rng: random.Rng, choices: [T]) -> T {
+  choices[rng.below(choices.size)]
 }
 
-fn Model.clear_day(self, tag: Text) -> Int? {
-  var pen = first_pen(tag)
-  var ends = List<Int>()
-  for day in first_day..=(@shipped_on.get(tag) else @today) {
-    var names = Set.of([tag, pen])
-    for move in @moves.filter(it => it.day == day and it.tag == tag) {
-      names.add(move.pen)
-      if not move.is_visit { pen = move.pen }
-    }
+// One of the last six days, or now and then tomorrow.
+fn Game.some_day(edit self) -> Int {
+  if @rng.below(20) == 0 { @paper.today + 1 } else { @paper.today - @rng.below(6) }
+}
 
-    for dose in @doses {
-      if dose.day == day and names.has(dose.name) { ends.push(day + dose.wait_days) }
-    }
+// The positions of one to three different animals.
+fn Game.some_animals(edit self) -> List<Int> {
+  var drawn = Set<Int>()
+  for _ in 0..=@rng.below(3) { drawn.add(@rng.below(@paper.animals.size)) }
+  drawn.keys()
+}
+
+// Has someone make this call, who's usually one of those whose job it is. It has to be accepted
+// just when it's valid and they or the owner made it. Returns its result if it was.
+fn Game.attempt<T: Copy + Owned>(
+  edit self,
+  whose_job: [Text],
+  is_valid: Bool,
+  call: ExportCall<T>,
+) -> T? {
+  crew: List<Text> = ["Owner", "Hank", "Vera", "Sam"]
+  @sender = if @rng.below(5) == 0 { one_of(edit @rng, crew) } else { one_of(edit @rng, whose_job) }
+  is_allowed = @sender == "Owner" or whose_job.has(@sender)
+  result = client_of(@yard, @sender).send(call) catch e {
+    // Any other kind would mean that a mutation had left the check to the store's rules.
+    expect (e.kind is :forbidden and not is_allowed) or (e.kind is :invalid and not is_valid)
+    return none
   }
 
-  ends.max()
+  expect is_allowed and is_valid
+  some(result)
 }
 
-fn Model.is_held_on(self, tag: Text, day: Int) -> Bool { day < (@clear_day(tag) else day) }
+fn client_of(yard: Yard, name: Str) -> TestClient {
+  match name {
+    "Hank" => yard.hand
+    "Vera" => yard.vet
+    "Sam" => yard.shipper
+    else => yard.owner
+  }
+}
 
-fn Model.had_left(self, tag: Text, day: Int) -> Bool { (@shipped_on.get(tag) else day) < day }
+fn Game.sign_entry(edit self) { @paper.log.push(@sender) }
 
-// The last pen that the animal was put in by the end of this day, even if it has since left.
-fn Model.pen_by(self, tag: Text, last_day: Int) -> Text {
-  var pen = first_pen(tag)
-  for day in first_day..=last_day {
-    for move in @moves {
-      if move.day == day and move.tag == tag and not move.is_visit { pen = move.pen }
-    }
+fn Game.newest_entry(self) -> logbook.ShownEntry {
+  @yard.hand.send(Server.logbook.list(Query {})).rows[0]
+}
+
+// ## A hand's steps
+
+fn Game.arrive(edit self) {
+  (day, pen) = (@some_day(), one_of(edit @rng, @paper.pens))
+  var new_tags = Set.of([one_of(edit @rng, tags[4..])])
+  if @rng.below(2) == 0 { new_tags.add(one_of(edit @rng, tags)) }
+  is_valid = day <= @paper.today and new_tags.keys().all(tag => @paper.with_tag(tag) is none)
+  arrival = NewArrival { date: march(day), pen_id: pen, tags: new_tags.keys().join(" ") }
+  if @attempt(["Hank"], is_valid, Server.arrivals.record(arrival)) is none { return }
+  for tag in new_tags {
+    @paper.animals.push(PaperAnimal { id: @yard.id(tag), tag, arrived_on: day, first_pen: pen })
   }
 
-  pen
+  @sign_entry()
 }
 
-// Does one random thing, to the server and the model, and checks that they refuse the same ones.
-fn take_step(yard: Yard, edit model: Model, edit rng: random.Rng) {
-  (tag, pen) = (copy tags[rng.below(tags.size)], copy pen_names[rng.below(pen_names.size)])
-  (day, wait_days, is_visit) = (model.today - rng.below(6), rng.below(8), rng.below(4) == 0)
-  match rng.below(12) {
-    0 | 1 => {
+fn Game.correct_arrival(edit self) {
+  at = @rng.below(@paper.animals.size)
+  was = copy @paper.animals[at]
+  var now = copy was
+  match @rng.below(3) {
+    0 => now.tag = one_of(edit @rng, tags)
+    1 => now.arrived_on = @some_day()
+    else => now.first_pen = one_of(edit @rng, @paper.pens)
+  }
+
+  is_valid = (now.tag == was.tag or @paper.with_tag(now.tag) is none)
+    and now.arrived_on <= (now.left_on else @paper.today)
+    and now.moves.all(move => now.arrived_on <= move.day)
+  call = Server.arrivals.correct(was.id, Edit.of(details(was), details(now)))
+  if @attempt(["Hank"], is_valid, call) is none or now == was { return }
+  @paper.animals[at] = now
+  @sign_entry()
+}
+
+fn details(animal: PaperAnimal) -> Details {
+  Details { tag: animal.tag, date: march(animal.arrived_on), pen_id: animal.first_pen }
+}
+
+fn Game.move(edit self) {
+  (chosen, day, pen) = (@some_animals(), @some_day(), one_of(edit @rng, @paper.pens))
+  is_visit = @rng.below(4) == 0
+  is_valid = day <= @paper.today and chosen.all(at => @paper.animals[at].was_here(day))
+  call = Server.moves.record(@ids(chosen), NewMove { date: march(day), pen_id: pen, is_visit })
+  if @attempt(["Hank"], is_valid, call) is none { return }
+  id = @newest_entry().id
+  for at in chosen {
+    @paper.animals[at].moves.push(PaperMove { id, day, pen, is_visit })
+  }
+
+  @paper.moves.push(id)
+  @sign_entry()
+}
+
+fn Game.ids(self, chosen: [Int]) -> List<Text> { chosen.map(at => @paper.animals[at].id) }
+
+fn Game.strike_move(edit self) {
+  if @paper.moves.is_empty() { return }
+  id = one_of(edit @rng, @paper.moves)
+  only: Text? = if @rng.below(2) == 0 { one_of(edit @rng, @paper.animals).id } else { none }
+  is_valid =
+    @paper.animals.any(it => (only else it.id) == it.id and it.moves.any(move => move.id == id))
+  if @attempt(["Hank"], is_valid, Server.moves.strike(id, only, "A mistake")) is none { return }
+  for edit animal in @paper.animals {
+    if (only else animal.id) == animal.id { animal.moves.retain(move => move.id != id) }
+  }
+
+  @sign_entry()
+}
+
+fn Game.take_off(edit self) {
+  at = @rng.below(@paper.animals.size)
+  animal = copy @paper.animals[at]
+  call = Server.departures.take_off(animal.id, "Died")
+  if @attempt(["Hank"], animal.left_on is none, call) is none { return }
+  @paper.animals[at].left_on = @paper.today
+  @sign_entry()
+}
+
+// ## The veterinarian's steps
+
+// With `replaced`, this corrects that treatment.
+fn Game.treat(edit self, replaced: Text? = none) {
+  (day, wait_days) = (@some_day(), @rng.below(8))
+  (tag, pen) = (one_of(edit @rng, tags), one_of(edit @rng, @paper.pens))
+  is_by_tag = @rng.below(3) == 0
+  named = @paper.with_tag(tag)
+  is_valid = day <= @paper.today
+    and (not is_by_tag or named?.had_left_before(day) == false)
+    and (replaced is not some(id) or not @paper.struck_doses.has(id))
+  subject = if is_by_tag { Subject.tag(tag) } else { Subject.pen(pen) }
+  given = NewTreatment { date: march(day), subject, medicine: "Nuflor", wait_days }
+  call = match replaced {
+    some(id) => Server.treatments.correct(id, given)
+    none => Server.treatments.record(given)
+  }
+
+  new_id = @attempt(["Vera"], is_valid, call) else return
+  if replaced is some(id) { @note_struck(id) }
+  name = if is_by_tag and named is some(animal) { animal.id } else { pen }
+  @paper.doses.push(Dose { id: new_id, day, name, wait_days })
+  @sign_entry()
+}
+
+// It may have been struck out already.
+fn Game.some_dose(edit self) -> Text? {
+  ids = @paper.doses.map(dose => dose.id) + @paper.struck_doses
+  if ids.is_empty() { none } else { one_of(edit @rng, ids) }
+}
+
+fn Game.strike_dose(edit self) {
+  id = @some_dose() else return
+  call = Server.treatments.strike(id, "A mistake")
+  if @attempt(["Vera"], not @paper.struck_doses.has(id), call) is not none { @note_struck(id) }
+}
+
+fn Game.note_struck(edit self, id: Text) {
+  @paper.doses.retain(dose => dose.id != id)
+  @paper.struck_doses.push(id)
+  @sign_entry()
+}
+
+// ## The shipping manager's steps
+
+fn Game.ship(edit self) {
+  chosen = @some_animals()
+  is_valid = chosen.all(at => @paper.may_ship(@paper.animals[at]))
+  call = Server.shipping.ship(@ids(chosen), NewShipment { destination: "Plains" })
+  load = @attempt(["Sam"], is_valid, call) else return
+  for at in chosen {
+    @paper.animals[at].left_on = @paper.today
+    @paper.animals[at].load = load
+  }
+
+  @paper.loads.push(load)
+  @sign_entry()
+}
+
+// The shipping manager is the likeliest to try putting back a flagged animal, and mustn't succeed.
+fn Game.put_back(edit self) {
+  at = @rng.below(@paper.animals.size)
+  animal = copy @paper.animals[at]
+  left_on = animal.left_on else return
+  seen = Seen.of(Leaving { date: march(left_on), shipment_id: animal.load })
+  call = Server.departures.put_back(animal.id, seen, "A mistake")
+  is_flagged = not @paper.flags_of(animal).is_empty()
+  if is_flagged {
+    expect @yard.shipper.send(call) fails e and e.kind is :forbidden
+  }
+
+  whose_job = if animal.load is none { "Hank" } else if is_flagged { "Owner" } else { "Sam" }
+  if @attempt([whose_job], true, call) is none { return }
+  @paper.animals[at] = PaperAnimal { ..animal, left_on: none, load: none }
+  @sign_entry()
+}
+
+fn Game.follow_up(edit self) {
+  if @paper.loads.is_empty() { return }
+  load = one_of(edit @rng, @paper.loads)
+  open = @paper.open_flags(load)
+  is_valid = not open.is_empty() or @paper.followed_up.keys().any(it => it.0 == load)
+  seen = Seen.of(@yard.vet.send(Server.follow_ups.of_shipment(load)).open_causes)
+  call = Server.follow_ups.add(load, seen, "Called the packer")
+  if @attempt(["Vera", "Sam"], is_valid, call) is none { return }
+  for (animal, dose) in open { @paper.followed_up.add((load, animal, dose)) }
+}
+
+fn Game.take_step(edit self) {
+  match @rng.below(40) {
+    0..=4 => {
       wait(24h)
-      model.today += 1
+      @paper.today += 1
     }
-    2..=6 if model.had_left(tag, day) => expect yard.move(day, pen, tag) fails _
-    2..=6 => {
-      yard.move(day, pen, tag, is_visit: is_visit)
-      model.moves.push(ModelMove { day, tag, pen, is_visit })
-    }
-    7 if model.had_left(tag, day) => expect yard.treat(day, tag, wait_days) fails _
-    7 => model.doses.push(ModelDose {
-      id: yard.treat(day, tag, wait_days),
-      day,
-      name: tag,
-      wait_days,
-    })
-    8 | 9 => model.doses.push(ModelDose {
-      id: yard.treat_pen(day, pen, wait_days),
-      day,
-      name: pen,
-      wait_days,
-    })
-    10 => {
-      if model.doses.is_empty() { return }
-      struck = model.doses.remove(rng.below(model.doses.size))
-      yard.vet.send(Server.treatments.strike(struck.id, "A mistake"))
-    }
-    _ if model.shipped_on.has(tag) or model.is_held_on(tag, model.today) =>
-      expect yard.ship(tag) fails _
+    5..=12 => @move()
+    13 | 14 => @strike_move()
+    15 | 16 => @arrive()
+    17..=19 => @correct_arrival()
+    20 => @take_off()
+    21..=25 => @treat()
+    26 => @treat(replaced: @some_dose())
+    27 | 28 => @strike_dose()
+    29..=33 => @ship()
+    34..=36 => @put_back()
+    37 | 38 => @follow_up()
     else => {
-      _ = yard.ship(tag)
-      model.shipped_on[tag] = model.today
+      kill()
+      start([])
     }
   }
 }
 
-fn compare(yard: Yard, model: Model, ids: [Text]) {
-  var flagged_count = 0
-  for i, tag in tags {
-    found = yard.shipper.send(Server.dossier.of_animal(ids[i]))
-    is_flagged = model.shipped_on.get(tag) is some(day) and model.is_held_on(tag, day)
-    expect found.animal.clear_on == model.clear_day(tag).map(day => march(day))
-    expect found.flags.is_empty() != is_flagged
-    if is_flagged { flagged_count += 1 }
+// ## Comparing
+
+fn compare_animals(yard: Yard, paper: PaperYard) {
+  var on_yard = List<herd.ListedAnimal>()
+  for animal in paper.animals.sorted_by(it => it.tag) {
+    found = yard.shipper.send(Server.dossier.of_animal(animal.id))
+    expect found.arrival == details(animal)
+    expect found.leaving
+      == animal.left_on.map(day => Leaving { date: march(day), shipment_id: animal.load })
+    expect found.animal.pen_id == animal.pen_by(paper.today)
+    expect found.animal.clear_on == paper.clear_day(animal).map(day => march(day))
+    expect found.animal.holds.map(it => (it.treatment_id, it.date, it.clear_on)).sorted()
+      == paper.doses_of(animal)
+        .map(it => (it.id, march(it.day), march(it.day + it.wait_days)))
+        .sorted()
+    expect found.flags.map(flag => flag.hold.treatment_id).sorted() == paper.flags_of(animal)
+    if animal.left_on is none { on_yard.push(found.animal) }
   }
 
-  expect yard.shipper.send(Server.flags.open_by_shipment()).values().sum() == flagged_count
+  expect yard.shipper.send(Server.herd.list()) == on_yard
+}
+
+fn compare_loads(yard: Yard, paper: PaperYard) {
+  warnings = yard.hand.send(Server.flags.open_by_shipment())
+  listed = yard.shipper.send(Server.shipments.list())
+  expect listed.map(it => it.id) == paper.loads.reversed()
+  expect warnings.keys().all(load => paper.loads.has(load))
+  for load in listed {
+    on_load = paper.animals.filter(it => it.load == load.id)
+    unanswered = Set.of(paper.open_flags(load.id).map(it => it.0)).size
+    expect load.head_count == on_load.size
+    expect load.flagged_count == on_load.count(it => not paper.flags_of(it).is_empty())
+    expect load.needs_follow_up == (unanswered > 0)
+    expect warnings.get(load.id) == if unanswered > 0 { unanswered } else { none }
+  }
+}
+
+// Each accepted change adds its entries under its sender's name, and a refused one adds none.
+fn compare_log(yard: Yard, paper: PaperYard) {
+  page = yard.hand.send(Server.logbook.list(Query {}))
+  expect page.total == paper.log.size
+  expect page.rows.map(it => it.author) == paper.log.reversed()[..page.rows.size]
+}
+
+// Each load's sheet and each treatment's screen.
+fn compare_sheets(yard: Yard, paper: PaperYard) {
+  animals = paper.animals.sorted_by(it => it.tag)
+  for load in paper.loads {
+    sheet = yard.shipper.send(Server.shipments.one(load))
+    expect sheet.animals.map(it => (it.tag, it.flags.map(flag => flag.hold.treatment_id).sorted()))
+      == animals.filter(it => it.load == load).map(it => (it.tag, paper.flags_of(it)))
+    open = yard.vet.send(Server.follow_ups.of_shipment(load)).open_causes
+    expect open.map(it => (it.animal_id, it.treatment_id)).sorted() == paper.open_flags(load)
+  }
+
+  for id in paper.doses.map(dose => dose.id) + paper.struck_doses {
+    reached = animals.filter(animal => paper.doses_of(animal).any(dose => dose.id == id))
+    expect yard.vet.send(Server.treatment_book.one(id)).reached.map(it => (it.tag, it.is_flagged))
+      == reached.map(it => (it.tag, paper.flags_of(it).has(id)))
+  }
 }
 
 // The whole pen is what a hand would find there once the day's trucks have gone. Those that
 // left from it that day are listed apart.
-fn compare_pens(yard: Yard, model: Model) {
-  for pen in pen_names {
-    pen_id = yard.pen(pen)
-    for day in -5..=model.today {
-      put_there = tags.filter(tag => model.pen_by(tag, day) == pen)
-      expect yard.hand.send(Server.herd.in_pen(pen_id, march(day))).map(it => it.tag)
-        == put_there.filter(tag => not model.had_left(tag, day + 1))
-      leavers = yard.hand.send(Server.herd.leavers(march(day)))
-      expect leavers.filter(it => it.pen_id == pen_id).map(it => it.tag)
-        == put_there.filter(tag => model.shipped_on.get(tag) == day)
+fn compare_pens(yard: Yard, paper: PaperYard) {
+  for day in -5..=paper.today {
+    leavers = yard.hand.send(Server.herd.leavers(march(day)))
+    for pen in paper.pens {
+      put_there = paper.animals
+        .filter(it => it.was_here(day) and it.pen_by(day) == pen)
+        .sorted_by(it => it.tag)
+      expect yard.hand.send(Server.herd.in_pen(pen, march(day))).map(it => it.tag)
+        == put_there.filter(it => it.left_on != day).map(it => it.tag)
+      expect leavers.filter(it => it.pen_id == pen).map(it => it.tag)
+        == put_there.filter(it => it.left_on == day).map(it => it.tag)
     }
   }
 }
 
-test "clear dates, refusals, flags and pens match a day-by-day model" with scenarios {
-  set_time_limit(2m)
-  seed = each(1..=12)
+test "refusals, holds, flags, warnings and pens match a day-by-day model" with scenarios {
+  set_time_limit(5m)
+  seed = each(1..=16)
   play(() => {
-    yard = stocked_yard()
-    ids = tags.map(tag => yard.id(tag))
-    var model = Model {}, rng = random.new(seed)
-    for _ in 0..60 {
-      take_step(yard, edit model, edit rng)
-      compare(yard, model, ids)
+    var game = new_game(seed)
+    for step in 1..=120 {
+      game.take_step()
+      compare_animals(game.yard, game.paper)
+      compare_loads(game.yard, game.paper)
+      compare_log(game.yard, game.paper)
+      if step % 30 == 0 { compare_sheets(game.yard, game.paper) }
     }
 
-    compare_pens(yard, model)
+    compare_pens(game.yard, game.paper)
   })
 }

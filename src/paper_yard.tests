@@ -1,0 +1,97 @@
+// A slow model of the yard, written from NOTES.md, that shares no code with the server. It walks
+// each animal through the calendar a day at a time, and looks round each treated pen. Days are
+// counted as for `march`, and pens, loads and treatments go by the ids that the server gave them.
+
+pub const first_day = -27
+
+pub data PaperMove { id: Text, day: Int, pen: Text, is_visit: Bool }
+
+// One that left with no `load` has died.
+pub data PaperAnimal {
+  id: Text,
+  tag: Text,
+  arrived_on: Int,
+  first_pen: Text,
+  moves: List<PaperMove> = [],
+  left_on: Int? = none,
+  load: Text? = none,
+}
+
+// `name` is an animal's id or a pen's.
+pub data Dose { id: Text, day: Int, name: Text, wait_days: Int }
+
+pub data PaperYard {
+  pens: List<Text>,
+  animals: List<PaperAnimal>,
+  today: Int = 1,
+  doses: List<Dose> = [],
+  struck_doses: List<Text> = [],
+  moves: List<Text> = [],
+  loads: List<Text> = [],
+  followed_up: Set<(Text, Text, Text)> = Set(),  // a load, an animal and a dose
+  log: List<Text> = [],                          // each entry's author
+}
+
+pub fn PaperAnimal.had_left_before(self, day: Int) -> Bool { (@left_on else day) < day }
+
+pub fn PaperAnimal.was_here(self, day: Int) -> Bool {
+  @arrived_on <= day and not @had_left_before(day)
+}
+
+// The last pen that it was put in by the end of this day, even if it has since left.
+pub fn PaperAnimal.pen_by(self, last_day: Int) -> Text {
+  var pen = @first_pen
+  for day in first_day..=last_day {
+    for move in @moves {
+      if move.day == day and not move.is_visit { pen = move.pen }
+    }
+  }
+
+  pen
+}
+
+// The doses that the animal got, or may have got.
+pub fn PaperYard.doses_of(self, animal: PaperAnimal) -> List<Dose> {
+  var pen = animal.first_pen, found = List<Dose>()
+  for day in first_day..=(animal.left_on else @today) {
+    var names = Set.of([animal.id])
+    if day >= animal.arrived_on { names.add(pen) }
+    for move in animal.moves.filter(it => it.day == day) {
+      names.add(move.pen)
+      if not move.is_visit { pen = move.pen }
+    }
+
+    found.append(@doses.filter(dose => dose.day == day and names.has(dose.name)))
+  }
+
+  found
+}
+
+pub fn PaperYard.clear_day(self, animal: PaperAnimal) -> Int? {
+  @doses_of(animal).map(dose => dose.day + dose.wait_days).max()
+}
+
+pub fn PaperYard.may_ship(self, animal: PaperAnimal) -> Bool {
+  animal.left_on is none and (@clear_day(animal) else @today) <= @today
+}
+
+// The ids of the doses that flag it, in order.
+pub fn PaperYard.flags_of(self, animal: PaperAnimal) -> List<Text> {
+  left_on = animal.left_on else return []
+  if animal.load is none { return [] }
+  @doses_of(animal).filter(it => left_on < it.day + it.wait_days).map(it => it.id).sorted()
+}
+
+// The load's flags that nobody has followed up, each as an animal and a dose, in order.
+pub fn PaperYard.open_flags(self, load: Text) -> List<(Text, Text)> {
+  var open = List<(Text, Text)>()
+  for animal in @animals.filter(it => it.load == load) {
+    for dose in @flags_of(animal) {
+      if not @followed_up.has((load, animal.id, dose)) { open.push((animal.id, dose)) }
+    }
+  }
+
+  open.sorted()
+}
+
+pub fn PaperYard.with_tag(self, tag: Str) -> PaperAnimal? { @animals.first_where(it => it.tag == tag) }
