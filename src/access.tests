@@ -1,4 +1,4 @@
-import calls { Seen }
+import calls { Edit, Seen }
 import server/access_test { Customer }
 import server/scenarios { TestClient, anonymous }
 import server/two_worlds
@@ -10,6 +10,9 @@ import ./main { march, play }
 import ./people { invited }
 import ./pens
 import ./departures
+import ./calendar
+import ./herd
+import ./treatments { Subject }
 
 // This finds each export by itself, and fails if a visitor or someone who has left can use one, or
 // if someone can do work that isn't theirs. The whole crew shares one yard's records.
@@ -30,6 +33,12 @@ test "only an owner can tell what a member's email address is" with scenarios {
       () => admin.post_call(Server.people.invite("Ann", "ann@example.com", :hand)),
       () => admin.post_call(Server.people.invite("Ann", "amy@example.com", :hand)),
     )
+
+    for email in ["ann@example.com", "amy@example.com"] {
+      _ = bo.post_call(Server.calendar.set_zone(Edit.of("America/Chicago", email)))
+      _ = bo.post_call(Server.follow_ups.add(email, Seen.of([]), email))
+      guess_at(bo, email)
+    }
   })
 }
 
@@ -46,7 +55,20 @@ test "a hand can't tell what a follow-up says" with scenarios {
       () => yard.shipper.post_call(Server.follow_ups.add(load, seen, "Recalled")),
       () => yard.shipper.post_call(Server.follow_ups.add(load, seen, "Already sold")),
     )
+
+    for action in ["Recalled", "Already sold"] {
+      _ = yard.hand.post_call(Server.follow_ups.add(load, Seen.of([]), action))
+      guess_at(yard.hand, action)
+    }
   })
+}
+
+// These take too many inputs for two_worlds to try every mix of them.
+fn guess_at(outsider: TestClient, guess: Str) {
+  _ = outsider.post_call(Server.herd.in_pen(guess, march(1)))
+  for subject in [Subject.tag(guess), Subject.pen(guess)] {
+    _ = outsider.post_call(Server.treatments.preview(march(1), subject, 10))
+  }
 }
 
 // Each role's list says what it may use, so that a route that's added later is refused too.

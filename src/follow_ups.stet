@@ -6,6 +6,7 @@ import ./access
 import ./account
 import ./flags
 import ./follow_up { Action, Cause, FollowUp }
+import ./roles
 import ./state { State }
 
 // `action` is none for someone who may not read it.
@@ -15,6 +16,10 @@ pub data ShownFollowUp { key id: Text, author: Text, entered_at: Moment, action:
 pub data FollowUps { done: List<ShownFollowUp>, open_causes: List<Cause> }
 
 export query of_shipment(user: User, db: State, shipment_id: Text) -> FollowUps {
+  claim succeeds and every shown in result.done {
+    (shown.action is none) == (roles.with_rank(user.role) == :hand)
+  }
+
   done = db.follow_ups.all().under(shipment_id).map(row => {
     saved = row.value()
     ShownFollowUp {
@@ -36,6 +41,17 @@ export mutation add(
   seen: Seen<List<Cause>>,
   action: Action,
 ) {
+  // It covers no flag that its author didn't see.
+  claim if succeeds {
+    any id: Text {
+      db.follow_ups.differs_only_at(old db.follow_ups, (shipment_id, id))
+        and db.follow_ups.row((shipment_id, id))?.causes == seen.value
+    }
+  }
+
+  // So it takes no flag away, and puts no copy of its text in another table.
+  claim identical(db, State { ..old db, follow_ups: db.follow_ups })
+
   access.permit(tx.role, :follow_up)
   causes = flags.open_causes(db, shipment_id)
   if causes.is_empty() and db.follow_ups.count_under(shipment_id) == 0 {
