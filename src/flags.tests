@@ -1,7 +1,11 @@
+import calls { ExportCall, Seen }
 import tasks
 import test_tabs { css }
 import server/scenarios { becomes_true, kill, start, wait }
 import ./crew { Yard, stocked_yard }
+import ./departures
+import ./dossier { Leaving }
+import ./moves { NewMove }
 import ./main { march, play }
 import ./shipping { NewShipment }
 import ./treatments { NewTreatment }
@@ -92,33 +96,80 @@ test "a flag outlasts the wait and a restart" {
   })
 }
 
+fn shipping_101(yard: Yard) -> ExportCall<Text> {
+  Server.shipping.ship(yard.ids("101"), NewShipment { destination: "Plains" })
+}
+
+fn treating_101() -> ExportCall<Text> {
+  Server.treatments.record(NewTreatment {
+    date: march(1),
+    subject: :tag("101"),
+    medicine: "Draxxin",
+    wait_days: 18,
+  })
+}
+
+fn expect_101_refused_or_flagged(yard: Yard, was_shipped: Bool) {
+  flagged_counts = yard.shipper.send(Server.shipments.list()).map(it => it.flagged_count)
+  if was_shipped {
+    expect flagged_counts == [1]
+  } else {
+    expect flagged_counts.is_empty() and yard.held() == "101"
+  }
+}
+
+// In each race, the yard is stocked outside the simulation, so that it varies only the two calls.
 test "when a treatment races a shipment, the animal is either refused or flagged" {
   play(() => {
+    yard = stocked_yard()
+    shipping = shipping_101(yard)
     simulate(only: [], () => {
-      yard = stocked_yard()
-      shipping = Server.shipping.ship(yard.ids("101"), NewShipment { destination: "Plains" })
-      given = NewTreatment {
-        date: march(1),
-        subject: :tag("101"),
-        medicine: "Draxxin",
-        wait_days: 18,
-      }
+      replies = tasks.map_index(2, i => {
+        if i == 0 { yard.shipper.post_call(shipping) } else { yard.vet.post_call(treating_101()) }
+      })
 
+      expect replies[1].status() == 200
+      expect_101_refused_or_flagged(yard, replies[0].status() == 200)
+    })
+  })
+}
+
+test "when a move into a treated pen races a shipment, the animal is either refused or flagged" {
+  play(() => {
+    yard = stocked_yard()
+    _ = yard.treat_pen(1, "Hospital", 18)
+    shipping = shipping_101(yard)
+    moving =
+      Server.moves.record(yard.ids("101"), NewMove { date: march(1), pen_id: yard.pen("Hospital") })
+    simulate(only: [], () => {
+      replies = tasks.map_index(2, i => {
+        if i == 0 { yard.shipper.post_call(shipping) } else { yard.hand.post_call(moving) }
+      })
+
+      expect replies[1].status() == 200
+      expect_101_refused_or_flagged(yard, replies[0].status() == 200)
+    })
+  })
+}
+
+test "when a treatment races a put-back, the animal is either flagged or back and held" {
+  play(() => {
+    yard = stocked_yard()
+    load = yard.ship("101")
+    seen = Seen.of(Leaving { date: march(1), shipment_id: load })
+    putting_back = Server.departures.put_back(yard.id("101"), seen, "It never left")
+    simulate(only: [], () => {
       replies = tasks.map_index(2, i => {
         if i == 0 {
-          yard.shipper.post_call(shipping)
+          yard.shipper.post_call(putting_back)
         } else {
-          yard.vet.post_call(Server.treatments.record(given))
+          yard.vet.post_call(treating_101())
         }
       })
 
       expect replies[1].status() == 200
-      flagged_counts = yard.shipper.send(Server.shipments.list()).map(it => it.flagged_count)
-      if replies[0].status() == 200 {
-        expect flagged_counts == [1]
-      } else {
-        expect flagged_counts.is_empty() and yard.held() == "101"
-      }
+      expect (replies[0].status(), yard.flagged(load), yard.held()) is (200, "", "101")
+        | (403, "101", "")
     })
   })
 }

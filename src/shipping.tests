@@ -112,10 +112,10 @@ test "moving an animal out of a treated pen doesn't let it ship" {
 
 test "of two loads that race for one animal, just one goes" {
   play(() => {
+    yard = stocked_yard()
+    loads = [yard.ids("101 102"), yard.ids("103 102")]
+    senders = [copy yard.shipper, copy yard.owner]
     simulate(only: [], () => {
-      yard = stocked_yard()
-      loads = [yard.ids("101 102"), yard.ids("103 102")]
-      senders = [copy yard.shipper, copy yard.owner]
       replies = tasks.map_index(2, i => {
         senders[i].post_call(Server.shipping.ship(loads[i], NewShipment { destination: "Plains" }))
       })
