@@ -18,27 +18,46 @@ Open http://127.0.0.1:8081 and sign in as that owner, who can do every job. Name
 
 ## What's proved and what's tested
 
-**Proved for every mutation** (src/rules.stet), and checked again on every save:
+**Proved for every mutation,** including any that's added later (src/rules.stet), and checked again on every save:
 - An animal is only marked as shipped if no treatment on record holds it that day, and is never marked while it's already gone.
-- Nothing is dated after today.
-- Only a role whose job it is changes an animal, a pen, a treatment or the time zone, and only an owner takes back a flagged shipment. The table of roles and jobs is itself only tested.
-- Log entries and follow-ups are only ever added, under their author's id. A treatment can be struck out, but never rewritten or removed.
+- No change leaves anything dated after today, not even a change of time zone.
+- Only a role whose job it is changes an animal, a pen, a treatment or the time zone, and only an owner takes back a flagged shipment. Those jobs are the ones in NOTES.md's table.
+- An animal only changes in the way that a new log entry says, and the entry is true of every animal that it names. So striking out a move removes no other move, and a load is never marked in part.
+- Log entries and follow-ups are only ever added, with their author's id and the time. A treatment can be struck out, which is logged, but never rewritten or removed.
 
-**Proved of the functions that decide** (src/treatment.stet, src/clearance.stet, src/shipping.stet):
+**Proved of the functions that decide** (src/animal.stet, src/treatment.stet, src/clearance.stet, src/days.stet):
+- An animal was in a pen on a day just when it was on the yard, and either began the day there or was brought there that day. That's so in whatever order its moves were entered.
 - A treatment holds just the animal that it names, or those that were in its pen that day, for its whole wait. Moving out that day or later doesn't lift the hold.
 - The lookup of an animal's holds misses no treatment, and its clear date is the first day that nothing holds it.
 - A shipped animal's flags are exactly the treatments, given by that day, that would have held it on the day that it left.
-- The check at shipping objects to an animal only if it's held or already gone.
+- Today is the date on the clocks of the yard's time zone. The zone's offset comes from the time zone database, and is only tested.
 
-All of those rest on two things that are mainly tested: **which pens an animal was in on a day**, and **today's date at the yard**. Of the first, what's proved is that the latest earlier move decides where a day begins, and that an animal on the yard is always in some pen.
+**Proved of what's saved:**
+- A load is accepted just when its sender may ship, and it has 1 to 1,000 different animals, all on the yard and clear. Those animals then leave, and no others. A refused load changes nothing.
+- A treatment, or its correction, is saved with the date, animal or pen, medicine and wait that were typed. A move is saved with its date and pen, for just the chosen animals.
+- A valid treatment, correction or striking out of one is accepted, and so is a valid move or death, from anyone whose job it is. That includes a late move of an animal that has since left.
+- An arrival, its correction, a struck-out move, a death and a put-back change just the animals that they name, as asked.
+- A follow-up covers just the flags that its author saw, and changes no other record.
 
-**Proved of the lists behind the move form** (src/herd.stet): the list for "The whole pen" has no animal that had left the yard by the end of the chosen day, and the list of those that left that day has all of them and no others. That the whole pen misses no animal, which pen each is listed under, and what the form ticks and warns of, are only tested.
+**Proved of what the page is sent:**
+- The list of animals is exactly those on the yard. There and on its own screen, each has every treatment that reached it and no other.
+- The page's Clear or Held (site/src/standing.stet, share/waits.stet) is Held on just the days when a treatment would stop that animal's shipment, by the records as they were when it was sent.
+- An animal's screen and a load's sheet have exactly its flags. The warning is given for just the shipments that have a flag that nobody has followed up.
+- "The whole pen" is exactly the animals that were in that pen, and on the yard, at the end of the chosen day. The list of those that left that day is exact too, and has each under the pen that it left from.
+- Only one function can read a follow-up's text, and a ranch hand is sent none by it. That no other reply gives the text away is only tested, by comparing what a hand gets with two different texts. Email addresses are tested in the same way.
 
-It's also proved that the one function that can read a follow-up's text gives it to no ranch hand.
+**Where the proofs stop.** They take the word of Stet's libraries for the store, and for who is signed in and with what role. They say nothing of a call that panics, or of a server whose clock is wrong or is set back. The rules about changes don't cover rows that an earlier release saved.
 
-**Checked on every save, but not proved:** every change to an animal and every striking out is logged, tags are unique, and an animal's moves lie between its arrival and its leaving.
+**Checked on every save, but not proved:** tags and pens' names are unique, an animal is only in real pens, its moves lie between its arrival and its leaving, and only an owner sets someone else's name.
 
-**Only tested:** that a mutation saves what was typed, that queries and screens show what those functions return, signing in, and that a stranger gets nothing. The tests include screens that are out of date, people acting at once, lost replies, crashes, and random late records compared with a day-by-day model (src/ranch_model.tests).
+**Only tested:**
+- That a valid arrival, correction of one, striking out of a move, put-back or follow-up is accepted, and that pens and the time zone are saved as typed.
+- Reading a tag, or a list of them, from what was typed. The claims about arrivals and treatments take that as given.
+- That the forms send what was typed, and the screens draw what they're sent, with the right day as today. That includes what the move form ticks and warns of.
+- The order of each list and that nothing is in it twice, the counts of animals and flags, the preview of a treatment, and the log's wording.
+- Signing in, inviting people and giving out roles, and that a stranger gets nothing.
+
+The tests include screens that are out of date, people acting at once, lost replies and crashes. src/ranch_model.tests has the whole crew make random records and corrections, most of them late, and compares every refusal, hold, flag and warning with a day-by-day model.
 
 Holds and flags are worked out afresh after each change, so that gets slower as the history grows. With 20,000 animals on record, 15,000 of them shipped, the slowest query took 0.4 s on the machine that this was built on (test/large_yard.py). The Animals screen, which gets every animal on the yard at once, has been tried by hand with 5,000.
 
