@@ -94,4 +94,6 @@ pub fn PaperYard.open_flags(self, load: Text) -> List<(Text, Text)> {
   open.sorted()
 }
 
-pub fn PaperYard.with_tag(self, tag: Str) -> PaperAnimal? { @animals.first_where(it => it.tag == tag) }
+pub fn PaperYard.with_tag(self, tag: Str) -> PaperAnimal? {
+  @animals.first_where(it => it.tag == tag)
+}
