@@ -4,60 +4,12 @@
 20,000 animals pass through 20 pens, in the largest arrivals, moves and loads that are allowed.
 15,000 of them are shipped, and then a late treatment has to flag exactly one load.
 """
-import datetime
-import http.client
-import json
-import os
-import subprocess
-import tempfile
-import time
-import uuid
+from built_server import ago, call, print_slowest, running, treat
 
-PORT = int(os.environ["PORT"])
 HEAD = 1000
-cookie = ""
-slowest = {}
-
-
-def call(export, **arguments):
-    global cookie
-    headers = {
-        "Content-Type": "application/json",
-        "Origin": f"http://127.0.0.1:{PORT}",
-        "Idempotency-Key": str(uuid.uuid4()),
-        "Cookie": cookie,
-    }
-    began = time.monotonic()
-    connection = http.client.HTTPConnection("127.0.0.1", PORT, timeout=60)
-    connection.request("POST", f"/_calls/{export}", json.dumps(arguments), headers)
-    reply = connection.getresponse()
-    body = reply.read()
-    connection.close()
-    slowest[export] = max(slowest.get(export, 0), time.monotonic() - began)
-    assert reply.status < 300, (export, reply.status, body[:300])
-    cookie = (reply.getheader("Set-Cookie") or cookie).split(";")[0]
-    return json.loads(body) if body else None
-
-
-def sign_in():
-    for _ in range(300):
-        try:
-            return call("account/sign_in", email="owner@example.com", password="a-long-password")
-        except ConnectionRefusedError:
-            time.sleep(0.1)
-    raise SystemExit("The server didn't start.")
 
 
 def run_yard():
-    today = datetime.date.fromisoformat(call("calendar/today"))
-
-    def ago(days):
-        return str(today - datetime.timedelta(days))
-
-    def treat(subject, days_ago, wait_days):
-        given = {"date": ago(days_ago), "subject": subject, "medicine": "Nuflor", "wait_days": wait_days}
-        call("treatments/record", given=given)
-
     receiving = call("pens/add", name="Receiving")
     pens = [call("pens/add", name=f"Pen {number}") for number in range(20)]
     groups = []
@@ -95,16 +47,7 @@ def run_yard():
     assert call("calendar/set_zone", name={"was": "America/Chicago", "now": "UTC"}) == "UTC"
 
 
-with tempfile.TemporaryDirectory() as folder:
-    settings = {"DATA": f"{folder}/data", "ADMIN_EMAIL": "owner@example.com", "ADMIN_PASSWORD": "a-long-password"}
-    with open(f"{folder}/log", "w") as log:
-        server = subprocess.Popen([os.environ["PROGRAM"]], env=os.environ | settings, stdout=log, stderr=log)
-        try:
-            sign_in()
-            run_yard()
-        finally:
-            server.terminate()
-            server.wait()
+with running():
+    run_yard()
 
-for export, seconds in sorted(slowest.items()):
-    print(f"{seconds * 1000:6.0f} ms  {export}")
+print_slowest()
