@@ -1,6 +1,6 @@
 // One animal's record, and which pens it puts the animal in on any day.
 import ../share/tags { Tag }
-import ./days { Day }
+import ./days { Day, Span }
 
 // After a visit, such as a trip to the hospital pen, the animal goes back the same day.
 pub data Move { id: Text, day: Day, pen_id: Text, is_visit: Bool = false }
@@ -111,6 +111,23 @@ pub fn Animal.pen_ids(self) -> Set<Text> {
 
 pub spec fn Animal.names_pen(self, pen_id: Text) -> Bool {
   @arrival_pen_id == pen_id or any move in @moves { move.pen_id == pen_id }
+}
+
+// From the first day that it was in this pen to the last, though it may have been elsewhere in
+// between. Only the pen's treatments on those days have to be read to find its holds.
+pub fn Animal.span_in(self, pen_id: Str) -> Span? {
+  claim every day: Day {
+    if @was_in(pen_id, day) { result is some(span) and span.has(day) }
+  }
+
+  var entered_on = @moves.filter(move => move.pen_id == pen_id).map(move => move.day)
+  if @arrival_pen_id == pen_id { entered_on.push(@arrived_on) }
+  (first, last_entry) = (try entered_on.min(), try entered_on.max())
+  if @pen_at_dawn(last_entry + 1) != pen_id { return Span { first, last: last_entry } }
+
+  moved_on = @moves.filter(move => not move.is_visit and move.day > last_entry).map(it => it.day)
+  last = moved_on.min() else @departure?.day else return Span { first }
+  Span { first, last }
 }
 
 // `last` is none for the stay that's still going on.

@@ -80,3 +80,19 @@ test "the stays that are drawn are the ones that holds go by" (
     }
   }
 }
+
+// That the span misses no day is proved. One that's too wide would only be slow.
+test "a pen's span runs from the first day that it was there to the last" (
+  steps: List<(SmallDay, SmallPen, Bool)>,
+  pen: SmallPen,
+) {
+  moves = steps.map(((day, to, is_visit)) => move(day, to.name, is_visit))
+  animal = steer(moves, left_on: 18)
+  var days_there = List<Day>()
+  for day in 9..=19 {
+    if animal.was_in(pen.name, day) { days_there.push(day) }
+  }
+
+  span = animal.span_in(pen.name)
+  expect span?.first == days_there.first() and span?.last == days_there.last()
+}

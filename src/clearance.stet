@@ -2,13 +2,16 @@
 // but worked out from the records each time, so a late record counts just as a prompt one would.
 import server/store
 import ./animal { Animal }
-import ./days { Day }
+import ./days { Day, Span }
 import ./treatment { Treatment }
 
-pub data TreatmentIndexes { target: store.Index<Text> }
+// `given` is by the id of the animal or pen that was named, and then by the day.
+pub data TreatmentIndexes { given: store.Index<(Text, Int)> }
 
 pub TreatmentIndexes is store.Indexes<Text, Treatment> {
-  fn add_keys(edit self, _id: Text, treatment: Treatment) { @target.add(treatment.target.id()) }
+  fn add_keys(edit self, _id: Text, treatment: Treatment) {
+    @given.add((treatment.target.id(), treatment.day))
+  }
 }
 
 pub type Treatments = store.Table<Text, Treatment, store.InMemory, TreatmentIndexes>
@@ -22,29 +25,47 @@ pub fn reaching(treatments: Treatments, animal_id: Text, animal: Animal) -> List
 
   var target_ids = animal.pen_ids()
   target_ids.add(animal_id)
-  var candidates = List<Treatment>()
+  var found = List<Treatment>()
   for target_id in target_ids {
     invariant every treatment: Treatment {
-      candidates.has(treatment)
-        == (is_on_record(treatments, treatment)
-          and target_ids.has(treatment.target.id())
-          and not _rest.has(treatment.target.id()))
+      is_wanted = is_on_record(treatments, treatment) and treatment.reaches(animal_id, animal)
+      if found.has(treatment) {
+        is_wanted
+      } else {
+        not is_wanted or _rest.has(treatment.target.id())
+      }
     }
 
-    candidates.append(naming(treatments, target_id))
+    // A pen such as Receiving has years of treatments, and every animal has been through it.
+    span = if target_id == animal_id { Span {} } else { animal.span_in(target_id) else continue }
+    found.append(naming(treatments, target_id, span).filter(it => it.reaches(animal_id, animal)))
   }
 
-  candidates.filter(treatment => treatment.reaches(animal_id, animal))
+  found
 }
 
-// The treatments that name this animal or pen.
-fn naming(treatments: Treatments, target_id: Text) -> List<Treatment> {
+// The treatments that name this animal or pen, and were given on these days.
+fn naming(treatments: Treatments, target_id: Text, span: Span) -> List<Treatment> {
   claim every treatment: Treatment {
     result.has(treatment)
-      == (is_on_record(treatments, treatment) and treatment.target.id() == target_id)
+      == (is_on_record(treatments, treatment)
+        and treatment.target.id() == target_id
+        and span.has(treatment.day))
   }
 
-  treatments.all_with_key(it => it.target, target_id).values()
+  ids = ids_naming(treatments, target_id, span.first, span.last)
+  treatments.get_all(ids).map(((_, treatment)) => treatment)
+}
+
+fn ids_naming(treatments: Treatments, target_id: Text, first: Int, last: Int) -> List<Text> {
+  claim every id: Text {
+    result.has(id)
+      == (treatments.row(id) is some(it)
+        and it.target.id() == target_id
+        and first <= it.day <= last)
+  }
+
+  treatments.all_by(it => it.given).from((target_id, first)).through((target_id, last)).keys()
 }
 
 pub spec fn is_on_record(treatments: Treatments, treatment: Treatment) -> Bool {

@@ -7,6 +7,11 @@ import zone
 // A count of days from 1970. It stops short of the calendar's end, so that any wait still fits.
 pub type Day = Int where 0 <= it <= 2_900_000
 
+// Both ends count. An end that's left out is as far off as a Day can be.
+pub data Span { first: Day = 0, last: Day = 2_900_000 }
+
+pub spec fn Span.has(self, day: Int) -> Bool { @first <= day <= @last }
+
 const earliest_year = 2000
 
 pub fn date(day: time.DayNumber) -> time.Date {
