@@ -68,6 +68,11 @@ def treat(subject, days_ago, wait_days):
     call("treatments/record", given=given)
 
 
+def follow_up(load):
+    seen = call("follow_ups/of_shipment", shipment_id=load)["open_causes"]
+    call("follow_ups/add", shipment_id=load, seen=seen, action="Called the packer")
+
+
 def print_slowest():
     for export, seconds in sorted(slowest.items()):
         print(f"{seconds * 1000:6.0f} ms  {export}")

@@ -3,8 +3,9 @@
 
 20,000 animals pass through 20 pens, in the largest arrivals, moves and loads that are allowed.
 15,000 of them are shipped, and then a late treatment has to flag exactly one load.
+Last, several loads are flagged many times over, and followed up.
 """
-from built_server import ago, call, print_slowest, running, treat
+from built_server import ago, call, follow_up, print_slowest, running, slowest, treat
 
 HEAD = 1000
 
@@ -43,6 +44,13 @@ def run_yard():
     assert call("logbook/list", query={"search": "19-0100"})["total"] == 3
     assert call("treatment_book/list", query={})["total"] == 20 * 108 + 2
 
+    for days_ago in range(1, 11):
+        for pen in pens[5:12]:
+            treat({"pen": pen}, days_ago, 28)
+    for load in loads[5:12]:
+        follow_up(load)
+    assert call("flags/open_by_shipment") == {loads[3]: HEAD}
+
     # This reads every record's date. It's never earlier in UTC than it is at the yard.
     assert call("calendar/set_zone", name={"was": "America/Chicago", "now": "UTC"}) == "UTC"
 
@@ -51,3 +59,4 @@ with running():
     run_yard()
 
 print_slowest()
+assert max(slowest.values()) < 5, "Nobody would wait that long for a screen."
