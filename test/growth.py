@@ -6,7 +6,7 @@ again. Comparing the two gives the same verdict on a slow machine as on a fast o
 """
 import time
 
-from built_server import ago, call, running, treat
+from built_server import ago, call, follow_up, running, treat
 
 HEAD = 1000
 EXTRA = 400
@@ -67,6 +67,9 @@ def run_yard():
     ]:
         expect_no_slower(what, queries, lambda: [treat({"pen": pen}, days[i % len(days)], 999) for i in range(EXTRA)])
     assert [call(export, **arguments) for export, arguments in queries] == answers
+
+    expect_no_slower("following up every flag", queries, lambda: [follow_up(load) for load in loads])
+    assert call("flags/open_by_shipment") == {}
 
 
 with running():
