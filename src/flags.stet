@@ -56,30 +56,16 @@ fn open_causes_for(db: State, animal_id: Text, animal: Animal) -> List<Cause> {
   claim result.is_empty() != needs_follow_up(db, animal_id, animal)
 
   shipment_id = animal.shipment_id() else return []
-  found = clearance.flags(db.treatments, animal_id, animal)
-  if found.is_empty() { return [] }
-  followed_up = followed_up_in(db, shipment_id)
-  found.map(it => Cause { animal_id, treatment_id: it.id }).filter(it => not followed_up.has(it))
+  clearance.flags(db.treatments, animal_id, animal)
+    .map(it => Cause { animal_id, treatment_id: it.id })
+    .filter(cause => not has_follow_up(db, shipment_id, cause))
 }
 
-fn followed_up_in(db: State, shipment_id: Text) -> Set<Cause> {
-  claim every cause: Cause { result.has(cause) == is_followed_up(db, shipment_id, cause) }
+fn has_follow_up(db: State, shipment_id: Text, cause: Cause) -> Bool {
+  claim result == is_followed_up(db, shipment_id, cause)
 
-  var causes = List<Cause>()
-  for row in db.follow_ups.all().under(shipment_id) {
-    invariant every cause: Cause {
-      causes.has(cause) == any key: (Text, Text) {
-        key.0 == shipment_id
-          and not _rest.rows_left().has(key)
-          and db.follow_ups.row(key) is some(done)
-          and done.causes.has(cause)
-      }
-    }
-
-    causes.extend(row.value().causes)
-  }
-
-  Set.of(causes)
+  keys = db.follow_ups.all_with_key(it => it.cause, (cause.animal_id, cause.treatment_id)).keys()
+  keys.any(key => key.0 == shipment_id)
 }
 
 // Whether the animal has a flag that no follow-up on its shipment covers.

@@ -13,7 +13,7 @@ import ./clearance { Treatments }
 import ./days
 import ./days { Day }
 import ./entry { Arrival, Entry, EntryIndexes, Event, Note }
-import ./follow_up { FollowUp }
+import ./follow_up { FollowUp, FollowUpTable }
 import ./roles { Role }
 import ./treatment { Treatment }
 
@@ -63,7 +63,7 @@ pub type State {
   pub animals: store.Table<Text, Animal, store.InMemory, AnimalIndexes> = store.Table(),
   pub treatments: Treatments = store.Table(),
   pub log: store.Table<Text, Entry, store.InMemory, EntryIndexes> = store.Table(),
-  pub follow_ups: store.Table<(Text, Text), FollowUp> = store.Table(),  // under their shipment's id
+  pub follow_ups: FollowUpTable = store.Table(),
   pub time_zone: Text = "America/Chicago",
 }
 
