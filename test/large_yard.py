@@ -47,7 +47,10 @@ def run_yard():
     for days_ago in range(1, 11):
         for pen in pens[5:12]:
             treat({"pen": pen}, days_ago, 28)
-    for load in loads[5:12]:
+    # A month of unreadable tags in one pen. A follow-up sends back each flag that its author saw.
+    for days_ago in range(1, 29):
+        treat({"pen": pens[12]}, days_ago, 60)
+    for load in loads[5:13]:
         follow_up(load)
     assert call("flags/open_by_shipment") == {loads[3]: HEAD}
 
