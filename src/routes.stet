@@ -36,7 +36,6 @@ pub fn add(edit router: backend.Router) {
   departures.add_routes(edit router)
   dossier.add_routes(edit router)
   flags.add_routes(edit router)
-  follow_ups.add_routes(edit router)
   herd.add_routes(edit router)
   logbook.add_routes(edit router)
   moves.add_routes(edit router)
@@ -47,6 +46,10 @@ pub fn add(edit router: backend.Router) {
   shipping.add_routes(edit router)
   treatment_book.add_routes(edit router)
   treatments.add_routes(edit router)
+
+  // A follow-up sends back each flag that its author saw, at about 100 bytes each.
+  router.with(http.Options { max_body: 16 << 20 }, group => follow_ups.add_routes(edit group))
+
   backend.add_sign_out(edit router, database)
   router.background(() => account_mail.send_codes(database))
   router.background(() => account_mail.send_links(database))
