@@ -1,7 +1,8 @@
 // What the scenes share: a crew, three pens, and short ways to write down what they do.
+import calls { Edit }
 import server/scenarios { TestClient }
 import ./account { signed_in }
-import ./arrivals { NewArrival }
+import ./arrivals { Details, NewArrival }
 import ./main { march }
 import ./herd
 import ./moves { NewMove }
@@ -11,6 +12,7 @@ import ./treatments { NewTreatment, Subject }
 import ./pens
 import ./calendar
 import ./shipments
+import ./dossier
 
 pub data Yard { owner: TestClient, hand: TestClient, vet: TestClient, shipper: TestClient }
 
@@ -50,6 +52,12 @@ pub fn Yard.id(self, tag: Str) -> Text {
 }
 
 pub fn Yard.ids(self, tags: Str) -> List<Text> { tags.words().list().map(tag => @id(tag)) }
+
+pub fn Yard.retag(self, from: Str, to: Str) {
+  id = @id(from)
+  saved = @hand.send(Server.dossier.of_animal(id)).arrival
+  _ = @hand.send(Server.arrivals.correct(id, Edit.of(saved, Details { ..saved, tag: to })))
+}
 
 pub fn Yard.move(self, day: Int, pen: Str, tags: Str, is_visit: Bool = false) {
   _ = @hand.send(Server.moves.record(@ids(tags), NewMove {

@@ -1,0 +1,44 @@
+// What a change of ear tag does to screens that are open, and to records that come in late.
+import test_tabs { css }
+import server/scenarios { wait }
+import ./crew { Yard, stocked_yard }
+import ./main { play }
+
+with scenarios, test_tabs
+
+// The two were entered the wrong way round.
+fn swap_101_and_102(yard: Yard) {
+  yard.retag("101", "SPARE")
+  yard.retag("102", "101")
+  yard.retag("SPARE", "102")
+  wait(1s)  // Open screens hear of it.
+}
+
+test "a load lists the tags that will be marked, and says when one has changed" {
+  play(() => {
+    yard = stocked_yard()
+    _ = yard.treat(0, "102", 18)
+    tab = yard.shipper.open_tab("/animals")
+    for tag in ["101", "201"] { tab.click("Load {tag}") }
+    swap_101_and_102(yard)
+    expect yard.held() == "101"
+    expect tab.is_visible("2 animals on the load: 102, 201")
+
+    notice = "A tag has changed since it was ticked: 101 is now 102. Check what's on the truck."
+    expect tab.is_visible(notice)
+    tab.click("Ship this load")
+    expect tab.texts(css(".ship-dialog .tag")) == ["102", "201"] and tab.is_visible(notice)
+  })
+}
+
+test "correcting a treatment's wait leaves it on its animal, whose tag has changed meanwhile" {
+  play(() => {
+    yard = stocked_yard()
+    tab = yard.vet.open_tab("/treatments/{yard.treat(0, "101", 18)}/correct")
+    tab.type("Days to wait", "21")
+    swap_101_and_102(yard)
+    expect yard.held() == "102"
+    tab.click("Save correction")
+    expect tab.is_visible("21 days") and yard.held() == "102"
+  })
+}
