@@ -1,5 +1,5 @@
 // What a change of ear tag does to screens that are open, and to records that come in late.
-import test_tabs { css }
+import test_tabs { BrowserTab, css }
 import server/scenarios { wait }
 import ./crew { Yard, stocked_yard }
 import ./main { play }
@@ -40,5 +40,54 @@ test "correcting a treatment's wait leaves it on its animal, whose tag has chang
     expect yard.held() == "102"
     tab.click("Save correction")
     expect tab.is_visible("21 days") and yard.held() == "102"
+  })
+}
+
+type Screen =
+  | yard
+  | animals
+  | animal
+  | load
+  | load_dialog
+  | move_by_link
+  | move_by_pen
+  | treatments
+  | treatment
+  | correction
+  | shipment
+
+// Opens a screen that names OLD, an animal in Pen 1.
+fn open(yard: Yard, screen: Screen) -> BrowserTab {
+  id = yard.id("OLD")
+  treatment = yard.treat(0, "OLD", if screen is :yard { 18 } else { 1 })
+  tab = yard.owner.open_tab(match screen {
+    :yard => "/"
+    :animals | :load | :load_dialog => "/animals"
+    :animal => "/animals/{id}"
+    :move_by_link => "/moves/new?animal={id}"
+    :move_by_pen => "/moves/new?from={yard.pen("Pen 1")}"
+    :treatments => "/treatments"
+    :treatment => "/treatments/{treatment}"
+    :correction => "/treatments/{treatment}/correct"
+    :shipment => "/shipments/{yard.ship("OLD")}"
+  })
+
+  if screen is :load | :load_dialog { tab.click("Load OLD") }
+  if screen is :load_dialog { tab.click("Ship this load") }
+  if screen is :move_by_pen { tab.click("The whole pen (4 animals)") }
+  tab
+}
+
+test "an open screen calls an animal by its new tag, and uses the old only to say what changed" {
+  screen = each(Screen.all)
+  play(() => {
+    yard = stocked_yard()
+    yard.arrive(0, "Pen 1", "OLD")
+    tab = open(yard, screen)
+    expect tab.screen().contains("OLD")
+    yard.retag("OLD", "NEW")
+    wait(1s)
+    shown = tab.screen().replace("OLD is now NEW", "").replace("from OLD to NEW", "")
+    expect shown.contains("NEW") and not shown.contains("OLD")
   })
 }
