@@ -129,6 +129,11 @@ export query one_choice(_: User, db: State, id: Text?) -> Choice? {
   choice(db, try id, try db.animals.get(try id))
 }
 
+// By id, for a form that has been open since these were chosen.
+export query present_tags(_: User, db: State, ids: List<Text>) -> Map<Text, Text> {
+  Map.of(db.animals.get_all(ids), ((id, animal)) => (Text(id), Text(animal.tag)))
+}
+
 // The whole pen: the animals that are still in it, and on the yard, at the end of a day.
 export query in_pen(_: User, db: State, pen_id: Text, date: time.Date) -> List<Choice> {
   // Moving an animal that has gone would put it in a pen that it never saw, and risk a false flag.

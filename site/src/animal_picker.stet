@@ -18,6 +18,8 @@ pub view AnimalPicker(
   live matches = Server.herd.search(@typed)
   live in_pen = Server.herd.in_pen(@pen_id, date)
   live leavers = Server.herd.leavers(date)
+  live present_tags = Server.herd.present_tags(@chosen.map(it => it.value))
+  live relabeled = @chosen.map(it => Option { ..it, label: @present_tags?.get(it.value) else it.label })
 
   <div class="stack">
     <label>
@@ -41,7 +43,7 @@ pub view AnimalPicker(
         id="chosen-animals"
         placeholder="Or type a tag from any pen"
         no_options="No tag matches."
-        chosen={@chosen}
+        chosen={@relabeled}
         options={@matches.map(found => found.map(choice => option(choice)))}
         on.search={@typed = value}
         on.change={@chosen = value}

@@ -18,7 +18,8 @@ import ./words
 
 pub data Picked { key id: Text, tag: Text }
 
-// It lasts through searches, and while they look at other screens.
+// It lasts through searches, and while they look at other screens. Each tag is as it was when it was
+// ticked, so what's shown comes from `Bar`, which has the present ones.
 var picked: List<Picked> = []
 live picked_ids = Set.of(@picked.map(it => it.id))
 
@@ -47,16 +48,21 @@ pub view Bar(on_yard: List<ListedAnimal>, today: time.Date) {
   var is_shipping = false
   live clear_ids =
     Set.of(on_yard.filter(it => standing.status(it, today) is :clear).map(it => it.id))
-  live blocked = @picked.filter(it => not @clear_ids.has(it.id))
+  live tags_now = Map.of(on_yard, it => (it.id, it.tag))
+  live on_load = @picked.map(it => Picked { id: it.id, tag: @tags_now.get(it.id) else it.tag })
+  live blocked = @on_load.filter(it => not @clear_ids.has(it.id))
 
   <div class="card load-bar">
-    if not @is_shipping { <BlockedWarning blocked={@blocked}/> }
+    if not @is_shipping {
+      <BlockedWarning blocked={@blocked}/>
+      <NewTagWarning on_load={@on_load}/>
+    }
     if @picked.is_empty() {
       <p class="muted">"Tick clear animals to put them on a load."</p>
     } else {
       <p>
         <strong>"{words.animals(@picked.size)} on the load: "</strong>
-        {tags.summary(@picked.map(it => it.tag), limit: 4)}
+        {tags.summary(@on_load.map(it => it.tag), limit: 4)}
       </p>
       <button class="ghost" on.click={@picked = []}>"Start over"</button>
       <button class="primary" on.click={@is_shipping = true}>
@@ -65,7 +71,7 @@ pub view Bar(on_yard: List<ListedAnimal>, today: time.Date) {
     }
   </div>
   if @is_shipping {
-    <ShipDialog blocked={@blocked} today={today} on.close={@is_shipping = false}/>
+    <ShipDialog on_load={@on_load} blocked={@blocked} today={today} on.close={@is_shipping = false}/>
   }
 }
 
@@ -82,7 +88,22 @@ view BlockedWarning(blocked: List<Picked>) {
   }
 }
 
-view ShipDialog(blocked: List<Picked>, today: time.Date, on.close) {
+// The crew loads by tag, so a record that has changed its tag may be another animal than they took.
+view NewTagWarning(on_load: List<Picked>) {
+  live ticked_as = Map.of(@picked, it => (it.id, it.tag))
+  live changes = on_load.filter_map(it => {
+    was = try @ticked_as.get(it.id)
+    if was == it.tag { none } else { "{was} is now {it.tag}" }
+  })
+
+  if not @changes.is_empty() {
+    <p class="alert warning blocked-warning" role="alert">
+      "A tag has changed since it was ticked: {@changes.join(", ")}. Check what's on the truck."
+    </p>
+  }
+}
+
+view ShipDialog(on_load: List<Picked>, blocked: List<Picked>, today: time.Date, on.close) {
   action ship(load: shipping.NewShipment) {
     skip if running
 
@@ -99,12 +120,13 @@ view ShipDialog(blocked: List<Picked>, today: time.Date, on.close) {
         <p>"Leaving today, {locale.date(today, :long)}"</p>
       </hgroup>
       <p class="tag-list">
-        for animal in @picked {
+        for animal in on_load {
           <span class="tag" class.blocked={blocked.has(animal)}>{animal.tag}</span>
         }
       </p>
       // The load's own animals show as gone just before the answer comes.
       if not ship.running { <BlockedWarning blocked={blocked}/> }
+      <NewTagWarning on_load={on_load}/>
       <Field label="Going to" name="destination" placeholder="Packer or buyer" required autofocus/>
       <NoteField hint="Truck, driver or bill of lading"/>
       <footer>

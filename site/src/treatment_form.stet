@@ -28,14 +28,16 @@ pub view TreatmentForm(
   save: Str,
   on.save: NewTreatment,
 ) {
-  var subject = start.subject
+  // Until it's changed here, a correction stays with its animal, even if that gets a new tag.
+  var entered_subject: Subject? = none
+  live subject = @entered_subject else start.subject
   var medicine = start.medicine
   var date = start.date
   var wait_days = start.wait_days
 
   // allow(unchecked-edit): This only adds a record, and never writes over one.
   <form class="card form-card" on.submit={await on.save(form)}>
-    <SubjectFields subject={edit @subject} yard_pens={yard_pens}/>
+    <SubjectFields subject={@subject} yard_pens={yard_pens} on.change={@entered_subject = value}/>
     <MedicineField medicine={edit @medicine} on.pick={@wait_days = value.wait_days}/>
     <div class="pair">
       <DateField
@@ -65,7 +67,7 @@ pub view TreatmentForm(
   </form>
 }
 
-view SubjectFields(edit subject: Subject, yard_pens: List<ListedPen>) {
+view SubjectFields(subject: Subject, yard_pens: List<ListedPen>, on.change: Subject) {
   <fieldset class="choices">
     <legend>"Which animal was treated?"</legend>
     <label>
@@ -73,8 +75,8 @@ view SubjectFields(edit subject: Subject, yard_pens: List<ListedPen>) {
         type="radio"
         name="subject"
         value="tag"
-        checked={@subject is :tag(_)}
-        on.change={@subject = :tag("")}
+        checked={subject is :tag(_)}
+        on.change={on.change(:tag(""))}
       />
       "I read its tag"
     </label>
@@ -83,20 +85,20 @@ view SubjectFields(edit subject: Subject, yard_pens: List<ListedPen>) {
         type="radio"
         name="subject"
         value="pen"
-        checked={@subject is :pen(_)}
-        on.change={@subject = :pen("")}
+        checked={subject is :pen(_)}
+        on.change={on.change(:pen(""))}
       />
       "Its tag was unreadable"
     </label>
   </fieldset>
-  match @subject {
-    :tag(typed) => <TagField typed={typed} on.input={@subject = :tag(value)}/>
+  match subject {
+    :tag(typed) => <TagField typed={typed} on.input={on.change(:tag(value))}/>
     :pen(id) => <PenField
       label="Pen it was in"
       name="subject.pen"
       choices={yard_pens}
       initial={id}
-      on.pick={@subject = :pen(value)}
+      on.pick={on.change(:pen(value))}
     />
   }
 }
