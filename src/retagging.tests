@@ -2,7 +2,7 @@
 import test_tabs { BrowserTab, css }
 import server/scenarios { wait }
 import ./crew { Yard, stocked_yard }
-import ./main { play }
+import ./main { march, play }
 
 with scenarios, test_tabs
 
@@ -89,5 +89,27 @@ test "an open screen calls an animal by its new tag, and uses the old only to sa
     wait(1s)
     shown = tab.screen().replace("OLD is now NEW", "").replace("from OLD to NEW", "")
     expect shown.contains("NEW") and not shown.contains("OLD")
+  })
+}
+
+// ## Late records
+
+fn tag_warnings(yard: Yard, tag: Str, day: Int) -> List<Text> {
+  tab = yard.vet.open_tab("/treatments/new")
+  tab.type("Given on", "{march(day)}")
+  tab.type("Ear tag", tag)
+  tab.texts(css(".former-wearer"))
+}
+
+fn warning_of(tag: Str, day: Int, tag_now: Str) -> Text {
+  "Until Mar {day}, 2027, the records had tag {tag} on the animal that's now {tag_now}. If that's the one you treated, enter {tag_now}."
+}
+
+test "the veterinarian is told that a tag was on another animal on the day of a late treatment" {
+  play(() => {
+    yard = stocked_yard()
+    yard.retag("101", "555")
+    yard.arrive(1, "Pen 2", "101")
+    expect tag_warnings(yard, "101", -3) == [warning_of("101", 1, "555")]
   })
 }
