@@ -1,4 +1,5 @@
 // What a change of ear tag does to screens that are open, and to records that come in late.
+import random
 import test_tabs { BrowserTab, css }
 import server/scenarios { wait }
 import ./crew { Yard, stocked_yard }
@@ -111,5 +112,32 @@ test "the veterinarian is told that a tag was on another animal on the day of a 
     yard.retag("101", "555")
     yard.arrive(1, "Pen 2", "101")
     expect tag_warnings(yard, "101", -3) == [warning_of("101", 1, "555")]
+  })
+}
+
+// Three animals pass four tags around, one change a day.
+test "a treatment's form names every other animal that has had its tag since that day" {
+  seed = each(1..=4)
+  play(() => {
+    yard = stocked_yard()
+    pool: List<Text> = ["101", "102", "103", "A4"]
+    var rng = random.new(seed), wearing = pool[..3].map(tag => Text(tag))
+    var given_up = List<(Text, Int, Int)>()  // a tag, a day and an animal
+    for day in 1..=6 {
+      animal = rng.below(3)
+      free = pool.first_where(tag => not wearing.has(tag)) else panic("one is always spare")
+      yard.retag(wearing[animal], free)
+      given_up.push((wearing[animal], day, animal))
+      wearing[animal] = free
+      wait(24h)
+    }
+
+    for tag in pool {
+      for day in [0, 3, 6, 7] {
+        others = given_up.filter(it => it.0 == tag and it.1 >= day and wearing[it.2] != tag)
+        expect tag_warnings(yard, tag.lower_ascii(), day)
+          == others.map(it => warning_of(tag, it.1, wearing[it.2]))
+      }
+    }
   })
 }
