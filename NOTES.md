@@ -37,8 +37,9 @@
 - A treatment may name a pen that seems to have been empty, since the moves into it may be entered later.
 - A wait is 0 to 999 days, and a record's date is in 2000 or later.
 - A tag has up to 20 letters, digits and hyphens, and is saved in capitals. "101 to 140" is a range, and "101-140" is one tag. An arrival, a move or a load has up to 1,000 animals.
-- Two animals never have the same tag, even after one has left, so a late record can't land on the wrong one.
-- An animal that gets a new tag keeps its records, and its old tag becomes free.
+- Two animals never have the same tag at once, even if one has left.
+- An animal that gets a new tag keeps its records, and its old tag becomes free. A treatment goes to the animal that has the tag now, and its form names any other that has had that tag since the treatment's day.
+- An open load, move or correction stays with its animals when their tags change, and shows the new tags. A load also says what has changed.
 - Pens have distinct names and are never removed. The log shows pens, tags and people by their present names. Only an owner can change their own name.
 - Correcting a treatment strikes out the old record and adds the new one in a single step.
 - A shipment is dated the day that it's marked, since an earlier date would be a way round a hold.

@@ -36,11 +36,12 @@ pub data Entry {
   entered_at: Moment,
 }
 
-// `strikes` finds the entry that strikes out a treatment.
+// `strikes` finds the entry that strikes out a treatment, and `old_tag` those that gave up a tag.
 pub data EntryIndexes {
   animal: store.Index<Text>,
   shipped_on: store.Index<Int>,
   strikes: store.Index<Text>,
+  old_tag: store.Index<Text>,
 }
 
 pub EntryIndexes is store.Indexes<Text, Entry> {
@@ -53,5 +54,6 @@ pub EntryIndexes is store.Indexes<Text, Entry> {
     for id in entry.animal_ids { @animal.add(id) }
     if entry.event is :shipped(_) { @shipped_on.add(entry.day) }
     if entry.event is :struck_treatment(id) { @strikes.add(id) }
+    if entry.event is :corrected(was, now) and was.tag != now.tag { @old_tag.add(was.tag) }
   }
 }

@@ -129,6 +129,26 @@ export query one_choice(_: User, db: State, id: Text?) -> Choice? {
   choice(db, try id, try db.animals.get(try id))
 }
 
+// `until` is the day on which its tag was changed in the records.
+pub data FormerWearer { tag_now: Text, until: time.Date }
+
+// The other animals that have had this tag since this day. A late record may mean one of those.
+// Only its author can tell, since a tag may have been changed because it was entered wrongly.
+export query former_wearers(_: User, db: State, typed: Text, date: time.Date) -> List<FormerWearer> {
+  tag = tags.normalized(typed)
+  var found = List<FormerWearer>()
+  for entry in db.log.all_with_key(it => it.old_tag, tag).values() {
+    if entry.day < date.day_number() { continue }
+    for (_, animal) in db.animals.get_all(entry.animal_ids) {
+      if animal.tag != tag {
+        found.push(FormerWearer { tag_now: animal.tag, until: days.date(entry.day) })
+      }
+    }
+  }
+
+  found
+}
+
 // By id, for a form that has been open since these were chosen.
 export query present_tags(_: User, db: State, ids: List<Text>) -> Map<Text, Text> {
   Map.of(db.animals.get_all(ids), ((id, animal)) => (Text(id), Text(animal.tag)))

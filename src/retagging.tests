@@ -95,8 +95,7 @@ test "an open screen calls an animal by its new tag, and uses the old only to sa
 
 // ## Late records
 
-fn tag_warnings(yard: Yard, tag: Str, day: Int) -> List<Text> {
-  tab = yard.vet.open_tab("/treatments/new")
+fn tag_warnings(tab: BrowserTab, tag: Str, day: Int) -> List<Text> {
   tab.type("Given on", "{march(day)}")
   tab.type("Ear tag", tag)
   tab.texts(css(".former-wearer"))
@@ -111,12 +110,14 @@ test "the veterinarian is told that a tag was on another animal on the day of a 
     yard = stocked_yard()
     yard.retag("101", "555")
     yard.arrive(1, "Pen 2", "101")
-    expect tag_warnings(yard, "101", -3) == [warning_of("101", 1, "555")]
+    tab = yard.vet.open_tab("/treatments/new")
+    expect tag_warnings(tab, "101", -3) == [warning_of("101", 1, "555")]
   })
 }
 
 // Three animals pass four tags around, one change a day.
 test "a treatment's form names every other animal that has had its tag since that day" {
+  set_time_limit(2m)
   seed = each(1..=4)
   play(() => {
     yard = stocked_yard()
@@ -132,10 +133,11 @@ test "a treatment's form names every other animal that has had its tag since tha
       wait(24h)
     }
 
+    tab = yard.vet.open_tab("/treatments/new")
     for tag in pool {
       for day in [0, 3, 6, 7] {
         others = given_up.filter(it => it.0 == tag and it.1 >= day and wearing[it.2] != tag)
-        expect tag_warnings(yard, tag.lower_ascii(), day)
+        expect tag_warnings(tab, tag.lower_ascii(), day)
           == others.map(it => warning_of(tag, it.1, wearing[it.2]))
       }
     }

@@ -38,6 +38,7 @@ pub view TreatmentForm(
   // allow(unchecked-edit): This only adds a record, and never writes over one.
   <form class="card form-card" on.submit={await on.save(form)}>
     <SubjectFields subject={@subject} yard_pens={yard_pens} on.change={@entered_subject = value}/>
+    if @subject is :tag(typed) { <FormerWearers typed={typed} date={@date else today}/> }
     <MedicineField medicine={edit @medicine} on.pick={@wait_days = value.wait_days}/>
     <div class="pair">
       <DateField
@@ -123,6 +124,16 @@ view TagField(typed: Str, on.input: Text) {
       }
     </Combobox>
   </div>
+}
+
+view FormerWearers(typed: Str, date: time.Date) {
+  live found = Server.herd.former_wearers(typed, date)
+
+  for i, other in @found else [] key i {
+    <p class="alert warning former-wearer" role="alert">
+      "Until {locale.date(other.until)}, the records had tag {tags.normalized(typed)} on the animal that's now {other.tag_now}. If that's the one you treated, enter {other.tag_now}."
+    </p>
+  }
 }
 
 view MedicineField(edit medicine: Text, on.pick: KnownMedicine) {
