@@ -173,3 +173,13 @@ test "when a treatment races a put-back, the animal is either flagged or back an
     })
   })
 }
+
+test "the warning reaches a shipping manager who is still on the sheet of their last load" {
+  play(() => {
+    yard = stocked_yard()
+    _ = yard.ship("101")
+    tab = yard.shipper.open_tab("/shipments/{yard.ship("201")}")
+    _ = yard.treat(0, "101", 18)
+    expect becomes_true(5s, () => tab.is_visible("1 shipped animal is flagged."))
+  })
+}
