@@ -183,3 +183,26 @@ test "the warning reaches a shipping manager who is still on the sheet of their 
     expect becomes_true(5s, () => tab.is_visible("1 shipped animal is flagged."))
   })
 }
+
+test "every screen has the warning, and it isn't printed on a driver's sheet" {
+  play(() => {
+    yard = stocked_yard()
+    (flagged, clear) = (yard.ship("101"), yard.ship("201"))
+    treatment = yard.treat(0, "101", 18)
+    tab = yard.owner.open_tab("/")
+    addresses = """
+      / /animals /animals/{yard.id("102")} /arrivals/new /moves/new /log /settings /people /account
+      /treatments /treatments/new /treatments/{treatment} /treatments/{treatment}/correct
+      /shipments /shipments/{flagged} /shipments/{clear}
+      """
+
+    without = addresses.words().list().filter(address => {
+      tab.visit(address)
+      not tab.is_visible("1 shipped animal is flagged.")
+    })
+
+    expect without.join(" ") == ""
+    tab.set_printing(true)
+    expect not tab.is_visible("1 shipped animal is flagged.")
+  })
+}
