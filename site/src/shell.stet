@@ -45,7 +45,7 @@ pub view Shell(children: view()) in Layout {
       </div>
     </header>
     <main class="flow">
-      if not @flagged.is_empty() and current("shipments") is none {
+      if not @flagged.is_empty() {
         <FlagBanner flagged={@flagged}/>
       }
       children()
@@ -57,7 +57,7 @@ pub view Shell(children: view()) in Layout {
 // Meat that was shipped too early has to be stopped quickly, so every screen says so until
 // someone has followed it up.
 view FlagBanner(flagged: Map<Text, Int>) {
-  <div class="alert danger flag-banner" role="alert">
+  <div class="alert danger flag-banner screen-only" role="alert">
     <Icon name={icons.flag}/>
     <strong>
       "{flagged.values().sum().with_noun("shipped animal is", "shipped animals are")} flagged."
