@@ -83,6 +83,27 @@ test "picking a medicine that was given before fills in its last wait" {
   })
 }
 
+test "a late record of an old treatment doesn't change the wait that's offered" {
+  play(() => {
+    yard = stocked_yard()
+    _ = yard.treat(0, "101", 18)
+    _ = yard.treat(-20, "102", 4)
+    expect yard.vet.send(Server.treatments.medicines()).map(it => it.wait_days) == [18]
+  })
+}
+
+test "picking a medicine doesn't cut short a wait that was typed first" {
+  play(() => {
+    yard = stocked_yard()
+    _ = yard.treat(0, "101", 18)
+    tab = yard.vet.open_tab("/treatments/new")
+    tab.type("Days to wait", "60")
+    tab.type("Medicine", "dra")
+    tab.click(role(:option, "Draxxin 18 days last time"))
+    expect tab.value("Days to wait") == "60"
+  })
+}
+
 test "an unknown tag, an impossible wait and a day to come are each explained" {
   play(() => {
     yard = stocked_yard()
