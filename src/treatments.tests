@@ -104,6 +104,27 @@ test "picking a medicine doesn't cut short a wait that was typed first" {
   })
 }
 
+test "picking gives the wait of the latest dose, or the veterinarian's own if that's longer" {
+  set_time_limit(2m)
+  (order, own, is_saved) = (each([0, 1, 2], [2, 0, 1], [1, 2, 0]), each(5, 60), each(false, true))
+  play(() => {
+    yard = stocked_yard()
+    for dose in order { _ = yard.treat(dose - 9, "101", [30, 4, 18][dose]) }
+    _ = yard.treat(0, "102", 90, "Excede")
+    id = yard.treat(0, "103", own, "Misspelled")
+    tab = yard.vet.open_tab(if is_saved { "/treatments/{id}/correct" } else { "/treatments/new" })
+    if not is_saved { tab.type("Days to wait", "{own}") }
+
+    // The wait of a medicine that was picked by mistake isn't the veterinarian's own.
+    for (typed, wait_days) in [("exc", 90), ("dra", max(own, 18))] {
+      tab.type("Medicine", typed)
+      tab.press("down")
+      tab.press("enter")
+      expect tab.value("Days to wait") == "{wait_days}"
+    }
+  })
+}
+
 test "an unknown tag, an impossible wait and a day to come are each explained" {
   play(() => {
     yard = stocked_yard()
