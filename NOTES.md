@@ -35,6 +35,7 @@
 - Animals that were shipped or taken off the yard from that pen on the chosen day are shown apart, unticked, under "Left the yard that day". A hand can choose them singly, all together or by tag. The pen that an animal left from is the last that it was moved to, so a visit doesn't count.
 - Whenever the chosen animals include any that left on the move's day, the form names them all, whichever pen they left from. One that leaves while the form is open stays chosen, and is named. Saving is still allowed.
 - A treatment may name a pen that seems to have been empty, since the moves into it may be entered later.
+- Picking a medicine from the list fills in the wait of its latest dose, unless the veterinarian has already entered a longer one.
 - A wait is 0 to 999 days, and a record's date is in 2000 or later.
 - A tag has up to 20 letters, digits and hyphens, and is saved in capitals. "101 to 140" is a range, and "101-140" is one tag. An arrival, a move or a load has up to 1,000 animals.
 - Two animals never have the same tag at once, even if one has left.

@@ -202,9 +202,11 @@ export query preview(
 pub data KnownMedicine { name: Text, wait_days: WaitDays }
 
 // The medicines that have been given lately, newest first, each with the wait that it last had.
+// That goes by the day given, since an old treatment may be the last that was entered or corrected.
 export query medicines(_: User, db: State) -> List<KnownMedicine> {
   var known = Map<Text, KnownMedicine>()
-  for given in db.treatments.all().reversed().limit(2_000).values() {
+  newest_first = db.treatments.all().reversed().values().sorted_by(it => -Int(it.day))
+  for given in newest_first[..min(newest_first.size, 2_000)] {
     if given.is_struck { continue }
     latest = KnownMedicine { name: given.medicine.trim(), wait_days: given.wait_days }
     _ = known.get_or_insert(unicode.name_key(latest.name), latest)

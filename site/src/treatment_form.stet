@@ -35,11 +35,14 @@ pub view TreatmentForm(
   var date = start.date
   var wait_days = start.wait_days
 
+  // A dose beyond the label needs a longer wait than usual, so picking its medicine mustn't undo that.
+  var own_wait = start.wait_days
+
   // allow(unchecked-edit): This only adds a record, and never writes over one.
   <form class="card form-card" on.submit={await on.save(form)}>
     <SubjectFields subject={@subject} yard_pens={yard_pens} on.change={@entered_subject = value}/>
     if @subject is :tag(typed) { <FormerWearers typed={typed} date={@date else today}/> }
-    <MedicineField medicine={edit @medicine} on.pick={@wait_days = value.wait_days}/>
+    <MedicineField medicine={edit @medicine} on.pick={@wait_days = max(value.wait_days, @own_wait else 0)}/>
     <div class="pair">
       <DateField
         label="Given on"
@@ -55,6 +58,7 @@ pub view TreatmentForm(
             inputmode="numeric"
             autocomplete="off"
             value={edit @wait_days}
+            on.input={@own_wait = @wait_days}
             required
           />
         </label>
