@@ -61,3 +61,16 @@ test "the date can be turned back to the day of the latest record" {
     expect yard.owner.send(Server.calendar.today()) == march(0)
   })
 }
+
+const midnight_warning = "Midnight has passed at the yard, so this date has changed. Check it."
+
+test "a veterinarian who is filling in a treatment at midnight is told that its date has changed" {
+  play(() => {
+    yard = stocked_yard()
+    wait(20h + 59m)
+    tab = yard.vet.open_tab("/treatments/new")
+    tab.type("Medicine", "Nuflor")
+    wait(70s)
+    expect tab.value("Given on") == "2027-03-02" and tab.is_visible(midnight_warning)
+  })
+}
