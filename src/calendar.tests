@@ -74,3 +74,25 @@ test "a veterinarian who is filling in a treatment at midnight is told that its 
     expect tab.value("Given on") == "2027-03-02" and tab.is_visible(midnight_warning)
   })
 }
+
+test "no form's date changes unannounced, and one that was chosen stays" {
+  (address, label) = each(
+    ("/arrivals/new", "Arrived on"),
+    ("/moves/new", "Moved on"),
+    ("/treatments/new", "Given on"),
+  )
+  is_chosen = each(false, true)
+  play(() => {
+    yard = stocked_yard()
+    wait(20h + 59m)
+    tab = yard.owner.open_tab(address)
+    if is_chosen { tab.type(label, "2027-02-28") }
+    before = tab.value(label)
+    expect not tab.is_visible(midnight_warning)
+    wait(70s)
+    expect (tab.value(label) == before) == is_chosen
+    expect tab.is_visible(midnight_warning) != is_chosen
+    tab.type(label, "2027-03-01")
+    expect not tab.is_visible(midnight_warning)
+  })
+}
