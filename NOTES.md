@@ -28,6 +28,7 @@
 
 ## Other rules that a user would notice
 - "Today" is the date at the yard, whatever a phone's clock says. The time zone is US Central until the owner changes it. A change is refused while it would put a record in the future.
+- A form's date follows today until someone sets it. If midnight passes while the form is open, it says so.
 - Records have a day and no time, so the day of a move counts for both pens. An animal that was in a pen for any part of a day, even the day it arrived or left, may be the one that was treated there.
 - An animal is in the pen that it was last moved to. Of two moves on one day, the one entered last says where it ended the day. A move marked as a visit counts for its day alone.
 - A move needs a day between the animal's arrival and its leaving. A treatment by tag may be dated before the animal arrived, but not after it left.

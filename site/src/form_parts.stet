@@ -5,6 +5,11 @@ import ../../src/pens { ListedPen }
 
 // The form's `date`. It starts as today, and can be set back for a record that's entered late.
 pub view DateField(label: Str, initial: time.Date, today: time.Date, on.pick: time.Date) {
+  // Until it's touched, the field follows today. That's right for a form that was left open
+  // overnight, but not for one that's being filled in at midnight, and only the person knows which.
+  var opened_with = initial
+  var is_touched = false
+
   <div>
     <label>
       {label}
@@ -14,9 +19,17 @@ pub view DateField(label: Str, initial: time.Date, today: time.Date, on.pick: ti
         value="{initial}"
         max="{today}"
         required
-        on.input={if time.Date.parse(value) is some(date) { on.pick(date) }}
+        on.input={
+          @is_touched = true
+          if time.Date.parse(value) is some(date) { on.pick(date) }
+        }
       />
     </label>
+    if initial != @opened_with and not @is_touched {
+      <p class="alert warning" role="alert">
+        "Midnight has passed at the yard, so this date has changed. Check it."
+      </p>
+    }
   </div>
 }
 
