@@ -1,7 +1,12 @@
 # Notes
 
 ## Open questions for the owner
-- **Is it all right that a change of time zone sometimes has to wait?** Choosing a zone where it's still yesterday used to leave today's records in the future, against rule 7. A load could then be dated before a treatment that it followed, and miss its flag. So that change is now refused until the latest record's day has begun in the new zone. The cost is that a zone chosen by mistake can only be put right at an hour when that's so, such as before the day's first record.
+- **Is it all right that a change of time zone sometimes has to wait?** Choosing a zone where it's still yesterday used to leave today's records in the future, against rule 7. A load could then be dated before a treatment that it followed, and miss its flag. So that change is now refused until the latest record's day has begun in the new zone. The cost is that a zone chosen by mistake can only be put right at an hour when that's so, such as before the day's first record. A zone further east is accepted at once, which ends running waits that many hours early, and can turn an entry's "same day" into "1 day later". The change isn't logged. The alternative is to fix the zone once there are records.
+- **Should a hand be able to take a flag away unseen?** Striking out a move, entering a late one or correcting an arrival can remove a flag or lift a hold. The warning then goes, and the load's sheet says Clear, with only the log to show why. The alternative is to keep a withdrawn flag on the sheet until the veterinarian or the shipping manager has seen it.
+- **Should a second move on one day ask which came first?** The one entered last decides where the animal stayed. If the morning's move to Hospital is entered after the afternoon's move to Pen 2, and isn't marked as a visit, the animal stays in Hospital on the records, and Pen 2's later treatments don't hold it. The alternative is a question on the move form.
+- **Should an old ear tag stay taken?** You settled that tags aren't reused, but a tag that's changed becomes free, so that a mistyped one can be put right. A late treatment can then name the wrong animal. Its form warns of that, and a late move's doesn't. The alternative is to ask why a tag is changing, and free it only after a typing mistake.
+- **Should names be logged, and people's be distinct?** A hand can swap two pens' names, and an owner can take the veterinarian's name or give it to someone new. The log then shows old entries under the new names, and has no entry for the change.
+- **Should a held animal that's taken off the yard be pointed out?** A hand can take any animal off, with a reason, and it's never flagged. If it really left on a truck, nobody is warned.
 
 ## Rules that must always hold
 1. A treatment that names an animal holds that animal until its wait is over, and no other.
@@ -46,6 +51,7 @@
 - Correcting a treatment strikes out the old record and adds the new one in a single step.
 - A shipment is dated the day that it's marked, since an earlier date would be a way round a hold.
 - Flags follow the records, so a correction can take one away. A follow-up never does. It quiets the warning on every screen for the flags that its author saw, and a new flag brings the warning back.
+- One follow-up can cover about 150,000 flags, and is refused if its load has more that are open.
 - An animal that's taken off the yard, because it died or was entered by mistake, leaves on the day that's entered, and is never flagged.
 - An animal that's put back counts as having been in its pen all along.
 - A load that's being put together lasts until the page is reloaded.

@@ -13,7 +13,7 @@ Ranch hands record arrivals and moves. The veterinarian records treatments, by e
 Open http://127.0.0.1:8081 and sign in as that owner, who can do every job. Name the pens and check the time zone under Setup, and invite the crew under People. Nobody can join uninvited, and `stet run` prints each invitation in place of mailing it. Owners can demote or disable each other. Running and testing need Node 22.15 or later.
 
     stet prove              # proves the claims
-    stet test --scripts     # runs the tests. Some need Chromium, and one script needs Python 3
+    stet test --scripts     # runs the tests. Some need Chromium, and most scripts need Python 3
     stet accept             # records the saved types, after they change
 
 ## What's proved and what's tested
@@ -21,7 +21,7 @@ Open http://127.0.0.1:8081 and sign in as that owner, who can do every job. Name
 **Proved for every mutation,** including any that's added later (src/rules.stet), and checked again on every save:
 - An animal is only marked as shipped if no treatment on record holds it that day, and is never marked while it's already gone.
 - No change leaves anything dated after today, not even a change of time zone.
-- Only a role whose job it is changes an animal, a pen, a treatment or the time zone, and only an owner takes back a flagged shipment. Those jobs are the ones in NOTES.md's table.
+- Only a role whose job it is changes an animal, a pen, a treatment or the time zone, and only an owner puts back a flagged animal. A hand's correction can still take its flag away. Those jobs are the ones in NOTES.md's table.
 - An animal only changes in the way that a new log entry says, and the entry is true of every animal that it names. So striking out a move removes no other move, and a load is never marked in part.
 - Log entries and follow-ups are only ever added, with their author's id and the time. A treatment can be struck out, which is logged, but never rewritten or removed.
 
@@ -52,14 +52,14 @@ Open http://127.0.0.1:8081 and sign in as that owner, who can do every job. Name
 
 **Only tested:**
 - That a valid arrival, correction of one, striking out of a move, put-back or follow-up is accepted, and that pens and the time zone are saved as typed.
-- Reading a tag, or a list of them, from what was typed. The claims about arrivals and treatments take that as given.
-- That the forms send what was typed, and the screens draw what they're sent, with the right day as today. That includes what the move form ticks and warns of.
-- The order of each list and that nothing is in it twice, the counts of animals and flags, the preview of a treatment, and the log's wording.
+- Reading a tag, or a list of them, from what was typed. The claims about arrivals and treatments take that as given, and take a tag to mean the animal that has it now. The warning that it was once another's is only tested.
+- That the forms send what was typed, and the screens draw what they're sent, with the right day as today. That includes the warning about flags being on every screen, the tags that a load lists, and what the move form ticks and warns of.
+- The order of each list and that nothing is in it twice, the counts of animals and flags, a shipment's Clear or Flagged as a whole, the pen's name beside an animal, the preview of a treatment, the wait that's offered for a medicine, and the log's wording.
 - Signing in, inviting people and giving out roles, and that a stranger gets nothing.
 
 The tests include screens that are out of date, people acting at once, lost replies and crashes. src/ranch_model.tests has the whole crew make random records and corrections, most of them late, and compares every refusal, hold, flag and warning with a day-by-day model.
 
-Holds and flags are worked out afresh after each change, so that gets slower as the history grows. With 20,000 animals on record, 15,000 of them shipped, the slowest query took 0.4 s on the machine that this was built on (test/large_yard.py). The Animals screen, which gets every animal on the yard at once, has been tried by hand with 5,000.
+Holds and flags are worked out afresh after each change, so the time grows in step with the number of animals ever shipped, and every screen waits for it. After five years of a 10,000-head yard, with 90,000 shipped, it took about 1 s on the machine that this was built on (slow/five_years.py). At 30 s, no screen would open. test/growth.py checks that a pen's other treatments, and follow-ups, don't multiply it. The Animals screen, which gets every animal on the yard at once, has been tried by hand with 5,000.
 
 ## Reading the code
 

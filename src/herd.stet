@@ -134,7 +134,12 @@ pub data FormerWearer { tag_now: Text, until: time.Date }
 
 // The other animals that have had this tag since this day. A late record may mean one of those.
 // Only its author can tell, since a tag may have been changed because it was entered wrongly.
-export query former_wearers(_: User, db: State, typed: Text, date: time.Date) -> List<FormerWearer> {
+export query former_wearers(
+  _: User,
+  db: State,
+  typed: Text,
+  date: time.Date,
+) -> List<FormerWearer> {
   tag = tags.normalized(typed)
   var found = List<FormerWearer>()
   for entry in db.log.all_with_key(it => it.old_tag, tag).values() {

@@ -1,5 +1,6 @@
-// Cattle going from one pen to another. A move says only where they went, so two hands who record
-// at once, or out of order, never undo each other.
+// Cattle going from one pen to another. A move says only where they went, so moves on different
+// days can be entered in any order. Of two on one day, the one entered last decides where they
+// stayed.
 import calls
 import time
 import server/backend { Tx }

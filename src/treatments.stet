@@ -108,7 +108,7 @@ spec fn is_struck_out(before: State, after: State, id: Text) -> Bool {
     and after.treatments.row(id) == Treatment { ..saved, is_struck: true }
 }
 
-// Nothing else about a treatment ever changes, so its id is enough to know what the person saw.
+// A treatment is never rewritten, so its id is enough to know which record the person saw.
 fn strike_out(edit db: State, edit tx: Tx, id: Text, reason: Reason) {
   saved = db.treatments.get(id) else fail calls.not_found("There's no such treatment.")
   if saved.is_struck {
@@ -171,8 +171,8 @@ fn by_tag(take animals: List<(Text, Animal)>) -> List<(Text, Animal)> {
   sorted
 }
 
-// What saving a treatment would do, for the veterinarian to see first. There's none for a
-// treatment that would be refused.
+// What saving a treatment would do, for the veterinarian to see first. There's none if its
+// animal or pen would be refused. Whether its day has come is only checked when it's saved.
 pub data Preview { clear_on: time.Date, held_tags: List<Text>, flagged_tags: List<Text> }
 
 export query preview(

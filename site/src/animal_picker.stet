@@ -19,7 +19,8 @@ pub view AnimalPicker(
   live in_pen = Server.herd.in_pen(@pen_id, date)
   live leavers = Server.herd.leavers(date)
   live present_tags = Server.herd.present_tags(@chosen.map(it => it.value))
-  live relabeled = @chosen.map(it => Option { ..it, label: @present_tags?.get(it.value) else it.label })
+  live relabeled =
+    @chosen.map(it => Option { ..it, label: @present_tags?.get(it.value) else it.label })
 
   <div class="stack">
     <label>

@@ -18,8 +18,8 @@ import ./words
 
 pub data Picked { key id: Text, tag: Text }
 
-// It lasts through searches, and while they look at other screens. Each tag is as it was when it was
-// ticked, so what's shown comes from `Bar`, which has the present ones.
+// It lasts through searches, and while they look at other screens. Each tag is as it was when it
+// was ticked, so what's shown comes from `Bar`, which has the present ones.
 var picked: List<Picked> = []
 live picked_ids = Set.of(@picked.map(it => it.id))
 
@@ -71,7 +71,12 @@ pub view Bar(on_yard: List<ListedAnimal>, today: time.Date) {
     }
   </div>
   if @is_shipping {
-    <ShipDialog on_load={@on_load} blocked={@blocked} today={today} on.close={@is_shipping = false}/>
+    <ShipDialog
+      on_load={@on_load}
+      blocked={@blocked}
+      today={today}
+      on.close={@is_shipping = false}
+    />
   }
 }
 

@@ -35,14 +35,18 @@ pub view TreatmentForm(
   var date = start.date
   var wait_days = start.wait_days
 
-  // A dose beyond the label needs a longer wait than usual, so picking its medicine mustn't undo that.
+  // A dose beyond the label needs a longer wait than usual, so picking its medicine mustn't undo
+  // that.
   var own_wait = start.wait_days
 
   // allow(unchecked-edit): This only adds a record, and never writes over one.
   <form class="card form-card" on.submit={await on.save(form)}>
     <SubjectFields subject={@subject} yard_pens={yard_pens} on.change={@entered_subject = value}/>
     if @subject is :tag(typed) { <FormerWearers typed={typed} date={@date else today}/> }
-    <MedicineField medicine={edit @medicine} on.pick={@wait_days = max(value.wait_days, @own_wait else 0)}/>
+    <MedicineField
+      medicine={edit @medicine}
+      on.pick={@wait_days = max(value.wait_days, @own_wait else 0)}
+    />
     <div class="pair">
       <DateField
         label="Given on"
