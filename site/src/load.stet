@@ -102,9 +102,9 @@ view NewTagWarning(on_load: List<Picked>) {
   })
 
   if not @changes.is_empty() {
-    <p class="alert warning blocked-warning" role="alert">
+    <div class="alert warning blocked-warning" role="alert">
       "A tag has changed since it was ticked: {@changes.join(", ")}. Check what's on the truck."
-    </p>
+    </div>
   }
 }
 
