@@ -3,7 +3,6 @@
 ## Open questions for the owner
 - **Is it all right that a change of time zone sometimes has to wait?** Choosing a zone where it's still yesterday used to leave today's records in the future, against rule 7. A load could then be dated before a treatment that it followed, and miss its flag. So that change is now refused until the latest record's day has begun in the new zone. The cost is that a zone chosen by mistake can only be put right at an hour when that's so, such as before the day's first record. A zone further east is accepted at once, which ends running waits that many hours early, and can turn an entry's "same day" into "1 day later". The change isn't logged. The alternative is to fix the zone once there are records.
 - **Should a hand be able to take a flag away unseen?** Striking out a move, entering a late one or correcting an arrival can remove a flag or lift a hold. The warning then goes, and the load's sheet says Clear, with only the log to show why. The alternative is to keep a withdrawn flag on the sheet until the veterinarian or the shipping manager has seen it.
-- **Should a second move on one day ask which came first?** The one entered last decides where the animal stayed. If the morning's move to Hospital is entered after the afternoon's move to Pen 2, and isn't marked as a visit, the animal stays in Hospital on the records, and Pen 2's later treatments don't hold it. The alternative is a question on the move form.
 - **Should an old ear tag stay taken?** You settled that tags aren't reused, but a tag that's changed becomes free, so that a mistyped one can be put right. A late treatment can then name the wrong animal. Its form warns of that, and a late move's doesn't. The alternative is to ask why a tag is changing, and free it only after a typing mistake.
 - **Should names be logged, and people's be distinct?** A hand can swap two pens' names, and an owner can take the veterinarian's name or give it to someone new. The log then shows old entries under the new names, and has no entry for the change.
 - **Should a held animal that's taken off the yard be pointed out?** A hand can take any animal off, with a reason, and it's never flagged. If it really left on a truck, nobody is warned.
@@ -20,6 +19,7 @@
 9. Everyone does only their own job, and nobody who hasn't been invited sees anything.
 10. "The whole pen" never ticks an animal that had left the yard by the end of that day.
 11. A move that really happened before an animal left can still be recorded, and flags its shipment if it should.
+12. Visits aside, a second move on one day changes where an animal stayed only if a hand says that it came last.
 
 | | Ranch hand | Veterinarian | Shipping manager | Owner |
 |-|-|-|-|-|
@@ -35,7 +35,11 @@
 - "Today" is the date at the yard, whatever a phone's clock says. The time zone is US Central until the owner changes it. A change is refused while it would put a record in the future.
 - A form's date follows today until someone sets it. If midnight passes while the form is open, it says so.
 - Records have a day and no time, so the day of a move counts for both pens. An animal that was in a pen for any part of a day, even the day it arrived or left, may be the one that was treated there.
-- An animal is in the pen that it was last moved to. Of two moves on one day, the one entered last says where it ended the day. A move marked as a visit counts for its day alone.
+- An animal is in the pen that it was last moved to. A move marked as a visit counts for its day alone.
+- When a chosen animal's saved moves on that day leave it in another pen than this move's, the move form names the animal and that pen. It asks whether this move came last or earlier, with neither picked. Visits, new or old, raise no question.
+- "Last" decides where those animals stayed. "Earlier" puts the move before their other moves that day, so it counts for that day, but only decides where they stayed if the others are struck out. The other chosen animals move as usual, and the log shows the answer.
+- One answer covers the animals that were named, and the form asks afresh when those, the day or the pen change. If the question applies to an animal that the form didn't name, nothing is saved, and the form asks.
+- Of two moves on one day that were saved with no answer, the one entered last came last.
 - A move needs a day between the animal's arrival and its leaving. A treatment by tag may be dated before the animal arrived, but not after it left.
 - On the move form, "The whole pen" is the animals that are still in that pen, and on the yard, at the end of the chosen day. One that left on a later day counts.
 - Animals that were shipped or taken off the yard from that pen on the chosen day are shown apart, unticked, under "Left the yard that day". A hand can choose them singly, all together or by tag. The pen that an animal left from is the last that it was moved to, so a visit doesn't count.

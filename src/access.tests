@@ -13,6 +13,7 @@ import ./departures
 import ./calendar
 import ./herd
 import ./treatments { Subject }
+import ./moves
 
 // This finds each export by itself, and fails if a visitor or someone who has left can use one, or
 // if someone can do work that isn't theirs. The whole crew shares one yard's records.
@@ -67,6 +68,7 @@ test "a hand can't tell what a follow-up says" with scenarios {
 fn guess_at(outsider: TestClient, guess: Str) {
   _ = outsider.post_call(Server.herd.in_pen(guess, march(1)))
   _ = outsider.post_call(Server.herd.former_wearers(guess, march(1)))
+  _ = outsider.post_call(Server.moves.elsewhere([guess], march(1), guess))
   for only_gone in [false, true] { _ = outsider.post_call(Server.herd.search(guess, only_gone)) }
   for subject in [Subject.tag(guess), Subject.pen(guess)] {
     _ = outsider.post_call(Server.treatments.preview(march(1), subject, 10))
@@ -77,6 +79,7 @@ fn guess_at(outsider: TestClient, guess: Str) {
 const for_everyone = """
   /_calls/account/* /_calls/reset/* /_calls/session /_calls/sign_out
   /_calls/calendar/today /_calls/calendar/zones /_calls/pens/list /_calls/herd/*
+  /_calls/moves/elsewhere
   /_calls/treatments/preview /_calls/treatments/medicines /_calls/shipments/* /_calls/flags/*
   /_calls/follow_ups/of_shipment /_calls/logbook/* /_calls/dossier/* /_calls/treatment_book/*
   """

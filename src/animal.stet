@@ -5,10 +5,14 @@ import ./days { Day, Span }
 // After a visit, such as a trip to the hospital pen, the animal goes back the same day.
 pub data Move { id: Text, day: Day, pen_id: Text, is_visit: Bool = false }
 
+// When a move came, among the others that an animal made that day.
+pub type Came = last | earlier
+
 // An animal that left in no shipment has died, or was entered by mistake.
 pub data Departure { day: Day, shipment_id: Text? }
 
-// `moves` is in the order that they were entered, so a late one may follow one with a later date.
+// Each day's `moves` are in the order that they happened. The days themselves are in no order,
+// since a move may be entered late.
 pub data Animal {
   tag: Tag,
   arrived_on: Day,
@@ -75,8 +79,28 @@ pub fn Animal.last_pen(self) -> Text {
   @pen_at_dawn(Int.max_value())
 }
 
+// The pen that this day's moves leave it in, or none if it made none but visits.
+pub fn Animal.moved_to_on(self, day: Day) -> Text? {
+  claim (result is none) == @moves.all(move => move.is_visit or move.day != day)
+  claim if result is some(pen_id) { @was_left_in(pen_id, day) }
+
+  if @moves.all(move => move.is_visit or move.day != day) { none } else { @pen_at_dawn(day + 1) }
+}
+
+pub fn Animal.with_move(self, move: Move, came: Came?) -> Animal {
+  claim result.is_after_move(self, move, came)
+
+  Animal { ..self, moves: if came == :earlier { [move] + @moves } else { @moves + [move] } }
+}
+
+// A move goes after the others unless it came earlier, and nothing else changes.
+pub spec fn Animal.is_after_move(self, before: Animal, move: Move, came: Came?) -> Bool {
+  @moves == (if came == :earlier { [move] + before.moves } else { before.moves + [move] })
+    and self == Animal { ..before, moves: @moves }
+}
+
 // Returns the position of the move that decides where the animal begins `day`. Of two on one day,
-// that's the one that was entered later.
+// that's the later in the list.
 fn last_move_before(moves: [Move], day: Int) -> Size? {
   claim (result is none) == moves.all(move => move.is_visit or move.day >= day)
   claim if result is some(at) { is_last_before(moves, at, day) }
@@ -155,7 +179,7 @@ pub fn Animal.stays(self) -> List<Stay> {
 
 // Whether this is the last pen that the animal was put in by the end of this day: by a move that no
 // other follows, or else by its arrival. A visit doesn't count.
-spec fn Animal.was_left_in(self, pen_id: Str, day: Int) -> Bool {
+pub spec fn Animal.was_left_in(self, pen_id: Str, day: Int) -> Bool {
   (@arrival_pen_id == pen_id and every move in @moves { move.is_visit or move.day > day })
     or any at, move in @moves {
       move.pen_id == pen_id
@@ -207,7 +231,7 @@ pub proof fn a_move_erases_no_past(
   pen_id: Str,
   day: Day,
 ) {
-  require after.moves == before.moves + [move] and after == Animal { ..before, moves: after.moves }
-  require day <= move.day
+  require after.moves == before.moves + [move] or after.moves == [move] + before.moves
+  require after == Animal { ..before, moves: after.moves } and day <= move.day
   claim if before.was_in(pen_id, day) { after.was_in(pen_id, day) }
 }

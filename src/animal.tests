@@ -31,7 +31,7 @@ test "on the day of a move it's in both pens" {
   expect pens_from_9_to_14(steer([move(10, "b")])) == ["", "ab", "b", "b", "b", "b"]
 }
 
-test "after two moves on one day it has been in three pens, and stays in the one entered last" {
+test "after two moves on one day it has been in three pens, and stays in the one that came last" {
   expect pens_from_9_to_14(steer([move(12, "c"), move(12, "b")])) == ["", "a", "a", "abc", "b", "b"]
 }
 

@@ -1,6 +1,6 @@
 // One entry in the yard's log. Every change to an animal or a treatment adds one.
 import server/store
-import ./animal { Departure }
+import ./animal { Came, Departure }
 import ./days { Day }
 
 pub type Note = Text where it.char_count() <= 500, "Keep it to 500 characters."
@@ -14,6 +14,13 @@ pub type Destination = Text
     "Say where they're going, in up to 80 characters."
 
 pub data Arrival { tag: Text, day: Day, pen_id: Text }
+
+// A hand's answer to when a move came, and the animals that they were asked about.
+pub data MoveOrder { came: Came, animal_ids: List<Text> }
+
+pub fn came_for(order: MoveOrder?, animal_id: Text) -> Came? {
+  if order is some(it) and it.animal_ids.has(animal_id) { it.came } else { none }
+}
 
 pub type Event =
   | arrived(pen_id: Text)
@@ -34,6 +41,7 @@ pub data Entry {
   note: Note,
   author_id: Text,
   entered_at: Moment,
+  order: MoveOrder? = none,  // Only a move has one.
 }
 
 // `strikes` finds the entry that strikes out a treatment, and `old_tag` those that gave up a tag.

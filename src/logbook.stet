@@ -5,12 +5,16 @@ import extra/data_table { Query, ServerPage }
 import extra/text_order
 import server/backend { User }
 import ./account
+import ./animal { Came }
 import ./days
 import ./entry { Arrival, Entry, Event }
 import ./state { State }
 import ./treatment { Treatment }
 
 pub type EntryKind = arrival | move | treatment | shipment | removal | correction
+
+// What a hand said of a move, for the animals that had others that day.
+pub data ShownOrder { came: Came, tags: List<Text> }
 
 // `days_late` is how long after the day itself the entry was made.
 pub data ShownEntry {
@@ -19,6 +23,7 @@ pub data ShownEntry {
   date: time.Date,
   headline: Text,
   tags: List<Text>,
+  order: ShownOrder?,
   note: Text,
   author: Text,
   entered_at: Moment,
@@ -41,20 +46,22 @@ export query list(_: User, db: State, query: Query) -> ServerPage<ShownEntry> {
 
 fn has_words(db: State, entry: Entry, id: Text, words: [Text]) -> Bool {
   author = account.name_of(db, entry.author_id)
-  text = "{headline(db, id, entry.event)} {tags_of(db, entry).join(" ")} {entry.note} {author}"
+  text = "{headline(db, id, entry.event)} {tags_of(db, entry.animal_ids).join(" ")} {entry.note} {author}"
   words.all(word => text_search.contains(text, word))
 }
 
 pub fn shown(db: State, id: Text) -> ShownEntry {
   entry = db.entry(id)
-  var tags = tags_of(db, entry)
-  text_order.sort_by(edit tags, tag => Text(tag))
   ShownEntry {
     id,
     kind: kind_of(entry.event),
     date: days.date(entry.day),
     headline: headline(db, id, entry.event),
-    tags,
+    tags: sorted_tags(db, entry.animal_ids),
+    order: entry.order.map(it => ShownOrder {
+      came: it.came,
+      tags: sorted_tags(db, it.animal_ids),
+    }),
     note: entry.note,
     author: account.name_of(db, entry.author_id),
     entered_at: entry.entered_at,
@@ -72,8 +79,14 @@ fn is_struck(db: State, id: Text, entry: Entry) -> Bool {
   }
 }
 
-fn tags_of(db: State, entry: Entry) -> List<Text> {
-  entry.animal_ids.filter_map(id => db.animals.read(id, animal => Text(animal.tag)))
+fn tags_of(db: State, animal_ids: [Text]) -> List<Text> {
+  animal_ids.filter_map(id => db.animals.read(id, animal => Text(animal.tag)))
+}
+
+fn sorted_tags(db: State, animal_ids: [Text]) -> List<Text> {
+  var tags = tags_of(db, animal_ids)
+  text_order.sort_by(edit tags, tag => Text(tag))
+  tags
 }
 
 fn kind_of(event: Event) -> EntryKind {

@@ -1,29 +1,37 @@
 // Cattle going from one pen to another. A move says only where they went, so moves on different
-// days can be entered in any order. Of two on one day, the one entered last decides where they
-// stayed.
+// days can be entered in any order. Of two on one day, a hand says which came last.
 import calls
 import time
-import server/backend { Tx }
+import extra/text_order
+import server/backend { Tx, User }
+import ../share/tags
 import ./access
-import ./animal { Animal, Move }
+import ./animal { Animal, Came, Move }
 import ./days
 import ./days { Day }
-import ./entry { Note, Reason }
+import ./entry { MoveOrder, Note, Reason, came_for }
 import ./herd
 import ./pens
 import ./state { State }
 
 pub data NewMove { date: time.Date, pen_id: Text, is_visit: Bool = false, note: Note = "" }
 
-export mutation record(edit db: State, edit tx: Tx, animal_ids: List<Text>, move: NewMove) {
+// `order` has to cover every animal that `elsewhere` would give now.
+export mutation record(
+  edit db: State,
+  edit tx: Tx,
+  animal_ids: List<Text>,
+  move: NewMove,
+  order: MoveOrder? = none,
+) {
   claim succeeds
-    == (access.may(tx.role, :handle_cattle) and can_record(old db, animal_ids, move, tx.now))
+    == (access.may(tx.role, :handle_cattle) and can_record(old db, animal_ids, move, order, tx.now))
   claim if succeeds {
     every id: Text {
       if animal_ids.has(id) {
         (old db).animals.row(id) is some(before)
           and db.animals.row(id) is some(after)
-          and is_added_as_typed(before, after, move)
+          and is_added_as_typed(before, after, move, came_for(order, id))
       } else {
         db.animals.row(id) == (old db).animals.row(id)
       }
@@ -36,30 +44,38 @@ export mutation record(edit db: State, edit tx: Tx, animal_ids: List<Text>, move
   day = days.past(move.date, db.today(tx.now))
   _ = pens.find(db, move.pen_id)
   chosen = herd.find_all(db, animal_ids)
+  if not move.is_visit { check_answered(chosen, day, move.pen_id, order) }
 
-  entry_id = db.add_entry(edit tx, :moved(move.pen_id, move.is_visit), day, animal_ids, move.note)
+  answer =
+    order.map(it => MoveOrder { ..it, animal_ids: animal_ids.filter(id => it.animal_ids.has(id)) })
+  entry_id = db.add_entry(
+    edit tx,
+    :moved(move.pen_id, move.is_visit),
+    day,
+    animal_ids,
+    move.note,
+    order: answer,
+  )
   added = Move { id: entry_id, day, pen_id: move.pen_id, is_visit: move.is_visit }
   for done, (id, animal) in chosen {
     invariant every other: Text {
       if animal_ids[..done].has(other) {
         (old db).animals.row(other) is some(was)
+          and was.was_on_yard(day)
           and db.animals.row(other) is some(now)
-          and now.moves == was.moves + [added]
-          and now == Animal { ..was, moves: now.moves }
+          and now.is_after_move(was, added, came_for(order, other))
       } else {
         db.animals.row(other) == (old db).animals.row(other)
       }
     }
 
-    var moved = animal
     check_was_on_yard(animal, day)
-    moved.moves.push(added)
-    db.animals.put(id, moved)
+    db.animals.put(id, animal.with_move(added, came_for(order, id)))
   }
 }
 
 // However late it is, and even if the animal has left since.
-spec fn can_record(db: State, ids: [Text], move: NewMove, now: Moment) -> Bool {
+spec fn can_record(db: State, ids: [Text], move: NewMove, order: MoveOrder?, now: Moment) -> Bool {
   day = move.date.day_number()
   days.is_past(move.date, db.today(now))
     and db.pens.has(move.pen_id)
@@ -67,16 +83,86 @@ spec fn can_record(db: State, ids: [Text], move: NewMove, now: Moment) -> Bool {
     and every id in ids {
       db.animals.row(id) is some(animal)
         and animal.arrived_on <= day <= (animal.departure?.day else day)
+        and (move.is_visit
+          or not is_to_ask_about(animal, day, move.pen_id)
+          or order?.animal_ids.has(id) == true)
     }
 }
 
-spec fn is_added_as_typed(before: Animal, after: Animal, typed: NewMove) -> Bool {
-  added = after.moves.last() else return false
+spec fn is_added_as_typed(before: Animal, after: Animal, typed: NewMove, came: Came?) -> Bool {
+  added =
+    (if came == :earlier { after.moves.first() } else { after.moves.last() }) else return false
   added.day == typed.date.day_number()
     and added.pen_id == typed.pen_id
     and added.is_visit == typed.is_visit
-    and after.moves == before.moves + [added]
-    and after == Animal { ..before, moves: after.moves }
+    and after.is_after_move(before, added, came)
+}
+
+// Whether its saved moves on that day, visits aside, leave it in some other pen.
+spec fn is_to_ask_about(animal: Animal, day: Int, pen_id: Text) -> Bool {
+  animal.moves.any(move => move.day == day and not move.is_visit)
+    and not animal.was_left_in(pen_id, day)
+}
+
+// An animal that the day's saved moves leave in `pen`, which isn't where a new move takes it.
+pub data Elsewhere { key id: Text, tag: Text, pen: Text }
+
+// The animals for which a hand has to say whether this move came last. A visit needs no answer.
+export query elsewhere(
+  _: User,
+  db: State,
+  animal_ids: List<Text>,
+  date: time.Date,
+  pen_id: Text,
+) -> List<Elsewhere> {
+  claim succeeds and every id: Text {
+    if Day.of(date.day_number()) is some(day) {
+      result.any(it => it.id == id)
+        == (animal_ids.has(id)
+          and db.animals.row(id) is some(animal)
+          and is_to_ask_about(animal, day, pen_id))
+    }
+  }
+
+  day = Day.of(date.day_number()) else return []
+  var found = List<Elsewhere>()
+  for done, id in animal_ids {
+    invariant every other: Text {
+      found.any(it => it.id == other)
+        == (animal_ids[..done].has(other)
+          and db.animals.row(other) is some(row)
+          and is_to_ask_about(row, day, pen_id))
+    }
+
+    animal = db.animals.get(id) else continue
+    stayed_in = other_pen(animal, day, pen_id) else continue
+    found.push(Elsewhere { id, tag: animal.tag, pen: db.pen_name(stayed_in) })
+  }
+
+  text_order.sort_by(edit found, it => it.tag)
+  found
+}
+
+fn other_pen(animal: Animal, day: Day, pen_id: Text) -> Text? {
+  claim (result is not none) == is_to_ask_about(animal, day, pen_id)
+
+  stayed_in = try animal.moved_to_on(day)
+  if stayed_in == pen_id { none } else { stayed_in }
+}
+
+fn check_answered(chosen: [(Text, Animal)], day: Day, pen_id: Text, order: MoveOrder?) {
+  claim succeeds == every it in chosen {
+    not is_to_ask_about(it.1, day, pen_id) or came_for(order, it.0) is not none
+  }
+
+  unasked = chosen.filter(
+    ((id, animal)) => other_pen(animal, day, pen_id) is not none and came_for(order, id) is none
+  )
+  if unasked.is_empty() { return }
+  listed = tags.summary(unasked.map(((_, animal)) => Text(animal.tag)))
+  fail calls.invalid(
+    "Nothing was saved, since {listed} had another move that day. Say whether this one came last or earlier."
+  )
 }
 
 // Takes back a move that never happened, for one of its animals or else for all of them.

@@ -50,6 +50,18 @@ pub fn PaperAnimal.pen_by(self, last_day: Int) -> Text {
   pen
 }
 
+// The pen that the move form has to name, if it's to ask about this animal.
+pub fn PaperAnimal.question(self, move: PaperMove) -> Text? {
+  if move.is_visit { return none }
+  last = try @moves.last_where(it => it.day == move.day and not it.is_visit)
+  if last.pen == move.pen { none } else { last.pen }
+}
+
+pub fn PaperAnimal.add_move(edit self, move: PaperMove, is_earlier: Bool) {
+  first_that_day = @moves.find_where(it => it.day == move.day) else @moves.size
+  @moves.insert(if is_earlier { first_that_day } else { @moves.size }, move)
+}
+
 // The doses that the animal got, or may have got.
 pub fn PaperYard.doses_of(self, animal: PaperAnimal) -> List<Dose> {
   var pen = animal.first_pen, found = List<Dose>()

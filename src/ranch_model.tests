@@ -5,10 +5,12 @@ import calls { Edit, ExportCall, Seen }
 import random
 import extra/data_table { Query }
 import server/scenarios { TestClient, kill, start, wait }
+import ./animal { Came }
 import ./arrivals { Details, NewArrival }
 import ./crew { Yard, stocked_yard }
 import ./departures
 import ./dossier { Leaving }
+import ./entry { MoveOrder }
 import ./flags
 import ./follow_ups
 import ./herd
@@ -134,14 +136,43 @@ fn details(animal: PaperAnimal) -> Details {
 }
 
 fn Game.move(edit self) {
-  (chosen, day, pen) = (@some_animals(), @some_day(), one_of(edit @rng, @paper.pens))
-  is_visit = @rng.below(4) == 0
-  is_valid = day <= @paper.today and chosen.all(at => @paper.animals[at].was_here(day))
-  call = Server.moves.record(@ids(chosen), NewMove { date: march(day), pen_id: pen, is_visit })
-  if @attempt(["Hank"], is_valid, call) is none { return }
+  var chosen = @some_animals(), day = @some_day()
+
+  // Chance alone would seldom give an animal two moves on one day.
+  if @rng.below(3) == 0 { day = @paper.animals[chosen[0]].moves.last()?.day else day }
+  move = PaperMove {
+    id: "",
+    day,
+    pen: one_of(edit @rng, @paper.pens),
+    is_visit: @rng.below(4) == 0,
+  }
+
+  to_ask = @ids(chosen.filter(at => @paper.animals[at].question(move) is not none))
+  if not move.is_visit {
+    named = @yard.hand.send(Server.moves.elsewhere(@ids(chosen), march(day), move.pen))
+    expect named.map(it => (it.id, some(@yard.pen(it.pen)))).sorted_by(it => it.0)
+      == @paper.animals
+        .filter(it => to_ask.has(it.id))
+        .map(it => (it.id, it.question(move)))
+        .sorted_by(it => it.0)
+  }
+
+  // A screen that's out of date may name any animals.
+  asked = if @rng.below(5) == 0 { @ids(@some_animals()) } else { to_ask }
+  came = one_of(edit @rng, Came.all)
+  order: MoveOrder? = if asked.is_empty() { none } else { MoveOrder { came, animal_ids: asked } }
+  is_valid = day <= @paper.today
+    and chosen.all(at => @paper.animals[at].was_here(day))
+    and to_ask.all(id => asked.has(id))
+  typed = NewMove { date: march(day), pen_id: move.pen, is_visit: move.is_visit }
+  if @attempt(["Hank"], is_valid, Server.moves.record(@ids(chosen), typed, order)) is none {
+    return
+  }
+
   id = @newest_entry().id
   for at in chosen {
-    @paper.animals[at].moves.push(PaperMove { id, day, pen, is_visit })
+    is_earlier = came is :earlier and asked.has(@paper.animals[at].id)
+    @paper.animals[at].add_move(PaperMove { ..move, id }, is_earlier)
   }
 
   @paper.moves.push(id)

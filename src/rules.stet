@@ -25,6 +25,12 @@ pub State is saved_state.Stored {
     )
     proved require kept_flags
 
+    kept_pens = tx.keeps_rule(
+      "a day's second move only changes where an animal stayed if it's said to have come last",
+      second_moves_are_answered(before, after),
+    )
+    proved require kept_pens
+
     kept_past =
       tx.keeps_rule("nothing is dated in the future", has_all_happened(before, after, today))
     proved require kept_past
@@ -118,6 +124,19 @@ fn flags_stay(before: State, after: State, rank: Int) -> Bool {
     not is_taken_back
       or access.may(rank, :run_yard)
       or clearance.flags(before.treatments, id, previous).is_empty()
+  })
+}
+
+// ## Moves
+
+fn second_moves_are_answered(before: State, after: State) -> Bool {
+  after.log.all_changes(before.log, (_, _, new_row) => {
+    entry = new_row else return true
+    entry.event is not :moved(_, _) or entry.animal_ids.all(id => {
+      stayed_in = before.animals.get(id)?.moved_to_on(entry.day) else return true
+      came_for(entry.order, id) == :last
+        or after.animals.get(id)?.moved_to_on(entry.day) == stayed_in
+    })
   })
 }
 
@@ -218,7 +237,7 @@ fn entries_are_true(before: State, after: State) -> Bool {
     entry = new_row else return true
     is_true_of_treatments(entry_id, entry, before.treatments, after.treatments)
       and entry.animal_ids.all(
-        id => is_true_of_animal(entry_id, entry, before.animals.get(id), after.animals.get(id))
+        id => is_true_of_animal(entry_id, entry, id, before.animals.get(id), after.animals.get(id))
       )
   })
 }
@@ -236,7 +255,13 @@ fn is_true_of_treatments(
   }
 }
 
-fn is_true_of_animal(entry_id: Text, entry: Entry, old_row: Animal?, new_row: Animal?) -> Bool {
+fn is_true_of_animal(
+  entry_id: Text,
+  entry: Entry,
+  id: Text,
+  old_row: Animal?,
+  new_row: Animal?,
+) -> Bool {
   new = new_row else return false
   was = old_row
     else return entry.event is :arrived(pen_id)
@@ -246,7 +271,11 @@ fn is_true_of_animal(entry_id: Text, entry: Entry, old_row: Animal?, new_row: An
     :arrived(_) => false
     :moved(pen_id, is_visit) => {
       added = Move { id: entry_id, day: entry.day, pen_id, is_visit }
-      new == Animal { ..was, moves: was.moves + [added] }
+      is_earlier = came_for(entry.order, id) == :earlier
+      new == Animal {
+        ..was,
+        moves: if is_earlier { [added] + was.moves } else { was.moves + [added] },
+      }
     }
     :struck_move(move_id) => was.has_move(move_id)
       and new == Animal { ..was, moves: was.moves.filter(move => move.id != move_id) }

@@ -12,7 +12,7 @@ import ./clearance
 import ./clearance { Treatments }
 import ./days
 import ./days { Day }
-import ./entry { Arrival, Entry, EntryIndexes, Event, Note }
+import ./entry { came_for, Arrival, Entry, EntryIndexes, Event, MoveOrder, Note }
 import ./follow_up { FollowUp, FollowUpTable }
 import ./roles { Role }
 import ./treatment { Treatment }
@@ -129,9 +129,19 @@ pub fn State.add_entry(
   day: Day,
   animal_ids: List<Text>,
   note: Note,
+  order: MoveOrder? = none,
 ) -> Text {
   id = tx.new_id()
-  @log.insert(id, Entry { event, day, animal_ids, note, author_id: tx.user_id, entered_at: tx.now })
+  @log.insert(id, Entry {
+    event,
+    day,
+    animal_ids,
+    note,
+    author_id: tx.user_id,
+    entered_at: tx.now,
+    order,
+  })
+
   id
 }
 

@@ -1,7 +1,7 @@
 // These tests break each rule on purpose. The mutations never do, so nothing else would notice if a
 // rule were weakened or removed.
 import server/private_rows { Private }
-import ./animal { move }
+import ./animal { Came, move }
 import ./clearance { dose }
 import ./treatment { Target }
 
@@ -162,7 +162,7 @@ test "nothing is dated in the future" {
 
 test "an animal is only in real pens, between arriving and leaving" {
   expect broken_rule(:hand, db => add_move(edit db, 10, "north")) is none
-  (day, pen_id) = each((9, "north"), (12, "nowhere"))
+  (day, pen_id) = each((9, "north"), (13, "nowhere"))
   expect broken_rule(:hand, db => add_move(edit db, day, pen_id))
     == "That would leave an animal with a move from before it arrived or after it left."
 }
@@ -317,6 +317,31 @@ test "a move is saved with its entry's day, pen and kind" {
     :hand,
     db => change_animal(edit db, "101", event, it => it.moves.push(added), day: day),
   ) == truth_rule
+}
+
+const second_move_rule =
+  "a day's second move only changes where an animal stayed if it's said to have come last"
+
+test "a day's second move goes where its entry says, and only decides if it came last" {
+  (came, named, is_first) = (each(Came.all), each("101", "gone"), each(false, true))
+  added = Move { id: "second", day: second_move.day, pen_id: "south" }
+  refusal = broken_rule(:hand, db => {
+    db.pens.insert("south", Pen { name: "South" })
+    change_animal(
+      edit db,
+      "101",
+      :moved("south", false),
+      it => it.moves.insert(if is_first { 0 } else { 2 }, added),
+      day: added.day,
+    )
+    _ = db.log.update("second", it => it.order = MoveOrder { came, animal_ids: [named] })
+  })
+
+  expect refusal == match (named, came, is_first) {
+    ("101", :last, false) | ("101", :earlier, true) => none
+    (_, _, false) => some(second_move_rule)
+    else => some(truth_rule)
+  }
 }
 
 test "a load is marked for every animal that its entry names" {

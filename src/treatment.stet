@@ -85,7 +85,7 @@ pub proof fn a_hold_follows_the_animal(
   move: animal.Move,
   day: Day,
 ) {
-  require after.moves == before.moves + [move] and after == Animal { ..before, moves: after.moves }
-  require treatment.day <= move.day
+  require after.moves == before.moves + [move] or after.moves == [move] + before.moves
+  require after == Animal { ..before, moves: after.moves } and treatment.day <= move.day
   claim if treatment.holds(id, before, day) { treatment.holds(id, after, day) }
 }

@@ -93,6 +93,10 @@ pub view Headline(entry: ShownEntry) {
       :treatment => <a href="/treatments/{entry.id}">{entry.headline}</a>
       else => <span>{entry.headline}</span>
     }
+    if entry.order is some(order) {
+      when = if order.came is :last { "After" } else { "Before" }
+      <small class="muted">"{when} that day's other moves of {tags.summary(order.tags)}"</small>
+    }
     if not entry.note.is_blank() { <small class="muted">{entry.note}</small> }
   </div>
 }
