@@ -9,8 +9,17 @@ pub State is saved_state.Stored {
 
   fn rules(before: State, after: State, edit tx: saved_state.Tx) {
     // A new table won't compile until it's listed here, as a reminder to give it a rule.
-    State { names: _, pens: _, animals: _, treatments: _, log: _, follow_ups: _, time_zone: _ } =
-      after
+    State {
+      names: _,
+      pens: _,
+      animals: _,
+      treatments: _,
+      log: _,
+      follow_ups: _,
+      withdrawals: _,
+      time_zone: _,
+    } = after
+
     today = after.today(tx.now)
 
     kept_clear = tx.keeps_rule(
@@ -84,6 +93,12 @@ pub State is saved_state.Stored {
       tx.keeps_rule("a new entry says just what was done", entries_are_true(before, after))
     proved require kept_truth
 
+    kept_told = tx.keeps_rule(
+      "a change to where an animal has been takes no flag away unnoticed",
+      lost_flags_are_told(before, after),
+    )
+    proved require kept_told
+
     tx.guard_rule("only an owner sets someone else's name", names_are_own(before, after, tx))
   }
 
@@ -124,6 +139,24 @@ fn flags_stay(before: State, after: State, rank: Int) -> Bool {
     not is_taken_back
       or access.may(rank, :run_yard)
       or clearance.flags(before.treatments, id, previous).is_empty()
+  })
+}
+
+// ## Withdrawn flags
+
+// Each flag that an animal loses while it stays shipped has a new line, which nobody has seen yet.
+fn lost_flags_are_told(before: State, after: State) -> Bool {
+  after.animals.all_changes(before.animals, (id, old_row, new_row) => {
+    (some(was), some(new)) = (old_row, new_row) else return true
+    shipment_id = new.shipment_id() else return true
+    new_entry_ids =
+      after.log.all_with_key(it => it.animal, id).keys().filter(it => not before.log.has(it))
+    clearance.flags(before.treatments, id, was).all(treatment => {
+      treatment.flags(id, new) or new_entry_ids.any(entry_id => {
+        line = after.withdrawals.get((shipment_id, entry_id, id)) else return false
+        line.seen is none and line.treatment_ids.has(treatment.id)
+      })
+    })
   })
 }
 

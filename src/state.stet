@@ -16,6 +16,7 @@ import ./entry { came_for, Arrival, Entry, EntryIndexes, Event, MoveOrder, Note 
 import ./follow_up { FollowUp, FollowUpTable }
 import ./roles { Role }
 import ./treatment { Treatment }
+import ./withdrawal { WithdrawalTable }
 
 // A form shows the message that follows each `where`.
 pub type UserName = Text
@@ -64,6 +65,7 @@ pub type State {
   pub treatments: Treatments = store.Table(),
   pub log: store.Table<Text, Entry, store.InMemory, EntryIndexes> = store.Table(),
   pub follow_ups: FollowUpTable = store.Table(),
+  pub withdrawals: WithdrawalTable = store.Table(),
   pub time_zone: Text = "America/Chicago",
 }
 
