@@ -55,6 +55,7 @@
 - Correcting a treatment strikes out the old record and adds the new one in a single step.
 - A shipment is dated the day that it's marked, since an earlier date would be a way round a hold.
 - Flags follow the records, so a correction can take one away. A follow-up never does. It quiets the warning on every screen for the flags that its author saw, and a new flag brings the warning back.
+- When a move, the striking out of one or a corrected arrival takes a flag away, the load's sheet gains a "Flag withdrawn" line for good, whoever entered the change. Each flag has a line, with the animal, the treatment, the change, and who entered it and when. That's so even if the flag was followed up, or comes back later. No other kind of change adds one.
 - One follow-up can cover about 150,000 flags, and is refused if its load has more that are open.
 - An animal that's taken off the yard, because it died or was entered by mistake, leaves on the day that's entered, and is never flagged.
 - An animal that's put back counts as having been in its pen all along.

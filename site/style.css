@@ -74,9 +74,9 @@ tbody tr:has(input:checked) { --row-background: var(--accent) }
 .flag-banner { display: flex; flex-wrap: wrap; gap: .25rem .6rem; align-items: center }
 .flag-banner + * { margin-top: 1.5rem }
 .flag-banner a { color: inherit; text-decoration: underline }
-.flags > li { flex-wrap: wrap; align-items: start }
-.flags > li > div { flex: 1 1 16rem }
-.flags small { display: block; color: var(--muted-foreground) }
+:is(.flags, .withdrawals) > li { flex-wrap: wrap; align-items: start }
+:is(.flags, .withdrawals) > li > div { flex: 1 1 16rem }
+:is(.flags, .withdrawals) small { display: block; color: var(--muted-foreground) }
 
 @media print { .screen-only { display: none } }
 

@@ -79,7 +79,7 @@ fn guess_at(outsider: TestClient, guess: Str) {
 const for_everyone = """
   /_calls/account/* /_calls/reset/* /_calls/session /_calls/sign_out
   /_calls/calendar/today /_calls/calendar/zones /_calls/pens/list /_calls/herd/*
-  /_calls/moves/elsewhere
+  /_calls/moves/elsewhere /_calls/withdrawals/of_shipment
   /_calls/treatments/preview /_calls/treatments/medicines /_calls/shipments/* /_calls/flags/*
   /_calls/follow_ups/of_shipment /_calls/logbook/* /_calls/dossier/* /_calls/treatment_book/*
   """

@@ -6,7 +6,7 @@ import ../share/tags
 import ./access
 import ./animal { Animal }
 import ./days
-import ./entry { Arrival, Note }
+import ./entry { Arrival, Event, Note }
 import ./herd
 import ./pens
 import ./state { State }
@@ -106,8 +106,9 @@ export mutation correct(edit db: State, edit tx: Tx, id: Text, change: Edit<Deta
   check_arrival_comes_first(corrected)
 
   if corrected != saved {
-    db.animals.put(id, corrected)
-    _ = db.add_entry(edit tx, :corrected(arrival_of(saved), arrival_of(corrected)), today, [id], "")
+    event = Event.corrected(arrival_of(saved), arrival_of(corrected))
+    entry_id = db.add_entry(edit tx, event, today, [id], "")
+    db.change_whereabouts(entry_id, id, saved, corrected)
   }
 
   details(corrected)

@@ -121,6 +121,20 @@ pub fn flags(treatments: Treatments, animal_id: Text, animal: Animal) -> List<Tr
   reaching(treatments, animal_id, animal).filter(treatment => treatment.flags(animal_id, animal))
 }
 
+// The ids of the treatments that flag the animal as it was, but not as it is now.
+pub fn lost_flags(treatments: Treatments, animal_id: Text, was: Animal, now: Animal) -> List<Text> {
+  claim every id: Text {
+    result.has(id) == any treatment: Treatment {
+      treatment.id == id
+        and is_on_record(treatments, treatment)
+        and would_have_blocked(treatment, animal_id, was)
+        and not would_have_blocked(treatment, animal_id, now)
+    }
+  }
+
+  flags(treatments, animal_id, was).filter(it => not it.flags(animal_id, now)).map(it => it.id)
+}
+
 // Whether the animal was shipped, and this would have held it while it was still on the yard.
 pub spec fn would_have_blocked(treatment: Treatment, animal_id: Text, animal: Animal) -> Bool {
   animal.departure is some(departure)

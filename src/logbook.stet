@@ -117,6 +117,12 @@ fn headline(db: State, id: Text, event: Event) -> Text {
   }
 }
 
+// For use away from the log, where a move's date isn't beside it.
+pub fn dated_headline(db: State, id: Text, entry: Entry) -> Text {
+  words = headline(db, id, entry.event)
+  if entry.event is :moved(_, _) { "{words} on {days.written(entry.day)}" } else { words }
+}
+
 fn struck(db: State, id: Text, old_headline: Str) -> Text {
   "Struck out: {old_headline}, on {days.written(db.entry(id).day)}"
 }

@@ -13,6 +13,7 @@ import ./entry { MoveOrder, Note, Reason, came_for }
 import ./herd
 import ./pens
 import ./state { State }
+import ./clearance
 
 pub data NewMove { date: time.Date, pen_id: Text, is_visit: Bool = false, note: Note = "" }
 
@@ -64,13 +65,14 @@ export mutation record(
           and was.was_on_yard(day)
           and db.animals.row(other) is some(now)
           and now.is_after_move(was, added, came_for(order, other))
+          and has_withdrawn(old db, db, entry_id, other)
       } else {
         db.animals.row(other) == (old db).animals.row(other)
       }
     }
 
     check_was_on_yard(animal, day)
-    db.animals.put(id, animal.with_move(added, came_for(order, id)))
+    db.change_whereabouts(entry_id, id, animal, animal.with_move(added, came_for(order, id)))
   }
 }
 
@@ -194,19 +196,19 @@ export mutation strike(
 
   if ids.is_empty() { fail calls.invalid("That move has already been struck out.") }
   prove every id: Text { ids.has(id) == is_to_strike(db, move_id, only_animal_id, id) }
+  entry_id = db.add_entry(edit tx, :struck_move(move_id), db.today(tx.now), ids, reason)
   for done, (id, animal) in herd.find_all(db, ids) {
     invariant every other: Text {
       if ids[..done].has(other) {
-        has_lost_move(old db, db, move_id, other)
+        has_lost_move(old db, db, move_id, other) and has_withdrawn(old db, db, entry_id, other)
       } else {
         db.animals.row(other) == (old db).animals.row(other)
       }
     }
 
-    db.animals.put(id, Animal { ..animal, moves: animal.moves.filter(move => move.id != move_id) })
+    moves = animal.moves.filter(move => move.id != move_id)
+    db.change_whereabouts(entry_id, id, animal, Animal { ..animal, moves })
   }
-
-  _ = db.add_entry(edit tx, :struck_move(move_id), db.today(tx.now), ids, reason)
 }
 
 spec fn is_to_strike(db: State, move_id: Text, only_animal_id: Text?, id: Text) -> Bool {
@@ -222,6 +224,17 @@ spec fn has_lost_move(before: State, after: State, move_id: Text, id: Text) -> B
     and after.animals.row(id) is some(animal)
     and animal.moves == was.moves.filter(move => move.id != move_id)
     and animal == Animal { ..was, moves: animal.moves }
+}
+
+// Whether any flags that the animal has lost are saved under this entry.
+spec fn has_withdrawn(before: State, after: State, entry_id: Text, id: Text) -> Bool {
+  (some(was), some(now)) = (before.animals.row(id), after.animals.row(id)) else return true
+  shipment_id = now.shipment_id() else return true
+  lost = clearance.lost_flags(before.treatments, id, was, now)
+  lost.is_empty()
+    or (after.withdrawals.row((shipment_id, entry_id, id)) is some(line)
+      and line.treatment_ids == lost
+      and line.seen is none)
 }
 
 fn check_was_on_yard(animal: Animal, day: Day) {

@@ -20,6 +20,9 @@ pub data PaperAnimal {
 // `name` is an animal's id or a pen's.
 pub data Dose { id: Text, day: Int, name: Text, wait_days: Int }
 
+// A flag that a change took away.
+pub data PaperLine { load: Text, animal: Text, dose: Text, change: Text, author: Text }
+
 pub data PaperYard {
   pens: List<Text>,
   animals: List<PaperAnimal>,
@@ -29,7 +32,8 @@ pub data PaperYard {
   moves: List<Text> = [],
   loads: List<Text> = [],
   followed_up: Set<(Text, Text, Text)> = Set(),  // a load, an animal and a dose
-  log: List<Text> = [],                          // each entry's author
+  withdrawn: List<PaperLine> = [],
+  log: List<Text> = [],  // each entry's author
 }
 
 pub fn PaperAnimal.had_left_before(self, day: Int) -> Bool { (@left_on else day) < day }
@@ -104,6 +108,17 @@ pub fn PaperYard.open_flags(self, load: Text) -> List<(Text, Text)> {
   }
 
   open.sorted()
+}
+
+// Writes a line for each flag that the animals had before this change, and have no longer.
+pub fn PaperYard.withdraw_flags(edit self, before: [PaperAnimal], change: Text, author: Text) {
+  for at, was in before {
+    load = was.load else continue
+    kept = @flags_of(@animals[at])
+    for dose in @flags_of(was).filter(it => not kept.has(it)) {
+      @withdrawn.push(PaperLine { load, animal: was.id, dose, change, author })
+    }
+  }
 }
 
 pub fn PaperYard.with_tag(self, tag: Str) -> PaperAnimal? {

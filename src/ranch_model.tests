@@ -22,6 +22,7 @@ import ./shipments
 import ./shipping { NewShipment }
 import ./treatment_book
 import ./treatments { NewTreatment, Subject }
+import ./withdrawals
 
 // There are few, so that a tag that's drawn is often taken.
 const tags: List<Text> = ["101", "102", "103", "201", "202", "301", "302", "303", "304"]
@@ -292,16 +293,23 @@ fn Game.follow_up(edit self) {
   for (animal, dose) in open { @paper.followed_up.add((load, animal, dose)) }
 }
 
+// Takes one of the steps that can add a "Flag withdrawn" line.
+fn Game.withdrawing(edit self, step: fn(edit Game)) {
+  before = copy @paper.animals
+  step(edit self)
+  @paper.withdraw_flags(before, @newest_entry().id, @sender)
+}
+
 fn Game.take_step(edit self) {
   match @rng.below(40) {
     0..=4 => {
       wait(24h)
       @paper.today += 1
     }
-    5..=12 => @move()
-    13 | 14 => @strike_move()
+    5..=12 => @withdrawing(it => it.move())
+    13 | 14 => @withdrawing(it => it.strike_move())
     15 | 16 => @arrive()
-    17..=19 => @correct_arrival()
+    17..=19 => @withdrawing(it => it.correct_arrival())
     20 => @take_off()
     21..=25 => @treat()
     26 => @treat(replaced: @some_dose())
@@ -350,6 +358,17 @@ fn compare_loads(yard: Yard, paper: PaperYard) {
     expect load.flagged_count == on_load.count(it => not paper.flags_of(it).is_empty())
     expect load.needs_follow_up == (unanswered > 0)
     expect warnings.get(load.id) == if unanswered > 0 { unanswered } else { none }
+  }
+}
+
+fn compare_withdrawals(yard: Yard, paper: PaperYard) {
+  for load in paper.loads {
+    lines = yard.hand.send(Server.withdrawals.of_shipment(load))
+    expect lines.map(it => (it.change_id, it.animal_id, it.hold.treatment_id, it.author)).sorted()
+      == paper.withdrawn
+        .filter(it => it.load == load)
+        .map(it => (it.change, it.animal, it.dose, it.author))
+        .sorted()
   }
 }
 
@@ -404,10 +423,36 @@ test "refusals, holds, flags, warnings and pens match a day-by-day model" with s
       game.take_step()
       compare_animals(game.yard, game.paper)
       compare_loads(game.yard, game.paper)
+      compare_withdrawals(game.yard, game.paper)
       compare_log(game.yard, game.paper)
       if step % 30 == 0 { compare_sheets(game.yard, game.paper) }
     }
 
     compare_pens(game.yard, game.paper)
+  })
+}
+
+// A yard's ordinary days seldom take a flag away, so here most of it has gone and been flagged.
+test "withdrawn flags match the model, however the records are put right" with scenarios {
+  set_time_limit(5m)
+  seed = each(1..=8)
+  play(() => {
+    var game = new_game(seed)
+    for _ in 0..6 { game.ship() }
+    for _ in 0..12 { game.treat() }
+    for _ in 0..60 {
+      match game.rng.below(12) {
+        0..=3 => game.withdrawing(it => it.move())
+        4 | 5 => game.withdrawing(it => it.strike_move())
+        6 | 7 => game.withdrawing(it => it.correct_arrival())
+        8 => game.follow_up()
+        else => game.take_step()
+      }
+
+      compare_loads(game.yard, game.paper)
+      compare_withdrawals(game.yard, game.paper)
+    }
+
+    expect not game.paper.withdrawn.is_empty()
   })
 }

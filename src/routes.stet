@@ -20,6 +20,7 @@ import ./shipping
 import ./state { database }
 import ./treatment_book
 import ./treatments
+import ./withdrawals
 
 // To keep one user from filling the server, add `calls_per_tenant` (`stet doc OVERLOAD`).
 pub fn config() -> http.Config {
@@ -46,6 +47,7 @@ pub fn add(edit router: backend.Router) {
   shipping.add_routes(edit router)
   treatment_book.add_routes(edit router)
   treatments.add_routes(edit router)
+  withdrawals.add_routes(edit router)
 
   // A follow-up sends back each flag that its author saw, at about 100 bytes each.
   router.with(http.Options { max_body: 16 << 20 }, group => follow_ups.add_routes(edit group))

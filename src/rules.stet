@@ -99,6 +99,12 @@ pub State is saved_state.Stored {
     )
     proved require kept_told
 
+    kept_withdrawals = tx.keeps_rule(
+      "a withdrawn flag is one that was lost, and it's kept for good",
+      withdrawals_are_kept(before, after),
+    )
+    proved require kept_withdrawals
+
     tx.guard_rule("only an owner sets someone else's name", names_are_own(before, after, tx))
   }
 
@@ -149,15 +155,31 @@ fn lost_flags_are_told(before: State, after: State) -> Bool {
   after.animals.all_changes(before.animals, (id, old_row, new_row) => {
     (some(was), some(new)) = (old_row, new_row) else return true
     shipment_id = new.shipment_id() else return true
-    new_entry_ids =
-      after.log.all_with_key(it => it.animal, id).keys().filter(it => not before.log.has(it))
-    clearance.flags(before.treatments, id, was).all(treatment => {
-      treatment.flags(id, new) or new_entry_ids.any(entry_id => {
-        line = after.withdrawals.get((shipment_id, entry_id, id)) else return false
-        line.seen is none and line.treatment_ids.has(treatment.id)
+    line = Withdrawal { treatment_ids: clearance.lost_flags(before.treatments, id, was, new) }
+    line.treatment_ids.is_empty()
+      or after.log.all_with_key(it => it.animal, id).keys().any(entry_id => {
+        not before.log.has(entry_id) and after.withdrawals.get((shipment_id, entry_id, id)) == line
       })
-    })
   })
+}
+
+fn withdrawals_are_kept(before: State, after: State) -> Bool {
+  after.withdrawals.all_changes(before.withdrawals, (key, old_row, new_row) => {
+    line = new_row else return false
+    old_row is none and is_new_withdrawal(before, after, key, line)
+  })
+}
+
+fn is_new_withdrawal(before: State, after: State, key: WithdrawalKey, line: Withdrawal) -> Bool {
+  (shipment_id, entry_id, id) = key
+  (some(was), some(new)) = (before.animals.get(id), after.animals.get(id)) else return false
+  lost = clearance.lost_flags(before.treatments, id, was, new)
+  new.shipment_id() == shipment_id
+    and not before.log.has(entry_id)
+    and after.log.has(entry_id)
+    and line.seen is none
+    and line.treatment_ids == lost
+    and not lost.is_empty()
 }
 
 // ## Moves

@@ -16,7 +16,7 @@ import ./entry { came_for, Arrival, Entry, EntryIndexes, Event, MoveOrder, Note 
 import ./follow_up { FollowUp, FollowUpTable }
 import ./roles { Role }
 import ./treatment { Treatment }
-import ./withdrawal { WithdrawalTable }
+import ./withdrawal { Withdrawal, WithdrawalKey, WithdrawalTable }
 
 // A form shows the message that follows each `where`.
 pub type UserName = Text
@@ -145,6 +145,15 @@ pub fn State.add_entry(
   })
 
   id
+}
+
+// Saves a change to where an animal has been, and withdraws any flag that this takes away.
+pub fn State.change_whereabouts(edit self, entry_id: Text, id: Text, was: Animal, now: Animal) {
+  @animals.put(id, now)
+  shipment_id = now.shipment_id() else return
+  treatment_ids = clearance.lost_flags(@treatments, id, was, now)
+  if treatment_ids.is_empty() { return }
+  @withdrawals.insert((shipment_id, entry_id, id), Withdrawal { treatment_ids })
 }
 
 pub const database = saved_state.Database<State>.new()

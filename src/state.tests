@@ -4,11 +4,14 @@ import server/private_rows { Private }
 import ./animal { Came, move }
 import ./clearance { dose }
 import ./treatment { Target }
+import ./withdrawal { Sighting }
 
 const old_dose = dose(10, :pen("north"), 10)
 const gone = Departure { day: 15, shipment_id: "first" }
 const first_move = move(11, "north")
 const second_move = move(12, "north")
+const old_line: WithdrawalKey = ("first", "first", "gone")
+const lost_dose = Withdrawal { treatment_ids: [old_dose.id] }
 
 fn sample_state() -> State {
   var sample = State {}
@@ -36,6 +39,7 @@ fn sample_state() -> State {
 
   sample.log.insert("first", entry_of(:arrived("north"), ["101"], day: 10))
   sample.follow_ups.insert(("first", "1"), follow_up_by("bo"))
+  sample.withdrawals.insert(old_line, lost_dose)
   treat(edit sample, old_dose)
   sample
 }
@@ -238,6 +242,57 @@ test "only an owner takes back a flagged shipment" {
 
   expect refusal
     == if role is :owner { none } else { "only an owner takes back a flagged shipment" }
+}
+
+const told_rule = "a change to where an animal has been takes no flag away unnoticed"
+const withdrawal_rule = "a withdrawn flag is one that was lost, and it's kept for good"
+
+// It then arrived the day after its pen was treated.
+fn take_flag_away(edit db: State) {
+  was = Arrival { tag: "103", day: 10, pen_id: "north" }
+  change_animal(
+    edit db,
+    "flagged",
+    :corrected(was, Arrival { ..was, day: 11 }),
+    it => it.arrived_on = 11,
+  )
+}
+
+test "a change to where an animal has been takes no flag away unnoticed" {
+  key: WithdrawalKey = ("first", "second", "flagged")
+  (saved_key, line, refusal) = each<(WithdrawalKey, Withdrawal, Text?)>(
+    (key, lost_dose, none),
+    (key, Withdrawal { treatment_ids: [] }, told_rule),
+    (
+      key,
+      Withdrawal { ..lost_dose, seen: Sighting { author_id: "ann", entered_at: now } },
+      told_rule,
+    ),
+    (("another load", "second", "flagged"), lost_dose, told_rule),
+    (("first", "first", "flagged"), lost_dose, told_rule),
+    (key, Withdrawal { treatment_ids: [old_dose.id, "another"] }, told_rule),
+  )
+
+  expect broken_rule(:owner, db => take_flag_away(edit db)) == told_rule
+  expect broken_rule(:owner, db => {
+    take_flag_away(edit db)
+    db.withdrawals.insert(saved_key, line)
+  }) == refusal
+}
+
+test "a withdrawn flag is one that was lost, and it's kept for good" {
+  expect broken_rule(:owner, db => db.withdrawals.remove(old_line)) == withdrawal_rule
+  expect broken_rule(:owner, db => {
+    take_flag_away(edit db)
+    for id in ["flagged", "gone"] { db.withdrawals.insert(("first", "second", id), lost_dose) }
+  }) == withdrawal_rule
+
+  expect broken_rule(:owner, db => db.withdrawals.put(old_line, Withdrawal { treatment_ids: [] }))
+    == withdrawal_rule
+  expect broken_rule(:owner, db => {
+    change_animal(edit db, "flagged", :put_back(gone), it => it.departure = none)
+    db.withdrawals.insert(("first", "second", "flagged"), lost_dose)
+  }) == withdrawal_rule
 }
 
 test "no treatment, arrival or move is in the future, whatever its entry says" {

@@ -1,7 +1,14 @@
+import calls { Edit, Seen }
 import test_tabs { css }
-import server/scenarios
+import server/scenarios { kill, start }
 import ./crew { Yard, stocked_yard }
-import ./main { play }
+import ./arrivals { Details }
+import ./dossier { Leaving }
+import ./main { march, play }
+import ./moves
+import ./treatments
+import ./departures
+import ./follow_ups
 
 with scenarios, test_tabs
 
@@ -22,5 +29,101 @@ test "a late move that takes a flag away leaves a line on the sheet, and a notic
     expect tab.is_visible("1 flag was withdrawn.")
     tab.click(css(".withdrawal-banner a"))
     expect tab.address() == "/shipments/{load}" and tab.texts(css(".withdrawals .tag")) == ["101"]
+  })
+}
+
+fn lines(yard: Yard, load: Str) -> List<Text> {
+  yard.hand.send(Server.withdrawals.of_shipment(load)).map(it => "{it.tag} {it.hold.medicine}")
+}
+
+// Strikes out the animal's move with this headline.
+fn strike_move(yard: Yard, tag: Str, headline: Str) {
+  history = yard.hand.send(Server.dossier.of_animal(yard.id(tag))).history
+  move = history.first_where(it => it.headline == headline) else panic("there's no such move")
+  yard.hand.send(Server.moves.strike(move.id, none, "A mistake"))
+}
+
+test "the line gives the animal, the treatment, the change, and who entered it and when" {
+  play(() => {
+    yard = stocked_yard()
+    (load, _) = flag_101(yard)
+    is_struck = each(false, true)
+    if is_struck {
+      strike_move(yard, "101", "Moved to Hospital")
+    } else {
+      yard.move(-2, "Pen 1", "101")
+    }
+
+    tab = yard.hand.open_tab("/shipments/{load}")
+    expect tab.texts(css(".withdrawals .tag, .withdrawals p"))
+      == ["101", "Flag withdrawn. It was for Nuflor given in Hospital on Feb 27, 28-day wait."]
+    change = if is_struck {
+      "Struck out: Moved to Hospital, on Feb 25"
+    } else {
+      "Moved to Pen 1 on Feb 26"
+    }
+
+    expect tab.texts(css(".withdrawals small"))
+      == ["{change}, 2027. Entered by Hank, Mar 1, 2027, 9:00 AM."]
+  })
+}
+
+test "a corrected arrival withdraws just the flags that it takes away, even an owner's" {
+  play(() => {
+    yard = stocked_yard()
+    load = yard.ship("101 102")
+    _ = yard.treat_pen(-9, "Pen 1", 28, "Excede")
+    _ = yard.treat_pen(-1, "Pen 1", 28, "Nuflor")
+    saved = Details { tag: "101", date: march(-27), pen_id: yard.pen("Pen 1") }
+    later = Edit.of(saved, Details { ..saved, date: march(-5) })
+    _ = yard.owner.send(Server.arrivals.correct(yard.id("101"), later))
+    expect lines(yard, load) == ["101 Excede"] and yard.flagged(load) == "101 102"
+    expect yard.hand.send(Server.withdrawals.of_shipment(load)).map(it => (it.change, it.author))
+      == [("Changed arrival from Feb 1, 2027 to Feb 23, 2027", "Owner")]
+  })
+}
+
+test "no line comes of a move that leaves the flag, or of any other change that takes it away" {
+  change = each("move", "new tag", "strike", "correction", "put back")
+  play(() => {
+    yard = stocked_yard()
+    (load, treatment) = flag_101(yard)
+    match change {
+      "move" => yard.move(-1, "Pen 1", "101")
+      "new tag" => yard.retag("101", "555")
+      "strike" => yard.vet.send(Server.treatments.strike(treatment, "Never given"))
+      "correction" => {
+        tab = yard.vet.open_tab("/treatments/{treatment}/correct")
+        tab.type("Days to wait", "1")
+        tab.click("Save correction")
+      }
+      else => {
+        seen = Seen.of(Leaving { date: march(1), shipment_id: load })
+        yard.owner.send(Server.departures.put_back(yard.id("101"), seen, "It never left"))
+      }
+    }
+
+    expect yard.flagged(load).is_empty() != (change is "move" | "new tag")
+    expect lines(yard, load).is_empty()
+  })
+}
+
+test "a line is for good, even if its flag was followed up, comes back, or the animal is put back" {
+  play(() => {
+    yard = stocked_yard()
+    (load, treatment) = flag_101(yard)
+    open = Seen.of(yard.vet.send(Server.follow_ups.of_shipment(load)).open_causes)
+    yard.vet.send(Server.follow_ups.add(load, open, "Called the packer"))
+    yard.move(-2, "Pen 1", "101")
+    strike_move(yard, "101", "Moved to Pen 1")
+    expect yard.flagged(load) == "101" and lines(yard, load) == ["101 Nuflor"]
+
+    yard.move(-2, "Pen 2", "101")
+    yard.vet.send(Server.treatments.strike(treatment, "Never given"))
+    seen = Seen.of(Leaving { date: march(1), shipment_id: load })
+    yard.shipper.send(Server.departures.put_back(yard.id("101"), seen, "It never left"))
+    kill()
+    start([])
+    expect yard.vet.open_tab("/shipments/{load}").texts(css(".withdrawals .tag")) == ["101", "101"]
   })
 }

@@ -9,13 +9,16 @@ import ../../src/shipments { ShippedAnimal }
 import ./follow_up_panel { FollowUpPanel }
 import ./shell { Shell }
 import ./shipments_screen { ShipmentBadge }
+import ./withdrawals_panel { WithdrawalsPanel }
 import ./words
 import ../../src/follow_ups
 import ../../src/account
+import ../../src/withdrawals
 
 view ShipmentScreen(id: Text) at "/shipments/{id}" in Shell {
   live shipment = await Server.shipments.one(id)
   live history = await Server.follow_ups.of_shipment(id)
+  live withdrawn = await Server.withdrawals.of_shipment(id)
   live me = await Server.account.me()
   live summary = @shipment.summary
   live flagged = @shipment.animals.filter(animal => not animal.flags.is_empty())
@@ -49,6 +52,7 @@ view ShipmentScreen(id: Text) at "/shipments/{id}" in Shell {
       <FollowUpPanel shipment_id={id} history={@history} may_add={@me.jobs.has(:follow_up)}/>
     </div>
   }
+  if not @withdrawn.is_empty() { <WithdrawalsPanel lines={@withdrawn}/> }
   <section>
     <h2>"On this load"</h2>
     <LoadSheet animals={@shipment.animals}/>

@@ -24,6 +24,12 @@ pub fn reason(hold: Hold) -> Text {
   }
 }
 
+// A treatment, without saying that it reached any animal.
+pub fn dose(hold: Hold) -> Text {
+  place = if hold.pen is some(pen) { " in {pen}" } else { "" }
+  "{hold.medicine} given{place} on {locale.date(hold.date, :month_and_day)}, {hold.wait_days}-day wait"
+}
+
 pub fn days_between(from: time.Date, to: time.Date) -> Int {
   Int(to.day_number()) - from.day_number()
 }
