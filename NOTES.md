@@ -2,7 +2,6 @@
 
 ## Open questions for the owner
 - **Is it all right that a change of time zone sometimes has to wait?** Choosing a zone where it's still yesterday used to leave today's records in the future, against rule 7. A load could then be dated before a treatment that it followed, and miss its flag. So that change is now refused until the latest record's day has begun in the new zone. The cost is that a zone chosen by mistake can only be put right at an hour when that's so, such as before the day's first record. A zone further east is accepted at once, which ends running waits that many hours early, and can turn an entry's "same day" into "1 day later". The change isn't logged. The alternative is to fix the zone once there are records.
-- **Should a hand be able to take a flag away unseen?** Striking out a move, entering a late one or correcting an arrival can remove a flag or lift a hold. The warning then goes, and the load's sheet says Clear, with only the log to show why. The alternative is to keep a withdrawn flag on the sheet until the veterinarian or the shipping manager has seen it.
 - **Should an old ear tag stay taken?** You settled that tags aren't reused, but a tag that's changed becomes free, so that a mistyped one can be put right. A late treatment can then name the wrong animal. Its form warns of that, and a late move's doesn't. The alternative is to ask why a tag is changing, and free it only after a typing mistake.
 - **Should names be logged, and people's be distinct?** A hand can swap two pens' names, and an owner can take the veterinarian's name or give it to someone new. The log then shows old entries under the new names, and has no entry for the change.
 - **Should a held animal that's taken off the yard be pointed out?** A hand can take any animal off, with a reason, and it's never flagged. If it really left on a truck, nobody is warned.
@@ -20,6 +19,7 @@
 10. "The whole pen" never ticks an animal that had left the yard by the end of that day.
 11. A move that really happened before an animal left can still be recorded, and flags its shipment if it should.
 12. Visits aside, a second move on one day changes where an animal stayed only if a hand says that it came last.
+13. No move, striking out of one or corrected arrival takes a flag away without someone who follows up flags being told.
 
 | | Ranch hand | Veterinarian | Shipping manager | Owner |
 |-|-|-|-|-|
@@ -28,7 +28,7 @@
 | Record, correct and strike out treatments | | yes | | yes |
 | Ship animals, and put back one that was marked by mistake | | | yes | yes |
 | Put back a shipped animal that's flagged | | | | yes |
-| Read and write what was done about a flag | | yes | yes | yes |
+| Read and write what was done about a flag. Mark a withdrawn flag as seen | | yes | yes | yes |
 | Invite people, see their email addresses and give out roles. Set the time zone | | | | yes |
 
 ## Other rules that a user would notice
@@ -56,6 +56,7 @@
 - A shipment is dated the day that it's marked, since an earlier date would be a way round a hold.
 - Flags follow the records, so a correction can take one away. A follow-up never does. It quiets the warning on every screen for the flags that its author saw, and a new flag brings the warning back.
 - When a move, the striking out of one or a corrected arrival takes a flag away, the load's sheet gains a "Flag withdrawn" line for good, whoever entered the change. Each flag has a line, with the animal, the treatment, the change, and who entered it and when. That's so even if the flag was followed up, or comes back later. No other kind of change adds one.
+- Every screen says that a flag was withdrawn, and leads to its load, until the line is marked as seen. The line then says who first did so, and when. Marking covers only the lines that its author was shown, and quiets no flag.
 - One follow-up can cover about 150,000 flags, and is refused if its load has more that are open.
 - An animal that's taken off the yard, because it died or was entered by mistake, leaves on the day that's entered, and is never flagged.
 - An animal that's put back counts as having been in its pen all along.

@@ -40,7 +40,7 @@ fieldset[name=code] { display: contents }
 }
 
 .picker-field { display: grid; gap: .375rem }
-.multi-select, .leavers-warning, .same-day { max-height: 11rem; overflow-y: auto }
+.multi-select, .leavers-warning, .same-day, .withdrawal-banner { max-height: 11rem; overflow-y: auto }
 
 /* Each tile is large enough for a gloved thumb. */
 .tiles { display: grid; grid-template-columns: repeat(auto-fill, minmax(6.25rem, 1fr)); gap: .375rem; max-height: 19rem; overflow-y: auto }
@@ -71,9 +71,9 @@ tbody tr:has(input:checked) { --row-background: var(--accent) }
 .load-bar > p { flex: 1 1 18rem; max-width: none; margin: 0 }
 @media (width < 48rem) { .load-bar { bottom: 4.25rem } }
 
-.flag-banner { display: flex; flex-wrap: wrap; gap: .25rem .6rem; align-items: center }
-.flag-banner + * { margin-top: 1.5rem }
-.flag-banner a { color: inherit; text-decoration: underline }
+.flag-banner, .withdrawal-banner { display: flex; flex-wrap: wrap; gap: .25rem .6rem; align-items: center }
+:is(.flag-banner, .withdrawal-banner) + * { margin-top: 1.5rem }
+:is(.flag-banner, .withdrawal-banner) a { color: inherit; text-decoration: underline }
 :is(.flags, .withdrawals) > li { flex-wrap: wrap; align-items: start }
 :is(.flags, .withdrawals) > li > div { flex: 1 1 16rem }
 :is(.flags, .withdrawals) small { display: block; color: var(--muted-foreground) }

@@ -79,14 +79,16 @@ fn guess_at(outsider: TestClient, guess: Str) {
 const for_everyone = """
   /_calls/account/* /_calls/reset/* /_calls/session /_calls/sign_out
   /_calls/calendar/today /_calls/calendar/zones /_calls/pens/list /_calls/herd/*
-  /_calls/moves/elsewhere /_calls/withdrawals/of_shipment
+  /_calls/moves/elsewhere /_calls/withdrawals/of_shipment /_calls/withdrawals/unseen
   /_calls/treatments/preview /_calls/treatments/medicines /_calls/shipments/* /_calls/flags/*
   /_calls/follow_ups/of_shipment /_calls/logbook/* /_calls/dossier/* /_calls/treatment_book/*
   """
 
 const for_hands = "/_calls/pens/* /_calls/arrivals/* /_calls/moves/* /_calls/departures/*"
-const for_vets = "/_calls/treatments/* /_calls/follow_ups/*"
-const for_shippers = "/_calls/shipping/* /_calls/departures/put_back /_calls/follow_ups/*"
+const for_vets = "/_calls/treatments/* /_calls/follow_ups/* /_calls/withdrawals/*"
+
+const for_shippers =
+  "/_calls/shipping/* /_calls/departures/put_back /_calls/follow_ups/* /_calls/withdrawals/*"
 
 fn all_but(allowed: Str) -> Text { "/_calls/* except {for_everyone} {allowed}" }
 

@@ -184,11 +184,13 @@ test "the warning reaches a shipping manager who is still on the sheet of their 
   })
 }
 
-test "every screen has the warning, and it isn't printed on a driver's sheet" {
+test "every screen has the warning and a withdrawn flag's notice, and neither is printed" {
   play(() => {
     yard = stocked_yard()
     (flagged, clear) = (yard.ship("101"), yard.ship("201"))
     treatment = yard.treat(0, "101", 18)
+    _ = yard.treat_pen(0, "Pen 1", 28)
+    yard.move(-1, "Hospital", "101")
     tab = yard.owner.open_tab("/")
     addresses = """
       / /animals /animals/{yard.id("102")} /arrivals/new /moves/new /log /settings /people /account
@@ -199,10 +201,12 @@ test "every screen has the warning, and it isn't printed on a driver's sheet" {
     without = addresses.words().list().filter(address => {
       tab.visit(address)
       not tab.is_visible("1 shipped animal is flagged.")
+        or not tab.is_visible("1 flag was withdrawn.")
     })
 
     expect without.join(" ") == ""
     tab.set_printing(true)
     expect not tab.is_visible("1 shipped animal is flagged.")
+    expect not tab.is_visible("1 flag was withdrawn.")
   })
 }

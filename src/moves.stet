@@ -7,13 +7,14 @@ import server/backend { Tx, User }
 import ../share/tags
 import ./access
 import ./animal { Animal, Came, Move }
+import ./clearance
 import ./days
 import ./days { Day }
 import ./entry { MoveOrder, Note, Reason, came_for }
 import ./herd
 import ./pens
 import ./state { State }
-import ./clearance
+import ./withdrawal { WithdrawalKey }
 
 pub data NewMove { date: time.Date, pen_id: Text, is_visit: Bool = false, note: Note = "" }
 
@@ -65,11 +66,12 @@ export mutation record(
           and was.was_on_yard(day)
           and db.animals.row(other) is some(now)
           and now.is_after_move(was, added, came_for(order, other))
-          and has_withdrawn(old db, db, entry_id, other)
       } else {
         db.animals.row(other) == (old db).animals.row(other)
       }
     }
+
+    invariant has_withdrawn(old db, db, entry_id, animal_ids[..done])
 
     check_was_on_yard(animal, day)
     db.change_whereabouts(entry_id, id, animal, animal.with_move(added, came_for(order, id)))
@@ -200,11 +202,13 @@ export mutation strike(
   for done, (id, animal) in herd.find_all(db, ids) {
     invariant every other: Text {
       if ids[..done].has(other) {
-        has_lost_move(old db, db, move_id, other) and has_withdrawn(old db, db, entry_id, other)
+        has_lost_move(old db, db, move_id, other)
       } else {
         db.animals.row(other) == (old db).animals.row(other)
       }
     }
+
+    invariant has_withdrawn(old db, db, entry_id, ids[..done])
 
     moves = animal.moves.filter(move => move.id != move_id)
     db.change_whereabouts(entry_id, id, animal, Animal { ..animal, moves })
@@ -226,15 +230,23 @@ spec fn has_lost_move(before: State, after: State, move_id: Text, id: Text) -> B
     and animal == Animal { ..was, moves: animal.moves }
 }
 
-// Whether any flags that the animal has lost are saved under this entry.
-spec fn has_withdrawn(before: State, after: State, entry_id: Text, id: Text) -> Bool {
-  (some(was), some(now)) = (before.animals.row(id), after.animals.row(id)) else return true
-  shipment_id = now.shipment_id() else return true
-  lost = clearance.lost_flags(before.treatments, id, was, now)
-  lost.is_empty()
-    or (after.withdrawals.row((shipment_id, entry_id, id)) is some(line)
-      and line.treatment_ids == lost
-      and line.seen is none)
+// Whether the flags that these animals have lost are saved under this entry, and no others are.
+spec fn has_withdrawn(before: State, after: State, entry_id: Text, ids: [Text]) -> Bool {
+  every key: WithdrawalKey {
+    if key.1 == entry_id
+        and ids.has(key.2)
+        and before.animals.row(key.2) is some(was)
+        and after.animals.row(key.2) is some(now)
+        and now.shipment_id() == key.0
+        and not clearance.lost_flags(before.treatments, key.2, was, now).is_empty() {
+      not before.withdrawals.has(key)
+        and after.withdrawals.row(key) is some(line)
+        and line.treatment_ids == clearance.lost_flags(before.treatments, key.2, was, now)
+        and line.seen is none
+    } else {
+      after.withdrawals.row(key) == before.withdrawals.row(key)
+    }
+  }
 }
 
 fn check_was_on_yard(animal: Animal, day: Day) {

@@ -21,7 +21,14 @@ pub data PaperAnimal {
 pub data Dose { id: Text, day: Int, name: Text, wait_days: Int }
 
 // A flag that a change took away.
-pub data PaperLine { load: Text, animal: Text, dose: Text, change: Text, author: Text }
+pub data PaperLine {
+  load: Text,
+  animal: Text,
+  dose: Text,
+  change: Text,
+  author: Text,
+  seen_by: Text? = none,
+}
 
 pub data PaperYard {
   pens: List<Text>,

@@ -17,7 +17,7 @@ import ./herd
 import ./logbook
 import ./main { march, play }
 import ./moves { NewMove }
-import ./paper_yard { Dose, PaperAnimal, PaperMove, PaperYard, first_day }
+import ./paper_yard { Dose, PaperAnimal, PaperLine, PaperMove, PaperYard, first_day }
 import ./shipments
 import ./shipping { NewShipment }
 import ./treatment_book
@@ -293,6 +293,21 @@ fn Game.follow_up(edit self) {
   for (animal, dose) in open { @paper.followed_up.add((load, animal, dose)) }
 }
 
+// The sheet may be out of date, and lack the newest lines.
+fn Game.mark_seen(edit self) {
+  if @paper.loads.is_empty() { return }
+  load = one_of(edit @rng, @paper.loads)
+  changes = Set.of(@paper.withdrawn.map(it => it.change)).keys()
+  shown = changes[..max(0, changes.size - @rng.below(2))].map(id => Text(id))
+  if @attempt(["Vera", "Sam"], true, Server.withdrawals.mark_seen(load, Seen.of(shown))) is none {
+    return
+  }
+
+  for edit line in @paper.withdrawn {
+    if line.load == load and shown.has(line.change) { line.seen_by = line.seen_by else @sender }
+  }
+}
+
 // Takes one of the steps that can add a "Flag withdrawn" line.
 fn Game.withdrawing(edit self, step: fn(edit Game)) {
   before = copy @paper.animals
@@ -362,14 +377,24 @@ fn compare_loads(yard: Yard, paper: PaperYard) {
 }
 
 fn compare_withdrawals(yard: Yard, paper: PaperYard) {
+  var unseen = List<(Text, Int)>()
   for load in paper.loads {
-    lines = yard.hand.send(Server.withdrawals.of_shipment(load))
-    expect lines.map(it => (it.change_id, it.animal_id, it.hold.treatment_id, it.author)).sorted()
-      == paper.withdrawn
-        .filter(it => it.load == load)
-        .map(it => (it.change, it.animal, it.dose, it.author))
-        .sorted()
+    expected = paper.withdrawn.filter(it => it.load == load)
+    lines = yard.hand.send(Server.withdrawals.of_shipment(load)).map(it => PaperLine {
+      load,
+      animal: it.animal_id,
+      dose: it.hold.treatment_id,
+      change: it.change_id,
+      author: it.author,
+      seen_by: it.seen?.name,
+    })
+
+    expect lines.size == expected.size and expected.all(line => lines.has(line))
+    count = expected.count(it => it.seen_by is none)
+    if count > 0 { unseen.push((load, count)) }
   }
+
+  expect yard.hand.send(Server.withdrawals.unseen()).map(it => (it.shipment_id, it.count)) == unseen
 }
 
 // Each accepted change adds its entries under its sender's name, and a refused one adds none.
@@ -441,11 +466,12 @@ test "withdrawn flags match the model, however the records are put right" with s
     for _ in 0..6 { game.ship() }
     for _ in 0..12 { game.treat() }
     for _ in 0..60 {
-      match game.rng.below(12) {
+      match game.rng.below(14) {
         0..=3 => game.withdrawing(it => it.move())
         4 | 5 => game.withdrawing(it => it.strike_move())
         6 | 7 => game.withdrawing(it => it.correct_arrival())
         8 => game.follow_up()
+        9 | 10 => game.mark_seen()
         else => game.take_step()
       }
 

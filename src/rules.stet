@@ -100,8 +100,8 @@ pub State is saved_state.Stored {
     proved require kept_told
 
     kept_withdrawals = tx.keeps_rule(
-      "a withdrawn flag is one that was lost, and it's kept for good",
-      withdrawals_are_kept(before, after),
+      "a withdrawn flag was lost, and only changes by being marked as seen, never by a hand",
+      withdrawals_are_kept(before, after, tx),
     )
     proved require kept_withdrawals
 
@@ -163,10 +163,14 @@ fn lost_flags_are_told(before: State, after: State) -> Bool {
   })
 }
 
-fn withdrawals_are_kept(before: State, after: State) -> Bool {
+fn withdrawals_are_kept(before: State, after: State, tx: saved_state.Tx) -> Bool {
   after.withdrawals.all_changes(before.withdrawals, (key, old_row, new_row) => {
     line = new_row else return false
-    old_row is none and is_new_withdrawal(before, after, key, line)
+    saved = old_row else return is_new_withdrawal(before, after, key, line)
+    access.may(tx.role, :follow_up)
+      and saved.seen is none
+      and line
+        == Withdrawal { ..saved, seen: Sighting { author_id: tx.user_id, entered_at: tx.now } }
   })
 }
 

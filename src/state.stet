@@ -16,7 +16,7 @@ import ./entry { came_for, Arrival, Entry, EntryIndexes, Event, MoveOrder, Note 
 import ./follow_up { FollowUp, FollowUpTable }
 import ./roles { Role }
 import ./treatment { Treatment }
-import ./withdrawal { Withdrawal, WithdrawalKey, WithdrawalTable }
+import ./withdrawal { Sighting, Withdrawal, WithdrawalKey, WithdrawalTable }
 
 // A form shows the message that follows each `where`.
 pub type UserName = Text

@@ -4,7 +4,6 @@ import server/private_rows { Private }
 import ./animal { Came, move }
 import ./clearance { dose }
 import ./treatment { Target }
-import ./withdrawal { Sighting }
 
 const old_dose = dose(10, :pen("north"), 10)
 const gone = Departure { day: 15, shipment_id: "first" }
@@ -245,7 +244,9 @@ test "only an owner takes back a flagged shipment" {
 }
 
 const told_rule = "a change to where an animal has been takes no flag away unnoticed"
-const withdrawal_rule = "a withdrawn flag is one that was lost, and it's kept for good"
+
+const withdrawal_rule =
+  "a withdrawn flag was lost, and only changes by being marked as seen, never by a hand"
 
 // It then arrived the day after its pen was treated.
 fn take_flag_away(edit db: State) {
@@ -293,6 +294,24 @@ test "a withdrawn flag is one that was lost, and it's kept for good" {
     change_animal(edit db, "flagged", :put_back(gone), it => it.departure = none)
     db.withdrawals.insert(("first", "second", "flagged"), lost_dose)
   }) == withdrawal_rule
+}
+
+fn mark(edit db: State, author_id: Text, entered_at: Moment = now) {
+  _ = db.withdrawals.update(old_line, it => it.seen = Sighting { author_id, entered_at })
+}
+
+test "a withdrawn flag is marked as seen once, truly signed, and never by a hand" {
+  expect broken_rule(each(:vet, :shipper, :owner), db => mark(edit db, "ann")) is none
+  expect broken_rule(:hand, db => mark(edit db, "ann")) == withdrawal_rule
+  expect broken_rule(:vet, db => mark(edit db, "bo")) == withdrawal_rule
+  expect broken_rule(:vet, db => mark(edit db, "ann", entered_at: now - 1h)) == withdrawal_rule
+
+  var before = sample_state()
+  mark(edit before, "bo")
+  var after = copy before, tx = saved_state.fake_tx("ann", now, Role.owner.rank())
+  mark(edit after, "ann")
+  saved_state.run_rules(before, after, edit tx)
+  expect tx.broken_rule.map(error => "{error.text()}") == withdrawal_rule
 }
 
 test "no treatment, arrival or move is in the future, whatever its entry says" {

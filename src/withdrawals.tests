@@ -1,11 +1,12 @@
 import calls { Edit, Seen }
+import tasks
 import test_tabs { css }
-import server/scenarios { kill, start }
+import server/scenarios { becomes_true, kill, start, wait }
 import ./crew { Yard, stocked_yard }
 import ./arrivals { Details }
 import ./dossier { Leaving }
 import ./main { march, play }
-import ./moves
+import ./moves { NewMove }
 import ./treatments
 import ./departures
 import ./follow_ups
@@ -125,5 +126,97 @@ test "a line is for good, even if its flag was followed up, comes back, or the a
     kill()
     start([])
     expect yard.vet.open_tab("/shipments/{load}").texts(css(".withdrawals .tag")) == ["101", "101"]
+  })
+}
+
+// ## Marking as seen
+
+fn unseen_changes(yard: Yard, load: Str) -> Seen<List<Text>> {
+  Seen.of(yard.vet.send(Server.withdrawals.of_shipment(load)).map(it => it.change_id))
+}
+
+test "a hand can't mark a line as seen, and when the shipping manager does, only the notice goes" {
+  play(() => {
+    yard = stocked_yard()
+    (load, _) = flag_101(yard)
+    barn = yard.hand.open_tab("/shipments/{load}")
+    yard.move(-2, "Pen 1", "101")
+    expect becomes_true(5s, () => barn.is_visible("1 flag was withdrawn."))
+    expect barn.is_visible("Not seen yet") and not barn.is_visible("Mark as seen")
+    expect yard.hand.send(Server.withdrawals.mark_seen(load, unseen_changes(yard, load))) fails e
+      and e.kind is :forbidden
+
+    wait(1h)
+    office = yard.shipper.open_tab("/shipments/{load}")
+    office.click("Mark as seen")
+    expect becomes_true(5s, () => barn.count(css(".withdrawal-banner")) == 0)
+    expect barn.is_visible("Seen by Sam, Mar 1, 2027, 10:00 AM.")
+    expect office.texts(css(".withdrawals .tag")) == ["101"]
+      and not office.is_visible("Mark as seen")
+  })
+}
+
+test "marking covers only the lines that were shown, and quiets no flag" {
+  play(() => {
+    yard = stocked_yard()
+    load = yard.ship("101 102 103")
+    _ = yard.treat_pen(-1, "Pen 1", 28)
+    yard.move(-2, "Hospital", "101")
+    tab = yard.vet.open_tab("/shipments/{load}")
+    tab.set_network(:offline)
+    yard.move(-2, "Hospital", "102")
+    tab.click("Mark as seen")
+    tab.set_network(:ok)
+    wait(30s)
+    expect yard.hand.send(Server.withdrawals.of_shipment(load))
+        .map(it => "{it.tag} {it.seen?.name else "unseen"}")
+      == ["101 Vera", "102 unseen"]
+    expect tab.is_visible("1 flag was withdrawn.")
+      and tab.is_visible("1 shipped animal is flagged.")
+  })
+}
+
+test "the notice counts every line, and leads to each load that has one" {
+  play(() => {
+    yard = stocked_yard()
+    _ = yard.ship("101", "Plains Packing")
+    second = yard.ship("102", "Valley Beef")
+    for day in [-1, 0] { _ = yard.treat_pen(day, "Pen 1", 28) }
+    yard.move(-2, "Hospital", "101 102 103")
+    tab = yard.vet.open_tab("/")
+    expect tab.texts(css(".withdrawal-banner :is(strong, a)")) == [
+      "4 flags were withdrawn.",
+      "See the Mar 1 load to Plains Packing",
+      "See the Mar 1 load to Valley Beef",
+    ]
+    tab.click("See the Mar 1 load to Valley Beef")
+    expect tab.address() == "/shipments/{second}"
+    tab.click("Mark as seen")
+    expect tab.is_visible("2 flags were withdrawn.")
+  })
+}
+
+test "when marking races a move that withdraws another flag, that one is left unseen" {
+  play(() => {
+    yard = stocked_yard()
+    load = yard.ship("101 102")
+    _ = yard.treat_pen(-1, "Pen 1", 28)
+    yard.move(-2, "Hospital", "101")
+    marking = Server.withdrawals.mark_seen(load, unseen_changes(yard, load))
+    moving = Server.moves.record(yard.ids("102"), NewMove {
+      date: march(-2),
+      pen_id: yard.pen("Hospital"),
+    })
+
+    simulate(only: [], () => {
+      _ = tasks.map_index(2, i => if i == 0 {
+        yard.vet.send(marking)
+      } else {
+        yard.hand.send(moving)
+      })
+
+      expect yard.hand.send(Server.withdrawals.of_shipment(load)).map(it => it.seen is none)
+        == [false, true]
+    })
   })
 }

@@ -1,15 +1,18 @@
 // The frame around the screens that need an account.
 import icons { Icon }
+import locale
 import router
 import widgets/toasts
 import ../../src/account
 import ./layout { Layout }
 import ./words
 import ../../src/flags
+import ../../src/withdrawals { UnseenOnLoad }
 
 pub view Shell(children: view()) in Layout {
   live me = await Server.account.me()
   live flagged = await Server.flags.open_by_shipment()
+  live withdrawn = await Server.withdrawals.unseen()
 
   // A hold that someone else records shows up here without a reload.
   task live { await Server.follow_changes() }
@@ -48,6 +51,7 @@ pub view Shell(children: view()) in Layout {
       if not @flagged.is_empty() {
         <FlagBanner flagged={@flagged}/>
       }
+      if not @withdrawn.is_empty() { <WithdrawalBanner loads={@withdrawn}/> }
       children()
     </main>
   </div>
@@ -66,6 +70,19 @@ view FlagBanner(flagged: Map<Text, Int>) {
       <a href="/shipments/{only}">"See the shipment"</a>
     } else {
       <a href="/shipments">"See the {flagged.size} shipments"</a>
+    }
+  </div>
+}
+
+// Somebody may already have called the packer about a flag, so its going has to be seen too.
+view WithdrawalBanner(loads: List<UnseenOnLoad>) {
+  <div class="alert warning withdrawal-banner screen-only" role="alert">
+    <Icon name={icons.flag_off}/>
+    <strong>"{loads.sum(it => it.count).with_noun("flag was", "flags were")} withdrawn."</strong>
+    for load in loads {
+      <a href="/shipments/{load.shipment_id}">
+        "See the {locale.date(load.date, :month_and_day)} load to {load.destination}"
+      </a>
     }
   </div>
 }

@@ -52,7 +52,9 @@ view ShipmentScreen(id: Text) at "/shipments/{id}" in Shell {
       <FollowUpPanel shipment_id={id} history={@history} may_add={@me.jobs.has(:follow_up)}/>
     </div>
   }
-  if not @withdrawn.is_empty() { <WithdrawalsPanel lines={@withdrawn}/> }
+  if not @withdrawn.is_empty() {
+    <WithdrawalsPanel shipment_id={id} lines={@withdrawn} may_mark={@me.jobs.has(:follow_up)}/>
+  }
   <section>
     <h2>"On this load"</h2>
     <LoadSheet animals={@shipment.animals}/>

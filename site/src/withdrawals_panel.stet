@@ -1,9 +1,13 @@
 // The flags that a load once had, and the change that took each away.
+import calls
 import locale
 import ../../src/withdrawals { WithdrawnFlag }
 import ./words
 
-pub view WithdrawalsPanel(lines: List<WithdrawnFlag>) {
+pub view WithdrawalsPanel(shipment_id: Str, lines: List<WithdrawnFlag>, may_mark: Bool) {
+  live unseen_changes = Set.of(lines.filter(it => it.seen is none).map(it => it.change_id)).keys()
+  live decision = calls.deciding_on(@unseen_changes)
+
   <section>
     <h2>"Flags that were withdrawn"</h2>
     <ul class="list withdrawals">
@@ -11,6 +15,13 @@ pub view WithdrawalsPanel(lines: List<WithdrawnFlag>) {
         <WithdrawnRow line={line}/>
       }
     </ul>
+    if may_mark and not @unseen_changes.is_empty() {
+      <div class="row screen-only">
+        <button on.click={await Server.withdrawals.mark_seen(shipment_id, @decision.seen)}>
+          "Mark as seen"
+        </button>
+      </div>
+    }
   </section>
 }
 
@@ -25,6 +36,10 @@ view WithdrawnRow(line: WithdrawnFlag) {
         "."
       </p>
       <small>"{line.change}. Entered by {line.author}, {locale.date_time(line.entered_at)}."</small>
+      if line.seen is some(seen) {
+        <small>"Seen by {seen.name}, {locale.date_time(seen.at)}."</small>
+      }
     </div>
+    if line.seen is none { <span class="badge warning">"Not seen yet"</span> }
   </li>
 }
