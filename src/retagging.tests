@@ -4,6 +4,7 @@ import test_tabs { BrowserTab, css }
 import server/scenarios { wait }
 import ./crew { Yard, stocked_yard }
 import ./main { march, play }
+import ./herd
 
 with scenarios, test_tabs
 
@@ -41,6 +42,24 @@ test "correcting a treatment's wait leaves it on its animal, whose tag has chang
     expect yard.held() == "102"
     tab.click("Save correction")
     expect tab.is_visible("21 days") and yard.held() == "102"
+  })
+}
+
+fn clear_dates(yard: Yard) -> List<Text> {
+  yard.shipper.send(Server.herd.list()).filter_map(it => "{it.tag} {try it.clear_on}")
+}
+
+test "a correction stays with its animal when tags are swapped while the page is offline" {
+  play(() => {
+    yard = stocked_yard()
+    tab = yard.vet.open_tab("/treatments/{yard.treat(0, "101", 18)}/correct")
+    tab.type("Days to wait", "21")
+    tab.set_network(:offline)
+    swap_101_and_102(yard)
+    tab.click("Save correction")
+    tab.set_network(:ok)
+    wait(30s)
+    expect clear_dates(yard) == ["102 2027-03-21"]
   })
 }
 
