@@ -5,6 +5,7 @@ import server/scenarios { wait }
 import ./crew { Yard, stocked_yard }
 import ./main { march, play }
 import ./herd
+import ./dossier
 
 with scenarios, test_tabs
 
@@ -60,6 +61,56 @@ test "a correction stays with its animal when tags are swapped while the page is
     tab.set_network(:ok)
     wait(30s)
     expect clear_dates(yard) == ["102 2027-03-21"]
+  })
+}
+
+type Amendment = medicine | date | wait | note | same_tag_again | pen_and_back
+
+fn amend(tab: BrowserTab, amendment: Amendment) {
+  match amendment {
+    :medicine => tab.type("Medicine", "Excede")
+    :date => tab.type("Given on", "{march(-1)}")
+    :wait => tab.type("Days to wait", "21")
+    :note => tab.type("Note (optional)", "Left side")
+    :same_tag_again => for typed in ["A", "a1"] { tab.type("Ear tag", typed) }
+    :pen_and_back => {
+      for choice in ["Its tag was unreadable", "I read its tag"] { tab.click(choice) }
+      tab.type("Ear tag", "A1")
+    }
+  }
+}
+
+test "a correction that names no other animal stays with its own, whatever happens to the tags" {
+  set_time_limit(3m)
+  (amendment, is_offline, is_reused) = (each(Amendment.all), each(false, true), each(false, true))
+  play(() => {
+    yard = stocked_yard()
+    yard.retag("101", "A1")
+    (animal, first) = (yard.id("A1"), yard.treat(0, "A1", 18))
+    tab = yard.vet.open_tab("/treatments/{first}/correct")
+    amend(tab, amendment)
+    if is_offline { tab.set_network(:offline) }
+    yard.retag("A1", "555")
+    if is_reused { yard.retag("102", "A1") }
+    wait(1s)
+    tab.click("Save correction")
+    tab.set_network(:ok)
+    wait(30s)
+    holds = yard.vet.send(Server.dossier.of_animal(animal)).animal.holds
+    expect yard.held() == "555" and holds.size == 1 and holds[0].treatment_id != first
+  })
+}
+
+test "a correction that names another animal goes to that one" {
+  play(() => {
+    yard = stocked_yard()
+    tab = yard.vet.open_tab("/treatments/{yard.treat(0, "101", 18)}/correct")
+    is_swapped = each(false, true)
+    if is_swapped { swap_101_and_102(yard) }
+    other = if is_swapped { "101" } else { "102" }
+    tab.type("Ear tag", other)
+    tab.click("Save correction")
+    expect yard.held() == other
   })
 }
 
