@@ -20,6 +20,7 @@
 11. A move that really happened before an animal left can still be recorded, and flags its shipment if it should.
 12. Visits aside, a second move on one day changes where an animal stayed only if a hand says that it came last.
 13. No move, striking out of one or corrected arrival takes a flag away without someone who follows up flags being told.
+14. Correcting only a treatment's medicine, date, wait or note never changes its animal.
 
 | | Ranch hand | Veterinarian | Shipping manager | Owner |
 |-|-|-|-|-|
@@ -52,7 +53,7 @@
 - An animal that gets a new tag keeps its records, and its old tag becomes free. A treatment goes to the animal that has the tag now, and its form names any other that has had that tag since the treatment's day.
 - An open load, move or correction stays with its animals when their tags change, and shows the new tags. A load also says what has changed.
 - Pens have distinct names and are never removed. The log shows pens, tags and people by their present names. Only an owner can change their own name.
-- Correcting a treatment strikes out the old record and adds the new one in a single step.
+- Correcting a treatment strikes out the old record and adds the new one in a single step. It stays with its animal unless the veterinarian names another, even if tags change while the page is offline. Typing the same tag again names no other.
 - A shipment is dated the day that it's marked, since an earlier date would be a way round a hold.
 - Flags follow the records, so a correction can take one away. A follow-up never does. It quiets the warning on every screen for the flags that its author saw, and a new flag brings the warning back.
 - When a move, the striking out of one or a corrected arrival takes a flag away, the load's sheet gains a "Flag withdrawn" line for good, whoever entered the change. Each flag has a line, with the animal, the treatment, the change, and who entered it and when. That's so even if the flag was followed up, or comes back later. No other kind of change adds one.

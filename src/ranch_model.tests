@@ -219,7 +219,7 @@ fn Game.treat(edit self, replaced: Text? = none) {
   subject = if is_by_tag { Subject.tag(tag) } else { Subject.pen(pen) }
   given = NewTreatment { date: march(day), subject, medicine: "Nuflor", wait_days }
   call = match replaced {
-    some(id) => Server.treatments.correct(id, given)
+    some(id) => Server.treatments.correct(id, nuflor(day, wait_days), subject)
     none => Server.treatments.record(given)
   }
 
@@ -227,6 +227,24 @@ fn Game.treat(edit self, replaced: Text? = none) {
   if replaced is some(id) { @note_struck(id) }
   name = if is_by_tag and named is some(animal) { animal.id } else { pen }
   @paper.doses.push(Dose { id: new_id, day, name, wait_days })
+  @sign_entry()
+}
+
+fn nuflor(day: Int, wait_days: Int) -> treatments.Dose {
+  treatments.Dose { date: march(day), medicine: "Nuflor", wait_days }
+}
+
+// Corrects a treatment's day and wait, but not its animal or pen.
+fn Game.amend_dose(edit self) {
+  if @paper.doses.is_empty() { return }
+  was = one_of(edit @rng, @paper.doses)
+  (day, wait_days) = (@some_day(), @rng.below(8))
+  is_valid = day <= @paper.today
+    and not @paper.animals.any(it => it.id == was.name and it.had_left_before(day))
+  call = Server.treatments.correct(was.id, nuflor(day, wait_days), none)
+  id = @attempt(["Vera"], is_valid, call) else return
+  @note_struck(was.id)
+  @paper.doses.push(Dose { ..was, id, day, wait_days })
   @sign_entry()
 }
 
@@ -316,7 +334,7 @@ fn Game.withdrawing(edit self, step: fn(edit Game)) {
 }
 
 fn Game.take_step(edit self) {
-  match @rng.below(40) {
+  match @rng.below(41) {
     0..=4 => {
       wait(24h)
       @paper.today += 1
@@ -332,6 +350,7 @@ fn Game.take_step(edit self) {
     29..=33 => @ship()
     34..=36 => @put_back()
     37 | 38 => @follow_up()
+    39 => @amend_dose()
     else => {
       kill()
       start([])

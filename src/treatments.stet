@@ -26,18 +26,35 @@ pub data NewTreatment {
   note: Note = "",
 }
 
+// All that a treatment says, apart from which animal or pen got it.
+pub data Dose { date: time.Date, medicine: Medicine, wait_days: WaitDays, note: Note = "" }
+
 // Returns the treatment's id.
 export mutation record(edit db: State, edit tx: Tx, given: NewTreatment) -> Text {
-  claim succeeds == (access.may(tx.role, :treat) and can_record(old db, given, tx.now))
+  spec dose = Dose {
+    date: given.date,
+    medicine: given.medicine,
+    wait_days: given.wait_days,
+    note: given.note,
+  }
+
+  claim succeeds
+    == (access.may(tx.role, :treat)
+      and days.is_past(given.date, (old db).today(tx.now))
+      and can_name(old db, given.subject, given.date))
   claim if succeeds {
-    is_added_as_typed(old db, db, result, given)
+    is_added_as_typed(old db, db, result, dose)
+      and is_given_to(db, result, given.subject)
       and db.treatments.differs_only_at(old db.treatments, result)
   }
 
   claim identical(db.animals, old db.animals)
 
   access.permit(tx.role, :treat)
-  add(edit db, edit tx, given)
+  NewTreatment { date, subject, medicine, wait_days, note } = given
+  day = days.past(date, db.today(tx.now))
+  target = find_target(db, subject, day)
+  add(edit db, edit tx, Dose { date, medicine, wait_days, note }, day, target)
 }
 
 // A treatment that's struck out stays on record, and holds nothing.
@@ -55,50 +72,88 @@ export mutation strike(edit db: State, edit tx: Tx, id: Text, reason: Reason) {
 
 // Replaces a treatment, as when its animal has been identified. It's one change, so there's no
 // moment between the two records in which the animal could be shipped. Returns the new one's id.
-export mutation correct(edit db: State, edit tx: Tx, id: Text, given: NewTreatment) -> Text {
+//
+// With no `new_subject`, it stays with its animal or pen. A tag wouldn't do for that, since it may
+// have passed to another animal by the time that this arrives.
+export mutation correct(
+  edit db: State,
+  edit tx: Tx,
+  id: Text,
+  dose: Dose,
+  new_subject: Subject?,
+) -> Text {
   claim succeeds
     == (access.may(tx.role, :treat)
       and can_strike(old db, id)
-      and can_record(old db, given, tx.now))
+      and days.is_past(dose.date, (old db).today(tx.now))
+      and match new_subject {
+        some(subject) => can_name(old db, subject, dose.date)
+        none => can_keep_target(old db, id, dose.date)
+      })
+
   claim if succeeds {
     is_struck_out(old db, db, id)
-      and is_added_as_typed(old db, db, result, given)
+      and is_added_as_typed(old db, db, result, dose)
       and every other: Text {
         other == id or other == result or db.treatments.row(other) == (old db).treatments.row(other)
       }
+  }
+
+  claim if succeeds {
+    match new_subject {
+      some(subject) => is_given_to(db, result, subject)
+      none => db.treatments.row(result)?.target == (old db).treatments.row(id)?.target
+    }
   }
 
   claim identical(db.animals, old db.animals)
 
   access.permit(tx.role, :treat)
   strike_out(edit db, edit tx, id, "Replaced by a corrected record")
-  add(edit db, edit tx, given)
+  day = days.past(dose.date, db.today(tx.now))
+  target = match new_subject {
+    some(subject) => find_target(db, subject, day)
+    none => keep_target(db, id, day)
+  }
+
+  add(edit db, edit tx, dose, day, target)
 }
 
-spec fn can_record(db: State, given: NewTreatment, now: Moment) -> Bool {
-  days.is_past(given.date, db.today(now)) and match given.subject {
+spec fn can_name(db: State, subject: Subject, date: time.Date) -> Bool {
+  match subject {
     :pen(id) => db.pens.has(id)
     :tag(typed) => any id: Text {
-      db.animals.row(id) is some(animal)
-        and animal.tag == tags.normalized(typed)
-        and (animal.departure is not some(departure) or given.date.day_number() <= departure.day)
+      db.animals.row(id)?.tag == tags.normalized(typed) and had_not_left(db, id, date)
     }
   }
 }
 
-spec fn is_added_as_typed(before: State, after: State, id: Text, given: NewTreatment) -> Bool {
+spec fn can_keep_target(db: State, id: Text, date: time.Date) -> Bool {
+  db.treatments.row(id)?.target is not some(:animal(animal_id)) or had_not_left(db, animal_id, date)
+}
+
+spec fn had_not_left(db: State, id: Text, date: time.Date) -> Bool {
+  db.animals.row(id) is some(animal)
+    and (animal.departure is not some(departure) or date.day_number() <= departure.day)
+}
+
+spec fn is_added_as_typed(before: State, after: State, id: Text, dose: Dose) -> Bool {
   saved = after.treatments.row(id) else return false
   not before.treatments.has(id)
-    and saved.day == given.date.day_number()
-    and saved.medicine == given.medicine
-    and saved.wait_days == given.wait_days
+    and saved.day == dose.date.day_number()
+    and saved.medicine == dose.medicine
+    and saved.wait_days == dose.wait_days
     and not saved.is_struck
-    and after.log.row(id)?.note == given.note
-    and match given.subject {
-      :pen(pen_id) => saved.target == :pen(pen_id)
-      :tag(typed) => saved.target is :animal(animal_id)
-        and after.animals.row(animal_id)?.tag == tags.normalized(typed)
-    }
+    and after.log.row(id)?.note == dose.note
+}
+
+spec fn is_given_to(db: State, id: Text, subject: Subject) -> Bool {
+  saved = db.treatments.row(id) else return false
+  match subject {
+    :pen(pen_id) => saved.target == :pen(pen_id)
+    :tag(typed) => saved.target is :animal(animal_id)
+      and db.animals.row(animal_id)?.tag == tags.normalized(typed)
+  }
 }
 
 spec fn can_strike(db: State, id: Text) -> Bool { db.treatments.row(id)?.is_struck == false }
@@ -120,10 +175,8 @@ fn strike_out(edit db: State, edit tx: Tx, id: Text, reason: Reason) {
   _ = db.add_entry(edit tx, :struck_treatment(id), db.today(tx.now), animal_ids, reason)
 }
 
-fn add(edit db: State, edit tx: Tx, given: NewTreatment) -> Text {
-  NewTreatment { date, subject, medicine, wait_days, note } = given
-  day = days.past(date, db.today(tx.now))
-  target = find_target(db, subject, day)
+fn add(edit db: State, edit tx: Tx, dose: Dose, day: Day, target: Target) -> Text {
+  Dose { date: _, medicine, wait_days, note } = dose
   entry_id = db.add_entry(edit tx, :treated, day, target.animal_ids(), note)
   db.treatments.insert(entry_id, Treatment { id: entry_id, day, target, medicine, wait_days })
   entry_id
@@ -144,6 +197,12 @@ fn find_target(db: State, subject: Subject, day: Day) -> Target {
       :pen(id)
     }
   }
+}
+
+fn keep_target(db: State, treatment_id: Text, day: Day) -> Target {
+  target = db.treatment(treatment_id).target
+  if target is :animal(id) { herd.check_had_not_left(herd.find(db, id), day) }
+  target
 }
 
 // The animals that a treatment reaches, with their ids.

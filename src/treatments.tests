@@ -163,15 +163,21 @@ test "a correction that's refused leaves the old hold in place" {
   play(() => {
     yard = stocked_yard()
     id = yard.treat(0, "101", 18)
-    wrong = NewTreatment {
-      date: march(0),
-      subject: :tag("999"),
-      medicine: "Draxxin",
-      wait_days: 18,
-    }
-
-    expect yard.vet.send(Server.treatments.correct(id, wrong)) fails _
+    dose = Dose { date: march(0), medicine: "Draxxin", wait_days: 18 }
+    expect yard.vet.send(Server.treatments.correct(id, dose, :tag("999"))) fails _
     expect yard.held() == "101"
+  })
+}
+
+test "a correction that keeps its animal can't be dated after that has left" {
+  play(() => {
+    yard = stocked_yard()
+    _ = yard.ship("101")
+    id = yard.treat(0, "101", 18)
+    wait(24h)
+    dose = Dose { date: march(2), medicine: "Draxxin", wait_days: 18 }
+    expect yard.vet.send(Server.treatments.correct(id, dose, none)) fails e
+      and e.message.starts_with("101 had already left")
   })
 }
 

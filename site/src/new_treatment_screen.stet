@@ -4,9 +4,9 @@ import widgets/toasts
 import ../../src/calendar
 import ../../src/pens
 import ../../src/treatment { WaitDays }
-import ../../src/treatments
+import ../../src/treatments { Dose, NewTreatment }
 import ./shell { Shell }
-import ./treatment_form { Start, TreatmentForm }
+import ./treatment_form { Start, TreatmentForm, is_same_subject }
 import ../../src/treatment_book
 
 view NewTreatmentScreen(tag: Text = "") at "/treatments/new" in Shell {
@@ -53,7 +53,10 @@ view CorrectionScreen(id: Text) at "/treatments/{id}/correct" in Shell {
     }}
     save="Save correction"
     on.save={
-      new_id = await Server.treatments.correct(id, value)
+      NewTreatment { date, subject, medicine, wait_days, note } = value
+      dose = Dose { date, medicine, wait_days, note }
+      is_same = is_same_subject(subject, @record.treatment.subject)
+      new_id = await Server.treatments.correct(id, dose, if is_same { none } else { subject })
       toasts.show("The treatment is corrected.", kind: :success)
       router.push("/treatments/{new_id}")
     }

@@ -21,6 +21,11 @@ pub data Start {
   note: Text = "",
 }
 
+// Whether what was entered is just the animal or pen that the form was showing.
+pub fn is_same_subject(entered: Subject, shown: Subject) -> Bool {
+  if entered is :tag(typed) { shown == :tag(tags.normalized(typed)) } else { shown == entered }
+}
+
 pub view TreatmentForm(
   start: Start,
   today: time.Date,
@@ -28,9 +33,11 @@ pub view TreatmentForm(
   save: Str,
   on.save: NewTreatment,
 ) {
-  // Until it's changed here, a correction stays with its animal, even if that gets a new tag.
-  var entered_subject: Subject? = none
-  live subject = @entered_subject else start.subject
+  // Unless another is named here, a correction stays with its animal, even if that gets a new tag.
+  var entered = start.subject
+  var entered_over = start.subject
+  live is_retagged = start.subject != @entered_over and is_same_subject(@entered, @entered_over)
+  live subject = if @is_retagged { start.subject } else { @entered }
   var medicine = start.medicine
   var date = start.date
   var wait_days = start.wait_days
@@ -41,7 +48,11 @@ pub view TreatmentForm(
 
   // allow(unchecked-edit): This only adds a record, and never writes over one.
   <form class="card form-card" on.submit={await on.save(form)}>
-    <SubjectFields subject={@subject} yard_pens={yard_pens} on.change={@entered_subject = value}/>
+    <SubjectFields
+      subject={@subject}
+      yard_pens={yard_pens}
+      on.change={(@entered, @entered_over) = (value, start.subject)}
+    />
     if @subject is :tag(typed) { <FormerWearers typed={typed} date={@date else today}/> }
     <MedicineField
       medicine={edit @medicine}
