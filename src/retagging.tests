@@ -213,3 +213,21 @@ test "a treatment's form names every other animal that has had its tag since tha
     }
   })
 }
+
+fn move_warning_of(tag: Str, day: Int, tag_now: Str) -> Text {
+  warning_of(tag, day, tag_now).replace("treated, enter", "moved, choose")
+}
+
+test "a hand is told that a tag was on another animal on the day of a late move, and can save it" {
+  play(() => {
+    yard = stocked_yard()
+    yard.retag("101", "555")
+    yard.arrive(0, "Pen 2", "101")
+    tab = yard.hand.open_tab("/moves/new?animal={yard.id("101")}")
+    tab.type("Moved on", "{march(0)}")
+    expect tab.texts(css(".former-wearer")) == [move_warning_of("101", 1, "555")]
+    tab.type("To pen", yard.pen("Hospital"))
+    tab.click("Record move")
+    expect tab.is_visible("The move of 1 animal is recorded.")
+  })
+}
