@@ -1,6 +1,6 @@
 // What a change of ear tag does to screens that are open, and to records that come in late.
 import random
-import test_tabs { BrowserTab, css }
+import test_tabs { BrowserTab, css, role }
 import server/scenarios { wait }
 import ./crew { Yard, stocked_yard }
 import ./main { march, play }
@@ -186,7 +186,7 @@ test "the veterinarian is told that a tag was on another animal on the day of a 
 }
 
 // Three animals pass four tags around, one change a day.
-test "a treatment's form names every other animal that has had its tag since that day" {
+test "the treatment and move forms name every other animal that has had a tag since that day" {
   set_time_limit(2m)
   seed = each(1..=4)
   play(() => {
@@ -209,6 +209,19 @@ test "a treatment's form names every other animal that has had its tag since tha
         others = given_up.filter(it => it.0 == tag and it.1 >= day and wearing[it.2] != tag)
         expect tag_warnings(tab, tag.lower_ascii(), day)
           == others.map(it => warning_of(tag, it.1, wearing[it.2]))
+      }
+    }
+
+    barn = yard.hand.open_tab("/moves/new?from={yard.pen("Pen 1")}")
+    for count in 1..=3 {
+      barn.click(role(:checkbox, wearing[count - 1]))
+      for day in [0, 3, 6, 7] {
+        barn.type("Moved on", "{march(day)}")
+        others = given_up.filter(
+          it => wearing[..count].has(it.0) and it.1 >= day and wearing[it.2] != it.0
+        )
+        expect barn.texts(css(".former-wearer")).sorted()
+          == others.map(it => move_warning_of(it.0, it.1, wearing[it.2])).sorted()
       }
     }
   })
