@@ -2,7 +2,6 @@
 
 ## Open questions for the owner
 - **Is it all right that a change of time zone sometimes has to wait?** Choosing a zone where it's still yesterday used to leave today's records in the future, against rule 7. A load could then be dated before a treatment that it followed, and miss its flag. So that change is now refused until the latest record's day has begun in the new zone. The cost is that a zone chosen by mistake can only be put right at an hour when that's so, such as before the day's first record. A zone further east is accepted at once, which ends running waits that many hours early, and can turn an entry's "same day" into "1 day later". The change isn't logged. The alternative is to fix the zone once there are records.
-- **Should an old ear tag stay taken?** You settled that tags aren't reused, but a tag that's changed becomes free, so that a mistyped one can be put right. A late treatment can then name the wrong animal. Its form warns of that, and a late move's doesn't. The alternative is to ask why a tag is changing, and free it only after a typing mistake.
 - **Should names be logged, and people's be distinct?** A hand can swap two pens' names, and an owner can take the veterinarian's name or give it to someone new. The log then shows old entries under the new names, and has no entry for the change.
 - **Should a held animal that's taken off the yard be pointed out?** A hand can take any animal off, with a reason, and it's never flagged. If it really left on a truck, nobody is warned.
 
@@ -50,7 +49,7 @@
 - A wait is 0 to 999 days, and a record's date is in 2000 or later.
 - A tag has up to 20 letters, digits and hyphens, and is saved in capitals. "101 to 140" is a range, and "101-140" is one tag. An arrival, a move or a load has up to 1,000 animals.
 - Two animals never have the same tag at once, even if one has left.
-- An animal that gets a new tag keeps its records, and its old tag becomes free. A treatment goes to the animal that has the tag now, and its form names any other that has had that tag since the treatment's day.
+- An animal that gets a new tag keeps its records, and its old tag becomes free. A treatment goes to the animal that has the tag now, and its form names any other that has had that tag since the treatment's day. The move form does the same for each chosen animal. Either can still be saved.
 - An open load, move or correction stays with its animals when their tags change, and shows the new tags. A load also says what has changed.
 - Pens have distinct names and are never removed. The log shows pens, tags and people by their present names. Only an owner can change their own name.
 - Correcting a treatment strikes out the old record and adds the new one in a single step. It stays with its animal unless the veterinarian names another, even if tags change while the page is offline. Typing the same tag again names no other.

@@ -67,7 +67,7 @@ test "a hand can't tell what a follow-up says" with scenarios {
 // These take too many inputs for two_worlds to try every mix of them.
 fn guess_at(outsider: TestClient, guess: Str) {
   _ = outsider.post_call(Server.herd.in_pen(guess, march(1)))
-  _ = outsider.post_call(Server.herd.former_wearers(guess, march(1)))
+  _ = outsider.post_call(Server.herd.former_wearers([guess], march(1)))
   _ = outsider.post_call(Server.moves.elsewhere([guess], march(1), guess))
   for only_gone in [false, true] { _ = outsider.post_call(Server.herd.search(guess, only_gone)) }
   for subject in [Subject.tag(guess), Subject.pen(guess)] {

@@ -130,23 +130,26 @@ export query one_choice(_: User, db: State, id: Text?) -> Choice? {
 }
 
 // `until` is the day on which its tag was changed in the records.
-pub data FormerWearer { tag_now: Text, until: time.Date }
+pub data FormerWearer { tag: Text, tag_now: Text, until: time.Date }
 
-// The other animals that have had this tag since this day. A late record may mean one of those.
+// The other animals that have had these tags since this day. A late record may mean one of those.
 // Only its author can tell, since a tag may have been changed because it was entered wrongly.
 export query former_wearers(
   _: User,
   db: State,
-  typed: Text,
+  typed: List<Text>,
   date: time.Date,
 ) -> List<FormerWearer> {
-  tag = tags.normalized(typed)
+  Set.of(typed.map(it => tags.normalized(it))).keys().flat_map(tag => others_with(db, tag, date))
+}
+
+fn others_with(db: State, tag: Text, date: time.Date) -> List<FormerWearer> {
   var found = List<FormerWearer>()
   for entry in db.log.all_with_key(it => it.old_tag, tag).values() {
     if entry.day < date.day_number() { continue }
     for (_, animal) in db.animals.get_all(entry.animal_ids) {
       if animal.tag != tag {
-        found.push(FormerWearer { tag_now: animal.tag, until: days.date(entry.day) })
+        found.push(FormerWearer { tag, tag_now: animal.tag, until: days.date(entry.day) })
       }
     }
   }

@@ -3,6 +3,7 @@ import time
 import widgets/combobox { MultiSelect, Option }
 import ../../src/herd { Choice, Leaver }
 import ../../src/pens { ListedPen }
+import ./former_wearers { FormerWearers }
 import ./words
 
 pub fn option(choice: Choice) -> Option { Option { value: choice.id, label: choice.tag } }
@@ -53,6 +54,7 @@ pub view AnimalPicker(
       </MultiSelect>
     </div>
     if @leavers is some(leavers) { <LeaversWarning leavers={leavers} chosen={@chosen}/> }
+    <FormerWearers tags={@relabeled.map(it => it.label)} date={date} advice="moved, choose"/>
   </div>
 }
 

@@ -10,6 +10,7 @@ import ../../src/pens { ListedPen }
 import ../../src/treatment { WaitDays }
 import ../../src/treatments { KnownMedicine, NewTreatment, Preview, Subject }
 import ./form_parts { DateField, FormButtons, NoteField, PenField }
+import ./former_wearers { FormerWearers }
 import ./words
 
 // What the form starts with.
@@ -53,7 +54,9 @@ pub view TreatmentForm(
       yard_pens={yard_pens}
       on.change={(@entered, @entered_over) = (value, start.subject)}
     />
-    if @subject is :tag(typed) { <FormerWearers typed={typed} date={@date else today}/> }
+    if @subject is :tag(typed) {
+      <FormerWearers tags={[typed]} date={@date else today} advice="treated, enter"/>
+    }
     <MedicineField
       medicine={edit @medicine}
       on.pick={@wait_days = max(value.wait_days, @own_wait else 0)}
@@ -143,16 +146,6 @@ view TagField(typed: Str, on.input: Text) {
       }
     </Combobox>
   </div>
-}
-
-view FormerWearers(typed: Str, date: time.Date) {
-  live found = Server.herd.former_wearers(typed, date)
-
-  for i, other in @found else [] key i {
-    <p class="alert warning former-wearer" role="alert">
-      "Until {locale.date(other.until)}, the records had tag {tags.normalized(typed)} on the animal that's now {other.tag_now}. If that's the one you treated, enter {other.tag_now}."
-    </p>
-  }
 }
 
 view MedicineField(edit medicine: Text, on.pick: KnownMedicine) {
