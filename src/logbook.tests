@@ -1,5 +1,5 @@
 import test_tabs { css }
-import server/scenarios
+import server/scenarios { wait }
 import ./crew { stocked_yard }
 import ./main { play }
 
@@ -34,5 +34,32 @@ test "the log can be searched by tag and filtered by kind, a page at a time" {
     expect tab.texts(css(".headline")) == ["Moved to Hospital", "Arrived in Pen 2"]
     tab.visit("/log?filter=kind:arrival&page_size=1&page=2")
     expect tab.texts(css(".headline")) == ["Arrived in Pen 1"]
+  })
+}
+
+test "renaming a pen or a person is logged, and older entries show the present names" {
+  play(() => {
+    yard = stocked_yard()
+    barn = yard.hand.open_tab("/settings")
+    for name in ["Pen 1", "North"] {
+      barn.click("Rename {name}")
+      barn.type("Name", "North")
+      barn.click("Save")
+    }
+
+    wait(1h)
+    office = yard.owner.open_tab("/account")
+    office.type("Your name, as the log shows it", "Pat")
+    office.click("Save name")
+    office.visit("/log")
+    expect office.texts(css(".headline")) == [
+      "Renamed a person from Owner to Pat",
+      "Renamed a pen from Pen 1 to North",
+      "Arrived in Pen 2",
+      "Arrived in North",
+    ]
+
+    expect office.texts(css(".signature"))[..2]
+      == ["Pat, Mar 1, 2027, 10:00 AM", "Hank, Mar 1, 2027, 9:00 AM"]
   })
 }
