@@ -1,4 +1,4 @@
-// One entry in the yard's log. Every change to an animal or a treatment adds one.
+// One entry in the yard's log. Every change to an animal, a treatment or a name adds one.
 import server/store
 import ./animal { Came, Departure }
 import ./days { Day }
@@ -22,6 +22,15 @@ pub fn came_for(order: MoveOrder?, animal_id: Text) -> Came? {
   if order is some(it) and it.animal_ids.has(animal_id) { it.came } else { none }
 }
 
+// Both cases hold an id.
+pub type Named = pen(Text) | person(Text)
+
+pub fn Named.id(self) -> Text {
+  match self {
+    :pen(id) | :person(id) => id
+  }
+}
+
 pub type Event =
   | arrived(pen_id: Text)
   | moved(pen_id: Text, is_visit: Bool)
@@ -32,6 +41,7 @@ pub type Event =
   | corrected(was: Arrival, now: Arrival)
   | taken_off
   | put_back(undone: Departure)
+  | renamed(named: Named, was: Text, now: Text)
 
 // `day` is when it happened, and `entered_at` is when someone wrote it down.
 pub data Entry {
@@ -50,6 +60,7 @@ pub data EntryIndexes {
   shipped_on: store.Index<Int>,
   strikes: store.Index<Text>,
   old_tag: store.Index<Text>,
+  renamed: store.Index<Text>,
 }
 
 pub EntryIndexes is store.Indexes<Text, Entry> {
@@ -57,11 +68,13 @@ pub EntryIndexes is store.Indexes<Text, Entry> {
     claim every id: Text {
       @animal.has(id) == (old @animal.has(id) or entry.animal_ids.has(id))
         and @strikes.has(id) == (old @strikes.has(id) or entry.event == :struck_treatment(id))
+        and @renamed.has(id) == (old @renamed.has(id) or (entry.event is :renamed(named, _, _) and named.id() == id))
     }
 
     for id in entry.animal_ids { @animal.add(id) }
     if entry.event is :shipped(_) { @shipped_on.add(entry.day) }
     if entry.event is :struck_treatment(id) { @strikes.add(id) }
     if entry.event is :corrected(was, now) and was.tag != now.tag { @old_tag.add(was.tag) }
+    if entry.event is :renamed(named, _, _) { @renamed.add(named.id()) }
   }
 }

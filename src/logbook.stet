@@ -11,7 +11,7 @@ import ./entry { Arrival, Entry, Event }
 import ./state { State }
 import ./treatment { Treatment }
 
-pub type EntryKind = arrival | move | treatment | shipment | removal | correction
+pub type EntryKind = arrival | move | treatment | shipment | removal | correction | renaming
 
 // What a hand said of a move, for the animals that had others that day.
 pub data ShownOrder { came: Came, tags: List<Text> }
@@ -97,6 +97,7 @@ fn kind_of(event: Event) -> EntryKind {
     :shipped(_) => :shipment
     :taken_off => :removal
     :struck_treatment(_) | :struck_move(_) | :corrected(_, _) | :put_back(_) => :correction
+    :renamed(_, _, _) => :renaming
   }
 }
 
@@ -114,6 +115,8 @@ fn headline(db: State, id: Text, event: Event) -> Text {
       how = if undone.shipment_id is none { "gone" } else { "shipped" }
       "Put back, after being marked as {how} on {days.written(undone.day)}"
     }
+    :renamed(:pen(_), was, now) => "Renamed a pen from {was} to {now}"
+    :renamed(:person(_), was, now) => "Renamed a person from {was} to {now}"
   }
 }
 

@@ -89,6 +89,10 @@ pub State is saved_state.Stored {
       tx.keeps_rule("striking out a treatment is logged", strikes_are_logged(before, after))
     proved require kept_strikes
 
+    kept_renames =
+      tx.keeps_rule("renaming a pen or a person is logged", renames_are_logged(before, after))
+    proved require kept_renames
+
     kept_truth =
       tx.keeps_rule("a new entry says just what was done", entries_are_true(before, after))
     proved require kept_truth
@@ -288,6 +292,29 @@ fn strikes_are_logged(before: State, after: State) -> Bool {
   })
 }
 
+fn renames_are_logged(before: State, after: State) -> Bool {
+  after.pens.all_changes(before.pens, (id, _, _) => is_rename_logged(before, after, :pen(id)))
+    and after.names.all_changes(
+      before.names,
+      (id, _, _) => is_rename_logged(before, after, :person(id)),
+    )
+}
+
+fn is_rename_logged(before: State, after: State, named: Named) -> Bool {
+  (some(was), some(now)) = (name_in(before, named), name_in(after, named)) else return true
+  event = Event.renamed(named, was, now)
+  was == now or after.log.all_with_key(it => it.renamed, named.id()).keys().any(entry_id => {
+    not before.log.has(entry_id) and after.log.get(entry_id)?.event == event
+  })
+}
+
+fn name_in(db: State, named: Named) -> Text? {
+  match named {
+    :pen(id) => Text(try db.pens.get(id)?.name)
+    :person(id) => Text(try db.names.get(id))
+  }
+}
+
 // With `animals_are_logged`, this leaves no way to change an animal but as the log says. So a hand
 // who strikes out one move can't remove another, and no load is marked for only some of its
 // animals.
@@ -295,6 +322,7 @@ fn entries_are_true(before: State, after: State) -> Bool {
   after.log.all_changes(before.log, (entry_id, _, new_row) => {
     entry = new_row else return true
     is_true_of_treatments(entry_id, entry, before.treatments, after.treatments)
+      and is_true_of_names(entry, before, after)
       and entry.animal_ids.all(
         id => is_true_of_animal(entry_id, entry, id, before.animals.get(id), after.animals.get(id))
       )
@@ -314,6 +342,11 @@ fn is_true_of_treatments(
   }
 }
 
+fn is_true_of_names(entry: Entry, before: State, after: State) -> Bool {
+  :renamed(named, was, now) = entry.event else return true
+  was != now and name_in(before, named) == was and name_in(after, named) == now
+}
+
 fn is_true_of_animal(
   entry_id: Text,
   entry: Entry,
@@ -327,7 +360,7 @@ fn is_true_of_animal(
       and new == Animal { tag: new.tag, arrived_on: entry.day, arrival_pen_id: pen_id }
 
   match entry.event {
-    :arrived(_) => false
+    :arrived(_) | :renamed(_, _, _) => false
     :moved(pen_id, is_visit) => {
       added = Move { id: entry_id, day: entry.day, pen_id, is_visit }
       is_earlier = came_for(entry.order, id) == :earlier

@@ -14,6 +14,7 @@ const lost_dose = Withdrawal { treatment_ids: [old_dose.id] }
 
 fn sample_state() -> State {
   var sample = State {}
+  sample.names.insert("cy", "Cy")
   sample.pens.insert("north", Pen { name: "North" })
   sample.animals.insert("101", Animal {
     tag: "101",
@@ -92,11 +93,35 @@ test "only an owner sets someone else's name" {
     == "only an owner sets someone else's name"
 }
 
+// Gives a pen or a person the name N, and logs that it had this one.
+fn rename(edit db: State, named: Named, logged_as_was: Text) {
+  match named {
+    :pen(id) => db.pens.put(id, Pen { name: "N" })
+    :person(id) => db.names.put(id, "N")
+  }
+
+  db.log.insert("second", entry_of(:renamed(named, logged_as_was, "N"), []))
+}
+
+test "renaming a pen or a person is logged, with both names" {
+  rule = "renaming a pen or a person is logged"
+  (named, was) = each((Named.pen("north"), "North"), (Named.person("cy"), "Cy"))
+  expect broken_rule(:owner, db => rename(edit db, named, was)) is none
+  expect broken_rule(:owner, db => rename(edit db, named, "Another")) == rule
+  expect broken_rule(:owner, db => {
+    rename(edit db, named, was)
+    db.log.remove("second")
+  }) == rule
+
+  untrue = entry_of(:renamed(named, was, each("N", was)), [])
+  expect broken_rule(:owner, db => db.log.insert("second", untrue)) == truth_rule
+}
+
 const setup_rule = "a hand keeps the pens, and an owner the time zone"
 
 test "only a hand changes a pen, and none is removed" {
-  expect broken_rule(:hand, db => db.pens.put("north", Pen { name: "N" })) is none
-  expect broken_rule(each(:vet, :shipper), db => db.pens.put("north", Pen { name: "N" }))
+  expect broken_rule(:hand, db => rename(edit db, :pen("north"), "North")) is none
+  expect broken_rule(each(:vet, :shipper), db => rename(edit db, :pen("north"), "North"))
     == setup_rule
   expect broken_rule(:owner, db => db.pens.remove("north")) == setup_rule
 }

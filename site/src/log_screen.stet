@@ -18,6 +18,7 @@ table kind_label(kind: EntryKind) -> Str {
   :shipment   => "Shipment"
   :removal    => "Death or removal"
   :correction => "Correction"
+  :renaming => "Renaming"
 }
 
 const kinds = EntryKind.all.map(kind => FilterOption { value: kind.name, label: kind_label(kind) })
