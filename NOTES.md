@@ -2,7 +2,6 @@
 
 ## Open questions for the owner
 - **Is it all right that a change of time zone sometimes has to wait?** Choosing a zone where it's still yesterday used to leave today's records in the future, against rule 7. A load could then be dated before a treatment that it followed, and miss its flag. So that change is now refused until the latest record's day has begun in the new zone. The cost is that a zone chosen by mistake can only be put right at an hour when that's so, such as before the day's first record. A zone further east is accepted at once, which ends running waits that many hours early, and can turn an entry's "same day" into "1 day later". The change isn't logged. The alternative is to fix the zone once there are records.
-- **Should names be logged, and people's be distinct?** A hand can swap two pens' names, and an owner can take the veterinarian's name or give it to someone new. The log then shows old entries under the new names, and has no entry for the change.
 - **Should a held animal that's taken off the yard be pointed out?** A hand can take any animal off, with a reason, and it's never flagged. If it really left on a truck, nobody is warned.
 
 ## Rules that must always hold
@@ -51,7 +50,8 @@
 - Two animals never have the same tag at once, even if one has left.
 - An animal that gets a new tag keeps its records, and its old tag becomes free. A treatment goes to the animal that has the tag now, and its form names any other that has had that tag since the treatment's day. The move form does the same for each chosen animal. Either can still be saved.
 - An open load, move or correction stays with its animals when their tags change, and shows the new tags. A load also says what has changed.
-- Pens have distinct names and are never removed. The log shows pens, tags and people by their present names. Only an owner can change their own name.
+- Pens have distinct names and are never removed. The log shows pens, tags and people by their present names. Only an owner can change their own name, and two people may share one.
+- Renaming a pen or a person adds an entry, with the old and new names, who did it and when. Inviting someone again under another name counts. Saving the same name adds none.
 - Correcting a treatment strikes out the old record and adds the new one in a single step. It stays with its animal unless the veterinarian names another, even if tags change while the page is offline. Typing the same tag again names no other.
 - A shipment is dated the day that it's marked, since an earlier date would be a way round a hold.
 - Flags follow the records, so a correction can take one away. A follow-up never does. It quiets the warning on every screen for the flags that its author saw, and a new flag brings the warning back.

@@ -109,6 +109,7 @@ export mutation correct(edit db: State, edit tx: Tx, id: Text, change: Edit<Deta
     event = Event.corrected(arrival_of(saved), arrival_of(corrected))
     entry_id = db.add_entry(edit tx, event, today, [id], "")
     db.change_whereabouts(entry_id, id, saved, corrected)
+    prove db.has_withdrawn(old db, entry_id, [id])
   }
 
   details(corrected)

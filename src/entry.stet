@@ -68,7 +68,8 @@ pub EntryIndexes is store.Indexes<Text, Entry> {
     claim every id: Text {
       @animal.has(id) == (old @animal.has(id) or entry.animal_ids.has(id))
         and @strikes.has(id) == (old @strikes.has(id) or entry.event == :struck_treatment(id))
-        and @renamed.has(id) == (old @renamed.has(id) or (entry.event is :renamed(named, _, _) and named.id() == id))
+        and @renamed.has(id)
+          == (old @renamed.has(id) or (entry.event is :renamed(named, _, _) and named.id() == id))
     }
 
     for id in entry.animal_ids { @animal.add(id) }

@@ -1,7 +1,9 @@
+import calls { Edit }
 import test_tabs { css }
 import server/scenarios { wait }
 import ./crew { stocked_yard }
 import ./main { play }
+import ./people
 
 with scenarios, test_tabs
 
@@ -61,5 +63,18 @@ test "renaming a pen or a person is logged, and older entries show the present n
 
     expect office.texts(css(".signature"))[..2]
       == ["Pat, Mar 1, 2027, 10:00 AM", "Hank, Mar 1, 2027, 9:00 AM"]
+  })
+}
+
+test "inviting someone again under another name is a renaming, and two people may share a name" {
+  play(() => {
+    yard = stocked_yard()
+    for name in ["Ann", "Ann", "Vera"] {
+      yard.owner.send(Server.people.invite(name, "ann@example.com", :hand))
+    }
+
+    _ = yard.owner.send(Server.people.set_own_name(Edit.of("Owner", "Owner")))
+    tab = yard.hand.open_tab("/log?filter=kind:renaming")
+    expect tab.texts(css(".headline")) == ["Renamed a person from Ann to Vera"]
   })
 }

@@ -7,14 +7,12 @@ import server/backend { Tx, User }
 import ../share/tags
 import ./access
 import ./animal { Animal, Came, Move }
-import ./clearance
 import ./days
 import ./days { Day }
 import ./entry { MoveOrder, Note, Reason, came_for }
 import ./herd
 import ./pens
 import ./state { State }
-import ./withdrawal { WithdrawalKey }
 
 pub data NewMove { date: time.Date, pen_id: Text, is_visit: Bool = false, note: Note = "" }
 
@@ -71,7 +69,7 @@ export mutation record(
       }
     }
 
-    invariant has_withdrawn(old db, db, entry_id, animal_ids[..done])
+    invariant db.has_withdrawn(old db, entry_id, animal_ids[..done])
 
     check_was_on_yard(animal, day)
     db.change_whereabouts(entry_id, id, animal, animal.with_move(added, came_for(order, id)))
@@ -208,7 +206,7 @@ export mutation strike(
       }
     }
 
-    invariant has_withdrawn(old db, db, entry_id, ids[..done])
+    invariant db.has_withdrawn(old db, entry_id, ids[..done])
 
     moves = animal.moves.filter(move => move.id != move_id)
     db.change_whereabouts(entry_id, id, animal, Animal { ..animal, moves })
@@ -228,25 +226,6 @@ spec fn has_lost_move(before: State, after: State, move_id: Text, id: Text) -> B
     and after.animals.row(id) is some(animal)
     and animal.moves == was.moves.filter(move => move.id != move_id)
     and animal == Animal { ..was, moves: animal.moves }
-}
-
-// Whether the flags that these animals have lost are saved under this entry, and no others are.
-spec fn has_withdrawn(before: State, after: State, entry_id: Text, ids: [Text]) -> Bool {
-  every key: WithdrawalKey {
-    if key.1 == entry_id
-        and ids.has(key.2)
-        and before.animals.row(key.2) is some(was)
-        and after.animals.row(key.2) is some(now)
-        and now.shipment_id() == key.0
-        and not clearance.lost_flags(before.treatments, key.2, was, now).is_empty() {
-      not before.withdrawals.has(key)
-        and after.withdrawals.row(key) is some(line)
-        and line.treatment_ids == clearance.lost_flags(before.treatments, key.2, was, now)
-        and line.seen is none
-    } else {
-      after.withdrawals.row(key) == before.withdrawals.row(key)
-    }
-  }
 }
 
 fn check_was_on_yard(animal: Animal, day: Day) {

@@ -26,7 +26,9 @@ export mutation add(edit db: State, edit tx: Tx, name: PenName) -> Text {
 
 export mutation rename(edit db: State, edit tx: Tx, id: Text, name: Edit<PenName>) -> PenName {
   access.permit(tx.role, :handle_cattle)
-  renamed = pen_named(db, id, name.over(find(db, id).name))
+  saved = find(db, id)
+  renamed = pen_named(db, id, name.over(saved.name))
+  db.log_rename(edit tx, :pen(id), saved.name, renamed.name)
   db.pens.put(id, renamed)
   renamed.name
 }

@@ -62,7 +62,7 @@ Invitation is backend.Change {
   fn save(self, staff: Staff, edit db: State, edit tx: Tx) {
     member = password_reset.invite(edit tx, @email, members.as_staff(staff), database)
     members.set_role(edit tx, member.id, @role.rank(), members.as_staff(staff), database)
-    db.names.put(member.id, @name)
+    set_name(edit db, edit tx, member.id, @name)
   }
 }
 
@@ -78,10 +78,20 @@ export mutation set_role(staff: Staff, edit _db: State, edit tx: Tx, id: Text, r
 
 // The first owner comes from the server's settings, which give no name. Others can't rename
 // themselves, since the log shows each entry under its author's name.
-export mutation set_own_name(staff: Staff, edit db: State, name: Edit<UserName>) -> UserName {
+export mutation set_own_name(
+  staff: Staff,
+  edit db: State,
+  edit tx: Tx,
+  name: Edit<UserName>,
+) -> UserName {
   chosen = name.over(db.names.get(staff.id) else panic("every account has a name"))
-  db.names.put(staff.id, chosen)
+  set_name(edit db, edit tx, staff.id, chosen)
   chosen
+}
+
+fn set_name(edit db: State, edit tx: Tx, id: Text, name: UserName) {
+  if db.names.get(id) is some(was) { db.log_rename(edit tx, :person(id), was, name) }
+  db.names.put(id, name)
 }
 
 // For someone who has left. They're signed out and can't sign in, and their rows stay.

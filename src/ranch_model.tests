@@ -23,6 +23,7 @@ import ./shipping { NewShipment }
 import ./treatment_book
 import ./treatments { NewTreatment, Subject }
 import ./withdrawals
+import ./pens
 
 // There are few, so that a tag that's drawn is often taken.
 const tags: List<Text> = ["101", "102", "103", "201", "202", "301", "302", "303", "304"]
@@ -196,6 +197,16 @@ fn Game.strike_move(edit self) {
   @sign_entry()
 }
 
+// The new name may be the one that it has.
+fn Game.rename_pen(edit self) {
+  at = @rng.below(@paper.pens.size)
+  id = copy @paper.pens[at]
+  pen = @yard.hand.send(Server.pens.list()).first_where(it => it.id == id) else panic("it's gone")
+  name = "Pen {at}{one_of(edit @rng, ["a", "b"])}"
+  call = Server.pens.rename(id, Edit.of(pen.name, name))
+  if @attempt(["Hank"], true, call) is not none and name != pen.name { @sign_entry() }
+}
+
 fn Game.take_off(edit self) {
   at = @rng.below(@paper.animals.size)
   animal = copy @paper.animals[at]
@@ -334,7 +345,7 @@ fn Game.withdrawing(edit self, step: fn(edit Game)) {
 }
 
 fn Game.take_step(edit self) {
-  match @rng.below(41) {
+  match @rng.below(42) {
     0..=4 => {
       wait(24h)
       @paper.today += 1
@@ -351,6 +362,7 @@ fn Game.take_step(edit self) {
     34..=36 => @put_back()
     37 | 38 => @follow_up()
     39 => @amend_dose()
+    40 => @rename_pen()
     else => {
       kill()
       start([])

@@ -147,6 +147,13 @@ pub fn State.add_entry(
   id
 }
 
+// Adds an entry if the name has changed.
+pub fn State.log_rename(edit self, edit tx: saved_state.Tx, named: Named, was: Text, now: Text) {
+  if was != now {
+    _ = @add_entry(edit tx, :renamed(named, was, now), @today(tx.now), [], "")
+  }
+}
+
 // Saves a change to where an animal has been, and withdraws any flag that this takes away.
 pub fn State.change_whereabouts(edit self, entry_id: Text, id: Text, was: Animal, now: Animal) {
   @animals.put(id, now)
@@ -154,6 +161,25 @@ pub fn State.change_whereabouts(edit self, entry_id: Text, id: Text, was: Animal
   treatment_ids = clearance.lost_flags(@treatments, id, was, now)
   if treatment_ids.is_empty() { return }
   @withdrawals.insert((shipment_id, entry_id, id), Withdrawal { treatment_ids })
+}
+
+// Whether the flags that these animals have lost are saved under this entry, and no others are.
+pub spec fn State.has_withdrawn(self, before: State, entry_id: Text, ids: [Text]) -> Bool {
+  every key: WithdrawalKey {
+    if key.1 == entry_id
+        and ids.has(key.2)
+        and before.animals.row(key.2) is some(was)
+        and @animals.row(key.2) is some(now)
+        and now.shipment_id() == key.0
+        and not clearance.lost_flags(before.treatments, key.2, was, now).is_empty() {
+      not before.withdrawals.has(key)
+        and @withdrawals.row(key) is some(line)
+        and line.treatment_ids == clearance.lost_flags(before.treatments, key.2, was, now)
+        and line.seen is none
+    } else {
+      @withdrawals.row(key) == before.withdrawals.row(key)
+    }
+  }
 }
 
 pub const database = saved_state.Database<State>.new()

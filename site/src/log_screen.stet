@@ -18,7 +18,7 @@ table kind_label(kind: EntryKind) -> Str {
   :shipment   => "Shipment"
   :removal    => "Death or removal"
   :correction => "Correction"
-  :renaming => "Renaming"
+  :renaming   => "Renaming"
 }
 
 const kinds = EntryKind.all.map(kind => FilterOption { value: kind.name, label: kind_label(kind) })
@@ -105,6 +105,13 @@ pub view Headline(entry: ShownEntry) {
 pub view Signature(entry: ShownEntry) {
   <span class="signature" title={locale.date_time(entry.entered_at)}>
     "{entry.author}, "
-    if entry.days_late == 0 { "same day" } else { "{words.days(entry.days_late)} later" }
+    // A renaming happens as it's entered, so it's never late.
+    if entry.kind is :renaming {
+      {locale.date_time(entry.entered_at)}
+    } else if entry.days_late == 0 {
+      "same day"
+    } else {
+      "{words.days(entry.days_late)} later"
+    }
   </span>
 }
