@@ -3,7 +3,7 @@
 
 20,000 animals pass through 20 pens, in the largest arrivals, moves and loads that are allowed.
 15,000 of them are shipped, and then a late treatment has to flag exactly one load.
-Last, several loads are flagged many times over, and followed up.
+Last, several loads are flagged many times over, and followed up, and one loses all its flags.
 """
 from built_server import ago, call, follow_up, print_slowest, running, slowest, treat
 
@@ -53,6 +53,23 @@ def run_yard():
     for load in loads[5:13]:
         follow_up(load)
     assert call("flags/open_by_shipment") == {loads[3]: HEAD}
+
+    # A late move takes all 28 flags from each animal of a load. Striking it out brings them back.
+    flagged, pen = groups[12], pens[12]
+    call("moves/record", animal_ids=flagged, move={"date": ago(40), "pen_id": receiving})
+    assert [(load["shipment_id"], load["count"]) for load in call("withdrawals/unseen")] == [(loads[12], 28 * HEAD)]
+    lines = call("withdrawals/of_shipment", shipment_id=loads[12])
+    assert len(lines) == 28 * HEAD
+    call("withdrawals/mark_seen", shipment_id=loads[12], change_ids=[lines[0]["change_id"]])
+    assert call("withdrawals/unseen") == []
+
+    assert len(call("moves/elsewhere", animal_ids=flagged, date=ago(40), pen_id=pen)) == HEAD
+    earlier = {"came": "earlier", "animal_ids": flagged}
+    call("moves/record", animal_ids=flagged, move={"date": ago(40), "pen_id": pen}, order=earlier)
+    assert not any(animal["flags"] for animal in call("shipments/one", id=loads[12])["animals"])
+    call("moves/strike", move_id=lines[0]["change_id"], only_animal_id=None, reason="A mistake")
+    assert all(len(animal["flags"]) == 28 for animal in call("shipments/one", id=loads[12])["animals"])
+    assert call("herd/former_wearers", typed=[f"12-{number:04}" for number in range(1, HEAD + 1)], date=ago(40)) == []
 
     # This reads every record's date. It's never earlier in UTC than it is at the yard.
     assert call("calendar/set_zone", name={"was": "America/Chicago", "now": "UTC"}) == "UTC"
