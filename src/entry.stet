@@ -19,6 +19,10 @@ pub data Arrival { tag: Text, day: Day, pen_id: Text }
 pub data MoveOrder { came: Came, animal_ids: List<Text> }
 
 pub fn came_for(order: MoveOrder?, animal_id: Text) -> Came? {
+  claim every came: Came {
+    (result == came) == (order is some(it) and it.came == came and it.animal_ids.has(animal_id))
+  }
+
   if order is some(it) and it.animal_ids.has(animal_id) { it.came } else { none }
 }
 
@@ -54,7 +58,8 @@ pub data Entry {
   order: MoveOrder? = none,  // Only a move has one.
 }
 
-// `strikes` finds the entry that strikes out a treatment, and `old_tag` those that gave up a tag.
+// `strikes` finds the entry that strikes out a treatment, `old_tag` those that gave up a tag, and
+// `renamed` those that gave a pen or a person a new name.
 pub data EntryIndexes {
   animal: store.Index<Text>,
   shipped_on: store.Index<Int>,

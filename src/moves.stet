@@ -46,6 +46,7 @@ export mutation record(
   chosen = herd.find_all(db, animal_ids)
   if not move.is_visit { check_answered(chosen, day, move.pen_id, order) }
 
+  // The entry keeps the answer only for animals that are in the move.
   answer =
     order.map(it => MoveOrder { ..it, animal_ids: animal_ids.filter(id => it.animal_ids.has(id)) })
   entry_id = db.add_entry(

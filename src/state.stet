@@ -12,7 +12,7 @@ import ./clearance
 import ./clearance { Treatments }
 import ./days
 import ./days { Day }
-import ./entry { came_for, Arrival, Entry, EntryIndexes, Event, MoveOrder, Named, Note }
+import ./entry { Arrival, Entry, EntryIndexes, Event, MoveOrder, Named, Note, came_for }
 import ./follow_up { FollowUp, FollowUpTable }
 import ./roles { Role }
 import ./treatment { Treatment }

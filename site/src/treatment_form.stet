@@ -35,6 +35,7 @@ pub view TreatmentForm(
   on.save: NewTreatment,
 ) {
   // Unless another is named here, a correction stays with its animal, even if that gets a new tag.
+  // `entered_over` is what the form had for that animal when the field was last changed.
   var entered = start.subject
   var entered_over = start.subject
   live is_retagged = start.subject != @entered_over and is_same_subject(@entered, @entered_over)
