@@ -1,8 +1,8 @@
 # Notes
 
 ## Open questions for the owner
-- **Is it all right that a change of time zone sometimes has to wait?** Choosing a zone where it's still yesterday used to leave today's records in the future, against rule 7. A load could then be dated before a treatment that it followed, and miss its flag. So that change is now refused until the latest record's day has begun in the new zone. The cost is that a zone chosen by mistake can only be put right at an hour when that's so, such as before the day's first record. A zone further east is accepted at once, which ends running waits that many hours early, and can turn an entry's "same day" into "1 day later". The change isn't logged. The alternative is to fix the zone once there are records.
-- **Should a held animal that's taken off the yard be pointed out?** A hand can take any animal off, with a reason, and it's never flagged. If it really left on a truck, nobody is warned.
+- **Should a flag that comes back need a new follow-up?** Say that a flag is followed up and then withdrawn, and somebody tells the packer that all is well. If a later change brings it back, the old follow-up still covers it, so the sheet shows the flag but no screen warns of it. The alternative is to count only follow-ups made since it was withdrawn.
+- **Should an answer of "last" lapse when its animal moves again?** An offline form may have named 101 in Pen 2, while someone else has since recorded a further move of 101 that day. The form did name 101, so the move is saved, and comes after that one too. The alternative is to ask again whenever the named pen has changed.
 
 ## Rules that must always hold
 1. A treatment that names an animal holds that animal until its wait is over, and no other.
@@ -31,7 +31,7 @@
 | Invite people, see their email addresses and give out roles. Set the time zone | | | | yes |
 
 ## Other rules that a user would notice
-- "Today" is the date at the yard, whatever a phone's clock says. The time zone is US Central until the owner changes it. A change is refused while it would put a record in the future.
+- "Today" is the date at the yard, whatever a phone's clock says. The time zone is US Central until the owner changes it. A change is refused while it would put any entry in the future, even a renaming, and isn't logged. A zone further east ends running waits that many hours early.
 - A form's date follows today until someone sets it. If midnight passes while the form is open, it says so.
 - Records have a day and no time, so the day of a move counts for both pens. An animal that was in a pen for any part of a day, even the day it arrived or left, may be the one that was treated there.
 - An animal is in the pen that it was last moved to. A move marked as a visit counts for its day alone.
@@ -58,6 +58,6 @@
 - When a move, the striking out of one or a corrected arrival takes a flag away, the load's sheet gains a "Flag withdrawn" line for good, whoever entered the change. Each flag has a line, with the animal, the treatment, the change, and who entered it and when. That's so even if the flag was followed up, or comes back later. No other kind of change adds one.
 - Every screen says that a flag was withdrawn, and leads to its load, until the line is marked as seen. The line then says who first did so, and when. Marking covers only the lines that its author was shown, and quiets no flag.
 - One follow-up can cover about 150,000 flags, and is refused if its load has more that are open.
-- An animal that's taken off the yard, because it died or was entered by mistake, leaves on the day that's entered, and is never flagged.
+- An animal that's taken off the yard, because it died or was entered by mistake, leaves on the day that's entered, and is never flagged, even if it was held.
 - An animal that's put back counts as having been in its pen all along.
 - A load that's being put together lasts until the page is reloaded.
