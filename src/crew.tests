@@ -1,5 +1,5 @@
 // What the scenes share: a crew, three pens, and short ways to write down what they do.
-import calls { Edit }
+import calls { Edit, Seen }
 import server/scenarios { TestClient }
 import ./account { signed_in }
 import ./arrivals { Details, NewArrival }
@@ -13,6 +13,7 @@ import ./pens
 import ./calendar
 import ./shipments
 import ./dossier
+import ./follow_ups
 
 pub data Yard { owner: TestClient, hand: TestClient, vet: TestClient, shipper: TestClient }
 
@@ -67,6 +68,13 @@ pub fn Yard.move(self, day: Int, pen: Str, tags: Str, is_visit: Bool = false) {
   }))
 }
 
+// Strikes out the animal's latest move with this headline.
+pub fn Yard.strike_move(self, tag: Str, headline: Str) {
+  history = @hand.send(Server.dossier.of_animal(@id(tag))).history
+  move = history.first_where(it => it.headline == headline) else panic("there's no such move")
+  @hand.send(Server.moves.strike(move.id, none, "A mistake"))
+}
+
 // These two return the treatment's id.
 pub fn Yard.treat(self, day: Int, tag: Str, wait_days: Int, medicine: Str = "Draxxin") -> Text {
   @vet.send(Server.treatments.record(NewTreatment {
@@ -90,6 +98,11 @@ pub fn Yard.treat_pen(self, day: Int, pen: Str, wait_days: Int, medicine: Str = 
 // Returns the shipment's id.
 pub fn Yard.ship(self, tags: Str, destination: Str = "Plains Packing") -> Text {
   @shipper.send(Server.shipping.ship(@ids(tags), NewShipment { destination }))
+}
+
+pub fn Yard.follow_up(self, shipment_id: Str) {
+  open = @shipper.send(Server.follow_ups.of_shipment(shipment_id)).open_causes
+  @shipper.send(Server.follow_ups.add(shipment_id, Seen.of(open), "Called the packer"))
 }
 
 // The tags of the animals that are held today.

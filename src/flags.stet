@@ -8,6 +8,7 @@ import ./holds
 import ./holds { Hold }
 import ./state { State, shipped_key }
 import ./treatment { Treatment }
+import ./withdrawal { WithdrawalKey }
 
 // The record that came too late. If it isn't the treatment, it's a move or a correction, which put
 // the animal in the treated pen.
@@ -65,7 +66,24 @@ fn has_follow_up(db: State, shipment_id: Text, cause: Cause) -> Bool {
   claim result == is_followed_up(db, shipment_id, cause)
 
   keys = db.follow_ups.all_with_key(it => it.cause, (cause.animal_id, cause.treatment_id)).keys()
-  keys.any(key => key.0 == shipment_id)
+  keys.any(key => {
+    key.0 == shipment_id and withdrawals_of(db, shipment_id, cause).all(line => line.1 < key.1)
+  })
+}
+
+// Each time that this flag has been withdrawn from this load.
+fn withdrawals_of(db: State, shipment_id: Text, cause: Cause) -> List<WithdrawalKey> {
+  claim every key: WithdrawalKey { result.has(key) == withdraws(db, key, shipment_id, cause) }
+
+  keys = db.withdrawals.all_with_key(it => it.cause, (cause.animal_id, cause.treatment_id)).keys()
+  keys.filter(key => key.0 == shipment_id)
+}
+
+spec fn withdraws(db: State, key: WithdrawalKey, shipment_id: Text, cause: Cause) -> Bool {
+  key.0 == shipment_id
+    and key.2 == cause.animal_id
+    and db.withdrawals.row(key) is some(line)
+    and line.treatment_ids.has(cause.treatment_id)
 }
 
 // Whether the animal has a flag that no follow-up on its shipment covers.
@@ -77,14 +95,34 @@ spec fn needs_follow_up(db: State, animal_id: Text, animal: Animal) -> Bool {
   }
 }
 
+// Whether a follow-up names this flag, and was made after each change that withdrew it. Later ids
+// sort after earlier ones, even if the clock is set back.
 spec fn is_followed_up(db: State, shipment_id: Text, cause: Cause) -> Bool {
   any key: (Text, Text) {
-    key.0 == shipment_id and db.follow_ups.row(key) is some(done) and done.causes.has(cause)
+    key.0 == shipment_id
+      and db.follow_ups.row(key) is some(done)
+      and done.causes.has(cause)
+      and every line: WithdrawalKey {
+        not withdraws(db, line, shipment_id, cause) or line.1 < key.1
+      }
   }
 }
 
-pub fn open_causes(db: State, shipment_id: Text) -> List<Cause> {
-  db.on_load(shipment_id).flat_map(((id, animal)) => open_causes_for(db, id, animal))
+// A flag that nobody has followed up. The count tells it from the same flag as a screen showed it
+// before it went and came back.
+pub data OpenCause { animal_id: Text, treatment_id: Text, times_withdrawn: Int = 0 }
+
+pub fn OpenCause.cause(self) -> Cause {
+  Cause { animal_id: @animal_id, treatment_id: @treatment_id }
+}
+
+pub fn open_causes(db: State, shipment_id: Text) -> List<OpenCause> {
+  causes = db.on_load(shipment_id).flat_map(((id, animal)) => open_causes_for(db, id, animal))
+  causes.map(cause => OpenCause {
+    animal_id: cause.animal_id,
+    treatment_id: cause.treatment_id,
+    times_withdrawn: withdrawals_of(db, shipment_id, cause).size,
+  })
 }
 
 // How many animals have a flag that's still to be followed up, in each shipment that has any.

@@ -5,7 +5,8 @@ import server/private_rows { Private }
 import ./access
 import ./account
 import ./flags
-import ./follow_up { Action, Cause, FollowUp }
+import ./flags { OpenCause }
+import ./follow_up { Action, FollowUp }
 import ./roles
 import ./state { State }
 
@@ -13,7 +14,7 @@ import ./state { State }
 pub data ShownFollowUp { key id: Text, author: Text, entered_at: Moment, action: Text? }
 
 // `open_causes` are the flags that nobody has followed up yet.
-pub data FollowUps { done: List<ShownFollowUp>, open_causes: List<Cause> }
+pub data FollowUps { done: List<ShownFollowUp>, open_causes: List<OpenCause> }
 
 export query of_shipment(user: User, db: State, shipment_id: Text) -> FollowUps {
   claim succeeds and every shown in result.done {
@@ -33,19 +34,20 @@ export query of_shipment(user: User, db: State, shipment_id: Text) -> FollowUps 
   FollowUps { done, open_causes: flags.open_causes(db, shipment_id) }
 }
 
-// This covers only the flags that its author saw, and is refused if others have come since.
+// This covers only the flags that its author saw, and is refused if any have come, or come back,
+// since.
 export mutation add(
   edit db: State,
   edit tx: Tx,
   shipment_id: Text,
-  seen: Seen<List<Cause>>,
+  seen: Seen<List<OpenCause>>,
   action: Action,
 ) {
   // It covers no flag that its author didn't see.
   claim if succeeds {
     any id: Text {
       db.follow_ups.differs_only_at(old db.follow_ups, (shipment_id, id))
-        and db.follow_ups.row((shipment_id, id))?.causes == seen.value
+        and db.follow_ups.row((shipment_id, id))?.causes == seen.value.map(it => it.cause())
     }
   }
 
@@ -63,7 +65,7 @@ export mutation add(
     message: "The flags have changed since you looked. Read them, and then save again.",
   )
   db.follow_ups.insert((shipment_id, tx.new_id()), FollowUp {
-    causes,
+    causes: causes.map(it => it.cause()),
     action: Private(tx.user_id, action),
     author_id: tx.user_id,
     entered_at: tx.now,

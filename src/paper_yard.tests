@@ -39,6 +39,7 @@ pub data PaperYard {
   moves: List<Text> = [],
   loads: List<Text> = [],
   followed_up: Set<(Text, Text, Text)> = Set(),  // a load, an animal and a dose
+  loads_with_follow_ups: Set<Text> = Set(),
   withdrawn: List<PaperLine> = [],
   log: List<Text> = [],  // each entry's author
 }
@@ -117,13 +118,15 @@ pub fn PaperYard.open_flags(self, load: Text) -> List<(Text, Text)> {
   open.sorted()
 }
 
-// Writes a line for each flag that the animals had before this change, and have no longer.
+// Writes a line for each flag that the animals had before this change, and have no longer. If one
+// comes back, it needs a new follow-up.
 pub fn PaperYard.withdraw_flags(edit self, before: [PaperAnimal], change: Text, author: Text) {
   for at, was in before {
     load = was.load else continue
     kept = @flags_of(@animals[at])
     for dose in @flags_of(was).filter(it => not kept.has(it)) {
       @withdrawn.push(PaperLine { load, animal: was.id, dose, change, author })
+      _ = @followed_up.swap_remove((load, was.id, dose))
     }
   }
 }

@@ -315,10 +315,11 @@ fn Game.follow_up(edit self) {
   if @paper.loads.is_empty() { return }
   load = one_of(edit @rng, @paper.loads)
   open = @paper.open_flags(load)
-  is_valid = not open.is_empty() or @paper.followed_up.keys().any(it => it.0 == load)
+  is_valid = not open.is_empty() or @paper.loads_with_follow_ups.has(load)
   seen = Seen.of(@yard.vet.send(Server.follow_ups.of_shipment(load)).open_causes)
   call = Server.follow_ups.add(load, seen, "Called the packer")
   if @attempt(["Vera", "Sam"], is_valid, call) is none { return }
+  @paper.loads_with_follow_ups.add(load)
   for (animal, dose) in open { @paper.followed_up.add((load, animal, dose)) }
 }
 

@@ -49,8 +49,8 @@ pub fn add(edit router: backend.Router) {
   treatments.add_routes(edit router)
   withdrawals.add_routes(edit router)
 
-  // A follow-up sends back each flag that its author saw, at about 100 bytes each.
-  router.with(http.Options { max_body: 16 << 20 }, group => follow_ups.add_routes(edit group))
+  // A follow-up sends back each flag that its author saw, at about 120 bytes each.
+  router.with(http.Options { max_body: 20 << 20 }, group => follow_ups.add_routes(edit group))
 
   backend.add_sign_out(edit router, database)
   router.background(() => account_mail.send_codes(database))

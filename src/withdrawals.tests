@@ -10,6 +10,7 @@ import ./moves { NewMove }
 import ./treatments
 import ./departures
 import ./follow_ups
+import ./flags
 
 with scenarios, test_tabs
 
@@ -37,20 +38,13 @@ fn lines(yard: Yard, load: Str) -> List<Text> {
   yard.hand.send(Server.withdrawals.of_shipment(load)).map(it => "{it.tag} {it.hold.medicine}")
 }
 
-// Strikes out the animal's move with this headline.
-fn strike_move(yard: Yard, tag: Str, headline: Str) {
-  history = yard.hand.send(Server.dossier.of_animal(yard.id(tag))).history
-  move = history.first_where(it => it.headline == headline) else panic("there's no such move")
-  yard.hand.send(Server.moves.strike(move.id, none, "A mistake"))
-}
-
 test "the line gives the animal, the treatment, the change, and who entered it and when" {
   play(() => {
     yard = stocked_yard()
     (load, _) = flag_101(yard)
     is_struck = each(false, true)
     if is_struck {
-      strike_move(yard, "101", "Moved to Hospital")
+      yard.strike_move("101", "Moved to Hospital")
     } else {
       yard.move(-2, "Pen 1", "101")
     }
@@ -113,10 +107,9 @@ test "a line is for good, even if its flag was followed up, comes back, or the a
   play(() => {
     yard = stocked_yard()
     (load, treatment) = flag_101(yard)
-    open = Seen.of(yard.vet.send(Server.follow_ups.of_shipment(load)).open_causes)
-    yard.vet.send(Server.follow_ups.add(load, open, "Called the packer"))
+    yard.follow_up(load)
     yard.move(-2, "Pen 1", "101")
-    strike_move(yard, "101", "Moved to Pen 1")
+    yard.strike_move("101", "Moved to Pen 1")
     expect yard.flagged(load) == "101" and lines(yard, load) == ["101 Nuflor"]
 
     yard.move(-2, "Pen 2", "101")
@@ -126,6 +119,48 @@ test "a line is for good, even if its flag was followed up, comes back, or the a
     kill()
     start([])
     expect yard.vet.open_tab("/shipments/{load}").texts(css(".withdrawals .tag")) == ["101", "101"]
+  })
+}
+
+// ## Flags that come back
+
+fn warned_of(yard: Yard) -> Int {
+  yard.hand.send(Server.flags.open_by_shipment()).values().sum()
+}
+
+test "a flag warns again each time that it comes back, and its load's other flags don't" {
+  play(() => {
+    yard = stocked_yard()
+    (load, _) = flag_101(yard)
+    for tag in ["101", "201"] { _ = yard.treat(0, tag, 18) }
+    for _ in 0..2 {
+      yard.follow_up(load)
+      expect warned_of(yard) == 0
+      yard.move(-2, "Pen 1", "101")
+      yard.follow_up(load)  // This one is made while the flag is gone, so it doesn't cover it.
+      yard.strike_move("101", "Moved to Pen 1")
+      expect warned_of(yard) == 1
+      expect yard.vet.send(Server.follow_ups.of_shipment(load)).open_causes.size == 1
+    }
+  })
+}
+
+test "a follow-up that was written before a flag went and came back doesn't quiet it" {
+  play(() => {
+    yard = stocked_yard()
+    (load, _) = flag_101(yard)
+    tab = yard.shipper.open_tab("/shipments/{load}")
+    tab.type("What did you do about it?", "Called the packer")
+    tab.set_network(:offline)
+    tab.click("Save follow-up")
+    yard.move(-2, "Pen 1", "101")
+    yard.strike_move("101", "Moved to Pen 1")
+    tab.set_network(:ok)
+    wait(30s)
+    expect tab.is_visible(
+      "The flags have changed since you looked. Read them, and then save again."
+    )
+    expect warned_of(yard) == 1
   })
 }
 

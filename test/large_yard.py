@@ -69,6 +69,9 @@ def run_yard():
     assert not any(animal["flags"] for animal in call("shipments/one", id=loads[12])["animals"])
     call("moves/strike", move_id=lines[0]["change_id"], only_animal_id=None, reason="A mistake")
     assert all(len(animal["flags"]) == 28 for animal in call("shipments/one", id=loads[12])["animals"])
+    assert call("flags/open_by_shipment") == {loads[3]: HEAD, loads[12]: HEAD}
+    follow_up(loads[12])
+    assert call("flags/open_by_shipment") == {loads[3]: HEAD}
     assert call("herd/former_wearers", typed=[f"12-{number:04}" for number in range(1, HEAD + 1)], date=ago(40)) == []
 
     # This reads every record's date. It's never earlier in UTC than it is at the yard.
