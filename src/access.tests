@@ -12,7 +12,8 @@ import ./pens
 import ./departures
 import ./calendar
 import ./herd
-import ./treatments { Subject }
+import ./groups { NewGroup }
+import ./treatments { Dose, Subject }
 import ./moves
 
 // This finds each export by itself, and fails if a visitor or someone who has left can use one, or
@@ -70,7 +71,11 @@ fn guess_at(outsider: TestClient, guess: Str) {
   _ = outsider.post_call(Server.herd.former_wearers([guess], march(1)))
   _ = outsider.post_call(Server.moves.elsewhere([guess], march(1), guess))
   for only_gone in [false, true] { _ = outsider.post_call(Server.herd.search(guess, only_gone)) }
-  for subject in [Subject.tag(guess), Subject.pen(guess)] {
+  for subject in [
+    Subject.tag(guess),
+    Subject.pen(guess),
+    Subject.group(NewGroup { animal_ids: [guess] }),
+  ] {
     _ = outsider.post_call(Server.treatments.preview(march(1), subject, 10))
   }
 }
@@ -128,4 +133,9 @@ fn add_records(yard: Yard, name: Str, leaver: TestClient) {
   _ = yard.treat(0, "{tag}1", 18)
   seen = Seen.of(yard.vet.send(Server.follow_ups.of_shipment(load)).open_causes)
   yard.vet.send(Server.follow_ups.add(load, seen, "Asked {name} to check"))
+  dose = Dose { date: march(0), medicine: "Draxxin", wait_days: 0 }
+  group = Subject.group(NewGroup { animal_ids: yard.ids("{tag}2 {tag}3"), treated: :one })
+  _ = yard.vet.send(
+    Server.treatments.correct(yard.treat_group(0, "{tag}2 {tag}3", :all, 0), dose, group)
+  )
 }

@@ -5,13 +5,23 @@ import ./animal { Animal }
 import ./days { Day, Span }
 import ./treatment { Treatment }
 
-// `given` is by the id of the animal or pen that was named, and then by the day.
+// `given` is by the id of each animal or pen that was named, and then by the day.
 pub data TreatmentIndexes { given: store.Index<(Text, Int)> }
 
 pub TreatmentIndexes is store.Indexes<Text, Treatment> {
   fn add_keys(edit self, _id: Text, treatment: Treatment) {
-    @given.add((treatment.target.id(), treatment.day))
+    claim every key: (Text, Int) {
+      @given.has(key)
+        == (old @given.has(key) or (is_for(treatment, key.0) and key.1 == treatment.day))
+    }
+
+    for id in treatment.target.animal_ids() { @given.add((id, treatment.day)) }
+    if treatment.target.pen_id() is some(id) { @given.add((id, treatment.day)) }
   }
+}
+
+spec fn is_for(treatment: Treatment, target_id: Text) -> Bool {
+  treatment.target.names(target_id) or treatment.target.pen_id() == target_id
 }
 
 pub type Treatments = store.Table<Text, Treatment, store.InMemory, TreatmentIndexes>
@@ -32,7 +42,7 @@ pub fn reaching(treatments: Treatments, animal_id: Text, animal: Animal) -> List
       if found.has(treatment) {
         is_wanted
       } else {
-        not is_wanted or _rest.has(treatment.target.id())
+        not is_wanted or _rest.has(treatment.target.pen_id() else animal_id)
       }
     }
 
@@ -49,7 +59,7 @@ fn naming(treatments: Treatments, target_id: Text, span: Span) -> List<Treatment
   claim every treatment: Treatment {
     result.has(treatment)
       == (is_on_record(treatments, treatment)
-        and treatment.target.id() == target_id
+        and is_for(treatment, target_id)
         and span.has(treatment.day))
   }
 
@@ -60,9 +70,7 @@ fn naming(treatments: Treatments, target_id: Text, span: Span) -> List<Treatment
 fn ids_naming(treatments: Treatments, target_id: Text, first: Int, last: Int) -> List<Text> {
   claim every id: Text {
     result.has(id)
-      == (treatments.row(id) is some(it)
-        and it.target.id() == target_id
-        and first <= it.day <= last)
+      == (treatments.row(id) is some(it) and is_for(it, target_id) and first <= it.day <= last)
   }
 
   treatments.all_by(it => it.given).from((target_id, first)).through((target_id, last)).keys()

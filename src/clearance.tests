@@ -2,7 +2,8 @@ import ./animal { Departure, move, steer }
 import ./treatment { Target, WaitDays }
 
 pub fn dose(day: Day, target: Target, wait_days: WaitDays) -> Treatment {
-  Treatment { id: "{day} {target.id()} {wait_days}", day, target, medicine: "Draxxin", wait_days }
+  name = target.pen_id() else target.animal_ids().join(" ")
+  Treatment { id: "{day} {name} {wait_days}", day, target, medicine: "Draxxin", wait_days }
 }
 
 fn on_record(doses: [Treatment]) -> Treatments {

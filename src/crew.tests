@@ -14,6 +14,9 @@ import ./calendar
 import ./shipments
 import ./dossier
 import ./follow_ups
+import ./groups { NewGroup }
+import ./treatment { Treated }
+import ../share/tags { read_list }
 
 pub data Yard { owner: TestClient, hand: TestClient, vet: TestClient, shipper: TestClient }
 
@@ -75,7 +78,7 @@ pub fn Yard.strike_move(self, tag: Str, headline: Str) {
   @hand.send(Server.moves.strike(move.id, none, "A mistake"))
 }
 
-// These two return the treatment's id.
+// These return the treatment's id.
 pub fn Yard.treat(self, day: Int, tag: Str, wait_days: Int, medicine: Str = "Draxxin") -> Text {
   @vet.send(Server.treatments.record(NewTreatment {
     date: march(day),
@@ -91,6 +94,15 @@ pub fn Yard.treat_pen(self, day: Int, pen: Str, wait_days: Int, medicine: Str = 
     date: march(day),
     subject,
     medicine,
+    wait_days,
+  }))
+}
+
+pub fn Yard.treat_group(self, day: Int, typed: Str, treated: Treated, wait_days: Int) -> Text {
+  @vet.send(Server.treatments.record(NewTreatment {
+    date: march(day),
+    subject: :group(NewGroup { tags: read_list(typed), treated }),
+    medicine: "Draxxin",
     wait_days,
   }))
 }

@@ -2,16 +2,18 @@
 import time
 import ./days
 import ./state { State }
-import ./treatment { Treatment }
+import ./treatment { Treated, Treatment }
 
-// `pen` is the pen's name if the treatment named only that, and none if it named the animal.
+// Who got the medicine. A group's tags are left out, since each of its animals is sent this.
+pub type Recipient = animal | pen(name: Text) | group(count: Int, treated: Treated)
+
 pub data Hold {
   key treatment_id: Text,
   medicine: Text,
   date: time.Date,
   wait_days: Int,
   clear_on: time.Date,
-  pen: Text?,
+  recipient: Recipient,
 }
 
 // Whether this says just what the treatment's record does.
@@ -22,8 +24,9 @@ pub spec fn Hold.describes(self, db: State, treatment: Treatment) -> Bool {
     and @wait_days == treatment.wait_days
     and @clear_on.day_number() == treatment.day + treatment.wait_days
     and match treatment.target {
-      :animal(_) => @pen is none
-      :pen(id) => db.pens.row(id) is some(pen) and @pen == pen.name
+      :animal(_) => @recipient == :animal
+      :pen(id) => db.pens.row(id) is some(pen) and @recipient == :pen(pen.name)
+      :group(group) => @recipient == :group(group.animal_ids.size, group.treated)
     }
 }
 
@@ -36,7 +39,11 @@ pub fn shown(db: State, treatment: Treatment) -> Hold {
     date: days.date(treatment.day),
     wait_days: treatment.wait_days,
     clear_on: days.date(treatment.clear_on()),
-    pen: if treatment.target is :pen(id) { db.pen_name(id) } else { none },
+    recipient: match treatment.target {
+      :animal(_) => :animal
+      :pen(id) => :pen(db.pen_name(id))
+      :group(group) => :group(group.animal_ids.size, group.treated)
+    },
   }
 }
 

@@ -79,11 +79,11 @@ fn is_struck(db: State, id: Text, entry: Entry) -> Bool {
   }
 }
 
-fn tags_of(db: State, animal_ids: [Text]) -> List<Text> {
+pub fn tags_of(db: State, animal_ids: [Text]) -> List<Text> {
   animal_ids.filter_map(id => db.animals.read(id, animal => Text(animal.tag)))
 }
 
-fn sorted_tags(db: State, animal_ids: [Text]) -> List<Text> {
+pub fn sorted_tags(db: State, animal_ids: [Text]) -> List<Text> {
   var tags = tags_of(db, animal_ids)
   text_order.sort_by(edit tags, tag => Text(tag))
   tags
@@ -154,5 +154,9 @@ fn dose(db: State, treatment: Treatment) -> Text {
   match treatment.target {
     :animal(_) => "Treated with {given}"
     :pen(id) => "Unknown animal in {db.pen_name(id)} treated with {given}"
+    :group(group) => {
+      which = if group.treated is :all { "All" } else { "One of" }
+      "{which} {group.animal_ids.size.with_commas()} animals treated with {given}"
+    }
   }
 }

@@ -8,18 +8,38 @@ pub type Medicine = Text
 // The longest waits in use are about two years.
 pub type WaitDays = Int where 0 <= it <= 999, "Enter a whole number of days, from 0 to 999."
 
-// A treatment names a pen when the animal's ear tag couldn't be read. Both cases hold an id.
-pub type Target = animal(Text) | pen(Text)
+// It's `one` of them when a tag could only be half read. That holds them all just the same.
+pub type Treated = all | one
 
-pub fn Target.id(self) -> Text {
+// Each animal's lookup gets a copy of the record, so the ids are shared and not copied with it.
+pub data Group { animal_ids: Frozen<Set<Text>>, treated: Treated }
+
+// A treatment names a pen when the animal's ear tag couldn't be read. Each Text is an id.
+pub type Target = animal(Text) | pen(Text) | group(Group)
+
+pub fn Target.names(self, animal_id: Str) -> Bool {
+  claim result
+    == (self == :animal(animal_id) or (self is :group(group) and group.animal_ids.has(animal_id)))
+
   match self {
-    :animal(id) | :pen(id) => id
+    :animal(id) => id == animal_id
+    :group(group) => group.animal_ids.has(animal_id)
+    :pen(_) => false
   }
 }
 
-// The animal that's named, if one is.
 pub fn Target.animal_ids(self) -> List<Text> {
-  if self is :animal(id) { [id] } else { [] }
+  claim every id: Text { result.has(id) == @names(id) }
+
+  match self {
+    :animal(id) => [id]
+    :group(group) => group.animal_ids.keys()
+    :pen(_) => []
+  }
+}
+
+pub fn Target.pen_id(self) -> Text? {
+  if self is :pen(id) { id } else { none }
 }
 
 // Its `id` is also that of the log's entry, which says who recorded it.
@@ -39,7 +59,7 @@ pub fn Treatment.clear_on(self) -> Int { @day + @wait_days }
 pub fn Treatment.reaches(self, animal_id: Str, animal: Animal) -> Bool {
   if @is_struck { return false }
   match @target {
-    :animal(id) => id == animal_id
+    :animal(_) | :group(_) => @target.names(animal_id)
     :pen(id) => animal.was_in(id, @day)
   }
 }
@@ -49,7 +69,7 @@ pub fn Treatment.holds(self, animal_id: Str, animal: Animal, day: Day) -> Bool {
   claim result
     == (not @is_struck
       and day - @day < @wait_days
-      and (@target == :animal(animal_id) or (@target is :pen(id) and animal.was_in(id, @day))))
+      and (@target.names(animal_id) or (@target is :pen(id) and animal.was_in(id, @day))))
 
   day < @clear_on() and @reaches(animal_id, animal)
 }

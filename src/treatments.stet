@@ -10,13 +10,16 @@ import ./animal { Animal }
 import ./days
 import ./days { Day }
 import ./entry { Note, Reason }
+import ./groups
+import ./groups { NewGroup }
 import ./herd
 import ./pens
 import ./state { State }
 import ./treatment { Medicine, Target, Treatment, WaitDays }
 
 // What the veterinarian could tell of the animal: the tag that they read, or else its pen's id.
-pub type Subject = tag(Text) | pen(Text)
+// Or they may name several animals.
+pub type Subject = tag(Text) | pen(Text) | group(NewGroup)
 
 pub data NewTreatment {
   date: time.Date,
@@ -122,6 +125,7 @@ export mutation correct(
 spec fn can_name(db: State, subject: Subject, date: time.Date) -> Bool {
   match subject {
     :pen(id) => db.pens.has(id)
+    :group(group) => groups.is_valid(db, group, date.day_number())
     :tag(typed) => any id: Text {
       db.animals.row(id)?.tag == tags.normalized(typed) and had_not_left(db, id, date)
     }
@@ -129,7 +133,10 @@ spec fn can_name(db: State, subject: Subject, date: time.Date) -> Bool {
 }
 
 spec fn can_keep_target(db: State, id: Text, date: time.Date) -> Bool {
-  db.treatments.row(id)?.target is not some(:animal(animal_id)) or had_not_left(db, animal_id, date)
+  saved = db.treatments.row(id) else return false
+  every animal_id: Text {
+    not saved.target.names(animal_id) or had_not_left(db, animal_id, date)
+  }
 }
 
 spec fn had_not_left(db: State, id: Text, date: time.Date) -> Bool {
@@ -145,12 +152,14 @@ spec fn is_added_as_typed(before: State, after: State, id: Text, dose: Dose) -> 
     and saved.wait_days == dose.wait_days
     and not saved.is_struck
     and after.log.row(id)?.note == dose.note
+    and after.log.row(id)?.animal_ids == saved.target.animal_ids()
 }
 
 spec fn is_given_to(db: State, id: Text, subject: Subject) -> Bool {
   saved = db.treatments.row(id) else return false
   match subject {
     :pen(pen_id) => saved.target == :pen(pen_id)
+    :group(group) => groups.is_as_chosen(db, group, saved.target)
     :tag(typed) => saved.target is :animal(animal_id)
       and db.animals.row(animal_id)?.tag == tags.normalized(typed)
   }
@@ -196,12 +205,13 @@ fn find_target(db: State, subject: Subject, day: Day) -> Target {
       _ = pens.find(db, id)
       :pen(id)
     }
+    :group(group) => groups.find(db, group, day)
   }
 }
 
 fn keep_target(db: State, treatment_id: Text, day: Day) -> Target {
   target = db.treatment(treatment_id).target
-  if target is :animal(id) { herd.check_had_not_left(herd.find(db, id), day) }
+  for id in target.animal_ids() { herd.check_had_not_left(herd.find(db, id), day) }
   target
 }
 
@@ -212,9 +222,9 @@ pub fn reached_by(db: State, treatment: Treatment) -> List<(Text, Animal)> {
       == (db.animals.row(id) is some(animal) and treatment.reaches(id, animal))
   }
 
-  candidate_ids: List<Text> = match treatment.target {
-    :animal(id) => [id]
-    :pen(id) => db.animals.all_with_key(it => it.pen, id).keys()
+  candidate_ids: List<Text> = match treatment.target.pen_id() {
+    some(id) => db.animals.all_with_key(it => it.pen, id).keys()
+    none => treatment.target.animal_ids()
   }
 
   by_tag(db.animals.get_all(candidate_ids).filter(((id, animal)) => treatment.reaches(id, animal)))

@@ -45,7 +45,7 @@ view CorrectionScreen(id: Text) at "/treatments/{id}/correct" in Shell {
     today={@today}
     yard_pens={@yard_pens}
     start={Start {
-      subject: @record.treatment.subject,
+      subject: @record.subject,
       medicine: @hold.medicine,
       date: @hold.date,
       wait_days: WaitDays.of(@hold.wait_days),
@@ -55,7 +55,7 @@ view CorrectionScreen(id: Text) at "/treatments/{id}/correct" in Shell {
     on.save={
       NewTreatment { date, subject, medicine, wait_days, note } = value
       dose = Dose { date, medicine, wait_days, note }
-      is_same = is_same_subject(subject, @record.treatment.subject)
+      is_same = is_same_subject(subject, @record.subject)
       new_id = await Server.treatments.correct(id, dose, if is_same { none } else { subject })
       toasts.show("The treatment is corrected.", kind: :success)
       router.push("/treatments/{new_id}")

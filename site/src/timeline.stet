@@ -69,7 +69,7 @@ fn pen_lanes(dossier: Dossier, present: time.Date) -> List<Lane> {
 fn wait_lanes(dossier: Dossier, present: time.Date) -> List<Lane> {
   waits = dossier.animal.holds.filter(hold => hold.wait_days > 0).sorted_by(hold => hold.date)
   waits.map(hold => Lane {
-    label: if hold.pen is some(pen) { "{hold.medicine} in {pen}" } else { hold.medicine },
+    label: if hold.recipient is :pen(pen) { "{hold.medicine} in {pen}" } else { hold.medicine },
     tone: if is_running(hold.clear_on, present) { :holding } else { :over },
     bars: [Bar { first: hold.date, last: hold.clear_on.plus_days(-1) else hold.date }],
   })

@@ -124,6 +124,7 @@ view SubjectFields(subject: Subject, yard_pens: List<ListedPen>, on.change: Subj
       initial={id}
       on.pick={on.change(:pen(value))}
     />
+    :group(_) => {}
   }
 }
 

@@ -60,11 +60,12 @@ view Reached(record: TreatmentRecord) {
   live by_place = group_by_place(record.reached)
 
   <section>
-    match record.treatment.hold.pen {
-      some(pen) => <h2>
+    match record.treatment.hold.recipient {
+      :pen(pen) => <h2>
         "{words.animals(record.reached.size)} in {pen} that day, and where they are now"
       </h2>
-      none => <h2>"Where it is now"</h2>
+      :animal => <h2>"Where it is now"</h2>
+      :group(_, _) => <h2>"Where they are now"</h2>
     }
     if record.reached.is_empty() {
       <p class="empty">

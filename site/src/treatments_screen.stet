@@ -3,6 +3,7 @@ import fields
 import locale
 import time
 import extra/data_table { DataTable, FilterOption, Query }
+import ../../share/tags
 import ../../share/waits
 import ../../src/account
 import ../../src/calendar
@@ -17,6 +18,7 @@ TreatmentRow is fields.Fields
 const subjects: List<FilterOption> = [
   FilterOption { value: "tag", label: "One animal, by tag" },
   FilterOption { value: "pen", label: "Only a pen" },
+  FilterOption { value: "group", label: "A group" },
 ]
 
 const columns: List<data_table.Column> = [
@@ -93,12 +95,16 @@ view TreatmentCell(treatment: ListedTreatment, field: Str, today: time.Date) {
 }
 
 pub view GivenTo(treatment: ListedTreatment) {
-  match treatment.subject {
-    :tag(tag) => <span class="tag">{tag}</span>
-    :pen(_) => <span>
+  match treatment.hold.recipient {
+    :animal => <span class="tag">{tags.summary(treatment.tags)}</span>
+    :pen(pen) => <span>
       <span class="tag unread" aria-hidden="true">"?"</span>
-      " Unknown animal in {treatment.hold.pen else ""}"
+      " Unknown animal in {pen}"
     </span>
+    :group(count, treated) => {
+      which = if treated is :all { "All" } else { "One of" }
+      <span>"{which} {words.animals(count)}: {tags.summary(treatment.tags, limit: 4)}"</span>
+    }
   }
 }
 

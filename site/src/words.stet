@@ -18,15 +18,17 @@ pub fn days(count: Int) -> Text { count.with_noun("day", "days") }
 // Why an animal is held, in a line.
 pub fn reason(hold: Hold) -> Text {
   given = "on {locale.date(hold.date, :month_and_day)}, {hold.wait_days}-day wait"
-  match hold.pen {
-    some(pen) => "Was in {pen} when an unknown animal got {hold.medicine} {given}"
-    none => "Got {hold.medicine} {given}"
+  match hold.recipient {
+    :animal => "Got {hold.medicine} {given}"
+    :pen(pen) => "Was in {pen} when an unknown animal got {hold.medicine} {given}"
+    :group(count, :all) => "All {animals(count)} in its group got {hold.medicine} {given}"
+    :group(count, :one) => "One of {animals(count)}, perhaps this one, got {hold.medicine} {given}"
   }
 }
 
 // A treatment, without saying that it reached any animal.
 pub fn dose(hold: Hold) -> Text {
-  place = if hold.pen is some(pen) { " in {pen}" } else { "" }
+  place = if hold.recipient is :pen(pen) { " in {pen}" } else { "" }
   "{hold.medicine} given{place} on {locale.date(hold.date, :month_and_day)}, {hold.wait_days}-day wait"
 }
 
