@@ -1,5 +1,5 @@
 import tasks
-import test_tabs { css }
+import test_tabs { BrowserTab, css, role }
 import extra/data_table { Query }
 import server/scenarios { kill, start, wait }
 import ./crew { Yard, stocked_yard }
@@ -123,5 +123,165 @@ test "when a group races a shipment of one of its animals, that one is refused o
         expect flagged_counts.is_empty() and yard.held() == "101 102"
       }
     })
+  })
+}
+
+// ## The form
+
+fn group_form(yard: Yard) -> BrowserTab {
+  tab = yard.vet.open_tab("/treatments/new")
+  tab.click("A group of animals")
+  tab.type("Medicine", "Draxxin")
+  tab.type("Given on", "2027-02-28")
+  tab.type("Days to wait", "18")
+  tab
+}
+
+fn swap_101_and_103(yard: Yard) {
+  yard.retag("101", "SPARE")
+  yard.retag("103", "101")
+  yard.retag("SPARE", "103")
+  wait(1s)  // Open screens hear of it.
+}
+
+test "the veterinarian types tags and ranges, and has to say whether all were treated" {
+  play(() => {
+    yard = stocked_yard()
+    tab = group_form(yard)
+    tab.type("Ear tags", "101 to 102, 201")
+    expect tab.is_visible("Holds 3 animals until Mar 18, 2027: 101, 102, 201.")
+    tab.click("Record treatment")
+    expect tab.is_visible("Say whether all were treated, or one of them.") and yard.held() == ""
+    tab.click("All of them")
+    tab.click("Record treatment")
+    expect tab.is_visible("All 3 animals: 101, 102, 201") and yard.held() == "101 102 201"
+  })
+}
+
+test "the form names a tag that's unknown or repeated, and saves nothing" {
+  (typed, message) = each(
+    ("101 999", "Not on record: 999. Nothing was saved."),
+    ("101 to 103, 102", "102 is in the list twice."),
+  )
+
+  play(() => {
+    yard = stocked_yard()
+    tab = group_form(yard)
+    tab.type("Ear tags", "101 102")
+    tab.click("All of them")
+    tab.type("Ear tags", typed)
+    tab.click("Record treatment")
+    expect tab.texts(css(".field-error")) == [message] and yard.held() == ""
+  })
+}
+
+test "the veterinarian starts from that day's whole pen, and is told of flags and changed tags" {
+  play(() => {
+    yard = stocked_yard()
+    yard.move(1, "Pen 2", "103")
+    yard.move(1, "Pen 1", "202")
+    load = yard.ship("101")
+    yard.retag("201", "555")
+    yard.retag("103", "201")
+    tab = group_form(yard)
+    tab.type("Or tick them in a pen", yard.pen("Pen 1"))
+    tab.click("The whole pen (3 animals)")
+    tab.click(role(:checkbox, "102"))
+    tab.type("Ear tags", "202")
+    tab.click("All of them")
+    expect tab.texts(css("form .alert")) == [
+      "Until Mar 1, 2027, the records had tag 201 on the animal that's now 555. If that's the one you treated, choose 555.",
+      "Holds 2 animals until Mar 18, 2027: 201, 202.",
+      "Flags 1 animal that was shipped before this wait was over: 101.",
+    ]
+
+    // Those that were ticked stay in sight when another pen is shown.
+    tab.type("Or tick them in a pen", yard.pen("Hospital"))
+    expect tab.texts(css(".other-animals .tiles label:has(:checked)")) == ["101", "201"]
+    tab.click("Record treatment")
+    expect yard.held() == "201 202" and yard.flagged(load) == "101"
+  })
+}
+
+test "a correction narrows a pen's treatment to one of two" {
+  play(() => {
+    yard = stocked_yard()
+    tab = yard.vet.open_tab("/treatments/{yard.treat_pen(0, "Pen 1", 28)}/correct")
+    expect yard.held() == "101 102 103"
+    tab.click("A group of animals")
+    if each(false, true) {
+      tab.type("Ear tags", "101 102")
+    } else {
+      for tag in ["101", "102"] { tab.click(role(:checkbox, tag)) }
+    }
+
+    tab.click("One of them")
+    tab.click("Save correction")
+    tab.visit("/animals?filter=status:held")
+    reason = "One of 2 animals, perhaps this one, got Nuflor on Feb 28, 28-day wait"
+    expect tab.texts(css("tbody .tag, .clear-date strong, .reason"))
+      == ["101", "Mar 28, 2027", reason, "102", "Mar 28, 2027", reason]
+    _ = yard.ship("103")
+  })
+}
+
+type Change = drop | add | note | type_again | narrow_pen | narrow_to_tag | widen_tag
+
+// Opens a correction, and makes this change. Also returns whom it should hold, once 101 is 103.
+fn make_change(yard: Yard, change: Change) -> (BrowserTab, Text) {
+  id = match change {
+    :narrow_pen => yard.treat_pen(0, "Pen 1", 18)
+    :widen_tag => yard.treat(0, "101", 18)
+    else => yard.treat_group(0, "101 to 102, 201", :all, 18)
+  }
+
+  tab = yard.vet.open_tab("/treatments/{id}/correct")
+  match change {
+    :drop => tab.click(role(:checkbox, "201"))
+    :add => tab.type("Ear tags", "202")
+    :note => tab.type("Note (optional)", "Left side")
+    :type_again => {
+      tab.click("All of these (3 animals)")
+      tab.type("Ear tags", "101 to 102")
+    }
+    :narrow_pen | :widen_tag => {
+      tab.click("A group of animals")
+      tab.type("Ear tags", if change is :widen_tag { "102" } else { "101 102" })
+      tab.click("One of them")
+    }
+    :narrow_to_tag => {
+      tab.click("I read its tag")
+      tab.type("Ear tag", "101")
+    }
+  }
+
+  (
+    tab,
+    match change {
+      :add => "102 103 201 202"
+      :note => "102 103 201"
+      :narrow_to_tag => "103"
+      else => "102 103"
+    },
+  )
+}
+
+test "the animals that a correction keeps stay the same, whatever happens to their tags" {
+  set_time_limit(3m)
+  (change, is_offline) = (each(Change.all), each(false, true))
+  play(() => {
+    yard = stocked_yard()
+    (tab, held) = make_change(yard, change)
+    if is_offline { tab.set_network(:offline) }
+    swap_101_and_103(yard)
+    if not is_offline {
+      expect tab.has_text(css("p.alert[role=status]"), ": {held.replace(" ", ", ")}.")
+      if change is :type_again { expect tab.value("Ear tags") == "103, 102" }
+    }
+
+    tab.click("Save correction")
+    tab.set_network(:ok)
+    wait(30s)
+    expect not tab.address().ends_with("/correct") and yard.held() == held
   })
 }

@@ -24,13 +24,7 @@ pub view AnimalPicker(
     @chosen.map(it => Option { ..it, label: @present_tags?.get(it.value) else it.label })
 
   <div class="stack">
-    <label>
-      "From pen"
-      <select value={edit @pen_id}>
-        <option value="">"Choose a pen"</option>
-        for pen in yard_pens { <option value={pen.id}>{pen.name}</option> }
-      </select>
-    </label>
+    <PenSelect label="From pen" pen_id={edit @pen_id} yard_pens={yard_pens}/>
     if not @pen_id.is_empty() and @in_pen is some(staying) and @leavers is some(leavers) {
       <PenTiles
         staying={staying}
@@ -58,6 +52,16 @@ pub view AnimalPicker(
   </div>
 }
 
+pub view PenSelect(label: Str, edit pen_id: Text, yard_pens: List<ListedPen>) {
+  <label>
+    {label}
+    <select value={edit @pen_id}>
+      <option value="">"Choose a pen"</option>
+      for pen in yard_pens { <option value={pen.id}>{pen.name}</option> }
+    </select>
+  </label>
+}
+
 // This goes by the whole yard's leavers, since an animal may be chosen from any pen, or by a link.
 view LeaversWarning(leavers: List<Leaver>, chosen: List<Option>) {
   live chosen_ids = Set.of(chosen.map(it => it.value))
@@ -76,7 +80,7 @@ view MatchRow(offered: Option, matches: List<Choice>) {
 }
 
 // Those that left can still be ticked, since a move is often written down after the truck has gone.
-view PenTiles(staying: List<Choice>, leavers: List<Leaver>, edit chosen: List<Option>) {
+pub view PenTiles(staying: List<Choice>, leavers: List<Leaver>, edit chosen: List<Option>) {
   if not staying.is_empty() {
     <Tiles all_label="The whole pen" animals={staying.map(it => option(it))} chosen={edit @chosen}/>
   } else if leavers.is_empty() {
@@ -96,7 +100,7 @@ view PenTiles(staying: List<Choice>, leavers: List<Leaver>, edit chosen: List<Op
   }
 }
 
-view Tiles(all_label: Str, animals: List<Option>, edit chosen: List<Option>) {
+pub view Tiles(all_label: Str, animals: List<Option>, edit chosen: List<Option>) {
   live chosen_ids = Set.of(@chosen.map(it => it.value))
   live has_all = animals.all(animal => @chosen_ids.has(animal.value))
 

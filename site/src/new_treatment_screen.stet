@@ -1,5 +1,6 @@
 // The screens where the veterinarian records a treatment, or corrects one.
 import router
+import widgets/combobox { Option }
 import widgets/toasts
 import ../../src/calendar
 import ../../src/pens
@@ -21,7 +22,8 @@ view NewTreatmentScreen(tag: Text = "") at "/treatments/new" in Shell {
     start={Start { subject: :tag(tag) }}
     save="Record treatment"
     on.save={
-      id = await Server.treatments.record(value)
+      (subject, Dose { date, medicine, wait_days, note }) = value
+      id = await Server.treatments.record(NewTreatment { date, subject, medicine, wait_days, note })
       toasts.show("The treatment is recorded.", kind: :success)
       router.push("/treatments/{id}")
     }
@@ -50,11 +52,11 @@ view CorrectionScreen(id: Text) at "/treatments/{id}/correct" in Shell {
       date: @hold.date,
       wait_days: WaitDays.of(@hold.wait_days),
       note: @record.entry.note,
+      reached: @record.reached.map(it => Option { value: it.id, label: it.tag }),
     }}
     save="Save correction"
     on.save={
-      NewTreatment { date, subject, medicine, wait_days, note } = value
-      dose = Dose { date, medicine, wait_days, note }
+      (subject, dose) = value
       is_same = is_same_subject(subject, @record.subject)
       new_id = await Server.treatments.correct(id, dose, if is_same { none } else { subject })
       toasts.show("The treatment is corrected.", kind: :success)

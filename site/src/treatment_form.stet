@@ -2,24 +2,32 @@
 import locale
 import text_search
 import time
-import widgets/combobox { Combobox }
+import widgets/combobox { Combobox, Option }
 import ../../share/tags
 import ../../share/waits
+import ../../src/groups { NewGroup }
 import ../../src/herd
 import ../../src/pens { ListedPen }
 import ../../src/treatment { WaitDays }
-import ../../src/treatments { KnownMedicine, NewTreatment, Preview, Subject }
+import ../../src/treatments { Dose, KnownMedicine, Preview, Subject }
 import ./form_parts { DateField, FormButtons, NoteField, PenField }
 import ./former_wearers { FormerWearers }
+import ./group_fields { GroupEntry, GroupFields }
 import ./words
 
-// What the form starts with.
+// What the form starts with. In a correction, `reached` is the record's animals, as they're now
+// tagged.
 pub data Start {
   subject: Subject = :tag(""),
   medicine: Text = "",
   date: time.Date? = none,
   wait_days: WaitDays? = none,
   note: Text = "",
+  reached: List<Option> = [],
+}
+
+fn Start.named(self) -> List<Option> {
+  if @subject is :tag(_) | :group(_) { @reached } else { [] }
 }
 
 // Whether what was entered is just the animal or pen that the form was showing.
@@ -32,14 +40,35 @@ pub view TreatmentForm(
   today: time.Date,
   yard_pens: List<ListedPen>,
   save: Str,
-  on.save: NewTreatment,
+  on.save: (Subject, Dose),
 ) {
   // Unless another is named here, a correction stays with its animal, even if that gets a new tag.
   // `entered_over` is what the form had for that animal when the field was last changed.
   var entered = start.subject
   var entered_over = start.subject
   live is_retagged = start.subject != @entered_over and is_same_subject(@entered, @entered_over)
-  live subject = if @is_retagged { start.subject } else { @entered }
+
+  // Likewise, a group that's narrowed to one of its own tags keeps that animal.
+  var reached_then = start.reached
+  live kept: Option? = match (start.subject, @entered) {
+    (:group(_), :tag(typed)) => @reached_then.first_where(it => it.label == tags.normalized(typed))
+    else => none
+  }
+
+  live kept_now = start.reached.first_where(it => it.value == @kept?.value)
+  live subject: Subject = if @is_retagged {
+    start.subject
+  } else if @kept_now is some(animal) and @kept != animal {
+    :tag(animal.label)
+  } else {
+    @entered
+  }
+
+  var group = GroupEntry {
+    ticked: start.named(),
+    treated: if start.subject is :group(saved) { saved.treated } else { none },
+  }
+
   var medicine = start.medicine
   var date = start.date
   var wait_days = start.wait_days
@@ -48,12 +77,25 @@ pub view TreatmentForm(
   // that.
   var own_wait = start.wait_days
 
+  // The subject isn't read from the fields, which can't say which animals are kept or ticked.
+  fn submit(dose: Dose) {
+    chosen: Subject = if @kept is some(animal) {
+      :group(NewGroup { animal_ids: [animal.value] })
+    } else if @subject is :group(_) {
+      :group(@group.group())
+    } else {
+      @subject
+    }
+
+    await on.save((chosen, dose))
+  }
+
   // allow(unchecked-edit): This only adds a record, and never writes over one.
-  <form class="card form-card" on.submit={await on.save(form)}>
+  <form class="card form-card" on.submit={await submit(form)}>
     <SubjectFields
       subject={@subject}
       yard_pens={yard_pens}
-      on.change={(@entered, @entered_over) = (value, start.subject)}
+      on.change={(@entered, @entered_over, @reached_then) = (value, start.subject, start.reached)}
     />
     if @subject is :tag(typed) {
       <FormerWearers tags={[typed]} date={@date else today} advice="treated, enter"/>
@@ -83,12 +125,30 @@ pub view TreatmentForm(
         </label>
       </div>
     </div>
+    // This is below the date, since the whole pen goes by that.
+    if @subject is :group(_) {
+      <GroupFields
+        entry={edit @group}
+        reached={start.reached}
+        named={start.named()}
+        yard_pens={yard_pens}
+        first_pen_id={if start.subject is :pen(id) { id } else { "" }}
+        date={@date else today}
+      />
+    }
     <NoteField hint="Dose, route, or what the animal looked like" initial={start.note}/>
-    if @wait_days is some(days) {
-      <Outlook date={@date else today} subject={@subject} wait_days={days} today={today}/>
+    if @wait_days is some(days) and to_preview(@subject, @group) is some(subject) {
+      <Outlook date={@date else today} subject={subject} wait_days={days} today={today}/>
     }
     <FormButtons save={save}/>
   </form>
+}
+
+// A group holds the same animals whichever answer it gets, so its preview doesn't wait for one.
+fn to_preview(subject: Subject, entry: GroupEntry) -> Subject? {
+  if subject is not :group(_) { return subject }
+  group = entry.group() catch _ { return none }
+  Subject.group(NewGroup { ..group, treated: :all })
 }
 
 view SubjectFields(subject: Subject, yard_pens: List<ListedPen>, on.change: Subject) {
@@ -113,6 +173,16 @@ view SubjectFields(subject: Subject, yard_pens: List<ListedPen>, on.change: Subj
         on.change={on.change(:pen(""))}
       />
       "Its tag was unreadable"
+    </label>
+    <label>
+      <input
+        type="radio"
+        name="subject"
+        value="group"
+        checked={subject is :group(_)}
+        on.change={on.change(:group(NewGroup {}))}
+      />
+      "A group of animals"
     </label>
   </fieldset>
   match subject {

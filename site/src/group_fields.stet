@@ -1,0 +1,123 @@
+// Chooses the animals of a group treatment, by typing their tags or by ticking them.
+import time
+import widgets/combobox { Option }
+import ../../share/tags
+import ../../share/tags { Tag }
+import ../../src/groups { NewGroup }
+import ../../src/herd
+import ../../src/pens { ListedPen }
+import ../../src/treatment { Treated }
+import ./animal_picker { PenSelect, PenTiles, Tiles }
+import ./former_wearers { FormerWearers }
+
+// What's in the fields. `typed_over` is the animals of the record that's being corrected, with the
+// tags that they had at the last keystroke. Typing one of those tags keeps that very animal.
+pub data GroupEntry {
+  ticked: List<Option>,
+  treated: Treated?,
+  typed: Text = "",
+  typed_over: List<Option> = [],
+}
+
+// Fails if what's typed isn't a list of tags.
+fn GroupEntry.typed_tags(self) -> List<Tag> {
+  if @typed.is_blank() { [] } else { tags.read_list(@typed) }
+}
+
+pub fn GroupEntry.group(self) -> NewGroup {
+  kept = Map.of(@typed_over, it => (it.label, it.value))
+  typed_tags = @typed_tags()
+  NewGroup {
+    animal_ids: @ticked.map(it => it.value) + typed_tags.filter_map(tag => kept.get(tag)),
+    tags: typed_tags.filter(tag => not kept.has(tag)),
+    treated: @treated,
+  }
+}
+
+// The typed tags, with the present one for each animal that's kept.
+fn GroupEntry.tags_now(self, reached: [Option]) -> List<Text> {
+  kept = Map.of(@typed_over, it => (it.label, it.value))
+  present = Map.of(reached, it => (it.value, it.label))
+  typed_tags = @typed_tags() catch _ { return [] }
+  typed_tags.map(tag => present.get(kept.get(tag) else "") else Text(tag))
+}
+
+// In a correction, `reached` is the animals that the record reaches, and `named` those that it
+// names.
+pub view GroupFields(
+  edit entry: GroupEntry,
+  reached: List<Option>,
+  named: List<Option>,
+  yard_pens: List<ListedPen>,
+  first_pen_id: Str,
+  date: time.Date,
+) {
+  var pen_id = first_pen_id
+  live in_pen = Server.herd.in_pen(@pen_id, date)
+  live all_leavers = Server.herd.leavers(date)
+  live leavers = (@all_leavers else []).filter(it => it.pen_id == @pen_id)
+  live in_pen_ids = Set.of((@in_pen else []).map(it => it.id) + @leavers.map(it => it.id))
+
+  // An animal that's dropped from the record stays here, so that it can be ticked again.
+  live known = Map.of(named + @entry.ticked, it => (it.value, it.label))
+  live present_tags = Server.herd.present_tags(@known.keys())
+  live listed =
+    @known.map((id, tag) => Option { value: id, label: @present_tags?.get(id) else tag })
+  live others = @listed.filter(it => not @in_pen_ids.has(it.value))
+
+  live typed_tags = @entry.tags_now(reached)
+  live is_retagged = @typed_tags != @entry.tags_now(@entry.typed_over)
+  live ticked_ids = Set.of(@entry.ticked.map(it => it.value))
+  live chosen_tags =
+    @listed.filter(it => @ticked_ids.has(it.value)).map(it => it.label) + @typed_tags
+
+  <div class="stack">
+    <div>
+      <label>
+        "Ear tags"
+        <textarea
+          name="tags"
+          rows="2"
+          placeholder="101 to 140, 152, 160"
+          value={if @is_retagged { @typed_tags.join(", ") } else { @entry.typed }}
+          on.input={(@entry.typed, @entry.typed_over) = (value, reached)}
+        ></textarea>
+      </label>
+    </div>
+    <PenSelect label="Or tick them in a pen" pen_id={edit @pen_id} yard_pens={yard_pens}/>
+    if not @pen_id.is_empty() and @in_pen is some(staying) and @all_leavers is not none {
+      <PenTiles staying={staying} leavers={@leavers} chosen={edit @entry.ticked}/>
+    }
+    if not @others.is_empty() {
+      <fieldset class="other-animals">
+        <legend>
+          if @pen_id.is_empty() { "Chosen so far" } else { "Not in that pen that day" }
+        </legend>
+        <Tiles all_label="All of these" animals={@others} chosen={edit @entry.ticked}/>
+      </fieldset>
+    }
+    <FormerWearers tags={@chosen_tags} date={date} advice="treated, choose"/>
+  </div>
+  if @chosen_tags.size > 1 {
+    <TreatedQuestion treated={@entry.treated} on.answer={@entry.treated = value}/>
+  }
+}
+
+// Neither answer is picked at first, so that nobody saves one by accident.
+view TreatedQuestion(treated: Treated?, on.answer: Treated) {
+  <fieldset class="choices" name="treated">
+    <legend>"How many of them were treated? Either way, all are held."</legend>
+    for choice in [Treated.all, :one] {
+      <label>
+        <input
+          type="radio"
+          name="treated"
+          value={choice.name}
+          checked={treated == choice}
+          on.change={on.answer(choice)}
+        />
+        if choice is :all { "All of them" } else { "One of them" }
+      </label>
+    }
+  </fieldset>
+}
