@@ -2,14 +2,21 @@
 // gives the same answer as the check at shipping.
 import time
 
-// A wait ends at the start of its clear date.
-pub fn is_running(clear_on: time.Date, today: time.Date) -> Bool {
-  claim result == (today.day_number() < clear_on.day_number())
+// A wait hasn't begun while the medicated feed is still being eaten, so it has no date.
+pub type ClearDate = on(time.Date) | on_feed
 
-  today < clear_on
+pub fn ClearDate.date(self) -> time.Date? {
+  if self is :on(date) { date } else { none }
 }
 
-// An animal that no treatment has reached has no clear date.
-pub fn is_held(clear_on: time.Date?, today: time.Date) -> Bool {
-  clear_on is some(date) and is_running(date, today)
+// A wait ends at the start of its clear date.
+pub fn is_running(clear_on: ClearDate, today: time.Date) -> Bool {
+  claim result == (clear_on is not :on(date) or today.day_number() < date.day_number())
+
+  clear_on is not :on(date) or today < date
+}
+
+// `clear_on` is none for an animal that no treatment has reached.
+pub fn is_held(clear_on: ClearDate?, today: time.Date) -> Bool {
+  clear_on is some(latest) and is_running(latest, today)
 }

@@ -154,6 +154,18 @@ pub fn Animal.span_in(self, pen_id: Str) -> Span? {
   Span { first, last }
 }
 
+// The last of these days on which it was in this pen, even for a visit.
+pub fn Animal.last_day_in(self, pen_id: Str, span: Span) -> Day? {
+  claim if result is some(last) { span.has(last) and @was_in(pen_id, last) }
+  claim every day: Day {
+    if span.has(day) and @was_in(pen_id, day) { result is some(last) and day <= last }
+  }
+
+  // It can only have left the pen on the day of a move, or by leaving the yard.
+  ends = @moves.map(move => move.day) + [@departure?.day else span.last, span.last]
+  ends.filter(day => span.has(day) and @was_in(pen_id, day)).max()
+}
+
 // `last` is none for the stay that's still going on.
 pub data Stay { pen_id: Text, first: Day, last: Day? }
 

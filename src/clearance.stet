@@ -5,8 +5,14 @@ import ./animal { Animal }
 import ./days { Day, Span }
 import ./treatment { Treatment }
 
-// `given` is by the id of each animal or pen that was named, and then by the day.
-pub data TreatmentIndexes { given: store.Index<(Text, Int)> }
+// `given` is by the id of each animal or pen that was named, and then by the day, which for
+// a course is its first. The other two have only courses, by the pen's id. `fed` has each day of
+// one that has ended, and `running` the first day of one that hasn't.
+pub data TreatmentIndexes {
+  given: store.Index<(Text, Int)>,
+  fed: store.Index<(Text, Int)>,
+  running: store.Index<(Text, Int)>,
+}
 
 pub TreatmentIndexes is store.Indexes<Text, Treatment> {
   fn add_keys(edit self, _id: Text, treatment: Treatment) {
@@ -15,13 +21,36 @@ pub TreatmentIndexes is store.Indexes<Text, Treatment> {
         == (old @given.has(key) or (is_for(treatment, key.0) and key.1 == treatment.day))
     }
 
+    claim every key: (Text, Int) {
+      @fed.has(key)
+        == (old @fed.has(key) or (feeds(treatment, key.0, key.1) and not treatment.is_running()))
+    }
+
+    claim every key: (Text, Int) {
+      @running.has(key)
+        == (old @running.has(key)
+          or (treatment.is_running() and is_for(treatment, key.0) and key.1 == treatment.day))
+    }
+
     for id in treatment.target.animal_ids() { @given.add((id, treatment.day)) }
     if treatment.target.pen_id() is some(id) { @given.add((id, treatment.day)) }
+    :feed(course) = treatment.target else return
+    match course.last_day {
+      some(last) => for day in treatment.day..=last { @fed.add((course.pen_id, day)) }
+      none => @running.add((course.pen_id, treatment.day))
+    }
   }
 }
 
 spec fn is_for(treatment: Treatment, target_id: Text) -> Bool {
   treatment.target.names(target_id) or treatment.target.pen_id() == target_id
+}
+
+// Whether this is a course in that pen, and that's one of its days.
+pub spec fn feeds(treatment: Treatment, pen_id: Text, day: Int) -> Bool {
+  treatment.target is :feed(course)
+    and course.pen_id == pen_id
+    and treatment.day <= day <= (course.last_day else day)
 }
 
 pub type Treatments = store.Table<Text, Treatment, store.InMemory, TreatmentIndexes>
@@ -54,17 +83,35 @@ pub fn reaching(treatments: Treatments, animal_id: Text, animal: Animal) -> List
   found
 }
 
-// The treatments that name this animal or pen, and were given on these days.
+// The treatments that name this animal or pen, and were given or begun on these days, and the
+// courses that were already under way.
 fn naming(treatments: Treatments, target_id: Text, span: Span) -> List<Treatment> {
   claim every treatment: Treatment {
     result.has(treatment)
       == (is_on_record(treatments, treatment)
         and is_for(treatment, target_id)
-        and span.has(treatment.day))
+        and (span.has(treatment.day)
+          or (treatment.day < span.first and feeds(treatment, target_id, span.first))))
   }
 
   ids = ids_naming(treatments, target_id, span.first, span.last)
-  treatments.get_all(ids).map(((_, treatment)) => treatment)
+  var found = treatments.get_all(ids).map(((_, treatment)) => treatment)
+  if span.first > 0 {
+    found.append(courses_on(treatments, target_id, span.first).filter(it => it.day < span.first))
+  }
+
+  found
+}
+
+// The courses in this pen that have this as one of their days, even if they're struck out.
+pub fn courses_on(treatments: Treatments, pen_id: Text, day: Day) -> List<Treatment> {
+  claim every treatment: Treatment {
+    result.has(treatment) == (is_on_record(treatments, treatment) and feeds(treatment, pen_id, day))
+  }
+
+  ended = treatments.all_with_key(it => it.fed, (pen_id, day)).keys()
+  running = treatments.all_by(it => it.running).from((pen_id, 0)).through((pen_id, day)).keys()
+  treatments.get_all(ended + running).map(((_, treatment)) => treatment)
 }
 
 fn ids_naming(treatments: Treatments, target_id: Text, first: Int, last: Int) -> List<Text> {
@@ -87,7 +134,7 @@ pub fn holds(treatments: Treatments, animal_id: Text, animal: Animal, day: Day) 
       == (is_on_record(treatments, treatment) and treatment.holds(animal_id, animal, day))
   }
 
-  reaching(treatments, animal_id, animal).filter(treatment => day < treatment.clear_on())
+  reaching(treatments, animal_id, animal).filter(treatment => day < treatment.clear_on(animal))
 }
 
 pub fn is_clear(treatments: Treatments, animal_id: Text, animal: Animal, day: Day) -> Bool {
@@ -108,14 +155,15 @@ pub spec fn nothing_holds(
   }
 }
 
-// The first day on which the animal may be shipped, or none if no treatment has reached it.
+// The first day on which the animal may be shipped, or none if no treatment has reached it. It's
+// after every Day while the animal is held on feed.
 pub fn clear_date(treatments: Treatments, animal_id: Text, animal: Animal) -> Int? {
   claim every day: Day {
     nothing_holds(treatments, animal_id, animal, day)
       == (result is not some(clear_on) or clear_on <= day)
   }
 
-  reaching(treatments, animal_id, animal).map(treatment => treatment.clear_on()).max()
+  reaching(treatments, animal_id, animal).map(treatment => treatment.clear_on(animal)).max()
 }
 
 // The treatments that flag a shipped animal. It was clear by the records of the time, so each of
@@ -143,12 +191,14 @@ pub fn lost_flags(treatments: Treatments, animal_id: Text, was: Animal, now: Ani
   flags(treatments, animal_id, was).filter(it => not it.flags(animal_id, now)).map(it => it.id)
 }
 
-// Whether the animal was shipped, and this would have held it while it was still on the yard.
+// Whether the animal was shipped, and a dose given by then would have held it while it was still on
+// the yard.
 pub spec fn would_have_blocked(treatment: Treatment, animal_id: Text, animal: Animal) -> Bool {
-  animal.departure is some(departure)
-    and departure.shipment_id is not none
-    and treatment.day <= departure.day
-    and treatment.holds(animal_id, animal.before_leaving(), departure.day)
+  animal.departure is some(departure) and departure.shipment_id is not none and any day: Day {
+    treatment.days().has(day)
+      and day <= departure.day
+      and treatment.as_given_on(day).holds(animal_id, animal.before_leaving(), departure.day)
+  }
 }
 
 // Nobody is sent after a good load. An animal that's let through isn't flagged until a record

@@ -1,5 +1,5 @@
-import ./animal { Departure, move, steer }
-import ./treatment { Target, WaitDays }
+import ./animal { Departure, Move, move, steer }
+import ./treatment { Course, Target, WaitDays }
 
 pub fn dose(day: Day, target: Target, wait_days: WaitDays) -> Treatment {
   name = target.pen_id() else target.animal_ids().join(" ")
@@ -59,4 +59,64 @@ test "a shipped animal is flagged if it left before the wait was over, and only 
 test "an animal that died is never flagged" {
   dead = Animal { ..steer(), departure: Departure { day: 21, shipment_id: none } }
   expect flags(on_record([dose(20, :pen("a"), 10)]), "mine", dead).is_empty()
+}
+
+// ## Courses of feed
+
+pub fn course(first: Day, last_day: Day?, pen_id: Text, wait_days: WaitDays) -> Treatment {
+  dose(first, :feed(Course { pen_id, last_day }), wait_days)
+}
+
+test "an animal's wait starts on the last day of a course that it was in the pen" {
+  treatments = on_record([course(15, 24, "b", 7)])
+  cases: List<(List<Move>, Int?)> = [
+    ([move(11, "b"), move(14, "a")], none),
+    ([move(11, "b"), move(15, "a")], some(22)),
+    ([move(16, "b"), move(20, "a")], some(27)),
+    ([move(12, "b"), move(20, "a"), move(23, "b", is_visit: true)], some(30)),
+    ([move(12, "b"), move(14, "a"), move(25, "b")], none),
+    ([move(24, "b"), move(40, "a")], some(31)),
+  ]
+
+  for (moves, clear_on) in cases {
+    expect clear_date(treatments, "mine", steer(moves)) == clear_on
+  }
+}
+
+test "a running course holds an animal in its pen for good, unless it has no wait" {
+  day = each(15, 16, 5_000, days.far_off)
+  expect not is_clear(on_record([course(15, none, "a", 1)]), "mine", steer(), day)
+  expect is_clear(on_record([course(15, none, "a", 0)]), "mine", steer(), day)
+}
+
+type FewDays = Int where 0 <= it <= 7
+
+data SmallMove { after: FewDays, is_to_fed_pen: Bool, is_visit: Bool }
+
+test "a course holds and flags like a treatment on each of its days, and only once" (
+  moves: List<SmallMove>,
+  first: FewDays,
+  length: FewDays?,
+  wait_days: FewDays,
+  shipped_after: FewDays?,
+  idle_days: FewDays,
+) {
+  animal = steer(
+    moves.map(
+      it => move(10 + it.after, if it.is_to_fed_pen { "a" } else { "b" }, is_visit: it.is_visit)
+    ),
+    left_on: shipped_after.map(it => Day(10 + max(it, moves.map(move => move.after).max() else 0))),
+  )
+
+  fed = course(8 + first, length.map(it => Day(8 + first + it)), "a", wait_days)
+  today = max(animal.latest_day(), fed.latest_day()) + idle_days
+  var doses = List<Treatment>()
+  for day in fed.day..=min(fed.days().last, today) { doses.push(dose(day, :pen("a"), wait_days)) }
+  (whole, daily) = (on_record([fed]), on_record(doses))
+  expect holds(whole, "mine", animal, today).size
+    == min(1, holds(daily, "mine", animal, today).size)
+  expect flags(whole, "mine", animal).size == min(1, flags(daily, "mine", animal).size)
+  if not fed.is_running() or animal.pen_at_dusk(today) != "a" {
+    expect clear_date(whole, "mine", animal) == clear_date(daily, "mine", animal)
+  }
 }

@@ -14,6 +14,7 @@ import ./calendar
 import ./shipments
 import ./dossier
 import ./follow_ups
+import ./courses { NewCourse }
 import ./groups { NewGroup }
 import ./treatment { Treated }
 import ../share/tags { read_list }
@@ -107,6 +108,16 @@ pub fn Yard.treat_group(self, day: Int, typed: Str, treated: Treated, wait_days:
   }))
 }
 
+// `last` is none for a course that's still running.
+pub fn Yard.feed(self, first: Int, last: Int?, pen: Str, wait_days: Int) -> Text {
+  @vet.send(Server.treatments.record(NewTreatment {
+    date: march(first),
+    subject: :feed(NewCourse { pen_id: @pen(pen), last: last.map(day => march(day)) }),
+    medicine: "Aureomycin",
+    wait_days,
+  }))
+}
+
 // Returns the shipment's id.
 pub fn Yard.ship(self, tags: Str, destination: Str = "Plains Packing") -> Text {
   @shipper.send(Server.shipping.ship(@ids(tags), NewShipment { destination }))
@@ -121,7 +132,10 @@ pub fn Yard.follow_up(self, shipment_id: Str) {
 pub fn Yard.held(self) -> Text {
   today = @shipper.send(Server.calendar.today())
   animals = @shipper.send(Server.herd.list())
-  animals.filter(it => it.clear_on is some(date) and today < date).map(it => it.tag).join(" ")
+  animals
+    .filter(it => it.clear_on == :on_feed or (it.clear_on is some(:on(date)) and today < date))
+    .map(it => it.tag)
+    .join(" ")
 }
 
 // The tags of the animals that are flagged in this shipment.

@@ -7,10 +7,12 @@ import zone
 // A count of days from 1970. It stops short of the calendar's end, so that any wait still fits.
 pub type Day = Int where 0 <= it <= 2_900_000
 
-// Both ends count. An end that's left out is as far off as a Day can be.
-pub data Span { first: Day = 0, last: Day = 2_900_000 }
+pub const far_off: Day = 2_900_000
 
-pub spec fn Span.has(self, day: Int) -> Bool { @first <= day <= @last }
+// Both ends count. An end that's left out is as far off as a Day can be.
+pub data Span { first: Day = 0, last: Day = far_off }
+
+pub fn Span.has(self, day: Int) -> Bool { @first <= day <= @last }
 
 const earliest_year = 2000
 
@@ -38,16 +40,16 @@ pub spec fn is_day_in(zone_name: Str, now: Moment, day: Int) -> Bool {
 }
 
 // Reads the date on a form for something that has already happened.
-pub fn past(typed: time.Date, today: Day) -> Day {
+pub fn past(typed: time.Date, today: Day, field: Str = "date") -> Day {
   claim succeeds == is_past(typed, today)
   claim if succeeds { result == typed.day_number() }
 
   if typed.day_number() > today {
-    fail calls.invalid("That day hasn't come yet. Today is {written(today)}.", field: "date")
+    fail calls.invalid("That day hasn't come yet. Today is {written(today)}.", field: field)
   }
 
   if typed.year >= earliest_year and Day.of(typed.day_number()) is some(day) { return day }
-  fail calls.invalid("That's too long ago. Check the year.", field: "date")
+  fail calls.invalid("That's too long ago. Check the year.", field: field)
 }
 
 // Whether a record may have this date.

@@ -21,7 +21,7 @@ pub fn of_animal(db: State, id: Text, animal: Animal) -> List<Flag> {
 
   shipment_id = animal.shipment_id() else return []
   clearance.flags(db.treatments, id, animal).map(treatment => Flag {
-    hold: holds.shown(db, treatment),
+    hold: holds.shown(db, treatment, animal),
     late_record: late_record(db, treatment, shipment_id),
   })
 }
@@ -30,13 +30,13 @@ pub fn of_animal(db: State, id: Text, animal: Animal) -> List<Flag> {
 pub spec fn are_flags_of(shown: [Flag], db: State, id: Text, animal: Animal) -> Bool {
   has_all = every treatment: Treatment {
     if is_flagged_by(treatment, db, id, animal) {
-      any flag in shown { flag.hold.describes(db, treatment) }
+      any flag in shown { flag.hold.describes(db, treatment, animal) }
     }
   }
 
   has_all and every flag in shown {
     any treatment: Treatment {
-      is_flagged_by(treatment, db, id, animal) and flag.hold.describes(db, treatment)
+      is_flagged_by(treatment, db, id, animal) and flag.hold.describes(db, treatment, animal)
     }
   }
 }

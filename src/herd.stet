@@ -6,6 +6,7 @@ import server/backend { User }
 import ../share/tags
 import ../share/tags { most_at_once }
 import ../share/waits
+import ../share/waits { ClearDate }
 import ./animal { Animal }
 import ./clearance
 import ./days
@@ -20,7 +21,7 @@ pub data ListedAnimal {
   tag: Text,
   pen_id: Text,
   pen: Text,
-  clear_on: time.Date?,
+  clear_on: ClearDate?,
   holds: List<Hold>,
 }
 
@@ -63,8 +64,8 @@ pub fn listed(db: State, id: Text, animal: Animal) -> ListedAnimal {
     tag: animal.tag,
     pen_id,
     pen: db.pen_name(pen_id),
-    clear_on: clearance.clear_date(db.treatments, id, animal).map(day => days.date(day)),
-    holds: holds.all_shown(db, clearance.reaching(db.treatments, id, animal)),
+    clear_on: clearance.clear_date(db.treatments, id, animal).map(day => holds.clear_date(day)),
+    holds: holds.all_shown(db, clearance.reaching(db.treatments, id, animal), animal),
   }
 }
 
@@ -89,7 +90,7 @@ spec fn ListedAnimal.agrees_with_shipping(self, db: State, animal: Animal) -> Bo
 spec fn ListedAnimal.gives_every_reason(self, db: State, animal: Animal) -> Bool {
   has_all = every treatment_id: Text {
     if db.treatments.row(treatment_id) is some(treatment) and treatment.reaches(@id, animal) {
-      any hold in @holds { hold.describes(db, treatment) }
+      any hold in @holds { hold.describes(db, treatment, animal) }
     }
   }
 
@@ -97,7 +98,7 @@ spec fn ListedAnimal.gives_every_reason(self, db: State, animal: Animal) -> Bool
     any treatment_id: Text {
       db.treatments.row(treatment_id) is some(treatment)
         and treatment.reaches(@id, animal)
-        and hold.describes(db, treatment)
+        and hold.describes(db, treatment, animal)
     }
   }
 }

@@ -49,7 +49,7 @@ fn pens_on_sheet(yard: Yard, load: Str) -> List<Text> {
 
 fn pen_and_clear_date(yard: Yard, tag: Str) -> Text {
   animal = yard.shipper.send(Server.dossier.of_animal(yard.id(tag))).animal
-  "{animal.pen} {animal.clear_on else panic("it was never held")}"
+  "{animal.pen} {animal.clear_on?.date() else panic("it was never held")}"
 }
 
 test "moving the whole pen after a load has gone moves just the animal that stayed" {

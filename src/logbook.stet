@@ -16,7 +16,8 @@ pub type EntryKind = arrival | move | treatment | shipment | removal | correctio
 // What a hand said of a move, for the animals that had others that day.
 pub data ShownOrder { came: Came, tags: List<Text> }
 
-// `days_late` is how long after the day itself the entry was made.
+// `days_late` is how long after the day itself the entry was made, and `course_id` is the course of
+// feed that it's about.
 pub data ShownEntry {
   key id: Text,
   kind: EntryKind,
@@ -29,6 +30,7 @@ pub data ShownEntry {
   entered_at: Moment,
   days_late: Int,
   is_struck: Bool,
+  course_id: Text?,
 }
 
 // The entries that were made most recently come first.
@@ -67,7 +69,12 @@ pub fn shown(db: State, id: Text) -> ShownEntry {
     entered_at: entry.entered_at,
     days_late: max(0, Int(db.today(entry.entered_at)) - entry.day),
     is_struck: is_struck(db, id, entry),
+    course_id: course_id(db, id, entry.event),
   }
+}
+
+fn course_id(db: State, id: Text, event: Event) -> Text? {
+  if event is :treated and db.treatment(id).target is :feed(_) { id } else { none }
 }
 
 // A move counts as struck out once it has been for all of its animals.
@@ -157,6 +164,11 @@ fn dose(db: State, treatment: Treatment) -> Text {
     :group(group) => {
       which = if group.treated is :all { "All" } else { "One of" }
       "{which} {group.animal_ids.size.with_commas()} animals treated with {given}"
+    }
+    :feed(course) => match course.last_day {
+      some(last) =>
+        "Medicated feed in {db.pen_name(course.pen_id)} through {days.written(last)}: {given}"
+      none => "Medicated feed begun in {db.pen_name(course.pen_id)}: {given}"
     }
   }
 }

@@ -5,6 +5,7 @@ import calls { Edit, ExportCall, Seen }
 import random
 import extra/data_table { Query }
 import server/scenarios { TestClient, kill, start, wait }
+import ../share/waits { ClearDate }
 import ./animal { Came }
 import ./arrivals { Details, NewArrival }
 import ./crew { Yard, stocked_yard }
@@ -381,11 +382,13 @@ fn compare_animals(yard: Yard, paper: PaperYard) {
     expect found.leaving
       == animal.left_on.map(day => Leaving { date: march(day), shipment_id: animal.load })
     expect found.animal.pen_id == animal.pen_by(paper.today)
-    expect found.animal.clear_on == paper.clear_day(animal).map(day => march(day))
-    expect found.animal.holds.map(it => (it.treatment_id, it.date, it.clear_on)).sorted()
+    expect found.animal.clear_on == paper.clear_day(animal).map(day => ClearDate.on(march(day)))
+    expect found.animal.holds
+        .map(it => (it.treatment_id, it.date, it.clear_on))
+        .sorted_by(it => it.0)
       == paper.doses_of(animal)
-        .map(it => (it.id, march(it.day), march(it.day + it.wait_days)))
-        .sorted()
+        .map(it => (it.id, march(it.day), ClearDate.on(march(it.day + it.wait_days))))
+        .sorted_by(it => it.0)
     expect found.flags.map(flag => flag.hold.treatment_id).sorted() == paper.flags_of(animal)
     if animal.left_on is none { on_yard.push(found.animal) }
   }

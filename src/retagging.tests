@@ -47,7 +47,7 @@ test "correcting a treatment's wait leaves it on its animal, whose tag has chang
 }
 
 fn clear_dates(yard: Yard) -> List<Text> {
-  yard.shipper.send(Server.herd.list()).filter_map(it => "{it.tag} {try it.clear_on}")
+  yard.shipper.send(Server.herd.list()).filter_map(it => "{it.tag} {try it.clear_on?.date()}")
 }
 
 test "a correction stays with its animal when tags are swapped while the page is offline" {

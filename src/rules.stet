@@ -209,7 +209,11 @@ fn second_moves_are_answered(before: State, after: State) -> Bool {
 fn has_all_happened(before: State, after: State, today: Day) -> Bool {
   (after.time_zone == before.time_zone or after.latest_day() <= today)
     and after.log.all_new_values(before.log, entry => entry.day, day => day <= today)
-    and after.treatments.all_new_values(before.treatments, it => it.day, day => day <= today)
+    and after.treatments.all_new_values(
+      before.treatments,
+      it => it.latest_day(),
+      day => day <= today,
+    )
     and after.animals.all_new_values(before.animals, it => it.arrived_on, day => day <= today)
     and after.animals.all_changes(before.animals, (_, old_row, new_row) => {
       animal = new_row else return true

@@ -94,10 +94,10 @@ test "the form won't save without an answer, and an earlier move counts for its 
     tab.click("Record move")
     expect pens_of_101_and_102(yard) == ("Pen 2", "Hospital")
     hospital = Server.treatments.preview(march(0), :pen(yard.pen("Hospital")), 28)
-    expect yard.vet.send(hospital)?.held_tags.join(" ") == "101 102"
+    expect yard.vet.send(hospital)?.on_yard.map(it => it.0).join(" ") == "101 102"
     _ = yard.treat_pen(1, "Pen 2", 28)
     expect yard.held() == "101 201 202"
-    expect yard.hand.send(Server.herd.list()).filter_map(it => it.clear_on)
+    expect yard.hand.send(Server.herd.list()).filter_map(it => it.clear_on?.date())
       == [march(29), march(29), march(29)]
 
     tab.visit("/animals/{yard.id("101")}")

@@ -83,9 +83,13 @@ fn obstacle(db: State, id: Text, animal: Animal, today: Day) -> Text? {
     return "{animal.tag} already left, on {days.written(departure.day)}."
   }
 
-  longest = try clearance.holds(db.treatments, id, animal, today).max_by(it => it.clear_on())
-  place = if longest.target is :pen(pen_id) { " in {db.pen_name(pen_id)}" } else { "" }
-  "{animal.tag} is held until {days.written(longest.clear_on())} for {longest.medicine} given{place} on {days.written(longest.day)}."
+  longest = try clearance.holds(db.treatments, id, animal, today).max_by(it => it.clear_on(animal))
+  place = if longest.target.pen_id() is some(pen_id) { " in {db.pen_name(pen_id)}" } else { "" }
+  if longest.last_dose(animal) == days.far_off {
+    return "{animal.tag} is held, on medicated feed: {longest.medicine}{place}."
+  }
+
+  "{animal.tag} is held until {days.written(longest.clear_on(animal))} for {longest.medicine} given{place} on {days.written(longest.last_dose(animal))}."
 }
 
 fn refusal(problems: [Text]) -> Text {

@@ -82,7 +82,7 @@ pub fn State.latest_day(self) -> Day {
   claim every day: Day { @has_nothing_after(day) == (result <= day) }
 
   logged = @log.all().values().map(entry => entry.day)
-  treated = @treatments.all().values().map(treatment => treatment.day)
+  treated = @treatments.all().values().map(treatment => treatment.latest_day())
   handled = @animals.all().values().map(animal => animal.latest_day())
   max(logged.max() else 0, max(treated.max() else 0, handled.max() else 0))
 }
@@ -90,7 +90,7 @@ pub fn State.latest_day(self) -> Day {
 pub spec fn State.has_nothing_after(self, day: Int) -> Bool {
   every id: Text {
     (@log.row(id) is not some(entry) or entry.day <= day)
-      and (@treatments.row(id) is not some(treatment) or treatment.day <= day)
+      and (@treatments.row(id) is not some(treatment) or treatment.latest_day() <= day)
       and (@animals.row(id) is not some(animal) or animal.has_nothing_after(day))
   }
 }

@@ -1,6 +1,6 @@
 // One treatment, and which animals it holds.
 import ./animal { Animal }
-import ./days { Day }
+import ./days { Day, Span, far_off }
 
 pub type Medicine = Text
   where not it.is_blank() and it.char_count() <= 80, "Name the medicine, in up to 80 characters."
@@ -14,8 +14,11 @@ pub type Treated = all | one
 // Each animal's lookup gets a copy of the record, so the ids are shared and not copied with it.
 pub data Group { animal_ids: Frozen<Set<Text>>, treated: Treated }
 
+// Medicated feed, from its treatment's day on. `last_day` is none while it's still running.
+pub data Course { pen_id: Text, last_day: Day? }
+
 // A treatment names a pen when the animal's ear tag couldn't be read. Each Text is an id.
-pub type Target = animal(Text) | pen(Text) | group(Group)
+pub type Target = animal(Text) | pen(Text) | group(Group) | feed(Course)
 
 pub fn Target.names(self, animal_id: Str) -> Bool {
   claim result
@@ -24,7 +27,7 @@ pub fn Target.names(self, animal_id: Str) -> Bool {
   match self {
     :animal(id) => id == animal_id
     :group(group) => group.animal_ids.has(animal_id)
-    :pen(_) => false
+    :pen(_) | :feed(_) => false
   }
 }
 
@@ -34,12 +37,16 @@ pub fn Target.animal_ids(self) -> List<Text> {
   match self {
     :animal(id) => [id]
     :group(group) => group.animal_ids.keys()
-    :pen(_) => []
+    :pen(_) | :feed(_) => []
   }
 }
 
 pub fn Target.pen_id(self) -> Text? {
-  if self is :pen(id) { id } else { none }
+  match self {
+    :pen(id) => id
+    :feed(course) => course.pen_id
+    :animal(_) | :group(_) => none
+  }
 }
 
 // Its `id` is also that of the log's entry, which says who recorded it.
@@ -52,26 +59,56 @@ pub data Treatment {
   is_struck: Bool = false,
 }
 
-// The first day on which this no longer stops a shipment.
-pub fn Treatment.clear_on(self) -> Int { @day + @wait_days }
+pub fn Treatment.is_running(self) -> Bool { @target is :feed(course) and course.last_day is none }
 
-// Whether this animal was, or may have been, the one that got the medicine.
+// The days on which it's given. A course that's running is taken to go on for good, so no hold
+// depends on when it was worked out, or lapses because nobody has entered anything.
+pub fn Treatment.days(self) -> Span {
+  Span {
+    first: @day,
+    last: if @target is :feed(course) { course.last_day else far_off } else { @day },
+  }
+}
+
+// The latest day that its record has.
+pub fn Treatment.latest_day(self) -> Day {
+  if @target is :feed(course) { max(@day, course.last_day else @day) } else { @day }
+}
+
+// The day on which the wait starts for an animal that it reaches. That's `far_off` while the animal
+// is still on the feed.
+pub fn Treatment.last_dose(self, animal: Animal) -> Day {
+  :feed(course) = @target else return @day
+  animal.last_day_in(course.pen_id, @days()) else @day
+}
+
+// The first day on which this no longer stops a shipment. That comes after every Day for an animal
+// that's still on the feed, unless there's no wait.
+pub fn Treatment.clear_after(self, last_dose: Day) -> Int {
+  if last_dose == far_off and @wait_days == 0 { @day } else { last_dose + @wait_days }
+}
+
+pub fn Treatment.clear_on(self, animal: Animal) -> Int { @clear_after(@last_dose(animal)) }
+
+// Whether this animal was, or may have been, one that got the medicine.
 pub fn Treatment.reaches(self, animal_id: Str, animal: Animal) -> Bool {
   if @is_struck { return false }
   match @target {
     :animal(_) | :group(_) => @target.names(animal_id)
     :pen(id) => animal.was_in(id, @day)
+    :feed(course) => animal.last_day_in(course.pen_id, @days()) is not none
   }
 }
 
 pub fn Treatment.holds(self, animal_id: Str, animal: Animal, day: Day) -> Bool {
-  // The brief's rule, written out.
-  claim result
-    == (not @is_struck
-      and day - @day < @wait_days
-      and (@target.names(animal_id) or (@target is :pen(id) and animal.was_in(id, @day))))
+  // The brief's rule, written out. A course's is `a_course_is_a_treatment_each_day`.
+  claim @target is :feed(_)
+    or result
+      == (not @is_struck
+        and day - @day < @wait_days
+        and (@target.names(animal_id) or (@target is :pen(id) and animal.was_in(id, @day))))
 
-  day < @clear_on() and @reaches(animal_id, animal)
+  day < @clear_on(animal) and @reaches(animal_id, animal)
 }
 
 // Whether the animal was shipped during this wait.
@@ -80,6 +117,48 @@ pub fn Treatment.flags(self, animal_id: Str, animal: Animal) -> Bool {
   departure.shipment_id is not none
     and @day <= departure.day
     and @holds(animal_id, animal, departure.day)
+}
+
+// The treatment of its pen that a course stands for on one of its days.
+pub spec fn Treatment.as_given_on(self, day: Day) -> Treatment {
+  if @target is :feed(course) {
+    Treatment { ..self, day, target: :pen(course.pen_id) }
+  } else {
+    self
+  }
+}
+
+// On any day that no record is dated after, a course holds and flags an animal just when a
+// treatment of its pen on one of its days would, through that day if it's running.
+pub proof fn a_course_is_a_treatment_each_day(
+  fed: Treatment,
+  course: Course,
+  id: Text,
+  animal: Animal,
+  today: Day,
+) {
+  require fed.target == :feed(course) and animal.has_nothing_after(today)
+  require fed.day <= today and (course.last_day else today) <= today
+  claim fed.holds(id, animal, today) == any day: Day {
+    fed.day <= day <= (course.last_day else today) and fed.as_given_on(day).holds(id, animal, today)
+  }
+
+  claim fed.flags(id, animal) == any day: Day {
+    fed.day <= day <= (course.last_day else today) and fed.as_given_on(day).flags(id, animal)
+  }
+}
+
+// An animal that's eating medicated feed is never let go, however long ago anything was entered.
+pub proof fn an_animal_on_feed_is_held(
+  fed: Treatment,
+  id: Text,
+  animal: Animal,
+  pen_id: Text,
+  day: Day,
+) {
+  require fed.target == :feed(Course { pen_id, last_day: none }) and not fed.is_struck
+  require fed.wait_days > 0 and fed.day <= day and animal.was_in(pen_id, day)
+  claim fed.holds(id, animal, day)
 }
 
 // An unreadable tag never lets the treated animal go early. Wherever it was that day, naming that
@@ -96,7 +175,7 @@ pub proof fn a_pen_holds_like_a_tag(
     == named.holds(id, animal, day)
 }
 
-// Moving an animal out of a treated pen, that day or later, doesn't lift its hold.
+// Moving an animal out of a treated pen, on its last day or later, doesn't lift its hold.
 pub proof fn a_hold_follows_the_animal(
   treatment: Treatment,
   id: Text,
@@ -106,6 +185,6 @@ pub proof fn a_hold_follows_the_animal(
   day: Day,
 ) {
   require after.moves == before.moves + [move] or after.moves == [move] + before.moves
-  require after == Animal { ..before, moves: after.moves } and treatment.day <= move.day
+  require after == Animal { ..before, moves: after.moves } and treatment.days().last <= move.day
   claim if treatment.holds(id, before, day) { treatment.holds(id, after, day) }
 }

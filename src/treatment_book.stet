@@ -4,6 +4,8 @@ import text_search
 import extra/data_table { Query, ServerPage }
 import extra/text_order
 import server/backend { User }
+import ./courses { NewCourse }
+import ./days
 import ./groups { NewGroup }
 import ./holds
 import ./holds { Hold }
@@ -26,7 +28,7 @@ export query list(_: User, db: State, query: Query) -> ServerPage<ListedTreatmen
   order = query.order("-date")
   match order.field {
     "medicine" => text_order.sort_by(edit found, it => it.medicine)
-    "clear_on" => found.sort_by(it => it.clear_on())
+    "clear_on" => found.sort_by(it => it.clear_after(it.days().last))
     else => found.sort_by(it => it.day)
   }
 
@@ -39,11 +41,12 @@ table filter_value(target: Target) -> Str {
   :animal(_) => "tag"
   :pen(_)    => "pen"
   :group(_)  => "group"
+  :feed(_)   => "feed"
 }
 
 fn listed(db: State, treatment: Treatment) -> ListedTreatment {
   ListedTreatment {
-    hold: holds.shown(db, treatment),
+    hold: holds.shown_whole(db, treatment),
     tags: logbook.sorted_tags(db, treatment.target.animal_ids()),
     is_struck: treatment.is_struck,
   }
@@ -95,5 +98,7 @@ fn subject_of(db: State, target: Target) -> Subject {
     :animal(id) => :tag(db.animals.get(id)?.tag else panic("an animal is never removed"))
     :pen(id) => :pen(id)
     :group(group) => :group(NewGroup { animal_ids: target.animal_ids(), treated: group.treated })
+    :feed(course) =>
+      :feed(NewCourse { pen_id: course.pen_id, last: course.last_day.map(day => days.date(day)) })
   }
 }

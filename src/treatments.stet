@@ -5,21 +5,25 @@ import unicode
 import extra/text_order
 import server/backend { Tx, User }
 import ../share/tags
+import ../share/waits { ClearDate }
 import ./access
 import ./animal { Animal }
+import ./courses
+import ./courses { NewCourse }
 import ./days
 import ./days { Day }
 import ./entry { Note, Reason }
 import ./groups
 import ./groups { NewGroup }
 import ./herd
+import ./holds
 import ./pens
 import ./state { State }
 import ./treatment { Medicine, Target, Treatment, WaitDays }
 
 // What the veterinarian could tell of the animal: the tag that they read, or else its pen's id.
-// Or they may name several animals.
-pub type Subject = tag(Text) | pen(Text) | group(NewGroup)
+// Or they may name several animals, or a pen that was fed.
+pub type Subject = tag(Text) | pen(Text) | group(NewGroup) | feed(NewCourse)
 
 pub data NewTreatment {
   date: time.Date,
@@ -44,7 +48,7 @@ export mutation record(edit db: State, edit tx: Tx, given: NewTreatment) -> Text
   claim succeeds
     == (access.may(tx.role, :treat)
       and days.is_past(given.date, (old db).today(tx.now))
-      and can_name(old db, given.subject, given.date))
+      and can_name(old db, given.subject, given.date, tx.now))
   claim if succeeds {
     is_added_as_typed(old db, db, result, dose)
       and is_given_to(db, result, given.subject)
@@ -56,7 +60,7 @@ export mutation record(edit db: State, edit tx: Tx, given: NewTreatment) -> Text
   access.permit(tx.role, :treat)
   NewTreatment { date, subject, medicine, wait_days, note } = given
   day = days.past(date, db.today(tx.now))
-  target = find_target(db, subject, day)
+  target = find_target(db, subject, day, db.today(tx.now))
   add(edit db, edit tx, Dose { date, medicine, wait_days, note }, day, target)
 }
 
@@ -90,7 +94,7 @@ export mutation correct(
       and can_strike(old db, id)
       and days.is_past(dose.date, (old db).today(tx.now))
       and match new_subject {
-        some(subject) => can_name(old db, subject, dose.date)
+        some(subject) => can_name(old db, subject, dose.date, tx.now)
         none => can_keep_target(old db, id, dose.date)
       })
 
@@ -115,16 +119,17 @@ export mutation correct(
   strike_out(edit db, edit tx, id, "Replaced by a corrected record")
   day = days.past(dose.date, db.today(tx.now))
   target = match new_subject {
-    some(subject) => find_target(db, subject, day)
+    some(subject) => find_target(db, subject, day, db.today(tx.now))
     none => keep_target(db, id, day)
   }
 
   add(edit db, edit tx, dose, day, target)
 }
 
-spec fn can_name(db: State, subject: Subject, date: time.Date) -> Bool {
+spec fn can_name(db: State, subject: Subject, date: time.Date, now: Moment) -> Bool {
   match subject {
     :pen(id) => db.pens.has(id)
+    :feed(course) => courses.is_valid(db, course, date.day_number(), db.today(now))
     :group(group) => groups.is_valid(db, group, date.day_number())
     :tag(typed) => any id: Text {
       db.animals.row(id)?.tag == tags.normalized(typed) and had_not_left(db, id, date)
@@ -134,9 +139,10 @@ spec fn can_name(db: State, subject: Subject, date: time.Date) -> Bool {
 
 spec fn can_keep_target(db: State, id: Text, date: time.Date) -> Bool {
   saved = db.treatments.row(id) else return false
-  every animal_id: Text {
-    not saved.target.names(animal_id) or had_not_left(db, animal_id, date)
-  }
+  (saved.target is not :feed(_) or date.day_number() <= saved.days().last)
+    and every animal_id: Text {
+      not saved.target.names(animal_id) or had_not_left(db, animal_id, date)
+    }
 }
 
 spec fn had_not_left(db: State, id: Text, date: time.Date) -> Bool {
@@ -159,6 +165,7 @@ spec fn is_given_to(db: State, id: Text, subject: Subject) -> Bool {
   saved = db.treatments.row(id) else return false
   match subject {
     :pen(pen_id) => saved.target == :pen(pen_id)
+    :feed(typed) => saved.target is :feed(course) and courses.is_as_typed(course, typed)
     :group(group) => groups.is_as_chosen(db, group, saved.target)
     :tag(typed) => saved.target is :animal(animal_id)
       and db.animals.row(animal_id)?.tag == tags.normalized(typed)
@@ -193,7 +200,7 @@ fn add(edit db: State, edit tx: Tx, dose: Dose, day: Day, target: Target) -> Tex
 
 // An animal may have been treated before it arrived. A pen may seem to have been empty, since the
 // moves into it can still be on their way.
-fn find_target(db: State, subject: Subject, day: Day) -> Target {
+fn find_target(db: State, subject: Subject, day: Day, today: Day) -> Target {
   match subject {
     :tag(typed) => {
       (id, animal) = db.animals.find(it => it.tag, tags.normalized(typed))
@@ -206,12 +213,14 @@ fn find_target(db: State, subject: Subject, day: Day) -> Target {
       :pen(id)
     }
     :group(group) => groups.find(db, group, day)
+    :feed(course) => :feed(courses.find(db, course, day, today))
   }
 }
 
 fn keep_target(db: State, treatment_id: Text, day: Day) -> Target {
   target = db.treatment(treatment_id).target
   for id in target.animal_ids() { herd.check_had_not_left(herd.find(db, id), day) }
+  if target is :feed(course) { courses.check_order(day, course.last_day else day) }
   target
 }
 
@@ -241,8 +250,9 @@ fn by_tag(take animals: List<(Text, Animal)>) -> List<(Text, Animal)> {
 }
 
 // What saving a treatment would do, for the veterinarian to see first. There's none if its
-// animal or pen would be refused. Whether its day has come is only checked when it's saved.
-pub data Preview { clear_on: time.Date, held_tags: List<Text>, flagged_tags: List<Text> }
+// animal or pen would be refused. Whether its days have come is only checked when it's saved.
+// `on_yard` is the tag and clear date of each animal there that it reaches.
+pub data Preview { clear_on: ClearDate, on_yard: List<(Text, ClearDate)>, flagged_tags: List<Text> }
 
 export query preview(
   _: User,
@@ -252,16 +262,19 @@ export query preview(
   wait_days: WaitDays,
 ) -> Preview? {
   day = try Day.of(date.day_number())
-  target = find_target(db, subject, day) catch _ { return none }
+  target = find_target(db, subject, day, days.far_off) catch _ { return none }
   proposed = Treatment { id: "", day, target, medicine: "?", wait_days }
   var outlook = Preview {
-    clear_on: days.date(proposed.clear_on()),
-    held_tags: [],
+    clear_on: holds.clear_date(proposed.clear_after(proposed.days().last)),
+    on_yard: [],
     flagged_tags: [],
   }
 
   for (id, animal) in reached_by(db, proposed) {
-    if animal.departure is none { outlook.held_tags.push(animal.tag) }
+    if animal.departure is none {
+      outlook.on_yard.push((animal.tag, holds.clear_date(proposed.clear_on(animal))))
+    }
+
     if proposed.flags(id, animal) { outlook.flagged_tags.push(animal.tag) }
   }
 
@@ -274,7 +287,7 @@ pub data KnownMedicine { name: Text, wait_days: WaitDays }
 // That goes by the day given, since an old treatment may be the last that was entered or corrected.
 export query medicines(_: User, db: State) -> List<KnownMedicine> {
   var known = Map<Text, KnownMedicine>()
-  newest_first = db.treatments.all().reversed().values().sorted_by(it => -Int(it.day))
+  newest_first = db.treatments.all().reversed().values().sorted_by(it => -Int(it.days().last))
   for given in newest_first[..min(newest_first.size, 2_000)] {
     if given.is_struck { continue }
     latest = KnownMedicine { name: given.medicine.trim(), wait_days: given.wait_days }

@@ -38,7 +38,7 @@ export query of_shipment(_: User, db: State, shipment_id: Text) -> List<Withdraw
       lines.push(WithdrawnFlag {
         animal_id,
         tag,
-        hold: holds.shown(db, db.treatment(treatment_id)),
+        hold: holds.shown_whole(db, db.treatment(treatment_id)),
         change_id,
         change,
         author: account.name_of(db, entry.author_id),

@@ -72,20 +72,26 @@ view Verdict(dossier: Dossier, today: time.Date) {
 }
 
 view YardVerdict(dossier: Dossier, today: time.Date) {
-  if dossier.animal.clear_on is some(clear_on) and standing.status(dossier.animal, today) is :held {
+  if standing.status(dossier.animal, today) is :held {
     <div class="alert warning verdict">
       <h2>
         <Icon name={icons.hourglass}/>
-        "Held. Clear on {locale.date(clear_on)}, {words.days_away(clear_on, today)}"
+        match dossier.animal.clear_on?.date() {
+          some(date) => "Held. Clear on {locale.date(date)}, {words.days_away(date, today)}"
+          none => "Held, on medicated feed. No clear date"
+        }
       </h2>
       for hold in standing.current_holds(dossier.animal.holds, today) {
-        <p>"{words.reason(hold)}. Ends {locale.date(hold.clear_on, :month_and_day)}."</p>
+        <p>
+          "{words.reason(hold)}."
+          if hold.clear_on is :on(date) { " Ends {locale.date(date, :month_and_day)}." }
+        </p>
       }
     </div>
   } else {
     <div class="alert success verdict">
       <h2><Icon name={icons.check}/>"Clear to ship"</h2>
-      match dossier.animal.clear_on {
+      match dossier.animal.clear_on?.date() {
         some(date) => <p>"Its last wait ended on {locale.date(date)}."</p>
         none => <p>"No treatment names it, or a pen that it was in at the time."</p>
       }
@@ -102,7 +108,9 @@ view GoneVerdict(dossier: Dossier, date: time.Date, shipment_id: Text?) {
         if not dossier.flags.is_empty() { ", and flagged" }
       </h2>
       for flag in dossier.flags key flag.hold.treatment_id {
-        <p>"{words.reason(flag.hold)}. It wasn't clear until {locale.date(flag.hold.clear_on)}."</p>
+        <p>
+          "{words.reason(flag.hold)}. It wasn't clear until {words.clear_date(flag.hold.clear_on)}."
+        </p>
       }
       <a href="/shipments/{id}">"See its shipment"</a>
     } else {

@@ -15,7 +15,7 @@ import ./words
 import ../../src/account
 import ../../src/calendar
 
-// `reasons` is there for the search to read.
+// `reasons` is there for the search to read. An animal that's held on feed has no `clear_on`.
 data HerdRow {
   id: Text,
   tag: Text,
@@ -35,7 +35,7 @@ fn HerdRow.new(animal: ListedAnimal, today: time.Date) -> HerdRow {
     tag: animal.tag,
     pen: animal.pen,
     status: standing.status(animal, today),
-    clear_on: animal.clear_on,
+    clear_on: animal.clear_on?.date(),
     reasons: holds.map(hold => words.reason(hold)).join(" "),
     holds,
   }
@@ -104,6 +104,9 @@ view AnimalsScreen(
       match field {
         "tag" => <TagCell row={row} may_ship={@may_ship}/>
         "status" => <StatusBadge status={row.status}/>
+        "clear_on" if row.status is :held and row.clear_on is none => <strong class="clear-date">
+          "No clear date"
+        </strong>
         "clear_on" => <ClearDate clear_on={row.clear_on} today={@today}/>
         "reasons" => <Reasons holds={row.holds}/>
         else => "{@table.cell_text(row, field)}"
@@ -137,7 +140,7 @@ view LoadAllButton(rows: List<HerdRow>) {
 view ClearDate(clear_on: time.Date?, today: time.Date) {
   match clear_on {
     none => <span class="muted clear-date">"No treatments"</span>
-    some(date) if not waits.is_running(date, today) => <span class="muted clear-date">
+    some(date) if not waits.is_running(:on(date), today) => <span class="muted clear-date">
       "Since {locale.date(date)}"
     </span>
     some(date) => <span class="clear-date">

@@ -75,6 +75,9 @@ view LogScreen(
     view cell(row, field) {
       match field {
         "what" => <Headline entry={row.entry}/>
+        "tags" if row.entry.course_id is not none => <span class="entry-tags muted">
+          "The whole pen"
+        </span>
         "tags"
           if row.entry.kind is :treatment
             and row.entry.tags.is_empty() => <span class="entry-tags muted">"Tag unreadable"</span>

@@ -72,9 +72,9 @@ view FlaggedRow(animal: ShippedAnimal, shipped_on: time.Date, is_open: Bool) {
     <div>
       for flag in animal.flags key flag.hold.treatment_id {
         <p>
-          <strong>
-            "{words.days(words.days_between(shipped_on, flag.hold.clear_on))} early. "
-          </strong>
+          if flag.hold.clear_on is :on(date) {
+            <strong>"{words.days(words.days_between(shipped_on, date))} early. "</strong>
+          }
           "{words.reason(flag.hold)}."
           <small>{lateness(flag)}</small>
         </p>

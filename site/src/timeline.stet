@@ -3,7 +3,8 @@
 import locale
 import time
 import ../../share/waits { is_running }
-import ../../src/dossier { Dossier }
+import ../../src/dossier { Dossier, ShownStay }
+import ../../src/holds { Hold }
 import ./words
 
 // A bar covers its first and last days.
@@ -65,13 +66,27 @@ fn pen_lanes(dossier: Dossier, present: time.Date) -> List<Lane> {
   by_pen.map((pen, bars) => Lane { label: pen, tone: :pen, bars })
 }
 
-// A wait's last day is the one before its clear date.
 fn wait_lanes(dossier: Dossier, present: time.Date) -> List<Lane> {
   waits = dossier.animal.holds.filter(hold => hold.wait_days > 0).sorted_by(hold => hold.date)
   waits.map(hold => Lane {
-    label: if hold.recipient is :pen(pen) { "{hold.medicine} in {pen}" } else { hold.medicine },
+    label: match hold.recipient {
+      :pen(pen) | :feed(pen, _) => "{hold.medicine} in {pen}"
+      else => hold.medicine
+    },
     tone: if is_running(hold.clear_on, present) { :holding } else { :over },
-    bars: [Bar { first: hold.date, last: hold.clear_on.plus_days(-1) else hold.date }],
+    bars: wait_bars(hold, dossier.stays, present),
+  })
+}
+
+// A wait's last day is the one before its clear date. A course has a bar for each stay on its feed,
+// and one with no clear date stops at the present.
+fn wait_bars(hold: Hold, stays: [ShownStay], present: time.Date) -> List<Bar> {
+  end = hold.clear_on.date()?.plus_days(-1) else present
+  :feed(pen, last) = hold.recipient else return [Bar { first: hold.date, last: end }]
+  stays.filter(stay => stay.pen == pen).filter_map(stay => {
+    (first, last_fed) = (max(stay.first, hold.date), min(stay.last else present, last else present))
+    if last_fed < first { return none }
+    Bar { first, last: min(end, try last_fed.plus_days(hold.wait_days - 1)) }
   })
 }
 

@@ -194,7 +194,7 @@ view SubjectFields(subject: Subject, yard_pens: List<ListedPen>, on.change: Subj
       initial={id}
       on.pick={on.change(:pen(value))}
     />
-    :group(_) => {}
+    :group(_) | :feed(_) => {}
   }
 }
 
@@ -260,14 +260,22 @@ view Outlook(date: time.Date, subject: Subject, wait_days: WaitDays, today: time
 }
 
 fn what_it_holds(preview: Preview, today: time.Date) -> Text {
-  (held, clear_on) = (preview.held_tags, locale.date(preview.clear_on))
   if not waits.is_running(preview.clear_on, today) {
-    return "That wait was over on {clear_on}, so it holds nothing now."
+    return "That wait was over on {words.clear_date(preview.clear_on)}, so it holds nothing now."
   }
 
+  held = preview.on_yard.filter(((_, clear_on)) => waits.is_running(clear_on, today))
   if held.is_empty() {
     return "By the records so far, this holds no animal that's on the yard. A move that's entered later may change that."
   }
 
-  "Holds {words.animals(held.size)} until {clear_on}: {tags.summary(held)}."
+  // Only a course has more than one.
+  dates = Set.of(held.map(((_, clear_on)) => clear_on.date())).keys()
+  sentences = dates.sorted_by(date => (date is none, date else today)).map(date => {
+    named = held.filter(((_, clear_on)) => clear_on.date() == date).map(((tag, _)) => Text(tag))
+    until = if date is some(day) { "until {locale.date(day)}" } else { "with no clear date" }
+    "Holds {words.animals(named.size)} {until}: {tags.summary(named)}."
+  })
+
+  sentences.join(" ")
 }

@@ -49,9 +49,16 @@ view TreatmentScreen(id: Text) at "/treatments/{id}" in Shell {
   }
   <p><GivenTo treatment={@record.treatment}/></p>
   <dl class="stats">
-    <div><dt>"Given on"</dt><dd>{locale.date(@hold.date)}</dd></div>
+    if @hold.recipient is :feed(_, last) {
+      <div><dt>"First day"</dt><dd>{locale.date(@hold.date)}</dd></div>
+      <div>
+        <dt>"Last day"</dt><dd>{last.map(date => locale.date(date)) else "Still running"}</dd>
+      </div>
+    } else {
+      <div><dt>"Given on"</dt><dd>{locale.date(@hold.date)}</dd></div>
+    }
     <div><dt>"Wait"</dt><dd>{words.days(@hold.wait_days)}</dd></div>
-    <div><dt>"Clear date"</dt><dd>{locale.date(@hold.clear_on)}</dd></div>
+    <div><dt>"Clear date"</dt><dd>{words.clear_date(@hold.clear_on)}</dd></div>
   </dl>
   if not @record.treatment.is_struck { <Reached record={@record}/> }
 }
@@ -64,12 +71,15 @@ view Reached(record: TreatmentRecord) {
       :pen(pen) => <h2>
         "{words.animals(record.reached.size)} in {pen} that day, and where they are now"
       </h2>
+      :feed(pen, _) => <h2>
+        "{words.animals(record.reached.size)} in {pen} on those days, and where they are now"
+      </h2>
       :animal => <h2>"Where it is now"</h2>
       :group(_, _) => <h2>"Where they are now"</h2>
     }
     if record.reached.is_empty() {
       <p class="empty">
-        "The records have no animals there that day. A move that's entered later may change that."
+        "The records have no animals there then. A move that's entered later may change that."
       </p>
     }
     <ul class="list reached">

@@ -19,6 +19,7 @@ const subjects: List<FilterOption> = [
   FilterOption { value: "tag", label: "One animal, by tag" },
   FilterOption { value: "pen", label: "Only a pen" },
   FilterOption { value: "group", label: "A group" },
+  FilterOption { value: "feed", label: "Medicated feed" },
 ]
 
 const columns: List<data_table.Column> = [
@@ -87,9 +88,11 @@ view TreatmentCell(treatment: ListedTreatment, field: Str, today: time.Date) {
   match field {
     "medicine" => <a class="row-link" href="/treatments/{hold.treatment_id}">{hold.medicine}</a>
     "subject" => <GivenTo treatment={treatment}/>
+    "date"
+      if hold.recipient is :feed(_, some(last)) => "{locale.date(hold.date)} to {locale.date(last)}"
     "date" => "{locale.date(hold.date)}"
     "wait" => "{words.days(hold.wait_days)}"
-    "clear_on" => "{locale.date(hold.clear_on)}"
+    "clear_on" => "{words.clear_date(hold.clear_on)}"
     else => <WaitBadge treatment={treatment} today={today}/>
   }
 }
@@ -101,6 +104,7 @@ pub view GivenTo(treatment: ListedTreatment) {
       <span class="tag unread" aria-hidden="true">"?"</span>
       " Unknown animal in {pen}"
     </span>
+    :feed(pen, _) => <span>"Medicated feed in {pen}"</span>
     :group(count, treated) => {
       which = if treated is :all { "All" } else { "One of" }
       <span>"{which} {words.animals(count)}: {tags.summary(treatment.tags, limit: 4)}"</span>
@@ -109,12 +113,14 @@ pub view GivenTo(treatment: ListedTreatment) {
 }
 
 pub view WaitBadge(treatment: ListedTreatment, today: time.Date) {
-  days_left = words.days_between(today, treatment.hold.clear_on)
+  clear_on = treatment.hold.clear_on
 
   if treatment.is_struck {
     <span class="badge">"Struck out"</span>
-  } else if waits.is_running(treatment.hold.clear_on, today) {
-    <span class="badge warning">"{words.days(days_left)} to go"</span>
+  } else if treatment.hold.recipient is :feed(_, none) {
+    <span class="badge warning">"Still running"</span>
+  } else if waits.is_running(clear_on, today) and clear_on is :on(date) {
+    <span class="badge warning">"{words.days(words.days_between(today, date))} to go"</span>
   } else {
     <span class="badge success">"Wait is over"</span>
   }

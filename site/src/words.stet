@@ -1,6 +1,7 @@
 // How the page words things, so that every screen says them the same way.
 import locale
 import time
+import ../../share/waits { ClearDate }
 import ../../src/holds { Hold }
 import ../../src/roles { Role }
 
@@ -23,11 +24,22 @@ pub fn reason(hold: Hold) -> Text {
     :pen(pen) => "Was in {pen} when an unknown animal got {hold.medicine} {given}"
     :group(count, :all) => "All {animals(count)} in its group got {hold.medicine} {given}"
     :group(count, :one) => "One of {animals(count)}, perhaps this one, got {hold.medicine} {given}"
+    :feed(pen, none) => "Is on medicated feed in {pen}: {hold.medicine}, {hold.wait_days}-day wait"
+    :feed(pen, some(last)) => "Was on medicated feed in {pen} until {locale.date(last, :month_and_day)}: {hold.medicine}, {hold.wait_days}-day wait"
   }
+}
+
+pub fn clear_date(clear_on: ClearDate) -> Text {
+  if clear_on is :on(date) { locale.date(date) } else { "No clear date" }
 }
 
 // A treatment, without saying that it reached any animal.
 pub fn dose(hold: Hold) -> Text {
+  if hold.recipient is :feed(pen, last) {
+    through = if last is some(date) { " to {locale.date(date, :month_and_day)}" } else { "" }
+    return "{hold.medicine} fed in {pen} from {locale.date(hold.date, :month_and_day)}{through}, {hold.wait_days}-day wait"
+  }
+
   place = if hold.recipient is :pen(pen) { " in {pen}" } else { "" }
   "{hold.medicine} given{place} on {locale.date(hold.date, :month_and_day)}, {hold.wait_days}-day wait"
 }

@@ -93,7 +93,7 @@ view FirstSteps(jobs: List<Job>) {
 
 view Totals(head_count: Int, held: List<ListedAnimal>, today: time.Date) {
   live soon_count =
-    held.count(it => it.clear_on is some(date) and words.days_between(today, date) <= 7)
+    held.count(it => it.clear_on is some(:on(date)) and words.days_between(today, date) <= 7)
 
   <dl class="stats">
     <div><dt>"On the yard"</dt><dd>{head_count.with_commas()}</dd></div>
@@ -135,12 +135,13 @@ view PenCard(pen: ListedPen, head_count: Int, held_count: Int, may_move: Bool) {
 const most_dates = 8
 
 view ComingClear(held: List<ListedAnimal>, today: time.Date) {
-  live dates = Set.of(held.filter_map(animal => animal.clear_on)).keys().sorted()
+  live dates = Set.of(held.filter_map(animal => animal.clear_on?.date())).keys().sorted()
+  live on_feed_count = held.count(animal => animal.clear_on == :on_feed)
 
   if held.is_empty() { <p class="empty">"No animal is being held."</p> }
   <ul class="list coming-clear">
     for date in @dates[..min(@dates.size, most_dates)] key date {
-      clearing = held.filter(animal => animal.clear_on == date).map(animal => animal.tag)
+      clearing = held.filter(animal => animal.clear_on?.date() == date).map(animal => animal.tag)
       <li>
         <div>
           <strong>
@@ -153,6 +154,11 @@ view ComingClear(held: List<ListedAnimal>, today: time.Date) {
       </li>
     }
   </ul>
+  if @on_feed_count > 0 {
+    <p class="muted">
+      "Held on medicated feed, with no clear date: {@on_feed_count.with_commas()} head."
+    </p>
+  }
   if not held.is_empty() {
     <a href="/animals?filter=status:held&sort=clear_on">"See every held animal"</a>
   }
