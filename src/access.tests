@@ -9,6 +9,7 @@ import ./follow_ups
 import ./main { march, play }
 import ./people { invited }
 import ./pens
+import ./courses
 import ./departures
 import ./calendar
 import ./herd
@@ -90,7 +91,9 @@ const for_everyone = """
   """
 
 const for_hands = "/_calls/pens/* /_calls/arrivals/* /_calls/moves/* /_calls/departures/*"
-const for_vets = "/_calls/treatments/* /_calls/follow_ups/* /_calls/withdrawals/*"
+
+const for_vets =
+  "/_calls/treatments/* /_calls/courses/end /_calls/follow_ups/* /_calls/withdrawals/*"
 
 const for_shippers =
   "/_calls/shipping/* /_calls/departures/put_back /_calls/follow_ups/* /_calls/withdrawals/*"
@@ -133,6 +136,8 @@ fn add_records(yard: Yard, name: Str, leaver: TestClient) {
   _ = yard.treat(0, "{tag}1", 18)
   seen = Seen.of(yard.vet.send(Server.follow_ups.of_shipment(load)).open_causes)
   yard.vet.send(Server.follow_ups.add(load, seen, "Asked {name} to check"))
+  yard.vet.send(Server.courses.end(yard.feed(0, none, pen, 0), march(0)))
+  _ = yard.feed(0, none, pen, 0)
   dose = Dose { date: march(0), medicine: "Draxxin", wait_days: 0 }
   group = Subject.group(NewGroup { animal_ids: yard.ids("{tag}2 {tag}3"), treated: :one })
   _ = yard.vet.send(

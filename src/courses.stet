@@ -1,14 +1,54 @@
-// Courses of medicated feed. They're recorded, corrected and struck out as any treatment is.
+// Courses of medicated feed. They're recorded, corrected and struck out as any treatment is, and
+// one that's running can also be ended.
 import calls
 import time
+import server/backend { Tx }
+import ./access
 import ./days
 import ./days { Day }
 import ./pens
 import ./state { State }
-import ./treatment { Course }
+import ./treatment { Course, Treatment }
 
 // `last` is none if it's still running.
 pub data NewCourse { pen_id: Text, last: time.Date? }
+
+// It's still the same record, so follow-ups go on covering its flags.
+export mutation end(edit db: State, edit tx: Tx, id: Text, last: time.Date) {
+  claim succeeds
+    == (access.may(tx.role, :treat)
+      and (old db).treatments.row(id) is some(saved)
+      and saved.is_running()
+      and not saved.is_struck
+      and can_end_on(last, saved.day, (old db).today(tx.now)))
+  claim if succeeds {
+    (old db).treatments.row(id) is some(was)
+      and db.treatments.row(id) is some(now)
+      and now == Treatment { ..was, target: now.target }
+      and (was.target, now.target) is (:feed(running), :feed(ended))
+      and is_as_typed(ended, NewCourse { pen_id: running.pen_id, last })
+      and db.treatments.differs_only_at(old db.treatments, id)
+  }
+
+  // So it withdraws no flag.
+  claim identical(db, State { ..old db, treatments: db.treatments, log: db.log })
+
+  access.permit(tx.role, :treat)
+  missing = calls.not_found("There's no such course.")
+  saved = db.treatments.get(id) else fail missing
+  :feed(course) = saved.target else fail missing
+  if saved.is_struck {
+    fail calls.invalid("That course has been struck out or corrected.")
+  }
+
+  if course.last_day is some(ended_on) {
+    fail calls.invalid("That course has already ended, on {days.written(ended_on)}.")
+  }
+
+  day = last_day(last, saved.day, db.today(tx.now))
+  db.treatments.put(id, Treatment { ..saved, target: :feed(Course { ..course, last_day: day }) })
+  _ = db.add_entry(edit tx, :ended_course(id), day, [], "")
+}
 
 pub fn find(db: State, typed: NewCourse, first: Day, today: Day) -> Course {
   claim succeeds == is_valid(db, typed, first, today)

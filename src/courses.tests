@@ -1,8 +1,11 @@
+import tasks
 import test_tabs { BrowserTab, css }
-import server/scenarios { wait }
+import server/scenarios { becomes_true, kill, start, wait }
 import ./crew { Yard, stocked_yard }
 import ./main { march, play }
+import ./withdrawals
 import ./treatments { Dose }
+import ./herd
 
 with scenarios, test_tabs
 
@@ -149,5 +152,126 @@ test "a course is in the book, the log, and each of its animals' history and dra
     ] {
       expect tab.count(css(".lane-holding[aria-label='{drawn}']")) == 1
     }
+  })
+}
+
+// ## Ending a course
+
+fn end_on(tab: BrowserTab, day: Int) {
+  if not tab.is_visible("End it") { tab.click("End the course") }
+  tab.type("Last day fed", "{march(day)}")
+  tab.click("End it")
+}
+
+test "the veterinarian ends a course with a day of its own, once, and that's logged" {
+  play(() => {
+    yard = stocked_yard()
+    id = yard.feed(-8, none, "Pen 1", 2)
+    wait(96h)
+    expect yard.vet.send(Server.courses.end(id, march(6))) fails e
+      and e.message.contains("hasn't come yet")
+    expect yard.hand.send(Server.courses.end(id, march(4))) fails e and e.kind is :forbidden
+    expect not yard.hand.open_tab("/treatments/{id}").is_visible("End the course")
+
+    tab = yard.vet.open_tab("/treatments/{id}")
+    end_on(tab, -9)
+    expect tab.is_visible("The last day can't be before the first, Feb 20, 2027.")
+    end_on(tab, 4)
+    expect tab.texts(css(".stats dd")) == ["Feb 20, 2027", "Mar 4, 2027", "2 days", "Mar 6, 2027"]
+    expect not tab.is_visible("End the course")
+    kill()
+    start([])
+    expect yard.owner.send(Server.courses.end(id, march(5))) fails e
+      and e.message == "That course has already ended, on Mar 4, 2027."
+
+    tab.visit("/animals/{yard.id("103")}")
+    expect tab.is_visible("Held. Clear on Mar 6, 2027, tomorrow")
+    ending = "Last day of the medicated feed in Pen 1: Aureomycin"
+    expect tab.texts(css(".history :is(time, .headline a, .signature)"))[..6] == [
+      "Mar 4, 2027",
+      ending,
+      "Vera, 1 day later",
+      "Feb 20, 2027",
+      "Medicated feed begun in Pen 1: Aureomycin, 2-day wait",
+      "Vera, 9 days later",
+    ]
+    tab.click(ending)
+    expect tab.address() == "/treatments/{id}"
+  })
+}
+
+test "only a course that's still on record can be ended" {
+  play(() => {
+    yard = stocked_yard()
+    struck = yard.feed(-8, none, "Pen 1", 2)
+    yard.vet.send(Server.treatments.strike(struck, "Never fed"))
+    expect yard.held() == ""
+    expect yard.vet.send(Server.courses.end(struck, march(1))) fails e and e.kind is :invalid
+    expect yard.vet.send(Server.courses.end(yard.treat_pen(0, "Pen 1", 2), march(1))) fails e
+      and e.kind is :not_found
+  })
+}
+
+test "of two endings and a correction that race, just one is saved" {
+  play(() => {
+    yard = stocked_yard()
+    id = yard.feed(-8, none, "Pen 1", 2)
+    dose = Dose { date: march(-8), medicine: "Aureomycin", wait_days: 3 }
+    simulate(only: [], () => {
+      statuses = tasks.map_index(3, i => match i {
+        2 => yard.owner.post_call(Server.treatments.correct(id, dose, none, true)).status()
+        else => yard.vet.post_call(Server.courses.end(id, march(i))).status()
+      })
+
+      expect statuses.count(it => it == 200) == 1
+      hold = yard.vet.send(Server.herd.list())[0].holds[0]
+      expect hold.clear_on.date()
+        == if statuses[2] == 200 {
+          none
+        } else {
+          some(march(if statuses[0] == 200 { 2 } else { 3 }))
+        }
+    })
+  })
+}
+
+test "a course's flag stays followed up until it's withdrawn, and warns again when it's back" {
+  play(() => {
+    yard = stocked_yard()
+    load = yard.ship("101 201")
+    id = yard.feed(-8, none, "Pen 1", 5)
+    tab = yard.shipper.open_tab("/shipments/{load}")
+    expect tab.texts(css(".flags :is(.tag, strong)")) == ["101", "5 days early."]
+    yard.follow_up(load)
+    yard.move(-3, "Pen 2", "101")
+    yard.vet.send(Server.courses.end(id, march(0)))
+    tab.reload()
+    expect tab.texts(css(".flags :is(.tag, strong)")) == ["101", "1 day early."]
+    expect tab.count(css(".flag-banner, .withdrawals")) == 0
+
+    yard.move(-4, "Hospital", "101")
+    tab.reload()
+    line = "Flag withdrawn. It was for Aureomycin fed in Pen 1 from Feb 20 to Feb 28, 5-day wait."
+    expect yard.flagged(load) == "" and tab.texts(css(".withdrawals p")) == [line]
+
+    yard.strike_move("101", "Moved to Hospital")
+    barn = yard.hand.open_tab("/")
+    tab.reload()
+    expect yard.flagged(load) == "101" and barn.is_visible("1 shipped animal is flagged.")
+    tab.type("What did you do about it?", "Called again")
+    tab.click("Save follow-up")
+    expect becomes_true(5s, () => barn.count(css(".flag-banner")) == 0)
+    expect tab.texts(css(".follow-ups p, .withdrawals p"))
+      == ["Called the packer", "Called again", line]
+  })
+}
+
+test "an ending that takes a flag away adds no line" {
+  play(() => {
+    yard = stocked_yard()
+    load = yard.ship("101")
+    yard.vet.send(Server.courses.end(yard.feed(-8, none, "Pen 1", 5), march(-4)))
+    expect yard.flagged(load) == ""
+      and yard.hand.send(Server.withdrawals.of_shipment(load)).is_empty()
   })
 }

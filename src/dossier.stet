@@ -63,11 +63,14 @@ export query of_animal(user: User, db: State, id: Text) -> Dossier {
   }
 }
 
-// The entries that name the animal, and the treatments of pens that it was in, latest day first.
+// The entries that name the animal, and the treatments of pens that it was in, with their endings.
+// The latest day comes first.
 fn history(db: State, id: Text, animal: Animal) -> List<ShownEntry> {
   named = db.log.all_with_key(it => it.animal, id).keys()
   reached = clearance.reaching(db.treatments, id, animal).map(treatment => treatment.id)
-  var entries = Set.of(named + reached).keys().map(entry_id => logbook.shown(db, entry_id))
+  endings = reached.filter_map(treatment_id => db.ending_id(treatment_id))
+  var entries =
+    Set.of(named + reached + endings).keys().map(entry_id => logbook.shown(db, entry_id))
   for edit entry in entries {
     if entry.kind is :move { entry.is_struck = not animal.has_move(entry.id) }
   }

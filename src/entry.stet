@@ -46,6 +46,7 @@ pub type Event =
   | taken_off
   | put_back(undone: Departure)
   | renamed(named: Named, was: Text, now: Text)
+  | ended_course(treatment_id: Text)  // The entry's day is the course's last.
 
 // `day` is when it happened, and `entered_at` is when someone wrote it down.
 pub data Entry {
@@ -58,14 +59,15 @@ pub data Entry {
   order: MoveOrder? = none,  // Only a move has one.
 }
 
-// `strikes` finds the entry that strikes out a treatment, `old_tag` those that gave up a tag, and
-// `renamed` those that gave a pen or a person a new name.
+// `strikes` finds the entry that strikes out a treatment, `ends` the one that ends a course,
+// `old_tag` those that gave up a tag, and `renamed` those that gave a pen or a person a new name.
 pub data EntryIndexes {
   animal: store.Index<Text>,
   shipped_on: store.Index<Int>,
   strikes: store.Index<Text>,
   old_tag: store.Index<Text>,
   renamed: store.Index<Text>,
+  ends: store.Index<Text>,
 }
 
 pub EntryIndexes is store.Indexes<Text, Entry> {
@@ -73,6 +75,7 @@ pub EntryIndexes is store.Indexes<Text, Entry> {
     claim every id: Text {
       @animal.has(id) == (old @animal.has(id) or entry.animal_ids.has(id))
         and @strikes.has(id) == (old @strikes.has(id) or entry.event == :struck_treatment(id))
+        and @ends.has(id) == (old @ends.has(id) or entry.event == :ended_course(id))
         and @renamed.has(id)
           == (old @renamed.has(id) or (entry.event is :renamed(named, _, _) and named.id() == id))
     }
@@ -80,6 +83,7 @@ pub EntryIndexes is store.Indexes<Text, Entry> {
     for id in entry.animal_ids { @animal.add(id) }
     if entry.event is :shipped(_) { @shipped_on.add(entry.day) }
     if entry.event is :struck_treatment(id) { @strikes.add(id) }
+    if entry.event is :ended_course(id) { @ends.add(id) }
     if entry.event is :corrected(was, now) and was.tag != now.tag { @old_tag.add(was.tag) }
     if entry.event is :renamed(named, _, _) { @renamed.add(named.id()) }
   }

@@ -74,6 +74,7 @@ pub fn shown(db: State, id: Text) -> ShownEntry {
 }
 
 fn course_id(db: State, id: Text, event: Event) -> Text? {
+  if event is :ended_course(ended_id) { return ended_id }
   if event is :treated and db.treatment(id).target is :feed(_) { id } else { none }
 }
 
@@ -100,7 +101,7 @@ fn kind_of(event: Event) -> EntryKind {
   match event {
     :arrived(_) => :arrival
     :moved(_, _) => :move
-    :treated => :treatment
+    :treated | :ended_course(_) => :treatment
     :shipped(_) => :shipment
     :taken_off => :removal
     :struck_treatment(_) | :struck_move(_) | :corrected(_, _) | :put_back(_) => :correction
@@ -117,6 +118,7 @@ fn headline(db: State, id: Text, event: Event) -> Text {
     :struck_treatment(struck_id) => struck(db, struck_id, dose(db, db.treatment(struck_id)))
     :struck_move(struck_id) => struck(db, struck_id, movement(db, db.entry(struck_id).event))
     :corrected(was, now) => correction(db, was, now)
+    :ended_course(course_id) => ending(db, db.treatment(course_id))
     :taken_off => "Taken off the yard"
     :put_back(undone) => {
       how = if undone.shipment_id is none { "gone" } else { "shipped" }
@@ -156,6 +158,12 @@ fn correction(db: State, was: Arrival, now: Arrival) -> Text {
   "Changed {changes.join(", and ")}"
 }
 
+fn ending(db: State, course: Treatment) -> Text {
+  pen_id = course.target.pen_id() else panic("only a course is ended")
+  "Last day of the medicated feed in {db.pen_name(pen_id)}: {course.medicine}"
+}
+
+// A course reads as it was entered, since its ending has an entry of its own.
 fn dose(db: State, treatment: Treatment) -> Text {
   given = "{treatment.medicine}, {treatment.wait_days}-day wait"
   match treatment.target {
@@ -166,9 +174,9 @@ fn dose(db: State, treatment: Treatment) -> Text {
       "{which} {group.animal_ids.size.with_commas()} animals treated with {given}"
     }
     :feed(course) => match course.last_day {
-      some(last) =>
+      some(last) if db.ending_id(treatment.id) is none =>
         "Medicated feed in {db.pen_name(course.pen_id)} through {days.written(last)}: {given}"
-      none => "Medicated feed begun in {db.pen_name(course.pen_id)}: {given}"
+      else => "Medicated feed begun in {db.pen_name(course.pen_id)}: {given}"
     }
   }
 }

@@ -5,6 +5,7 @@ import ./account
 import ./account_mail
 import ./arrivals
 import ./calendar
+import ./courses
 import ./departures
 import ./dossier
 import ./flags
@@ -34,6 +35,7 @@ pub fn add(edit router: backend.Router) {
   account.add_routes(edit router)
   arrivals.add_routes(edit router)
   calendar.add_routes(edit router)
+  courses.add_routes(edit router)
   departures.add_routes(edit router)
   dossier.add_routes(edit router)
   flags.add_routes(edit router)

@@ -58,7 +58,7 @@ pub State is saved_state.Stored {
     proved require kept_animals
 
     kept_treatments = tx.keeps_rule(
-      "only the veterinarian adds or strikes a treatment, and none is rewritten",
+      "only the veterinarian adds, ends or strikes a treatment, and none is rewritten",
       vet_keeps_treatments(before, after, tx.role),
     )
     proved require kept_treatments
@@ -88,6 +88,9 @@ pub State is saved_state.Stored {
     kept_strikes =
       tx.keeps_rule("striking out a treatment is logged", strikes_are_logged(before, after))
     proved require kept_strikes
+
+    kept_endings = tx.keeps_rule("ending a course is logged", endings_are_logged(before, after))
+    proved require kept_endings
 
     kept_renames =
       tx.keeps_rule("renaming a pen or a person is logged", renames_are_logged(before, after))
@@ -242,13 +245,25 @@ fn may_change_animal(rank: Int, old_row: Animal?, new_row: Animal?) -> Bool {
 
 fn vet_keeps_treatments(before: State, after: State, rank: Int) -> Bool {
   after.treatments.all_changes(before.treatments, (id, old_row, new_row) => {
-    is_added_or_struck = match old_row {
+    is_allowed = match old_row {
       none => new_row?.id == id and after.log.has(id)
       some(saved) => new_row == Treatment { ..saved, is_struck: true }
+        or (new_row is some(new) and is_ending(saved, new))
     }
 
-    access.may(rank, :treat) and is_added_or_struck
+    access.may(rank, :treat) and is_allowed
   })
+}
+
+// Whether all that has changed is that a running course has been given a last day.
+fn is_ending(was: Treatment, now: Treatment) -> Bool {
+  (:feed(running), :feed(ended)) = (was.target, now.target) else return false
+  running.last_day is none
+    and not was.is_struck
+    and ended.pen_id == running.pen_id
+    and ended.last_day is some(last)
+    and was.day <= last
+    and now == Treatment { ..was, target: now.target }
 }
 
 fn setup_goes_by_jobs(before: State, after: State, rank: Int) -> Bool {
@@ -293,6 +308,17 @@ fn animals_are_logged(before: State, after: State) -> Bool {
 fn strikes_are_logged(before: State, after: State) -> Bool {
   after.treatments.all_changes(before.treatments, (id, _, new_row) => {
     new_row?.is_struck != true or after.log.count_by(it => it.strikes, id) > 0
+  })
+}
+
+fn endings_are_logged(before: State, after: State) -> Bool {
+  after.treatments.all_changes(before.treatments, (id, old_row, new_row) => {
+    (some(was), some(new)) = (old_row, new_row) else return true
+    was.is_running() == new.is_running()
+      or after.log
+        .all_with_key(it => it.ends, id)
+        .keys()
+        .any(entry_id => not before.log.has(entry_id))
   })
 }
 
@@ -342,6 +368,9 @@ fn is_true_of_treatments(
   match entry.event {
     :treated => not before.has(entry_id) and after.get(entry_id)?.day == entry.day
     :struck_treatment(id) => before.get(id)?.is_struck == false and after.get(id)?.is_struck == true
+    :ended_course(id) => before.get(id)?.is_running() == true
+      and after.get(id)?.target is some(:feed(course))
+      and course.last_day == entry.day
     else => true
   }
 }
@@ -382,7 +411,7 @@ fn is_true_of_animal(
     :shipped(_) => has_left(was, new, Departure { day: entry.day, shipment_id: entry_id })
     :taken_off => has_left(was, new, Departure { day: entry.day, shipment_id: none })
     :put_back(undone) => has_left(new, was, undone)
-    :treated | :struck_treatment(_) => new == was
+    :treated | :struck_treatment(_) | :ended_course(_) => new == was
   }
 }
 

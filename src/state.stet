@@ -105,6 +105,11 @@ pub fn State.treatment(self, id: Str) -> Treatment {
   @treatments.get(id) else panic("a treatment is never removed")
 }
 
+// The entry that ended this course, if it was entered as running and has been ended since.
+pub fn State.ending_id(self, treatment_id: Text) -> Text? {
+  @log.all_with_key(it => it.ends, treatment_id).keys().first()
+}
+
 // The animals that left in this shipment, with their ids.
 pub fn State.on_load(self, shipment_id: Str) -> List<(Text, Animal)> {
   claim every id: Text { result.any(it => it.0 == id) == @is_on_load(shipment_id, id) }

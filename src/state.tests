@@ -2,10 +2,12 @@
 // rule were weakened or removed.
 import server/private_rows { Private }
 import ./animal { Came, move }
-import ./clearance { dose }
-import ./treatment { Target }
+import ./clearance { course, dose }
+import ./treatment { Course, Target }
 
 const old_dose = dose(10, :pen("north"), 10)
+const running_course = course(12, none, "south", 5)
+const ended_course = course(11, 14, "south", 5)
 const gone = Departure { day: 15, shipment_id: "first" }
 const first_move = move(11, "north")
 const second_move = move(12, "north")
@@ -40,7 +42,7 @@ fn sample_state() -> State {
   sample.log.insert("first", entry_of(:arrived("north"), ["101"], day: 10))
   sample.follow_ups.insert(("first", "1"), follow_up_by("bo"))
   sample.withdrawals.insert(old_line, lost_dose)
-  treat(edit sample, old_dose)
+  for treatment in [old_dose, running_course, ended_course] { treat(edit sample, treatment) }
   sample
 }
 
@@ -134,9 +136,10 @@ test "only an owner sets the time zone" {
 test "a change of zone leaves no saved date in the future" {
   var before = sample_state()
   day = each(today - 1, today)
-  match each("entry", "treatment", "arrival", "move", "departure") {
+  match each("entry", "treatment", "course", "arrival", "move", "departure") {
     "entry" => before.log.insert("second", Entry { ..empty_entry, day })
     "treatment" => before.treatments.put("late", dose(day, :pen("north"), 5))
+    "course" => before.treatments.put("late", course(10, day, "north", 5))
     "arrival" =>
       before.animals.put("new", Animal { tag: "7", arrived_on: day, arrival_pen_id: "north" })
     "move" => _ = before.animals.update("101", it => it.moves.insert(0, move(day, "north")))
@@ -201,14 +204,51 @@ fn treat(edit db: State, treatment: Treatment) {
   db.log.put(treatment.id, entry_of(:treated, [], day: min(treatment.day, today)))
 }
 
+const treatment_rule =
+  "only the veterinarian adds, ends or strikes a treatment, and none is rewritten"
+
 test "only the veterinarian adds or strikes a treatment, and none is rewritten" {
-  rule = "only the veterinarian adds or strikes a treatment, and none is rewritten"
+  rule = treatment_rule
   expect broken_rule(:vet, db => treat(edit db, dose(12, :animal("101"), 5))) is none
   expect broken_rule(each(:hand, :shipper), db => treat(edit db, dose(12, :pen("north"), 5)))
     == rule
   expect broken_rule(:owner, db => db.treatments.remove(old_dose.id)) == rule
   shortened = Treatment { ..old_dose, wait_days: 1 }
   expect broken_rule(:owner, db => db.treatments.put(old_dose.id, shortened)) == rule
+}
+
+// The rule that stops this role from leaving a course like this, with an entry that ends it that
+// day.
+fn ending(role: Role, changed: Treatment, logged_day: Day?) -> Text? {
+  broken_rule(role, db => {
+    db.treatments.put(changed.id, changed)
+    if logged_day is some(day) {
+      db.log.insert("second", entry_of(:ended_course(changed.id), [], day: day))
+    }
+  })
+}
+
+fn with_last(fed: Treatment, last_day: Day?, pen_id: Text = "south") -> Treatment {
+  Treatment { ..fed, target: :feed(Course { pen_id, last_day }) }
+}
+
+test "only the veterinarian ends a course, once, on one of its days, and as the log says" {
+  ended = with_last(running_course, 15)
+  expect ending(:vet, ended, 15) is none
+  expect ending(each(:hand, :shipper), ended, 15) == treatment_rule
+  expect ending(:vet, ended, none) == "ending a course is logged"
+  expect ending(:vet, ended, 16) == truth_rule and ending(:vet, running_course, 15) == truth_rule
+  expect ending(:vet, with_last(running_course, today + 1), today)
+    == "nothing is dated in the future"
+  for rewritten in [
+    with_last(running_course, 11),
+    with_last(running_course, 15, pen_id: "north"),
+    Treatment { ..ended, wait_days: 1 },
+    with_last(ended_course, 15),
+    with_last(ended_course, none),
+  ] {
+    expect ending(:owner, rewritten, 15) == treatment_rule
+  }
 }
 
 fn ship(edit db: State, day: Day, id: Text = "101") {

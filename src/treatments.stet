@@ -82,16 +82,21 @@ export mutation strike(edit db: State, edit tx: Tx, id: Text, reason: Reason) {
 //
 // With no `new_subject`, it stays with its animal or pen. A tag wouldn't do for that, since it may
 // have passed to another animal by the time that this arrives.
+//
+// `was_running` is whether the form showed a running course. One that's behind mustn't undo an
+// ending.
 export mutation correct(
   edit db: State,
   edit tx: Tx,
   id: Text,
   dose: Dose,
   new_subject: Subject?,
+  was_running: Bool = false,
 ) -> Text {
   claim succeeds
     == (access.may(tx.role, :treat)
       and can_strike(old db, id)
+      and (old db).treatments.row(id)?.is_running() == was_running
       and days.is_past(dose.date, (old db).today(tx.now))
       and match new_subject {
         some(subject) => can_name(old db, subject, dose.date, tx.now)
@@ -117,6 +122,10 @@ export mutation correct(
 
   access.permit(tx.role, :treat)
   strike_out(edit db, edit tx, id, "Replaced by a corrected record")
+  if db.treatment(id).is_running() != was_running {
+    fail calls.invalid("Nothing was saved, because that course was ended after you opened this.")
+  }
+
   day = days.past(dose.date, db.today(tx.now))
   target = match new_subject {
     some(subject) => find_target(db, subject, day, db.today(tx.now))
@@ -179,7 +188,7 @@ spec fn is_struck_out(before: State, after: State, id: Text) -> Bool {
     and after.treatments.row(id) == Treatment { ..saved, is_struck: true }
 }
 
-// A treatment is never rewritten, so its id is enough to know which record the person saw.
+// A treatment is only ever ended, and never rewritten, so its id says which record the person saw.
 fn strike_out(edit db: State, edit tx: Tx, id: Text, reason: Reason) {
   saved = db.treatments.get(id) else fail calls.not_found("There's no such treatment.")
   if saved.is_struck {

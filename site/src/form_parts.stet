@@ -4,7 +4,13 @@ import time
 import ../../src/pens { ListedPen }
 
 // The form's `date`. It starts as today, and can be set back for a record that's entered late.
-pub view DateField(label: Str, initial: time.Date, today: time.Date, on.pick: time.Date) {
+pub view DateField(
+  label: Str,
+  initial: time.Date,
+  today: time.Date,
+  name: HtmlName = "date",
+  on.pick: time.Date,
+) {
   // Until it's touched, the field follows today. That's right for a form that was left open
   // overnight, but not for one that's being filled in at midnight, and only the person knows which.
   var opened_with = initial
@@ -14,7 +20,7 @@ pub view DateField(label: Str, initial: time.Date, today: time.Date, on.pick: ti
     <label>
       {label}
       <input
-        name="date"
+        name={name}
         type="date"
         value="{initial}"
         max="{today}"

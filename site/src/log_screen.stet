@@ -94,7 +94,7 @@ pub view Headline(entry: ShownEntry) {
   <div class="headline" class.struck={entry.is_struck}>
     match entry.kind {
       :shipment => <a href="/shipments/{entry.id}">{entry.headline}</a>
-      :treatment => <a href="/treatments/{entry.id}">{entry.headline}</a>
+      :treatment => <a href="/treatments/{entry.course_id else entry.id}">{entry.headline}</a>
       else => <span>{entry.headline}</span>
     }
     if entry.order is some(order) {

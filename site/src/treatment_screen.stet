@@ -1,7 +1,11 @@
 // One treatment, and every animal that it holds or has held, by where they are now.
 import locale
+import time
+import widgets/dialog
 import ../../src/calendar
+import ../../src/courses
 import ../../src/treatment_book { ReachedAnimal, TreatmentRecord }
+import ./form_parts { DateField }
 import ./log_screen { Signature }
 import ./reason_dialog { ReasonDialog }
 import ./shell { Shell }
@@ -16,6 +20,7 @@ view TreatmentScreen(id: Text) at "/treatments/{id}" in Shell {
   live record = await Server.treatment_book.one(id)
   live hold = @record.treatment.hold
   var is_striking = false
+  var is_ending = false
 
   <title>"{@hold.medicine} on {locale.date(@hold.date)}"</title>
   <header>
@@ -28,6 +33,9 @@ view TreatmentScreen(id: Text) at "/treatments/{id}" in Shell {
       </p>
     </hgroup>
     if @me.jobs.has(:treat) and @record.strike is none {
+      if @hold.recipient is :feed(_, none) {
+        <button class="primary" on.click={@is_ending = true}>"End the course"</button>
+      }
       <a class="button" href="/treatments/{id}/correct">"Correct"</a>
       <button on.click={@is_striking = true}>"Strike out"</button>
     }
@@ -36,6 +44,9 @@ view TreatmentScreen(id: Text) at "/treatments/{id}" in Shell {
     <p class="alert">
       "{strike.author} struck this out on {locale.date(strike.date)}, so it holds nothing: {strike.note}"
     </p>
+  }
+  if @is_ending {
+    <EndingDialog id={id} today={@today} on.close={@is_ending = false}/>
   }
   if @is_striking {
     <ReasonDialog
@@ -61,6 +72,28 @@ view TreatmentScreen(id: Text) at "/treatments/{id}" in Shell {
     <div><dt>"Clear date"</dt><dd>{words.clear_date(@hold.clear_on)}</dd></div>
   </dl>
   if not @record.treatment.is_struck { <Reached record={@record}/> }
+}
+
+view EndingDialog(id: Text, today: time.Date, on.close) {
+  <dialog.Dialog aria-label="End the course" on.close={on.close()}>
+    // allow(unchecked-edit): This only suggests a date, and a second ending is refused.
+    <form
+      on.submit={
+        await Server.courses.end(id, form)
+        await on.close()
+      }
+    >
+      <hgroup>
+        <h2>"End the course"</h2>
+        <p>"Each animal's wait starts on the last day that it was on this feed."</p>
+      </hgroup>
+      <DateField label="Last day fed" name="last" initial={today} today={today}/>
+      <footer>
+        <button class="primary">"End it"</button>
+        <button type="button" on.click={on.close()}>"Cancel"</button>
+      </footer>
+    </form>
+  </dialog.Dialog>
 }
 
 view Reached(record: TreatmentRecord) {
