@@ -275,3 +275,107 @@ test "an ending that takes a flag away adds no line" {
       and yard.hand.send(Server.withdrawals.of_shipment(load)).is_empty()
   })
 }
+
+// ## The form
+
+fn course_form(yard: Yard, first: Int, wait_days: Int) -> BrowserTab {
+  tab = yard.vet.open_tab("/treatments/new")
+  tab.click("A pen, by medicated feed")
+  tab.type("Pen that was fed", yard.pen("Pen 1"))
+  tab.type("Medicine", "Aureomycin")
+  tab.type("First day", "{march(first)}")
+  tab.type("Days to wait", "{wait_days}")
+  tab
+}
+
+const still_running = "Still running: the pen is on this feed now"
+
+test "a course needs a last day unless it's running, and the form gives each animal's date" {
+  play(() => {
+    yard = stocked_yard()
+    february_course(yard)
+    tab = course_form(yard, -13, 7)
+    tab.click("Record treatment")
+    expect tab.count(css(".field-error")) == 1 and yard.held() == ""
+    tab.type("Last day", "2027-02-14")
+    tab.click("Record treatment")
+    expect tab.texts(css(".field-error"))
+      == ["The last day can't be before the first, Feb 15, 2027."]
+    tab.type("Last day", "2027-02-24")
+    expect tab.is_visible(
+      "Holds 1 animal until Mar 2, 2027: 201. Holds 2 animals until Mar 3, 2027: 102, 103."
+    )
+    tab.click("Record treatment")
+    expect tab.texts(css(".stats dd")) == ["Feb 15, 2027", "Feb 24, 2027", "7 days", "Mar 3, 2027"]
+    expect yard.held() == "102 103 201"
+  })
+}
+
+test "the form says whom a running course would hold and flag" {
+  play(() => {
+    yard = stocked_yard()
+    load = yard.ship("101 201")
+    yard.move(0, "Pen 2", "102")
+    tab = course_form(yard, -8, 5)
+    tab.type("Last day", "2027-02-21")  // This no longer counts once the box is ticked.
+    tab.click(still_running)
+    expect tab.texts(css("form .alert")) == [
+      "Holds 1 animal until Mar 5, 2027: 102. Holds 1 animal with no clear date: 103.",
+      "Flags 1 animal that was shipped before this wait was over: 101.",
+    ]
+
+    tab.click("Record treatment")
+    expect tab.is_visible("Still running")
+      and yard.held() == "102 103"
+      and yard.flagged(load) == "101"
+  })
+}
+
+fn clear_dates(yard: Yard) -> List<Text> {
+  yard.hand.open_tab("/animals?filter=status:held").texts(css("tbody .tag, .clear-date"))
+}
+
+test "a correction that still showed a course running is refused, but a fresh one can restart it" {
+  is_offline = each(true, false)
+  play(() => {
+    yard = stocked_yard()
+    id = yard.feed(-8, none, "Pen 1", 2)
+    yard.move(1, "Pen 1", "201")
+    tab = yard.owner.open_tab("/treatments/{id}/correct")
+    if is_offline { tab.set_network(:offline) }
+    yard.vet.send(Server.courses.end(id, march(1)))
+    wait(1s)
+    tab.type("Note (optional)", "In the morning ration")
+    for _ in 0..2 {
+      tab.click("Save correction")
+      tab.set_network(:ok)
+      wait(30s)
+      expect tab.is_visible(
+        "Nothing was saved, because that course was ended after you opened this."
+      )
+    }
+
+    expect clear_dates(yard)
+      == ["101", "102", "103", "201"].flat_map(tag => [Text(tag), "Mar 3, 2027 in 2 days"])
+
+    tab.click("Start again")
+    expect tab.value("Last day") == "2027-03-01" and not tab.is_checked(still_running)
+    tab.click(still_running)
+    tab.click("Save correction")
+    expect clear_dates(yard)
+      == ["101", "102", "103", "201"].flat_map(tag => [Text(tag), "No clear date"])
+  })
+}
+
+test "correcting a course's wait leaves its pen and its days" {
+  last = each(none, some(0))
+  play(() => {
+    yard = stocked_yard()
+    tab = yard.vet.open_tab("/treatments/{yard.feed(-8, last, "Pen 2", 2)}/correct")
+    tab.type("Days to wait", "9")
+    tab.click("Save correction")
+    expect tab.texts(css(".stats dd"))[..3]
+      == ["Feb 20, 2027", if last is none { "Still running" } else { "Feb 28, 2027" }, "9 days"]
+    expect yard.held() == "201 202"
+  })
+}

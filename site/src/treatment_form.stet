@@ -1,15 +1,18 @@
 // The veterinarian's form, which says what a treatment will hold before it's saved.
+import calls
 import locale
 import text_search
 import time
 import widgets/combobox { Combobox, Option }
 import ../../share/tags
 import ../../share/waits
+import ../../src/courses { NewCourse }
 import ../../src/groups { NewGroup }
 import ../../src/herd
 import ../../src/pens { ListedPen }
 import ../../src/treatment { WaitDays }
 import ../../src/treatments { Dose, KnownMedicine, Preview, Subject }
+import ./course_fields { CourseEnd, CourseEndFields }
 import ./form_parts { DateField, FormButtons, NoteField, PenField }
 import ./former_wearers { FormerWearers }
 import ./group_fields { GroupEntry, GroupFields }
@@ -69,6 +72,11 @@ pub view TreatmentForm(
     treated: if start.subject is :group(saved) { saved.treated } else { none },
   }
 
+  var end = match start.subject {
+    :feed(saved) => CourseEnd { is_running: saved.last is none, last: saved.last }
+    else => CourseEnd {}
+  }
+
   var medicine = start.medicine
   var date = start.date
   var wait_days = start.wait_days
@@ -81,10 +89,8 @@ pub view TreatmentForm(
   fn submit(dose: Dose) {
     chosen: Subject = if @kept is some(animal) {
       :group(NewGroup { animal_ids: [animal.value] })
-    } else if @subject is :group(_) {
-      :group(@group.group())
     } else {
-      @subject
+      completed(@subject, @group, @end)
     }
 
     await on.save((chosen, dose))
@@ -106,7 +112,7 @@ pub view TreatmentForm(
     />
     <div class="pair">
       <DateField
-        label="Given on"
+        label={if @subject is :feed(_) { "First day" } else { "Given on" }}
         initial={start.date else today}
         today={today}
         on.pick={@date = value}
@@ -125,6 +131,7 @@ pub view TreatmentForm(
         </label>
       </div>
     </div>
+    if @subject is :feed(_) { <CourseEndFields end={edit @end} today={today}/> }
     // This is below the date, since the whole pen goes by that.
     if @subject is :group(_) {
       <GroupFields
@@ -137,18 +144,29 @@ pub view TreatmentForm(
       />
     }
     <NoteField hint="Dose, route, or what the animal looked like" initial={start.note}/>
-    if @wait_days is some(days) and to_preview(@subject, @group) is some(subject) {
+    if @wait_days is some(days) and to_preview(@subject, @group, @end) is some(subject) {
       <Outlook date={@date else today} subject={subject} wait_days={days} today={today}/>
     }
     <FormButtons save={save}/>
   </form>
 }
 
+// Adds what's in the fields below the date. Fails if those aren't filled in.
+fn completed(subject: Subject, group: GroupEntry, end: CourseEnd) -> Subject {
+  match subject {
+    :group(_) => :group(group.group())
+    :feed(course) if end.is_running => :feed(NewCourse { ..course, last: none })
+    :feed(course) => {
+      last = end.last else fail calls.invalid("Enter the last day.", field: "last")
+      :feed(NewCourse { ..course, last })
+    }
+    :tag(_) | :pen(_) => subject
+  }
+}
+
 // A group holds the same animals whichever answer it gets, so its preview doesn't wait for one.
-fn to_preview(subject: Subject, entry: GroupEntry) -> Subject? {
-  if subject is not :group(_) { return subject }
-  group = entry.group() catch _ { return none }
-  Subject.group(NewGroup { ..group, treated: :all })
+fn to_preview(subject: Subject, group: GroupEntry, end: CourseEnd) -> Subject? {
+  completed(subject, GroupEntry { ..group, treated: :all }, end) catch _ { return none }
 }
 
 view SubjectFields(subject: Subject, yard_pens: List<ListedPen>, on.change: Subject) {
@@ -184,6 +202,16 @@ view SubjectFields(subject: Subject, yard_pens: List<ListedPen>, on.change: Subj
       />
       "A group of animals"
     </label>
+    <label>
+      <input
+        type="radio"
+        name="subject"
+        value="feed"
+        checked={subject is :feed(_)}
+        on.change={on.change(:feed(NewCourse { pen_id: "", last: none }))}
+      />
+      "A pen, by medicated feed"
+    </label>
   </fieldset>
   match subject {
     :tag(typed) => <TagField typed={typed} on.input={on.change(:tag(value))}/>
@@ -194,7 +222,13 @@ view SubjectFields(subject: Subject, yard_pens: List<ListedPen>, on.change: Subj
       initial={id}
       on.pick={on.change(:pen(value))}
     />
-    :group(_) | :feed(_) => {}
+    :feed(course) => <PenField
+      label="Pen that was fed"
+      choices={yard_pens}
+      initial={course.pen_id}
+      on.pick={on.change(:feed(NewCourse { ..course, pen_id: value }))}
+    />
+    :group(_) => {}
   }
 }
 
