@@ -90,6 +90,7 @@ tbody tr:has(input:checked) { --row-background: var(--accent) }
 .pen h3 a::after { content: ""; position: absolute; inset: 0 }
 .pen p, .pen .move-link { margin: 0; font-size: .875em }
 .pen .move-link { position: relative; margin: -.6rem; padding: .6rem }
+.on-feed { width: 100% }
 .share { display: flex; width: 100%; gap: 2px; height: .6rem; overflow: hidden; border-radius: 1rem; background: var(--muted) }
 .share span { min-width: .4rem }
 .share-clear { background: var(--clear) }

@@ -69,6 +69,7 @@ test "a hand can't tell what a follow-up says" with scenarios {
 // These take too many inputs for two_worlds to try every mix of them.
 fn guess_at(outsider: TestClient, guess: Str) {
   _ = outsider.post_call(Server.herd.in_pen(guess, march(1)))
+  _ = outsider.post_call(Server.courses.in_pen(guess, march(1)))
   _ = outsider.post_call(Server.herd.former_wearers([guess], march(1)))
   _ = outsider.post_call(Server.moves.elsewhere([guess], march(1), guess))
   for only_gone in [false, true] { _ = outsider.post_call(Server.herd.search(guess, only_gone)) }
@@ -85,6 +86,7 @@ fn guess_at(outsider: TestClient, guess: Str) {
 const for_everyone = """
   /_calls/account/* /_calls/reset/* /_calls/session /_calls/sign_out
   /_calls/calendar/today /_calls/calendar/zones /_calls/pens/list /_calls/herd/*
+  /_calls/courses/running_pens /_calls/courses/in_pen
   /_calls/moves/elsewhere /_calls/withdrawals/of_shipment /_calls/withdrawals/unseen
   /_calls/treatments/preview /_calls/treatments/medicines /_calls/shipments/* /_calls/flags/*
   /_calls/follow_ups/of_shipment /_calls/logbook/* /_calls/dossier/* /_calls/treatment_book/*
@@ -138,6 +140,7 @@ fn add_records(yard: Yard, name: Str, leaver: TestClient) {
   yard.vet.send(Server.follow_ups.add(load, seen, "Asked {name} to check"))
   yard.vet.send(Server.courses.end(yard.feed(0, none, pen, 0), march(0)))
   _ = yard.feed(0, none, pen, 0)
+  _ = yard.treat_pen(0, pen, 0)
   dose = Dose { date: march(0), medicine: "Draxxin", wait_days: 0 }
   group = Subject.group(NewGroup { animal_ids: yard.ids("{tag}2 {tag}3"), treated: :one })
   _ = yard.vet.send(

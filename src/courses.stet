@@ -2,16 +2,51 @@
 // one that's running can also be ended.
 import calls
 import time
-import server/backend { Tx }
+import server/backend { Tx, User }
 import ./access
+import ./clearance
 import ./days
 import ./days { Day }
+import ./holds
+import ./holds { Hold }
 import ./pens
 import ./state { State }
 import ./treatment { Course, Treatment }
 
 // `last` is none if it's still running.
 pub data NewCourse { pen_id: Text, last: time.Date? }
+
+// The ids of the pens that have a course running.
+export query running_pens(_: User, db: State) -> List<Text> {
+  claim succeeds and every pen_id: Text {
+    result.has(pen_id) == any id: Text {
+      db.treatments.row(id) is some(it)
+        and not it.is_struck
+        and it.target == :feed(Course { pen_id, last_day: none })
+    }
+  }
+
+  running = db.treatments.get_all(db.treatments.all_by(it => it.running).keys())
+  running.filter(((_, it)) => not it.is_struck).filter_map(((_, it)) => it.target.pen_id())
+}
+
+// The courses that an animal would be on, if it went into this pen on this day.
+export query in_pen(_: User, db: State, pen_id: Text, date: time.Date) -> List<Hold> {
+  claim succeeds and every id: Text {
+    if Day.of(date.day_number()) is some(day) {
+      result.any(it => it.treatment_id == id) == any course: Treatment {
+        course.id == id
+          and clearance.is_on_record(db.treatments, course)
+          and not course.is_struck
+          and clearance.feeds(course, pen_id, day)
+      }
+    }
+  }
+
+  day = Day.of(date.day_number()) else return []
+  found = clearance.courses_on(db.treatments, pen_id, day).filter(it => not it.is_struck)
+  found.map(it => holds.shown_whole(db, it))
+}
 
 // It's still the same record, so follow-ups go on covering its flags.
 export mutation end(edit db: State, edit tx: Tx, id: Text, last: time.Date) {

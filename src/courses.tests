@@ -379,3 +379,53 @@ test "correcting a course's wait leaves its pen and its days" {
     expect yard.held() == "201 202"
   })
 }
+
+// ## Warnings
+
+fn marked_pens(tab: BrowserTab) -> List<Text> { tab.texts(css(".pen:has(.on-feed) h3")) }
+
+test "the yard marks a pen while its course runs, and a hand who moves an animal in is warned" {
+  wait_days = each(2, 0)
+  play(() => {
+    yard = stocked_yard()
+    id = yard.feed(-8, none, "Pen 1", wait_days)
+    _ = yard.feed(-8, 0, "Pen 2", 0)
+    yard.vet.send(Server.treatments.strike(yard.feed(-8, none, "Hospital", 2), "Never fed"))
+    tab = yard.hand.open_tab("/moves/new?animal={yard.id("201")}")
+    tab.type("To pen", yard.pen("Hospital"))
+    expect tab.count(css(".feed-warning")) == 0
+    tab.type("To pen", yard.pen("Pen 1"))
+    expect tab.has_text(
+      css(".feed-warning"),
+      "That pen is on medicated feed that day: Aureomycin fed in Pen 1 from Feb 20, {wait_days}-day wait.",
+    )
+    tab.click("Record move")
+    expect marked_pens(tab) == ["Pen 1"]
+    expect yard.held() == if wait_days == 0 { "" } else { "101 102 103 201" }
+    yard.vet.send(Server.courses.end(id, march(1)))
+    expect becomes_true(5s, () => marked_pens(tab).is_empty())
+  })
+}
+
+test "the move and arrival forms warn of each course on just its own days" {
+  (address, date_field, pen_field) =
+    each(("/moves/new", "Moved on", "To pen"), ("/arrivals/new", "Arrived on", "Into pen"))
+  play(() => {
+    yard = stocked_yard()
+    _ = yard.feed(-13, -4, "Pen 1", 7)
+    _ = yard.feed(-4, none, "Pen 1", 2)
+    tab = yard.hand.open_tab(address)
+    tab.type(pen_field, yard.pen("Pen 1"))
+    counts = [-14, -13, -5, -4, -3, 1].map(day => {
+      tab.type(date_field, "{march(day)}")
+      tab.count(css(".feed-warning"))
+    })
+
+    expect counts == [0, 1, 1, 2, 1, 1]
+    if address == "/arrivals/new" {
+      tab.type("Ear tags", "7")
+      tab.click("Record arrival")
+      expect yard.held() == "7 101 102 103"
+    }
+  })
+}

@@ -1,8 +1,10 @@
 // The form for cattle that have come onto the yard.
 import router
+import time
 import widgets/toasts
 import ../../share/tags
 import ../../src/arrivals
+import ./feed_warning { FeedWarning }
 import ./form_parts { DateField, FormButtons, NoteField, PenField }
 import ./shell { Shell }
 import ./words
@@ -13,6 +15,8 @@ view ArrivalScreen() at "/arrivals/new" in Shell {
   live today = await Server.calendar.today()
   live yard_pens = await Server.pens.list()
   var typed = ""
+  var picked_date: time.Date? = none
+  var pen_id = ""
 
   <title>"Record an arrival"</title>
   <h1>"Record an arrival"</h1>
@@ -32,9 +36,10 @@ view ArrivalScreen() at "/arrivals/new" in Shell {
     }
   >
     <div class="pair">
-      <DateField label="Arrived on" initial={@today} today={@today}/>
-      <PenField label="Into pen" choices={@yard_pens}/>
+      <DateField label="Arrived on" initial={@today} today={@today} on.pick={@picked_date = value}/>
+      <PenField label="Into pen" choices={@yard_pens} on.pick={@pen_id = value}/>
     </div>
+    <FeedWarning pen_id={@pen_id} date={@picked_date else @today}/>
     <div>
       <label>
         "Ear tags"

@@ -11,6 +11,7 @@ import ../../src/moves { Elsewhere, NewMove }
 import ../../src/pens
 import ./animal_picker
 import ./animal_picker { AnimalPicker }
+import ./feed_warning { FeedWarning }
 import ./form_parts { DateField, FormButtons, NoteField, PenField }
 import ./shell { Shell }
 import ./words
@@ -64,6 +65,7 @@ view MoveScreen(animal: Text? = none, from: Text = "") at "/moves/new" in Shell 
       <input type="checkbox" name="is_visit" on.change={@is_visit = checked}/>
       "Only a visit: they left that pen again the same day"
     </label>
+    <FeedWarning pen_id={@to_pen_id} date={@date}/>
     if not @named.is_empty() {
       <OrderQuestion
         key={@question}

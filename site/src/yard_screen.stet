@@ -7,6 +7,7 @@ import ../../share/jobs { Job }
 import ../../share/tags
 import ../../src/account
 import ../../src/calendar
+import ../../src/courses
 import ../../src/herd { ListedAnimal }
 import ../../src/pens { ListedPen }
 import ./shell { Shell }
@@ -18,6 +19,7 @@ view YardScreen() at "/" in Shell {
   live today = await Server.calendar.today()
   live yard_pens = await Server.pens.list()
   live animals = await Server.herd.list()
+  live fed_pen_ids = await Server.courses.running_pens()
   live held = @animals.filter(animal => standing.status(animal, @today) is :held)
 
   <title>"The yard"</title>
@@ -38,6 +40,7 @@ view YardScreen() at "/" in Shell {
               pen={pen}
               head_count={@animals.count(animal => animal.pen_id == pen.id)}
               held_count={@held.count(animal => animal.pen_id == pen.id)}
+              is_on_feed={@fed_pen_ids.has(pen.id)}
               may_move={@me.jobs.has(:handle_cattle)}
             />
           }
@@ -105,7 +108,7 @@ view Totals(head_count: Int, held: List<ListedAnimal>, today: time.Date) {
   </dl>
 }
 
-view PenCard(pen: ListedPen, head_count: Int, held_count: Int, may_move: Bool) {
+view PenCard(pen: ListedPen, head_count: Int, held_count: Int, is_on_feed: Bool, may_move: Bool) {
   live clear_count = head_count - held_count
 
   <li class="card pen">
@@ -115,6 +118,9 @@ view PenCard(pen: ListedPen, head_count: Int, held_count: Int, may_move: Bool) {
     <span class="muted">
       if head_count == 0 { "Empty" } else { "{head_count} head" }
     </span>
+    if is_on_feed {
+      <div class="on-feed"><span class="badge warning">"On medicated feed"</span></div>
+    }
     <div class="share" aria-hidden="true">
       if @clear_count > 0 {
         <span class="share-clear" style.flex-grow="{@clear_count}"></span>
