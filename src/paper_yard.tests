@@ -17,8 +17,12 @@ pub data PaperAnimal {
   load: Text? = none,
 }
 
-// `name` is an animal's id or a pen's.
-pub data Dose { id: Text, day: Int, name: Text, wait_days: Int }
+// `names` is some animals' ids, or one pen's. It's given on each day from `day` through `last`,
+// which is none for a course that's still running.
+pub data Dose { id: Text, day: Int, last: Int?, names: List<Text>, wait_days: Int, is_feed: Bool }
+
+// What one animal had of a treatment. `last` is the last day that it got any, so far.
+pub data Got { id: Text, day: Int, last: Int, wait_days: Int, is_still_fed: Bool }
 
 // A flag that a change took away.
 pub data PaperLine {
@@ -75,8 +79,8 @@ pub fn PaperAnimal.add_move(edit self, move: PaperMove, is_earlier: Bool) {
 }
 
 // The doses that the animal got, or may have got.
-pub fn PaperYard.doses_of(self, animal: PaperAnimal) -> List<Dose> {
-  var pen = animal.first_pen, found = List<Dose>()
+pub fn PaperYard.doses_of(self, animal: PaperAnimal) -> List<Got> {
+  var pen = animal.first_pen, found = Map<Text, Got>()
   for day in first_day..=(animal.left_on else @today) {
     var names = Set.of([animal.id])
     if day >= animal.arrived_on { names.add(pen) }
@@ -85,25 +89,43 @@ pub fn PaperYard.doses_of(self, animal: PaperAnimal) -> List<Dose> {
       if not move.is_visit { pen = move.pen }
     }
 
-    found.append(@doses.filter(dose => dose.day == day and names.has(dose.name)))
+    for dose in @doses {
+      if dose.day <= day <= (dose.last else @today) and dose.names.any(name => names.has(name)) {
+        found[dose.id] = Got {
+          id: dose.id,
+          day: dose.day,
+          last: day,
+          wait_days: dose.wait_days,
+          is_still_fed: dose.last is none and animal.left_on is none and dose.names.has(pen),
+        }
+      }
+    }
   }
 
-  found
+  found.values()
+}
+
+// This stands for having no clear date.
+pub const no_day = 1_000_000
+
+pub fn Got.clear_day(self) -> Int {
+  if not @is_still_fed { return @last + @wait_days }
+  if @wait_days == 0 { @day } else { no_day }
 }
 
 pub fn PaperYard.clear_day(self, animal: PaperAnimal) -> Int? {
-  @doses_of(animal).map(dose => dose.day + dose.wait_days).max()
+  @doses_of(animal).map(got => got.clear_day()).max()
 }
 
 pub fn PaperYard.may_ship(self, animal: PaperAnimal) -> Bool {
-  animal.left_on is none and (@clear_day(animal) else @today) <= @today
+  animal.left_on is none and @doses_of(animal).all(got => got.last + got.wait_days <= @today)
 }
 
 // The ids of the doses that flag it, in order.
 pub fn PaperYard.flags_of(self, animal: PaperAnimal) -> List<Text> {
   left_on = animal.left_on else return []
   if animal.load is none { return [] }
-  @doses_of(animal).filter(it => left_on < it.day + it.wait_days).map(it => it.id).sorted()
+  @doses_of(animal).filter(it => left_on < it.last + it.wait_days).map(it => it.id).sorted()
 }
 
 // The load's flags that nobody has followed up, each as an animal and a dose, in order.

@@ -5,29 +5,33 @@ import calls { Edit, ExportCall, Seen }
 import random
 import extra/data_table { Query }
 import server/scenarios { TestClient, kill, start, wait }
+import ../share/tags { Tag, read_one }
 import ../share/waits { ClearDate }
 import ./animal { Came }
 import ./arrivals { Details, NewArrival }
+import ./courses { NewCourse }
 import ./crew { Yard, stocked_yard }
 import ./departures
 import ./dossier { Leaving }
 import ./entry { MoveOrder }
 import ./flags
 import ./follow_ups
+import ./groups { NewGroup }
 import ./herd
 import ./logbook
 import ./main { march, play }
 import ./moves { NewMove }
-import ./paper_yard { Dose, PaperAnimal, PaperLine, PaperMove, PaperYard, first_day }
+import ./paper_yard { Dose, PaperAnimal, PaperLine, PaperMove, PaperYard, first_day, no_day }
 import ./shipments
 import ./shipping { NewShipment }
+import ./treatment { Treated }
 import ./treatment_book
 import ./treatments { NewTreatment, Subject }
 import ./withdrawals
 import ./pens
 
 // There are few, so that a tag that's drawn is often taken.
-const tags: List<Text> = ["101", "102", "103", "201", "202", "301", "302", "303", "304"]
+const tag_pool: List<Text> = ["101", "102", "103", "201", "202", "301", "302", "303", "304"]
 
 // `sender` is the name of whoever made the last call.
 data Game { yard: Yard, paper: PaperYard, rng: random.Rng, sender: Text = "" }
@@ -35,7 +39,7 @@ data Game { yard: Yard, paper: PaperYard, rng: random.Rng, sender: Text = "" }
 fn new_game(seed: Int) -> Game {
   yard = stocked_yard()
   pens = ["Pen 1", "Pen 2", "Hospital"].map(name => yard.pen(name))
-  animals = tags[..5].map(tag => PaperAnimal {
+  animals = tag_pool[..5].map(tag => PaperAnimal {
     id: yard.id(tag),
     tag,
     arrived_on: first_day,
@@ -103,8 +107,8 @@ fn Game.newest_entry(self) -> logbook.ShownEntry {
 
 fn Game.arrive(edit self) {
   (day, pen) = (@some_day(), one_of(edit @rng, @paper.pens))
-  var new_tags = Set.of([one_of(edit @rng, tags[4..])])
-  if @rng.below(2) == 0 { new_tags.add(one_of(edit @rng, tags)) }
+  var new_tags = Set.of([one_of(edit @rng, tag_pool[4..])])
+  if @rng.below(2) == 0 { new_tags.add(one_of(edit @rng, tag_pool)) }
   is_valid = day <= @paper.today and new_tags.keys().all(tag => @paper.with_tag(tag) is none)
   arrival = NewArrival { date: march(day), pen_id: pen, tags: new_tags.keys().join(" ") }
   if @attempt(["Hank"], is_valid, Server.arrivals.record(arrival)) is none { return }
@@ -120,7 +124,7 @@ fn Game.correct_arrival(edit self) {
   was = copy @paper.animals[at]
   var now = copy was
   match @rng.below(3) {
-    0 => now.tag = one_of(edit @rng, tags)
+    0 => now.tag = one_of(edit @rng, tag_pool)
     1 => now.arrived_on = @some_day()
     else => now.first_pen = one_of(edit @rng, @paper.pens)
   }
@@ -219,26 +223,77 @@ fn Game.take_off(edit self) {
 
 // ## The veterinarian's steps
 
-// With `replaced`, this corrects that treatment.
+// With `replaced`, these three correct that treatment.
 fn Game.treat(edit self, replaced: Text? = none) {
   (day, wait_days) = (@some_day(), @rng.below(8))
-  (tag, pen) = (one_of(edit @rng, tags), one_of(edit @rng, @paper.pens))
+  (tag, pen) = (one_of(edit @rng, tag_pool), one_of(edit @rng, @paper.pens))
   is_by_tag = @rng.below(3) == 0
   named = @paper.with_tag(tag)
-  is_valid = day <= @paper.today
-    and (not is_by_tag or named?.had_left_before(day) == false)
-    and (replaced is not some(id) or not @paper.struck_doses.has(id))
+  is_valid = not is_by_tag or named?.had_left_before(day) == false
   subject = if is_by_tag { Subject.tag(tag) } else { Subject.pen(pen) }
+  name = if is_by_tag and named is some(animal) { animal.id } else { pen }
+  dose = Dose { id: "", day, last: day, names: [name], wait_days, is_feed: false }
+  @give(dose, subject, is_valid, replaced)
+}
+
+// Some animals are ticked, and a tag may be typed too, which may be unknown or one of theirs.
+fn Game.treat_group(edit self, replaced: Text? = none) {
+  (day, wait_days) = (@some_day(), @rng.below(8))
+  ticked = @ids(@some_animals())
+  typed: List<Tag> = if @rng.below(2) == 0 { [] } else { [read_one(one_of(edit @rng, tag_pool))] }
+  treated = one_of(edit @rng, [some(Treated.all), some(Treated.all), some(Treated.one), none])
+  names = ticked + typed.filter_map(tag => @paper.with_tag(tag)?.id)
+  is_valid = Set.of(names).size == ticked.size + typed.size
+    and (names.size == 1 or treated is not none)
+    and not @paper.animals.any(it => names.has(it.id) and it.had_left_before(day))
+  dose = Dose { id: "", day, last: day, names, wait_days, is_feed: false }
+  @give(dose, :group(NewGroup { animal_ids: ticked, tags: typed, treated }), is_valid, replaced)
+}
+
+fn Game.feed(edit self, replaced: Text? = none) {
+  (day, wait_days, pen) =
+    (@some_day() - @rng.below(3), @rng.below(5), one_of(edit @rng, @paper.pens))
+  last: Int? = if @rng.below(2) == 0 { none } else { @some_day() }
+  is_valid = day <= (last else day) <= @paper.today
+  dose = Dose { id: "", day, last, names: [pen], wait_days, is_feed: true }
+  @give(dose, :feed(NewCourse { pen_id: pen, last: last.map(it => march(it)) }), is_valid, replaced)
+}
+
+fn Game.give(edit self, dose: Dose, subject: Subject, is_subject_valid: Bool, replaced: Text?) {
+  Dose { day, wait_days, .. } = dose
+  is_running = @is_running(replaced else "")
+  was_running = is_running or @rng.below(6) == 0  // A form that's behind shows it as running.
+  is_valid = is_subject_valid
+    and day <= @paper.today
+    and (replaced is not some(id)
+      or (not @paper.struck_doses.has(id) and was_running == is_running))
   given = NewTreatment { date: march(day), subject, medicine: "Nuflor", wait_days }
   call = match replaced {
-    some(id) => Server.treatments.correct(id, nuflor(day, wait_days), subject)
+    some(id) => Server.treatments.correct(id, nuflor(day, wait_days), subject, was_running)
     none => Server.treatments.record(given)
   }
 
   new_id = @attempt(["Vera"], is_valid, call) else return
   if replaced is some(id) { @note_struck(id) }
-  name = if is_by_tag and named is some(animal) { animal.id } else { pen }
-  @paper.doses.push(Dose { id: new_id, day, name, wait_days })
+  @paper.doses.push(Dose { ..dose, id: new_id })
+  @sign_entry()
+}
+
+fn Game.is_running(self, id: Str) -> Bool {
+  @paper.doses.any(it => it.id == id and it.last is none)
+}
+
+// It may have been ended already.
+fn Game.end_course(edit self) {
+  feeds = @paper.doses.filter(it => it.is_feed)
+  if feeds.is_empty() { return }
+  (course, last) = (one_of(edit @rng, feeds), @some_day())
+  is_valid = course.last is none and course.day <= last <= @paper.today
+  if @attempt(["Vera"], is_valid, Server.courses.end(course.id, march(last))) is none { return }
+  for edit dose in @paper.doses {
+    if dose.id == course.id { dose.last = last }
+  }
+
   @sign_entry()
 }
 
@@ -246,17 +301,18 @@ fn nuflor(day: Int, wait_days: Int) -> treatments.Dose {
   treatments.Dose { date: march(day), medicine: "Nuflor", wait_days }
 }
 
-// Corrects a treatment's day and wait, but not its animal or pen.
+// Corrects a treatment's day and wait, but not its animals, its pen or a course's last day.
 fn Game.amend_dose(edit self) {
   if @paper.doses.is_empty() { return }
   was = one_of(edit @rng, @paper.doses)
   (day, wait_days) = (@some_day(), @rng.below(8))
-  is_valid = day <= @paper.today
-    and not @paper.animals.any(it => it.id == was.name and it.had_left_before(day))
-  call = Server.treatments.correct(was.id, nuflor(day, wait_days), none)
+  last = if was.is_feed { was.last } else { some(day) }
+  is_valid = day <= (last else day) <= @paper.today
+    and not @paper.animals.any(it => was.names.has(it.id) and it.had_left_before(day))
+  call = Server.treatments.correct(was.id, nuflor(day, wait_days), none, was.last is none)
   id = @attempt(["Vera"], is_valid, call) else return
   @note_struck(was.id)
-  @paper.doses.push(Dose { ..was, id, day, wait_days })
+  @paper.doses.push(Dose { ..was, id, day, last, wait_days })
   @sign_entry()
 }
 
@@ -347,7 +403,7 @@ fn Game.withdrawing(edit self, step: fn(edit Game)) {
 }
 
 fn Game.take_step(edit self) {
-  match @rng.below(42) {
+  match @rng.below(50) {
     0..=4 => {
       wait(24h)
       @paper.today += 1
@@ -365,6 +421,11 @@ fn Game.take_step(edit self) {
     37 | 38 => @follow_up()
     39 => @amend_dose()
     40 => @rename_pen()
+    41 | 42 => @treat_group()
+    43 => @treat_group(replaced: @some_dose())
+    44 | 45 => @feed()
+    46 => @feed(replaced: @some_dose())
+    47 | 48 => @end_course()
     else => {
       kill()
       start([])
@@ -374,6 +435,10 @@ fn Game.take_step(edit self) {
 
 // ## Comparing
 
+fn clear_date(day: Int) -> ClearDate {
+  if day == no_day { :on_feed } else { :on(march(day)) }
+}
+
 fn compare_animals(yard: Yard, paper: PaperYard) {
   var on_yard = List<herd.ListedAnimal>()
   for animal in paper.animals.sorted_by(it => it.tag) {
@@ -382,12 +447,12 @@ fn compare_animals(yard: Yard, paper: PaperYard) {
     expect found.leaving
       == animal.left_on.map(day => Leaving { date: march(day), shipment_id: animal.load })
     expect found.animal.pen_id == animal.pen_by(paper.today)
-    expect found.animal.clear_on == paper.clear_day(animal).map(day => ClearDate.on(march(day)))
+    expect found.animal.clear_on == paper.clear_day(animal).map(day => clear_date(day))
     expect found.animal.holds
         .map(it => (it.treatment_id, it.date, it.clear_on))
         .sorted_by(it => it.0)
       == paper.doses_of(animal)
-        .map(it => (it.id, march(it.day), ClearDate.on(march(it.day + it.wait_days))))
+        .map(it => (it.id, march(it.day), clear_date(it.clear_day())))
         .sorted_by(it => it.0)
     expect found.flags.map(flag => flag.hold.treatment_id).sorted() == paper.flags_of(animal)
     if animal.left_on is none { on_yard.push(found.animal) }
@@ -458,11 +523,24 @@ fn compare_sheets(yard: Yard, paper: PaperYard) {
 }
 
 // The whole pen is what a hand would find there once the day's trucks have gone. Those that
-// left from it that day are listed apart.
+// left from it that day are listed apart. The pen's courses of feed are compared too.
 fn compare_pens(yard: Yard, paper: PaperYard) {
+  feeds = paper.doses.filter(it => it.is_feed)
+  running = yard.hand.send(Server.courses.running_pens())
+  for pen in paper.pens {
+    expect running.has(pen) == feeds.any(it => it.names.has(pen) and it.last is none)
+  }
+
   for day in -5..=paper.today {
     leavers = yard.hand.send(Server.herd.leavers(march(day)))
     for pen in paper.pens {
+      expect yard.hand.send(Server.courses.in_pen(pen, march(day)))
+          .map(it => it.treatment_id)
+          .sorted()
+        == feeds
+          .filter(it => it.names.has(pen) and it.day <= day <= (it.last else day))
+          .map(it => it.id)
+          .sorted()
       put_there = paper.animals
         .filter(it => it.was_here(day) and it.pen_by(day) == pen)
         .sorted_by(it => it.tag)
@@ -515,5 +593,34 @@ test "withdrawn flags match the model, however the records are put right" with s
     }
 
     expect not game.paper.withdrawn.is_empty()
+  })
+}
+
+// Here most of the yard has gone, and the rest of the records are about feed and who was on it.
+test "courses, and flags that go and come back, match the model" with scenarios {
+  set_time_limit(5m)
+  seed = each(1..=8)
+  play(() => {
+    var game = new_game(seed)
+    for _ in 0..3 { game.ship() }
+    for _ in 0..4 { game.feed() }
+    for _ in 0..70 {
+      match game.rng.below(16) {
+        0..=3 => game.withdrawing(it => it.move())
+        4..=6 => game.withdrawing(it => it.strike_move())
+        7 => game.withdrawing(it => it.correct_arrival())
+        8..=10 => game.follow_up()
+        11 => game.end_course()
+        12 => game.feed(replaced: game.some_dose())
+        else => game.take_step()
+      }
+
+      compare_animals(game.yard, game.paper)
+      compare_loads(game.yard, game.paper)
+      compare_withdrawals(game.yard, game.paper)
+    }
+
+    compare_sheets(game.yard, game.paper)
+    compare_pens(game.yard, game.paper)
   })
 }
