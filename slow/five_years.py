@@ -3,13 +3,14 @@
 
 A lot of 200 comes in through Receiving twice a week, and is shipped when its pen is next needed.
 A tenth of each lot is treated by tag, and three more whose tags couldn't be read.
+Each lot is also treated as a group on arrival, and has two weeks of medicated feed.
 It takes about a minute. Run `stet build`, and then `PORT=8090 PROGRAM=tmp/main slow/five_years.py`.
 """
 import pathlib
 import sys
 
 sys.path.append(str(pathlib.Path(__file__).parent.parent / "test"))
-from built_server import ago, call, print_slowest, running, slowest, treat
+from built_server import ago, call, feed, print_slowest, running, slowest, treat
 
 LOTS, PENS, HEAD = 500, 50, 200
 
@@ -24,6 +25,8 @@ def run_yard():
         on_yard.append([animal["id"] for animal in call("herd/in_pen", pen_id=receiving, date=ago(day))])
         call("moves/record", animal_ids=on_yard[-1], move={"date": ago(day - 1), "pen_id": pen})
         treat({"pen": receiving}, day, 28)
+        treat({"group": {"animal_ids": on_yard[-1], "treated": "all"}}, day, 18)
+        feed(pen, day - 2, day - 15, 7)
         for days_ago in (day - 5, day - 9):
             treat({"pen": pen}, days_ago, 28)
         for animal in range(1, HEAD // 10 + 1):
@@ -35,6 +38,7 @@ def run_yard():
     assert call("flags/open_by_shipment") == {}
     treat({"tag": f"{LOTS - PENS - 1}-001"}, 10, 11)
     assert call("flags/open_by_shipment") == {last_load: 1}
+    assert call("treatment_book/list", query={"search": "7-200"})["total"] == LOTS // 10
     assert len(call("herd/list")) == PENS * HEAD
     assert sum(load["head_count"] for load in call("shipments/list")) == (LOTS - PENS) * HEAD
 

@@ -65,7 +65,12 @@ def ago(days):
 
 def treat(subject, days_ago, wait_days):
     given = {"date": ago(days_ago), "subject": subject, "medicine": "Nuflor", "wait_days": wait_days}
-    call("treatments/record", given=given)
+    return call("treatments/record", given=given)
+
+
+def feed(pen, first_days_ago, last_days_ago, wait_days):
+    last = None if last_days_ago is None else ago(last_days_ago)
+    return treat({"feed": {"pen_id": pen, "last": last}}, first_days_ago, wait_days)
 
 
 def follow_up(load):

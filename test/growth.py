@@ -6,7 +6,7 @@ again. Comparing the two gives the same verdict on a slow machine as on a fast o
 """
 import time
 
-from built_server import ago, call, follow_up, running, treat
+from built_server import ago, call, feed, follow_up, running, treat
 
 HEAD = 1000
 EXTRA = 400
@@ -66,7 +66,20 @@ def run_yard():
         ("treatments after their visit", hospital, range(0, 200)),
     ]:
         expect_no_slower(what, queries, lambda: [treat({"pen": pen}, days[i % len(days)], 999) for i in range(EXTRA)])
+
+    # Nor do these courses, of up to two weeks, some of them still running.
+    for what, pen, days, is_running in [
+        ("courses before they arrived", receiving, range(315, 900), False),
+        ("courses after they moved on", receiving, range(14, 299), False),
+        ("courses begun after their visit", hospital, range(0, 200), True),
+    ]:
+        firsts = [days[i % len(days)] for i in range(EXTRA)]
+        expect_no_slower(what, queries, lambda: [feed(pen, day, None if is_running else day - 14, 999) for day in firsts])
     assert [call(export, **arguments) for export, arguments in queries] == answers
+
+    # Each animal's lookup reads its groups' records, and mustn't go through their other animals.
+    give = lambda ids: treat({"group": {"animal_ids": ids, "treated": "all"}}, 250, 18)
+    expect_no_slower("treating them in groups", queries[:1], lambda: [give(ids) for ids in groups * 3])
 
     expect_no_slower("following up every flag", queries, lambda: [follow_up(load) for load in loads])
     assert call("flags/open_by_shipment") == {}

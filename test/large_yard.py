@@ -4,8 +4,12 @@
 20,000 animals pass through 20 pens, in the largest arrivals, moves and loads that are allowed.
 15,000 of them are shipped, and then a late treatment has to flag exactly one load.
 Last, several loads are flagged many times over, and followed up, and one loses all its flags.
+Then come the largest group, and the longest course of feed, in a pen that every animal has been in.
 """
-from built_server import ago, call, follow_up, print_slowest, running, slowest, treat
+import datetime
+
+import built_server
+from built_server import ago, call, feed, follow_up, print_slowest, running, slowest, treat
 
 HEAD = 1000
 
@@ -74,8 +78,46 @@ def run_yard():
     assert call("flags/open_by_shipment") == {loads[3]: HEAD}
     assert call("herd/former_wearers", typed=[f"12-{number:04}" for number in range(1, HEAD + 1)], date=ago(40)) == []
 
+    run_group(groups[15], groups[0], loads[0])
+    run_course(receiving, pens[16], loads)
+
     # This reads every record's date. It's never earlier in UTC than it is at the yard.
     assert call("calendar/set_zone", name={"was": "America/Chicago", "now": "UTC"}) == "UTC"
+
+
+def run_group(on_yard, shipped, load):
+    typed = {"group": {"tags": [f"15-{number:04}" for number in range(1, HEAD + 1)], "treated": "all"}}
+    assert len(call("treatments/preview", date=ago(1), subject=typed, wait_days=18)["on_yard"]) == HEAD
+    group = treat(typed, 1, 18)
+    assert {animal["id"] for animal in call("treatment_book/one", id=group)["reached"]} == set(on_yard)
+    assert call("treatment_book/list", query={"search": "15-1000"})["total"] == 1
+
+    dose = {"date": ago(1), "medicine": "Nuflor", "wait_days": 18}
+    group = call("treatments/correct", id=group, dose=dose, new_subject={"group": {"animal_ids": shipped, "treated": "one"}})
+    assert call("flags/open_by_shipment")[load] == HEAD
+    call("treatments/strike", id=group, reason="Never given")
+
+
+def run_course(receiving, home, loads):
+    def held_on_feed():
+        return sum(animal["clear_on"] == "on_feed" for animal in call("herd/list"))
+
+    at_home = feed(home, 10, None, 2)
+    assert held_on_feed() == HEAD and call("courses/running_pens") == [home]
+    call("courses/end", id=at_home, last=ago(0))
+    assert held_on_feed() == 0
+
+    since_2000 = (built_server.today - datetime.date(2000, 1, 1)).days
+    subject = {"feed": {"pen_id": receiving, "last": None}}
+    assert len(call("treatments/preview", date=ago(since_2000), subject=subject, wait_days=999)["flagged_tags"]) == 15 * HEAD
+    course = feed(receiving, since_2000, None, 999)
+    call("courses/end", id=course, last=ago(0))
+    assert len(call("courses/in_pen", pen_id=receiving, date=ago(5000))) == 1
+    assert call("flags/open_by_shipment") == {load: HEAD for load in loads}
+    assert len(call("treatment_book/one", id=course)["reached"]) == 20 * HEAD
+    dose = {"date": ago(since_2000), "medicine": "Nuflor", "wait_days": 0}
+    call("treatments/correct", id=course, dose=dose, new_subject=None)
+    assert call("flags/open_by_shipment") == {loads[3]: HEAD}
 
 
 with running():
