@@ -161,9 +161,34 @@ pub fn Animal.last_day_in(self, pen_id: Str, span: Span) -> Day? {
     if span.has(day) and @was_in(pen_id, day) { result is some(last) and day <= last }
   }
 
-  // It can only have left the pen on the day of a move, or by leaving the yard.
-  ends = @moves.map(move => move.day) + [@departure?.day else span.last, span.last]
-  ends.filter(day => span.has(day) and @was_in(pen_id, day)).max()
+  end = min(span.last, @departure?.day else span.last)
+  if span.has(end) and @was_in(pen_id, end) { return end }
+
+  prove every day: Day {
+    if day <= end and @was_in(pen_id, day) {
+      @was_in(pen_id, end) or was_moved_from(self, pen_id, day, end)
+    }
+  } by {
+    only_a_move_takes_it_out(self, pen_id, day, end)
+  }
+
+  @moves.map(move => move.day).filter(day => span.has(day) and @was_in(pen_id, day)).max()
+}
+
+// Whether it was in this pen on a day in this range when it made a move.
+spec fn was_moved_from(animal: Animal, pen_id: Str, first: Int, last: Int) -> Bool {
+  any move in animal.moves {
+    first <= move.day <= last and animal.was_in(pen_id, move.day)
+  }
+}
+
+proof fn only_a_move_takes_it_out(animal: Animal, pen_id: Str, day: Day, end: Day) {
+  require animal.was_in(pen_id, day) and day <= end and end <= (animal.departure?.day else end)
+  claim animal.was_in(pen_id, end) or was_moved_from(animal, pen_id, day, end)
+
+  if day < end and animal.moves.all(move => move.day != day) {
+    only_a_move_takes_it_out(animal, pen_id, day + 1, end)
+  }
 }
 
 // `last` is none for the stay that's still going on.

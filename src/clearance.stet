@@ -3,47 +3,57 @@
 import server/store
 import ./animal { Animal }
 import ./days { Day, Span }
-import ./treatment { Treatment }
+import ./treatment { Treatment, would_have_blocked }
 
-// `given` is by the id of each animal or pen that was named, and then by the day, which for
-// a course is its first. The other two have only courses, by the pen's id. `fed` has each day of
-// one that has ended, and `running` the first day of one that hasn't.
+// `given` is by the id of the animal or pen that was named, and then by the day, which for a course
+// is its first. Groups are in `member` instead, by each animal's id. The last two have only
+// courses, by the pen's id: `fed` with each day of one that has ended, and `running` with the first
+// day of one that hasn't.
 pub data TreatmentIndexes {
   given: store.Index<(Text, Int)>,
+  member: store.Index<Text>,
   fed: store.Index<(Text, Int)>,
   running: store.Index<(Text, Int)>,
 }
 
 pub TreatmentIndexes is store.Indexes<Text, Treatment> {
+  // A proof can't follow a range of an index if this has a loop. So the loops are in helpers, which
+  // are proved to return, and which only get indexes that are never read by a range.
   fn add_keys(edit self, _id: Text, treatment: Treatment) {
-    claim every key: (Text, Int) {
-      @given.has(key)
-        == (old @given.has(key) or (is_for(treatment, key.0) and key.1 == treatment.day))
-    }
-
-    claim every key: (Text, Int) {
-      @fed.has(key)
-        == (old @fed.has(key) or (feeds(treatment, key.0, key.1) and not treatment.is_running()))
-    }
-
-    claim every key: (Text, Int) {
-      @running.has(key)
-        == (old @running.has(key)
-          or (treatment.is_running() and is_for(treatment, key.0) and key.1 == treatment.day))
-    }
-
-    for id in treatment.target.animal_ids() { @given.add((id, treatment.day)) }
-    if treatment.target.pen_id() is some(id) { @given.add((id, treatment.day)) }
-    :feed(course) = treatment.target else return
-    match course.last_day {
-      some(last) => for day in treatment.day..=last { @fed.add((course.pen_id, day)) }
-      none => @running.add((course.pen_id, treatment.day))
+    if treatment.target.id() is some(id) { @given.add((id, treatment.day)) }
+    match treatment.target {
+      :group(group) => add_members(edit @member, group.animal_ids)
+      :feed(course) if course.last_day is some(last) =>
+        add_days(edit @fed, course.pen_id, treatment.day, last)
+      :feed(course) => @running.add((course.pen_id, treatment.day))
+      :animal(_) | :pen(_) => {}
     }
   }
 }
 
-spec fn is_for(treatment: Treatment, target_id: Text) -> Bool {
-  treatment.target.names(target_id) or treatment.target.pen_id() == target_id
+fn add_members(edit index: store.Index<Text>, ids: Set<Text>) {
+  claim every id: Text { index.has(id) == (old index.has(id) or ids.has(id)) }
+  claim never panics
+  claim terminates
+
+  for id in ids { index.add(id) }
+}
+
+fn add_days(edit index: store.Index<(Text, Int)>, pen_id: Text, first: Day, last: Day) {
+  claim every key: (Text, Int) {
+    index.has(key) == (old index.has(key) or (key.0 == pen_id and first <= key.1 <= last))
+  }
+
+  claim never panics
+  claim terminates
+
+  for day in first..=last {
+    invariant every key: (Text, Int) {
+      index.has(key) == (old index.has(key) or (key.0 == pen_id and first <= key.1 < day))
+    }
+
+    index.add((pen_id, day))
+  }
 }
 
 // Whether this is a course in that pen, and that's one of its days.
@@ -64,14 +74,14 @@ pub fn reaching(treatments: Treatments, animal_id: Text, animal: Animal) -> List
 
   var target_ids = animal.pen_ids()
   target_ids.add(animal_id)
-  var found = List<Treatment>()
+  var found = groups_with(treatments, animal_id).filter(it => it.reaches(animal_id, animal))
   for target_id in target_ids {
     invariant every treatment: Treatment {
       is_wanted = is_on_record(treatments, treatment) and treatment.reaches(animal_id, animal)
       if found.has(treatment) {
         is_wanted
       } else {
-        not is_wanted or _rest.has(treatment.target.pen_id() else animal_id)
+        not is_wanted or (treatment.target.id() is some(id) and _rest.has(id))
       }
     }
 
@@ -89,7 +99,7 @@ fn naming(treatments: Treatments, target_id: Text, span: Span) -> List<Treatment
   claim every treatment: Treatment {
     result.has(treatment)
       == (is_on_record(treatments, treatment)
-        and is_for(treatment, target_id)
+        and treatment.target.id() == target_id
         and (span.has(treatment.day)
           or (treatment.day < span.first and feeds(treatment, target_id, span.first))))
   }
@@ -103,21 +113,51 @@ fn naming(treatments: Treatments, target_id: Text, span: Span) -> List<Treatment
   found
 }
 
+fn groups_with(treatments: Treatments, animal_id: Text) -> List<Treatment> {
+  claim every treatment: Treatment {
+    result.has(treatment)
+      == (is_on_record(treatments, treatment)
+        and treatment.target is :group(group)
+        and group.animal_ids.has(animal_id))
+  }
+
+  treatments.all_with_key(it => it.member, animal_id).values()
+}
+
 // The courses in this pen that have this as one of their days, even if they're struck out.
 pub fn courses_on(treatments: Treatments, pen_id: Text, day: Day) -> List<Treatment> {
   claim every treatment: Treatment {
     result.has(treatment) == (is_on_record(treatments, treatment) and feeds(treatment, pen_id, day))
   }
 
-  ended = treatments.all_with_key(it => it.fed, (pen_id, day)).keys()
-  running = treatments.all_by(it => it.running).from((pen_id, 0)).through((pen_id, day)).keys()
-  treatments.get_all(ended + running).map(((_, treatment)) => treatment)
+  ids = ids_fed_on(treatments, pen_id, day) + ids_running(treatments, pen_id, day)
+  treatments.get_all(ids).map(((_, treatment)) => treatment)
+}
+
+fn ids_fed_on(treatments: Treatments, pen_id: Text, day: Int) -> List<Text> {
+  claim every id: Text {
+    result.has(id)
+      == (treatments.row(id) is some(it) and feeds(it, pen_id, day) and not it.is_running())
+  }
+
+  treatments.all_with_key(it => it.fed, (pen_id, day)).keys()
+}
+
+fn ids_running(treatments: Treatments, pen_id: Text, day: Day) -> List<Text> {
+  claim every id: Text {
+    result.has(id)
+      == (treatments.row(id) is some(it) and feeds(it, pen_id, day) and it.is_running())
+  }
+
+  treatments.all_by(it => it.running).under(pen_id).through((pen_id, day)).keys()
 }
 
 fn ids_naming(treatments: Treatments, target_id: Text, first: Int, last: Int) -> List<Text> {
   claim every id: Text {
     result.has(id)
-      == (treatments.row(id) is some(it) and is_for(it, target_id) and first <= it.day <= last)
+      == (treatments.row(id) is some(it)
+        and it.target.id() == target_id
+        and first <= it.day <= last)
   }
 
   treatments.all_by(it => it.given).from((target_id, first)).through((target_id, last)).keys()
@@ -189,16 +229,6 @@ pub fn lost_flags(treatments: Treatments, animal_id: Text, was: Animal, now: Ani
   }
 
   flags(treatments, animal_id, was).filter(it => not it.flags(animal_id, now)).map(it => it.id)
-}
-
-// Whether the animal was shipped, and a dose given by then would have held it while it was still on
-// the yard.
-pub spec fn would_have_blocked(treatment: Treatment, animal_id: Text, animal: Animal) -> Bool {
-  animal.departure is some(departure) and departure.shipment_id is not none and any day: Day {
-    treatment.days().has(day)
-      and day <= departure.day
-      and treatment.as_given_on(day).holds(animal_id, animal.before_leaving(), departure.day)
-  }
 }
 
 // Nobody is sent after a good load. An animal that's let through isn't flagged until a record

@@ -19,15 +19,25 @@ pub data NewCourse { pen_id: Text, last: time.Date? }
 // The ids of the pens that have a course running.
 export query running_pens(_: User, db: State) -> List<Text> {
   claim succeeds and every pen_id: Text {
-    result.has(pen_id) == any id: Text {
-      db.treatments.row(id) is some(it)
-        and not it.is_struck
-        and it.target == :feed(Course { pen_id, last_day: none })
-    }
+    result.has(pen_id) == (db.pens.has(pen_id) and has_running_course(db, pen_id))
   }
 
-  running = db.treatments.get_all(db.treatments.all_by(it => it.running).keys())
-  running.filter(((_, it)) => not it.is_struck).filter_map(((_, it)) => it.target.pen_id())
+  db.pens.all().keys().filter(pen_id => is_on_feed(db, pen_id))
+}
+
+fn is_on_feed(db: State, pen_id: Text) -> Bool {
+  claim result == has_running_course(db, pen_id)
+
+  clearance.courses_on(db.treatments, pen_id, days.far_off)
+    .any(it => it.is_running() and not it.is_struck)
+}
+
+spec fn has_running_course(db: State, pen_id: Text) -> Bool {
+  any course: Treatment {
+    clearance.is_on_record(db.treatments, course)
+      and not course.is_struck
+      and course.target == :feed(Course { pen_id, last_day: none })
+  }
 }
 
 // The courses that an animal would be on, if it went into this pen on this day.
@@ -104,21 +114,21 @@ pub spec fn is_as_typed(saved: Course, typed: NewCourse) -> Bool {
   }
 }
 
-spec fn can_end_on(date: time.Date, first: Int, today: Int) -> Bool {
+pub spec fn can_end_on(date: time.Date, first: Int, today: Int) -> Bool {
   days.is_past(date, today) and first <= date.day_number()
 }
 
-fn last_day(typed: time.Date, first: Day, today: Day) -> Day {
-  last = days.past(typed, today, field: "last")
-  check_order(first, last)
-  last
-}
+pub fn last_day(typed: time.Date, first: Day, today: Day) -> Day {
+  claim succeeds == can_end_on(typed, first, today)
+  claim if succeeds { result == typed.day_number() }
 
-pub fn check_order(first: Day, last: Day) {
+  last = days.past(typed, today, field: "last")
   if last < first {
     fail calls.invalid(
       "The last day can't be before the first, {days.written(first)}.",
       field: "last",
     )
   }
+
+  last
 }

@@ -7,7 +7,7 @@ import ./follow_up { Cause }
 import ./holds
 import ./holds { Hold }
 import ./state { State, shipped_key }
-import ./treatment { Treatment }
+import ./treatment { Treatment, would_have_blocked }
 import ./withdrawal { WithdrawalKey }
 
 // The record that came too late. If it isn't the treatment, it's a move or a correction, which put
@@ -42,8 +42,7 @@ pub spec fn are_flags_of(shown: [Flag], db: State, id: Text, animal: Animal) -> 
 }
 
 spec fn is_flagged_by(treatment: Treatment, db: State, id: Text, animal: Animal) -> Bool {
-  clearance.is_on_record(db.treatments, treatment)
-    and clearance.would_have_blocked(treatment, id, animal)
+  clearance.is_on_record(db.treatments, treatment) and would_have_blocked(treatment, id, animal)
 }
 
 fn late_record(db: State, treatment: Treatment, shipment_id: Text) -> LateRecord {
@@ -66,17 +65,25 @@ fn has_follow_up(db: State, shipment_id: Text, cause: Cause) -> Bool {
   claim result == is_followed_up(db, shipment_id, cause)
 
   keys = db.follow_ups.all_with_key(it => it.cause, (cause.animal_id, cause.treatment_id)).keys()
-  keys.any(key => {
-    key.0 == shipment_id and withdrawals_of(db, shipment_id, cause).all(line => line.1 < key.1)
-  })
+  keys.any(key => key.0 == shipment_id and is_since_withdrawn(db, shipment_id, cause, key.1))
+}
+
+// Later ids sort after earlier ones, even if the clock is set back.
+fn is_since_withdrawn(db: State, shipment_id: Text, cause: Cause, id: Text) -> Bool {
+  claim result
+    == every key: WithdrawalKey { not withdraws(db, key, shipment_id, cause) or key.1 < id }
+
+  withdrawals_of(db, shipment_id, cause).all(key => key.1 < id)
 }
 
 // Each time that this flag has been withdrawn from this load.
 fn withdrawals_of(db: State, shipment_id: Text, cause: Cause) -> List<WithdrawalKey> {
   claim every key: WithdrawalKey { result.has(key) == withdraws(db, key, shipment_id, cause) }
 
-  keys = db.withdrawals.all_with_key(it => it.cause, (cause.animal_id, cause.treatment_id)).keys()
-  keys.filter(key => key.0 == shipment_id)
+  db.withdrawals.all_with_key(it => it.animal, cause.animal_id).keys().filter(key => {
+    key.0 == shipment_id
+      and db.withdrawals.read(key, line => line.treatment_ids.has(cause.treatment_id)) == true
+  })
 }
 
 spec fn withdraws(db: State, key: WithdrawalKey, shipment_id: Text, cause: Cause) -> Bool {
@@ -95,8 +102,7 @@ spec fn needs_follow_up(db: State, animal_id: Text, animal: Animal) -> Bool {
   }
 }
 
-// Whether a follow-up names this flag, and was made after each change that withdrew it. Later ids
-// sort after earlier ones, even if the clock is set back.
+// Whether a follow-up names this flag, and was made after each change that withdrew it.
 spec fn is_followed_up(db: State, shipment_id: Text, cause: Cause) -> Bool {
   any key: (Text, Text) {
     key.0 == shipment_id

@@ -41,6 +41,11 @@ pub fn Target.animal_ids(self) -> List<Text> {
   }
 }
 
+// The id of its one animal or pen, which a group doesn't have.
+pub fn Target.id(self) -> Text? {
+  if self is :animal(id) { id } else { @pen_id() }
+}
+
 pub fn Target.pen_id(self) -> Text? {
   match self {
     :pen(id) => id
@@ -113,10 +118,29 @@ pub fn Treatment.holds(self, animal_id: Str, animal: Animal, day: Day) -> Bool {
 
 // Whether the animal was shipped during this wait.
 pub fn Treatment.flags(self, animal_id: Str, animal: Animal) -> Bool {
+  claim result == would_have_blocked(self, animal_id, animal)
+
   departure = animal.departure else return false
+
+  // If any dose would have held it, its last one would.
+  prove if @holds(animal_id, animal, departure.day) and @day <= departure.day {
+    @days().has(@last_dose(animal))
+      and @as_given_on(@last_dose(animal)).holds(animal_id, animal.before_leaving(), departure.day)
+  }
+
   departure.shipment_id is not none
     and @day <= departure.day
     and @holds(animal_id, animal, departure.day)
+}
+
+// Whether the animal was shipped, and a dose given by then would have held it while it was still on
+// the yard.
+pub spec fn would_have_blocked(treatment: Treatment, animal_id: Text, animal: Animal) -> Bool {
+  animal.departure is some(departure) and departure.shipment_id is not none and any day: Day {
+    treatment.days().has(day)
+      and day <= departure.day
+      and treatment.as_given_on(day).holds(animal_id, animal.before_leaving(), departure.day)
+  }
 }
 
 // The treatment of its pen that a course stands for on one of its days.
@@ -175,7 +199,7 @@ pub proof fn a_pen_holds_like_a_tag(
     == named.holds(id, animal, day)
 }
 
-// Moving an animal out of a treated pen, on its last day or later, doesn't lift its hold.
+// Moving an animal out of a treated pen, that day or later, doesn't lift its hold.
 pub proof fn a_hold_follows_the_animal(
   treatment: Treatment,
   id: Text,
@@ -185,6 +209,22 @@ pub proof fn a_hold_follows_the_animal(
   day: Day,
 ) {
   require after.moves == before.moves + [move] or after.moves == [move] + before.moves
-  require after == Animal { ..before, moves: after.moves } and treatment.days().last <= move.day
+  require after == Animal { ..before, moves: after.moves } and treatment.day <= move.day
+  require treatment.target is not :feed(_)
   claim if treatment.holds(id, before, day) { treatment.holds(id, after, day) }
+}
+
+// Nor can an animal be taken off the feed and shipped the same day.
+pub proof fn a_course_follows_the_animal(
+  fed: Treatment,
+  id: Text,
+  before: Animal,
+  after: Animal,
+  move: animal.Move,
+  today: Day,
+) {
+  require after.moves == before.moves + [move] or after.moves == [move] + before.moves
+  require after == Animal { ..before, moves: after.moves } and move.day == today
+  require fed.target is :feed(_) and fed.latest_day() <= today and before.has_nothing_after(today)
+  claim if fed.holds(id, before, today) { fed.holds(id, after, today) }
 }

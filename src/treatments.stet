@@ -48,7 +48,7 @@ export mutation record(edit db: State, edit tx: Tx, given: NewTreatment) -> Text
   claim succeeds
     == (access.may(tx.role, :treat)
       and days.is_past(given.date, (old db).today(tx.now))
-      and can_name(old db, given.subject, given.date, tx.now))
+      and can_name(old db, given.subject, given.date.day_number(), (old db).today(tx.now)))
   claim if succeeds {
     is_added_as_typed(old db, db, result, dose)
       and is_given_to(db, result, given.subject)
@@ -99,8 +99,8 @@ export mutation correct(
       and (old db).treatments.row(id)?.is_running() == was_running
       and days.is_past(dose.date, (old db).today(tx.now))
       and match new_subject {
-        some(subject) => can_name(old db, subject, dose.date, tx.now)
-        none => can_keep_target(old db, id, dose.date)
+        some(subject) => can_name(old db, subject, dose.date.day_number(), (old db).today(tx.now))
+        none => can_keep_target(old db, id, dose.date.day_number(), (old db).today(tx.now))
       })
 
   claim if succeeds {
@@ -126,37 +126,41 @@ export mutation correct(
     fail calls.invalid("Nothing was saved, because that course was ended after you opened this.")
   }
 
-  day = days.past(dose.date, db.today(tx.now))
+  today = db.today(tx.now)
+  day = days.past(dose.date, today)
   target = match new_subject {
-    some(subject) => find_target(db, subject, day, db.today(tx.now))
-    none => keep_target(db, id, day)
+    some(subject) => find_target(db, subject, day, today)
+    none => keep_target(db, id, day, today)
   }
 
   add(edit db, edit tx, dose, day, target)
 }
 
-spec fn can_name(db: State, subject: Subject, date: time.Date, now: Moment) -> Bool {
+spec fn can_name(db: State, subject: Subject, day: Int, today: Int) -> Bool {
   match subject {
     :pen(id) => db.pens.has(id)
-    :feed(course) => courses.is_valid(db, course, date.day_number(), db.today(now))
-    :group(group) => groups.is_valid(db, group, date.day_number())
+    :feed(course) => courses.is_valid(db, course, day, today)
+    :group(group) => groups.is_valid(db, group, day)
     :tag(typed) => any id: Text {
-      db.animals.row(id)?.tag == tags.normalized(typed) and had_not_left(db, id, date)
+      db.animals.row(id)?.tag == tags.normalized(typed) and had_not_left(db, id, day)
     }
   }
 }
 
-spec fn can_keep_target(db: State, id: Text, date: time.Date) -> Bool {
+spec fn can_keep_target(db: State, id: Text, day: Int, today: Int) -> Bool {
   saved = db.treatments.row(id) else return false
-  (saved.target is not :feed(_) or date.day_number() <= saved.days().last)
-    and every animal_id: Text {
-      not saved.target.names(animal_id) or had_not_left(db, animal_id, date)
-    }
+  if saved.target is :feed(course) and course.last_day is some(last) {
+    return courses.can_end_on(days.date(last), day, today)
+  }
+
+  every animal_id: Text {
+    not saved.target.names(animal_id) or had_not_left(db, animal_id, day)
+  }
 }
 
-spec fn had_not_left(db: State, id: Text, date: time.Date) -> Bool {
+spec fn had_not_left(db: State, id: Text, day: Int) -> Bool {
   db.animals.row(id) is some(animal)
-    and (animal.departure is not some(departure) or date.day_number() <= departure.day)
+    and (animal.departure is not some(departure) or day <= departure.day)
 }
 
 spec fn is_added_as_typed(before: State, after: State, id: Text, dose: Dose) -> Bool {
@@ -171,14 +175,22 @@ spec fn is_added_as_typed(before: State, after: State, id: Text, dose: Dose) -> 
 }
 
 spec fn is_given_to(db: State, id: Text, subject: Subject) -> Bool {
-  saved = db.treatments.row(id) else return false
+  db.treatments.row(id) is some(saved) and is_named_by(db, saved.target, subject)
+}
+
+spec fn is_named_by(db: State, target: Target, subject: Subject) -> Bool {
   match subject {
-    :pen(pen_id) => saved.target == :pen(pen_id)
-    :feed(typed) => saved.target is :feed(course) and courses.is_as_typed(course, typed)
-    :group(group) => groups.is_as_chosen(db, group, saved.target)
-    :tag(typed) => saved.target is :animal(animal_id)
-      and db.animals.row(animal_id)?.tag == tags.normalized(typed)
+    :pen(pen_id) => target == :pen(pen_id)
+    :tag(typed) => target is :animal(id) and db.animals.row(id)?.tag == tags.normalized(typed)
+    :group(group) => groups.is_as_chosen(db, group, target)
+    :feed(typed) => target is :feed(course) and courses.is_as_typed(course, typed)
   }
+}
+
+// What the rules ask of a new treatment's target.
+spec fn can_save(db: State, target: Target, today: Int) -> Bool {
+  (target is not :feed(course) or (course.last_day else today) <= today)
+    and every id: Text { not target.names(id) or db.animals.has(id) }
 }
 
 spec fn can_strike(db: State, id: Text) -> Bool { db.treatments.row(id)?.is_struck == false }
@@ -210,6 +222,11 @@ fn add(edit db: State, edit tx: Tx, dose: Dose, day: Day, target: Target) -> Tex
 // An animal may have been treated before it arrived. A pen may seem to have been empty, since the
 // moves into it can still be on their way.
 fn find_target(db: State, subject: Subject, day: Day, today: Day) -> Target {
+  claim succeeds == can_name(db, subject, day, today)
+  claim if succeeds {
+    is_named_by(db, result, subject) and can_save(db, result, today)
+  }
+
   match subject {
     :tag(typed) => {
       (id, animal) = db.animals.find(it => it.tag, tags.normalized(typed))
@@ -226,10 +243,20 @@ fn find_target(db: State, subject: Subject, day: Day, today: Day) -> Target {
   }
 }
 
-fn keep_target(db: State, treatment_id: Text, day: Day) -> Target {
+fn keep_target(db: State, treatment_id: Text, day: Day, today: Day) -> Target {
+  claim succeeds == can_keep_target(db, treatment_id, day, today)
+  claim if succeeds {
+    db.treatments.row(treatment_id) is some(saved)
+      and identical(saved.target, result)
+      and can_save(db, result, today)
+  }
+
   target = db.treatment(treatment_id).target
   for id in target.animal_ids() { herd.check_had_not_left(herd.find(db, id), day) }
-  if target is :feed(course) { courses.check_order(day, course.last_day else day) }
+  if target is :feed(course) and course.last_day is some(last) {
+    _ = courses.last_day(days.date(last), day, today)
+  }
+
   target
 }
 

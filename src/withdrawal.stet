@@ -10,22 +10,13 @@ pub data Withdrawal { treatment_ids: List<Text>, seen: Sighting? = none }
 // The ids of the shipment, of the change's entry in the log, and of the animal.
 pub type WithdrawalKey = (Text, Text, Text)
 
-// `unseen` is by the shipment's id, and `cause` by the animal's and the treatment's.
-pub data WithdrawalIndexes { unseen: store.Index<Text>, cause: store.Index<(Text, Text)> }
+// `unseen` is by the shipment's id, and `animal` by the animal's.
+pub data WithdrawalIndexes { unseen: store.Index<Text>, animal: store.Index<Text> }
 
 pub WithdrawalIndexes is store.Indexes<WithdrawalKey, Withdrawal> {
   fn add_keys(edit self, key: WithdrawalKey, withdrawal: Withdrawal) {
-    claim every id: Text {
-      @unseen.has(id) == (old @unseen.has(id) or (id == key.0 and withdrawal.seen is none))
-    }
-
-    claim every ids: (Text, Text) {
-      @cause.has(ids)
-        == (old @cause.has(ids) or (ids.0 == key.2 and withdrawal.treatment_ids.has(ids.1)))
-    }
-
     if withdrawal.seen is none { @unseen.add(key.0) }
-    for treatment_id in withdrawal.treatment_ids { @cause.add((key.2, treatment_id)) }
+    @animal.add(key.2)
   }
 }
 
