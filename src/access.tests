@@ -134,16 +134,14 @@ fn add_records(yard: Yard, name: Str, leaver: TestClient) {
   for id in yard.ids("{tag}3 {tag}4") { yard.hand.send(Server.departures.take_off(id, "Died")) }
   leaving = Seen.of(Leaving { date: march(1), shipment_id: none })
   yard.hand.send(Server.departures.put_back(yard.id("{tag}3"), leaving, "It hadn't"))
+  dose = Dose { date: march(0), medicine: "Draxxin", wait_days: 0 }
+  group = Subject.group(NewGroup { animal_ids: yard.ids("{tag}2 {tag}3"), treated: :one })
+  group_id = yard.treat_group(0, "{tag}2 {tag}3", :all, 0)
+  _ = yard.vet.send(Server.treatments.correct(group_id, dose, group))
   load = yard.ship("{tag}1")
   _ = yard.treat(0, "{tag}1", 18)
   seen = Seen.of(yard.vet.send(Server.follow_ups.of_shipment(load)).open_causes)
   yard.vet.send(Server.follow_ups.add(load, seen, "Asked {name} to check"))
   yard.vet.send(Server.courses.end(yard.feed(0, none, pen, 0), march(0)))
   _ = yard.feed(0, none, pen, 0)
-  _ = yard.treat_pen(0, pen, 0)
-  dose = Dose { date: march(0), medicine: "Draxxin", wait_days: 0 }
-  group = Subject.group(NewGroup { animal_ids: yard.ids("{tag}2 {tag}3"), treated: :one })
-  _ = yard.vet.send(
-    Server.treatments.correct(yard.treat_group(0, "{tag}2 {tag}3", :all, 0), dose, group)
-  )
 }

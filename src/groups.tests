@@ -225,6 +225,39 @@ test "a correction narrows a pen's treatment to one of two" {
   })
 }
 
+test "narrowing a pen's treatment also offers those that only passed through that day" {
+  play(() => {
+    yard = stocked_yard()
+    yard.move(0, "Pen 2", "101")
+    yard.move(0, "Pen 1", "201", is_visit: true)
+    tab = yard.vet.open_tab("/treatments/{yard.treat_pen(0, "Pen 1", 28)}/correct")
+    for choice in ["A group of animals", "All of these (2 animals)", "One of them"] {
+      tab.click(choice)
+    }
+
+    tab.click("Save correction")
+    expect yard.held() == "101 201"
+  })
+}
+
+test "a group has up to 1,000 animals, typed and ticked together" {
+  set_time_limit(3m)
+  play(() => {
+    yard = stocked_yard()
+    yard.arrive(0, "Hospital", "A1 to A1000")
+    tab = group_form(yard)
+    tab.type("Ear tags", "101")
+    tab.type("Or tick them in a pen", yard.pen("Hospital"))
+    tab.click("The whole pen (1,000 animals)")
+    tab.click("All of them")
+    tab.click("Record treatment")
+    expect tab.is_visible("Choose up to 1,000 animals at a time.") and yard.held() == ""
+    tab.click(role(:checkbox, "A1"))
+    tab.click("Record treatment")
+    expect yard.held().words().list().size == 1_000
+  })
+}
+
 type Change = drop | add | note | type_again | narrow_pen | narrow_to_tag | widen_tag
 
 // Opens a correction, and makes this change. Also returns whom it should hold, once 101 is 103.

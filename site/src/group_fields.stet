@@ -42,12 +42,12 @@ fn GroupEntry.tags_now(self, reached: [Option]) -> List<Text> {
   typed_tags.map(tag => present.get(kept.get(tag) else "") else Text(tag))
 }
 
-// In a correction, `reached` is the animals that the record reaches, and `named` those that it
-// names.
+// In a correction, `reached` is the animals that the record reaches, and `offered` those of them
+// that have a box to tick, whichever pen is shown.
 pub view GroupFields(
   edit entry: GroupEntry,
   reached: List<Option>,
-  named: List<Option>,
+  offered: List<Option>,
   yard_pens: List<ListedPen>,
   first_pen_id: Str,
   date: time.Date,
@@ -59,7 +59,7 @@ pub view GroupFields(
   live in_pen_ids = Set.of((@in_pen else []).map(it => it.id) + @leavers.map(it => it.id))
 
   // An animal that's dropped from the record stays here, so that it can be ticked again.
-  live known = Map.of(named + @entry.ticked, it => (it.value, it.label))
+  live known = Map.of(offered + @entry.ticked, it => (it.value, it.label))
   live present_tags = Server.herd.present_tags(@known.keys())
   live listed =
     @known.map((id, tag) => Option { value: id, label: @present_tags?.get(id) else tag })
@@ -91,7 +91,7 @@ pub view GroupFields(
     if not @others.is_empty() {
       <fieldset class="other-animals">
         <legend>
-          if @pen_id.is_empty() { "Chosen so far" } else { "Not in that pen that day" }
+          if @pen_id.is_empty() { "Animals" } else { "Other animals" }
         </legend>
         <Tiles all_label="All of these" animals={@others} chosen={edit @entry.ticked}/>
       </fieldset>

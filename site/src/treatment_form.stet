@@ -29,10 +29,6 @@ pub data Start {
   reached: List<Option> = [],
 }
 
-fn Start.named(self) -> List<Option> {
-  if @subject is :tag(_) | :group(_) { @reached } else { [] }
-}
-
 // Whether what was entered is just the animal or pen that the form was showing.
 pub fn is_same_subject(entered: Subject, shown: Subject) -> Bool {
   if entered is :tag(typed) { shown == :tag(tags.normalized(typed)) } else { shown == entered }
@@ -68,7 +64,7 @@ pub view TreatmentForm(
   }
 
   var group = GroupEntry {
-    ticked: start.named(),
+    ticked: if start.subject is :tag(_) | :group(_) { start.reached } else { [] },
     treated: if start.subject is :group(saved) { saved.treated } else { none },
   }
 
@@ -137,7 +133,7 @@ pub view TreatmentForm(
       <GroupFields
         entry={edit @group}
         reached={start.reached}
-        named={start.named()}
+        offered={if start.subject is :feed(_) { [] } else { start.reached }}
         yard_pens={yard_pens}
         first_pen_id={if start.subject is :pen(id) { id } else { "" }}
         date={@date else today}
