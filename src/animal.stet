@@ -162,7 +162,7 @@ pub fn Animal.last_day_in(self, pen_id: Str, span: Span) -> Day? {
   }
 
   end = min(span.last, @departure?.day else span.last)
-  if span.has(end) and @was_in(pen_id, end) { return end }
+  if span.first <= end and @was_in(pen_id, end) { return end }
 
   prove every day: Day {
     if day <= end and @was_in(pen_id, day) {
@@ -172,7 +172,10 @@ pub fn Animal.last_day_in(self, pen_id: Str, span: Span) -> Day? {
     only_a_move_takes_it_out(self, pen_id, day, end)
   }
 
-  @moves.map(move => move.day).filter(day => span.has(day) and @was_in(pen_id, day)).max()
+  @moves
+    .map(move => move.day)
+    .filter(day => span.first <= day <= end and @was_in(pen_id, day))
+    .max()
 }
 
 // Whether it was in this pen on a day in this range when it made a move.

@@ -12,7 +12,7 @@ pub const far_off: Day = 2_900_000
 // Both ends count. An end that's left out is as far off as a Day can be.
 pub data Span { first: Day = 0, last: Day = far_off }
 
-pub fn Span.has(self, day: Int) -> Bool { @first <= day <= @last }
+pub spec fn Span.has(self, day: Int) -> Bool { @first <= day <= @last }
 
 const earliest_year = 2000
 

@@ -31,11 +31,15 @@ pub spec fn Hold.describes(self, db: State, treatment: Treatment, animal: Animal
 }
 
 spec fn Hold.describes_through(self, db: State, treatment: Treatment, last_dose: Day) -> Bool {
+  is_endless_without_wait = last_dose == far_off and treatment.wait_days == 0
   @treatment_id == treatment.id
     and @medicine == treatment.medicine
     and @date.day_number() == treatment.day
     and @wait_days == treatment.wait_days
-    and stands_for(@clear_on, treatment.clear_after(last_dose))
+    and stands_for(
+      @clear_on,
+      if is_endless_without_wait { treatment.day } else { last_dose + treatment.wait_days },
+    )
     and match treatment.target {
       :animal(_) => @recipient == :animal
       :pen(id) => db.pens.row(id) is some(pen) and @recipient == :pen(pen.name)

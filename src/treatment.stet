@@ -69,6 +69,15 @@ pub fn Treatment.is_running(self) -> Bool { @target is :feed(course) and course.
 // The days on which it's given. A course that's running is taken to go on for good, so no hold
 // depends on when it was worked out, or lapses because nobody has entered anything.
 pub fn Treatment.days(self) -> Span {
+  claim every day: Day {
+    result.has(day)
+      == if @target is :feed(course) {
+        @day <= day <= (course.last_day else day)
+      } else {
+        day == @day
+      }
+  }
+
   Span {
     first: @day,
     last: if @target is :feed(course) { course.last_day else far_off } else { @day },
@@ -77,12 +86,24 @@ pub fn Treatment.days(self) -> Span {
 
 // The latest day that its record has.
 pub fn Treatment.latest_day(self) -> Day {
+  claim every day: Day {
+    (result <= day)
+      == (@day <= day and (@target is not :feed(course) or (course.last_day else day) <= day))
+  }
+
   if @target is :feed(course) { max(@day, course.last_day else @day) } else { @day }
 }
 
 // The day on which the wait starts for an animal that it reaches. That's `far_off` while the animal
 // is still on the feed.
 pub fn Treatment.last_dose(self, animal: Animal) -> Day {
+  claim result == @day or (@target is :feed(_) and @days().has(result))
+  claim every day: Day {
+    if @target is :feed(course) and @days().has(day) and animal.was_in(course.pen_id, day) {
+      day <= result and animal.was_in(course.pen_id, result)
+    }
+  }
+
   :feed(course) = @target else return @day
   animal.last_day_in(course.pen_id, @days()) else @day
 }
