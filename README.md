@@ -2,7 +2,7 @@
 
 A feedlot's log that works out when each animal has finished its wait after medicine, even when nobody knows which one was treated.
 
-Ranch hands record arrivals and moves. The veterinarian records treatments, by ear tag or, when that's unreadable, by pen. The shipping manager sees each animal's clear date and the reason for every hold, and ships the clear ones. A record that comes in late flags the shipments that it would have blocked, and a move that takes a flag away is pointed out too. [NOTES.md](NOTES.md) has the rules and who may do what.
+Ranch hands record arrivals and moves. The veterinarian records treatments, by ear tag or, when that's unreadable, by pen. One treatment can also name a group of animals, or be a course of medicated feed in a pen. The shipping manager sees each animal's clear date and the reason for every hold, and ships the clear ones. A record that comes in late flags the shipments that it would have blocked, and a move that takes a flag away is pointed out too. [NOTES.md](NOTES.md) has the rules and who may do what.
 
 **A wait ends at the start of its clear date.** A 10-day wait from March 1 is over as March 11 begins, at midnight. So where a label counts hours, the veterinarian adds a day.
 
@@ -26,18 +26,21 @@ Open http://127.0.0.1:8081 and sign in as that owner, who can do every job. Name
 - Visits aside, a second move on one day changes where an animal stayed only if its entry says that it came last for that animal.
 - Each flag that a change to a shipped animal's moves or arrival takes away is saved as withdrawn, and not yet seen. Nothing else is. That record is never removed, and only changes by being marked as seen, once, with the id of someone whose job that is and the time.
 - A pen's or a person's name only changes with a new entry that gives the old name and the new, and no such entry is false.
-- Log entries and follow-ups are only ever added, with their author's id and the time. A treatment can be struck out, which is logged, but never rewritten or removed.
+- Log entries and follow-ups are only ever added, with their author's id and the time. A treatment can be struck out, and a running course can be given a last day, once, that isn't before its first. Both are logged, and no treatment is otherwise rewritten or removed.
 
 **Proved of the functions that decide** (src/animal.stet, src/treatment.stet, src/clearance.stet, src/days.stet):
 - An animal was in a pen on a day just when it was on the yard, and either began the day there or was brought there that day. That's so in whatever order different days' moves were entered.
-- A treatment holds just the animal that it names, or those that were in its pen that day, for its whole wait. Moving out that day or later doesn't lift the hold.
-- The lookup of an animal's holds misses no treatment, and its clear date is the first day that nothing holds it.
+- A treatment holds just the animal or group that it names, or those that were in its pen that day, for its whole wait. Moving out that day or later doesn't lift the hold.
+- Today and on every later day, a course holds and flags just the animals that a treatment of its pen on each of its days would, through that day if it's still running. An animal in the pen of a running course is held, unless the wait is 0, and moving out doesn't let it ship that day.
+- The lookup of an animal's holds misses no treatment, and its clear date is the first day that nothing holds it. It has none if there's no such day.
 - A shipped animal's flags are exactly the treatments, given by that day, that would have held it on the day that it left.
 - Today is the date on the clocks of the yard's time zone. The zone's offset comes from the time zone database, and is only tested.
 
 **Proved of what's saved:**
 - A load is accepted just when its sender may ship, and it has 1 to 1,000 different animals, all on the yard and clear. Those animals then leave, and no others. A refused load changes nothing.
-- A treatment, or its correction, is saved with the date, animal or pen, medicine and wait that were typed. A correction that's sent with no new animal or pen keeps the old record's.
+- A treatment, or its correction, is saved with the days, animal or pen, medicine and wait that were typed. A correction that's sent with no new animal or pen keeps the old record's.
+- A group is accepted just when it has 1 to 1,000 different animals, all on record and none gone before its day, and says "all" or "one" if there are several. It's then saved as one record, with just the animals whose ids or tags were sent.
+- An ending is accepted just when its sender may treat, the course is running and not struck out, and the day is between its first and today. It changes only that course's last day and the log, so it withdraws no flag. A correction that says it saw a course running is refused once that has ended.
 - A move is saved with its date and pen, for just the chosen animals. It goes before an animal's other moves if the answer for that animal was "earlier", and otherwise after them. It's refused if the question applies to an animal that the answer doesn't cover.
 - A valid treatment, correction or striking out of one is accepted, and so is a valid move or death, from anyone whose job it is. That includes a late move of an animal that has since left.
 - An arrival, its correction, a struck-out move, a death and a put-back change just the animals that they name, as asked.
@@ -45,35 +48,37 @@ Open http://127.0.0.1:8081 and sign in as that owner, who can do every job. Name
 - Marking as seen covers just the unseen lines on that load from the changes that the page names, and changes no other record.
 
 **Proved of what the page is sent:**
-- The list of animals is exactly those on the yard. There and on its own screen, each has every treatment that reached it and no other.
+- The list of animals is exactly those on the yard. There and on its own screen, each has every treatment that reached it and no other, and a course gives that animal's own last day on the feed.
 - The page's Clear or Held (site/src/standing.stet, share/waits.stet) is Held on just the days when a treatment would stop that animal's shipment, by the records as they were when it was sent.
-- An animal's screen and a load's sheet have exactly its flags. The warning is given for just the shipments that have a flag that nobody has followed up.
+- An animal's screen and a load's sheet have exactly its flags. The warning is given for just the shipments that have a flag that nobody has followed up since it was last withdrawn.
+- The pens that are on feed are exactly those with a course running, and the move and arrival forms are told of exactly the courses in that pen on that day.
 - The notice of withdrawn flags is given for just the loads that have a line that nobody has marked as seen.
 - The move form is told to ask about exactly the chosen animals that the day's saved moves, visits aside, leave in another pen.
 - "The whole pen" is exactly the animals that were in that pen, and on the yard, at the end of the chosen day. The list of those that left that day is exact too, and has each under the pen that it left from.
 - Only one function can read a follow-up's text, and a ranch hand is sent none by it. That no other reply gives the text away is only tested, by comparing what a hand gets with two different texts. Email addresses are tested in the same way.
 
-**Where the proofs stop.** They take the word of Stet's libraries for the store, and for who is signed in and with what role. They say nothing of a call that panics, or of a server whose clock is wrong or is set back. The rules about changes don't cover rows that an earlier release saved.
+**Where the proofs stop.** They take the word of Stet's libraries for the store, for later ids sorting after earlier ones, and for who is signed in and with what role. They say nothing of a call that panics, or of a server whose clock is wrong or is set back. The rules about changes don't cover rows that an earlier release saved.
 
 **Checked on every save, but not proved:** tags and pens' names are unique, an animal is only in real pens, its moves lie between its arrival and its leaving, and only an owner sets someone else's name.
 
 **Only tested:**
 - That a valid arrival, correction of one, striking out of a move, put-back or follow-up is accepted, and that pens and the time zone are saved as typed.
 - Reading a tag, or a list of them, from what was typed. The claims about arrivals and treatments take that as given, and take a tag to mean the animal that has it now. The warning that it was once another's is only tested.
-- That the forms send what was typed, and the screens draw what they're sent, with the right day as today. That includes the notices about flags being on every screen, the tags that a load lists, and what the move form ticks, asks and warns of. It also includes a correction naming no new animal unless the veterinarian did, and an answer or a "Mark as seen" covering only what was shown.
+- That the forms send what was typed, and the screens draw what they're sent, with the right day as today. That includes the notices about flags being on every screen, the tags that a load lists, and what the move form ticks, asks and warns of. It also includes a correction naming no new animal unless the veterinarian did, sending the ids of those that it keeps and saying whether it showed a course running, and an answer or a "Mark as seen" covering only what was shown.
+- That a follow-up is refused if a flag went and came back after its author saw it.
 - That a load's sheet has each of its withdrawn flags, and what each line says.
-- The order of each list and that nothing is in it twice, the counts of animals and flags, a shipment's Clear or Flagged as a whole, the pen's name beside an animal, the preview of a treatment, the wait that's offered for a medicine, and the log's wording.
+- The order of each list and that nothing is in it twice, such as a course among one animal's holds or flags, the tag that a refusal names, the counts of animals and flags, a shipment's Clear or Flagged as a whole, the pen's name beside an animal, the preview of a treatment, the wait that's offered for a medicine, and the log's wording.
 - Signing in, inviting people and giving out roles, and that a stranger gets nothing.
 
 The tests include screens that are out of date, people acting at once, lost replies and crashes. src/ranch_model.tests has the whole crew make random records and corrections, most of them late, and compares every refusal, hold, flag, withdrawn flag and warning with a day-by-day model.
 
-Holds and flags are worked out afresh after each change, so the time grows in step with the number of animals ever shipped, and every screen waits for it. After five years of a 10,000-head yard, with 90,000 shipped, it took about 1 s on the machine that this was built on (slow/five_years.py). At 30 s, no screen would open. test/growth.py checks that a pen's other treatments, and follow-ups, don't multiply it. The Animals screen, which gets every animal on the yard at once, has been tried by hand with 5,000.
+Holds and flags are worked out afresh after each change, so the time grows in step with the number of animals ever shipped, and every screen waits for it. After five years of a 10,000-head yard, with 90,000 shipped and a group and a course for each lot, it took about 1 s on the machine that this was built on (slow/five_years.py). At 30 s, no screen would open. test/growth.py checks that a pen's other treatments and courses, a group's size, and follow-ups don't multiply it. The Animals screen, which gets every animal on the yard at once, has been tried by hand with 5,000.
 
 ## Reading the code
 
 Start with src/animal.stet, src/treatment.stet and src/clearance.stet, which are the idea. src/state.stet is what's saved, src/rules.stet what every change obeys, and src/access.stet who may do what. The other files in src/ export what the screens in site/src/ call.
 
-The page uses Stet's look, data tables, dialogs, menus, toasts and comboboxes. It leaves two parts that might have fitted. The table's own row selection drops a row that stops matching the filters, so an animal that became held would leave a load unnoticed, and site/src/load.stet keeps the load instead. The time zone is a plain select and not a combobox, since it's chosen once.
+The page uses Stet's look, data tables, dialogs, menus, toasts and comboboxes. It leaves three parts that might have fitted. The table's own row selection drops a row that stops matching the filters, so an animal that became held would leave a load unnoticed, and site/src/load.stet keeps the load instead. The time zone is a plain select and not a combobox, since it's chosen once. A group's tags are typed in a text box, as an arrival's are, and not in a MultiSelect, which would leave out a range or an unknown tag that was never picked.
 
 ## Putting it online
 For a hosting service, run `stet release --verify --target x86_64-linux-gnu` and then `stet deploy docker`, which adds a Dockerfile and out/backup. Ship everything in out/, and give it these settings. `stet doc DEPLOY BACKUPS` has the rest.
