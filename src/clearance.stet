@@ -228,6 +228,9 @@ pub fn lost_flags(treatments: Treatments, animal_id: Text, was: Animal, now: Ani
     }
   }
 
+  // So shipping an animal takes no flag away.
+  claim if was.departure is none { result.is_empty() }
+
   flags(treatments, animal_id, was).filter(it => not it.flags(animal_id, now)).map(it => it.id)
 }
 

@@ -248,4 +248,12 @@ pub proof fn a_course_follows_the_animal(
   require after == Animal { ..before, moves: after.moves } and move.day == today
   require fed.target is :feed(_) and fed.latest_day() <= today and before.has_nothing_after(today)
   claim if fed.holds(id, before, today) { fed.holds(id, after, today) }
+
+  // The day on which its wait started is still a day that it was in the pen.
+  if fed.target is :feed(course) {
+    last = min(fed.last_dose(before), today)
+    prove if fed.reaches(id, before) {
+      before.was_in(course.pen_id, last) and after.was_in(course.pen_id, last)
+    }
+  }
 }
