@@ -1,13 +1,14 @@
 # Notes
 
 ## Open questions for the owner
-- **Should a flag that an ending took away warn again if it comes back?** Say that a course's flag is followed up, an early last day then takes it away, and a late move brings it back. An ending withdraws nothing, and follow-ups still cover the course's flags, so the sheet shows the flag but no screen warns of it. The alternative is to warn again, as for a withdrawn flag.
+- **Should a load be accepted when its animals are held only by something given after it left?** Say that a truck goes on Friday, their pen is treated or put on feed on Saturday, and the load is marked on Monday. They show as Held, so rule 4 refuses the load, even dated Friday. Otherwise an earlier date would be a way round a hold, and would leave no flag. The cost is that such a load can't be marked until the wait is over, when Friday may be too long ago.
+- **How should a truck be recorded that really left during a wait?** If an animal was held on Friday, a load dated Friday is refused under rule 4, even though it's clear by Monday. Nothing stops someone giving a later date instead, and that load isn't flagged. The alternative is to save the true date, and flag the load at once.
 
 ## Rules that must always hold
 1. A treatment that names an animal holds that animal until its wait is over, and no other.
 2. A treatment that names only a pen holds every animal that was in that pen that day, for the full wait, wherever it goes afterward. It holds no other.
 3. An animal's clear date is the day on which the last of its waits ends. It has none while it's in a pen whose course is running, unless that course's wait is 0.
-4. A held animal can't be shipped, even from a screen that showed it clear. If one animal on a load is held, none of the load is marked.
+4. A held animal can't be shipped, even from a screen that showed it clear, or by giving its load an earlier date. It has to be clear both today and on the day that it left. If one animal on a load is held, none of the load is marked.
 5. An animal that has left can't be shipped again.
 6. A shipped animal is flagged exactly when the records, as they stand now, would have blocked it on the day that it left. The late record may be a treatment, a move or a correction.
 7. Nothing is dated in the future.
@@ -21,6 +22,8 @@
 15. A group treatment is saved for all of its animals or for none, and holds no others.
 16. A course of feed holds and flags just the animals that a treatment of its pen on each of its days would, even if nobody enters anything while it runs.
 17. A follow-up never quiets a flag that has since been withdrawn and come back.
+18. A load has one date, and every screen gives that date for it and for each animal on it.
+19. No animal leaves before it arrived or was last moved.
 
 | | Ranch hand | Veterinarian | Shipping manager | Owner |
 |-|-|-|-|-|
@@ -52,7 +55,7 @@
 - An animal has one hold and at most one flag for a course. Its wait starts on the last of the course's days that it was in the pen, even for a visit. A move that leaves it flagged withdraws nothing.
 - While a course runs, an animal that's still in the pen is Held, "on medicated feed", and isn't counted as coming clear. With a wait of 0 it's Clear, and that course gives its first day as the clear date.
 - The yard screen marks a pen whose course is running. The move and arrival forms warn if their day is one of a course's days in that pen, even for a visit or a wait of 0. Either can still be saved.
-- Ending a course adds an entry that's dated its last day. It's still the same course, so follow-ups still cover its flags. A second ending is refused, and so is a correction from a form that was opened while it ran. A fresh correction can set it running again.
+- Ending a course adds an entry that's dated its last day. It's still the same course, so follow-ups still cover its flags, even one that the ending took away and that comes back. A second ending is refused, and so is a correction from a form that was opened while it ran. A fresh correction can set it running again.
 - Picking a medicine from the list fills in the wait of its latest dose, unless the veterinarian has already entered a longer one. A course counts by its last day, and one that's running is the latest.
 - A wait is 0 to 999 days, and a record's date is in 2000 or later.
 - A tag has up to 20 letters, digits and hyphens, and is saved in capitals. "101 to 140" is a range, and "101-140" is one tag. An arrival, a move, a group or a load has up to 1,000 animals.
@@ -63,7 +66,11 @@
 - Renaming a pen or a person adds an entry, with the old and new names, who did it and when. Inviting someone again under another name counts. Saving the same name adds none.
 - Correcting a treatment strikes out the old record and adds the new one in a single step. It stays with its animal unless the veterinarian names another, even if tags change while the page is offline. Typing the same tag again names no other.
 - A correction can add animals or drop them, or narrow a pen's treatment to a group. The animals that it keeps stay the same whatever happens to their tags, whether they were left ticked or typed again.
-- A shipment is dated the day that it's marked, since an earlier date would be a way round a hold.
+- A load is dated the day that its form showed under "Left on", which is today or one of the 7 days before. The form says which days those are. A saved load's date can't be edited.
+- A load can't be dated before one of its animals arrived, made its latest move or visit, or was treated by tag or in a group. The same day is fine. A refusal names the animal, and leaves the load as it was ticked.
+- A pen's treatment or course from after a load's day stops the load only while it still holds one of its animals. Once the load is saved, they count as having left on its day, so that record no longer reaches them.
+- A load's log entry is dated the day that it left. The log and the sheet say how many days later it was entered.
+- Shipments are listed by the day that they left, latest first. Of two on one day, the one marked last comes first.
 - Flags follow the records, so a correction can take one away. A follow-up never does. It quiets the warning on every screen for the flags that its author saw, and a new flag brings the warning back.
 - A withdrawn flag that comes back warns again. Only a follow-up made since it was last withdrawn covers it, and one from a screen that hadn't heard of that withdrawal is refused.
 - When a move, the striking out of one or a corrected arrival takes a flag away, the load's sheet gains a "Flag withdrawn" line for good, whoever entered the change. Each flag has a line, with the animal, the treatment, the change, and who entered it and when. That's so even if the flag was followed up, or comes back later. No other kind of change adds one, not even the ending of a course.
