@@ -32,7 +32,7 @@ def run_yard():
         for animal in range(1, HEAD // 10 + 1):
             treat({"tag": f"{lot}-{animal:03}"}, day - 3, 18)
         if len(on_yard) > PENS:
-            last_load = call("shipping/ship", animal_ids=on_yard.pop(0), load={"destination": "Plains"})
+            last_load = call("shipping/ship", animal_ids=on_yard.pop(0), load={"date": ago(0), "destination": "Plains"})
 
     # Every screen waits for the warnings, so none opens if this doesn't answer.
     assert call("flags/open_by_shipment") == {}

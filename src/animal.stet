@@ -40,6 +40,11 @@ pub spec fn Animal.has_nothing_after(self, day: Int) -> Bool {
 // The record as it would be if the animal hadn't left.
 pub fn Animal.before_leaving(self) -> Animal { Animal { ..self, departure: none } }
 
+// The record as it would be if the animal had left on this day, in whatever way.
+pub fn Animal.gone_on(self, day: Day) -> Animal {
+  Animal { ..self, departure: Departure { day, shipment_id: none } }
+}
+
 // Whether the animal was in this pen for any part of this day.
 pub fn Animal.was_in(self, pen_id: Str, day: Day) -> Bool {
   // It was on the yard, and it either began the day in this pen or was brought there that day.

@@ -118,9 +118,14 @@ pub fn Yard.feed(self, first: Int, last: Int?, pen: Str, wait_days: Int) -> Text
   }))
 }
 
-// Returns the shipment's id.
+// These return the shipment's id. This one's load leaves today.
 pub fn Yard.ship(self, tags: Str, destination: Str = "Plains Packing") -> Text {
-  @shipper.send(Server.shipping.ship(@ids(tags), NewShipment { destination }))
+  date = @shipper.send(Server.calendar.today())
+  @shipper.send(Server.shipping.ship(@ids(tags), NewShipment { date, destination }))
+}
+
+pub fn Yard.ship_on(self, day: Int, tags: Str, destination: Str = "Plains Packing") -> Text {
+  @shipper.send(Server.shipping.ship(@ids(tags), NewShipment { date: march(day), destination }))
 }
 
 pub fn Yard.follow_up(self, shipment_id: Str) {

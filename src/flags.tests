@@ -97,7 +97,7 @@ test "a flag outlasts the wait and a restart" {
 }
 
 fn shipping_101(yard: Yard) -> ExportCall<Text> {
-  Server.shipping.ship(yard.ids("101"), NewShipment { destination: "Plains" })
+  Server.shipping.ship(yard.ids("101"), NewShipment { date: march(1), destination: "Plains" })
 }
 
 fn treating_101() -> ExportCall<Text> {

@@ -109,7 +109,8 @@ test "a group that's kept by a correction can't be dated after one of its animal
 test "when a group races a shipment of one of its animals, that one is refused or flagged" {
   play(() => {
     yard = stocked_yard()
-    shipping = Server.shipping.ship(yard.ids("102"), NewShipment { destination: "Plains" })
+    shipping =
+      Server.shipping.ship(yard.ids("102"), NewShipment { date: march(1), destination: "Plains" })
     treating = giving(NewGroup { tags: ["101", "102"], treated: :all })
     simulate(only: [], () => {
       replies = tasks.map_index(2, i => {

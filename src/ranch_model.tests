@@ -339,7 +339,11 @@ fn Game.note_struck(edit self, id: Text) {
 fn Game.ship(edit self) {
   chosen = @some_animals()
   is_valid = chosen.all(at => @paper.may_ship(@paper.animals[at]))
-  call = Server.shipping.ship(@ids(chosen), NewShipment { destination: "Plains" })
+  call = Server.shipping.ship(@ids(chosen), NewShipment {
+    date: march(@paper.today),
+    destination: "Plains",
+  })
+
   load = @attempt(["Sam"], is_valid, call) else return
   for at in chosen {
     @paper.animals[at].left_on = @paper.today

@@ -23,10 +23,16 @@ pub State is saved_state.Stored {
     today = after.today(tx.now)
 
     kept_clear = tx.keeps_rule(
-      "an animal ships once, on a day when nothing holds it",
+      "an animal ships once, and nothing holds it today or on the day that it left",
       only_clear_animals_ship(before, after, today),
     )
     proved require kept_clear
+
+    kept_leaving = tx.keeps_rule(
+      "an animal leaves today, or on a load of the last week, and not before it came or was moved",
+      leavings_are_in_time(before, after, today),
+    )
+    proved require kept_leaving
 
     kept_flags = tx.keeps_rule(
       "only an owner takes back a flagged shipment",
@@ -139,9 +145,19 @@ fn only_clear_animals_ship(before: State, after: State, today: Day) -> Bool {
     animal = new_row else return true
     departure = animal.departure else return true
     if old_row?.departure is some(earlier) { return departure == earlier }
-    departure.day == today
-      and (departure.shipment_id is none
-        or clearance.is_clear(after.treatments, id, animal.before_leaving(), today))
+    departure.shipment_id is none
+      or (clearance.is_clear(after.treatments, id, animal.before_leaving(), today)
+        and clearance.is_clear(after.treatments, id, animal, departure.day))
+  })
+}
+
+fn leavings_are_in_time(before: State, after: State, today: Day) -> Bool {
+  after.animals.all_changes(before.animals, (_, old_row, new_row) => {
+    animal = new_row else return true
+    departure = animal.departure else return true
+    if old_row?.departure is not none { return true }
+    if departure.shipment_id is none { return departure.day == today }
+    today - most_days_late <= departure.day <= today and animal.latest_day() <= departure.day
   })
 }
 

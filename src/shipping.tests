@@ -3,6 +3,7 @@ import test_tabs { BrowserTab, css }
 import server/scenarios { becomes_true, wait }
 import ./crew { Yard, stocked_yard }
 import ./main { march, play }
+import ./dossier
 
 with scenarios, test_tabs
 
@@ -117,7 +118,10 @@ test "of two loads that race for one animal, just one goes" {
     senders = [copy yard.shipper, copy yard.owner]
     simulate(only: [], () => {
       replies = tasks.map_index(2, i => {
-        senders[i].post_call(Server.shipping.ship(loads[i], NewShipment { destination: "Plains" }))
+        senders[i].post_call(Server.shipping.ship(loads[i], NewShipment {
+          date: march(1),
+          destination: "Plains",
+        }))
       })
 
       expect replies.count(reply => reply.contains("102 already left")) == 1
@@ -130,7 +134,11 @@ test "a load is saved whole and once, even if the server crashes or its disk fai
   play(() => {
     yard = stocked_yard()
     same_call = yard.shipper.with_header("idempotency-key", "load-1")
-    shipping = Server.shipping.ship(yard.ids("101 102"), NewShipment { destination: "Plains" })
+    shipping = Server.shipping.ship(yard.ids("101 102"), NewShipment {
+      date: march(1),
+      destination: "Plains",
+    })
+
     _ = simulate(() => same_call.post_call(shipping))
     _ = same_call.send(shipping)
     expect on_yard(yard) == "103 201 202"
@@ -143,6 +151,7 @@ test "only the shipping manager and the owner are offered shipping, or allowed i
     other = each(copy yard.hand, copy yard.vet)
     expect not other.open_tab("/animals").is_visible("Load 101")
     expect other.send(Server.shipping.ship(yard.ids("101"), NewShipment {
+      date: march(1),
       destination: "Plains",
     })) fails e and e.message == "Only the shipping manager or the owner can do that."
   })
@@ -156,5 +165,96 @@ test "nothing can be recorded for an animal on a day after it left" {
     expect yard.treat(2, "101", 5) fails e
       and e.message.starts_with("101 had already left, on Mar 1")
     expect yard.move(2, "Pen 2", "101") fails e and e.message.starts_with("101 had already left")
+  })
+}
+
+// ## A load that left a few days ago
+
+fn left_on(yard: Yard, tag: Str) -> time.Date? {
+  yard.shipper.send(Server.dossier.of_animal(yard.id(tag))).leaving?.date
+}
+
+// Why that load is refused, or none if it's saved.
+fn refusal_of(yard: Yard, day: Int, tags: Str) -> Text? {
+  _ = yard.ship_on(day, tags) catch e { return e.message.replace("Nothing was shipped. ", "") }
+  none
+}
+
+test "a load left today or on one of the 7 days before" {
+  play(() => {
+    yard = stocked_yard()
+    for day in [-7, 2, -30_000] {
+      expect refusal_of(yard, day, "102") == "Choose a day from Feb 22, 2027 to Mar 1, 2027."
+    }
+
+    _ = yard.ship_on(-6, "102")
+    expect left_on(yard, "102") == march(-6) and on_yard(yard) == "101 103 201 202"
+  })
+}
+
+test "a load didn't leave before an animal's arrival or its latest move, however late that came" {
+  play(() => {
+    yard = stocked_yard()
+    yard.move(-1, "Pen 2", "101")
+    yard.move(-2, "Hospital", "101")
+    yard.arrive(0, "Pen 2", "301")
+    expect refusal_of(yard, -3, "102 101 301")
+      == "101 was moved to Pen 2 on Feb 27, 2027, so it hadn't left before then. 301 didn't arrive until Feb 28, 2027."
+    yard.strike_move("101", "Moved to Pen 2")
+    expect refusal_of(yard, -2, "101") is none
+  })
+}
+
+test "an earlier date doesn't ship an animal that has been held since" {
+  play(() => {
+    yard = stocked_yard()
+    _ = match each("tag", "pen", "group", "feed") {
+      "tag" => yard.treat(0, "101", 10)
+      "pen" => yard.treat_pen(0, "Pen 1", 10)
+      "group" => yard.treat_group(0, "101 202", :one, 10)
+      else => yard.feed(0, none, "Pen 1", 10)
+    }
+
+    expect refusal_of(yard, -2, "201 101")?.starts_with("101 is held") == true
+    expect on_yard(yard) == "101 102 103 201 202"
+  })
+}
+
+test "an animal that's clear today isn't shipped on a day when it was still held" {
+  play(() => {
+    yard = stocked_yard()
+    (_, given) = match each("tag", "pen", "feed") {
+      "tag" => (yard.treat(-8, "101", 7), "Draxxin given")
+      "pen" => (yard.treat_pen(-8, "Pen 1", 7), "Nuflor given in Pen 1")
+      else => (yard.feed(-12, -8, "Pen 1", 7), "Aureomycin given in Pen 1")
+    }
+
+    expect refusal_of(yard, -2, "101")
+      == "101 was still held on Feb 26, 2027 for {given} on Feb 20, 2027."
+    expect yard.flagged(yard.ship_on(-1, "101")) == ""
+  })
+}
+
+test "an animal didn't leave before a treatment that names it, even one with no wait" {
+  play(() => {
+    yard = stocked_yard()
+    _ = if each(false, true) {
+      yard.treat(-1, "101", 0)
+    } else {
+      yard.treat_group(-1, "101 102", :all, 0)
+    }
+
+    expect refusal_of(yard, -2, "101")
+      == "101 is on record for Draxxin given on Feb 27, 2027, so it hadn't left before then."
+    expect refusal_of(yard, -1, "101") is none
+  })
+}
+
+test "what a pen got after the truck left doesn't stop its load, once that holds nobody" {
+  play(() => {
+    yard = stocked_yard()
+    _ = (yard.treat_pen(-1, "Pen 1", 2), yard.feed(0, none, "Pen 1", 0))
+    expect yard.flagged(yard.ship_on(-2, "101")) == ""
+    expect yard.hand.send(Server.dossier.of_animal(yard.id("101"))).animal.holds.is_empty()
   })
 }

@@ -6,6 +6,7 @@ import unicode
 import server/members
 import server/saved_state
 import server/store
+import ../share/loads { most_days_late }
 import ./access
 import ./animal { Animal, Departure, Move }
 import ./clearance

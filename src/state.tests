@@ -253,13 +253,17 @@ test "only the veterinarian ends a course, once, on one of its days, and as the 
 
 fn ship(edit db: State, day: Day, id: Text = "101") {
   departure = Departure { day, shipment_id: "second" }
-  change_animal(edit db, id, :shipped("Plains"), it => it.departure = departure)
+  change_animal(edit db, id, :shipped("Plains"), it => it.departure = departure, day: day)
 }
 
-test "an animal ships once, on a day when nothing holds it" {
-  rule = "an animal ships once, on a day when nothing holds it"
+const clear_rule = "an animal ships once, and nothing holds it today or on the day that it left"
+
+test "an animal ships once, and nothing holds it today or on the day that it left" {
+  rule = clear_rule
   expect broken_rule(:shipper, db => ship(edit db, today)) is none
-  expect broken_rule(:shipper, db => ship(edit db, each(today - 1, today + 1))) == rule
+
+  // Its pen's wait ends today.
+  expect broken_rule(:shipper, db => ship(edit db, today - 1)) == rule
   hold = dose(11, each(Target.pen("north"), Target.animal("101")), 10)
   expect broken_rule(:owner, db => {
     treat(edit db, hold)
@@ -267,6 +271,48 @@ test "an animal ships once, on a day when nothing holds it" {
   }) == rule
 
   expect broken_rule(:shipper, db => ship(edit db, today, id: "gone")) == rule
+}
+
+// The rule that stops this change to an animal that has been in a pen of its own since day 5.
+fn broken_for_untreated(
+  moves: List<Move>,
+  make_edit: fn(edit State),
+  arrived_on: Day = 5,
+) -> Text? {
+  var before = sample_state()
+  before.pens.insert("east", Pen { name: "East" })
+  before.animals.put("101", Animal { tag: "101", arrived_on, arrival_pen_id: "east", moves })
+  var after = copy before, tx = saved_state.fake_tx("ann", now, Role.owner.rank())
+  make_edit(edit after)
+  saved_state.run_rules(before, after, edit tx)
+  tx.broken_rule.map(error => "{error.text()}")
+}
+
+test "an earlier date is no way round a hold that began after it" {
+  wait_days = each(1, 2)
+  expect broken_for_untreated([], db => {
+    treat(edit db, dose(today - 1, :pen("east"), wait_days))
+    ship(edit db, today - 2)
+  }) == if wait_days == 1 { none } else { clear_rule }
+}
+
+test "an animal leaves today, or on a load of the last week, and not before it came or was moved" {
+  rule =
+    "an animal leaves today, or on a load of the last week, and not before it came or was moved"
+  expect broken_for_untreated([], db => ship(edit db, today - 7)) is none
+  expect broken_for_untreated([], db => ship(edit db, each(today - 8, today + 1))) == rule
+  for (day, refusal) in [(15, none), (14, some(rule))] {
+    expect broken_for_untreated([], db => ship(edit db, day), arrived_on: 15) == refusal
+    for is_visit in [false, true] {
+      moves = [Move { ..move(15, "east"), is_visit }, move(6, "east")]
+      expect broken_for_untreated(moves, db => ship(edit db, day)) == refusal
+    }
+  }
+
+  died = Departure { day: today - 1, shipment_id: none }
+  expect broken_for_untreated([], db => {
+    change_animal(edit db, "101", :taken_off, it => it.departure = died, day: died.day)
+  }) == rule
 }
 
 fn follow_up_by(author_id: Str) -> FollowUp {

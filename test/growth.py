@@ -42,7 +42,7 @@ def run_yard():
         groups.append([animal["id"] for animal in call("herd/in_pen", pen_id=receiving, date=ago(299))])
         call("moves/record", animal_ids=groups[-1], move={"date": ago(299), "pen_id": home})
         call("moves/record", animal_ids=groups[-1], move={"date": ago(200), "pen_id": hospital, "is_visit": True})
-    loads = [call("shipping/ship", animal_ids=ids, load={"destination": "Plains"}) for ids in groups[:4]]
+    loads = [call("shipping/ship", animal_ids=ids, load={"date": ago(0), "destination": "Plains"}) for ids in groups[:4]]
     for _ in range(4):
         treat({"pen": home}, 5, 28)
 

@@ -31,7 +31,7 @@ def run_yard():
         for animal in range(1, 101):
             treat({"tag": f"{number}-{animal:04}"}, 60, 18)
 
-    loads = [call("shipping/ship", animal_ids=ids, load={"destination": "Plains"}) for ids in groups[:15]]
+    loads = [call("shipping/ship", animal_ids=ids, load={"date": ago(0), "destination": "Plains"}) for ids in groups[:15]]
     assert call("flags/open_by_shipment") == {}
     treat({"pen": pens[3]}, 10, 11)
     treat({"pen": pens[4]}, 10, 10)  # This wait ended today, so it flags nothing.

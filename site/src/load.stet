@@ -3,7 +3,6 @@
 // This doesn't use the table's own selection, which drops a row that stops matching the filters. An
 // animal that becomes held must never leave the load quietly, since it may already be on the truck.
 import icons { Icon }
-import locale
 import router
 import time
 import widgets/dialog
@@ -11,7 +10,7 @@ import widgets/toasts
 import ../../share/tags
 import ../../src/herd { ListedAnimal }
 import ../../src/shipping
-import ./form_parts { NoteField }
+import ./form_parts { DateField, NoteField }
 import ./layout { Field }
 import ./standing
 import ./words
@@ -120,10 +119,7 @@ view ShipDialog(on_load: List<Picked>, blocked: List<Picked>, today: time.Date, 
 
   <dialog.Dialog aria-label="Ship this load" class="ship-dialog" on.close={on.close()}>
     <form on.submit={ship(form)}>
-      <hgroup>
-        <h2>"Ship {words.animals(@picked.size)}"</h2>
-        <p>"Leaving today, {locale.date(today, :long)}"</p>
-      </hgroup>
+      <h2>"Ship {words.animals(@picked.size)}"</h2>
       <p class="tag-list">
         for animal in on_load {
           <span class="tag" class.blocked={blocked.has(animal)}>{animal.tag}</span>
@@ -133,6 +129,7 @@ view ShipDialog(on_load: List<Picked>, blocked: List<Picked>, today: time.Date, 
       if not ship.running { <BlockedWarning blocked={blocked}/> }
       <NewTagWarning on_load={on_load}/>
       <Field label="Going to" name="destination" placeholder="Packer or buyer" required autofocus/>
+      <DateField label="Left on" initial={today} today={today}/>
       <NoteField hint="Truck, driver or bill of lading"/>
       <footer>
         <button class="primary" disabled={@picked.is_empty() or not blocked.is_empty()}>
