@@ -258,3 +258,97 @@ test "what a pen got after the truck left doesn't stop its load, once that holds
     expect yard.hand.send(Server.dossier.of_animal(yard.id("101"))).animal.holds.is_empty()
   })
 }
+
+fn ship_as_left_on(tab: BrowserTab, day: Int) {
+  tab.type("Left on", "{march(day)}")
+  tab.click("Mark as shipped")
+}
+
+test "the form starts as today, and says which days it takes" {
+  play(() => {
+    yard = stocked_yard()
+    first = start_load(yard, ["101"])
+    expect first.value("Left on") == "2027-03-01"
+    first.click("Mark as shipped")
+    expect left_on(yard, "101") == march(1)
+
+    tab = start_load(yard, ["102"])
+    for day in [-7, 2] {
+      ship_as_left_on(tab, day)
+      expect left_on(yard, "102") is none and tab.count(css(".field-error")) == 1
+      expect tab.is_visible("Any day from Feb 22, 2027 to today, Mar 1, 2027.")
+    }
+
+    ship_as_left_on(tab, -6)
+    expect left_on(yard, "102") == march(-6)
+  })
+}
+
+test "a refused date names the animal, and leaves the load as it was ticked" {
+  play(() => {
+    yard = stocked_yard()
+    yard.move(-1, "Hospital", "103", is_visit: true)
+    yard.arrive(0, "Pen 2", "301")
+    tab = start_load(yard, ["101", "103"])
+    ship_as_left_on(tab, -2)
+    expect tab.is_visible(
+      "Nothing was shipped. 103 visited Hospital on Feb 27, 2027, so it hadn't left before then."
+    )
+    expect on_yard(yard) == "101 102 103 201 202 301"
+    expect tab.is_checked("Load 101") and tab.is_checked("Load 103")
+    ship_as_left_on(tab, -1)
+    expect left_on(yard, "101") == march(-1) and left_on(yard, "103") == march(-1)
+
+    next = start_load(yard, ["301"])
+    ship_as_left_on(next, -1)
+    expect next.is_visible("Nothing was shipped. 301 didn't arrive until Feb 28, 2027.")
+    ship_as_left_on(next, 0)
+    expect left_on(yard, "301") == march(0)
+  })
+}
+
+test "at midnight the date follows today and says so, unless it was set" {
+  is_set = each(false, true)
+  play(() => {
+    yard = stocked_yard()
+    wait(20h + 59m)
+    tab = start_load(yard, ["101"])
+    if is_set { tab.type("Left on", "2027-02-28") }
+    wait(70s)
+    day = if is_set { march(0) } else { march(2) }
+    expect tab.value("Left on") == "{day}"
+    expect tab.is_visible("Midnight has passed at the yard, so this date has changed. Check it.")
+      != is_set
+    expect tab.is_visible("Any day from Feb 23, 2027 to today, Mar 2, 2027.")
+    tab.click("Mark as shipped")
+    expect left_on(yard, "101") == day
+  })
+}
+
+test "a load that reaches the server after midnight has the day that its form showed" {
+  play(() => {
+    yard = stocked_yard()
+    wait(20h + 59m + 45s)
+    tab = start_load(yard, ["101"])
+    tab.set_network(:offline)
+    tab.click("Mark as shipped")
+    wait(20s)
+    tab.set_network(:ok)
+    expect becomes_true(60s, () => left_on(yard, "101") is not none)
+    entry = yard.shipper.send(Server.dossier.of_animal(yard.id("101"))).history[0]
+    expect left_on(yard, "101") == march(1) and entry.days_late == 1
+  })
+}
+
+test "one load's date isn't carried over to the next" {
+  play(() => {
+    yard = stocked_yard()
+    tab = start_load(yard, ["101"])
+    tab.type("Left on", "2027-02-26")
+    tab.click(each("Cancel", "Mark as shipped"))
+    tab.click("Animals")
+    tab.click("Load 102")
+    tab.click("Ship this load")
+    expect tab.value("Left on") == "2027-03-01"
+  })
+}

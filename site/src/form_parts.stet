@@ -1,4 +1,5 @@
 // The fields and buttons that the forms share.
+import locale
 import router
 import time
 import ../../src/pens { ListedPen }
@@ -9,6 +10,7 @@ pub view DateField(
   initial: time.Date,
   today: time.Date,
   name: HtmlName = "date",
+  earliest: time.Date? = none,
   on.pick: time.Date,
 ) {
   // Until it's touched, the field follows today. That's right for a form that was left open
@@ -23,6 +25,7 @@ pub view DateField(
         name={name}
         type="date"
         value="{initial}"
+        min={earliest.map(date => "{date}")}
         max="{today}"
         required
         on.input={
@@ -31,6 +34,9 @@ pub view DateField(
         }
       />
     </label>
+    if earliest is some(first) {
+      <small class="muted">"Any day from {locale.date(first)} to today, {locale.date(today)}."</small>
+    }
     if initial != @opened_with and not @is_touched {
       <p class="alert warning" role="alert">
         "Midnight has passed at the yard, so this date has changed. Check it."

@@ -7,6 +7,7 @@ import router
 import time
 import widgets/dialog
 import widgets/toasts
+import ../../share/loads { most_days_late }
 import ../../share/tags
 import ../../src/herd { ListedAnimal }
 import ../../src/shipping
@@ -129,7 +130,7 @@ view ShipDialog(on_load: List<Picked>, blocked: List<Picked>, today: time.Date, 
       if not ship.running { <BlockedWarning blocked={blocked}/> }
       <NewTagWarning on_load={on_load}/>
       <Field label="Going to" name="destination" placeholder="Packer or buyer" required autofocus/>
-      <DateField label="Left on" initial={today} today={today}/>
+      <DateField label="Left on" initial={today} today={today} earliest={today.plus_days(-most_days_late)}/>
       <NoteField hint="Truck, driver or bill of lading"/>
       <footer>
         <button class="primary" disabled={@picked.is_empty() or not blocked.is_empty()}>
