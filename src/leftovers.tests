@@ -2,7 +2,7 @@
 import calls { Seen }
 import test_tabs { BrowserTab, css, role }
 import server/scenarios { wait }
-import ./crew { Yard, empty_yard }
+import ./crew { Yard, empty_yard, stocked_yard }
 import ./main { march, play }
 import ./dossier { Leaving }
 import ./shipments
@@ -96,6 +96,20 @@ test "animals that left on a later day are part of the whole pen, and a late mov
     _ = yard.treat_pen(0, "Hospital", 28)
     expect yard.flagged(load) == "101 102"
     expect pen_and_clear_date(yard, "103") == "Hospital 2027-03-28"
+  })
+}
+
+test "a load that was marked late counts as gone from the day that it left" {
+  play(() => {
+    yard = stocked_yard()
+    _ = yard.ship_on(-2, "101 102")
+    tab = open_pen_1(yard)
+    tab.type("Moved on", "2027-02-25")
+    expect offered(tab) == ("101 102 103", "") and tab.is_visible("The whole pen (3 animals)")
+    tab.type("Moved on", "2027-02-26")
+    expect offered(tab) == ("103", "101 102") and tab.is_visible("Left the yard that day")
+    expect yard.move(-1, "Pen 2", "101") fails e
+      and e.message.starts_with("101 had already left, on Feb 26")
   })
 }
 

@@ -67,11 +67,13 @@ pub fn shown(db: State, id: Text) -> ShownEntry {
     note: entry.note,
     author: account.name_of(db, entry.author_id),
     entered_at: entry.entered_at,
-    days_late: max(0, Int(db.today(entry.entered_at)) - entry.day),
+    days_late: days_late(db, entry),
     is_struck: is_struck(db, id, entry),
     course_id: course_id(db, id, entry.event),
   }
 }
+
+pub fn days_late(db: State, entry: Entry) -> Int { max(0, Int(db.today(entry.entered_at)) - entry.day) }
 
 fn course_id(db: State, id: Text, event: Event) -> Text? {
   if event is :ended_course(ended_id) { return ended_id }

@@ -10,6 +10,7 @@ import ./days
 import ./entry { Entry }
 import ./flags
 import ./flags { Flag }
+import ./logbook
 import ./state { State }
 
 pub data ListedShipment {
@@ -22,7 +23,7 @@ pub data ListedShipment {
   author: Text,
 }
 
-// Newest first.
+// By the day that they left, latest first. Of two on one day, the one marked last comes first.
 export query list(_: User, db: State) -> List<ListedShipment> {
   db.log
     .all_by(it => it.shipped_on)
@@ -55,8 +56,10 @@ pub data ShippedAnimal {
   flags: List<Flag>,
 }
 
+// `days_late` is how long after it left the load was marked.
 pub data Shipment {
   summary: ListedShipment,
+  days_late: Int,
   note: Text,
   animals: List<ShippedAnimal>,
   put_back_tags: List<Text>,
@@ -85,6 +88,7 @@ export query one(_: User, db: State, id: Text) -> Shipment {
   put_back = db.animals.get_all(entry.animal_ids).filter(((_, it)) => it.shipment_id() != id)
   Shipment {
     summary,
+    days_late: logbook.days_late(db, entry),
     note: entry.note,
     animals,
     put_back_tags: put_back.map(((_, it)) => Text(it.tag)),

@@ -2,6 +2,7 @@ import tasks
 import test_tabs { BrowserTab, css }
 import server/scenarios { becomes_true, wait }
 import ./crew { Yard, stocked_yard }
+import ./moves { NewMove }
 import ./main { march, play }
 import ./dossier
 
@@ -350,5 +351,27 @@ test "one load's date isn't carried over to the next" {
     tab.click("Load 102")
     tab.click("Ship this load")
     expect tab.value("Left on") == "2027-03-01"
+  })
+}
+
+test "of a load and a move after its day that race, just one is saved" {
+  play(() => {
+    yard = stocked_yard()
+    ids = yard.ids("101")
+    shipping = Server.shipping.ship(ids, NewShipment { date: march(-2), destination: "Plains" })
+    moving = Server.moves.record(ids, NewMove { date: march(-1), pen_id: yard.pen("Pen 2") })
+    simulate(only: [], () => {
+      replies = tasks.map_index(2, i => {
+        if i == 0 { yard.shipper.post_call(shipping) } else { yard.hand.post_call(moving) }
+      })
+
+      found = yard.hand.send(Server.dossier.of_animal(ids[0]))
+      expect (
+        replies[0].status(),
+        replies[1].status(),
+        found.leaving is none,
+        found.animal.pen,
+      ) is (200, 400, false, "Pen 1") | (400, 200, true, "Pen 2")
+    })
   })
 }

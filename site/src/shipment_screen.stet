@@ -29,6 +29,7 @@ view ShipmentScreen(id: Text) at "/shipments/{id}" in Shell {
       <h1>"To {@summary.destination}"</h1>
       <p>
         "{words.animals(@summary.head_count)}, shipped {locale.date(@summary.date)} by {@summary.author}"
+        if @shipment.days_late > 0 { ", entered {words.days(@shipment.days_late)} later" }
         if not @shipment.note.is_blank() { " · {@shipment.note}" }
       </p>
     </hgroup>
