@@ -42,6 +42,7 @@ pub data PaperYard {
   struck_doses: List<Text> = [],
   moves: List<Text> = [],
   loads: List<Text> = [],
+  load_days: Map<Text, Int> = Map(),
   followed_up: Set<(Text, Text, Text)> = Set(),  // a load, an animal and a dose
   loads_with_follow_ups: Set<Text> = Set(),
   withdrawn: List<PaperLine> = [],
@@ -117,8 +118,15 @@ pub fn PaperYard.clear_day(self, animal: PaperAnimal) -> Int? {
   @doses_of(animal).map(got => got.clear_day()).max()
 }
 
-pub fn PaperYard.may_ship(self, animal: PaperAnimal) -> Bool {
-  animal.left_on is none and @doses_of(animal).all(got => got.last + got.wait_days <= @today)
+// Whether it may be marked today as having left on that day.
+pub fn PaperYard.may_ship(self, animal: PaperAnimal, day: Int) -> Bool {
+  seen_on = [animal.arrived_on] + animal.moves.map(it => it.day)
+    + @doses.filter(it => it.names.has(animal.id)).map(it => it.day)
+  animal.left_on is none
+    and @today - 7 <= day <= @today
+    and seen_on.all(it => it <= day)
+    and @doses_of(animal).all(got => got.last + got.wait_days <= @today)
+    and @flags_of(PaperAnimal { ..animal, left_on: day, load: "this one" }).is_empty()
 }
 
 // The ids of the doses that flag it, in order.

@@ -336,21 +336,25 @@ fn Game.note_struck(edit self, id: Text) {
 
 // ## The shipping manager's steps
 
+// Half of the loads leave today. The rest have any day from 8 days ago to tomorrow.
 fn Game.ship(edit self) {
   chosen = @some_animals()
-  is_valid = chosen.all(at => @paper.may_ship(@paper.animals[at]))
-  call = Server.shipping.ship(@ids(chosen), NewShipment {
-    date: march(@paper.today),
-    destination: "Plains",
-  })
+  day = if @rng.below(2) == 0 { @paper.today } else { @paper.today + 1 - @rng.below(10) }
+  @ship_on(day, chosen)
+}
+
+fn Game.ship_on(edit self, day: Int, chosen: [Int]) {
+  is_valid = chosen.all(at => @paper.may_ship(@paper.animals[at], day))
+  call = Server.shipping.ship(@ids(chosen), NewShipment { date: march(day), destination: "Plains" })
 
   load = @attempt(["Sam"], is_valid, call) else return
   for at in chosen {
-    @paper.animals[at].left_on = @paper.today
+    @paper.animals[at].left_on = day
     @paper.animals[at].load = load
   }
 
   @paper.loads.push(load)
+  @paper.load_days[load] = day
   @sign_entry()
 }
 
@@ -468,7 +472,8 @@ fn compare_animals(yard: Yard, paper: PaperYard) {
 fn compare_loads(yard: Yard, paper: PaperYard) {
   warnings = yard.hand.send(Server.flags.open_by_shipment())
   listed = yard.shipper.send(Server.shipments.list())
-  expect listed.map(it => it.id) == paper.loads.reversed()
+  expect listed.map(it => (it.id, it.date))
+    == paper.loads.map(id => (id, march(paper.load_days[id]))).sorted_by(it => it.1).reversed()
   expect warnings.keys().all(load => paper.loads.has(load))
   for load in listed {
     on_load = paper.animals.filter(it => it.load == load.id)
@@ -535,7 +540,7 @@ fn compare_pens(yard: Yard, paper: PaperYard) {
     expect running.has(pen) == feeds.any(it => it.names.has(pen) and it.last is none)
   }
 
-  for day in -5..=paper.today {
+  for day in -7..=paper.today {
     leavers = yard.hand.send(Server.herd.leavers(march(day)))
     for pen in paper.pens {
       expect yard.hand.send(Server.courses.in_pen(pen, march(day)))
@@ -625,6 +630,36 @@ test "courses, and flags that go and come back, match the model" with scenarios 
     }
 
     compare_sheets(game.yard, game.paper)
+    compare_pens(game.yard, game.paper)
+  })
+}
+
+// Here each animal is tried on each day in turn, so its load has the earliest date that's allowed.
+test "the first day that an animal may have left on matches the model" with scenarios {
+  set_time_limit(5m)
+  seed = each(1..=24)
+  play(() => {
+    var game = new_game(seed)
+    for _ in 0..8 {
+      match game.rng.below(8) {
+        0 | 1 => game.move()
+        2 => game.arrive()
+        3 | 4 => game.treat()
+        5 => game.treat_group()
+        6 => game.feed()
+        else => game.end_course()
+      }
+    }
+
+    days_later = game.rng.below(5)
+    wait(24h * days_later)
+    game.paper.today += days_later
+    for day in game.paper.today - 8..=game.paper.today {
+      for at in 0..game.paper.animals.size { game.ship_on(day, [at]) }
+    }
+
+    compare_animals(game.yard, game.paper)
+    compare_loads(game.yard, game.paper)
     compare_pens(game.yard, game.paper)
   })
 }
