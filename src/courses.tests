@@ -276,6 +276,21 @@ test "an ending that takes a flag away adds no line" {
   })
 }
 
+test "a follow-up still covers a flag that an ending took away, if it comes back" {
+  play(() => {
+    yard = stocked_yard()
+    yard.move(-1, "Pen 1", "201")
+    load = yard.ship("201")
+    id = yard.feed(-8, none, "Pen 1", 5)
+    yard.follow_up(load)
+    yard.vet.send(Server.courses.end(id, march(-2)))
+    expect yard.flagged(load) == ""
+    yard.move(-2, "Pen 1", "201")
+    expect yard.flagged(load) == "201"
+    expect yard.hand.open_tab("/").count(css(".flag-banner, .withdrawal-banner")) == 0
+  })
+}
+
 // ## The form
 
 fn course_form(yard: Yard, first: Int, wait_days: Int) -> BrowserTab {
