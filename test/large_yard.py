@@ -4,7 +4,8 @@
 20,000 animals pass through 20 pens, in the largest arrivals, moves and loads that are allowed.
 15,000 of them are shipped, and then a late treatment has to flag exactly one load.
 Last, several loads are flagged many times over, and followed up, and one loses all its flags.
-Then come the largest group, and the longest course of feed, in a pen that every animal has been in.
+Then come the largest group, and the longest course of feed, in a pen that every animal has been in,
+and the largest load is marked as having left a week ago.
 """
 import datetime
 
@@ -81,6 +82,8 @@ def run_yard():
     run_group(groups[15], groups[0], loads[0])
     run_course(receiving, pens[16], loads)
 
+    run_late_load(groups[19], pens[19])
+
     # This reads every record's date. It's never earlier in UTC than it is at the yard.
     assert call("calendar/set_zone", name={"was": "America/Chicago", "now": "UTC"}) == "UTC"
 
@@ -118,6 +121,17 @@ def run_course(receiving, home, loads):
     dose = {"date": ago(since_2000), "medicine": "Nuflor", "wait_days": 0}
     call("treatments/correct", id=course, dose=dose, new_subject=None)
     assert call("flags/open_by_shipment") == {loads[3]: HEAD}
+
+
+def run_late_load(on_yard, pen):
+    load = call("shipping/ship", animal_ids=on_yard, load={"date": ago(7), "destination": "Plains"})
+    assert call("shipments/one", id=load)["days_late"] == 7
+    assert call("shipments/list")[-1]["id"] == load
+    assert len(call("herd/leavers", date=ago(7))) == HEAD
+    treat({"pen": pen}, 6, 28)
+    assert load not in call("flags/open_by_shipment")
+    treat({"pen": pen}, 8, 2)
+    assert call("flags/open_by_shipment")[load] == HEAD
 
 
 with running():
