@@ -41,6 +41,7 @@ export query of_animal(user: User, db: State, id: Text) -> Dossier {
       and result.animal.id == id
       and result.animal.describes(db, animal)
       and flags.are_flags_of(result.flags, db, id, animal)
+      and result.leaving?.date.day_number() == animal.departure?.day
   }
 
   animal = herd.find(db, id)

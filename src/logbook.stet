@@ -73,7 +73,9 @@ pub fn shown(db: State, id: Text) -> ShownEntry {
   }
 }
 
-pub fn days_late(db: State, entry: Entry) -> Int { max(0, Int(db.today(entry.entered_at)) - entry.day) }
+pub fn days_late(db: State, entry: Entry) -> Int {
+  max(0, Int(db.today(entry.entered_at)) - entry.day)
+}
 
 fn course_id(db: State, id: Text, event: Event) -> Text? {
   if event is :ended_course(ended_id) { return ended_id }

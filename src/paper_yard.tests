@@ -120,7 +120,8 @@ pub fn PaperYard.clear_day(self, animal: PaperAnimal) -> Int? {
 
 // Whether it may be marked today as having left on that day.
 pub fn PaperYard.may_ship(self, animal: PaperAnimal, day: Int) -> Bool {
-  seen_on = [animal.arrived_on] + animal.moves.map(it => it.day)
+  seen_on = [animal.arrived_on]
+    + animal.moves.map(it => it.day)
     + @doses.filter(it => it.names.has(animal.id)).map(it => it.day)
   animal.left_on is none
     and @today - 7 <= day <= @today

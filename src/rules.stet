@@ -147,7 +147,7 @@ fn only_clear_animals_ship(before: State, after: State, today: Day) -> Bool {
     if old_row?.departure is some(earlier) { return departure == earlier }
     departure.shipment_id is none
       or (clearance.is_clear(after.treatments, id, animal.before_leaving(), today)
-        and clearance.is_clear(after.treatments, id, animal, departure.day))
+        and clearance.is_clear(after.treatments, id, animal.gone_on(departure.day), departure.day))
   })
 }
 

@@ -33,6 +33,8 @@ export query list(_: User, db: State) -> List<ListedShipment> {
 }
 
 fn listed(db: State, id: Text, entry: Entry) -> ListedShipment? {
+  claim if result is some(shown) { shown.date.day_number() == entry.day }
+
   :shipped(destination) = entry.event else return none
   animals = db.on_load(id)
   flagged_count =
@@ -66,6 +68,7 @@ pub data Shipment {
 }
 
 export query one(_: User, db: State, id: Text) -> Shipment {
+  claim if succeeds { db.log.row(id)?.day == result.summary.date.day_number() }
   claim if succeeds {
     every animal_id: Text {
       result.animals.any(it => it.id == animal_id) == db.is_on_load(id, animal_id)

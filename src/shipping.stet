@@ -12,7 +12,7 @@ import ./days { Day }
 import ./entry { Destination, Note }
 import ./herd
 import ./state { State }
-import ./treatment { Treatment }
+import ./treatment { Treatment, would_have_blocked }
 
 // `date` is the day that the load left.
 pub data NewShipment { date: time.Date, destination: Destination, note: Note = "" }
@@ -165,4 +165,31 @@ fn refusal(problems: [Text]) -> Text {
   listed = problems[..min(problems.size, 3)].join(" ")
   rest = if problems.size > 3 { " {problems.size - 3} more can't go either." } else { "" }
   "Nothing was shipped. {listed}{rest}"
+}
+
+// ## What must never happen
+
+// Whatever its date, a load doesn't take an animal during a wait that's on record, or before a
+// treatment that says it was still here.
+pub proof fn no_date_ships_a_treated_animal(
+  db: State,
+  id: Text,
+  shipped: Animal,
+  day: Day,
+  today: Day,
+) {
+  require shipped.departure?.day == day and can_go(db, id, shipped.before_leaving(), day, today)
+  claim every treatment: Treatment {
+    if clearance.is_on_record(db.treatments, treatment) and not treatment.is_struck {
+      not would_have_blocked(treatment, id, shipped)
+        and (not treatment.target.names(id) or treatment.day + treatment.wait_days <= day)
+    }
+  }
+}
+
+// An animal that shows as clear can always go on today's truck.
+pub proof fn a_clear_animal_can_go_today(db: State, id: Text, animal: Animal, today: Day) {
+  require animal.departure is none and animal.has_nothing_after(today)
+  require clearance.nothing_holds(db.treatments, id, animal, today)
+  claim can_go(db, id, animal, today, today)
 }

@@ -35,7 +35,9 @@ pub view DateField(
       />
     </label>
     if earliest is some(first) {
-      <small class="muted">"Any day from {locale.date(first)} to today, {locale.date(today)}."</small>
+      <small class="muted">
+        "Any day from {locale.date(first)} to today, {locale.date(today)}."
+      </small>
     }
     if initial != @opened_with and not @is_touched {
       <p class="alert warning" role="alert">

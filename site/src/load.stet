@@ -130,7 +130,12 @@ view ShipDialog(on_load: List<Picked>, blocked: List<Picked>, today: time.Date, 
       if not ship.running { <BlockedWarning blocked={blocked}/> }
       <NewTagWarning on_load={on_load}/>
       <Field label="Going to" name="destination" placeholder="Packer or buyer" required autofocus/>
-      <DateField label="Left on" initial={today} today={today} earliest={today.plus_days(-most_days_late)}/>
+      <DateField
+        label="Left on"
+        initial={today}
+        today={today}
+        earliest={today.plus_days(-most_days_late)}
+      />
       <NoteField hint="Truck, driver or bill of lading"/>
       <footer>
         <button class="primary" disabled={@picked.is_empty() or not blocked.is_empty()}>
