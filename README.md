@@ -2,7 +2,7 @@
 
 A feedlot's log that works out when each animal has finished its wait after medicine, even when nobody knows which one was treated.
 
-Ranch hands record arrivals and moves. The veterinarian records treatments, by ear tag or, when that's unreadable, by pen. One treatment can also name a group of animals, or be a course of medicated feed in a pen. The shipping manager sees each animal's clear date and the reason for every hold, and ships the clear ones. A record that comes in late flags the shipments that it would have blocked, and a move that takes a flag away is pointed out too. [NOTES.md](NOTES.md) has the rules and who may do what.
+Ranch hands record arrivals and moves. The veterinarian records treatments, by ear tag or, when that's unreadable, by pen. One treatment can also name a group of animals, or be a course of medicated feed in a pen. The shipping manager sees each animal's clear date and the reason for every hold, and ships the clear ones. A load can be marked up to 7 days after it left, if its animals were clear then and still are. A record that comes in late flags the shipments that it would have blocked, and a move that takes a flag away is pointed out too. [NOTES.md](NOTES.md) has the rules and who may do what.
 
 **A wait ends at the start of its clear date.** A 10-day wait from March 1 is over as March 11 begins, at midnight. So where a label counts hours, the veterinarian adds a day.
 
@@ -19,7 +19,8 @@ Open http://127.0.0.1:8081 and sign in as that owner, who can do every job. Name
 ## What's proved and what's tested
 
 **Proved for every mutation,** including any that's added later (src/rules.stet), and checked again on every save:
-- An animal is only marked as shipped if no treatment on record holds it that day, and is never marked while it's already gone.
+- An animal is only marked as shipped if no treatment on record holds it, either today or on the day that it left, and is never marked while it's already gone.
+- A load is dated today or one of the 7 days before, and not before any of its animals' arrivals or moves. Each of them leaves on that date, which only changes for one that's put back. An animal that's taken off the yard leaves today.
 - No change leaves anything dated after today, not even a change of time zone.
 - Only a role whose job it is changes an animal, a pen, a treatment or the time zone, and only an owner puts back a flagged animal. Those jobs are the ones in NOTES.md's table.
 - An animal only changes in the way that a new log entry says, and the entry is true of every animal that it names. So striking out a move removes no other move, and a load is never marked in part.
@@ -37,7 +38,8 @@ Open http://127.0.0.1:8081 and sign in as that owner, who can do every job. Name
 - Today is the date on the clocks of the yard's time zone. The zone's offset comes from the time zone database, and is only tested.
 
 **Proved of what's saved:**
-- A load is accepted just when its sender may ship, and it has 1 to 1,000 different animals, all on the yard and clear. Those animals then leave, and no others. A refused load changes nothing.
+- A load is accepted just when its sender may ship, its day is today or one of the 7 before, and it has 1 to 1,000 different animals that can all go. Each has to be on the yard, be clear both today and on that day, and have no later arrival, move or treatment that names it. Those animals then leave on the day that was sent, and no others. A refused load changes nothing.
+- Whatever its date, a load has no flags when it's saved.
 - A treatment, or its correction, is saved with the days, animal or pen, medicine and wait that were typed. A correction that's sent with no new animal or pen keeps the old record's.
 - A group is accepted just when it has 1 to 1,000 different animals, all on record and none gone before its day, and says "all" or "one" if there are several. It's then saved as one record, with just the animals whose ids or tags were sent.
 - An ending is accepted just when its sender may treat, the course is running and not struck out, and the day is between its first and today. It changes only that course's last day and the log, so it withdraws no flag. A correction that says it saw a course running is refused once that has ended.
@@ -51,6 +53,7 @@ Open http://127.0.0.1:8081 and sign in as that owner, who can do every job. Name
 - The list of animals is exactly those on the yard. There and on its own screen, each has every treatment that reached it and no other, and a course gives that animal's own last day on the feed.
 - The page's Clear or Held (site/src/standing.stet, share/waits.stet) is Held on just the days when a treatment would stop that animal's shipment, by the records as they were when it was sent.
 - An animal's screen and a load's sheet have exactly its flags. The warning is given for just the shipments that have a flag that nobody has followed up since it was last withdrawn.
+- A load's sheet has its log entry's date, and an animal's screen has the day that it left.
 - The pens that are on feed are exactly those with a course running, and the move and arrival forms are told of exactly the courses in that pen on that day.
 - The notice of withdrawn flags is given for just the loads that have a line that nobody has marked as seen.
 - The move form is told to ask about exactly the chosen animals that the day's saved moves, visits aside, leave in another pen.
@@ -59,7 +62,7 @@ Open http://127.0.0.1:8081 and sign in as that owner, who can do every job. Name
 
 **Where the proofs stop.** They take the word of Stet's libraries for the store, for later ids sorting after earlier ones, and for who is signed in and with what role. They say nothing of a call that panics, or of a server whose clock is wrong or is set back. The rules about changes don't cover rows that an earlier release saved.
 
-**Checked on every save, but not proved:** tags and pens' names are unique, an animal is only in real pens, its moves lie between its arrival and its leaving, and only an owner sets someone else's name.
+**Checked on every save, but not proved:** tags and pens' names are unique, an animal is only in real pens, its moves lie between its arrival and its leaving, even after a late move or a correction, and only an owner sets someone else's name.
 
 **Only tested:**
 - That a valid arrival, correction of one, striking out of a move, put-back or follow-up is accepted, and that pens and the time zone are saved as typed.
@@ -67,7 +70,7 @@ Open http://127.0.0.1:8081 and sign in as that owner, who can do every job. Name
 - That the forms send what was typed, and the screens draw what they're sent, with the right day as today. That includes the notices about flags being on every screen, the tags that a load lists, and what the move form ticks, asks and warns of. It also includes a correction naming no new animal unless the veterinarian did, sending the ids of those that it keeps and saying whether it showed a course running, and an answer or a "Mark as seen" covering only what was shown.
 - That a follow-up is refused if a flag went and came back after its author saw it.
 - That a load's sheet has each of its withdrawn flags, and what each line says.
-- The order of each list and that nothing is in it twice, such as a course among one animal's holds or flags, the tag that a refusal names, the counts of animals and flags, a shipment's Clear or Flagged as a whole, the pen's name beside an animal, the preview of a treatment, the wait that's offered for a medicine, and the log's wording.
+- The order of each list and that nothing is in it twice, such as a course among one animal's holds or flags, the tag that a refusal names, a load's date on the other screens and how many days later it was entered, the counts of animals and flags, a shipment's Clear or Flagged as a whole, the pen's name beside an animal, the preview of a treatment, the wait that's offered for a medicine, and the log's wording.
 - Signing in, inviting people and giving out roles, and that a stranger gets nothing.
 
 The tests include screens that are out of date, people acting at once, lost replies and crashes. src/ranch_model.tests has the whole crew make random records and corrections, most of them late, and compares every refusal, hold, flag, withdrawn flag and warning with a day-by-day model.
