@@ -214,6 +214,9 @@ pub fn flags(treatments: Treatments, animal_id: Text, animal: Animal) -> List<Tr
       == (is_on_record(treatments, treatment) and would_have_blocked(treatment, animal_id, animal))
   }
 
+  // So putting back an animal that was taken off the yard takes no flag away.
+  claim if animal.shipment_id() is none { result.is_empty() }
+
   reaching(treatments, animal_id, animal).filter(treatment => treatment.flags(animal_id, animal))
 }
 
