@@ -19,39 +19,40 @@ Open http://127.0.0.1:8081 and sign in as that owner, who can do every job. Name
 ## What's proved and what's tested
 
 **Proved for every mutation,** including any that's added later (src/rules.stet), and checked again on every save:
-- An animal is only marked as shipped if no treatment on record holds it, either today or on the day that it left, and is never marked while it's already gone.
-- A load is dated today or one of the 7 days before, and not before any of its animals' arrivals or moves. Each of them leaves on that date, which only changes for one that's put back. An animal that's taken off the yard leaves today.
+- An animal is only marked as shipped if the records have it clear both today and on its load's date. One that has already left can't be marked again.
+- A load is dated today or one of the 7 days before, and not before any of its animals' arrivals or moves. Each of them leaves on that date, which only changes for one that's put back. An animal that's taken off the yard leaves today, and doesn't have to be clear.
 - No change leaves anything dated after today, not even a change of time zone.
 - Only a role whose job it is changes an animal, a pen, a treatment or the time zone, and only an owner puts back a flagged animal. Those jobs are the ones in NOTES.md's table.
 - An animal only changes in the way that a new log entry says, and the entry is true of every animal that it names. So striking out a move removes no other move, and a load is never marked in part.
 - Visits aside, a second move on one day changes where an animal stayed only if its entry says that it came last for that animal.
-- Each flag that a change to a shipped animal's moves or arrival takes away is saved as withdrawn, and not yet seen. Nothing else is. That record is never removed, and only changes by being marked as seen, once, with the id of someone whose job that is and the time.
+- When a change to a shipped animal's moves or arrival takes a flag away, that flag is saved as *withdrawn*, and not yet seen. The record stays for good. Someone whose job it is can mark it as seen, once, which saves who and when.
+- No other change counts as withdrawing a flag. So correcting or striking out a treatment, ending a course or putting an animal back can take a flag away with no notice.
 - A pen's or a person's name only changes with a new entry that gives the old name and the new, and no such entry is false.
 - Log entries and follow-ups are only ever added, with their author's id and the time. A treatment can be struck out, and a running course can be given a last day, once, that isn't before its first. Both are logged, and no treatment is otherwise rewritten or removed.
 
 **Proved of the functions that decide** (src/animal.stet, src/treatment.stet, src/clearance.stet, src/days.stet):
 - An animal was in a pen on a day just when it was on the yard, and either began the day there or was brought there that day. That's so in whatever order different days' moves were entered.
 - A treatment holds just the animal or group that it names, or those that were in its pen that day, for its whole wait. Moving out that day or later doesn't lift the hold.
-- Today and on every later day, a course holds and flags just the animals that a treatment of its pen on each of its days would, through that day if it's still running. An animal in the pen of a running course is held, unless the wait is 0, and moving out doesn't let it ship that day.
+- A course holds and flags just the animals that treating its pen on each of its days would. While it runs, each new day counts as one of those. An animal in the pen of a running course is held, unless the wait is 0, and moving out doesn't let it ship that day.
 - The lookup of an animal's holds misses no treatment, and its clear date is the first day that nothing holds it. It has none if there's no such day.
 - A shipped animal's flags are exactly the treatments, given by that day, that would have held it on the day that it left.
 - Today is the date on the clocks of the yard's time zone. The zone's offset comes from the time zone database, and is only tested.
 
 **Proved of what's saved:**
-- A load is accepted just when its sender may ship, its day is today or one of the 7 before, and it has 1 to 1,000 different animals that can all go. Each has to be on the yard, be clear both today and on that day, and have no later arrival, move or treatment that names it. Those animals then leave on the day that was sent, and no others. A refused load changes nothing.
+- A load is accepted just when its sender may ship, its day is today or one of the 7 before, and it has 1 to 1,000 different animals that can all go. Each has to be on the yard, and clear both today and on that day. It can't have arrived, moved, or been treated by tag or in a group after that day. Those animals then leave on the day that was sent, and no others. A refused load changes nothing.
 - Whatever its date, a load has no flags when it's saved.
 - A treatment, or its correction, is saved with the days, animal or pen, medicine and wait that were typed. A correction that's sent with no new animal or pen keeps the old record's.
 - A group is accepted just when it has 1 to 1,000 different animals, all on record and none gone before its day, and says "all" or "one" if there are several. It's then saved as one record, with just the animals whose ids or tags were sent.
-- An ending is accepted just when its sender may treat, the course is running and not struck out, and the day is between its first and today. It changes only that course's last day and the log, so it withdraws no flag. A correction that says it saw a course running is refused once that has ended.
-- A move is saved with its date and pen, for just the chosen animals. It goes before an animal's other moves if the answer for that animal was "earlier", and otherwise after them. It's refused if the question applies to an animal that the answer doesn't cover.
+- Ending a course is accepted just when its sender may treat, the course is running and not struck out, and the day is between its first and today. It changes only that course's last day and the log. After that, a correction is refused if its form says that the course was still running.
+- A move is saved with its date and pen, for just the chosen animals. If an animal's other moves that day leave it in another pen, the hand has to say whether this one came last or earlier, or it's refused. A visit needs no answer. A move that came earlier goes before the animal's others, and any other goes after them.
 - A valid treatment, correction or striking out of one is accepted, and so is a valid move or death, from anyone whose job it is. That includes a late move of an animal that has since left.
 - An arrival, its correction, a struck-out move, a death and a put-back change just the animals that they name, as asked.
-- A follow-up covers just the flags that its author saw, and changes no other record.
+- A follow-up covers just the flags that the page names, and changes no other record.
 - Marking as seen covers just the unseen lines on that load from the changes that the page names, and changes no other record.
 
 **Proved of what the page is sent:**
 - The list of animals is exactly those on the yard. There and on its own screen, each has every treatment that reached it and no other, and a course gives that animal's own last day on the feed.
-- The page's Clear or Held (site/src/standing.stet, share/waits.stet) is Held on just the days when a treatment would stop that animal's shipment, by the records as they were when it was sent.
+- An animal shows as Held on just the days when a treatment holds it, by the records that the page last got (site/src/standing.stet, share/waits.stet). One that shows as Clear may still be refused on a load with an earlier date.
 - An animal's screen and a load's sheet have exactly its flags. The warning is given for just the shipments that have a flag that nobody has followed up since it was last withdrawn.
 - A load's sheet has its log entry's date, and an animal's screen has the day that it left.
 - The pens that are on feed are exactly those with a course running, and the move and arrival forms are told of exactly the courses in that pen on that day.
@@ -60,17 +61,24 @@ Open http://127.0.0.1:8081 and sign in as that owner, who can do every job. Name
 - "The whole pen" is exactly the animals that were in that pen, and on the yard, at the end of the chosen day. The list of those that left that day is exact too, and has each under the pen that it left from.
 - Only one function can read a follow-up's text, and a ranch hand is sent none by it. That no other reply gives the text away is only tested, by comparing what a hand gets with two different texts. Email addresses are tested in the same way.
 
-**Where the proofs stop.** They take the word of Stet's libraries for the store, for later ids sorting after earlier ones, and for who is signed in and with what role. They say nothing of a call that panics, or of a server whose clock is wrong or is set back. The rules about changes don't cover rows that an earlier release saved.
+**Where the proofs stop.** They go by the records, and can't tell whether a load's date is the day that its truck really left. A load that left during a wait that's already on record is refused, and so gets no flag.
+
+The proofs take the word of Stet's libraries for the store, for later ids sorting after earlier ones, and for who is signed in and with what role. They say nothing of a call that panics, or of a server whose clock is wrong or is set back. The rules about changes don't cover rows that an earlier release saved.
 
 **Checked on every save, but not proved:** tags and pens' names are unique, an animal is only in real pens, its moves lie between its arrival and its leaving, even after a late move or a correction, and only an owner sets someone else's name.
 
 **Only tested:**
 - That a valid arrival, correction of one, striking out of a move, put-back or follow-up is accepted, and that pens and the time zone are saved as typed.
 - Reading a tag, or a list of them, from what was typed. The claims about arrivals and treatments take that as given, and take a tag to mean the animal that has it now. The warning that it was once another's is only tested.
-- That the forms send what was typed, and the screens draw what they're sent, with the right day as today. That includes the notices about flags being on every screen, the tags that a load lists, and what the move form ticks, asks and warns of. It also includes a correction naming no new animal unless the veterinarian did, sending the ids of those that it keeps and saying whether it showed a course running, and an answer or a "Mark as seen" covering only what was shown.
+- That the forms send what was typed, and the screens draw what they're sent, with the right day as today. That includes the notices about flags being on every screen, the tags that a load lists, and what the move form ticks, asks and warns of.
+- That a correction's form keeps the same animals unless the veterinarian changes them, and says truly whether it showed a course running.
+- That a follow-up, a "Mark as seen" and a hand's "last" or "earlier" name only what their author was shown.
 - That a follow-up is refused if a flag went and came back after its author saw it.
-- That a load's sheet has each of its withdrawn flags, and what each line says.
-- The order of each list and that nothing is in it twice, such as a course among one animal's holds or flags, the tag that a refusal names, a load's date on the other screens and how many days later it was entered, the counts of animals and flags, a shipment's Clear or Flagged as a whole, the pen's name beside an animal, the preview of a treatment, the wait that's offered for a medicine, and the log's wording.
+- That a load's sheet opens, gives the right clear dates, and has a true line for each of its withdrawn flags.
+- A load's date on the other screens, how many days later it was entered, and whether it shows as Clear, Flagged or Followed up as a whole.
+- The treatment screens, including the preview and the wait that's offered for a medicine.
+- The order of each list, and that nothing is in it twice, such as a course among one animal's holds or flags.
+- The counts of animals and flags, the tag that a refusal names, the pen's name beside an animal, an animal's history, and the log's wording.
 - Signing in, inviting people and giving out roles, and that a stranger gets nothing.
 
 The tests include screens that are out of date, people acting at once, lost replies and crashes. src/ranch_model.tests has the whole crew make random records and corrections, most of them late, and compares every refusal, hold, flag, withdrawn flag and warning with a day-by-day model.
