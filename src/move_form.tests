@@ -1,0 +1,85 @@
+// A move is saved for just the animals that its form showed as moving, or not at all.
+import test_tabs { BrowserTab, css, role }
+import extra/data_table { Query }
+import server/scenarios { wait }
+import ./crew { Yard, stocked_yard }
+import ./main { play }
+import ./logbook
+
+with scenarios, test_tabs
+
+const tag_field = "Animals that moved"
+
+// Pen 1 is shown, and the move is to Hospital.
+fn open_form(yard: Yard) -> BrowserTab {
+  tab = yard.hand.open_tab("/moves/new?from={yard.pen("Pen 1")}")
+  tab.type("To pen", yard.pen("Hospital"))
+  tab
+}
+
+fn chosen(tab: BrowserTab) -> Text {
+  tab.texts(css(".multi-select .chip")).map(it => it.replace(" ×", "")).sorted().join(" ")
+}
+
+// The tags in each move that has been saved, latest first.
+fn moved(yard: Yard) -> List<Text> {
+  entries = yard.hand.send(Server.logbook.list(Query {})).rows
+  entries.filter(it => it.kind is :move).map(it => it.tags.join(" "))
+}
+
+// ## Text that hasn't been picked
+
+fn refusal_of(typed: Str) -> Text {
+  "Nothing was saved, since “{typed}” hasn't been picked. Pick a tag from the list, or clear that text."
+}
+
+test "a tag that's typed but not picked stops the move, until it's picked" {
+  play(() => {
+    yard = stocked_yard()
+    tab = open_form(yard)
+    tab.click(role(:checkbox, "101"))
+    tab.type("Note (optional)", "Coughing")
+    tab.type(tag_field, "201")
+    tab.click("Record move")
+    expect moved(yard).is_empty() and tab.is_visible(refusal_of("201"))
+    expect chosen(tab) == "101" and tab.value(tag_field) == "201"
+    expect tab.value("To pen") == yard.pen("Hospital")
+      and tab.value("Note (optional)") == "Coughing"
+
+    tab.press_in(tag_field, "down")
+    tab.click(role(:option, "201 Pen 2"))
+    tab.click("Record move")
+    _ = yard.treat_pen(1, "Hospital", 28)
+    expect yard.held() == "101 201"
+  })
+}
+
+test "Enter saves nothing after text that matches no tag, until that's cleared" {
+  (typed, cleared) = (each("102 to 103", "999"), each("", "  "))
+  play(() => {
+    yard = stocked_yard()
+    tab = open_form(yard)
+    tab.click(role(:checkbox, "101"))
+    tab.type(tag_field, typed)
+    tab.press("enter")
+    expect moved(yard).is_empty() and tab.is_visible(refusal_of(typed))
+    tab.type(tag_field, cleared)
+    tab.press("enter")
+    expect moved(yard) == ["101"]
+  })
+}
+
+test "Enter saves nothing before the list of tags has come" {
+  play(() => {
+    yard = stocked_yard()
+    tab = open_form(yard)
+    tab.click(role(:checkbox, "101"))
+    tab.set_network(:offline)
+    tab.type(tag_field, "201")
+    tab.press("enter")
+    is_told = tab.is_visible(refusal_of("201"))
+    tab.set_network(:ok)
+    wait(1m)
+    expect moved(yard).is_empty() and is_told
+  })
+}
