@@ -1,4 +1,5 @@
 // A move is saved for just the animals that its form showed as moving, or not at all.
+import random
 import test_tabs { BrowserTab, css, role }
 import extra/data_table { Query }
 import server/scenarios { wait }
@@ -81,5 +82,47 @@ test "Enter saves nothing before the list of tags has come" {
     tab.set_network(:ok)
     wait(1m)
     expect moved(yard).is_empty() and is_told
+  })
+}
+
+// ## Whatever a hand does
+
+fn one_of(edit rng: random.Rng, choices: [Text]) -> Text { choices[rng.below(choices.size)] }
+
+fn fill_in_at_random(tab: BrowserTab, edit rng: random.Rng) {
+  match rng.below(7) {
+    0 | 1 => tab.press_in(role(:checkbox, one_of(edit rng, ["101", "102", "103"])), "space")
+    2 | 3 => tab.type(tag_field, one_of(edit rng, ["201", "20", "101", "9", "1, 2", " ", ""]))
+    4 => tab.press_in(tag_field, one_of(edit rng, ["escape", "backspace", "tab"]))
+    else => {
+      tab.type(tag_field, one_of(edit rng, ["10", "20"]))
+      if tab.is_visible(css(".multi-select [role=option]")) { tab.press("enter") }
+    }
+  }
+}
+
+test "a move is saved just when all that its form shows is chosen animals, and for just those" {
+  set_time_limit(3m)
+  seed = each(1..=8)
+  play(() => {
+    yard = stocked_yard()
+    var rng = random.new(seed)
+    for _ in 0..6 {
+      tab = open_form(yard)
+
+      // The pens stay as they are.
+      tab.click("Only a visit: they left that pen again the same day")
+      for _ in 0..=rng.below(6) { fill_in_at_random(tab, edit rng) }
+      if rng.below(2) == 0 { tab.set_network(:offline, optional: true) }
+      if rng.below(4) == 0 { tab.type(tag_field, "202") }
+
+      (before, shown, typed) = (moved(yard), chosen(tab), tab.value(tag_field))
+      tab.press_in(one_of(edit rng, [tag_field, "Note (optional)", "Record move"]), "enter")
+      tab.set_network(:ok)
+      wait(30s)
+      expect moved(yard) == if typed.is_blank() and shown != "" { [shown] + before } else { before }
+      tab.click(if tab.is_visible("Cancel") { "Cancel" } else { "Yard" })
+      tab.close()
+    }
   })
 }
