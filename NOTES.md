@@ -24,6 +24,7 @@
 17. A follow-up never quiets a flag that has since been withdrawn and come back.
 18. A load has one date, and every screen gives that date for it and for each animal on it.
 19. No animal leaves before it arrived or was last moved.
+20. A move is saved for just the animals that its form showed as moving, or not at all.
 
 | | Ranch hand | Veterinarian | Shipping manager | Owner |
 |-|-|-|-|-|
@@ -45,6 +46,7 @@
 - One answer covers the animals that were named, and the form asks afresh when those, the day or the pen change. If the question applies to an animal that the form didn't name, nothing is saved, and the form asks. An answer of "last" stands even if a named animal has had a further move that day.
 - Of two moves on one day that were saved with no answer, the one entered last came last.
 - A move needs a day between the animal's arrival and its leaving. A treatment by tag may be dated before the animal arrived, but not after it left.
+- While "Animals that moved" has text that isn't blank and hasn't been picked, no move is saved, online or off. The form quotes the text, says to pick a tag or clear it, and keeps everything else.
 - On the move form, "The whole pen" is the animals that are still in that pen, and on the yard, at the end of the chosen day. One that left on a later day counts.
 - Animals that were shipped or taken off the yard from that pen on the chosen day are shown apart, unticked, under "Left the yard that day". A hand can choose them singly, all together or by tag. The pen that an animal left from is the last that it was moved to, so a visit doesn't count.
 - Whenever the chosen animals include any that left on the move's day, the form names them all, whichever pen they left from. One that leaves while the form is open stays chosen, and is named. Saving is still allowed.

@@ -8,13 +8,14 @@ import ./words
 
 pub fn option(choice: Choice) -> Option { Option { value: choice.id, label: choice.tag } }
 
+// `typed` is the text in its field that hasn't been picked.
 pub view AnimalPicker(
   edit chosen: List<Option>,
+  edit typed: Text,
   yard_pens: List<ListedPen>,
   first_pen_id: Str,
   date: time.Date,
 ) {
-  var typed = ""
   var pen_id = first_pen_id
   live matches = Server.herd.search(@typed)
   live in_pen = Server.herd.in_pen(@pen_id, date)

@@ -1,4 +1,5 @@
 // The form for cattle that have gone to another pen, today or on an earlier day.
+import calls
 import router
 import time
 import widgets/combobox { Option }
@@ -23,6 +24,7 @@ view MoveScreen(animal: Text? = none, from: Text = "") at "/moves/new" in Shell 
   live first_choice = await Server.herd.one_choice(animal)
   var picked_date: time.Date? = none
   var chosen: List<Option> = if @first_choice is some(it) { [animal_picker.option(it)] } else { [] }
+  var typed = ""
   var to_pen_id = ""
   var is_visit = false
   live date = @picked_date else @today
@@ -46,6 +48,10 @@ view MoveScreen(animal: Text? = none, from: Text = "") at "/moves/new" in Shell 
   action save(move: NewMove) {
     skip if running
 
+    if not @typed.is_blank() {
+      fail calls.invalid("Nothing was saved, since “{@typed.trim()}” hasn't been picked. Pick a tag from the list, or clear that text.")
+    }
+
     ids = @chosen.map(it => it.value)
     order = @came.map(given => MoveOrder { came: given, animal_ids: @named.map(it => it.id) })
     await Server.moves.record(ids, move, order)
@@ -59,7 +65,7 @@ view MoveScreen(animal: Text? = none, from: Text = "") at "/moves/new" in Shell 
   // allow(unchecked-edit): This only adds a record, and suggests its date.
   <form class="card form-card" on.submit={save(form)}>
     <DateField label="Moved on" initial={@today} today={@today} on.pick={@picked_date = value}/>
-    <AnimalPicker chosen={edit @chosen} yard_pens={@yard_pens} first_pen_id={from} date={@date}/>
+    <AnimalPicker chosen={edit @chosen} typed={edit @typed} yard_pens={@yard_pens} first_pen_id={from} date={@date}/>
     <PenField label="To pen" choices={@yard_pens} on.pick={@to_pen_id = value}/>
     <label>
       <input type="checkbox" name="is_visit" on.change={@is_visit = checked}/>
