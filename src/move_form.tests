@@ -4,7 +4,7 @@ import test_tabs { BrowserTab, css, role }
 import extra/data_table { Query }
 import server/scenarios { wait }
 import ./crew { Yard, stocked_yard }
-import ./main { play }
+import ./main { march, play }
 import ./logbook
 
 with scenarios, test_tabs
@@ -82,6 +82,139 @@ test "Enter saves nothing before the list of tags has come" {
     tab.set_network(:ok)
     wait(1m)
     expect moved(yard).is_empty() and is_told
+  })
+}
+
+// ## "The whole pen", and then another date
+
+// 201 and 202 are held for Pen 2's treatment of February 27, and 201 came into Pen 1 the day after.
+fn yard_with_newcomer() -> Yard {
+  yard = stocked_yard()
+  _ = yard.treat_pen(-1, "Pen 2", 28)
+  yard.move(0, "Pen 1", "201")
+  yard
+}
+
+fn question(tab: BrowserTab) -> Text { tab.texts(css(".strays p")).join(" ") }
+
+fn question_of(tags: Str, pen: Str, day: Int) -> Text {
+  "Ticked with the whole of {pen} for another date, but not in it at the end of Feb {28 + day}, 2027: {tags}."
+}
+
+test "an animal that wasn't in the whole pen on the new date has to be dropped or kept" {
+  (answer, tags, held) =
+    each(("Drop it", "101 102 103", "201 202"), ("Keep it", "101 102 103 201", "202"))
+  play(() => {
+    yard = yard_with_newcomer()
+    tab = open_form(yard)
+    tab.click("The whole pen (4 animals)")
+    tab.type("Moved on", "{march(-2)}")
+    tab.click("Record move")
+    expect moved(yard) == ["201"] and question(tab) == question_of("201", "Pen 1", -2)
+    tab.click(answer)
+    expect chosen(tab) == tags and question(tab) == ""
+    tab.click("Record move")
+    expect moved(yard) == [tags, "201"] and yard.held() == held
+  })
+}
+
+test "an animal that's chosen singly or by tag raises no question" {
+  way = each("date first", "tag first", "singly first", "singly again")
+  play(() => {
+    yard = yard_with_newcomer()
+    tab = open_form(yard)
+    if way == "date first" {
+      tab.type("Moved on", "{march(-2)}")
+      tab.click("The whole pen (3 animals)")
+    }
+
+    if way is "date first" | "tag first" {
+      tab.type(tag_field, "201")
+      tab.press("enter")
+    }
+
+    if way == "singly first" { tab.click(role(:checkbox, "201")) }
+    if way != "date first" { tab.click("The whole pen (4 animals)") }
+    if way == "singly again" {
+      for _ in 0..2 { tab.click(role(:checkbox, "201")) }
+    }
+
+    tab.type("Moved on", "{march(-2)}")
+    expect question(tab) == ""
+    tab.click("Record move")
+    expect moved(yard) == ["101 102 103 201", "201"]
+  })
+}
+
+test "another date asks afresh, but the one that the pen was ticked for doesn't ask" {
+  play(() => {
+    yard = yard_with_newcomer()
+    tab = open_form(yard)
+    tab.click("The whole pen (4 animals)")
+    for day in [-2, -3, -2] {
+      tab.type("Moved on", "{march(day)}")
+      expect question(tab) == question_of("201", "Pen 1", day)
+      if day == -2 { tab.click("Keep it") }
+    }
+
+    tab.type("Moved on", "{march(1)}")
+    _ = yard.ship("101")
+    wait(1s)
+    expect question(tab) == ""
+    tab.click("Record move")
+    expect moved(yard) == ["101 102 103 201", "201"]
+  })
+}
+
+test "a date that's changed offline saves nothing if an animal wasn't in the pen, and then asks" {
+  (day, is_asked) = each((-2, true), (0, false))
+  play(() => {
+    yard = yard_with_newcomer()
+    tab = open_form(yard)
+    tab.click("Only a visit: they left that pen again the same day")
+    tab.click("The whole pen (4 animals)")
+    tab.set_network(:offline)
+    tab.type("Moved on", "{march(day)}")
+    wait(each(0s, 2m))
+    tab.click("Record move")
+    tab.set_network(:ok)
+    wait(30s)
+    if is_asked {
+      expect moved(yard) == ["201"] and question(tab) == question_of("201", "Pen 1", day)
+    } else {
+      expect moved(yard) == ["101 102 103 201", "201"]
+    }
+  })
+}
+
+test "keeping an animal doesn't cover one that's named afterward" {
+  is_offline = each(false, true)
+  play(() => {
+    yard = yard_with_newcomer()
+    tab = open_form(yard)
+    tab.click("The whole pen (4 animals)")
+    tab.type("Moved on", "{march(-2)}")
+    tab.click("Keep it")
+    if is_offline { tab.set_network(:offline) }
+    yard.move(-3, "Pen 2", "102")
+    wait(1s)
+    tab.click("Record move")
+    tab.set_network(:ok)
+    wait(30s)
+    expect moved(yard) == ["102", "201"] and question(tab) == question_of("102", "Pen 1", -2)
+  })
+}
+
+test "a date that changes at midnight asks too" {
+  play(() => {
+    yard = stocked_yard()
+    wait(20h + 59m)
+    tab = open_form(yard)
+    tab.click("The whole pen (3 animals)")
+    yard.move(1, "Pen 2", "102")
+    wait(2m)
+    tab.click("Record move")
+    expect moved(yard) == ["102"] and question(tab).ends_with("Mar 2, 2027: 102.")
   })
 }
 
