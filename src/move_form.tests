@@ -259,3 +259,100 @@ test "a move is saved just when all that its form shows is chosen animals, and f
     }
   })
 }
+
+const all_tags: List<Text> = ["101", "102", "103", "201", "202"]
+
+// Who ends each day in Pen 1, from February 25 to March 1. The rest are in Pen 2.
+const nights_in_pen_1: List<Text> = ["101 102 103", "101 103", "101", "101 102 201", "101 102 201"]
+
+fn whole_pen(pen: Str, day: Int) -> List<Text> {
+  all_tags.filter(tag => nights_in_pen_1[day + 3].contains(tag) == (pen == "Pen 1"))
+}
+
+// What a hand has done on the form. `chosen` has the pen for each tag that "The whole pen" ticked.
+data PaperForm {
+  pen: Text = "Pen 1",
+  day: Int = 1,
+  chosen: Map<Text, Text?> = Map(),
+  kept: List<Text> = [],
+}
+
+fn PaperForm.to_ask_about(self) -> List<Text> {
+  @chosen.keys().sorted().filter(tag => {
+    @chosen[tag] is some(pen) and not whole_pen(pen, @day).has(tag) and not @kept.has(tag)
+  })
+}
+
+fn PaperForm.set_day(edit self, tab: BrowserTab, day: Int) {
+  if day == @day { return }
+  (@day, @kept) = (day, [])
+  tab.type("Moved on", "{march(day)}")
+}
+
+fn PaperForm.take_step(edit self, yard: Yard, tab: BrowserTab, edit rng: random.Rng) {
+  (shown, asked) = (whole_pen(@pen, @day), @to_ask_about())
+  match rng.below(10) {
+    0..=2 => @set_day(tab, 1 - rng.below(5))
+    3 => {
+      @pen = if @pen == "Pen 1" { "Pen 2" } else { "Pen 1" }
+      tab.type("From pen", yard.pen(@pen))
+    }
+    4..=6 => {
+      tab.press_in(css(".stack > label > input[type=checkbox]"), "space")
+      if shown.all(tag => @chosen.has(tag)) {
+        @chosen.retain((tag, _) => not shown.has(tag))
+      } else {
+        for tag in shown {
+          if @chosen.get(tag) is not some(none) { @chosen[tag] = some(copy @pen) }
+        }
+      }
+    }
+    7 => {
+      tag = one_of(edit rng, shown)
+      tab.press_in(role(:checkbox, tag), "space")
+      if @chosen.swap_remove(tag) is none { @chosen[tag] = none }
+    }
+    _ if asked.is_empty() => {}
+    8 => {
+      tab.press_in(css(".strays button:first-child"), "enter")
+      @chosen.retain((tag, _) => not asked.has(tag))
+    }
+    else => {
+      tab.press_in(css(".strays button:last-child"), "enter")
+      @kept.extend(asked)
+    }
+  }
+}
+
+test "an animal only moves with a whole pen if it was in it that day, or the hand has kept it" {
+  set_time_limit(3m)
+  seed = each(1..=12)
+  play(() => {
+    yard = stocked_yard()
+    yard.move(-2, "Pen 2", "102")
+    yard.move(-1, "Pen 2", "103")
+    yard.move(0, "Pen 1", "102 201")
+    (before, tab) = (moved(yard), open_form(yard))
+    tab.click("Only a visit: they left that pen again the same day")
+    var rng = random.new(seed), paper = PaperForm {}
+    for _ in 0..25 {
+      paper.take_step(yard, tab, edit rng)
+      asked = question(tab)
+      expect all_tags.filter(tag => asked.contains(" {tag},") or asked.contains(" {tag}."))
+        == paper.to_ask_about()
+      expect chosen(tab) == paper.chosen.keys().sorted().join(" ")
+    }
+
+    if rng.below(2) == 0 {
+      tab.set_network(:offline)
+      paper.set_day(tab, 1 - rng.below(5))
+    }
+
+    shown = chosen(tab)
+    tab.press_in("Record move", "enter")
+    tab.set_network(:ok)
+    wait(30s)
+    is_saved = shown != "" and paper.to_ask_about().is_empty()
+    expect moved(yard) == if is_saved { [shown] + before } else { before }
+  })
+}
