@@ -48,6 +48,8 @@
 - A move needs a day between the animal's arrival and its leaving. A treatment by tag may be dated before the animal arrived, but not after it left.
 - While "Animals that moved" has text that isn't blank and hasn't been picked, no move is saved, online or off. The form quotes the text, says to pick a tag or clear it, and keeps everything else.
 - On the move form, "The whole pen" is the animals that are still in that pen, and on the yard, at the end of the chosen day. One that left on a later day counts.
+- Once a move's date has changed, even at midnight, the form names each animal that "The whole pen" ticked and that isn't in that whole pen on the new day. Nothing is saved until the hand drops those or says to keep them. If the date was changed offline, the move is refused when the network is back, and the form asks then.
+- Keeping covers just the animals that were named, and any change of date asks afresh. The date that the pen was ticked for raises no question. Nor do animals that were chosen singly, by tag or with "All that left", even if the whole pen was ticked afterward.
 - Animals that were shipped or taken off the yard from that pen on the chosen day are shown apart, unticked, under "Left the yard that day". A hand can choose them singly, all together or by tag. The pen that an animal left from is the last that it was moved to, so a visit doesn't count.
 - Whenever the chosen animals include any that left on the move's day, the form names them all, whichever pen they left from. One that leaves while the form is open stays chosen, and is named. Saving is still allowed.
 - A treatment may name a pen that seems to have been empty, since the moves into it may be entered later.

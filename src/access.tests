@@ -72,6 +72,7 @@ fn guess_at(outsider: TestClient, guess: Str) {
   _ = outsider.post_call(Server.courses.in_pen(guess, march(1)))
   _ = outsider.post_call(Server.herd.former_wearers([guess], march(1)))
   _ = outsider.post_call(Server.moves.elsewhere([guess], march(1), guess))
+  _ = outsider.post_call(Server.moves.strays(Map.of([guess], it => (Text(it), Text(it))), march(1)))
   for only_gone in [false, true] { _ = outsider.post_call(Server.herd.search(guess, only_gone)) }
   for subject in [
     Subject.tag(guess),
@@ -87,7 +88,8 @@ const for_everyone = """
   /_calls/account/* /_calls/reset/* /_calls/session /_calls/sign_out
   /_calls/calendar/today /_calls/calendar/zones /_calls/pens/list /_calls/herd/*
   /_calls/courses/running_pens /_calls/courses/in_pen
-  /_calls/moves/elsewhere /_calls/withdrawals/of_shipment /_calls/withdrawals/unseen
+  /_calls/moves/elsewhere /_calls/moves/strays
+  /_calls/withdrawals/of_shipment /_calls/withdrawals/unseen
   /_calls/treatments/preview /_calls/treatments/medicines /_calls/shipments/* /_calls/flags/*
   /_calls/follow_ups/of_shipment /_calls/logbook/* /_calls/dossier/* /_calls/treatment_book/*
   """

@@ -16,16 +16,23 @@ import ./state { State }
 
 pub data NewMove { date: time.Date, pen_id: Text, is_visit: Bool = false, note: Note = "" }
 
-// `order` has to cover every animal that `elsewhere` would give now.
+// By an animal's id, the pen that it was ticked with as part of "The whole pen".
+pub type WholePens = Map<Text, Text>
+
+// `order` has to cover every animal that `elsewhere` would give now, and none of the animals may be
+// among the `strays` of `whole_pens`.
 export mutation record(
   edit db: State,
   edit tx: Tx,
   animal_ids: List<Text>,
   move: NewMove,
   order: MoveOrder? = none,
+  whole_pens: WholePens = Map(),
 ) {
   claim succeeds
-    == (access.may(tx.role, :handle_cattle) and can_record(old db, animal_ids, move, order, tx.now))
+    == (access.may(tx.role, :handle_cattle)
+      and can_record(old db, animal_ids, move, order, tx.now)
+      and every id in animal_ids { not is_stray(old db, whole_pens, id, move.date.day_number()) })
   claim if succeeds {
     every id: Text {
       if animal_ids.has(id) {
@@ -44,6 +51,7 @@ export mutation record(
   day = days.past(move.date, db.today(tx.now))
   _ = pens.find(db, move.pen_id)
   chosen = herd.find_all(db, animal_ids)
+  check_no_strays(db, animal_ids, whole_pens, day)
   if not move.is_visit { check_answered(chosen, day, move.pen_id, order) }
 
   // The entry keeps the answer only for animals that are in the move.
@@ -165,6 +173,48 @@ fn check_answered(chosen: [(Text, Animal)], day: Day, pen_id: Text, order: MoveO
   listed = tags.summary(unasked.map(((_, animal)) => Text(animal.tag)))
   fail calls.invalid(
     "Nothing was saved, since {listed} had another move that day. Say whether this one came last or earlier."
+  )
+}
+
+// An animal that was ticked with the whole of a pen, and isn't in that whole pen on the move's day.
+pub data Stray { key id: Text, tag: Text, pen_id: Text }
+
+spec fn is_stray(db: State, whole_pens: WholePens, id: Text, day: Int) -> Bool {
+  whole_pens.get(id) is some(pen_id)
+    and db.animals.row(id) is some(animal)
+    and not animal.spent_night_in(pen_id, day)
+}
+
+// The animals that a hand has to drop from a move on this date, or say to keep.
+export query strays(_: User, db: State, whole_pens: WholePens, date: time.Date) -> List<Stray> {
+  claim succeeds and every id: Text {
+    if Day.of(date.day_number()) is some(day) {
+      result.any(it => it.id == id) == is_stray(db, whole_pens, id, day)
+    }
+  }
+
+  day = Day.of(date.day_number()) else return []
+  var found = whole_pens.keys().filter_map(id => as_stray(db, whole_pens, id, day))
+  text_order.sort_by(edit found, it => it.tag)
+  found
+}
+
+fn as_stray(db: State, whole_pens: WholePens, id: Text, day: Day) -> Stray? {
+  claim if result is some(stray) { stray.id == id }
+  claim (result is not none) == is_stray(db, whole_pens, id, day)
+
+  pen_id = try whole_pens.get(id)
+  animal = try db.animals.get(id)
+  if animal.pen_at_dusk(day) == pen_id { none } else { Stray { id, tag: animal.tag, pen_id } }
+}
+
+fn check_no_strays(db: State, ids: [Text], whole_pens: WholePens, day: Day) {
+  claim succeeds == every id in ids { not is_stray(db, whole_pens, id, day) }
+
+  found = ids.filter_map(id => as_stray(db, whole_pens, id, day))
+  if found.is_empty() { return }
+  fail calls.invalid(
+    "Nothing was saved, since the whole pen on that day doesn't include {tags.summary(found.map(it => it.tag))}. Choose Drop or Keep."
   )
 }
 

@@ -8,13 +8,15 @@ import ./words
 
 pub fn option(choice: Choice) -> Option { Option { value: choice.id, label: choice.tag } }
 
-// `typed` is the text in its field that hasn't been picked.
+// `typed` is the text in its field that hasn't been picked. `on.whole_pen` hears of a pen's id and
+// its animals' ids, just before "The whole pen" chooses them.
 pub view AnimalPicker(
   edit chosen: List<Option>,
   edit typed: Text,
   yard_pens: List<ListedPen>,
   first_pen_id: Str,
   date: time.Date,
+  on.whole_pen: (Text, List<Text>),
 ) {
   var pen_id = first_pen_id
   live matches = Server.herd.search(@typed)
@@ -31,6 +33,7 @@ pub view AnimalPicker(
         staying={staying}
         leavers={leavers.filter(it => it.pen_id == @pen_id)}
         chosen={edit @chosen}
+        on.whole_pen={on.whole_pen((@pen_id, staying.map(it => it.id)))}
       />
     }
     // This is below the tiles, so that they stay put while it fills.
@@ -81,9 +84,19 @@ view MatchRow(offered: Option, matches: List<Choice>) {
 }
 
 // Those that left can still be ticked, since a move is often written down after the truck has gone.
-pub view PenTiles(staying: List<Choice>, leavers: List<Leaver>, edit chosen: List<Option>) {
+pub view PenTiles(
+  staying: List<Choice>,
+  leavers: List<Leaver>,
+  edit chosen: List<Option>,
+  on.whole_pen,
+) {
   if not staying.is_empty() {
-    <Tiles all_label="The whole pen" animals={staying.map(it => option(it))} chosen={edit @chosen}/>
+    <Tiles
+      all_label="The whole pen"
+      animals={staying.map(it => option(it))}
+      chosen={edit @chosen}
+      on.tick_all={on.whole_pen()}
+    />
   } else if leavers.is_empty() {
     <p class="empty">"The records have no animals in that pen on that day."</p>
   } else {
@@ -101,7 +114,7 @@ pub view PenTiles(staying: List<Choice>, leavers: List<Leaver>, edit chosen: Lis
   }
 }
 
-pub view Tiles(all_label: Str, animals: List<Option>, edit chosen: List<Option>) {
+pub view Tiles(all_label: Str, animals: List<Option>, edit chosen: List<Option>, on.tick_all) {
   live chosen_ids = Set.of(@chosen.map(it => it.value))
   live has_all = animals.all(animal => @chosen_ids.has(animal.value))
 
@@ -112,7 +125,14 @@ pub view Tiles(all_label: Str, animals: List<Option>, edit chosen: List<Option>)
   }
 
   <label>
-    <input type="checkbox" checked={@has_all} on.change={choose(animals, checked)}/>
+    <input
+      type="checkbox"
+      checked={@has_all}
+      on.change={
+        if checked { on.tick_all() }
+        choose(animals, checked)
+      }
+    />
     "{all_label} ({words.animals(animals.size)})"
   </label>
   <div class="tiles">

@@ -15,6 +15,7 @@ import ./animal_picker { AnimalPicker }
 import ./feed_warning { FeedWarning }
 import ./form_parts { DateField, FormButtons, NoteField, PenField }
 import ./shell { Shell }
+import ./whole_pen { StraysQuestion, whole_pen_ticks }
 import ./words
 
 // A link can start it with one animal chosen, or with a pen's animals shown.
@@ -28,6 +29,7 @@ view MoveScreen(animal: Text? = none, from: Text = "") at "/moves/new" in Shell 
   var to_pen_id = ""
   var is_visit = false
   live date = @picked_date else @today
+  live ticks = whole_pen_ticks(@chosen, @date)
   live elsewhere = Server.moves.elsewhere(
     if @is_visit or @to_pen_id.is_empty() { [] } else { @chosen.map(it => it.value) },
     @date,
@@ -49,14 +51,25 @@ view MoveScreen(animal: Text? = none, from: Text = "") at "/moves/new" in Shell 
     skip if running
 
     if not @typed.is_blank() {
-      fail calls.invalid("Nothing was saved, since “{@typed.trim()}” hasn't been picked. Pick a tag from the list, or clear that text.")
+      fail calls.invalid(
+        "Nothing was saved, since “{@typed.trim()}” hasn't been picked. Pick a tag from the list, or clear that text."
+      )
+    }
+
+    if not @ticks.strays.is_empty() {
+      fail calls.invalid("Nothing was saved. Choose Drop or Keep first.")
     }
 
     ids = @chosen.map(it => it.value)
     order = @came.map(given => MoveOrder { came: given, animal_ids: @named.map(it => it.id) })
-    await Server.moves.record(ids, move, order)
+    await Server.moves.record(ids, move, order, @ticks.to_check)
     toasts.show("The move of {words.animals(ids.size)} is recorded.", kind: :success)
     router.push("/")
+  }
+
+  fn drop_strays() {
+    ids = Set.of(@ticks.strays.map(it => it.id))
+    @chosen.retain(it => not ids.has(it.value))
   }
 
   <title>"Record a move"</title>
@@ -65,7 +78,23 @@ view MoveScreen(animal: Text? = none, from: Text = "") at "/moves/new" in Shell 
   // allow(unchecked-edit): This only adds a record, and suggests its date.
   <form class="card form-card" on.submit={save(form)}>
     <DateField label="Moved on" initial={@today} today={@today} on.pick={@picked_date = value}/>
-    <AnimalPicker chosen={edit @chosen} typed={edit @typed} yard_pens={@yard_pens} first_pen_id={from} date={@date}/>
+    <AnimalPicker
+      chosen={edit @chosen}
+      typed={edit @typed}
+      yard_pens={@yard_pens}
+      first_pen_id={from}
+      date={@date}
+      on.whole_pen={@ticks.add(value.0, value.1)}
+    />
+    if not @ticks.strays.is_empty() {
+      <StraysQuestion
+        strays={@ticks.strays}
+        yard_pens={@yard_pens}
+        date={@date}
+        on.drop={drop_strays()}
+        on.keep={@ticks.keep_strays()}
+      />
+    }
     <PenField label="To pen" choices={@yard_pens} on.pick={@to_pen_id = value}/>
     <label>
       <input type="checkbox" name="is_visit" on.change={@is_visit = checked}/>
