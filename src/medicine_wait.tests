@@ -1,0 +1,63 @@
+// A wait that the form filled in for one medicine is never saved for another.
+import test_tabs { BrowserTab }
+import server/scenarios
+import ./crew { Yard, stocked_yard }
+import ./main { march, play }
+import ./herd
+
+with scenarios, test_tabs
+
+const wait_field = "Days to wait"
+
+// Excenel last had a 10-day wait, and Draxxin 20. Both are long over.
+fn yard_with_medicines() -> Yard {
+  yard = stocked_yard()
+  _ = (yard.treat(-27, "202", 10, "Excenel"), yard.treat(-27, "202", 20, "Draxxin"))
+  yard
+}
+
+fn pick(tab: BrowserTab, medicine: Str) {
+  tab.type("Medicine", medicine)
+  tab.press("down")
+  tab.press("enter")
+}
+
+test "typing another medicine over one that was picked empties the wait" {
+  play(() => {
+    yard = yard_with_medicines()
+    tab = yard.vet.open_tab("/treatments/new?tag=101")
+    pick(tab, "Excenel")
+    expect tab.value(wait_field) == "10"
+    tab.type("Medicine", "Draxxin")
+    expect tab.value(wait_field) == ""
+    tab.press("enter")
+    expect yard.held() == ""
+
+    pick(tab, "Draxxin")
+    tab.press_in("Record treatment", "enter")
+    expect yard.vet.send(Server.herd.list())[0].clear_on == :on(march(21))
+  })
+}
+
+test "typing over a medicine leaves a wait that was typed, but not one that a pick made longer" {
+  (own, left) = each(("30", "30"), ("10", "10"), ("5", ""))
+  play(() => {
+    tab = yard_with_medicines().vet.open_tab("/treatments/new")
+    tab.type(wait_field, own)
+    pick(tab, "Excenel")
+    tab.type("Medicine", "Draxxin")
+    expect tab.value(wait_field) == left
+  })
+}
+
+test "mending a medicine's spelling leaves a correction's wait" {
+  play(() => {
+    yard = yard_with_medicines()
+    tab = yard.vet.open_tab("/treatments/{yard.treat(1, "101", 18, "Draxin")}/correct")
+    tab.type("Medicine", "Draxxin")
+    expect tab.value(wait_field) == "18"
+    tab.press_in("Save correction", "enter")
+    expect yard.vet.send(Server.herd.list())[0].holds.map(it => "{it.medicine} {it.wait_days}")
+      == ["Draxxin 18"]
+  })
+}
