@@ -1,4 +1,5 @@
 // A wait that the form filled in for one medicine is never saved for another.
+import random
 import test_tabs { BrowserTab }
 import server/scenarios
 import ./crew { Yard, stocked_yard }
@@ -59,5 +60,48 @@ test "mending a medicine's spelling leaves a correction's wait" {
     tab.press_in("Save correction", "enter")
     expect yard.vet.send(Server.herd.list())[0].holds.map(it => "{it.medicine} {it.wait_days}")
       == ["Draxxin 18"]
+  })
+}
+
+// None of the veterinarian's own waits is a medicine's, so a number shows where it came from.
+const own_waits: List<Text> = ["5", "15", "30"]
+
+table last_wait(medicine: Str) -> Str {
+  "Excenel" => "10"
+  "Draxxin" => "20"
+  else      => ""
+}
+
+test "whatever is typed and picked, the wait is the veterinarian's, that medicine's, or empty" {
+  set_time_limit(3m)
+  (seed, is_correction) = (each(1..=6), each(false, true))
+  play(() => {
+    yard = yard_with_medicines()
+    id = yard.treat(-27, "101", 15, "Baytril")
+    tab = yard.vet.open_tab(
+      if is_correction { "/treatments/{id}/correct" } else { "/treatments/new" }
+    )
+    var rng = random.new(seed)
+    for _ in 0..30 {
+      (name, was) = (["Excenel", "Draxxin"][rng.below(2)], tab.value(wait_field))
+      step = rng.below(10)
+      match step {
+        0 => tab.type("Medicine", name)
+        1 => tab.paste("Medicine", " LA")
+        2 => tab.type("Medicine", "Nuflor")
+        3..=5 => pick(tab, name)
+        6 => tab.type(wait_field, own_waits[rng.below(3)])
+        7 => tab.type(wait_field, "")
+        8 => tab.reload()
+        else => {
+          tab.press_in("Log", "enter")
+          tab.back()
+        }
+      }
+
+      now = tab.value(wait_field)
+      expect now == "" or own_waits.has(now) or now == last_wait(tab.value("Medicine"))
+      if step <= 2 and own_waits.has(was) { expect now == was }
+    }
   })
 }
