@@ -25,6 +25,7 @@
 18. A load has one date, and every screen gives that date for it and for each animal on it.
 19. No animal leaves before it arrived or was last moved.
 20. A move is saved for just the animals that its form showed as moving, or not at all.
+21. A wait that the form filled in for one medicine is never saved for another.
 
 | | Ranch hand | Veterinarian | Shipping manager | Owner |
 |-|-|-|-|-|
@@ -61,6 +62,7 @@
 - The yard screen marks a pen whose course is running. The move and arrival forms warn if their day is one of a course's days in that pen, even for a visit or a wait of 0. Either can still be saved.
 - Ending a course adds an entry that's dated its last day. It's still the same course, so follow-ups still cover its flags, even one that the ending took away and that comes back. A second ending is refused, and so is a correction from a form that was opened while it ran. A fresh correction can set it running again.
 - Picking a medicine from the list fills in the wait of its latest dose, unless the veterinarian has already entered a longer one. A course counts by its last day, and one that's running is the latest.
+- Changing the medicine's name by typing empties a wait that the form filled in, even one that took the place of a shorter one. It never changes a wait that the veterinarian typed, or a correction's saved wait.
 - A wait is 0 to 999 days, and a record's date is in 2000 or later.
 - A tag has up to 20 letters, digits and hyphens, and is saved in capitals. "101 to 140" is a range, and "101-140" is one tag. An arrival, a move, a group or a load has up to 1,000 animals.
 - Two animals never have the same tag at once, even if one has left.

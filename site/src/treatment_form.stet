@@ -78,7 +78,7 @@ pub view TreatmentForm(
   var wait_days = start.wait_days
 
   // A dose beyond the label needs a longer wait than usual, so picking its medicine mustn't undo
-  // that.
+  // that. Any other wait came with the medicine that was picked, and goes when its name is changed.
   var own_wait = start.wait_days
 
   // The subject isn't read from the fields, which can't say which animals are kept or ticked.
@@ -105,6 +105,7 @@ pub view TreatmentForm(
     <MedicineField
       medicine={edit @medicine}
       on.pick={@wait_days = max(value.wait_days, @own_wait else 0)}
+      on.retype={if @wait_days != @own_wait { @wait_days = none }}
     />
     <div class="pair">
       <DateField
@@ -250,7 +251,7 @@ view TagField(typed: Str, on.input: Text) {
   </div>
 }
 
-view MedicineField(edit medicine: Text, on.pick: KnownMedicine) {
+view MedicineField(edit medicine: Text, on.pick: KnownMedicine, on.retype) {
   live known = Server.treatments.medicines()
   live offered = (@known else []).filter(it => text_search.contains(it.name, @medicine))
 
@@ -263,7 +264,10 @@ view MedicineField(edit medicine: Text, on.pick: KnownMedicine) {
       no_options=""
       text={@medicine}
       options={@offered}
-      on.input={@medicine = value}
+      on.input={
+        if value != @medicine { on.retype() }
+        @medicine = value
+      }
       on.pick={
         @medicine = value.name
         on.pick(value)
