@@ -1,8 +1,10 @@
 // Correcting a pen's treatment to animals that the records don't have in that pen.
+import random
 import test_tabs { BrowserTab, css, role }
 import server/scenarios
 import ./crew { Yard, stocked_yard }
 import ./main { march, play }
+import ./paper_yard { Dose, PaperAnimal, PaperMove, PaperYard, first_day }
 
 with scenarios, test_tabs
 
@@ -68,5 +70,61 @@ test "a new treatment, or a correction of one that named its animal, has no pen 
     tab.click("I read its tag")
     tab.type("Ear tag", "201")
     expect warning(tab) == ""
+  })
+}
+
+// Records moves and visits between February 24 and 28, on the server and on paper. 301 arrives
+// partway through, and 103 leaves.
+fn shuffle(yard: Yard, pens: [Text], edit rng: random.Rng) -> List<PaperAnimal> {
+  yard.arrive(-2, "Pen 1", "301")
+  _ = yard.ship_on(-2, "103")
+  var animals = [
+    ("101", "Pen 1"), ("102", "Pen 1"), ("103", "Pen 1"), ("201", "Pen 2"), ("301", "Pen 1"),
+  ].map(((tag, pen)) => PaperAnimal {
+    id: tag,
+    tag,
+    arrived_on: if tag == "301" { -2 } else { first_day },
+    first_pen: pen,
+    left_on: if tag == "103" { -2 } else { none },
+  })
+
+  for day in -4..=0 {
+    for edit animal in animals {
+      if not animal.was_here(day) or rng.below(2) == 0 { continue }
+      move = PaperMove { id: "", day, pen: pens[rng.below(pens.size)], is_visit: rng.below(2) == 0 }
+      yard.move(day, move.pen, animal.tag, is_visit: move.is_visit)
+      animal.moves.push(move)
+    }
+  }
+
+  animals
+}
+
+test "the form warns of just the chosen animals that treating the pen that day wouldn't reach" {
+  set_time_limit(3m)
+  (seed, is_course) = (each(1..=4), each(false, true))
+  play(() => {
+    yard = stocked_yard()
+    pens: List<Text> = ["Pen 1", "Pen 2"]
+    var rng = random.new(seed)
+    (animals, pen) = (shuffle(yard, pens, edit rng), pens[seed % 2])
+    id = if is_course { yard.feed(-3, -1, pen, 28) } else { yard.treat_pen(-3, pen, 28) }
+    tab = yard.vet.open_tab("/treatments/{id}/correct")
+    for day in -4..=0 {
+      dose = Dose { id, day, last: day, names: [pen], wait_days: 28, is_feed: false }
+      paper = PaperYard { pens, animals, doses: [dose] }
+      absent = animals.filter(it => paper.doses_of(it).is_empty()).map(it => it.tag)
+
+      tab.press_in("I read its tag", "space")
+      tab.type("Given on", "{march(day)}")
+      for animal in animals {
+        tab.type("Ear tag", " {animal.tag}")
+        expect warning(tab) == warning_of(absent.filter(it => it == animal.tag), pen, day)
+      }
+
+      tab.press_in("A group of animals", "space")
+      tab.type("Ear tags", "301 999 201, 101 to 103")
+      expect warning(tab) == warning_of(absent, pen, day)
+    }
   })
 }
