@@ -72,6 +72,7 @@
 - Renaming a pen or a person adds an entry, with the old and new names, who did it and when. Inviting someone again under another name counts. Saving the same name adds none.
 - Correcting a treatment strikes out the old record and adds the new one in a single step. It stays with its animal unless the veterinarian names another, even if tags change while the page is offline. Typing the same tag again names no other.
 - A correction can add animals or drop them, or narrow a pen's treatment to a group. The animals that it keeps stay the same whatever happens to their tags, whether they were left ticked or typed again.
+- When a pen's treatment or course is being corrected to an animal or a group, the form names each chosen animal that wasn't in that pen at any time on the form's day. It can still be saved, since a move may be missing. The warning needs the network.
 - A load is dated the day that its form showed under "Left on", which is today or one of the 7 days before. The form says which days those are. A saved load's date can't be edited.
 - A load can't be dated before one of its animals arrived, made its latest move or visit, or was treated by tag or in a group. The same day is fine. A refusal names the animal, and leaves the load as it was ticked.
 - A pen's treatment or course from after a load's day stops the load only while it still holds one of its animals. Once the load is saved, they count as having left on its day, so that record no longer reaches them.

@@ -40,7 +40,7 @@ fieldset[name=code] { display: contents }
 }
 
 .picker-field { display: grid; gap: .375rem }
-.multi-select, .leavers-warning, .former-wearers, .same-day, .strays p, .withdrawal-banner { max-height: 11rem; overflow-y: auto }
+.multi-select, .leavers-warning, .absent-warning, .former-wearers, .same-day, .strays p, .withdrawal-banner { max-height: 11rem; overflow-y: auto }
 
 /* Each tile is large enough for a gloved thumb. */
 .tiles { display: grid; grid-template-columns: repeat(auto-fill, minmax(6.25rem, 1fr)); gap: .375rem; max-height: 19rem; overflow-y: auto }

@@ -80,6 +80,7 @@ fn guess_at(outsider: TestClient, guess: Str) {
     Subject.group(NewGroup { animal_ids: [guess] }),
   ] {
     _ = outsider.post_call(Server.treatments.preview(march(1), subject, 10))
+    _ = outsider.post_call(Server.treatments.absentees(subject, guess, march(1)))
   }
 }
 
@@ -90,7 +91,8 @@ const for_everyone = """
   /_calls/courses/running_pens /_calls/courses/in_pen
   /_calls/moves/elsewhere /_calls/moves/strays
   /_calls/withdrawals/of_shipment /_calls/withdrawals/unseen
-  /_calls/treatments/preview /_calls/treatments/medicines /_calls/shipments/* /_calls/flags/*
+  /_calls/treatments/preview /_calls/treatments/absentees /_calls/treatments/medicines
+  /_calls/shipments/* /_calls/flags/*
   /_calls/follow_ups/of_shipment /_calls/logbook/* /_calls/dossier/* /_calls/treatment_book/*
   """
 

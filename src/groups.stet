@@ -33,7 +33,7 @@ pub fn find(db: State, group: NewGroup, day: Day) -> Target {
   :group(Group { animal_ids: Frozen.of(Set.of(ids)), treated })
 }
 
-fn wearer(db: State, tag: Text) -> Text? {
+pub fn wearer(db: State, tag: Text) -> Text? {
   claim (result is none) == every id: Text { db.animals.row(id)?.tag != tag }
   claim if result is some(id) { db.animals.row(id)?.tag == tag }
 

@@ -317,6 +317,46 @@ export query preview(
   outlook
 }
 
+pub data Absentee { key id: Text, tag: Text }
+
+// The chosen animals that weren't in this pen at any time that day, so that a slip doesn't take
+// over the pen's treatment unnoticed. A tag that no animal has is left out.
+export query absentees(
+  _: User,
+  db: State,
+  subject: Subject,
+  pen_id: Text,
+  date: time.Date,
+) -> List<Absentee> {
+  claim succeeds and every id: Text {
+    if Day.of(date.day_number()) is some(day) {
+      result.any(it => it.id == id)
+        == (db.animals.row(id) is some(animal)
+          and chooses(subject, id, animal)
+          and not animal.was_in(pen_id, day))
+    }
+  }
+
+  day = Day.of(date.day_number()) else return []
+  ids: List<Text> = match subject {
+    :tag(typed) => [groups.wearer(db, tags.normalized(typed)) else return []]
+    :group(group) => group.animal_ids + group.tags.filter_map(tag => groups.wearer(db, tag))
+    :pen(_) | :feed(_) => []
+  }
+
+  chosen = db.animals.get_all(Set.of(ids).keys())
+  by_tag(chosen.filter(((_, animal)) => not animal.was_in(pen_id, day)))
+    .map(((id, animal)) => Absentee { id, tag: animal.tag })
+}
+
+spec fn chooses(subject: Subject, id: Text, animal: Animal) -> Bool {
+  match subject {
+    :tag(typed) => animal.tag == tags.normalized(typed)
+    :group(group) => group.animal_ids.has(id) or group.tags.has(animal.tag)
+    :pen(_) | :feed(_) => false
+  }
+}
+
 pub data KnownMedicine { name: Text, wait_days: WaitDays }
 
 // The medicines that have been given lately, newest first, each with the wait that it last had.

@@ -73,6 +73,11 @@ pub view TreatmentForm(
     else => CourseEnd {}
   }
 
+  // In a correction, the pen that the record names.
+  live saved_pen = yard_pens.first_where(
+    pen => start.subject == :pen(pen.id) or (start.subject is :feed(fed) and fed.pen_id == pen.id)
+  )
+
   var medicine = start.medicine
   var date = start.date
   var wait_days = start.wait_days
@@ -141,8 +146,13 @@ pub view TreatmentForm(
       />
     }
     <NoteField hint="Dose, route, or what the animal looked like" initial={start.note}/>
-    if @wait_days is some(days) and to_preview(@subject, @group, @end) is some(subject) {
-      <Outlook date={@date else today} subject={subject} wait_days={days} today={today}/>
+    if to_preview(@subject, @group, @end) is some(subject) {
+      if @saved_pen is some(pen) {
+        <AbsentWarning subject={subject} pen={pen} date={@date else today}/>
+      }
+      if @wait_days is some(days) {
+        <Outlook date={@date else today} subject={subject} wait_days={days} today={today}/>
+      }
     }
     <FormButtons save={save}/>
   </form>
@@ -278,6 +288,18 @@ view MedicineField(edit medicine: Text, on.pick: KnownMedicine, on.retype) {
       }
     </Combobox>
   </div>
+}
+
+// Saving is still allowed, since a move may be missing.
+view AbsentWarning(subject: Subject, pen: ListedPen, date: time.Date) {
+  live found = Server.treatments.absentees(subject, pen.id, date)
+
+  if @found is some(absent) and not absent.is_empty() {
+    verb = if absent.size == 1 { "wasn't" } else { "weren't" }
+    <p class="alert warning absent-warning" role="alert">
+      "By the records, {absent.map(it => it.tag).join(", ")} {verb} in {pen.name} on {locale.date(date)}. Check before you save, since this will no longer hold the rest of that pen."
+    </p>
+  }
 }
 
 view Outlook(date: time.Date, subject: Subject, wait_days: WaitDays, today: time.Date) {
