@@ -21,6 +21,10 @@ pub data PaperAnimal {
 // which is none for a course that's still running.
 pub data Dose { id: Text, day: Int, last: Int?, names: List<Text>, wait_days: Int, is_feed: Bool }
 
+// How a dose came to be on record. `replaced` is the one that it corrects, as that then stood, and
+// `loads_gone` is the loads that had been marked by then.
+pub data Signature { author: Text, at: Moment, replaced: Dose?, loads_gone: List<Text> }
+
 // What one animal had of a treatment. `last` is the last day that it got any, so far.
 pub data Got { id: Text, day: Int, last: Int, wait_days: Int, is_still_fed: Bool }
 
@@ -40,6 +44,7 @@ pub data PaperYard {
   today: Int = 1,
   doses: List<Dose> = [],
   struck_doses: List<Text> = [],
+  signatures: Map<Text, Signature> = Map(),  // by the dose's id
   moves: List<Text> = [],
   loads: List<Text> = [],
   load_days: Map<Text, Int> = Map(),
@@ -135,6 +140,18 @@ pub fn PaperYard.flags_of(self, animal: PaperAnimal) -> List<Text> {
   left_on = animal.left_on else return []
   if animal.load is none { return [] }
   @doses_of(animal).filter(it => left_on < it.last + it.wait_days).map(it => it.id).sorted()
+}
+
+// What the sheet puts this dose's flag down to.
+pub fn PaperYard.blame(self, animal: PaperAnimal, dose_id: Text) -> Text {
+  Signature { author, at, replaced, loads_gone } = @signatures[dose_id]
+  if replaced is some(earlier)
+      and not PaperYard { ..self, doses: [earlier] }.flags_of(animal).is_empty() {
+    return @blame(animal, earlier.id)
+  }
+
+  if not loads_gone.any(load => load == animal.load) { return "a move" }
+  "{if replaced is none { "entered" } else { "corrected" }} by {author} at {at}"
 }
 
 // The load's flags that nobody has followed up, each as an animal and a dose, in order.

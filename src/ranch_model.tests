@@ -15,13 +15,16 @@ import ./departures
 import ./dossier { Leaving }
 import ./entry { MoveOrder }
 import ./flags
+import ./flags { LateRecord }
 import ./follow_ups
 import ./groups { NewGroup }
 import ./herd
 import ./logbook
 import ./main { march, play }
 import ./moves { NewMove }
-import ./paper_yard { Dose, PaperAnimal, PaperLine, PaperMove, PaperYard, first_day, no_day }
+import ./paper_yard {
+  Dose, PaperAnimal, PaperLine, PaperMove, PaperYard, Signature, first_day, no_day,
+}
 import ./shipments
 import ./shipping { NewShipment }
 import ./treatment { Treated }
@@ -274,8 +277,19 @@ fn Game.give(edit self, dose: Dose, subject: Subject, is_subject_valid: Bool, re
   }
 
   new_id = @attempt(["Vera"], is_valid, call) else return
+  @note_given(Dose { ..dose, id: new_id }, replaced)
+}
+
+fn Game.note_given(edit self, dose: Dose, replaced: Text?) {
+  @paper.signatures[dose.id] = Signature {
+    author: @sender,
+    at: @newest_entry().entered_at,
+    replaced: @paper.doses.first_where(it => it.id == replaced),
+    loads_gone: @paper.loads,
+  }
+
   if replaced is some(id) { @note_struck(id) }
-  @paper.doses.push(Dose { ..dose, id: new_id })
+  @paper.doses.push(dose)
   @sign_entry()
 }
 
@@ -311,9 +325,7 @@ fn Game.amend_dose(edit self) {
     and not @paper.animals.any(it => was.names.has(it.id) and it.had_left_before(day))
   call = Server.treatments.correct(was.id, nuflor(day, wait_days), none, was.last is none)
   id = @attempt(["Vera"], is_valid, call) else return
-  @note_struck(was.id)
-  @paper.doses.push(Dose { ..was, id, day, last, wait_days })
-  @sign_entry()
+  @note_given(Dose { ..was, id, day, last, wait_days }, was.id)
 }
 
 // It may have been struck out already.
@@ -513,8 +525,32 @@ fn compare_log(yard: Yard, paper: PaperYard) {
   expect page.rows.map(it => it.author) == paper.log.reversed()[..page.rows.size]
 }
 
+fn blamed(record: LateRecord) -> Text {
+  match record {
+    :treatment(author, at) => "entered by {author} at {at}"
+    :whereabouts => "a move"
+  }
+}
+
+// The cause that each load's sheet gives for each flag. Returns those that it found.
+fn compare_causes(yard: Yard, paper: PaperYard) -> List<Text> {
+  var causes = List<Text>()
+  for load in paper.loads {
+    for shown in yard.shipper.send(Server.shipments.one(load)).animals {
+      animal = paper.with_tag(shown.tag) else panic("the model has no {shown.tag}")
+      for flag in shown.flags {
+        expect blamed(flag.late_record) == paper.blame(animal, flag.hold.treatment_id)
+        causes.push(blamed(flag.late_record))
+      }
+    }
+  }
+
+  causes
+}
+
 // Each load's sheet and each treatment's screen.
 fn compare_sheets(yard: Yard, paper: PaperYard) {
+  _ = compare_causes(yard, paper)
   animals = paper.animals.sorted_by(it => it.tag)
   for load in paper.loads {
     sheet = yard.shipper.send(Server.shipments.one(load))
@@ -631,6 +667,33 @@ test "courses, and flags that go and come back, match the model" with scenarios 
 
     compare_sheets(game.yard, game.paper)
     compare_pens(game.yard, game.paper)
+  })
+}
+
+// Here treatments of every kind are corrected over and over, before loads go and afterward.
+test "the record that a sheet blames for each flag matches the model" with scenarios {
+  set_time_limit(5m)
+  seed = each(1..=8)
+  play(() => {
+    var game = new_game(seed), causes = List<Text>()
+    for _ in 0..2 { game.treat() }
+    for _ in 0..6 { game.ship() }
+    for _ in 0..70 {
+      wait(1m)
+      match game.rng.below(16) {
+        0..=4 => game.amend_dose()
+        5..=8 => game.withdrawing(it => it.move())
+        9 => game.treat(replaced: game.some_dose())
+        10 => game.treat_group(replaced: game.some_dose())
+        11 => game.feed(replaced: game.some_dose())
+        12 => game.treat()
+        else => game.take_step()
+      }
+
+      causes.append(compare_causes(game.yard, game.paper))
+    }
+
+    expect causes.any(it => it.starts_with("corrected"))
   })
 }
 
