@@ -26,6 +26,7 @@
 19. No animal leaves before it arrived or was last moved.
 20. A move is saved for just the animals that its form showed as moving, or not at all.
 21. A wait that the form filled in for one medicine is never saved for another.
+22. A sheet never says that a treatment was entered after a load had gone, if it was on record before. A correction that an early release saved is the exception, and still reads as a new treatment.
 
 | | Ranch hand | Veterinarian | Shipping manager | Owner |
 |-|-|-|-|-|
@@ -78,6 +79,8 @@
 - A pen's treatment or course from after a load's day stops the load only while it still holds one of its animals. Once the load is saved, they count as having left on its day, so that record no longer reaches them.
 - A load's log entry is dated the day that it left. The log and the sheet say how many days later it was entered.
 - Shipments are listed by the day that they left, latest first. Of two on one day, the one marked last comes first.
+- A load's sheet gives a cause for each flag. If the record that a correction replaced would flag that animal too, the cause is that record's, with the same name and time. Otherwise, a treatment or correction that was made after the load had gone is named as such, with its author and time. One from before puts the flag down to a late move or corrected arrival.
+- For that cause, a load has gone once it's marked, whatever its date. A treatment that's struck out and entered afresh is a new one.
 - Flags follow the records, so a correction can take one away. A follow-up never does. It quiets the warning on every screen for the flags that its author saw, and a new flag brings the warning back.
 - A withdrawn flag that comes back warns again. Only a follow-up made since it was last withdrawn covers it, and one from a screen that hadn't heard of that withdrawal is refused.
 - When a move, the striking out of one or a corrected arrival takes a flag away, the load's sheet gains a "Flag withdrawn" line for good, whoever entered the change. Each flag has a line, with the animal, the treatment, the change, and who entered it and when. That's so even if the flag was followed up, or comes back later. No other kind of change adds one, not even the ending of a course.

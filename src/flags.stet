@@ -10,9 +10,12 @@ import ./state { State, shipped_key }
 import ./treatment { Treatment, would_have_blocked }
 import ./withdrawal { WithdrawalKey }
 
-// The record that came too late. If it isn't the treatment, it's a move or a correction, which put
-// the animal in the treated pen.
-pub type LateRecord = treatment(author: Text, entered_at: Moment) | whereabouts
+// The record that came too late: the treatment, a correction of it, or else a move or a corrected
+// arrival, which put the animal in the treated pen.
+pub type LateRecord =
+  | treatment(author: Text, entered_at: Moment)
+  | correction(author: Text, entered_at: Moment)
+  | whereabouts
 
 pub data Flag { hold: Hold, late_record: LateRecord }
 
@@ -22,7 +25,7 @@ pub fn of_animal(db: State, id: Text, animal: Animal) -> List<Flag> {
   shipment_id = animal.shipment_id() else return []
   clearance.flags(db.treatments, id, animal).map(treatment => Flag {
     hold: holds.shown(db, treatment, animal),
-    late_record: late_record(db, treatment, shipment_id),
+    late_record: late_record(db, first_to_flag(db, treatment, id, animal), shipment_id),
   })
 }
 
@@ -45,10 +48,28 @@ spec fn is_flagged_by(treatment: Treatment, db: State, id: Text, animal: Animal)
   clearance.is_on_record(db.treatments, treatment) and would_have_blocked(treatment, id, animal)
 }
 
+// Goes back through a treatment's corrections, for as long as the record that each one replaced
+// would flag this animal too.
+fn first_to_flag(db: State, treatment: Treatment, animal_id: Text, animal: Animal) -> Treatment {
+  var first = treatment
+  while first.replaces is some(id) {
+    replaced = Treatment { ..db.treatment(id), is_struck: false }
+    if not replaced.flags(animal_id, animal) { break }
+    first = replaced
+  }
+
+  first
+}
+
 fn late_record(db: State, treatment: Treatment, shipment_id: Text) -> LateRecord {
   if treatment.id < shipment_id { return :whereabouts }
   entry = db.entry(treatment.id)
-  :treatment(account.name_of(db, entry.author_id), entry.entered_at)
+  author = account.name_of(db, entry.author_id)
+  if treatment.replaces is none {
+    :treatment(author, entry.entered_at)
+  } else {
+    :correction(author, entry.entered_at)
+  }
 }
 
 // The reasons for an animal's flag that nobody has followed up.

@@ -528,6 +528,7 @@ fn compare_log(yard: Yard, paper: PaperYard) {
 fn blamed(record: LateRecord) -> Text {
   match record {
     :treatment(author, at) => "entered by {author} at {at}"
+    :correction(author, at) => "corrected by {author} at {at}"
     :whereabouts => "a move"
   }
 }

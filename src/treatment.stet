@@ -54,7 +54,8 @@ pub fn Target.pen_id(self) -> Text? {
   }
 }
 
-// Its `id` is also that of the log's entry, which says who recorded it.
+// Its `id` is also that of the log's entry, which says who recorded it. In a correction, `replaces`
+// is the id of the record that was struck out for it, unless an early release saved it.
 pub data Treatment {
   id: Text,
   day: Day,
@@ -62,6 +63,7 @@ pub data Treatment {
   medicine: Medicine,
   wait_days: WaitDays,
   is_struck: Bool = false,
+  replaces: Text? = none,
 }
 
 pub fn Treatment.is_running(self) -> Bool { @target is :feed(course) and course.last_day is none }

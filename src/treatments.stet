@@ -52,6 +52,7 @@ export mutation record(edit db: State, edit tx: Tx, given: NewTreatment) -> Text
   claim if succeeds {
     is_added_as_typed(old db, db, result, dose)
       and is_given_to(db, result, given.subject)
+      and db.treatments.row(result)?.replaces is none
       and db.treatments.differs_only_at(old db.treatments, result)
   }
 
@@ -61,7 +62,7 @@ export mutation record(edit db: State, edit tx: Tx, given: NewTreatment) -> Text
   NewTreatment { date, subject, medicine, wait_days, note } = given
   day = days.past(date, db.today(tx.now))
   target = find_target(db, subject, day, db.today(tx.now))
-  add(edit db, edit tx, Dose { date, medicine, wait_days, note }, day, target)
+  add(edit db, edit tx, Dose { date, medicine, wait_days, note }, day, target, none)
 }
 
 // A treatment that's struck out stays on record, and holds nothing.
@@ -106,6 +107,7 @@ export mutation correct(
   claim if succeeds {
     is_struck_out(old db, db, id)
       and is_added_as_typed(old db, db, result, dose)
+      and db.treatments.row(result)?.replaces == id
       and every other: Text {
         other == id or other == result or db.treatments.row(other) == (old db).treatments.row(other)
       }
@@ -133,7 +135,7 @@ export mutation correct(
     none => keep_target(db, id, day, today)
   }
 
-  add(edit db, edit tx, dose, day, target)
+  add(edit db, edit tx, dose, day, target, id)
 }
 
 spec fn can_name(db: State, subject: Subject, day: Int, today: Int) -> Bool {
@@ -212,10 +214,18 @@ fn strike_out(edit db: State, edit tx: Tx, id: Text, reason: Reason) {
   _ = db.add_entry(edit tx, :struck_treatment(id), db.today(tx.now), animal_ids, reason)
 }
 
-fn add(edit db: State, edit tx: Tx, dose: Dose, day: Day, target: Target) -> Text {
+fn add(edit db: State, edit tx: Tx, dose: Dose, day: Day, target: Target, replaces: Text?) -> Text {
   Dose { date: _, medicine, wait_days, note } = dose
   entry_id = db.add_entry(edit tx, :treated, day, target.animal_ids(), note)
-  db.treatments.insert(entry_id, Treatment { id: entry_id, day, target, medicine, wait_days })
+  db.treatments.insert(entry_id, Treatment {
+    id: entry_id,
+    day,
+    target,
+    medicine,
+    wait_days,
+    replaces,
+  })
+
   entry_id
 }
 

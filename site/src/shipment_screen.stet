@@ -89,6 +89,8 @@ fn lateness(flag: Flag) -> Text {
   match flag.late_record {
     :treatment(author, entered_at) =>
       "{author} entered the treatment after the load had gone, on {locale.date_time(entered_at)}."
+    :correction(author, entered_at) =>
+      "{author} corrected the treatment after the load had gone, on {locale.date_time(entered_at)}."
     :whereabouts => "A move or a correction, entered after the load had gone, put it in that pen."
   }
 }
