@@ -5,7 +5,8 @@
 15,000 of them are shipped, and then a late treatment has to flag exactly one load.
 Last, several loads are flagged many times over, and followed up, and one loses all its flags.
 Then come the largest group, and the longest course of feed, in a pen that every animal has been in,
-and the largest load is marked as having left a week ago.
+and the largest load is marked as having left a week ago. The treatment that flags it is corrected
+200 times, and the largest move is checked against a whole pen.
 """
 import datetime
 
@@ -79,18 +80,20 @@ def run_yard():
     assert call("flags/open_by_shipment") == {loads[3]: HEAD}
     assert call("herd/former_wearers", typed=[f"12-{number:04}" for number in range(1, HEAD + 1)], date=ago(40)) == []
 
-    run_group(groups[15], groups[0], loads[0])
+    run_group(groups[15], groups[0], loads[0], pens[0])
     run_course(receiving, pens[16], loads)
 
     run_late_load(groups[19], pens[19])
+    run_whole_pen(groups[18], pens[18], receiving)
 
     # This reads every record's date. It's never earlier in UTC than it is at the yard.
     assert call("calendar/set_zone", name={"was": "America/Chicago", "now": "UTC"}) == "UTC"
 
 
-def run_group(on_yard, shipped, load):
+def run_group(on_yard, shipped, load, other_pen):
     typed = {"group": {"tags": [f"15-{number:04}" for number in range(1, HEAD + 1)], "treated": "all"}}
     assert len(call("treatments/preview", date=ago(1), subject=typed, wait_days=18)["on_yard"]) == HEAD
+    assert len(call("treatments/absentees", subject=typed, pen_id=other_pen, date=ago(1))) == HEAD
     group = treat(typed, 1, 18)
     assert {animal["id"] for animal in call("treatment_book/one", id=group)["reached"]} == set(on_yard)
     assert call("treatment_book/list", query={"search": "15-1000"})["total"] == 1
@@ -130,8 +133,25 @@ def run_late_load(on_yard, pen):
     assert len(call("herd/leavers", date=ago(7))) == HEAD
     treat({"pen": pen}, 6, 28)
     assert load not in call("flags/open_by_shipment")
-    treat({"pen": pen}, 8, 2)
+    treatment = treat({"pen": pen}, 8, 2)
     assert call("flags/open_by_shipment")[load] == HEAD
+
+    def causes():
+        return [flag["late_record"] for animal in call("shipments/one", id=load)["animals"] for flag in animal["flags"]]
+
+    as_entered = causes()
+    for number in range(200):
+        dose = {"date": ago(8), "medicine": "Nuflor", "wait_days": 2, "note": str(number)}
+        treatment = call("treatments/correct", id=treatment, dose=dose, new_subject=None)
+    assert causes() == as_entered and len(as_entered) == HEAD
+
+
+def run_whole_pen(ids, pen, to_pen):
+    whole_pens = {animal: pen for animal in ids}
+    assert len(call("moves/strays", whole_pens=whole_pens, date=ago(299))) == HEAD
+    assert call("moves/strays", whole_pens=whole_pens, date=ago(1)) == []
+    call("moves/record", animal_ids=ids, move={"date": ago(1), "pen_id": to_pen}, whole_pens=whole_pens)
+    assert call("herd/in_pen", pen_id=pen, date=ago(1)) == []
 
 
 with running():
