@@ -194,24 +194,35 @@ export query strays(_: User, db: State, whole_pens: WholePens, date: time.Date) 
   }
 
   day = Day.of(date.day_number()) else return []
-  var found = whole_pens.keys().filter_map(id => as_stray(db, whole_pens, id, day))
+  var found = strays_among(db, whole_pens.keys(), whole_pens, day)
   text_order.sort_by(edit found, it => it.tag)
   found
 }
 
-fn as_stray(db: State, whole_pens: WholePens, id: Text, day: Day) -> Stray? {
-  claim if result is some(stray) { stray.id == id }
-  claim (result is not none) == is_stray(db, whole_pens, id, day)
+fn strays_among(db: State, ids: [Text], whole_pens: WholePens, day: Day) -> List<Stray> {
+  claim every id: Text {
+    result.any(it => it.id == id) == (ids.has(id) and is_stray(db, whole_pens, id, day))
+  }
 
-  pen_id = try whole_pens.get(id)
-  animal = try db.animals.get(id)
-  if animal.pen_at_dusk(day) == pen_id { none } else { Stray { id, tag: animal.tag, pen_id } }
+  var found = List<Stray>()
+  for done, id in ids {
+    invariant every other: Text {
+      found.any(it => it.id == other)
+        == (ids[..done].has(other) and is_stray(db, whole_pens, other, day))
+    }
+
+    pen_id = whole_pens.get(id) else continue
+    animal = db.animals.get(id) else continue
+    if animal.pen_at_dusk(day) != pen_id { found.push(Stray { id, tag: animal.tag, pen_id }) }
+  }
+
+  found
 }
 
 fn check_no_strays(db: State, ids: [Text], whole_pens: WholePens, day: Day) {
   claim succeeds == every id in ids { not is_stray(db, whole_pens, id, day) }
 
-  found = ids.filter_map(id => as_stray(db, whole_pens, id, day))
+  found = strays_among(db, ids, whole_pens, day)
   if found.is_empty() { return }
   fail calls.invalid(
     "Nothing was saved, since the whole pen on that day doesn't include {tags.summary(found.map(it => it.tag))}. Choose Drop or Keep."

@@ -348,15 +348,34 @@ export query absentees(
   }
 
   day = Day.of(date.day_number()) else return []
-  ids: List<Text> = match subject {
+  ids = Set.of(chosen_ids(db, subject)).keys()
+  var found = List<Absentee>()
+  for done, id in ids {
+    invariant every other: Text {
+      found.any(it => it.id == other)
+        == (ids[..done].has(other)
+          and db.animals.row(other) is some(row)
+          and not row.was_in(pen_id, day))
+    }
+
+    animal = db.animals.get(id) else continue
+    if not animal.was_in(pen_id, day) { found.push(Absentee { id, tag: animal.tag }) }
+  }
+
+  text_order.sort_by(edit found, it => it.tag)
+  found
+}
+
+fn chosen_ids(db: State, subject: Subject) -> List<Text> {
+  claim every id: Text {
+    if db.animals.row(id) is some(animal) { result.has(id) == chooses(subject, id, animal) }
+  }
+
+  match subject {
     :tag(typed) => [groups.wearer(db, tags.normalized(typed)) else return []]
     :group(group) => group.animal_ids + group.tags.filter_map(tag => groups.wearer(db, tag))
     :pen(_) | :feed(_) => []
   }
-
-  chosen = db.animals.get_all(Set.of(ids).keys())
-  by_tag(chosen.filter(((_, animal)) => not animal.was_in(pen_id, day)))
-    .map(((id, animal)) => Absentee { id, tag: animal.tag })
 }
 
 spec fn chooses(subject: Subject, id: Text, animal: Animal) -> Bool {
