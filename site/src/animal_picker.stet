@@ -37,7 +37,7 @@ pub view AnimalPicker(
       />
     }
     // This is below the tiles, so that they stay put while it fills.
-    <div class="picker-field">
+    <fieldset class="picker-field" name="typed">
       <label for="chosen-animals">"Animals that moved"</label>
       <MultiSelect
         id="chosen-animals"
@@ -50,7 +50,7 @@ pub view AnimalPicker(
       >
         view row(offered) { <MatchRow offered={offered} matches={@matches else []}/> }
       </MultiSelect>
-    </div>
+    </fieldset>
     if @leavers is some(leavers) { <LeaversWarning leavers={leavers} chosen={@chosen}/> }
     <FormerWearers tags={@relabeled.map(it => it.label)} date={date} advice="moved, choose"/>
   </div>

@@ -52,7 +52,8 @@ view MoveScreen(animal: Text? = none, from: Text = "") at "/moves/new" in Shell 
 
     if not @typed.is_blank() {
       fail calls.invalid(
-        "Nothing was saved, since “{@typed.trim()}” hasn't been picked. Pick a tag from the list, or clear that text."
+        "Nothing was saved, since “{@typed.trim()}” hasn't been picked. Pick a tag from the list, or clear that text.",
+        field: "typed",
       )
     }
 

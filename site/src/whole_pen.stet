@@ -61,7 +61,8 @@ pub view StraysQuestion(
       tags = strays.filter(it => it.pen_id == pen.id).map(it => it.tag)
       if not tags.is_empty() {
         <p>
-          "Ticked with the whole of {pen.name} for another date, but not in it at the end of {locale.date(date)}: {tags.join(", ")}."
+          "Ticked with the whole of {pen.name} for another date, but not in it at the end of {locale.date(date)}: "
+          <strong>"{tags.join(", ")}."</strong>
         </p>
       }
     }
