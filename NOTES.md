@@ -1,8 +1,7 @@
 # Notes
 
 ## Open questions for the owner
-- **Should a load be accepted when its animals are held only by something given after it left?** Say that a truck goes on Friday, their pen is treated or put on feed on Saturday, and the load is marked on Monday. They show as Held, so rule 4 refuses the load, even dated Friday. Otherwise an earlier date would be a way round a hold, and would leave no flag. The cost is that such a load can't be marked until the wait is over, when Friday may be too long ago.
-- **How should a truck be recorded that really left during a wait?** If an animal was held on Friday, a load dated Friday is refused under rule 4, even though it's clear by Monday. Nothing stops someone giving a later date instead, and that load isn't flagged. The alternative is to save the true date, and flag the load at once.
+- **Should the other boxes that tick many animals also ask when the date changes?** Only the move form's "The whole pen" does. Its "All that left" doesn't, though a move that's then dated earlier can lift a flag. Nor does "The whole pen" on a group treatment, where an animal that wasn't there is listed apart, still ticked, and gains a hold.
 
 ## Rules that must always hold
 1. A treatment that names an animal holds that animal until its wait is over, and no other.
@@ -77,6 +76,7 @@
 - A load is dated the day that its form showed under "Left on", which is today or one of the 7 days before. The form says which days those are. A saved load's date can't be edited.
 - A load can't be dated before one of its animals arrived, made its latest move or visit, or was treated by tag or in a group. The same day is fine. A refusal names the animal, and leaves the load as it was ticked.
 - A pen's treatment or course from after a load's day stops the load only while it still holds one of its animals. Once the load is saved, they count as having left on its day, so that record no longer reaches them.
+- A load that really left during a wait that's on record is refused for that day, and isn't saved with a flag. Nothing stops someone giving it a later date.
 - A load's log entry is dated the day that it left. The log and the sheet say how many days later it was entered.
 - Shipments are listed by the day that they left, latest first. Of two on one day, the one marked last comes first.
 - A load's sheet gives a cause for each flag. If the record that a correction replaced would flag that animal too, the cause is that record's, with the same name and time. Otherwise, a treatment or correction that was made after the load had gone is named as such, with its author and time. One from before puts the flag down to a late move or corrected arrival.

@@ -41,10 +41,11 @@ Open http://127.0.0.1:8081 and sign in as that owner, who can do every job. Name
 **Proved of what's saved:**
 - A load is accepted just when its sender may ship, its day is today or one of the 7 before, and it has 1 to 1,000 different animals that can all go. Each has to be on the yard, and clear both today and on that day. It can't have arrived, moved, or been treated by tag or in a group after that day. Those animals then leave on the day that was sent, and no others. A refused load changes nothing.
 - Whatever its date, a load has no flags when it's saved.
-- A treatment, or its correction, is saved with the days, animal or pen, medicine and wait that were typed. A correction that's sent with no new animal or pen keeps the old record's.
+- A treatment, or its correction, is saved with the days, animal or pen, medicine and wait that were typed. A correction that's sent with no new animal or pen keeps the old record's. A correction saves which record it replaced, and a new treatment replaces none.
 - A group is accepted just when it has 1 to 1,000 different animals, all on record and none gone before its day, and says "all" or "one" if there are several. It's then saved as one record, with just the animals whose ids or tags were sent.
 - Ending a course is accepted just when its sender may treat, the course is running and not struck out, and the day is between its first and today. It changes only that course's last day and the log. After that, a correction is refused if its form says that the course was still running.
 - A move is saved with its date and pen, for just the chosen animals. If an animal's other moves that day leave it in another pen, the hand has to say whether this one came last or earlier, or it's refused. A visit needs no answer. A move that came earlier goes before the animal's others, and any other goes after them.
+- A move is refused if the page says that one of its animals was ticked with a whole pen, and that animal wasn't in that pen at the end of the move's day.
 - A valid treatment, correction or striking out of one is accepted, and so is a valid move or death, from anyone whose job it is. That includes a late move of an animal that has since left.
 - An arrival, its correction, a struck-out move, a death and a put-back change just the animals that they name, as asked.
 - A follow-up covers just the flags that the page names, and changes no other record.
@@ -58,6 +59,8 @@ Open http://127.0.0.1:8081 and sign in as that owner, who can do every job. Name
 - The pens that are on feed are exactly those with a course running, and the move and arrival forms are told of exactly the courses in that pen on that day.
 - The notice of withdrawn flags is given for just the loads that have a line that nobody has marked as seen.
 - The move form is told to ask about exactly the chosen animals that the day's saved moves, visits aside, leave in another pen.
+- Of the animals that the move form says a whole pen ticked, it's told of exactly those that weren't in that pen at the end of the chosen day.
+- A correction's form is told of exactly the chosen animals that weren't in the pen that it asks about, at any time on its day.
 - "The whole pen" is exactly the animals that were in that pen, and on the yard, at the end of the chosen day. The list of those that left that day is exact too, and has each under the pen that it left from.
 - Only one function can read a follow-up's text, and a ranch hand is sent none by it. That no other reply gives the text away is only tested, by comparing what a hand gets with two different texts. Email addresses are tested in the same way.
 
@@ -71,17 +74,19 @@ The proofs take the word of Stet's libraries for the store, for later ids sortin
 - That a valid arrival, correction of one, striking out of a move, put-back or follow-up is accepted, and that pens and the time zone are saved as typed.
 - Reading a tag, or a list of them, from what was typed. The claims about arrivals and treatments take that as given, and take a tag to mean the animal that has it now. The warning that it was once another's is only tested.
 - That the forms send what was typed, and the screens draw what they're sent, with the right day as today. That includes the notices about flags being on every screen, the tags that a load lists, and what the move form ticks, asks and warns of.
+- That text which wasn't picked stops a move, and that the move form remembers which animals a whole pen ticked, and which of those the hand has kept.
 - That a correction's form keeps the same animals unless the veterinarian changes them, and says truly whether it showed a course running.
 - That a follow-up, a "Mark as seen" and a hand's "last" or "earlier" name only what their author was shown.
 - That a follow-up is refused if a flag went and came back after its author saw it.
 - That a load's sheet opens, gives the right clear dates, and has a true line for each of its withdrawn flags.
+- The cause that a sheet gives for each flag: a late treatment, correction or move, and who entered it when.
 - A load's date on the other screens, how many days later it was entered, and whether it shows as Clear, Flagged or Followed up as a whole.
-- The treatment screens, including the preview and the wait that's offered for a medicine.
+- The treatment screens, including the preview, which pen a correction warns about, the wait that's offered for a medicine, and that it's emptied when the name changes.
 - The order of each list, and that nothing is in it twice, such as a course among one animal's holds or flags.
 - The counts of animals and flags, the tag that a refusal names, the pen's name beside an animal, an animal's history, and the log's wording.
 - Signing in, inviting people and giving out roles, and that a stranger gets nothing.
 
-The tests include screens that are out of date, people acting at once, lost replies and crashes. src/ranch_model.tests has the whole crew make random records and corrections, most of them late, and compares every refusal, hold, flag, withdrawn flag and warning with a day-by-day model.
+The tests include screens that are out of date, people acting at once, lost replies and crashes. src/ranch_model.tests has the whole crew make random records and corrections, most of them late, and compares every refusal, hold, flag, cause, withdrawn flag and warning with a day-by-day model. The move form and a medicine's wait are filled in at random too.
 
 Holds and flags are worked out afresh after each change, so the time grows in step with the number of animals ever shipped, and every screen waits for it. After five years of a 10,000-head yard, with 90,000 shipped and a group and a course for each lot, it took about 1 s on the machine that this was built on (slow/five_years.py). At 30 s, no screen would open. test/growth.py checks that a pen's other treatments and courses, a group's size, and follow-ups don't multiply it. The Animals screen, which gets every animal on the yard at once, has been tried by hand with 5,000.
 
