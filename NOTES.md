@@ -1,8 +1,5 @@
 # Notes
 
-## Open questions for the owner
-- **Should the other boxes that tick many animals also ask when the date changes?** Only the move form's "The whole pen" does. Its "All that left" doesn't, though a move that's then dated earlier can lift a flag. Nor does "The whole pen" on a group treatment, where an animal that wasn't there is listed apart, still ticked, and gains a hold.
-
 ## Rules that must always hold
 1. A treatment that names an animal holds that animal until its wait is over, and no other.
 2. A treatment that names only a pen holds every animal that was in that pen that day, for the full wait, wherever it goes afterward. It holds no other.
@@ -50,7 +47,7 @@
 - While "Animals that moved" has text that isn't blank and hasn't been picked, no move is saved, online or off. The form quotes the text, says to pick a tag or clear it, and keeps everything else.
 - On the move form, "The whole pen" is the animals that are still in that pen, and on the yard, at the end of the chosen day. One that left on a later day counts.
 - Once a move's date has changed, even at midnight, the form names each animal that "The whole pen" ticked and that isn't in that whole pen on the new day. Nothing is saved until the hand drops those or says to keep them. If the date was changed offline, the move is refused when the network is back, and the form asks then.
-- Keeping covers just the animals that were named, and any change of date asks afresh. The date that the pen was ticked for raises no question. Nor do animals that were chosen singly, by tag or with "All that left", even if the whole pen was ticked afterward.
+- Keeping covers just the animals that were named, and any change of date asks afresh. The date that the pen was ticked for raises no question. Nor do animals that were chosen singly, by tag or with "All that left", even if the whole pen was ticked afterward. Only the move form asks, so a group treatment's "The whole pen" doesn't.
 - Animals that were shipped or taken off the yard from that pen on the chosen day are shown apart, unticked, under "Left the yard that day". A hand can choose them singly, all together or by tag. The pen that an animal left from is the last that it was moved to, so a visit doesn't count.
 - Whenever the chosen animals include any that left on the move's day, the form names them all, whichever pen they left from. One that leaves while the form is open stays chosen, and is named. Saving is still allowed.
 - A treatment may name a pen that seems to have been empty, since the moves into it may be entered later.
