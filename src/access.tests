@@ -4,7 +4,6 @@ import server/scenarios { TestClient, anonymous }
 import server/two_worlds
 import ./account { joined, signed_in }
 import ./crew { Yard, stocked_yard }
-import ./dossier { Leaving }
 import ./follow_ups
 import ./main { march, play }
 import ./people { invited }
@@ -136,8 +135,7 @@ fn add_records(yard: Yard, name: Str, leaver: TestClient) {
   yard.arrive(0, pen, "{tag}1 to {tag}4")
   yard.move(1, pen, "{tag}1 {tag}2")
   for id in yard.ids("{tag}3 {tag}4") { yard.hand.send(Server.departures.take_off(id, "Died")) }
-  leaving = Seen.of(Leaving { date: march(1), shipment_id: none })
-  yard.hand.send(Server.departures.put_back(yard.id("{tag}3"), leaving, "It hadn't"))
+  yard.hand.send(yard.putting_back("{tag}3"))
   dose = Dose { date: march(0), medicine: "Draxxin", wait_days: 0 }
   group = Subject.group(NewGroup { animal_ids: yard.ids("{tag}2 {tag}3"), treated: :one })
   group_id = yard.treat_group(0, "{tag}2 {tag}3", :all, 0)

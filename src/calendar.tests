@@ -2,14 +2,14 @@ import test_tabs
 import server/scenarios { wait }
 import ./account { signed_in }
 import ./crew { stocked_yard }
-import ./main { march, play }
+import ./main { march, play, wait_until_a_minute_to_midnight }
 
 with scenarios, test_tabs
 
 test "the date changes at midnight in the yard, and not in UTC" {
   play(() => {
     owner = signed_in("admin")
-    wait(20h + 59m)  // A scene starts at 3 a.m. Central.
+    wait_until_a_minute_to_midnight()
     expect owner.send(Server.calendar.today()) == march(1)
     wait(1m)
     expect owner.send(Server.calendar.today()) == march(2)
@@ -67,7 +67,7 @@ const midnight_warning = "Midnight has passed at the yard, so this date has chan
 test "a veterinarian who is filling in a treatment at midnight is told that its date has changed" {
   play(() => {
     yard = stocked_yard()
-    wait(20h + 59m)
+    wait_until_a_minute_to_midnight()
     tab = yard.vet.open_tab("/treatments/new")
     tab.type("Medicine", "Nuflor")
     wait(70s)
@@ -84,7 +84,7 @@ test "no form's date changes unannounced, and one that was chosen stays" {
   is_chosen = each(false, true)
   play(() => {
     yard = stocked_yard()
-    wait(20h + 59m)
+    wait_until_a_minute_to_midnight()
     tab = yard.owner.open_tab(address)
     if is_chosen { tab.type(label, "2027-02-28") }
     before = tab.value(label)

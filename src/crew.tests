@@ -1,6 +1,6 @@
 // What the scenes share: a crew, three pens, and short ways to write down what they do.
-import calls { Edit, Seen }
-import server/scenarios { TestClient }
+import calls { Edit, ExportCall, Seen }
+import server/scenarios { TestClient, wait }
 import ./account { signed_in }
 import ./arrivals { Details, NewArrival }
 import ./main { march }
@@ -12,6 +12,7 @@ import ./treatments { NewTreatment, Subject }
 import ./pens
 import ./calendar
 import ./shipments
+import ./departures
 import ./dossier
 import ./follow_ups
 import ./courses { NewCourse }
@@ -62,6 +63,14 @@ pub fn Yard.retag(self, from: Str, to: Str) {
   id = @id(from)
   saved = @hand.send(Server.dossier.of_animal(id)).arrival
   _ = @hand.send(Server.arrivals.correct(id, Edit.of(saved, Details { ..saved, tag: to })))
+}
+
+// The two were entered the wrong way round.
+pub fn Yard.swap_tags(self, first: Str, second: Str) {
+  @retag(first, "SPARE")
+  @retag(second, first)
+  @retag("SPARE", second)
+  wait(1s)  // Open screens hear of it.
 }
 
 pub fn Yard.move(self, day: Int, pen: Str, tags: Str, is_visit: Bool = false) {
@@ -126,6 +135,14 @@ pub fn Yard.ship(self, tags: Str, destination: Str = "Plains Packing") -> Text {
 
 pub fn Yard.ship_on(self, day: Int, tags: Str, destination: Str = "Plains Packing") -> Text {
   @shipper.send(Server.shipping.ship(@ids(tags), NewShipment { date: march(day), destination }))
+}
+
+// The call that an animal's screen would now make to put it back. Who may send it depends on how it
+// left.
+pub fn Yard.putting_back(self, tag: Str) -> ExportCall<()> {
+  id = @id(tag)
+  leaving = @hand.send(Server.dossier.of_animal(id)).leaving else panic("{tag} is still here")
+  Server.departures.put_back(id, Seen.of(leaving), "A mistake")
 }
 
 pub fn Yard.follow_up(self, shipment_id: Str) {

@@ -5,12 +5,6 @@ import ./main { play }
 
 with scenarios, test_tabs
 
-fn putting_back(yard: Yard, tag: Str) -> calls.ExportCall<()> {
-  id = yard.id(tag)
-  leaving = yard.hand.send(Server.dossier.of_animal(id)).leaving else panic("it's still here")
-  Server.departures.put_back(id, Seen.of(leaving), "A mistake")
-}
-
 test "an animal that has died leaves the yard, and can't be shipped" {
   play(() => {
     yard = stocked_yard()
@@ -20,8 +14,8 @@ test "an animal that has died leaves the yard, and can't be shipped" {
     tab.click("Take it off")
     expect tab.texts(css(".verdict h2")) == ["Taken off the yard on Mar 1, 2027"]
     expect yard.ship("101") fails e and e.message.contains("101 already left")
-    expect yard.shipper.send(putting_back(yard, "101")) fails e and e.kind is :forbidden
-    yard.hand.send(putting_back(yard, "101"))
+    expect yard.shipper.send(yard.putting_back("101")) fails e and e.kind is :forbidden
+    yard.hand.send(yard.putting_back("101"))
     _ = yard.ship("101")
   })
 }
@@ -32,7 +26,7 @@ test "an animal that never got on the truck is put back, and held by what happen
     load = yard.ship("101 102")
     wait(24h)
     _ = yard.treat_pen(2, "Pen 1", 28)
-    expect yard.hand.send(putting_back(yard, "101")) fails e and e.kind is :forbidden
+    expect yard.hand.send(yard.putting_back("101")) fails e and e.kind is :forbidden
 
     tab = yard.shipper.open_tab("/animals/{yard.id("101")}")
     tab.click("Put back on the yard")
@@ -53,9 +47,9 @@ test "the shipping manager can't make a flag go away by putting the animal back"
     _ = yard.ship("101")
     _ = yard.treat(0, "101", 18)
     expect not yard.shipper.open_tab("/animals/{yard.id("101")}").is_visible("Put back on the yard")
-    expect yard.shipper.send(putting_back(yard, "101")) fails e
+    expect yard.shipper.send(yard.putting_back("101")) fails e
       and e.message == "Only the owner can do that."
-    yard.owner.send(putting_back(yard, "101"))
+    yard.owner.send(yard.putting_back("101"))
     expect yard.held() == "101"
   })
 }
@@ -64,7 +58,7 @@ test "a screen that's behind can't take back a later shipment than the one it sh
   play(() => {
     yard = stocked_yard()
     _ = yard.ship("101")
-    stale = putting_back(yard, "101")
+    stale = yard.putting_back("101")
     yard.owner.send(stale)
     expect yard.shipper.send(stale) fails e and e.message == "101 is already on the yard."
     _ = yard.ship("101", "Valley Beef")

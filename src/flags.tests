@@ -3,8 +3,6 @@ import tasks
 import test_tabs { css }
 import server/scenarios { becomes_true, kill, start, wait }
 import ./crew { Yard, stocked_yard }
-import ./departures
-import ./dossier { Leaving }
 import ./moves { NewMove }
 import ./main { march, play }
 import ./shipping { NewShipment }
@@ -156,8 +154,7 @@ test "when a treatment races a put-back, the animal is either flagged or back an
   play(() => {
     yard = stocked_yard()
     load = yard.ship("101")
-    seen = Seen.of(Leaving { date: march(1), shipment_id: load })
-    putting_back = Server.departures.put_back(yard.id("101"), seen, "It never left")
+    putting_back = yard.putting_back("101")
     simulate(only: [], () => {
       replies = tasks.map_index(2, i => {
         if i == 0 {

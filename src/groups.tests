@@ -138,13 +138,6 @@ fn group_form(yard: Yard) -> BrowserTab {
   tab
 }
 
-fn swap_101_and_103(yard: Yard) {
-  yard.retag("101", "SPARE")
-  yard.retag("103", "101")
-  yard.retag("SPARE", "103")
-  wait(1s)  // Open screens hear of it.
-}
-
 test "the veterinarian types tags and ranges, and has to say whether all were treated" {
   play(() => {
     yard = stocked_yard()
@@ -307,7 +300,7 @@ test "the animals that a correction keeps stay the same, whatever happens to the
     yard = stocked_yard()
     (tab, held) = make_change(yard, change)
     if is_offline { tab.set_network(:offline) }
-    swap_101_and_103(yard)
+    yard.swap_tags("101", "103")
     if not is_offline {
       expect tab.has_text(css("p.alert[role=status]"), ": {held.replace(" ", ", ")}.")
       if change is :type_again { expect tab.value("Ear tags") == "103, 102" }

@@ -4,7 +4,7 @@ import test_tabs { BrowserTab, css, role }
 import server/scenarios { wait }
 import ./crew { Yard, empty_yard, stocked_yard }
 import ./main { march, play }
-import ./dossier { Leaving }
+import ./dossier
 import ./shipments
 import ./departures
 
@@ -166,8 +166,8 @@ test "animals are shown as having left only on their day, and under the pen that
 test "an animal that's put back is part of the whole pen again" {
   play(() => {
     yard = yard_before_loading()
-    leaving = Seen.of(Leaving { date: march(1), shipment_id: yard.ship("101 102") })
-    yard.shipper.send(Server.departures.put_back(yard.id("102"), leaving, "It never got on"))
+    _ = yard.ship("101 102")
+    yard.shipper.send(yard.putting_back("102"))
     tab = open_pen_1(yard)
     expect tab.is_visible("The whole pen (2 animals)") and offered(tab) == ("102 103", "101")
   })

@@ -20,3 +20,6 @@ pub fn play(scene: fn()) {
 pub fn march(day: Int) -> time.Date {
   time.Date { year: 2027, month: 3, day: 1 }.plus_days(day - 1) else panic("that's far from 2027")
 }
+
+// A scene starts at 3 a.m. at the yard, so this goes from there to 11:59 p.m.
+pub fn wait_until_a_minute_to_midnight() { scenarios.wait(20h + 59m) }

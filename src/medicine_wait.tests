@@ -3,6 +3,7 @@ import random
 import test_tabs { BrowserTab }
 import server/scenarios
 import ./crew { Yard, stocked_yard }
+import ./draws { one_of }
 import ./main { march, play }
 import ./herd
 
@@ -83,14 +84,14 @@ test "whatever is typed and picked, the wait is the veterinarian's, that medicin
     )
     var rng = random.new(seed)
     for _ in 0..30 {
-      (name, was) = (["Excenel", "Draxxin"][rng.below(2)], tab.value(wait_field))
+      (name, was) = (one_of(edit rng, ["Excenel", "Draxxin"]), tab.value(wait_field))
       step = rng.below(10)
       match step {
         0 => tab.type("Medicine", name)
         1 => tab.paste("Medicine", " LA")
         2 => tab.type("Medicine", "Nuflor")
         3..=5 => pick(tab, name)
-        6 => tab.type(wait_field, own_waits[rng.below(3)])
+        6 => tab.type(wait_field, one_of(edit rng, own_waits))
         7 => tab.type(wait_field, "")
         8 => tab.reload()
         else => {

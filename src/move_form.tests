@@ -4,7 +4,8 @@ import test_tabs { BrowserTab, css, role }
 import extra/data_table { Query }
 import server/scenarios { wait }
 import ./crew { Yard, stocked_yard }
-import ./main { march, play }
+import ./draws { one_of }
+import ./main { march, play, wait_until_a_minute_to_midnight }
 import ./logbook
 
 with scenarios, test_tabs
@@ -208,7 +209,7 @@ test "keeping an animal doesn't cover one that's named afterward" {
 test "a date that changes at midnight asks too" {
   play(() => {
     yard = stocked_yard()
-    wait(20h + 59m)
+    wait_until_a_minute_to_midnight()
     tab = open_form(yard)
     tab.click("The whole pen (3 animals)")
     yard.move(1, "Pen 2", "102")
@@ -219,8 +220,6 @@ test "a date that changes at midnight asks too" {
 }
 
 // ## Whatever a hand does
-
-fn one_of(edit rng: random.Rng, choices: [Text]) -> Text { choices[rng.below(choices.size)] }
 
 fn fill_in_at_random(tab: BrowserTab, edit rng: random.Rng) {
   match rng.below(7) {

@@ -3,6 +3,7 @@ import random
 import test_tabs { BrowserTab, css, role }
 import server/scenarios
 import ./crew { Yard, stocked_yard }
+import ./draws { one_of }
 import ./main { march, play }
 import ./paper_yard { Dose, PaperAnimal, PaperMove, PaperYard, first_day }
 
@@ -91,7 +92,7 @@ fn shuffle(yard: Yard, pens: [Text], edit rng: random.Rng) -> List<PaperAnimal> 
   for day in -4..=0 {
     for edit animal in animals {
       if not animal.was_here(day) or rng.below(2) == 0 { continue }
-      move = PaperMove { id: "", day, pen: pens[rng.below(pens.size)], is_visit: rng.below(2) == 0 }
+      move = PaperMove { id: "", day, pen: one_of(edit rng, pens), is_visit: rng.below(2) == 0 }
       yard.move(day, move.pen, animal.tag, is_visit: move.is_visit)
       animal.moves.push(move)
     }

@@ -13,6 +13,7 @@ import ./courses { NewCourse }
 import ./crew { Yard, stocked_yard }
 import ./departures
 import ./dossier { Leaving }
+import ./draws { one_of }
 import ./entry { MoveOrder }
 import ./flags
 import ./flags { LateRecord }
@@ -53,10 +54,6 @@ fn new_game(seed: Int) -> Game {
 }
 
 // ## Drawing
-
-fn one_of<T: Copy + Owned>(edit rng: random.Rng, choices: [T]) -> T {
-  choices[rng.below(choices.size)]
-}
 
 // One of the last six days, or now and then tomorrow.
 fn Game.some_day(edit self) -> Int {
@@ -375,6 +372,8 @@ fn Game.put_back(edit self) {
   at = @rng.below(@paper.animals.size)
   animal = copy @paper.animals[at]
   left_on = animal.left_on else return
+
+  // This says how it left by the model, where `Yard.putting_back` would ask the server.
   seen = Seen.of(Leaving { date: march(left_on), shipment_id: animal.load })
   call = Server.departures.put_back(animal.id, seen, "A mistake")
   is_flagged = not @paper.flags_of(animal).is_empty()

@@ -9,21 +9,13 @@ import ./dossier
 
 with scenarios, test_tabs
 
-// The two were entered the wrong way round.
-fn swap_101_and_102(yard: Yard) {
-  yard.retag("101", "SPARE")
-  yard.retag("102", "101")
-  yard.retag("SPARE", "102")
-  wait(1s)  // Open screens hear of it.
-}
-
 test "a load lists the tags that will be marked, and says when one has changed" {
   play(() => {
     yard = stocked_yard()
     _ = yard.treat(0, "102", 18)
     tab = yard.shipper.open_tab("/animals")
     for tag in ["101", "201"] { tab.click("Load {tag}") }
-    swap_101_and_102(yard)
+    yard.swap_tags("101", "102")
     expect yard.held() == "101"
     expect tab.is_visible("2 animals on the load: 102, 201")
 
@@ -39,7 +31,7 @@ test "correcting a treatment's wait leaves it on its animal, whose tag has chang
     yard = stocked_yard()
     tab = yard.vet.open_tab("/treatments/{yard.treat(0, "101", 18)}/correct")
     tab.type("Days to wait", "21")
-    swap_101_and_102(yard)
+    yard.swap_tags("101", "102")
     expect yard.held() == "102"
     tab.click("Save correction")
     expect tab.is_visible("21 days") and yard.held() == "102"
@@ -56,7 +48,7 @@ test "a correction stays with its animal when tags are swapped while the page is
     tab = yard.vet.open_tab("/treatments/{yard.treat(0, "101", 18)}/correct")
     tab.type("Days to wait", "21")
     tab.set_network(:offline)
-    swap_101_and_102(yard)
+    yard.swap_tags("101", "102")
     tab.click("Save correction")
     tab.set_network(:ok)
     wait(30s)
@@ -106,7 +98,7 @@ test "a correction that names another animal goes to that one" {
     yard = stocked_yard()
     tab = yard.vet.open_tab("/treatments/{yard.treat(0, "101", 18)}/correct")
     is_swapped = each(false, true)
-    if is_swapped { swap_101_and_102(yard) }
+    if is_swapped { yard.swap_tags("101", "102") }
     other = if is_swapped { "101" } else { "102" }
     tab.type("Ear tag", other)
     tab.click("Save correction")

@@ -3,7 +3,7 @@ import test_tabs { BrowserTab, css }
 import server/scenarios { becomes_true, wait }
 import ./crew { Yard, stocked_yard }
 import ./moves { NewMove }
-import ./main { march, play }
+import ./main { march, play, wait_until_a_minute_to_midnight }
 import ./dossier
 
 with scenarios, test_tabs
@@ -95,7 +95,7 @@ test "an animal is refused a minute before its wait ends, and accepted a minute 
   play(() => {
     yard = stocked_yard()
     _ = yard.treat(-8, "101", 10)
-    wait(20h + 59m)
+    wait_until_a_minute_to_midnight()
     expect yard.ship("101") fails e and e.message.contains("101 is held until Mar 2, 2027")
     wait(2m)
     _ = yard.ship("101")
@@ -312,7 +312,7 @@ test "at midnight the date follows today and says so, unless it was set" {
   is_set = each(false, true)
   play(() => {
     yard = stocked_yard()
-    wait(20h + 59m)
+    wait_until_a_minute_to_midnight()
     tab = start_load(yard, ["101"])
     if is_set { tab.type("Left on", "2027-02-28") }
     wait(70s)
@@ -329,7 +329,8 @@ test "at midnight the date follows today and says so, unless it was set" {
 test "a load that reaches the server after midnight has the day that its form showed" {
   play(() => {
     yard = stocked_yard()
-    wait(20h + 59m + 45s)
+    wait_until_a_minute_to_midnight()
+    wait(45s)
     tab = start_load(yard, ["101"])
     tab.set_network(:offline)
     tab.click("Mark as shipped")

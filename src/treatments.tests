@@ -1,7 +1,7 @@
 import test_tabs { css, role }
 import server/scenarios { becomes_true, wait }
 import ./crew { stocked_yard }
-import ./main { march, play }
+import ./main { march, play, wait_until_a_minute_to_midnight }
 
 with scenarios, test_tabs
 
@@ -48,7 +48,7 @@ test "every hold is listed, and each goes at the midnight that ends it, with no 
     yard = stocked_yard()
     _ = yard.treat(0, "201", 2)
     _ = yard.treat_pen(-5, "Pen 2", 9)
-    wait(20h + 59m)
+    wait_until_a_minute_to_midnight()
     tab = yard.shipper.open_tab("/animals?search=201")
     expect tab.texts(css(".reason")) == [
       "Was in Pen 2 when an unknown animal got Nuflor on Feb 23, 9-day wait",

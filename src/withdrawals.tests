@@ -4,11 +4,9 @@ import test_tabs { css }
 import server/scenarios { becomes_true, kill, start, wait }
 import ./crew { Yard, stocked_yard }
 import ./arrivals { Details }
-import ./dossier { Leaving }
 import ./main { march, play }
 import ./moves { NewMove }
 import ./treatments
-import ./departures
 import ./follow_ups
 import ./flags
 
@@ -92,10 +90,7 @@ test "no line comes of a move that leaves the flag, or of any other change that 
         tab.type("Days to wait", "1")
         tab.click("Save correction")
       }
-      else => {
-        seen = Seen.of(Leaving { date: march(1), shipment_id: load })
-        yard.owner.send(Server.departures.put_back(yard.id("101"), seen, "It never left"))
-      }
+      else => yard.owner.send(yard.putting_back("101"))
     }
 
     expect yard.flagged(load).is_empty() != (change is "move" | "new tag")
@@ -114,8 +109,7 @@ test "a line is for good, even if its flag was followed up, comes back, or the a
 
     yard.move(-2, "Pen 2", "101")
     yard.vet.send(Server.treatments.strike(treatment, "Never given"))
-    seen = Seen.of(Leaving { date: march(1), shipment_id: load })
-    yard.shipper.send(Server.departures.put_back(yard.id("101"), seen, "It never left"))
+    yard.shipper.send(yard.putting_back("101"))
     kill()
     start([])
     expect yard.vet.open_tab("/shipments/{load}").texts(css(".withdrawals .tag")) == ["101", "101"]

@@ -1,0 +1,4 @@
+// For the tests that take their steps at random.
+import random
+
+pub fn one_of<T: Copy>(edit rng: random.Rng, choices: [T]) -> T { choices[rng.below(choices.size)] }
