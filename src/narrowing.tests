@@ -5,7 +5,7 @@ import server/scenarios
 import ./crew { Yard, stocked_yard }
 import ./draws { one_of }
 import ./main { march, play }
-import ./paper_yard { Dose, PaperAnimal, PaperMove, PaperYard, first_day }
+import ./paper_yard { PaperAnimal, PaperDose, PaperMove, PaperYard, first_day }
 
 with scenarios, test_tabs
 
@@ -112,7 +112,7 @@ test "the form warns of just the chosen animals that treating the pen that day w
     id = if is_course { yard.feed(-3, -1, pen, 28) } else { yard.treat_pen(-3, pen, 28) }
     tab = yard.vet.open_tab("/treatments/{id}/correct")
     for day in -4..=0 {
-      dose = Dose { id, day, last: day, names: [pen], wait_days: 28, is_feed: false }
+      dose = PaperDose { id, day, last: day, names: [pen], wait_days: 28, is_feed: false }
       paper = PaperYard { pens, animals, doses: [dose] }
       absent = animals.filter(it => paper.doses_of(it).is_empty()).map(it => it.tag)
 

@@ -19,11 +19,11 @@ pub data PaperAnimal {
 
 // `names` is some animals' ids, or one pen's. It's given on each day from `day` through `last`,
 // which is none for a course that's still running.
-pub data Dose { id: Text, day: Int, last: Int?, names: List<Text>, wait_days: Int, is_feed: Bool }
+pub data PaperDose { id: Text, day: Int, last: Int?, names: List<Text>, wait_days: Int, is_feed: Bool }
 
 // How a dose came to be on record. `replaced` is the one that it corrects, as that then stood, and
 // `loads_gone` is the loads that had been marked by then.
-pub data Signature { author: Text, at: Moment, replaced: Dose?, loads_gone: List<Text> }
+pub data Signature { author: Text, at: Moment, replaced: PaperDose?, loads_gone: List<Text> }
 
 // What one animal had of a treatment. `last` is the last day that it got any, so far.
 pub data Got { id: Text, day: Int, last: Int, wait_days: Int, is_still_fed: Bool }
@@ -42,7 +42,7 @@ pub data PaperYard {
   pens: List<Text>,
   animals: List<PaperAnimal>,
   today: Int = 1,
-  doses: List<Dose> = [],
+  doses: List<PaperDose> = [],
   struck_doses: List<Text> = [],
   signatures: Map<Text, Signature> = Map(),  // by the dose's id
   moves: List<Text> = [],

@@ -24,13 +24,13 @@ import ./logbook
 import ./main { march, play }
 import ./moves { NewMove }
 import ./paper_yard {
-  Dose, PaperAnimal, PaperLine, PaperMove, PaperYard, Signature, first_day, no_day,
+  PaperAnimal, PaperDose, PaperLine, PaperMove, PaperYard, Signature, first_day, no_day,
 }
 import ./shipments
 import ./shipping { NewShipment }
 import ./treatment { Treated }
 import ./treatment_book
-import ./treatments { NewTreatment, Subject }
+import ./treatments { Dose, NewTreatment, Subject }
 import ./withdrawals
 import ./pens
 
@@ -232,7 +232,7 @@ fn Game.treat(edit self, replaced: Text? = none) {
   is_valid = not is_by_tag or named?.had_left_before(day) == false
   subject = if is_by_tag { Subject.tag(tag) } else { Subject.pen(pen) }
   name = if is_by_tag and named is some(animal) { animal.id } else { pen }
-  dose = Dose { id: "", day, last: day, names: [name], wait_days, is_feed: false }
+  dose = PaperDose { id: "", day, last: day, names: [name], wait_days, is_feed: false }
   @give(dose, subject, is_valid, replaced)
 }
 
@@ -246,7 +246,7 @@ fn Game.treat_group(edit self, replaced: Text? = none) {
   is_valid = Set.of(names).size == ticked.size + typed.size
     and (names.size == 1 or treated is not none)
     and not @paper.animals.any(it => names.has(it.id) and it.had_left_before(day))
-  dose = Dose { id: "", day, last: day, names, wait_days, is_feed: false }
+  dose = PaperDose { id: "", day, last: day, names, wait_days, is_feed: false }
   @give(dose, :group(NewGroup { animal_ids: ticked, tags: typed, treated }), is_valid, replaced)
 }
 
@@ -255,12 +255,18 @@ fn Game.feed(edit self, replaced: Text? = none) {
     (@some_day() - @rng.below(3), @rng.below(5), one_of(edit @rng, @paper.pens))
   last: Int? = if @rng.below(2) == 0 { none } else { @some_day() }
   is_valid = day <= (last else day) <= @paper.today
-  dose = Dose { id: "", day, last, names: [pen], wait_days, is_feed: true }
+  dose = PaperDose { id: "", day, last, names: [pen], wait_days, is_feed: true }
   @give(dose, :feed(NewCourse { pen_id: pen, last: last.map(it => march(it)) }), is_valid, replaced)
 }
 
-fn Game.give(edit self, dose: Dose, subject: Subject, is_subject_valid: Bool, replaced: Text?) {
-  Dose { day, wait_days, .. } = dose
+fn Game.give(
+  edit self,
+  dose: PaperDose,
+  subject: Subject,
+  is_subject_valid: Bool,
+  replaced: Text?,
+) {
+  PaperDose { day, wait_days, .. } = dose
   is_running = @is_running(replaced else "")
   was_running = is_running or @rng.below(6) == 0  // A form that's behind shows it as running.
   is_valid = is_subject_valid
@@ -274,10 +280,10 @@ fn Game.give(edit self, dose: Dose, subject: Subject, is_subject_valid: Bool, re
   }
 
   new_id = @attempt(["Vera"], is_valid, call) else return
-  @note_given(Dose { ..dose, id: new_id }, replaced)
+  @note_given(PaperDose { ..dose, id: new_id }, replaced)
 }
 
-fn Game.note_given(edit self, dose: Dose, replaced: Text?) {
+fn Game.note_given(edit self, dose: PaperDose, replaced: Text?) {
   @paper.signatures[dose.id] = Signature {
     author: @sender,
     at: @newest_entry().entered_at,
@@ -308,8 +314,8 @@ fn Game.end_course(edit self) {
   @sign_entry()
 }
 
-fn nuflor(day: Int, wait_days: Int) -> treatments.Dose {
-  treatments.Dose { date: march(day), medicine: "Nuflor", wait_days }
+fn nuflor(day: Int, wait_days: Int) -> Dose {
+  Dose { date: march(day), medicine: "Nuflor", wait_days }
 }
 
 // Corrects a treatment's day and wait, but not its animals, its pen or a course's last day.
@@ -322,7 +328,7 @@ fn Game.amend_dose(edit self) {
     and not @paper.animals.any(it => was.names.has(it.id) and it.had_left_before(day))
   call = Server.treatments.correct(was.id, nuflor(day, wait_days), none, was.last is none)
   id = @attempt(["Vera"], is_valid, call) else return
-  @note_given(Dose { ..was, id, day, last, wait_days }, was.id)
+  @note_given(PaperDose { ..was, id, day, last, wait_days }, was.id)
 }
 
 // It may have been struck out already.

@@ -80,12 +80,20 @@ fn add_move(edit db: State, day: Day, pen_id: Text) {
 }
 
 // Returns the name of the rule that stops Ann, in this role, from making this edit.
-fn broken_rule(role: Role, make_edit: fn(edit State)) -> Text? {
-  before = sample_state()
-  var after = copy before, tx = saved_state.fake_tx("ann", now, role.rank())
+fn broken_rule_from(
+  before: State,
+  role: Role,
+  make_edit: fn(edit State),
+  at: Moment = now,
+) -> Text? {
+  var after = copy before, tx = saved_state.fake_tx("ann", at, role.rank())
   make_edit(edit after)
   saved_state.run_rules(before, after, edit tx)
   tx.broken_rule.map(error => "{error.text()}")
+}
+
+fn broken_rule(role: Role, make_edit: fn(edit State)) -> Text? {
+  broken_rule_from(sample_state(), role, make_edit)
 }
 
 test "only an owner sets someone else's name" {
@@ -147,10 +155,7 @@ test "a change of zone leaves no saved date in the future" {
   }
 
   // At 3 a.m. at the yard, it's still the day before in Honolulu.
-  var after = copy before, tx = saved_state.fake_tx("ann", now - 9h, Role.owner.rank())
-  after.time_zone = "Pacific/Honolulu"
-  saved_state.run_rules(before, after, edit tx)
-  expect tx.broken_rule.map(error => "{error.text()}")
+  expect broken_rule_from(before, :owner, db => db.time_zone = "Pacific/Honolulu", at: now - 9h)
     == if day == today { "nothing is dated in the future" } else { none }
 }
 
@@ -282,10 +287,7 @@ fn broken_for_untreated(
   var before = sample_state()
   before.pens.insert("east", Pen { name: "East" })
   before.animals.put("101", Animal { tag: "101", arrived_on, arrival_pen_id: "east", moves })
-  var after = copy before, tx = saved_state.fake_tx("ann", now, Role.owner.rank())
-  make_edit(edit after)
-  saved_state.run_rules(before, after, edit tx)
-  tx.broken_rule.map(error => "{error.text()}")
+  broken_rule_from(before, :owner, make_edit)
 }
 
 test "an earlier date is no way round a hold that began after it" {
@@ -419,10 +421,7 @@ test "a withdrawn flag is marked as seen once, truly signed, and never by a hand
 
   var before = sample_state()
   mark(edit before, "bo")
-  var after = copy before, tx = saved_state.fake_tx("ann", now, Role.owner.rank())
-  mark(edit after, "ann")
-  saved_state.run_rules(before, after, edit tx)
-  expect tx.broken_rule.map(error => "{error.text()}") == withdrawal_rule
+  expect broken_rule_from(before, :owner, db => mark(edit db, "ann")) == withdrawal_rule
 }
 
 test "no treatment, arrival or move is in the future, whatever its entry says" {
