@@ -3,6 +3,7 @@ import test_tabs { BrowserTab, css }
 import server/scenarios { becomes_true, kill, start, wait }
 import ./crew { Yard, stocked_yard }
 import ./main { march, play }
+import ./move_form { open_move_form }
 import ./withdrawals
 import ./treatments { Dose }
 import ./herd
@@ -406,7 +407,7 @@ test "the yard marks a pen while its course runs, and a hand who moves an animal
     id = yard.feed(-8, none, "Pen 1", wait_days)
     _ = yard.feed(-8, 0, "Pen 2", 0)
     yard.vet.send(Server.treatments.strike(yard.feed(-8, none, "Hospital", 2), "Never fed"))
-    tab = yard.hand.open_tab("/moves/new?animal={yard.id("201")}")
+    tab = open_move_form(yard, animal: "201")
     tab.type("To pen", yard.pen("Hospital"))
     expect tab.count(css(".feed-warning")) == 0
     tab.type("To pen", yard.pen("Pen 1"))

@@ -150,6 +150,11 @@ pub fn Yard.follow_up(self, shipment_id: Str) {
   @shipper.send(Server.follow_ups.add(shipment_id, Seen.of(open), "Called the packer"))
 }
 
+// Each animal on the yard, as in "101 Pen 1".
+pub fn Yard.pens_by_tag(self) -> List<Text> {
+  @hand.send(Server.herd.list()).map(animal => "{animal.tag} {animal.pen}")
+}
+
 // The tags of the animals that are held today.
 pub fn Yard.held(self) -> Text {
   today = @shipper.send(Server.calendar.today())

@@ -1,32 +1,107 @@
-// A move is saved for just the animals that its form showed as moving, or not at all.
+// Choosing animals on the move form, and what all of that form's tests share. Its two questions,
+// and animals that left that day, are in the other move_form_*.tests.
 import random
 import test_tabs { BrowserTab, css, role }
 import extra/data_table { Query }
 import server/scenarios { wait }
 import ./crew { Yard, stocked_yard }
 import ./draws { one_of }
-import ./main { march, play, wait_until_a_minute_to_midnight }
+import ./main { march, play }
 import ./logbook
 
 with scenarios, test_tabs
 
-const tag_field = "Animals that moved"
+pub const tag_field = "Animals that moved"
 
-// Pen 1 is shown, and the move is to Hospital.
-fn open_form(yard: Yard) -> BrowserTab {
-  tab = yard.hand.open_tab("/moves/new?from={yard.pen("Pen 1")}")
-  tab.type("To pen", yard.pen("Hospital"))
+// A hand opens the form, by the link from a pen or from an animal if one is named. They then enter
+// whichever of the day, some tags and the pen to go to are given.
+pub fn open_move_form(
+  yard: Yard,
+  from: Str? = none,
+  animal: Str? = none,
+  day: Int? = none,
+  tags: Str = "",
+  to: Str? = none,
+) -> BrowserTab {
+  tab = yard.hand.open_tab(match (from, animal) {
+    (some(pen), _) => "/moves/new?from={yard.pen(pen)}"
+    (_, some(tag)) => "/moves/new?animal={yard.id(tag)}"
+    else => "/moves/new"
+  })
+
+  if day is some(moved_on) { tab.type("Moved on", "{march(moved_on)}") }
+  for tag in tags.words() {
+    tab.type(tag_field, tag)
+    tab.press("down")
+    tab.press("enter")
+  }
+
+  if to is some(pen) { tab.type("To pen", yard.pen(pen)) }
   tab
 }
 
-fn chosen(tab: BrowserTab) -> Text {
+pub fn chosen(tab: BrowserTab) -> Text {
   tab.texts(css(".multi-select .chip")).map(it => it.replace(" ×", "")).sorted().join(" ")
 }
 
 // The tags in each move that has been saved, latest first.
-fn moved(yard: Yard) -> List<Text> {
+pub fn moved(yard: Yard) -> List<Text> {
   entries = yard.hand.send(Server.logbook.list(Query {})).rows
   entries.filter(it => it.kind is :move).map(it => it.tags.join(" "))
+}
+
+test "a hand moves a whole pen but one, and another animal by its tag" {
+  play(() => {
+    yard = stocked_yard()
+    tab = open_move_form(yard, from: "Pen 1", to: "Hospital")
+    tab.click("The whole pen (3 animals)")
+    tab.click(test_tabs.role(:checkbox, "102"))
+    tab.type("Animals that moved", "202")
+    tab.click(test_tabs.role(:option, "202 Pen 2"))
+    tab.click("Record move")
+    expect tab.is_visible("The move of 3 animals is recorded.")
+    expect yard.pens_by_tag()
+      == ["101 Hospital", "102 Pen 1", "103 Hospital", "201 Pen 2", "202 Hospital"]
+  })
+}
+
+test "for a late move, a pen shows the animals that were in it on that day" {
+  play(() => {
+    yard = stocked_yard()
+    yard.move(0, "Pen 2", "101")
+    tab = open_move_form(yard, from: "Pen 1")
+    expect tab.texts(css(".tiles label")) == ["102", "103"]
+    tab.type("Moved on", "2027-02-28")  // 101 had gone by the end of that day.
+    expect tab.texts(css(".tiles label")) == ["102", "103"]
+    tab.type("Moved on", "2027-02-27")
+    expect tab.texts(css(".tiles label")) == ["101", "102", "103"]
+
+    tab.type("To pen", yard.pen("Hospital"))
+    tab.click("The whole pen (3 animals)")
+    tab.click("Record move")
+    expect yard.pens_by_tag()[..3] == ["101 Pen 2", "102 Hospital", "103 Hospital"]
+  })
+}
+
+test "a hand records a visit from an animal's screen, and it stays in its own pen" {
+  play(() => {
+    yard = stocked_yard()
+    _ = yard.treat_pen(1, "Hospital", 28)
+    tab = yard.hand.open_tab("/animals/{yard.id("102")}")
+    tab.click("Record a move")
+    tab.type("To pen", yard.pen("Hospital"))
+    tab.click("Only a visit: they left that pen again the same day")
+    tab.click("Record move")
+    expect yard.pens_by_tag().has("102 Pen 1") and yard.held() == "102"
+  })
+}
+
+test "a move needs animals" {
+  play(() => {
+    tab = open_move_form(stocked_yard(), to: "Hospital")
+    tab.click("Record move")
+    expect tab.is_visible("Choose at least one animal.")
+  })
 }
 
 // ## Text that hasn't been picked
@@ -38,7 +113,7 @@ fn refusal_of(typed: Str) -> Text {
 test "a tag that's typed but not picked stops the move, until it's picked" {
   play(() => {
     yard = stocked_yard()
-    tab = open_form(yard)
+    tab = open_move_form(yard, from: "Pen 1", to: "Hospital")
     tab.click(role(:checkbox, "101"))
     tab.type("Note (optional)", "Coughing")
     tab.type(tag_field, "201")
@@ -60,7 +135,7 @@ test "Enter saves nothing after text that matches no tag, until that's cleared" 
   (typed, cleared) = (each("102 to 103", "999"), each("", "  "))
   play(() => {
     yard = stocked_yard()
-    tab = open_form(yard)
+    tab = open_move_form(yard, from: "Pen 1", to: "Hospital")
     tab.click(role(:checkbox, "101"))
     tab.type(tag_field, typed)
     tab.press("enter")
@@ -74,7 +149,7 @@ test "Enter saves nothing after text that matches no tag, until that's cleared" 
 test "Enter saves nothing before the list of tags has come" {
   play(() => {
     yard = stocked_yard()
-    tab = open_form(yard)
+    tab = open_move_form(yard, from: "Pen 1", to: "Hospital")
     tab.click(role(:checkbox, "101"))
     tab.set_network(:offline)
     tab.type(tag_field, "201")
@@ -85,141 +160,6 @@ test "Enter saves nothing before the list of tags has come" {
     expect moved(yard).is_empty() and is_told
   })
 }
-
-// ## "The whole pen", and then another date
-
-// 201 and 202 are held for Pen 2's treatment of February 27, and 201 came into Pen 1 the day after.
-fn yard_with_newcomer() -> Yard {
-  yard = stocked_yard()
-  _ = yard.treat_pen(-1, "Pen 2", 28)
-  yard.move(0, "Pen 1", "201")
-  yard
-}
-
-fn question(tab: BrowserTab) -> Text { tab.texts(css(".strays p")).join(" ") }
-
-fn question_of(tags: Str, pen: Str, day: Int) -> Text {
-  "Ticked with the whole of {pen} for another date, but not in it at the end of Feb {28 + day}, 2027: {tags}."
-}
-
-test "an animal that wasn't in the whole pen on the new date has to be dropped or kept" {
-  (answer, tags, held) =
-    each(("Drop it", "101 102 103", "201 202"), ("Keep it", "101 102 103 201", "202"))
-  play(() => {
-    yard = yard_with_newcomer()
-    tab = open_form(yard)
-    tab.click("The whole pen (4 animals)")
-    tab.type("Moved on", "{march(-2)}")
-    tab.click("Record move")
-    expect moved(yard) == ["201"] and question(tab) == question_of("201", "Pen 1", -2)
-    tab.click(answer)
-    expect chosen(tab) == tags and question(tab) == ""
-    tab.click("Record move")
-    expect moved(yard) == [tags, "201"] and yard.held() == held
-  })
-}
-
-test "an animal that's chosen singly or by tag raises no question" {
-  way = each("date first", "tag first", "singly first", "singly again")
-  play(() => {
-    yard = yard_with_newcomer()
-    tab = open_form(yard)
-    if way == "date first" {
-      tab.type("Moved on", "{march(-2)}")
-      tab.click("The whole pen (3 animals)")
-    }
-
-    if way is "date first" | "tag first" {
-      tab.type(tag_field, "201")
-      tab.press("enter")
-    }
-
-    if way == "singly first" { tab.click(role(:checkbox, "201")) }
-    if way != "date first" { tab.click("The whole pen (4 animals)") }
-    if way == "singly again" {
-      for _ in 0..2 { tab.click(role(:checkbox, "201")) }
-    }
-
-    tab.type("Moved on", "{march(-2)}")
-    expect question(tab) == ""
-    tab.click("Record move")
-    expect moved(yard) == ["101 102 103 201", "201"]
-  })
-}
-
-test "another date asks afresh, but the one that the pen was ticked for doesn't ask" {
-  play(() => {
-    yard = yard_with_newcomer()
-    tab = open_form(yard)
-    tab.click("The whole pen (4 animals)")
-    for day in [-2, -3, -2] {
-      tab.type("Moved on", "{march(day)}")
-      expect question(tab) == question_of("201", "Pen 1", day)
-      if day == -2 { tab.click("Keep it") }
-    }
-
-    tab.type("Moved on", "{march(1)}")
-    _ = yard.ship("101")
-    wait(1s)
-    expect question(tab) == ""
-    tab.click("Record move")
-    expect moved(yard) == ["101 102 103 201", "201"]
-  })
-}
-
-test "a date that's changed offline saves nothing if an animal wasn't in the pen, and then asks" {
-  (day, is_asked) = each((-2, true), (0, false))
-  play(() => {
-    yard = yard_with_newcomer()
-    tab = open_form(yard)
-    tab.click("Only a visit: they left that pen again the same day")
-    tab.click("The whole pen (4 animals)")
-    tab.set_network(:offline)
-    tab.type("Moved on", "{march(day)}")
-    wait(each(0s, 2m))
-    tab.click("Record move")
-    tab.set_network(:ok)
-    wait(30s)
-    if is_asked {
-      expect moved(yard) == ["201"] and question(tab) == question_of("201", "Pen 1", day)
-    } else {
-      expect moved(yard) == ["101 102 103 201", "201"]
-    }
-  })
-}
-
-test "keeping an animal doesn't cover one that's named afterward" {
-  is_offline = each(false, true)
-  play(() => {
-    yard = yard_with_newcomer()
-    tab = open_form(yard)
-    tab.click("The whole pen (4 animals)")
-    tab.type("Moved on", "{march(-2)}")
-    tab.click("Keep it")
-    if is_offline { tab.set_network(:offline) }
-    yard.move(-3, "Pen 2", "102")
-    wait(1s)
-    tab.click("Record move")
-    tab.set_network(:ok)
-    wait(30s)
-    expect moved(yard) == ["102", "201"] and question(tab) == question_of("102", "Pen 1", -2)
-  })
-}
-
-test "a date that changes at midnight asks too" {
-  play(() => {
-    yard = stocked_yard()
-    wait_until_a_minute_to_midnight()
-    tab = open_form(yard)
-    tab.click("The whole pen (3 animals)")
-    yard.move(1, "Pen 2", "102")
-    wait(2m)
-    tab.click("Record move")
-    expect moved(yard) == ["102"] and question(tab).ends_with("Mar 2, 2027: 102.")
-  })
-}
-
-// ## Whatever a hand does
 
 fn fill_in_at_random(tab: BrowserTab, edit rng: random.Rng) {
   match rng.below(7) {
@@ -240,7 +180,7 @@ test "a move is saved just when all that its form shows is chosen animals, and f
     yard = stocked_yard()
     var rng = random.new(seed)
     for _ in 0..6 {
-      tab = open_form(yard)
+      tab = open_move_form(yard, from: "Pen 1", to: "Hospital")
 
       // The pens stay as they are.
       tab.click("Only a visit: they left that pen again the same day")
@@ -256,102 +196,5 @@ test "a move is saved just when all that its form shows is chosen animals, and f
       tab.click(if tab.is_visible("Cancel") { "Cancel" } else { "Yard" })
       tab.close()
     }
-  })
-}
-
-const all_tags: List<Text> = ["101", "102", "103", "201", "202"]
-
-// Who ends each day in Pen 1, from February 25 to March 1. The rest are in Pen 2.
-const nights_in_pen_1: List<Text> = ["101 102 103", "101 103", "101", "101 102 201", "101 102 201"]
-
-fn whole_pen(pen: Str, day: Int) -> List<Text> {
-  all_tags.filter(tag => nights_in_pen_1[day + 3].contains(tag) == (pen == "Pen 1"))
-}
-
-// What a hand has done on the form. `chosen` has the pen for each tag that "The whole pen" ticked.
-data PaperForm {
-  pen: Text = "Pen 1",
-  day: Int = 1,
-  chosen: Map<Text, Text?> = Map(),
-  kept: List<Text> = [],
-}
-
-fn PaperForm.to_ask_about(self) -> List<Text> {
-  @chosen.keys().sorted().filter(tag => {
-    @chosen[tag] is some(pen) and not whole_pen(pen, @day).has(tag) and not @kept.has(tag)
-  })
-}
-
-fn PaperForm.set_day(edit self, tab: BrowserTab, day: Int) {
-  if day == @day { return }
-  (@day, @kept) = (day, [])
-  tab.type("Moved on", "{march(day)}")
-}
-
-fn PaperForm.take_step(edit self, yard: Yard, tab: BrowserTab, edit rng: random.Rng) {
-  (shown, asked) = (whole_pen(@pen, @day), @to_ask_about())
-  match rng.below(10) {
-    0..=2 => @set_day(tab, 1 - rng.below(5))
-    3 => {
-      @pen = if @pen == "Pen 1" { "Pen 2" } else { "Pen 1" }
-      tab.type("From pen", yard.pen(@pen))
-    }
-    4..=6 => {
-      tab.press_in(css(".stack > label > input[type=checkbox]"), "space")
-      if shown.all(tag => @chosen.has(tag)) {
-        @chosen.retain((tag, _) => not shown.has(tag))
-      } else {
-        for tag in shown {
-          if @chosen.get(tag) is not some(none) { @chosen[tag] = some(copy @pen) }
-        }
-      }
-    }
-    7 => {
-      tag = one_of(edit rng, shown)
-      tab.press_in(role(:checkbox, tag), "space")
-      if @chosen.swap_remove(tag) is none { @chosen[tag] = none }
-    }
-    _ if asked.is_empty() => {}
-    8 => {
-      tab.press_in(css(".strays button:first-child"), "enter")
-      @chosen.retain((tag, _) => not asked.has(tag))
-    }
-    else => {
-      tab.press_in(css(".strays button:last-child"), "enter")
-      @kept.extend(asked)
-    }
-  }
-}
-
-test "an animal only moves with a whole pen if it was in it that day, or the hand has kept it" {
-  set_time_limit(3m)
-  seed = each(1..=12)
-  play(() => {
-    yard = stocked_yard()
-    yard.move(-2, "Pen 2", "102")
-    yard.move(-1, "Pen 2", "103")
-    yard.move(0, "Pen 1", "102 201")
-    (before, tab) = (moved(yard), open_form(yard))
-    tab.click("Only a visit: they left that pen again the same day")
-    var rng = random.new(seed), paper = PaperForm {}
-    for _ in 0..25 {
-      paper.take_step(yard, tab, edit rng)
-      asked = question(tab)
-      expect all_tags.filter(tag => asked.contains(" {tag},") or asked.contains(" {tag}."))
-        == paper.to_ask_about()
-      expect chosen(tab) == paper.chosen.keys().sorted().join(" ")
-    }
-
-    if rng.below(2) == 0 {
-      tab.set_network(:offline)
-      paper.set_day(tab, 1 - rng.below(5))
-    }
-
-    shown = chosen(tab)
-    tab.press_in("Record move", "enter")
-    tab.set_network(:ok)
-    wait(30s)
-    is_saved = shown != "" and paper.to_ask_about().is_empty()
-    expect moved(yard) == if is_saved { [shown] + before } else { before }
   })
 }

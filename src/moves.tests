@@ -1,3 +1,4 @@
+// Saving and striking out moves. The form's tests are in move_form*.tests.
 import tasks
 import test_tabs { css }
 import server/scenarios
@@ -7,58 +8,15 @@ import ./dossier
 
 with scenarios, test_tabs
 
-fn pens_by_tag(yard: Yard) -> List<Text> {
-  yard.hand.send(Server.herd.list()).map(animal => "{animal.tag} {animal.pen}")
-}
-
-test "a hand moves a whole pen but one, and another animal by its tag" {
+test "a move names each animal once, on a day when it was here" {
   play(() => {
     yard = stocked_yard()
-    tab = yard.hand.open_tab("/moves/new?from={yard.pen("Pen 1")}")
-    tab.type("To pen", yard.pen("Hospital"))
-    tab.click("The whole pen (3 animals)")
-    tab.click(test_tabs.role(:checkbox, "102"))
-    tab.type("Animals that moved", "202")
-    tab.click(test_tabs.role(:option, "202 Pen 2"))
-    tab.click("Record move")
-    expect tab.is_visible("The move of 3 animals is recorded.")
-    expect pens_by_tag(yard)
-      == ["101 Hospital", "102 Pen 1", "103 Hospital", "201 Pen 2", "202 Hospital"]
-  })
-}
-
-test "for a late move, a pen shows the animals that were in it on that day" {
-  play(() => {
-    yard = stocked_yard()
-    yard.move(0, "Pen 2", "101")
-    tab = yard.hand.open_tab("/moves/new?from={yard.pen("Pen 1")}")
-    expect tab.texts(css(".tiles label")) == ["102", "103"]
-    tab.type("Moved on", "2027-02-28")  // 101 had gone by the end of that day.
-    expect tab.texts(css(".tiles label")) == ["102", "103"]
-    tab.type("Moved on", "2027-02-27")
-    expect tab.texts(css(".tiles label")) == ["101", "102", "103"]
-
-    tab.type("To pen", yard.pen("Hospital"))
-    tab.click("The whole pen (3 animals)")
-    tab.click("Record move")
-    expect pens_by_tag(yard)[..3] == ["101 Pen 2", "102 Hospital", "103 Hospital"]
-  })
-}
-
-test "a move needs animals, and a day on which they were here" {
-  play(() => {
-    yard = stocked_yard()
-    tab = yard.hand.open_tab("/moves/new")
-    tab.type("To pen", yard.pen("Hospital"))
-    tab.click("Record move")
-    expect tab.is_visible("Choose at least one animal.")
-
     yard.arrive(1, "Pen 1", "7")
     expect yard.move(0, "Hospital", "101 7") fails e
       and e.message == "7 didn't arrive until Mar 1, 2027."
     expect yard.move(2, "Hospital", "101") fails e and e.message.contains("hasn't come yet")
     expect yard.move(1, "Hospital", "101 101") fails e and e.message.contains("twice")
-    expect pens_by_tag(yard).has("101 Pen 1")
+    expect yard.pens_by_tag().has("101 Pen 1")
   })
 }
 
@@ -73,7 +31,7 @@ test "two people who move one animal at once both have their moves kept" {
     })
 
     expect yard.hand.send(Server.herd.in_pen(yard.pen("Hospital"), march(-2))).size == 1
-    expect pens_by_tag(yard)[0] == "101 Pen 2"
+    expect yard.pens_by_tag()[0] == "101 Pen 2"
   })
 }
 
@@ -117,18 +75,5 @@ test "striking out a move flags an animal that then turns out to have been in a 
     expect yard.flagged(load) == "101"
     expect yard.owner.send(striking) fails e
       and e.message == "That move has already been struck out."
-  })
-}
-
-test "a hand records a visit from an animal's screen, and it stays in its own pen" {
-  play(() => {
-    yard = stocked_yard()
-    _ = yard.treat_pen(1, "Hospital", 28)
-    tab = yard.hand.open_tab("/animals/{yard.id("102")}")
-    tab.click("Record a move")
-    tab.type("To pen", yard.pen("Hospital"))
-    tab.click("Only a visit: they left that pen again the same day")
-    tab.click("Record move")
-    expect pens_by_tag(yard).has("102 Pen 1") and yard.held() == "102"
   })
 }

@@ -19,7 +19,14 @@ pub data PaperAnimal {
 
 // `names` is some animals' ids, or one pen's. It's given on each day from `day` through `last`,
 // which is none for a course that's still running.
-pub data PaperDose { id: Text, day: Int, last: Int?, names: List<Text>, wait_days: Int, is_feed: Bool }
+pub data PaperDose {
+  id: Text,
+  day: Int,
+  last: Int?,
+  names: List<Text>,
+  wait_days: Int,
+  is_feed: Bool,
+}
 
 // How a dose came to be on record. `replaced` is the one that it corrects, as that then stood, and
 // `loads_gone` is the loads that had been marked by then.

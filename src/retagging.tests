@@ -4,6 +4,7 @@ import test_tabs { BrowserTab, css, role }
 import server/scenarios { wait }
 import ./crew { Yard, stocked_yard }
 import ./main { march, play }
+import ./move_form { open_move_form }
 import ./herd
 import ./dossier
 
@@ -204,7 +205,7 @@ test "the treatment and move forms name every other animal that has had a tag si
       }
     }
 
-    barn = yard.hand.open_tab("/moves/new?from={yard.pen("Pen 1")}")
+    barn = open_move_form(yard, from: "Pen 1")
     for count in 1..=3 {
       barn.click(role(:checkbox, wearing[count - 1]))
       for day in [0, 3, 6, 7] {
@@ -228,7 +229,7 @@ test "a hand is told that a tag was on another animal on the day of a late move,
     yard = stocked_yard()
     yard.retag("101", "555")
     yard.arrive(0, "Pen 2", "101")
-    tab = yard.hand.open_tab("/moves/new?animal={yard.id("101")}")
+    tab = open_move_form(yard, animal: "101")
     tab.type("Moved on", "{march(0)}")
     expect tab.texts(css(".former-wearer")) == [move_warning_of("101", 1, "555")]
     tab.type("To pen", yard.pen("Hospital"))

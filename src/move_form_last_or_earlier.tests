@@ -1,9 +1,10 @@
-// Two moves of one animal on one day, which may be entered in either order.
+// The move form's "last or earlier", which it asks when an animal has two moves on one day.
 import tasks
 import test_tabs { BrowserTab, css, role }
 import server/scenarios { becomes_true, wait }
 import ./crew { Yard, stocked_yard }
 import ./main { march, play }
+import ./move_form { open_move_form }
 import ./herd
 import ./moves { NewMove }
 import ./treatments
@@ -13,25 +14,10 @@ with scenarios, test_tabs
 const came_last = css("input[value=last]")
 const came_earlier = css("input[value=earlier]")
 
-fn choose(tab: BrowserTab, tag: Str) {
-  tab.type("Animals that moved", tag)
-  tab.press("down")
-  tab.press("enter")
-}
-
 fn named(tab: BrowserTab) -> List<Text> { tab.texts(css(".same-day p")) }
 
 fn is_unanswered(tab: BrowserTab) -> Bool {
   not tab.is_checked(came_last) and not tab.is_checked(came_earlier)
-}
-
-// Fills in a move on February 28.
-fn fill_in(yard: Yard, tags: Str, to_pen: Str) -> BrowserTab {
-  tab = yard.hand.open_tab("/moves/new")
-  tab.type("Moved on", "{march(0)}")
-  for tag in tags.words() { choose(tab, tag) }
-  tab.type("To pen", yard.pen(to_pen))
-  tab
 }
 
 fn pen_of(yard: Yard, tag: Str) -> Text {
@@ -42,7 +28,7 @@ test "the morning's move, entered second, doesn't take an animal out of the afte
   play(() => {
     yard = stocked_yard()
     yard.move(0, "Pen 2", "101")
-    tab = fill_in(yard, "101", "Hospital")
+    tab = open_move_form(yard, day: 0, tags: "101", to: "Hospital")
     tab.click("Record move")
     _ = yard.treat_pen(1, "Pen 2", 28)
     expect yard.held() == "101 201 202"
@@ -57,7 +43,7 @@ test "an animal ends the day where it really did, in whatever order its moves ar
   play(() => {
     yard = stocked_yard()
     for entered, step in order {
-      tab = fill_in(yard, "101", route[step])
+      tab = open_move_form(yard, day: 0, tags: "101", to: route[step])
       is_latest = order[..entered].all(other => other < step)
       if tab.is_visible(came_last) {
         tab.click(if is_latest { came_last } else { came_earlier })
@@ -77,7 +63,7 @@ test "an animal ends the day where it really did, in whatever order its moves ar
 // 101 has a move to Pen 2, and the form has 101 and 102 going to Hospital on the same day.
 fn asking_about_101(yard: Yard) -> BrowserTab {
   yard.move(0, "Pen 2", "101")
-  fill_in(yard, "101 102", "Hospital")
+  open_move_form(yard, day: 0, tags: "101 102", to: "Hospital")
 }
 
 fn pens_of_101_and_102(yard: Yard) -> (Text, Text) { (pen_of(yard, "101"), pen_of(yard, "102")) }
@@ -141,7 +127,7 @@ test "nor does an old visit, a move to the same pen, another day's move or an ar
     yard.move(0, "Hospital", "102")
     for day in [-1, 1] { yard.move(day, "Pen 2", "103") }
     yard.arrive(0, "Pen 1", "7")
-    tab = fill_in(yard, "101 102 103 7", "Hospital")
+    tab = open_move_form(yard, day: 0, tags: "101 102 103 7", to: "Hospital")
     expect named(tab).is_empty()
     tab.click("Record move")
     expect tab.is_visible("The move of 4 animals is recorded.")
@@ -151,7 +137,7 @@ test "nor does an old visit, a move to the same pen, another day's move or an ar
 test "a form that was out of date saves nothing, and then asks" {
   play(() => {
     yard = stocked_yard()
-    tab = fill_in(yard, "101 102", each("Hospital", "Pen 1"))
+    tab = open_move_form(yard, day: 0, tags: "101 102", to: each("Hospital", "Pen 1"))
     tab.set_network(:offline)
     tab.type("To pen", yard.pen("Hospital"))
     yard.move(0, "Pen 2", "101")
@@ -171,7 +157,7 @@ test "a form that was out of date saves nothing, and then asks" {
 test "a move that raises no question can be filled in and sent while offline" {
   play(() => {
     yard = stocked_yard()
-    tab = yard.hand.open_tab("/moves/new?animal={yard.id("101")}")
+    tab = open_move_form(yard, animal: "101")
     tab.set_network(:offline)
     tab.type("To pen", yard.pen("Hospital"))
     tab.click("Record move")
@@ -204,7 +190,7 @@ test "an answer doesn't carry over to another pen or day" {
   play(() => {
     yard = stocked_yard()
     for day in [0, 1] { yard.move(day, "Pen 2", "101") }
-    tab = yard.hand.open_tab("/moves/new?animal={yard.id("101")}")
+    tab = open_move_form(yard, animal: "101")
     tab.type("To pen", yard.pen("Hospital"))
     tab.click(came_last)
     (field, entry) = each(("To pen", yard.pen("Pen 1")), ("Moved on", "{march(0)}"))

@@ -1,9 +1,10 @@
-// Moving what's left in a pen on a day when some of its animals have left the yard.
+// The move form, on a day when some of a pen's animals have left the yard.
 import calls { Seen }
 import test_tabs { BrowserTab, css, role }
 import server/scenarios { wait }
 import ./crew { Yard, empty_yard, stocked_yard }
 import ./main { march, play }
+import ./move_form { open_move_form }
 import ./dossier
 import ./shipments
 import ./departures
@@ -16,10 +17,6 @@ fn yard_before_loading() -> Yard {
   yard.arrive(-27, "Pen 1", "101 to 103")
   _ = yard.treat(-5, "103", 18)
   yard
-}
-
-fn open_pen_1(yard: Yard) -> BrowserTab {
-  yard.hand.open_tab("/moves/new?from={yard.pen("Pen 1")}")
 }
 
 // The tags under "The whole pen", and those under "Left the yard that day".
@@ -56,7 +53,7 @@ test "moving the whole pen after a load has gone moves just the animal that stay
   play(() => {
     yard = yard_before_loading()
     load = yard.ship("101 102")
-    tab = open_pen_1(yard)
+    tab = open_move_form(yard, from: "Pen 1")
     expect offered(tab) == ("103", "101 102") and tab.is_visible("Left the yard that day")
     expect ticked(tab) == ""
     tab.click("The whole pen (1 animal)")
@@ -73,7 +70,7 @@ test "an animal that died that day isn't part of the whole pen" {
   play(() => {
     yard = yard_before_loading()
     yard.hand.send(Server.departures.take_off(yard.id("103"), "Died"))
-    tab = open_pen_1(yard)
+    tab = open_move_form(yard, from: "Pen 1")
     expect tab.is_visible("The whole pen (2 animals)") and offered(tab) == ("101 102", "103")
 
     _ = yard.ship("101 102")
@@ -87,7 +84,7 @@ test "animals that left on a later day are part of the whole pen, and a late mov
   play(() => {
     yard = yard_before_loading()
     load = yard.ship("101 102")
-    tab = open_pen_1(yard)
+    tab = open_move_form(yard, from: "Pen 1")
     tab.type("Moved on", "2027-02-28")
     expect offered(tab) == ("101 102 103", "") and not tab.is_visible("Left the yard that day")
     tab.click("The whole pen (3 animals)")
@@ -103,7 +100,7 @@ test "a load that was marked late counts as gone from the day that it left" {
   play(() => {
     yard = stocked_yard()
     _ = yard.ship_on(-2, "101 102")
-    tab = open_pen_1(yard)
+    tab = open_move_form(yard, from: "Pen 1")
     tab.type("Moved on", "2027-02-25")
     expect offered(tab) == ("101 102 103", "") and tab.is_visible("The whole pen (3 animals)")
     tab.type("Moved on", "2027-02-26")
@@ -120,7 +117,7 @@ test "a hand records the morning's move of animals that have left, and it flags 
   play(() => {
     yard = yard_before_loading()
     load = yard.ship("101 102")
-    tab = open_pen_1(yard)
+    tab = open_move_form(yard, from: "Pen 1")
     match way {
       :singly => for tag in ["101", "102"] { tab.click(role(:checkbox, tag)) }
       :all_together => tab.click("All that left (2 animals)")
@@ -144,7 +141,7 @@ test "animals are shown as having left only on their day, and under the pen that
     yard = yard_before_loading()
     _ = yard.ship("101 102")
     wait(48h)
-    tab = open_pen_1(yard)
+    tab = open_move_form(yard, from: "Pen 1")
     tab.type("Moved on", "2027-03-02")
     expect offered(tab) == ("103", "")
     tab.type("Moved on", "2027-03-01")
@@ -168,7 +165,7 @@ test "an animal that's put back is part of the whole pen again" {
     yard = yard_before_loading()
     _ = yard.ship("101 102")
     yard.shipper.send(yard.putting_back("102"))
-    tab = open_pen_1(yard)
+    tab = open_move_form(yard, from: "Pen 1")
     expect tab.is_visible("The whole pen (2 animals)") and offered(tab) == ("102 103", "101")
   })
 }
@@ -176,7 +173,7 @@ test "an animal that's put back is part of the whole pen again" {
 test "the form names chosen animals that are shipped while it's open, and can still be saved" {
   play(() => {
     yard = yard_before_loading()
-    tab = open_pen_1(yard)
+    tab = open_move_form(yard, from: "Pen 1")
     tab.click("The whole pen (3 animals)")
     expect warning(tab) == ""
     load = yard.ship("101 102")
@@ -196,7 +193,7 @@ test "the form names a chosen animal that left, whichever pen is shown and howev
     yard = yard_before_loading()
     yard.hand.send(Server.departures.take_off(yard.id("103"), "Died"))
     _ = yard.ship("101")
-    tab = yard.hand.open_tab("/moves/new?animal={yard.id("103")}")
+    tab = open_move_form(yard, animal: "103")
     expect warning(tab) == warning_of("1 animal", "103")
 
     tab.type("Moved on", "2027-02-28")
@@ -214,7 +211,7 @@ test "the form names every chosen animal that left, in the order of their tags" 
     yard = yard_before_loading()
     yard.arrive(0, "Pen 1", "1 to 12")
     _ = yard.ship("12 11 10 9 8 7 6 5 4 3 2 1")
-    tab = open_pen_1(yard)
+    tab = open_move_form(yard, from: "Pen 1")
     tab.click("All that left (12 animals)")
     expect warning(tab) == warning_of("12 animals", "1, 2, 3, 4, 5, 6, 7, 8, 9, 10, 11, 12")
   })
