@@ -1,4 +1,4 @@
-import calls { ExportCall, Seen }
+import calls { ExportCall }
 import tasks
 import test_tabs { css }
 import server/scenarios { becomes_true, kill, start, wait }

@@ -1,5 +1,4 @@
 // The move form, on a day when some of a pen's animals have left the yard.
-import calls { Seen }
 import test_tabs { BrowserTab, css, role }
 import server/scenarios { wait }
 import ./crew { Yard, empty_yard, stocked_yard }

@@ -1,4 +1,4 @@
-import test_tabs { css, role }
+import test_tabs { css }
 import server/scenarios { becomes_true, wait }
 import ./crew { stocked_yard }
 import ./main { march, play, wait_until_a_minute_to_midnight }
@@ -68,60 +68,6 @@ test "a late move into a treated pen holds the animal too" {
     expect yard.held() == ""
     yard.move(-4, "Hospital", "103")
     expect yard.held() == "103"
-  })
-}
-
-test "picking a medicine that was given before fills in its last wait" {
-  play(() => {
-    yard = stocked_yard()
-    _ = yard.treat(0, "101", 18)
-    _ = yard.treat(1, "102", 21, "draxxin")
-    tab = yard.vet.open_tab("/treatments/new")
-    tab.type("Medicine", "dra")
-    tab.click(role(:option, "draxxin 21 days last time"))
-    expect tab.value("Days to wait") == "21"
-  })
-}
-
-test "a late record of an old treatment doesn't change the wait that's offered" {
-  play(() => {
-    yard = stocked_yard()
-    _ = yard.treat(0, "101", 18)
-    _ = yard.treat(-20, "102", 4)
-    expect yard.vet.send(Server.treatments.medicines()).map(it => it.wait_days) == [18]
-  })
-}
-
-test "picking a medicine doesn't cut short a wait that was typed first" {
-  play(() => {
-    yard = stocked_yard()
-    _ = yard.treat(0, "101", 18)
-    tab = yard.vet.open_tab("/treatments/new")
-    tab.type("Days to wait", "60")
-    tab.type("Medicine", "dra")
-    tab.click(role(:option, "Draxxin 18 days last time"))
-    expect tab.value("Days to wait") == "60"
-  })
-}
-
-test "picking gives the wait of the latest dose, or the veterinarian's own if that's longer" {
-  set_time_limit(2m)
-  (order, own, is_saved) = (each([0, 1, 2], [2, 0, 1], [1, 2, 0]), each(5, 60), each(false, true))
-  play(() => {
-    yard = stocked_yard()
-    for dose in order { _ = yard.treat(dose - 9, "101", [30, 4, 18][dose]) }
-    _ = yard.treat(0, "102", 90, "Excede")
-    id = yard.treat(0, "103", own, "Misspelled")
-    tab = yard.vet.open_tab(if is_saved { "/treatments/{id}/correct" } else { "/treatments/new" })
-    if not is_saved { tab.type("Days to wait", "{own}") }
-
-    // The wait of a medicine that was picked by mistake isn't the veterinarian's own.
-    for (typed, wait_days) in [("exc", 90), ("dra", max(own, 18))] {
-      tab.type("Medicine", typed)
-      tab.press("down")
-      tab.press("enter")
-      expect tab.value("Days to wait") == "{wait_days}"
-    }
   })
 }
 

@@ -1,11 +1,12 @@
-// A wait that the form filled in for one medicine is never saved for another.
+// The wait that the treatment form fills in for a medicine, which is never saved for another.
 import random
-import test_tabs { BrowserTab }
+import test_tabs { BrowserTab, role }
 import server/scenarios
 import ./crew { Yard, stocked_yard }
 import ./draws { one_of }
 import ./main { march, play }
 import ./herd
+import ./treatments
 
 with scenarios, test_tabs
 
@@ -23,6 +24,62 @@ fn pick(tab: BrowserTab, medicine: Str) {
   tab.press("down")
   tab.press("enter")
 }
+
+// ## Picking a medicine
+
+test "picking a medicine that was given before fills in its last wait" {
+  play(() => {
+    yard = stocked_yard()
+    _ = yard.treat(0, "101", 18)
+    _ = yard.treat(1, "102", 21, "draxxin")
+    tab = yard.vet.open_tab("/treatments/new")
+    tab.type("Medicine", "dra")
+    tab.click(role(:option, "draxxin 21 days last time"))
+    expect tab.value(wait_field) == "21"
+  })
+}
+
+test "a late record of an old treatment doesn't change the wait that's offered" {
+  play(() => {
+    yard = stocked_yard()
+    _ = yard.treat(0, "101", 18)
+    _ = yard.treat(-20, "102", 4)
+    expect yard.vet.send(Server.treatments.medicines()).map(it => it.wait_days) == [18]
+  })
+}
+
+test "picking a medicine doesn't cut short a wait that was typed first" {
+  play(() => {
+    yard = stocked_yard()
+    _ = yard.treat(0, "101", 18)
+    tab = yard.vet.open_tab("/treatments/new")
+    tab.type(wait_field, "60")
+    tab.type("Medicine", "dra")
+    tab.click(role(:option, "Draxxin 18 days last time"))
+    expect tab.value(wait_field) == "60"
+  })
+}
+
+test "picking gives the wait of the latest dose, or the veterinarian's own if that's longer" {
+  set_time_limit(2m)
+  (order, own, is_saved) = (each([0, 1, 2], [2, 0, 1], [1, 2, 0]), each(5, 60), each(false, true))
+  play(() => {
+    yard = stocked_yard()
+    for dose in order { _ = yard.treat(dose - 9, "101", [30, 4, 18][dose]) }
+    _ = yard.treat(0, "102", 90, "Excede")
+    id = yard.treat(0, "103", own, "Misspelled")
+    tab = yard.vet.open_tab(if is_saved { "/treatments/{id}/correct" } else { "/treatments/new" })
+    if not is_saved { tab.type(wait_field, "{own}") }
+
+    // The wait of a medicine that was picked by mistake isn't the veterinarian's own.
+    for (typed, wait_days) in [("exc", 90), ("dra", max(own, 18))] {
+      pick(tab, typed)
+      expect tab.value(wait_field) == "{wait_days}"
+    }
+  })
+}
+
+// ## Typing over its name
 
 test "typing another medicine over one that was picked empties the wait" {
   play(() => {
