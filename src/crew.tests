@@ -165,6 +165,12 @@ pub fn Yard.held(self) -> Text {
     .join(" ")
 }
 
+// The tags of the animals whose clear date is this day.
+pub fn Yard.clear_on(self, day: Int) -> Text {
+  animals = @shipper.send(Server.herd.list())
+  animals.filter(it => it.clear_on == :on(march(day))).map(it => it.tag).join(" ")
+}
+
 // The tags of the animals that are flagged in this shipment.
 pub fn Yard.flagged(self, shipment_id: Str) -> Text {
   animals = @shipper.send(Server.shipments.one(shipment_id)).animals

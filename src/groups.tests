@@ -129,11 +129,11 @@ test "when a group races a shipment of one of its animals, that one is refused o
 
 // ## The form
 
-fn group_form(yard: Yard) -> BrowserTab {
+fn group_form(yard: Yard, day: Int = 0) -> BrowserTab {
   tab = yard.vet.open_tab("/treatments/new")
   tab.click("A group of animals")
   tab.type("Medicine", "Draxxin")
-  tab.type("Given on", "2027-02-28")
+  tab.type("Given on", "{march(day)}")
   tab.type("Days to wait", "18")
   tab
 }
@@ -194,6 +194,43 @@ test "the veterinarian starts from that day's whole pen, and is told of flags an
     expect tab.texts(css(".other-animals .tiles label:has(:checked)")) == ["101", "201"]
     tab.click("Record treatment")
     expect yard.held() == "201 202" and yard.flagged(load) == "101"
+  })
+}
+
+test "an animal that wasn't in the whole pen on a group's new date stays ticked, with no question" {
+  play(() => {
+    yard = stocked_yard()
+    yard.move(0, "Pen 1", "201")
+    tab = group_form(yard, day: 1)
+    tab.type("Or tick them in a pen", yard.pen("Pen 1"))
+    tab.click("The whole pen (4 animals)")
+    tab.type("Given on", "{march(-2)}")
+    expect tab.texts(css(".other-animals :is(legend, .tiles label:has(:checked))"))
+      == ["Other animals", "201"]
+    expect not tab.is_visible("Drop it") and not tab.is_visible("Keep it")
+    tab.click("All of them")
+    tab.click("Record treatment")
+    expect yard.held() == "101 102 103 201" and yard.clear_on(16) == yard.held()
+  })
+}
+
+test "a group that's corrected to a course is still ticked, if the veterinarian goes back to it" {
+  (goes_back, held, clear_day) = each((false, "201 202", 17), (true, "101 201", 15))
+  play(() => {
+    yard = stocked_yard()
+    tab = yard.vet.open_tab("/treatments/{yard.treat_group(-3, "101 201", :all, 18)}/correct")
+    tab.click("A pen, by medicated feed")
+    tab.type("Pen that was fed", yard.pen("Pen 2"))
+    tab.type("Last day", "{march(-1)}")
+    if goes_back {
+      tab.click("A group of animals")
+      expect tab.texts(css(".tiles label:has(:checked)")) == ["101", "201"]
+      expect tab.is_checked("All of them")
+    }
+
+    tab.click("Save correction")
+    expect tab.is_visible("The treatment is corrected.")
+    expect yard.held() == held and yard.clear_on(clear_day) == held
   })
 }
 

@@ -140,6 +140,54 @@ test "a date that changes at midnight asks too" {
   })
 }
 
+test "dropping an animal takes away its other question too, and keeping it leaves that to answer" {
+  (answer, order, tags, held) = each<(Str, Str?, Text, Text)>(
+    ("Drop it", none, "101 102 103", "101 102 103 202"),
+    ("Keep it", "Last: they stayed in Pen 2", "101 102 103 201", "101 102 103 201 202"),
+    ("Keep it", "Earlier: they moved on from Pen 2", "101 102 103 201", "101 102 103 202"),
+  )
+
+  play(() => {
+    yard = stocked_yard()
+    yard.move(-2, "Hospital", "201")
+    yard.move(0, "Pen 1", "201")
+    (before, tab) = (moved(yard), open_move_form(yard, from: "Pen 1"))
+    tab.click("The whole pen (4 animals)")
+    tab.type("Moved on", "{march(-2)}")
+    tab.type("To pen", yard.pen("Pen 2"))
+    expect question(tab) == question_of("201", "Pen 1", -2)
+    expect tab.is_visible("That day's saved moves leave 201 in Hospital.")
+
+    tab.click(answer)
+    expect question(tab) == ""
+    expect tab.is_visible("Did this move come last, or earlier?") == (order is not none)
+    if order is some(choice) {
+      tab.click("Record move")
+      expect moved(yard) == before
+      tab.click(choice)
+    }
+
+    tab.click("Record move")
+    _ = yard.treat_pen(-1, "Pen 2", 28)
+    expect moved(yard) == [tags] + before and yard.held() == held
+  })
+}
+
+test "animals that were ticked with all that left raise no question" {
+  play(() => {
+    yard = stocked_yard()
+    yard.move(0, "Pen 1", "201")
+    _ = yard.ship("101 201")
+    tab = open_move_form(yard, from: "Pen 1")
+    tab.click("All that left (2 animals)")
+    tab.type("Moved on", "{march(-2)}")
+    tab.type("To pen", yard.pen("Hospital"))
+    expect tab.count(css("form .alert")) == 0
+    tab.click("Record move")
+    expect moved(yard) == ["101 201", "201"]
+  })
+}
+
 // ## Whatever a hand does
 
 const all_tags: List<Text> = ["101", "102", "103", "201", "202"]

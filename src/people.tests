@@ -1,4 +1,4 @@
-import test_tabs { open_tab }
+import test_tabs { css, open_tab }
 import server/scenarios { TestClient, anonymous, checkpoint }
 import ./account { mailed_code, signed_in }
 import ./main { play }
@@ -38,6 +38,26 @@ test "an owner invites a veterinarian, changes their job, and disables them"
     office.click("Change ann@example.com")
     office.click("Disable")
     expect ann.send(Server.account.me()) fails e and e.kind is :signed_out
+  })
+}
+
+test "someone whose invitation is withdrawn isn't listed, and has no way in"
+    with scenarios, test_tabs {
+  play(() => {
+    (owner, since) = (signed_in("admin"), checkpoint())
+    owner.send(Server.people.invite("Ann", "ann@example.com", :vet))
+    (code, office) = (mailed_code("Ann", since), owner.open_tab("/people"))
+    office.click("Change ann@example.com")
+    office.click("Withdraw invitation")
+    expect office.texts(css(".list small")) == ["Owner · admin@example.com"]
+
+    tab = open_tab("/reset#{code}", browser: "Ann's")
+    tab.type("Password", "a-password")
+    tab.click("Set password")
+    expect tab.is_visible("This link has been used or has expired.")
+    tab.visit("/")
+    expect tab.texts(css("main :is(a, button)")) == ["Sign in", "Forgot your password?"]
+    expect tab.is_visible("New here? Ask the yard's owner for an invitation.")
   })
 }
 

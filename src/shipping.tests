@@ -47,6 +47,19 @@ test "a screen that still shows an animal as clear can't ship it" {
   })
 }
 
+test "a refusal gives the reasons for three animals, and counts the rest" {
+  play(() => {
+    yard = stocked_yard()
+    for pen in ["Pen 1", "Pen 2"] { _ = yard.treat_pen(1, pen, 5) }
+    reasons = ["101", "102", "103"].map(tag => {
+      "{tag} is held until Mar 6, 2027 for Nuflor given in Pen 1 on Mar 1, 2027."
+    })
+
+    expect yard.ship("101 102 103 201 202") fails e
+      and e.message == "Nothing was shipped. {reasons.join(" ")} 2 more can't go either."
+  })
+}
+
 test "a hold that comes while the load is being checked stops it until that animal is taken off" {
   play(() => {
     yard = stocked_yard()

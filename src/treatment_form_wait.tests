@@ -7,6 +7,7 @@ import ./draws { one_of }
 import ./main { march, play }
 import ./herd
 import ./treatments
+import ./courses
 
 with scenarios, test_tabs
 
@@ -45,6 +46,19 @@ test "a late record of an old treatment doesn't change the wait that's offered" 
     _ = yard.treat(0, "101", 18)
     _ = yard.treat(-20, "102", 4)
     expect yard.vet.send(Server.treatments.medicines()).map(it => it.wait_days) == [18]
+  })
+}
+
+test "a course counts as a dose on its last day, and as the latest while it's running" {
+  (ended_on, offered) = each((none, "2"), (some(-4), "9"), (some(-2), "2"))
+  play(() => {
+    yard = stocked_yard()
+    course = yard.feed(-18, none, "Pen 2", 2)
+    _ = yard.treat(-3, "101", 9, "Aureomycin")
+    if ended_on is some(day) { yard.vet.send(Server.courses.end(course, march(day))) }
+    tab = yard.vet.open_tab("/treatments/new")
+    pick(tab, "Aureomycin")
+    expect tab.value(wait_field) == offered
   })
 }
 
@@ -118,6 +132,21 @@ test "mending a medicine's spelling leaves a correction's wait" {
     tab.press_in("Save correction", "enter")
     expect yard.vet.send(Server.herd.list())[0].holds.map(it => "{it.medicine} {it.wait_days}")
       == ["Draxxin 18"]
+  })
+}
+
+test "a correction's wait stays, until a longer one is picked and then typed over" {
+  play(() => {
+    yard = yard_with_medicines()
+    tab = yard.vet.open_tab("/treatments/{yard.treat(1, "101", 15, "Baytril")}/correct")
+    pick(tab, "Excenel")
+    expect tab.value(wait_field) == "15"
+    tab.type("Medicine", "Drax")
+    expect tab.value(wait_field) == "15"
+    pick(tab, "Draxxin")
+    expect tab.value(wait_field) == "20"
+    tab.type("Medicine", "Nuflor")
+    expect tab.value(wait_field) == ""
   })
 }
 
