@@ -1,6 +1,6 @@
 import test_tabs { css }
 import server/scenarios { wait }
-import ./crew { Yard, stocked_yard }
+import ./crew { stocked_yard }
 import ./main { play }
 
 with scenarios, test_tabs

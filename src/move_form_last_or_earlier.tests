@@ -1,6 +1,6 @@
 // The move form's "last or earlier", which it asks when an animal has two moves on one day.
 import tasks
-import test_tabs { BrowserTab, css, role }
+import test_tabs { BrowserTab, css }
 import server/scenarios { becomes_true, wait }
 import ./crew { Yard, stocked_yard }
 import ./main { march, play }

@@ -2,7 +2,7 @@
 import test_tabs { BrowserTab, css, role }
 import server/scenarios { wait }
 import ./crew { Yard, empty_yard, stocked_yard }
-import ./main { march, play }
+import ./main { play }
 import ./move_form { open_move_form }
 import ./dossier
 import ./shipments

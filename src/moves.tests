@@ -2,7 +2,7 @@
 import tasks
 import test_tabs { css }
 import server/scenarios
-import ./crew { Yard, stocked_yard }
+import ./crew { stocked_yard }
 import ./main { march, play }
 import ./dossier
 
