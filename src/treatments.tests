@@ -88,6 +88,27 @@ test "an unknown tag, an impossible wait and a day to come are each explained" {
   })
 }
 
+test "a medicine and a wait that were typed are still there after a reload, or a look at another screen" {
+  (is_correction, is_reloaded) = (each(false, true), each(false, true))
+  play(() => {
+    yard = stocked_yard()
+    id = yard.treat(0, "101", 18)
+    tab = yard.vet.open_tab(
+      if is_correction { "/treatments/{id}/correct" } else { "/treatments/new" }
+    )
+    typed = [("Medicine", "Nuflor"), ("Days to wait", "28")]
+    for (field, text) in typed { tab.type(field, text) }
+    if is_reloaded {
+      tab.reload()
+    } else {
+      tab.click("Log")
+      tab.back()
+    }
+
+    for (field, text) in typed { expect tab.value(field) == text }
+  })
+}
+
 // ## Putting mistakes right
 
 test "once the animal is identified, a correction frees its pen mates and their shipments" {

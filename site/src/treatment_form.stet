@@ -1,7 +1,6 @@
 // The veterinarian's form, which says what a treatment will hold before it's saved.
 import calls
 import locale
-import text_search
 import time
 import widgets/combobox { Combobox, Option }
 import ../../share/tags
@@ -11,11 +10,12 @@ import ../../src/groups { NewGroup }
 import ../../src/herd
 import ../../src/pens { ListedPen }
 import ../../src/treatment { WaitDays }
-import ../../src/treatments { Dose, KnownMedicine, Preview, Subject }
+import ../../src/treatments { Dose, Preview, Subject }
 import ./course_fields { CourseEnd, CourseEndFields }
 import ./form_parts { DateField, FormButtons, NoteField, PenField }
 import ./former_wearers { FormerWearers }
 import ./group_fields { GroupEntry, GroupFields }
+import ./medicine_fields { MedicineFields }
 import ./words
 
 // What the form starts with. In a correction, `reached` is the record's animals, as they're now
@@ -78,13 +78,8 @@ pub view TreatmentForm(
     pen => start.subject == :pen(pen.id) or (start.subject is :feed(fed) and fed.pen_id == pen.id)
   )
 
-  var medicine = start.medicine
   var date = start.date
   var wait_days = start.wait_days
-
-  // A dose beyond the label needs a longer wait than usual, so picking its medicine mustn't undo
-  // that. Any other wait came with the medicine that was picked, and goes when its name is changed.
-  var own_wait = start.wait_days
 
   // The subject isn't read from the fields, which can't say which animals are kept or ticked.
   fn submit(dose: Dose) {
@@ -107,32 +102,14 @@ pub view TreatmentForm(
     if @subject is :tag(typed) {
       <FormerWearers tags={[typed]} date={@date else today} advice="treated, enter"/>
     }
-    <MedicineField
-      medicine={edit @medicine}
-      on.pick={@wait_days = max(value.wait_days, @own_wait else 0)}
-      on.retype={if @wait_days != @own_wait { @wait_days = none }}
-    />
-    <div class="pair">
+    <MedicineFields first_name={start.medicine} wait_days={edit @wait_days}>
       <DateField
         label={if @subject is :feed(_) { "First day" } else { "Given on" }}
         initial={start.date else today}
         today={today}
         on.pick={@date = value}
       />
-      <div>
-        <label>
-          "Days to wait"
-          <input
-            name="wait_days"
-            inputmode="numeric"
-            autocomplete="off"
-            value={edit @wait_days}
-            on.input={@own_wait = @wait_days}
-            required
-          />
-        </label>
-      </div>
-    </div>
+    </MedicineFields>
     if @subject is :feed(_) { <CourseEndFields end={edit @end} today={today}/> }
     // This is below the date, since the whole pen goes by that.
     if @subject is :group(_) {
@@ -256,35 +233,6 @@ view TagField(typed: Str, on.input: Text) {
     >
       view row(it) {
         <span class="tag">{it.tag}</span> <span class="muted">" {it.place}"</span>
-      }
-    </Combobox>
-  </div>
-}
-
-view MedicineField(edit medicine: Text, on.pick: KnownMedicine, on.retype) {
-  live known = Server.treatments.medicines()
-  live offered = (@known else []).filter(it => text_search.contains(it.name, @medicine))
-
-  <div class="picker-field">
-    <label for="medicine">"Medicine"</label>
-    <Combobox
-      id="medicine"
-      name="medicine"
-      required
-      no_options=""
-      text={@medicine}
-      options={@offered}
-      on.input={
-        if value != @medicine { on.retype() }
-        @medicine = value
-      }
-      on.pick={
-        @medicine = value.name
-        on.pick(value)
-      }
-    >
-      view row(it) {
-        {it.name} <span class="muted">" {words.days(it.wait_days)} last time"</span>
       }
     </Combobox>
   </div>
