@@ -7,6 +7,7 @@ import ./account_screen
 import ./animal_screen
 import ./animals_screen
 import ./arrival_screen
+import ./correction_screen
 import ./log_screen
 import ./move_screen
 import ./new_treatment_screen

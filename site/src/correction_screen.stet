@@ -1,0 +1,62 @@
+// The screen where the veterinarian corrects a treatment.
+import router
+import widgets/combobox { Option }
+import widgets/toasts
+import ../../src/calendar
+import ../../src/pens
+import ../../src/treatment { WaitDays }
+import ../../src/treatment_book
+import ../../src/treatments
+import ./shell { Shell }
+import ./treatment_form { Start, TreatmentForm, is_same_subject }
+
+view CorrectionScreen(id: Text) at "/treatments/{id}/correct" in Shell {
+  live today = await Server.calendar.today()
+  live yard_pens = await Server.pens.list()
+  live record = await Server.treatment_book.one(id)
+  live hold = @record.treatment.hold
+  live is_running = @hold.recipient is :feed(_, none)
+
+  // The form keeps what it was opened with, even once this screen has heard of an ending.
+  var was_running = @is_running
+
+  <title>"Correct a treatment"</title>
+  <header>
+    <hgroup>
+      <h1>"Correct a treatment"</h1>
+      <p>"The old record is struck out and stays in the log. This one takes its place."</p>
+    </hgroup>
+  </header>
+  if @was_running and not @is_running {
+    <div class="alert warning blocked-warning" role="alert">
+      <p>"This course was ended after you opened it, so this correction can't be saved."</p>
+      <button class="small" on.click={@was_running = false}>"Start again"</button>
+    </div>
+  }
+  <TreatmentForm
+    key={@was_running}
+    today={@today}
+    yard_pens={@yard_pens}
+    start={Start {
+      subject: @record.subject,
+      medicine: @hold.medicine,
+      date: @hold.date,
+      wait_days: WaitDays.of(@hold.wait_days),
+      note: @record.entry.note,
+      reached: @record.reached.map(it => Option { value: it.id, label: it.tag }),
+    }}
+    save="Save correction"
+    on.save={
+      (subject, dose) = value
+      is_same = is_same_subject(subject, @record.subject)
+      new_id = await Server.treatments.correct(
+        id,
+        dose,
+        if is_same { none } else { subject },
+        @was_running,
+      )
+      toasts.show("The treatment is corrected.", kind: :success)
+      router.push("/treatments/{new_id}")
+    }
+  />
+}
