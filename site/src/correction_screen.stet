@@ -8,7 +8,8 @@ import ../../src/treatment { WaitDays }
 import ../../src/treatment_book
 import ../../src/treatments
 import ./shell { Shell }
-import ./treatment_form { Start, TreatmentForm, is_same_subject }
+import ./subject_entry { Original, ToSave }
+import ./treatment_form { Start, TreatmentForm }
 
 view CorrectionScreen(id: Text) at "/treatments/{id}/correct" in Shell {
   live today = await Server.calendar.today()
@@ -37,24 +38,20 @@ view CorrectionScreen(id: Text) at "/treatments/{id}/correct" in Shell {
     key={@was_running}
     today={@today}
     yard_pens={@yard_pens}
-    start={Start {
+    original={Original {
       subject: @record.subject,
+      reached: @record.reached.map(it => Option { value: it.id, label: it.tag }),
+    }}
+    start={Start {
       medicine: @hold.medicine,
       date: @hold.date,
       wait_days: WaitDays.of(@hold.wait_days),
       note: @record.entry.note,
-      reached: @record.reached.map(it => Option { value: it.id, label: it.tag }),
     }}
     save="Save correction"
     on.save={
-      (subject, dose) = value
-      is_same = is_same_subject(subject, @record.subject)
-      new_id = await Server.treatments.correct(
-        id,
-        dose,
-        if is_same { none } else { subject },
-        @was_running,
-      )
+      (ToSave { new_subject, .. }, dose) = value
+      new_id = await Server.treatments.correct(id, dose, new_subject, @was_running)
       toasts.show("The treatment is corrected.", kind: :success)
       router.push("/treatments/{new_id}")
     }

@@ -9,37 +9,24 @@ import ../../src/pens { ListedPen }
 import ../../src/treatment { Treated }
 import ./animal_picker { PenSelect, PenTiles, Tiles }
 import ./former_wearers { FormerWearers }
+import ./typed_tags { TypedTags }
 
-// What's in the fields. `typed_over` is the animals of the record that's being corrected, with the
-// tags that they had at the last keystroke. Typing one of those tags keeps that very animal.
+// What's in the fields.
 pub data GroupEntry {
-  ticked: List<Option>,
-  treated: Treated?,
-  typed: Text = "",
-  typed_over: List<Option> = [],
+  ticked: List<Option> = [],
+  typed: TypedTags = TypedTags.list("", []),
+  treated: Treated? = none,
 }
 
 // Fails if what's typed isn't a list of tags.
-fn GroupEntry.typed_tags(self) -> List<Tag> {
-  if @typed.is_blank() { [] } else { tags.read_list(@typed) }
-}
-
 pub fn GroupEntry.group(self) -> NewGroup {
-  kept = Map.of(@typed_over, it => (it.label, it.value))
-  typed_tags = @typed_tags()
+  listed: List<Tag> = if @typed.text.is_blank() { [] } else { tags.read_list(@typed.text) }
+  kept = @typed.kept()
   NewGroup {
-    animal_ids: @ticked.map(it => it.value) + typed_tags.filter_map(tag => kept.get(tag)),
-    tags: typed_tags.filter(tag => not kept.has(tag)),
+    animal_ids: @ticked.map(it => it.value) + kept.values(),
+    tags: listed.filter(tag => not kept.has(tag)),
     treated: @treated,
   }
-}
-
-// The typed tags, with the present one for each animal that's kept.
-fn GroupEntry.tags_now(self, reached: [Option]) -> List<Text> {
-  kept = Map.of(@typed_over, it => (it.label, it.value))
-  present = Map.of(reached, it => (it.value, it.label))
-  typed_tags = @typed_tags() catch _ { return [] }
-  typed_tags.map(tag => present.get(kept.get(tag) else "") else Text(tag))
 }
 
 // In a correction, `reached` is the animals that the record reaches, and `offered` those of them
@@ -65,8 +52,7 @@ pub view GroupFields(
     @known.map((id, tag) => Option { value: id, label: @present_tags?.get(id) else tag })
   live others = @listed.filter(it => not @in_pen_ids.has(it.value))
 
-  live typed_tags = @entry.tags_now(reached)
-  live is_retagged = @typed_tags != @entry.tags_now(@entry.typed_over)
+  live typed_tags = @entry.typed.tags_now(reached)
   live ticked_ids = Set.of(@entry.ticked.map(it => it.value))
   live chosen_tags =
     @listed.filter(it => @ticked_ids.has(it.value)).map(it => it.label) + @typed_tags
@@ -79,8 +65,8 @@ pub view GroupFields(
           name="tags"
           rows="2"
           placeholder="101 to 140, 152, 160"
-          value={if @is_retagged { @typed_tags.join(", ") } else { @entry.typed }}
-          on.input={(@entry.typed, @entry.typed_over) = (value, reached)}
+          value={@entry.typed.text_now(reached)}
+          on.input={@entry.typed = TypedTags.list(value, reached)}
         ></textarea>
       </label>
     </div>

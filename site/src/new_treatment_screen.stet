@@ -5,7 +5,8 @@ import ../../src/calendar
 import ../../src/pens
 import ../../src/treatments { Dose, NewTreatment }
 import ./shell { Shell }
-import ./treatment_form { Start, TreatmentForm }
+import ./subject_entry { Original, ToSave }
+import ./treatment_form { TreatmentForm }
 
 view NewTreatmentScreen(tag: Text = "") at "/treatments/new" in Shell {
   live today = await Server.calendar.today()
@@ -16,10 +17,10 @@ view NewTreatmentScreen(tag: Text = "") at "/treatments/new" in Shell {
   <TreatmentForm
     today={@today}
     yard_pens={@yard_pens}
-    start={Start { subject: :tag(tag) }}
+    original={Original { subject: :tag(tag) }}
     save="Record treatment"
     on.save={
-      (subject, Dose { date, medicine, wait_days, note }) = value
+      (ToSave { subject, .. }, Dose { date, medicine, wait_days, note }) = value
       id = await Server.treatments.record(NewTreatment { date, subject, medicine, wait_days, note })
       toasts.show("The treatment is recorded.", kind: :success)
       router.push("/treatments/{id}")

@@ -1,241 +1,85 @@
 // The veterinarian's form, which says what a treatment will hold before it's saved.
-import calls
 import locale
 import time
-import widgets/combobox { Combobox, Option }
 import ../../share/tags
 import ../../share/waits
-import ../../src/courses { NewCourse }
-import ../../src/groups { NewGroup }
-import ../../src/herd
 import ../../src/pens { ListedPen }
 import ../../src/treatment { WaitDays }
 import ../../src/treatments { Dose, Preview, Subject }
-import ./course_fields { CourseEnd, CourseEndFields }
-import ./form_parts { DateField, FormButtons, NoteField, PenField }
+import ./course_fields { CourseEndFields }
+import ./form_parts { DateField, FormButtons, NoteField }
 import ./former_wearers { FormerWearers }
-import ./group_fields { GroupEntry, GroupFields }
+import ./group_fields { GroupFields }
 import ./medicine_fields { MedicineFields }
+import ./subject_entry { Original, SubjectEntry, ToSave }
+import ./subject_fields { SubjectFields }
 import ./words
 
-// What the form starts with. In a correction, `reached` is the record's animals, as they're now
-// tagged.
+// What the form's other fields start with.
 pub data Start {
-  subject: Subject = :tag(""),
   medicine: Text = "",
   date: time.Date? = none,
   wait_days: WaitDays? = none,
   note: Text = "",
-  reached: List<Option> = [],
-}
-
-// Whether what was entered is just the animal or pen that the form was showing.
-pub fn is_same_subject(entered: Subject, shown: Subject) -> Bool {
-  if entered is :tag(typed) { shown == :tag(tags.normalized(typed)) } else { shown == entered }
 }
 
 pub view TreatmentForm(
-  start: Start,
+  original: Original,
+  start: Start = Start {},
   today: time.Date,
   yard_pens: List<ListedPen>,
   save: Str,
-  on.save: (Subject, Dose),
+  on.save: (ToSave, Dose),
 ) {
-  // Unless another is named here, a correction stays with its animal, even if that gets a new tag.
-  // `entered_over` is what the form had for that animal when the field was last changed.
-  var entered = start.subject
-  var entered_over = start.subject
-  live is_retagged = start.subject != @entered_over and is_same_subject(@entered, @entered_over)
-
-  // Likewise, a group that's narrowed to one of its own tags keeps that animal.
-  var reached_then = start.reached
-  live kept: Option? = match (start.subject, @entered) {
-    (:group(_), :tag(typed)) => @reached_then.first_where(it => it.label == tags.normalized(typed))
-    else => none
-  }
-
-  live kept_now = start.reached.first_where(it => it.value == @kept?.value)
-  live subject: Subject = if @is_retagged {
-    start.subject
-  } else if @kept_now is some(animal) and @kept != animal {
-    :tag(animal.label)
-  } else {
-    @entered
-  }
-
-  var group = GroupEntry {
-    ticked: if start.subject is :tag(_) | :group(_) { start.reached } else { [] },
-    treated: if start.subject is :group(saved) { saved.treated } else { none },
-  }
-
-  var end = match start.subject {
-    :feed(saved) => CourseEnd { is_running: saved.last is none, last: saved.last }
-    else => CourseEnd {}
-  }
-
-  // In a correction, the pen that the record names.
-  live saved_pen = yard_pens.first_where(
-    pen => start.subject == :pen(pen.id) or (start.subject is :feed(fed) and fed.pen_id == pen.id)
-  )
-
-  var date = start.date
+  var entry = SubjectEntry(original)
+  var picked_date = start.date
   var wait_days = start.wait_days
+  live date = @picked_date else today
 
   // The subject isn't read from the fields, which can't say which animals are kept or ticked.
-  fn submit(dose: Dose) {
-    chosen: Subject = if @kept is some(animal) {
-      :group(NewGroup { animal_ids: [animal.value] })
-    } else {
-      completed(@subject, @group, @end)
-    }
-
-    await on.save((chosen, dose))
-  }
+  fn submit(dose: Dose) { await on.save((@entry.to_save(original), dose)) }
 
   // allow(unchecked-edit): This only adds a record, and never writes over one.
   <form class="card form-card" on.submit={await submit(form)}>
-    <SubjectFields
-      subject={@subject}
-      yard_pens={yard_pens}
-      on.change={(@entered, @entered_over, @reached_then) = (value, start.subject, start.reached)}
-    />
-    if @subject is :tag(typed) {
-      <FormerWearers tags={[typed]} date={@date else today} advice="treated, enter"/>
+    <SubjectFields kind={edit @entry.kind} named={original.named()} yard_pens={yard_pens}/>
+    if @entry.kind is :tag(typed) {
+      <FormerWearers
+        tags={[typed.text_now(original.named())]}
+        date={@date}
+        advice="treated, enter"
+      />
     }
     <MedicineFields first_name={start.medicine} wait_days={edit @wait_days}>
       <DateField
-        label={if @subject is :feed(_) { "First day" } else { "Given on" }}
+        label={if @entry.kind is :feed(_) { "First day" } else { "Given on" }}
         initial={start.date else today}
         today={today}
-        on.pick={@date = value}
+        on.pick={@picked_date = value}
       />
     </MedicineFields>
-    if @subject is :feed(_) { <CourseEndFields end={edit @end} today={today}/> }
+    if @entry.kind is :feed(_) { <CourseEndFields end={edit @entry.end} today={today}/> }
     // This is below the date, since the whole pen goes by that.
-    if @subject is :group(_) {
+    if @entry.kind is :group {
       <GroupFields
-        entry={edit @group}
-        reached={start.reached}
-        offered={if start.subject is :feed(_) { [] } else { start.reached }}
+        entry={edit @entry.group}
+        reached={original.reached}
+        offered={if original.subject is :feed(_) { [] } else { original.reached }}
         yard_pens={yard_pens}
-        first_pen_id={if start.subject is :pen(id) { id } else { "" }}
-        date={@date else today}
+        first_pen_id={if original.subject is :pen(id) { id } else { "" }}
+        date={@date}
       />
     }
     <NoteField hint="Dose, route, or what the animal looked like" initial={start.note}/>
-    if to_preview(@subject, @group, @end) is some(subject) {
-      if @saved_pen is some(pen) {
-        <AbsentWarning subject={subject} pen={pen} date={@date else today}/>
+    if @entry.to_preview(original) is some(subject) {
+      if yard_pens.first_where(it => it.id == original.pen_id()) is some(pen) {
+        <AbsentWarning subject={subject} pen={pen} date={@date}/>
       }
       if @wait_days is some(days) {
-        <Outlook date={@date else today} subject={subject} wait_days={days} today={today}/>
+        <Outlook date={@date} subject={subject} wait_days={days} today={today}/>
       }
     }
     <FormButtons save={save}/>
   </form>
-}
-
-// Adds what's in the fields below the date. Fails if those aren't filled in.
-fn completed(subject: Subject, group: GroupEntry, end: CourseEnd) -> Subject {
-  match subject {
-    :group(_) => :group(group.group())
-    :feed(course) if end.is_running => :feed(NewCourse { ..course, last: none })
-    :feed(course) => {
-      last = end.last else fail calls.invalid("Enter the last day.", field: "last")
-      :feed(NewCourse { ..course, last })
-    }
-    :tag(_) | :pen(_) => subject
-  }
-}
-
-// A group holds the same animals whichever answer it gets, so its preview doesn't wait for one.
-fn to_preview(subject: Subject, group: GroupEntry, end: CourseEnd) -> Subject? {
-  completed(subject, GroupEntry { ..group, treated: :all }, end) catch _ { return none }
-}
-
-view SubjectFields(subject: Subject, yard_pens: List<ListedPen>, on.change: Subject) {
-  <fieldset class="choices">
-    <legend>"Which animal was treated?"</legend>
-    <label>
-      <input
-        type="radio"
-        name="subject"
-        value="tag"
-        checked={subject is :tag(_)}
-        on.change={on.change(:tag(""))}
-      />
-      "I read its tag"
-    </label>
-    <label>
-      <input
-        type="radio"
-        name="subject"
-        value="pen"
-        checked={subject is :pen(_)}
-        on.change={on.change(:pen(""))}
-      />
-      "Its tag was unreadable"
-    </label>
-    <label>
-      <input
-        type="radio"
-        name="subject"
-        value="group"
-        checked={subject is :group(_)}
-        on.change={on.change(:group(NewGroup {}))}
-      />
-      "A group of animals"
-    </label>
-    <label>
-      <input
-        type="radio"
-        name="subject"
-        value="feed"
-        checked={subject is :feed(_)}
-        on.change={on.change(:feed(NewCourse { pen_id: "", last: none }))}
-      />
-      "A pen, by medicated feed"
-    </label>
-  </fieldset>
-  match subject {
-    :tag(typed) => <TagField typed={typed} on.input={on.change(:tag(value))}/>
-    :pen(id) => <PenField
-      label="Pen it was in"
-      name="subject.pen"
-      choices={yard_pens}
-      initial={id}
-      on.pick={on.change(:pen(value))}
-    />
-    :feed(course) => <PenField
-      label="Pen that was fed"
-      choices={yard_pens}
-      initial={course.pen_id}
-      on.pick={on.change(:feed(NewCourse { ..course, pen_id: value }))}
-    />
-    :group(_) => {}
-  }
-}
-
-view TagField(typed: Str, on.input: Text) {
-  live matches = Server.herd.search(typed)
-
-  <div class="picker-field">
-    <label for="treated-tag">"Ear tag"</label>
-    <Combobox
-      id="treated-tag"
-      name="subject.tag"
-      required
-      no_options=""
-      text={typed}
-      options={@matches else []}
-      on.input={on.input(value)}
-      on.pick={on.input(value.tag)}
-    >
-      view row(it) {
-        <span class="tag">{it.tag}</span> <span class="muted">" {it.place}"</span>
-      }
-    </Combobox>
-  </div>
 }
 
 // Saving is still allowed, since a move may be missing.
