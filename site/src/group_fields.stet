@@ -4,16 +4,16 @@ import widgets/combobox { Option }
 import ../../share/tags
 import ../../share/tags { Tag }
 import ../../src/groups { NewGroup }
-import ../../src/herd
 import ../../src/pens { ListedPen }
 import ../../src/treatment { Treated }
-import ./animal_picker { PenSelect, PenTiles, Tiles }
+import ./chosen { Chosen }
 import ./former_wearers { FormerWearers }
+import ./pen_tiles { PenSelect, PenTiles, Tiles, pen_listing }
 import ./typed_tags { TypedTags }
 
 // What's in the fields.
 pub data GroupEntry {
-  ticked: List<Option> = [],
+  ticked: Chosen = Chosen([]),
   typed: TypedTags = TypedTags.list("", []),
   treated: Treated? = none,
 }
@@ -23,7 +23,7 @@ pub fn GroupEntry.group(self) -> NewGroup {
   listed: List<Tag> = if @typed.text.is_blank() { [] } else { tags.read_list(@typed.text) }
   kept = @typed.kept()
   NewGroup {
-    animal_ids: @ticked.map(it => it.value) + kept.values(),
+    animal_ids: @ticked.ids() + kept.values(),
     tags: listed.filter(tag => not kept.has(tag)),
     treated: @treated,
   }
@@ -40,22 +40,17 @@ pub view GroupFields(
   date: time.Date,
 ) {
   var pen_id = first_pen_id
-  live in_pen = Server.herd.in_pen(@pen_id, date)
-  live all_leavers = Server.herd.leavers(date)
-  live leavers = (@all_leavers else []).filter(it => it.pen_id == @pen_id)
-  live in_pen_ids = Set.of((@in_pen else []).map(it => it.id) + @leavers.map(it => it.id))
 
   // An animal that's dropped from the record stays here, so that it can be ticked again.
-  live known = Map.of(offered + @entry.ticked, it => (it.value, it.label))
-  live present_tags = Server.herd.present_tags(@known.keys())
-  live listed =
-    @known.map((id, tag) => Option { value: id, label: @present_tags?.get(id) else tag })
-  live others = @listed.filter(it => not @in_pen_ids.has(it.value))
+  live known = Map.of(offered + @entry.ticked.animals, it => (it.value, it)).values()
+  live listing = pen_listing(@pen_id, date, @known)
+  live in_pen_ids = Set.of((@listing.staying + @listing.left).map(it => it.value))
+  live others = @listing.relabeled.filter(it => not @in_pen_ids.has(it.value))
 
   live typed_tags = @entry.typed.tags_now(reached)
-  live ticked_ids = Set.of(@entry.ticked.map(it => it.value))
+  live ticked_ids = Set.of(@entry.ticked.ids())
   live chosen_tags =
-    @listed.filter(it => @ticked_ids.has(it.value)).map(it => it.label) + @typed_tags
+    @listing.relabeled.filter(it => @ticked_ids.has(it.value)).map(it => it.label) + @typed_tags
 
   <div class="stack">
     <div>
@@ -71,8 +66,8 @@ pub view GroupFields(
       </label>
     </div>
     <PenSelect label="Or tick them in a pen" pen_id={edit @pen_id} yard_pens={yard_pens}/>
-    if not @pen_id.is_empty() and @in_pen is some(staying) and @all_leavers is not none {
-      <PenTiles staying={staying} leavers={@leavers} chosen={edit @entry.ticked}/>
+    if @listing.is_ready {
+      <PenTiles listing={@listing} chosen={edit @entry.ticked}/>
     }
     if not @others.is_empty() {
       <fieldset class="other-animals">

@@ -2,7 +2,6 @@
 import calls
 import router
 import time
-import widgets/combobox { Option }
 import widgets/toasts
 import ../../src/animal { Came }
 import ../../src/calendar
@@ -10,12 +9,13 @@ import ../../src/entry { MoveOrder }
 import ../../src/herd
 import ../../src/moves { Elsewhere, NewMove }
 import ../../src/pens
-import ./animal_picker
 import ./animal_picker { AnimalPicker }
+import ./chosen { Chosen }
+import ./drop_or_keep { DropOrKeep, drop_or_keep }
 import ./feed_warning { FeedWarning }
 import ./form_parts { DateField, FormButtons, NoteField, PenField }
+import ./pen_tiles { option }
 import ./shell { Shell }
-import ./whole_pen { StraysQuestion, whole_pen_ticks }
 import ./words
 
 // A link can start it with one animal chosen, or with a pen's animals shown.
@@ -24,14 +24,14 @@ view MoveScreen(animal: Text? = none, from: Text = "") at "/moves/new" in Shell 
   live yard_pens = await Server.pens.list()
   live first_choice = await Server.herd.one_choice(animal)
   var picked_date: time.Date? = none
-  var chosen: List<Option> = if @first_choice is some(it) { [animal_picker.option(it)] } else { [] }
+  var chosen = Chosen(if @first_choice is some(it) { [option(it)] } else { [] })
   var typed = ""
   var to_pen_id = ""
   var is_visit = false
   live date = @picked_date else @today
-  live ticks = whole_pen_ticks(@chosen, @date)
+  live strays = drop_or_keep(@chosen, @date)
   live elsewhere = Server.moves.elsewhere(
-    if @is_visit or @to_pen_id.is_empty() { [] } else { @chosen.map(it => it.value) },
+    if @is_visit or @to_pen_id.is_empty() { [] } else { @chosen.ids() },
     @date,
     @to_pen_id,
   )
@@ -57,20 +57,15 @@ view MoveScreen(animal: Text? = none, from: Text = "") at "/moves/new" in Shell 
       )
     }
 
-    if not @ticks.strays.is_empty() {
+    if not @strays.named.is_empty() {
       fail calls.invalid("Nothing was saved. Choose Drop or Keep first.")
     }
 
-    ids = @chosen.map(it => it.value)
+    ids = @chosen.ids()
     order = @came.map(given => MoveOrder { came: given, animal_ids: @named.map(it => it.id) })
-    await Server.moves.record(ids, move, order, @ticks.to_check)
+    await Server.moves.record(ids, move, order, @strays.to_send)
     toasts.show("The move of {words.animals(ids.size)} is recorded.", kind: :success)
     router.push("/")
-  }
-
-  fn drop_strays() {
-    ids = Set.of(@ticks.strays.map(it => it.id))
-    @chosen.retain(it => not ids.has(it.value))
   }
 
   <title>"Record a move"</title>
@@ -85,16 +80,9 @@ view MoveScreen(animal: Text? = none, from: Text = "") at "/moves/new" in Shell 
       yard_pens={@yard_pens}
       first_pen_id={from}
       date={@date}
-      on.whole_pen={@ticks.add(value.0, value.1)}
     />
-    if not @ticks.strays.is_empty() {
-      <StraysQuestion
-        strays={@ticks.strays}
-        yard_pens={@yard_pens}
-        date={@date}
-        on.drop={drop_strays()}
-        on.keep={@ticks.keep_strays()}
-      />
+    if not @strays.named.is_empty() {
+      <DropOrKeep question={@strays} chosen={edit @chosen} yard_pens={@yard_pens} date={@date}/>
     }
     <PenField label="To pen" choices={@yard_pens} on.pick={@to_pen_id = value}/>
     <label>

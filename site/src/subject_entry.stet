@@ -4,6 +4,7 @@ import ../../share/tags
 import ../../src/courses { NewCourse }
 import ../../src/groups { NewGroup }
 import ../../src/treatments { Subject }
+import ./chosen { Chosen }
 import ./course_fields { CourseEnd }
 import ./group_fields { GroupEntry }
 import ./typed_tags { TypedTags }
@@ -40,10 +41,13 @@ pub fn SubjectEntry.new(original: Original) -> SubjectEntry {
   match original.subject {
     :tag(tag) => {
       entry.kind = :tag(TypedTags.one(tag, original.named()))
-      entry.group = GroupEntry { ticked: original.reached }
+      entry.group = GroupEntry { ticked: Chosen(original.reached) }
     }
     :pen(id) => entry.kind = :pen(id)
-    :group(saved) => entry.group = GroupEntry { ticked: original.reached, treated: saved.treated }
+    :group(saved) => entry.group = GroupEntry {
+      ticked: Chosen(original.reached),
+      treated: saved.treated,
+    }
     :feed(saved) => {
       entry.kind = :feed(saved.pen_id)
       entry.end = CourseEnd { is_running: saved.last is none, last: saved.last }
