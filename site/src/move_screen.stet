@@ -3,17 +3,16 @@ import calls
 import router
 import time
 import widgets/toasts
-import ../../src/animal { Came }
 import ../../src/calendar
-import ../../src/entry { MoveOrder }
 import ../../src/herd
-import ../../src/moves { Elsewhere, NewMove }
+import ../../src/moves { NewMove }
 import ../../src/pens
 import ./animal_picker { AnimalPicker }
 import ./chosen { Chosen }
 import ./drop_or_keep { DropOrKeep, drop_or_keep }
 import ./feed_warning { FeedWarning }
 import ./form_parts { DateField, FormButtons, NoteField, PenField }
+import ./last_or_earlier { LastOrEarlier, last_or_earlier }
 import ./pen_tiles { option }
 import ./shell { Shell }
 import ./words
@@ -30,22 +29,7 @@ view MoveScreen(animal: Text? = none, from: Text = "") at "/moves/new" in Shell 
   var is_visit = false
   live date = @picked_date else @today
   live strays = drop_or_keep(@chosen, @date)
-  live elsewhere = Server.moves.elsewhere(
-    if @is_visit or @to_pen_id.is_empty() { [] } else { @chosen.ids() },
-    @date,
-    @to_pen_id,
-  )
-  live named = @elsewhere else []
-
-  // An answer is kept with its question, so that it never covers an animal that's named later. If
-  // it were read from `form`, no move could be sent while `elsewhere` was loading, as when offline.
-  var answer: (Text, Came)? = none
-  live question = "{@date} {@to_pen_id} {@named.map(it => it.id + it.pen).join(" ")}"
-  live came: Came? = if @answer is some((asked, given)) and asked == @question {
-    given
-  } else {
-    none
-  }
+  live order = last_or_earlier(@chosen, @date, @to_pen_id, @is_visit)
 
   action save(move: NewMove) {
     skip if running
@@ -62,8 +46,7 @@ view MoveScreen(animal: Text? = none, from: Text = "") at "/moves/new" in Shell 
     }
 
     ids = @chosen.ids()
-    order = @came.map(given => MoveOrder { came: given, animal_ids: @named.map(it => it.id) })
-    await Server.moves.record(ids, move, order, @strays.to_send)
+    await Server.moves.record(ids, move, @order.to_send, @strays.to_send)
     toasts.show("The move of {words.animals(ids.size)} is recorded.", kind: :success)
     router.push("/")
   }
@@ -90,51 +73,10 @@ view MoveScreen(animal: Text? = none, from: Text = "") at "/moves/new" in Shell 
       "Only a visit: they left that pen again the same day"
     </label>
     <FeedWarning pen_id={@to_pen_id} date={@date}/>
-    if not @named.is_empty() {
-      <OrderQuestion
-        key={@question}
-        named={@named}
-        to_pen={@yard_pens.first_where(it => it.id == @to_pen_id)?.name else ""}
-        came={@came}
-        on.answer={@answer = (@question, value)}
-      />
+    if not @order.named.is_empty() {
+      <LastOrEarlier key={@order.asked} question={@order} yard_pens={@yard_pens}/>
     }
     <NoteField hint="Why they were moved"/>
     <FormButtons save="Record move"/>
   </form>
-}
-
-// Neither answer is picked at first, so that nobody saves one by accident.
-view OrderQuestion(named: List<Elsewhere>, to_pen: Str, came: Came?, on.answer: Came) {
-  <div class="alert warning same-day" role="alert">
-    for pen in Set.of(named.map(it => it.pen)).keys() {
-      tags = named.filter(it => it.pen == pen).map(it => it.tag)
-      <p>"That day's saved moves leave {tags.join(", ")} in {pen}."</p>
-    }
-  </div>
-  <fieldset class="choices" name="came">
-    <legend>"Did this move come last, or earlier?"</legend>
-    <label>
-      <input
-        type="radio"
-        name="came"
-        value="last"
-        required
-        checked={came == :last}
-        on.change={on.answer(:last)}
-      />
-      "Last: they stayed in {to_pen}"
-    </label>
-    <label>
-      <input
-        type="radio"
-        name="came"
-        value="earlier"
-        required
-        checked={came == :earlier}
-        on.change={on.answer(:earlier)}
-      />
-      "Earlier: they moved on from {to_pen}"
-    </label>
-  </fieldset>
 }
