@@ -139,7 +139,7 @@ fn check_arrival_comes_first(animal: Animal) {
 }
 
 fn check_unused(db: State, new_tags: [Text], field: Str) {
-  taken = new_tags.filter(tag => db.animals.find(it => it.tag, tag) is not none)
+  taken = new_tags.filter(tag => herd.wearer(db, tag) is not none)
   if taken.is_empty() { return }
   fail calls.invalid(
     "Already on record: {tags.summary(taken)}. Each animal needs a tag of its own.",

@@ -16,7 +16,7 @@ pub fn find(db: State, group: NewGroup, day: Day) -> Target {
   claim succeeds == is_valid(db, group, day)
   claim if succeeds { is_as_chosen(db, group, result) }
 
-  unknown = group.tags.filter(tag => wearer(db, tag) is none)
+  unknown = group.tags.filter(tag => herd.wearer(db, tag) is none)
   if not unknown.is_empty() {
     fail calls.invalid(
       "Not on record: {tags.summary(unknown.map(tag => Text(tag)))}. Nothing was saved.",
@@ -24,20 +24,13 @@ pub fn find(db: State, group: NewGroup, day: Day) -> Target {
     )
   }
 
-  ids = group.animal_ids + group.tags.filter_map(tag => wearer(db, tag))
+  ids = group.animal_ids + group.tags.filter_map(tag => herd.wearer(db, tag))
   if Set.of(ids).size < ids.size { fail repetition(db, ids) }
   for (_, animal) in herd.find_all(db, ids) { herd.check_had_not_left(animal, day) }
   if ids is [only] { return :animal(only) }
   treated = group.treated
     else fail calls.invalid("Say whether all were treated, or one of them.", field: "treated")
   :group(Group { animal_ids: Frozen.of(Set.of(ids)), treated })
-}
-
-pub fn wearer(db: State, tag: Text) -> Text? {
-  claim (result is none) == every id: Text { db.animals.row(id)?.tag != tag }
-  claim if result is some(id) { db.animals.row(id)?.tag == tag }
-
-  db.animals.find(it => it.tag, tag)?.0
 }
 
 fn repetition(db: State, ids: [Text]) -> calls.CallError {
@@ -51,13 +44,13 @@ fn repetition(db: State, ids: [Text]) -> calls.CallError {
 }
 
 spec fn chosen_ids(db: State, group: NewGroup) -> [Text] {
-  group.animal_ids + group.tags.filter_map(tag => wearer(db, tag))
+  group.animal_ids + group.tags.filter_map(tag => herd.wearer(db, tag))
 }
 
 // One to 1,000 different animals that are on record, none of which left before this day.
 pub spec fn is_valid(db: State, group: NewGroup, day: Int) -> Bool {
   ids = chosen_ids(db, group)
-  group.tags.all(tag => wearer(db, tag) is not none)
+  group.tags.all(tag => herd.wearer(db, tag) is not none)
     and herd.is_valid_choice(db, ids)
     and (ids.size == 1 or group.treated is not none)
     and every id in ids { day <= (db.animals.row(id)?.departure?.day else day) }
@@ -68,6 +61,6 @@ pub spec fn is_as_chosen(db: State, group: NewGroup, target: Target) -> Bool {
   (target is :animal(_) or (target is :group(saved) and group.treated == saved.treated))
     and every id: Text {
       target.names(id)
-        == (group.animal_ids.has(id) or any tag in group.tags { wearer(db, tag) == id })
+        == (group.animal_ids.has(id) or any tag in group.tags { herd.wearer(db, tag) == id })
     }
 }

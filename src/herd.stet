@@ -238,10 +238,18 @@ fn choice(db: State, id: Text, animal: Animal) -> Choice {
   Choice { id, tag: animal.tag, place }
 }
 
-// ## Checks that the mutations share
+// ## Lookups and checks that the other files share
 
 pub fn find(db: State, id: Str) -> Animal {
   db.animals.get(id) else fail calls.not_found("That animal isn't on record.")
+}
+
+// The id of the animal that has this tag now, even if it has left.
+pub fn wearer(db: State, tag: Text) -> Text? {
+  claim (result is none) == every id: Text { db.animals.row(id)?.tag != tag }
+  claim if result is some(id) { db.animals.row(id)?.tag == tag }
+
+  db.animals.find(it => it.tag, tag)?.0
 }
 
 // The animals that someone has chosen for one record, with their ids.
