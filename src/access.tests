@@ -2,7 +2,7 @@ import calls { Edit, Seen }
 import server/access_test { Customer }
 import server/scenarios { TestClient, anonymous }
 import server/two_worlds
-import ./account { joined, signed_in }
+import ./account { signed_in }
 import ./crew { Yard, stocked_yard }
 import ./follow_ups
 import ./main { march, play }
@@ -108,7 +108,7 @@ fn all_but(allowed: Str) -> Text { "/_calls/* except {for_everyone} {allowed}" }
 // This is called for each of two users, on one server. If the test can't make an export work, it
 // prints a line to add here, and a release waits for that.
 fn set_up_users(name: Str) -> Customer {
-  (hand, signed_out, owner) = (joined(name), joined("old-{name}"), signed_in("admin"))
+  (hand, signed_out, owner) = (invited(name).0, invited("old-{name}").0, signed_in("admin"))
   expect signed_out.post("/_calls/sign_out", "").status() == 204
   ((vet, _), (shipper, _)) = (invited("vet-{name}", :vet), invited("shipper-{name}", :shipper))
   (leaver, leaver_id) = invited("left-{name}", :owner)

@@ -1,10 +1,8 @@
-// Joining, signing in, and a user's own account.
+// Signing in, and a user's own account.
 import calls
 import server/backend { Password, Session, User }
 import ../share/jobs { Job }
-import ../share/joining { anyone_may_join }
 import ./access
-import ./account_mail
 import ./roles
 import ./roles { Role }
 import ./state { database, State }
@@ -24,10 +22,8 @@ export query me(user: User, db: State) -> Me {
   }
 }
 
-// The page calls this twice: the first call mails a code, and the second brings it. Without that, a
-// stranger could take someone's address, and be given their records by staff who go by it. The
-// function that's passed last runs in the transaction that adds the user. It can refuse them or
-// save rows.
+// This always refuses, and the page never calls it. People get an account by `people.invite`.
+// allow(unread): The parameters keep their names, so that a call still gets this refusal.
 export mutation join(
   edit session: Session,
   name: UserName,
@@ -37,11 +33,7 @@ export mutation join(
 ) by anyone {
   safe to repeat
 
-  if not anyone_may_join { fail calls.forbidden("You need an invitation to join.") }
-  account_mail.check_can_send()
-  backend.sign_up_with_code(edit session, email, password, code, database, (draft, user) => {
-    draft.state.names.insert(user.id, name)
-  })
+  fail calls.forbidden("You need an invitation to join.")
 }
 
 export mutation sign_in(edit session: Session, email: Text, password: Password) by anyone {

@@ -1,6 +1,5 @@
 import test_tabs { css }
 import server/scenarios
-import ./account { joined }
 import ./main { play }
 import ./people { invited }
 
@@ -8,7 +7,7 @@ with scenarios, test_tabs
 
 test "a hand adds and renames pens, which are listed in the order that people count" {
   play(() => {
-    tab = joined("hank").open_tab("/settings")
+    tab = invited("hank").0.open_tab("/settings")
     for name in ["Pen 10", " Pen 2 ", "Sick pen"] {
       tab.type("New pen", name)
       tab.click("Add pen")

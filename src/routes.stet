@@ -55,7 +55,6 @@ pub fn add(edit router: backend.Router) {
   router.with(http.Options { max_body: 20 << 20 }, group => follow_ups.add_routes(edit group))
 
   backend.add_sign_out(edit router, database)
-  router.background(() => account_mail.send_codes(database))
   router.background(() => account_mail.send_links(database))
 }
 
