@@ -63,7 +63,10 @@ tbody tr:has(input:checked) { --row-background: var(--accent) }
 .tag-list { display: flex; flex-wrap: wrap; gap: .375rem }
 .tag.blocked { background: var(--destructive); color: var(--background) }
 .ship-dialog .tag-list { max-height: 10rem; overflow-y: auto }
-.blocked-warning { display: flex; flex-wrap: wrap; gap: .5rem; justify-content: space-between; align-items: center; width: 100% }
+
+/* An alert with room for a button at its end. */
+.alert-row { display: flex; flex-wrap: wrap; gap: .5rem; justify-content: space-between; align-items: center; width: 100% }
+
 .tag-cell { display: inline-flex; gap: .9rem; align-items: center }
 
 /* It stays in view while the list scrolls, above the nav that a phone has at the bottom. */

@@ -8,6 +8,7 @@ import ../../src/treatment { WaitDays }
 import ../../src/treatment_book
 import ../../src/treatments
 import ./shell { Shell }
+import ./standing { is_running_course }
 import ./subject_entry { Original, ToSave }
 import ./treatment_form { Start, TreatmentForm }
 
@@ -16,7 +17,7 @@ view CorrectionScreen(id: Text) at "/treatments/{id}/correct" in Shell {
   live yard_pens = await Server.pens.list()
   live record = await Server.treatment_book.one(id)
   live hold = @record.treatment.hold
-  live is_running = @hold.recipient is :feed(_, none)
+  live is_running = is_running_course(@hold)
 
   // The form keeps what it was opened with, even once this screen has heard of an ending.
   var was_running = @is_running
@@ -29,7 +30,7 @@ view CorrectionScreen(id: Text) at "/treatments/{id}/correct" in Shell {
     </hgroup>
   </header>
   if @was_running and not @is_running {
-    <div class="alert warning blocked-warning" role="alert">
+    <div class="alert warning alert-row" role="alert">
       <p>"This course was ended after you opened it, so this correction can't be saved."</p>
       <button class="small" on.click={@was_running = false}>"Start again"</button>
     </div>

@@ -82,7 +82,7 @@ pub view Bar(on_yard: List<ListedAnimal>, today: time.Date) {
 
 view BlockedWarning(blocked: List<Picked>) {
   if not blocked.is_empty() {
-    <div class="alert danger blocked-warning" role="alert">
+    <div class="alert danger alert-row" role="alert">
       <p>
         "Held or already gone: {blocked.map(it => it.tag).join(", ")}. Keep them off the truck."
       </p>
@@ -102,7 +102,7 @@ view NewTagWarning(on_load: List<Picked>) {
   })
 
   if not @changes.is_empty() {
-    <div class="alert warning blocked-warning" role="alert">
+    <div class="alert warning alert-row" role="alert">
       "A tag has changed since it was ticked: {@changes.join(", ")}. Check what's on the truck."
     </div>
   }

@@ -6,6 +6,7 @@ import extra/data_table
 import ../../share/tags { most_at_once }
 import ../../src/flags { Flag }
 import ../../src/shipments { ShippedAnimal }
+import ./dates { days_between }
 import ./follow_up_panel { FollowUpPanel }
 import ./shell { Shell }
 import ./shipments_screen { ShipmentBadge }
@@ -74,7 +75,7 @@ view FlaggedRow(animal: ShippedAnimal, shipped_on: time.Date, is_open: Bool) {
       for flag in animal.flags key flag.hold.treatment_id {
         <p>
           if flag.hold.clear_on is :on(date) {
-            <strong>"{words.days(words.days_between(shipped_on, date))} early. "</strong>
+            <strong>"{words.days(days_between(shipped_on, date))} early. "</strong>
           }
           "{words.reason(flag.hold)}."
           <small>{lateness(flag)}</small>

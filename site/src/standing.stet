@@ -1,4 +1,5 @@
-// Where an animal stands today. This only decides what's shown: the server checks each shipment.
+// Where an animal or a treatment stands today. This only decides what's shown: the server checks
+// each shipment.
 import icons { Icon }
 import time
 import ../../share/waits
@@ -20,6 +21,9 @@ pub fn current_holds(holds: [Hold], today: time.Date) -> List<Hold> {
 
   holds.filter(hold => waits.is_running(hold.clear_on, today))
 }
+
+// Whether this is a course of feed that has no last day yet.
+pub fn is_running_course(hold: Hold) -> Bool { hold.recipient is :feed(_, none) }
 
 pub view StatusBadge(status: Status) {
   match status {

@@ -5,7 +5,7 @@ import time
 import ../../share/waits { is_running }
 import ../../src/dossier { Dossier, ShownStay }
 import ../../src/holds { Hold }
-import ./words
+import ./dates { days_between }
 
 // A bar covers its first and last days.
 data Bar { first: time.Date, last: time.Date }
@@ -20,8 +20,8 @@ pub view Timeline(dossier: Dossier, present: time.Date) {
   live bars = @lanes.flat_map(lane => lane.bars)
   live start = @bars.map(bar => bar.first).min() else present
   live end = max(present, @bars.map(bar => bar.last).max() else present)
-  live day_count = words.days_between(@start, @end) + 1
-  live present_at = F64(words.days_between(@start, present)) + 0.5
+  live day_count = days_between(@start, @end) + 1
+  live present_at = F64(days_between(@start, present)) + 0.5
 
   <figure class="timeline">
     for i, lane in @lanes key i {
@@ -35,8 +35,8 @@ pub view Timeline(dossier: Dossier, present: time.Date) {
       >
         for j, bar in lane.bars key j {
           <rect
-            x="{words.days_between(@start, bar.first)}"
-            width="{words.days_between(bar.first, bar.last) + 1}"
+            x="{days_between(@start, bar.first)}"
+            width="{days_between(bar.first, bar.last) + 1}"
             y="2"
             height="6"
           />

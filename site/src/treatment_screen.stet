@@ -9,6 +9,7 @@ import ./form_parts { DateField }
 import ./log_screen { Signature }
 import ./reason_dialog { ReasonDialog }
 import ./shell { Shell }
+import ./standing { is_running_course }
 import ./treatments_screen { GivenTo, WaitBadge }
 import ./words
 import ../../src/account
@@ -33,7 +34,7 @@ view TreatmentScreen(id: Text) at "/treatments/{id}" in Shell {
       </p>
     </hgroup>
     if @me.jobs.has(:treat) and @record.strike is none {
-      if @hold.recipient is :feed(_, none) {
+      if is_running_course(@hold) {
         <button class="primary" on.click={@is_ending = true}>"End the course"</button>
       }
       <a class="button" href="/treatments/{id}/correct">"Correct"</a>

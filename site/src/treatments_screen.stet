@@ -8,7 +8,9 @@ import ../../share/waits
 import ../../src/account
 import ../../src/calendar
 import ../../src/treatment_book { ListedTreatment }
+import ./dates { days_between }
 import ./shell { Shell }
+import ./standing { is_running_course }
 import ./words
 
 data TreatmentRow { treatment: ListedTreatment }
@@ -117,10 +119,10 @@ pub view WaitBadge(treatment: ListedTreatment, today: time.Date) {
 
   if treatment.is_struck {
     <span class="badge">"Struck out"</span>
-  } else if treatment.hold.recipient is :feed(_, none) {
+  } else if is_running_course(treatment.hold) {
     <span class="badge warning">"Still running"</span>
   } else if waits.is_running(clear_on, today) and clear_on is :on(date) {
-    <span class="badge warning">"{words.days(words.days_between(today, date))} to go"</span>
+    <span class="badge warning">"{words.days(days_between(today, date))} to go"</span>
   } else {
     <span class="badge success">"Wait is over"</span>
   }

@@ -4,6 +4,7 @@ import time
 import ../../share/waits { ClearDate }
 import ../../src/holds { Hold }
 import ../../src/roles { Role }
+import ./dates { days_between }
 
 pub table role(of: Role) -> Str {
   :hand    => "Ranch hand"
@@ -42,10 +43,6 @@ pub fn dose(hold: Hold) -> Text {
 
   place = if hold.recipient is :pen(pen) { " in {pen}" } else { "" }
   "{hold.medicine} given{place} on {locale.date(hold.date, :month_and_day)}, {hold.wait_days}-day wait"
-}
-
-pub fn days_between(from: time.Date, to: time.Date) -> Int {
-  Int(to.day_number()) - from.day_number()
 }
 
 pub fn days_away(date: time.Date, today: time.Date) -> Text {

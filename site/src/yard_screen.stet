@@ -10,6 +10,7 @@ import ../../src/calendar
 import ../../src/courses
 import ../../src/herd { ListedAnimal }
 import ../../src/pens { ListedPen }
+import ./dates { days_between }
 import ./shell { Shell }
 import ./standing
 import ./words
@@ -96,7 +97,7 @@ view FirstSteps(jobs: List<Job>) {
 
 view Totals(head_count: Int, held: List<ListedAnimal>, today: time.Date) {
   live soon_count =
-    held.count(it => it.clear_on is some(:on(date)) and words.days_between(today, date) <= 7)
+    held.count(it => it.clear_on is some(:on(date)) and days_between(today, date) <= 7)
 
   <dl class="stats">
     <div><dt>"On the yard"</dt><dd>{head_count.with_commas()}</dd></div>
