@@ -165,17 +165,13 @@ export query present_tags(_: User, db: State, ids: List<Text>) -> Map<Text, Text
 
 // The whole pen: the animals that are still in it, and on the yard, at the end of a day.
 export query in_pen(_: User, db: State, pen_id: Text, date: time.Date) -> List<Choice> {
-  // Moving an animal that has gone would put it in a pen that it never saw, and risk a false flag.
-  claim succeeds and every offered in result {
-    db.animals.row(offered.id) is some(animal)
-      and (animal.departure is not some(departure) or departure.day > date.day_number())
-  }
-
+  // This leaves out an animal that had gone by then. Moving that would put it in a pen that it
+  // never saw, and risk a false flag.
   claim succeeds and every id: Text {
-    if Day.of(date.day_number()) is some(day) {
-      result.any(it => it.id == id)
-        == (db.animals.row(id) is some(animal) and animal.spent_night_in(pen_id, day))
-    }
+    result.any(it => it.id == id)
+      == (Day.of(date.day_number()) is some(day)
+        and db.animals.row(id) is some(animal)
+        and animal.spent_night_in(pen_id, day))
   }
 
   claim succeeds and every offered in result { db.animals.row(offered.id)?.tag == offered.tag }
