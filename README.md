@@ -1,100 +1,92 @@
 # Clear to Ship
 
-A feedlot's log that works out when each animal has finished its wait after medicine, even when nobody knows which one was treated.
+After cattle get medicine, they have to wait a set number of days before they can be shipped for meat. This is a feedlot's log that works out when each wait is over, even when nobody knows which animal was treated.
 
-Ranch hands record arrivals and moves. The veterinarian records treatments, by ear tag or, when that's unreadable, by pen. One treatment can also name a group of animals, or be a course of medicated feed in a pen. The shipping manager sees each animal's clear date and the reason for every hold, and ships the clear ones. A load can be marked up to 7 days after it left, if its animals were clear then and still are. A record that comes in late flags the shipments that it would have blocked, and a move that takes a flag away is pointed out too. [NOTES.md](NOTES.md) has the rules and who may do what.
+Ranch hands record arrivals and moves. The veterinarian records each treatment by ear tag or, when that's unreadable, by pen, and can also treat a group or put a pen on a course of medicated feed. The shipping manager sees which animals are *held* and why, and ships the clear ones. A record that comes in late *flags* the shipments that it would have stopped, and every screen warns of that until someone *follows it up* by writing down what they did. [NOTES.md](NOTES.md) has the rules, and says who may do what.
 
 **A wait ends at the start of its clear date.** A 10-day wait from March 1 is over as March 11 begins, at midnight. So where a label counts hours, the veterinarian adds a day.
 
-## Starting it
+## Trying it
+
+You need Stet, and Node 22.15 or later. Start the server from this folder:
 
     ADMIN_EMAIL=you@example.com ADMIN_PASSWORD=a-long-password stet run --watch
 
-Open http://127.0.0.1:8081 and sign in as that owner, who can do every job. Name the pens and check the time zone under Setup, and invite the crew under People. Nobody can join uninvited, and `stet run` prints each invitation in place of mailing it. Owners can demote or disable each other. Running and testing need Node 22.15 or later.
+Open http://127.0.0.1:8081 and sign in with that address and password. You're the owner, who can do every job. Leave each date as today.
+
+1. Under **Setup**, add the pens `Pen 1` and `Pen 2`.
+2. Under **Animals**, record an arrival of `101 to 103` into Pen 1, and another of `201` into Pen 2.
+3. Under **Treatments**, record a treatment. Choose "Its tag was unreadable" and Pen 1, and enter `Nuflor` with `28` days to wait.
+4. Go back to **Animals**. Any of 101, 102 and 103 may have had the medicine, so all three are held for 28 days. 201 is clear.
+5. Tick 201, press "Ship this load", say that it's going to `Plains Packing`, and mark it as shipped.
+6. Record another treatment, for the ear tag `201`, of `Draxxin` with `18` days to wait.
+7. Every screen now says "1 shipped animal is flagged." Follow "See the shipment" to the load's sheet. It says that 201 left "18 days early", and that you entered the treatment after the load had gone.
+
+For a real yard, check the time zone under Setup, and invite the crew under People. Nobody can join uninvited. `stet run` prints each invitation in place of mailing it.
+
+## Limits that you may meet
+
+- **Mark a load soon after it leaves.** You have 7 days, but until it's marked its animals still count as in their pen. Treating that pen can then hold them beyond the 7 days, and moving the whole pen rules out the true date until that move is struck out.
+- **A load that left during a wait that's already on record gets no flag.** It's refused for that day, and nothing stops someone from giving it a later date.
+- **A late load doesn't warn of a changed tag.** If a tag has passed to another animal since the truck left, ticking it ships that other animal.
+- **A load's date can't be edited.** You have to put each animal back and ship it again, which can leave "Put back" at the top of its history.
+- **A follow-up goes on covering a course's flag as it gets worse.** A late move can turn "1 day early" into "11 days early" with no new warning.
+- **A follow-up may need saving twice,** if the load's first flag came while its sheet was open.
+- **Some flags and holds go with no notice.** Correcting or striking out a treatment, ending a course or putting an animal back can take a flag away, and a late move can lift a hold. An animal that's taken off the yard is never flagged, even if it was held.
+- **A printed sheet includes what the follow-ups say,** unless a ranch hand prints it. Check it before it goes to the driver.
+- **A range of tags needs the word "to".** "701-740" is one tag, and "701 - 740" or "701 thru 740" is three.
+- **Searching Animals for "Pen 1" finds other pens' animals too,** and "Load all" takes them. The Pen filter is exact.
+- **Changing the time zone can change how many days late an old entry seems.**
+
+## What's proved and what's only tested
 
     stet prove              # proves the claims
     stet test --scripts     # runs the tests. Some need Chromium, and most scripts need Python 3
-    stet accept             # records the saved types, after they change
 
-## What's proved and what's tested
+What's proved holds for every input. What's tested has been tried on chosen and random cases, with screens that are out of date, people acting at once, lost replies and crashes. Random weeks of late records are also compared with a separate day-by-day model.
 
-**Proved for every mutation,** including any that's added later (src/rules.stet), and checked again on every save:
-- An animal is only marked as shipped if the records have it clear both today and on its load's date. One that has already left can't be marked again.
-- A load is dated today or one of the 7 days before, and not before any of its animals' arrivals or moves. Each of them leaves on that date, which only changes for one that's put back. An animal that's taken off the yard leaves today, and doesn't have to be clear.
-- No change leaves anything dated after today, not even a change of time zone.
-- Only a role whose job it is changes an animal, a pen, a treatment or the time zone, and only an owner puts back a flagged animal. Those jobs are the ones in NOTES.md's table.
-- An animal only changes in the way that a new log entry says, and the entry is true of every animal that it names. So striking out a move removes no other move, and a load is never marked in part.
-- Visits aside, a second move on one day changes where an animal stayed only if its entry says that it came last for that animal.
-- When a change to a shipped animal's moves or arrival takes a flag away, that flag is saved as *withdrawn*, and not yet seen. The record stays for good. Someone whose job it is can mark it as seen, once, which saves who and when.
-- No other change counts as withdrawing a flag. So correcting or striking out a treatment, ending a course or putting an animal back can take a flag away with no notice.
-- A pen's or a person's name only changes with a new entry that gives the old name and the new, and no such entry is false.
-- Log entries and follow-ups are only ever added, with their author's id and the time. A treatment can be struck out, and a running course can be given a last day, once, that isn't before its first. Both are logged, and no treatment is otherwise rewritten or removed.
+### The right animals are held
+It's proved that a treatment holds just the animals that it names, or that were in its pen that day, for its whole wait, wherever they go next. A course holds just those that treating its pen on each of its days would. An animal's clear date is the first day that nothing holds it. The page is sent every animal on the yard with every treatment that reached it, and counts one as Held on just the days that those hold it.
 
-**Proved of the functions that decide** (src/animal.stet, src/treatment.stet, src/clearance.stet, src/days.stet):
-- An animal was in a pen on a day just when it was on the yard, and either began the day there or was brought there that day. That's so in whatever order different days' moves were entered.
-- A treatment holds just the animal or group that it names, or those that were in its pen that day, for its whole wait. Moving out that day or later doesn't lift the hold.
-- A course holds and flags just the animals that treating its pen on each of its days would. While it runs, each new day counts as one of those. An animal in the pen of a running course is held, unless the wait is 0, and moving out doesn't let it ship that day.
-- The lookup of an animal's holds misses no treatment, and its clear date is the first day that nothing holds it. It has none if there's no such day.
-- A shipped animal's flags are exactly the treatments, given by that day, that would have held it on the day that it left.
-- Today is the date on the clocks of the yard's time zone. The zone's offset comes from the time zone database, and is only tested.
+The treatment form's preview, the wait that it offers and the counts on each screen are only tested.
 
-**Proved of what's saved:**
-- A load is accepted just when its sender may ship, its day is today or one of the 7 before, and it has 1 to 1,000 different animals that can all go. Each has to be on the yard, and clear both today and on that day. It can't have arrived, moved, or been treated by tag or in a group after that day. Those animals then leave on the day that was sent, and no others. A refused load changes nothing.
-- Whatever its date, a load has no flags when it's saved.
-- A treatment, or its correction, is saved with the days, animal or pen, medicine and wait that were typed. A correction that's sent with no new animal or pen keeps the old record's. A correction saves which record it replaced, and a new treatment replaces none.
-- A group is accepted just when it has 1 to 1,000 different animals, all on record and none gone before its day, and says "all" or "one" if there are several. It's then saved as one record, with just the animals whose ids or tags were sent.
-- Ending a course is accepted just when its sender may treat, the course is running and not struck out, and the day is between its first and today. It changes only that course's last day and the log. After that, a correction is refused if its form says that the course was still running.
-- A move is saved with its date and pen, for just the chosen animals. If an animal's other moves that day leave it in another pen, the hand has to say whether this one came last or earlier, or it's refused. A visit needs no answer. A move that came earlier goes before the animal's others, and any other goes after them.
-- A move is refused if the page says that one of its animals was ticked with a whole pen, and that animal wasn't in that pen at the end of the move's day.
-- A valid treatment, correction or striking out of one is accepted, and so is a valid move or death, from anyone whose job it is. That includes a late move of an animal that has since left.
-- An arrival, its correction, a struck-out move, a death and a put-back change just the animals that they name, as asked.
-- A follow-up covers just the flags that the page names, and changes no other record.
-- Marking as seen covers just the unseen lines on that load from the changes that the page names, and changes no other record.
+### A held animal isn't shipped
+It's proved that a load is accepted just when its sender may ship, its date is today or one of the 7 days before, and it has 1 to 1,000 different animals that can all go. Each has to be on the yard, and clear both today and on that date. It can't have arrived, moved or been treated by tag or in a group since that date. Just those animals then leave, on that date, and a refused load changes nothing.
 
-**Proved of what the page is sent:**
-- The list of animals is exactly those on the yard. There and on its own screen, each has every treatment that reached it and no other, and a course gives that animal's own last day on the feed.
-- An animal shows as Held on just the days when a treatment holds it, by the records that the page last got (site/src/standing.stet, share/waits.stet). One that shows as Clear may still be refused on a load with an earlier date.
-- An animal's screen and a load's sheet have exactly its flags. The warning is given for just the shipments that have a flag that nobody has followed up since it was last withdrawn.
-- A load's sheet has its log entry's date, and an animal's screen has the day that it left.
-- The pens that are on feed are exactly those with a course running, and the move and arrival forms are told of exactly the courses in that pen on that day.
-- The notice of withdrawn flags is given for just the loads that have a line that nobody has marked as seen.
-- The move form is told to ask about exactly the chosen animals that the day's saved moves, visits aside, leave in another pen.
-- Of the animals that the move form says a whole pen ticked, it's told of exactly those that weren't in that pen at the end of the chosen day.
-- A correction's form is told of exactly the chosen animals that weren't in the pen that it asks about, at any time on its day.
-- "The whole pen" is exactly the animals that were in that pen, and on the yard, at the end of the chosen day. The list of those that left that day is exact too, and has each under the pen that it left from.
-- Only one function can read a follow-up's text, and a ranch hand is sent none by it. That no other reply gives the text away is only tested, by comparing what a hand gets with two different texts. Email addresses are tested in the same way.
+The reason that a refusal gives is only tested.
 
-**Where the proofs stop.** They go by the records, and can't tell whether a load's date is the day that its truck really left. A load that left during a wait that's already on record is refused, and so gets no flag.
+### A late record raises the right flags
+It's proved that a shipped animal's flags are exactly the treatments, given by the day that it left, that would have held it then. Its screen and its load's sheet are sent just those. The warning covers just the loads with a flag that nobody has followed up since it was last withdrawn. A flag that a move, the striking out of one or a corrected arrival takes away is saved for good as *withdrawn*, and has a notice until it's marked as seen.
 
-The proofs take the word of Stet's libraries for the store, for later ids sorting after earlier ones, and for who is signed in and with what role. They say nothing of a call that panics, or of a server whose clock is wrong or is set back. The rules about changes don't cover rows that an earlier release saved.
+The cause and the clear dates on a sheet, and its lines about withdrawn flags, are only tested. So is the refusal of a follow-up whose flag went and came back after its author saw it.
 
-**Checked on every save, but not proved:** tags and pens' names are unique, an animal is only in real pens, its moves lie between its arrival and its leaving, even after a late move or a correction, and only an owner sets someone else's name.
+### Records are saved as they were sent
+It's proved that a treatment, its correction, the end of a course, a move and a death are each accepted just when they're valid and from someone whose job it is. Each is saved with whichever animals, pen, dates, medicine and wait were sent. A correction that names no new animal or pen keeps the old record's. A move is refused if it lacks a needed answer to "last or earlier", or if the page says that a whole pen ticked an animal that wasn't in it at the end of that day. An arrival, its correction, a struck-out move and a put-back change just the animals that they name.
 
-**Only tested:**
-- That a valid arrival, correction of one, striking out of a move, put-back or follow-up is accepted, and that pens and the time zone are saved as typed.
-- Reading a tag, or a list of them, from what was typed. The claims about arrivals and treatments take that as given, and take a tag to mean the animal that has it now. The warning that it was once another's is only tested.
-- That the forms send what was typed, and the screens draw what they're sent, with the right day as today. That includes the notices about flags being on every screen, the tags that a load lists, and what the move form ticks, asks and warns of.
-- That text which wasn't picked stops a move, and that the move form remembers which animals a whole pen ticked, and which of those the hand has kept.
-- That a correction's form keeps the same animals unless the veterinarian changes them, and says truly whether it showed a course running.
-- That a follow-up, a "Mark as seen" and a hand's "last" or "earlier" name only what their author was shown.
-- That a follow-up is refused if a flag went and came back after its author saw it.
-- That a load's sheet opens, gives the right clear dates, and has a true line for each of its withdrawn flags.
-- The cause that a sheet gives for each flag: a late treatment, correction or move, and who entered it when.
-- A load's date on the other screens, how many days later it was entered, and whether it shows as Clear, Flagged or Followed up as a whole.
-- The treatment screens, including the preview, which pen a correction warns about, the wait that's offered for a medicine, and that it's emptied when the name changes.
-- The order of each list, and that nothing is in it twice, such as a course among one animal's holds or flags.
-- The counts of animals and flags, the tag that a refusal names, the pen's name beside an animal, an animal's history, and the log's wording.
-- Signing in, inviting people and giving out roles, and that a stranger gets nothing.
+It's also proved that the forms are sent exactly the animals in a whole pen, those that left that day, those that a move has to ask about, the chosen ones that weren't in a corrected treatment's pen, and the courses in a pen.
 
-The tests include screens that are out of date, people acting at once, lost replies and crashes. src/ranch_model.tests has the whole crew make random records and corrections, most of them late, and compares every refusal, hold, flag, cause, withdrawn flag and warning with a day-by-day model. The move form and a medicine's wait are filled in at random too.
+It's only tested that the other kinds of record are accepted when they're valid, that typed tags are read rightly, and that a form warns of a tag that was once another animal's.
 
-Holds and flags are worked out afresh after each change, so the time grows in step with the number of animals ever shipped, and every screen waits for it. After five years of a 10,000-head yard, with 90,000 shipped and a group and a course for each lot, it took about 1 s on the machine that this was built on (slow/five_years.py). At 30 s, no screen would open. test/growth.py checks that a pen's other treatments and courses, a group's size, and follow-ups don't multiply it. The Animals screen, which gets every animal on the yard at once, has been tried by hand with 5,000.
+### The log can be trusted
+These are proved of every change, including any kind that's added later. Entries and follow-ups are only ever added, with their author and time. An animal, a treatment or a name only changes with a new entry that says so. Nothing is dated after today. Only someone whose job it is changes an animal, a pen, a treatment or the time zone, and only an owner puts back a flagged animal.
+
+Other rules are checked on every save, but aren't proved. Tags and pens' names are unique, an animal's moves are to real pens and lie between its arrival and its leaving, and only an owner sets someone else's name.
+
+### Private things stay private
+It's proved that only one function can read what a follow-up says, and that it gives a ranch hand nothing. It's only tested that no other reply gives away that text or an email address. Signing in, invitations, giving out roles and keeping strangers out are only tested too.
+
+### Where the proofs stop
+The page is only tested, apart from its choice of Held or Clear and of which holds are still running. That includes whether each form asks the right questions and sends what was entered, and whether each screen draws what it's sent, in order. Take anything else that isn't named above as only tested.
+
+The proofs go by the records, and can't tell whether those are true. They trust the server's clock, the time zone database, and Stet's libraries for the store and for who is signed in. They don't cover a call that panics, and the rules about changes don't cover rows that an earlier release saved.
 
 ## Reading the code
 
-Start with src/animal.stet, src/treatment.stet and src/clearance.stet, which are the idea. src/state.stet is what's saved, src/rules.stet what every change obeys, and src/access.stet who may do what. The other files in src/ export what the screens in site/src/ call.
+Start with src/animal.stet, src/treatment.stet and src/clearance.stet, which are the idea. src/state.stet is what's saved, src/rules.stet is what every change obeys, and src/access.stet says who may do what. The other files in src/ export what the screens in site/src/ call. Read [AGENTS.md](AGENTS.md) before you change anything.
 
-The page uses Stet's look, data tables, dialogs, menus, toasts and comboboxes. It leaves three parts that might have fitted. The table's own row selection drops a row that stops matching the filters, so an animal that became held would leave a load unnoticed, and site/src/load.stet keeps the load instead. The time zone is a plain select and not a combobox, since it's chosen once. A group's tags are typed in a text box, as an arrival's are, and not in a MultiSelect, which would leave out a range or an unknown tag that was never picked.
+Holds and flags are worked out afresh after each change, so every screen waits for a time that grows with the number of animals ever shipped. After five years of a 10,000-head yard, that was about a second (slow/five_years.py). At 30 seconds, no screen would open.
+
+The page uses Stet's look, data tables, dialogs, menus, toasts and comboboxes. It leaves three parts that might have fitted. The table's own row selection drops a row that stops matching the filters, so an animal that became held would leave a load unnoticed. The time zone is a plain select and not a combobox, since it's chosen once. A group's tags are typed in a text box, since a MultiSelect would leave out a range or an unknown tag that was never picked.
 
 ## Putting it online
 For a hosting service, run `stet release --verify --target x86_64-linux-gnu` and then `stet deploy docker`, which adds a Dockerfile and out/backup. Ship everything in out/, and give it these settings. `stet doc DEPLOY BACKUPS` has the rest.
